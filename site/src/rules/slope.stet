@@ -1,0 +1,131 @@
+// The account of all the snow that falls on one side of the roof, in a slice a meter thick.
+// Other modules can only change a Slope through these methods, so its rules hold whatever they do.
+import ./parcel { Heat, Mass, Parcel, Source, melting_heat }
+
+// The roof is cut into patches ten centimeters wide, counted up from the edge. The first few are
+// the overhang, which has no house under it.
+pub const patch_count = 46
+pub const overhang_patches = 10
+pub const icicle_count = 8
+
+pub type Patch = Int where 0 <= it < patch_count
+pub type Icicle = Int where 0 <= it < icicle_count
+
+// A place is a patch, an icicle, or the heap on the ground below the eave.
+pub const heap = patch_count + icicle_count
+pub type Place = Int where 0 <= it <= heap
+
+pub fn place_of(icicle: Icicle) -> Place { patch_count + icicle }
+
+// `leaked` is the water that has got into the house, and `runoff` is what the ground has taken.
+pub type Slope {
+  pub readonly places: List<Parcel>,
+  pub readonly fallen: Mass = 0,
+  pub readonly leaked: Mass = 0,
+  pub readonly runoff: Mass = 0,
+  pub readonly heat_absorbed: Heat = 0,
+  pub readonly heat_released: Heat = 0,
+} where places.size == heap + 1
+  // All fallen snow remains counted as snow, ice, water or runoff.
+  claim @fallen == snow_in(@places) + ice_in(@places) + water_in(@places) + @leaked + @runoff
+  // Whatever is liquid still holds its melting heat, and all the rest of that heat was given up.
+  claim @heat_absorbed - @heat_released == melting_heat * (water_in(@places) + @leaked + @runoff)
+
+spec fn snow_in(places: [Parcel]) -> Int { places.sum(parcel => parcel.snow) }
+spec fn ice_in(places: [Parcel]) -> Int { places.sum(parcel => parcel.ice) }
+spec fn water_in(places: [Parcel]) -> Int { places.sum(parcel => parcel.water) }
+
+// Nothing has frozen or melted, and nothing has got into the house.
+spec fn is_only_moved(before: Slope, after: Slope) -> Bool {
+  after.fallen == before.fallen
+    and after.leaked == before.leaked
+    and snow_in(after.places) == snow_in(before.places)
+    and ice_in(after.places) == ice_in(before.places)
+}
+
+pub fn Slope.new() -> Slope { Slope { places: List.filled(heap + 1, Parcel {}) } }
+
+pub fn Slope.add_snow(edit self, patch: Patch, mass: Mass) {
+  claim @fallen == old @fallen + mass
+  claim @places[patch].snow == (old @places)[patch].snow + mass
+  claim ice_in(@places) == ice_in(old @places) and @leaked == old @leaked
+
+  @places[patch].snow += mass
+  @fallen += mass
+}
+
+// Offers a place some heat, and returns how much melts.
+pub fn Slope.warm(edit self, place: Place, heat: Heat, source: Source) -> Mass {
+  spec before = (old @places)[place]
+  claim result == min(before.snow + before.ice, heat / melting_heat)
+  claim @places[place].water == before.water + result
+  claim @heat_absorbed == old @heat_absorbed + result * melting_heat
+  claim ice_in(@places) <= ice_in(old @places)
+  claim @fallen == old @fallen and @leaked == old @leaked
+
+  melted = @places[place].melt(heat, source)
+  @heat_absorbed += melted * melting_heat
+  melted
+}
+
+// Lets the cold draw up to `heat` from a place, and returns how much freezes.
+pub fn Slope.chill(edit self, place: Place, heat: Heat) -> Mass {
+  claim result == min((old @places)[place].water, heat / melting_heat)
+  claim @places[place].ice == (old @places)[place].ice + result
+  claim @fallen == old @fallen and @leaked == old @leaked
+
+  // No ice appears anywhere unless its melting heat has been given up.
+  claim (ice_in(@places) - ice_in(old @places)) * melting_heat
+    == @heat_released - old @heat_released
+  claim @heat_released - old @heat_released <= heat
+
+  frozen = @places[place].freeze(heat)
+  @heat_released += frozen * melting_heat
+  frozen
+}
+
+// Moves up to `most` of a place's water to another, and returns how much moved.
+pub fn Slope.pour(edit self, from: Place, to: Place, most: Mass) -> Mass {
+  claim result == min((old @places)[from].water, most)
+  claim if from != to { @places[to].water == (old @places)[to].water + result }
+  claim is_only_moved(old self, self) and @runoff == old @runoff
+
+  poured = min(@places[from].water, most)
+  @places[from].water -= poured
+  @places[to].water += poured
+  poured
+}
+
+// Lets up to `most` of a place's water go into the ground, and returns how much went.
+pub fn Slope.drain(edit self, place: Place, most: Mass) -> Mass {
+  claim result == min((old @places)[place].water, most)
+  claim is_only_moved(old self, self) and @runoff == old @runoff + result
+
+  drained = min(@places[place].water, most)
+  @places[place].water -= drained
+  @runoff += drained
+  drained
+}
+
+// Pulls up to `most` of a patch's snow down to the heap, and returns how much fell.
+pub fn Slope.rake(edit self, patch: Patch, most: Mass) -> Mass {
+  claim result == min((old @places)[patch].snow, most)
+  claim @places[heap].snow == (old @places)[heap].snow + result
+  claim is_only_moved(old self, self) and @runoff == old @runoff
+
+  raked = min(@places[patch].snow, most)
+  @places[patch].snow -= raked
+  @places[heap].snow += raked
+  raked
+}
+
+// Breaks an icicle off, so that its ice lands on the heap.
+pub fn Slope.snap(edit self, icicle: Icicle) {
+  claim @places[place_of(icicle)].ice == 0
+  claim @places[heap].ice == (old @places)[heap].ice + (old @places)[place_of(icicle)].ice
+  claim is_only_moved(old self, self) and @runoff == old @runoff
+
+  ice = @places[place_of(icicle)].ice
+  @places[place_of(icicle)].ice = 0
+  @places[heap].ice += ice
+}
