@@ -129,3 +129,73 @@ pub fn Slope.snap(edit self, icicle: Icicle) {
   @places[place_of(icicle)].ice = 0
   @places[heap].ice += ice
 }
+
+// ## Ponds and leaks
+
+// A height is measured by the mass of water that would stand that high on one patch.
+pub const millimeter = 100_000
+pub const rise_per_patch = 50 * millimeter
+
+// Water has to stand higher than this to get over the top of a shingle and under the next.
+pub const shingle_overlap = 75 * millimeter
+
+// Each minute, one part in this many of the water above the overlap seeps in.
+const seep_minutes = 2000
+
+// The height of what a patch's water lies on, which is its ice or else its shingles.
+pub fn Slope.bed(self, patch: Patch) -> Int { patch * rise_per_patch + @places[patch].ice }
+
+pub fn Slope.water_level(self, patch: Patch) -> Int { @bed(patch) + @places[patch].water }
+
+// Evens out the water between a patch and the one below it. A running film only moves by halves,
+// so that it trickles. Returns how much ran down, which is negative if a pond backed up.
+pub fn Slope.trickle(edit self, patch: Patch) -> Int {
+  require patch > 0
+  claim is_only_moved(old self, self) and @runoff == old @runoff
+  claim @places[patch].water == (old @places)[patch].water - result
+
+  // Water never climbs above the level that it came from.
+  claim if result > 0 { @water_level(patch - 1) <= @water_level(patch) }
+  claim if result < 0 { @water_level(patch) <= @water_level(patch - 1) }
+
+  drop = @water_level(patch) - @water_level(patch - 1)
+  if drop >= 0 {
+    @pour(patch, patch - 1, min(drop, @places[patch].water + 1) / 2)
+  } else {
+    -@pour(patch - 1, patch, -drop / 2)
+  }
+}
+
+// How deep a patch's water stands below the top of the highest ice between it and the edge. Any
+// water above that is on its way over, and isn't ponded.
+pub fn Slope.pond_depth(self, patch: Patch) -> Mass {
+  claim result <= @places[patch].water
+  claim result == 0 or any dam in 0..patch { @bed(dam) >= @bed(patch) + result }
+  claim result == @places[patch].water
+    or every dam in 0..patch { @bed(dam) <= @bed(patch) + result }
+
+  var held = 0
+  for dam in 0..patch { held = max(held, @bed(dam) - @bed(patch)) }
+  min(held, @places[patch].water)
+}
+
+// Lets a minute's leak through a patch's shingles, and returns how much got in. No other method
+// lets water into the house.
+pub fn Slope.seep(edit self, patch: Patch) -> Mass {
+  claim (result > 0) == ((old self).pond_depth(patch) > shingle_overlap)
+  claim @leaked == old @leaked + result
+  claim @fallen == old @fallen and ice_in(@places) == ice_in(old @places)
+
+  // A leak never drains its pond below the overlap, and a roof with no dam never leaks.
+  claim if result > 0 { @places[patch].water >= shingle_overlap }
+  claim if result > 0 {
+    any dam in 0..patch { (old @places)[dam].ice > shingle_overlap }
+  }
+
+  excess = @pond_depth(patch) - shingle_overlap
+  if excess <= 0 { return 0 }
+  leak = excess.ceil_div(seep_minutes)
+  @places[patch].water -= leak
+  @leaked += leak
+  leak
+}

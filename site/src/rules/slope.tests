@@ -12,3 +12,53 @@ test "snow can be followed from the roof to an icicle, the heap and the ground" 
   expect slope.places[heap] == Parcel { snow: 300, ice: 150 }
   expect (slope.fallen, slope.runoff) == (1000, 250)
 }
+
+fn add_water(edit slope: Slope, patch: Patch, mass: Mass) {
+  slope.add_snow(patch, mass)
+  _ = slope.warm(patch, mass * melting_heat, :above)
+}
+
+// A roof with a dam on patch 5, whose top is this far above the shingles of patch 6.
+fn dammed(height: Mass) -> Slope {
+  var slope = Slope()
+  add_water(edit slope, 5, rise_per_patch + height)
+  _ = slope.chill(5, (rise_per_patch + height) * melting_heat)
+  slope
+}
+
+fn settle(edit slope: Slope) {
+  for _ in 0..400 {
+    for patch in 1..patch_count { _ = slope.trickle(patch) }
+  }
+}
+
+test "water runs to the edge of a bare roof" {
+  var slope = Slope()
+  add_water(edit slope, 30, millimeter)
+  settle(edit slope)
+  expect slope.places[0].water == millimeter
+}
+
+test "water backs up behind a dam in a level pond" {
+  var slope = dammed(200 * millimeter)
+  add_water(edit slope, 30, 210 * millimeter)
+  settle(edit slope)
+  depths = List.filled_by(5, k => (slope.pond_depth(5 + k) + millimeter / 2) / millimeter)
+  expect depths == [0, 120, 70, 20, 0]
+}
+
+test "a pond as deep as the overlap stays out, and a milligram more gets in" {
+  var slope = dammed(200 * millimeter)
+  add_water(edit slope, 6, 75 * millimeter)
+  expect slope.seep(6) == 0
+  add_water(edit slope, 6, 1)
+  expect slope.seep(6) == 1
+  expect slope.leaked == 1
+}
+
+test "deep water doesn't leak if the dam is too low to hold it" {
+  var slope = dammed(75 * millimeter)
+  add_water(edit slope, 6, 300 * millimeter)
+  add_water(edit slope, 0, 300 * millimeter)
+  expect (slope.seep(6), slope.seep(0)) == (0, 0)
+}
