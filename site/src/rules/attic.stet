@@ -8,17 +8,17 @@ pub const columns_per_bay = 6
 pub const column_count = bay_count * columns_per_bay
 pub type Column = Int where 0 <= it < column_count
 
-pub const deck_conductance: F32 = 9
-const draft_conductance: F32 = 4
+pub const deck_conductance: F32 = 13
+const draft_conductance: F32 = 7
 
 // How readily air mixes with the columns beside it, and how slowly it takes up a change.
-const mixing: F32 = 70
+const mixing: F32 = 90
 const inertia: F32 = 260
 
 table ceiling_conductance(layers: Layers) -> F32 {
-  0    => 10.0
-  1    => 2.9
-  2    => 1.0
+  0    => 16.0
+  1    => 4.0
+  2    => 1.3
   else => 0.4
 }
 

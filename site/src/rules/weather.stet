@@ -16,7 +16,7 @@ pub table Forecast | label: Str    | mean: F32 | swing: F32 | cloud: F32 | snowf
 }
 
 // The days that lead up to the first Monday, and leave the stain that she wakes to.
-const lead_up: [Forecast; _] = [:storm, :storm, :flurries, :bright]
+const lead_up: [Forecast; _] = [:storm, :flurries, :flurries, :bright, :flurries]
 pub const first_minute = -lead_up.size * minutes_per_day
 
 // The weeks come round in turn.

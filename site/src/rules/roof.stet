@@ -1,0 +1,78 @@
+// A minute in the life of one side of the roof: snow falls, melts, runs down, freezes and leaks.
+import shading { mix, smoothstep }
+import ./attic { Attic, Column, column_count }
+import ./heat
+import ./parcel { Mass }
+import ./slope { Patch, Slope, millimeter, overhang_patches, patch_count }
+import ./weather { Weather, minutes_per_day }
+
+pub table Side | label: Str {
+  west         | "west"
+  east         | "east"
+}
+
+// Snow that's any deeper slides off.
+const deepest_snow = 440 * millimeter / heat.snow_bulk
+
+// `melting`, `running` and `leaking` say what happened on each patch in the last minute.
+pub type Roof {
+  pub readonly side: Side,
+  pub readonly account: Slope = Slope(),
+  pub readonly deck: [F32; patch_count] = [0.0; patch_count],
+  pub readonly melting: [Mass; patch_count] = [0; patch_count],
+  pub readonly running: [Int; patch_count] = [0; patch_count],
+  pub readonly leaking: [Mass; patch_count] = [0; patch_count],
+}
+
+pub fn Roof.new(side: Side) -> Roof { Roof { side } }
+
+// The column of the attic that's under a patch, or nearest to it.
+pub fn column_under(side: Side, patch: Patch) -> Column {
+  from_wall = max(patch - overhang_patches, 0)
+  if side is :west { from_wall } else { column_count - 1 - from_wall }
+}
+
+pub fn Roof.step(edit self, sky: Weather, loft: Attic) {
+  for patch in 0..patch_count {
+    @gather_snow(patch, sky)
+    @exchange_heat(patch, sky, @air_under(patch, sky, loft))
+  }
+
+  @running[0] = @account.drain(0, (@account.places[0].water + 1) / 2)
+  for patch in 1..patch_count { @running[patch] = @account.trickle(patch) }
+  for patch in 0..patch_count { @leaking[patch] = @account.seep(patch) }
+}
+
+// The attic's warmth fades out over the top of the wall.
+fn Roof.air_under(self, patch: Patch, sky: Weather, loft: Attic) -> F32 {
+  indoors = smoothstep(-2, 2.5, F32(patch - overhang_patches))
+  mix(sky.air, loft.air[column_under(@side, patch)], indoors)
+}
+
+fn Roof.gather_snow(edit self, patch: Patch, sky: Weather) {
+  per_minute = sky.snowfall * F32(10 * millimeter) / F32(heat.snow_bulk * minutes_per_day)
+  @account.add_snow(patch, per_minute.to_int_clamped(0, millimeter))
+  excess = @account.places[patch].snow - deepest_snow
+  if excess > 0 { _ = @account.rake(patch, excess) }
+}
+
+fn Roof.exchange_heat(edit self, patch: Patch, sky: Weather, under: F32) {
+  cover = @account.places[patch]
+  watts = heat.balance(cover, under, sky)
+  @deck[patch] = heat.deck_temperature(cover, under, sky)
+  @melting[patch] = @account.warm(patch, heat.in_a_minute(watts), :below)
+  _ = @account.warm(patch, heat.from_sky(sky), :above)
+  _ = @account.chill(patch, min(heat.in_a_minute(-watts), heat.most_lost(cover)))
+}
+
+// The greatest thickness of ice, in meters.
+pub fn Roof.dam_height(self) -> F32 {
+  heat.depth(@account.places[..patch_count].map(cover => cover.ice).max() else 0)
+}
+
+// The greatest depth of ponded water, as a Slope measures heights.
+pub fn Roof.deepest_pond(self) -> Mass {
+  List.filled_by(patch_count, patch => @account.pond_depth(patch)).max() else 0
+}
+
+pub fn Roof.is_leaking(self) -> Bool { @leaking.any(leak => leak > 0) }

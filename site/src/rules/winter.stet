@@ -1,0 +1,45 @@
+// The whole simulation: a house, its attic and its roof, going through the weather by minutes.
+import ./attic { Attic, column_count }
+import ./house { House }
+import ./roof { Roof, Side }
+import ./slope { overhang_patches, patch_count }
+import ./weather { Weather }
+
+pub type Winter {
+  pub home: House,
+  pub readonly minute: Int = weather.first_minute,
+  pub readonly loft: Attic = Attic(),
+  pub readonly roofs: [Roof; 2] = [Roof(:west), Roof(:east)],
+}
+
+const waking_minute = 8 * 60
+
+// Monday morning, after this house has stood through the weekend's storm.
+pub fn Winter.new(home: House) -> Winter {
+  var winter = Winter { home }
+  while winter.minute < waking_minute { winter.step() }
+  winter
+}
+
+pub fn Winter.sky(self) -> Weather { weather.at(@minute) }
+
+pub fn Winter.roof(self, side: Side) -> read Roof { @roofs[Int(side)] }
+
+pub fn Winter.step(edit self) {
+  sky = @sky()
+  @loft.step(@home, sky.air, @deck())
+  for edit half in @roofs { half.step(sky, @loft) }
+  @minute += 1
+}
+
+// The temperature of the roof above each column of the attic.
+fn Winter.deck(self) -> [F32; column_count] {
+  var deck: [F32; column_count] = [0.0; column_count]
+  for half in @roofs {
+    for patch in overhang_patches..patch_count {
+      deck[roof.column_under(half.side, patch)] = half.deck[patch]
+    }
+  }
+
+  deck
+}

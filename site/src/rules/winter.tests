@@ -1,0 +1,50 @@
+import ./slope { millimeter }
+
+pub fn run_for(edit winter: Winter, hours: Int) {
+  for _ in 0..hours * 60 { winter.step() }
+}
+
+fn leaked_in_a_week(home: House) -> Int {
+  var winter = Winter(home)
+  run_for(edit winter, 7 * 24)
+  winter.roofs.sum(half => half.account.leaked)
+}
+
+test "she wakes to a leak on the west side, and the east side follows in the week" {
+  var winter = Winter(House {})
+  expect winter.roof(:west).is_leaking() and winter.roof(:east).account.leaked == 0
+  run_for(edit winter, 3 * 24)
+  expect winter.roof(:east).is_leaking()
+}
+
+test "snow melts over the bare bays, and the ice builds up over the overhang" {
+  winter = Winter(House {})
+  places = winter.roof(:west).account.places
+  thickest = places[..patch_count].map(cover => cover.ice).max() else 0
+  expect places[..overhang_patches].any(cover => cover.ice == thickest)
+  expect thickest > 150 * millimeter
+  expect places[28].ice == 0 and places[28].snow < places[4].snow / 2
+}
+
+test "insulation or vents keep the ceiling dry for a week, and a cool house only slows the leak" {
+  as_found = leaked_in_a_week(House {})
+  expect as_found > 50_000_000
+  expect leaked_in_a_week(House { insulation: [2; house.bay_count] }) == 0
+  expect leaked_in_a_week(House { is_open: [true, true, true] }) == 0
+  expect 0 < leaked_in_a_week(House { thermostat: 10 }) < as_found / 3
+}
+
+test "no ice forms on a minute when the air is above freezing" {
+  var winter = Winter(House {}), mild_minutes = 0
+  run_for(edit winter, 5 * 24)
+  for _ in 0..2 * weather.minutes_per_day {
+    (is_mild, released) = (winter.sky().air > 1, winter.roof(:west).account.heat_released)
+    winter.step()
+    if is_mild {
+      mild_minutes += 1
+      expect winter.roof(:west).account.heat_released == released
+    }
+  }
+
+  expect mild_minutes > 500
+}
