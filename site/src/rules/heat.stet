@@ -15,8 +15,10 @@ const thaw_conductance: F32 = 60
 const snow_conductance: F32 = 0.45
 const ice_conductance: F32 = 9
 
-// A running film only wets a few channels, so most of it gets past each cold patch.
-const film_share = 15
+// A running film only wets a few channels, so most of it gets past each cold patch. The channels
+// narrow as the ice thickens, and more of the water then reaches the icicles.
+const film_share = 9
+const channel_depth = 12 * millimeter
 const last_dampness = 100
 
 // How deep this much water or ice lies on a patch, in meters.
@@ -53,7 +55,7 @@ pub fn balance(cover: Parcel, under: F32, sky: Weather) -> F32 {
 
 // The most heat that a patch's water can lose in a minute, however cold it is.
 pub fn most_lost(cover: Parcel) -> Heat {
-  (cover.water / film_share + last_dampness) * parcel.melting_heat
+  (cover.water / (film_share + cover.ice / channel_depth) + last_dampness) * parcel.melting_heat
 }
 
 // The temperature of the roof itself, which can't rise above freezing while it's covered.

@@ -2,6 +2,7 @@
 import shading { mix, smoothstep }
 import ./attic { Attic, Column, column_count }
 import ./heat
+import ./icicles { Fall, Fringe }
 import ./parcel { Mass }
 import ./slope { Patch, Slope, millimeter, overhang_patches, patch_count }
 import ./weather { Weather, minutes_per_day }
@@ -14,17 +15,19 @@ pub table Side | label: Str {
 // Snow that's any deeper slides off.
 const deepest_snow = 440 * millimeter / heat.snow_bulk
 
-// `melting`, `running` and `leaking` say what happened on each patch in the last minute.
+// `falls`, `melting`, `running` and `leaking` say what happened in the last minute.
 pub type Roof {
   pub readonly side: Side,
   pub readonly account: Slope = Slope(),
+  pub readonly fringe: Fringe,
+  pub readonly falls: List<Fall> = [],
   pub readonly deck: [F32; patch_count] = [0.0; patch_count],
   pub readonly melting: [Mass; patch_count] = [0; patch_count],
   pub readonly running: [Int; patch_count] = [0; patch_count],
   pub readonly leaking: [Mass; patch_count] = [0; patch_count],
 }
 
-pub fn Roof.new(side: Side) -> Roof { Roof { side } }
+pub fn Roof.new(side: Side) -> Roof { Roof { side, fringe: Fringe(Int(side)) } }
 
 // The column of the attic that's under a patch, or nearest to it.
 pub fn column_under(side: Side, patch: Patch) -> Column {
@@ -38,7 +41,9 @@ pub fn Roof.step(edit self, sky: Weather, loft: Attic) {
     @exchange_heat(patch, sky, @air_under(patch, sky, loft))
   }
 
-  @running[0] = @account.drain(0, (@account.places[0].water + 1) / 2)
+  @falls.clear()
+  @fringe.step(edit @account, sky, edit @falls)
+  @thaw_heap(sky)
   for patch in 1..patch_count { @running[patch] = @account.trickle(patch) }
   for patch in 0..patch_count { @leaking[patch] = @account.seep(patch) }
 }
@@ -63,6 +68,12 @@ fn Roof.exchange_heat(edit self, patch: Patch, sky: Weather, under: F32) {
   @melting[patch] = @account.warm(patch, heat.in_a_minute(watts), :below)
   _ = @account.warm(patch, heat.from_sky(sky), :above)
   _ = @account.chill(patch, min(heat.in_a_minute(-watts), heat.most_lost(cover)))
+}
+
+// The heap is spread over about as much ground as ten patches.
+fn Roof.thaw_heap(edit self, sky: Weather) {
+  melted = @account.warm(slope.heap, 10 * heat.from_sky(sky), :above)
+  _ = @account.drain(slope.heap, melted)
 }
 
 // The greatest thickness of ice, in meters.

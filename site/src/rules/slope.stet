@@ -140,7 +140,7 @@ pub const rise_per_patch = 50 * millimeter
 pub const shingle_overlap = 75 * millimeter
 
 // Each minute, one part in this many of the water above the overlap seeps in.
-const seep_minutes = 2000
+const seep_minutes = 6000
 
 // The height of what a patch's water lies on, which is its ice or else its shingles.
 pub fn Slope.bed(self, patch: Patch) -> Int { patch * rise_per_patch + @places[patch].ice }

@@ -28,7 +28,7 @@ test "snow melts over the bare bays, and the ice builds up over the overhang" {
 
 test "insulation or vents keep the ceiling dry for a week, and a cool house only slows the leak" {
   as_found = leaked_in_a_week(House {})
-  expect as_found > 50_000_000
+  expect as_found > 40_000_000
   expect leaked_in_a_week(House { insulation: [2; house.bay_count] }) == 0
   expect leaked_in_a_week(House { is_open: [true, true, true] }) == 0
   expect 0 < leaked_in_a_week(House { thermostat: 10 }) < as_found / 3
