@@ -12,13 +12,13 @@ pub const deck_conductance: F32 = 13
 const draft_conductance: F32 = 7
 
 // How readily air mixes with the columns beside it, and how slowly it takes up a change.
-const mixing: F32 = 90
+const mixing: F32 = 60
 const inertia: F32 = 260
 
 table ceiling_conductance(layers: Layers) -> F32 {
-  0    => 16.0
-  1    => 4.0
-  2    => 1.3
+  0    => 17.0
+  1    => 2.9
+  2    => 1.1
   else => 0.4
 }
 

@@ -3,6 +3,7 @@ import shading { mix, smoothstep }
 import ./attic { Attic, Column, column_count }
 import ./heat
 import ./icicles { Fall, Fringe }
+import ./origins { Origins }
 import ./parcel { Mass }
 import ./slope { Patch, Slope, millimeter, overhang_patches, patch_count }
 import ./weather { Weather, minutes_per_day }
@@ -20,6 +21,7 @@ pub type Roof {
   pub readonly side: Side,
   pub readonly account: Slope = Slope(),
   pub readonly fringe: Fringe,
+  pub readonly origins: Origins = Origins(),
   pub readonly falls: List<Fall> = [],
   pub readonly deck: [F32; patch_count] = [0.0; patch_count],
   pub readonly melting: [Mass; patch_count] = [0; patch_count],
@@ -44,8 +46,19 @@ pub fn Roof.step(edit self, sky: Weather, loft: Attic) {
   @falls.clear()
   @fringe.step(edit @account, sky, edit @falls)
   @thaw_heap(sky)
-  for patch in 1..patch_count { @running[patch] = @account.trickle(patch) }
-  for patch in 0..patch_count { @leaking[patch] = @account.seep(patch) }
+  for patch in 1..patch_count { @trickle(patch) }
+  for patch in 0..patch_count {
+    @leaking[patch] = @account.seep(patch)
+    @origins.leak(patch, @leaking[patch], @account.leaked)
+  }
+}
+
+fn Roof.water_on(self, patch: Patch) -> Mass { @account.places[patch].water }
+
+fn Roof.trickle(edit self, patch: Patch) {
+  @running[patch] = @account.trickle(patch)
+  (from, to) = if @running[patch] >= 0 { (patch, patch - 1) } else { (patch - 1, patch) }
+  @origins.flow(from, to, @running[patch].abs(), @water_on(to))
 }
 
 // The attic's warmth fades out over the top of the wall.
@@ -66,8 +79,14 @@ fn Roof.exchange_heat(edit self, patch: Patch, sky: Weather, under: F32) {
   watts = heat.balance(cover, under, sky)
   @deck[patch] = heat.deck_temperature(cover, under, sky)
   @melting[patch] = @account.warm(patch, heat.in_a_minute(watts), :below)
-  _ = @account.warm(patch, heat.from_sky(sky), :above)
+  @origins.melt(patch, @origin_under(patch), @melting[patch], @water_on(patch))
+  thawed = @account.warm(patch, heat.from_sky(sky), :above)
+  @origins.melt(patch, origins.weather, thawed, @water_on(patch))
   _ = @account.chill(patch, min(heat.in_a_minute(-watts), heat.most_lost(cover)))
+}
+
+fn Roof.origin_under(self, patch: Patch) -> origins.Origin {
+  if patch < overhang_patches { origins.weather } else { attic.bay_of(column_under(@side, patch)) }
 }
 
 // The heap is spread over about as much ground as ten patches.

@@ -8,7 +8,7 @@ pub const minutes_per_week = 7 * minutes_per_day
 // Temperatures are in degrees Celsius, and `snowfall` is in centimeters a day.
 pub table Forecast | label: Str    | mean: F32 | swing: F32 | cloud: F32 | snowfall: F32 {
   storm            | "Snowstorm"   | -7.0      | 1.5        | 1.0        | 24.0
-  flurries         | "Flurries"    | -9.0      | 2.5        | 0.55       | 7.0
+  flurries         | "Flurries"    | -9.0      | 2.5        | 0.55       | 10.0
   gray             | "Overcast"    | -6.0      | 2.0        | 0.85       | 0.0
   bright           | "Bright"      | -9.0      | 5.0        | 0.15       | 0.0
   bitter           | "Bitter cold" | -17.0     | 4.0        | 0.0        | 0.0

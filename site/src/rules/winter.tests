@@ -48,3 +48,22 @@ test "no ice forms on a minute when the air is above freezing" {
 
   expect mild_minutes > 500
 }
+
+fn blamed_bays(winter: Winter, side: Side) -> (Int, Int)? {
+  found = try winter.roof(side).origins.warm_patch()
+  (found.first, found.last)
+}
+
+test "each stain is traced to the bare bays on its own side" {
+  var winter = Winter(House {})
+  run_for(edit winter, 3 * 24)
+  expect blamed_bays(winter, :west) == (2, 3)
+  expect blamed_bays(winter, :east) == (8, 8)
+  expect (winter.roof(:west).origins.stain.sum() - 1).abs() < 0.001
+}
+
+test "if the gap in the insulation is somewhere else, so is the warm patch" {
+  var winter = Winter(House { insulation: [1, 1, 1, 1, 0, 0, 1, 1, 1, 1, 1, 1] })
+  run_for(edit winter, 24)
+  expect blamed_bays(winter, :west) == (4, 5)
+}
