@@ -1,0 +1,35 @@
+// Helpers for the tests that look at the picture.
+import test_tabs { BrowserTab, TestColor, css, open_blank_tab, wait }
+
+// The GPU is drawn in software, so there are few frames, and most of them aren't drawn.
+pub fn open() -> BrowserTab {
+  tab = open_blank_tab()
+  tab.add_gpu()
+  tab.resize(1280, 720)
+  tab.set_frame_rate(4)
+  tab.visit("/")
+  wait(500ms)
+  tab
+}
+
+pub fn skip(tab: BrowserTab, time: Duration) {
+  tab.set_gpu_drawing(false)
+  wait(time - 250ms)
+  tab.set_gpu_drawing(true)
+  wait(250ms)
+}
+
+// The pixel that shows a place, while the whole house is in view. In a wide window, that runs from
+// 6.3 meters up to 0.4 below the ground.
+pub fn pixel_of(tab: BrowserTab, x: F64, y: F64) -> (F64, F64) {
+  box = tab.bounding_box(css("canvas"))
+  scale = box.height / 6.7
+  (box.width / 2.0 + x * scale, (6.3 - y) * scale)
+}
+
+pub fn color(tab: BrowserTab, x: F64, y: F64) -> TestColor {
+  (across, down) = pixel_of(tab, x, y)
+  tab.color_at(css("canvas"), across, down)
+}
+
+pub fn is_snow(seen: TestColor) -> Bool { seen.r > 200 and seen.g > 210 and seen.b > 220 }

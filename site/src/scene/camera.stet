@@ -1,0 +1,18 @@
+// The part of the world that's in the picture.
+import shading { Camera2d, Vec2, vec2 }
+
+// A rectangle that has to be in view. The picture shows more, if its shape is different.
+pub data Framing { center: Vec2, size: Vec2 }
+
+pub const whole_house = Framing { center: vec2(0, 2.95), size: vec2(11.4, 6.7) }
+
+// `aspect` is the picture's width over its height. Most of any spare height goes to the sky. The
+// camera's own height is negative, since y runs up.
+pub fn Framing.camera(self, aspect: F32) -> Camera2d {
+  height = max(@size.y, @size.x / aspect)
+  top = @center.y + @size.y / 2 + (height - @size.y) * 0.75
+  Camera2d {
+    top_left: vec2(@center.x - height * aspect / 2, top),
+    size: vec2(height * aspect, -height),
+  }
+}

@@ -1,0 +1,39 @@
+// The page's state, and the loop that moves it on and draws it.
+import browser
+import gpu
+import graphics
+import ./picture
+import ./world { World }
+
+// The world has nothing on the GPU between frames, so it outlasts a GPU that's lost.
+pub var shown = World()
+pub var has_gpu: Bool? = none
+
+// A browser may take its GPU away, as after a long sleep, and then have none for a while.
+task find_gpu {
+  loop {
+    @has_gpu = await gpu.start()
+    if @has_gpu == true {
+      await gpu.lost()
+      @has_gpu = none
+    }
+
+    await sleep(2s)
+  }
+}
+
+pub fn play(canvas: HTMLCanvasElement) {
+  var last_frame = await Window.next_frame()
+  loop {
+    now = await Window.next_frame()
+
+    // Frame times are in milliseconds. A hidden tab gets no frames, so the gap is limited.
+    @shown.step(F32(min(now - last_frame, 250.0) / 1000.0))
+    last_frame = now
+    if @has_gpu == true {
+      graphics.resize_to_display(canvas)
+      @shown.aspect = F32(max(canvas.width, 1)) / F32(max(canvas.height, 1))
+      picture.draw(@shown, canvas)
+    }
+  }
+}
