@@ -20,3 +20,30 @@ test "the sky is blue at noon and dark at midnight, over a snowy yard" {
   looking.skip(tab, 30s)
   expect looking.color(tab, -3.5, 5.9).r < 90
 }
+
+test "the roof has snow, a dam at each eave with a pond behind it, and a hollow over the warm bays" {
+  set_time_limit(120s)
+  tab = looking.open()
+  for outward in [-1.0, 1.0] {
+    expect looking.is_snow(looking.on_roof(tab, outward * 4.0, 0.45))
+    expect looking.is_ice(looking.on_roof(tab, outward * 4.0, 0.08))
+    expect looking.is_water(looking.on_roof(tab, outward * 3.35, 0.04))
+  }
+
+  expect not looking.is_snow(looking.on_roof(tab, -1.8, 0.25))
+  expect looking.is_snow(looking.on_roof(tab, 2.4, 0.25))
+}
+
+test "the attic glows where there's no insulation" {
+  set_time_limit(120s)
+  tab = looking.open()
+  for x in [-2.1, -1.5, 1.5] {
+    expect looking.is_warm(looking.color(tab, x, 3.4))
+    expect not looking.is_pink(looking.color(tab, x, 2.84))
+  }
+
+  for x in [-2.7, 0.3, 2.7] {
+    expect not looking.is_warm(looking.color(tab, x, 3.4))
+    expect looking.is_pink(looking.color(tab, x, 2.84))
+  }
+}

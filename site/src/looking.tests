@@ -33,3 +33,16 @@ pub fn color(tab: BrowserTab, x: F64, y: F64) -> TestColor {
 }
 
 pub fn is_snow(seen: TestColor) -> Bool { seen.r > 200 and seen.g > 210 and seen.b > 220 }
+
+pub fn is_ice(seen: TestColor) -> Bool { 90 < seen.r < 200 and seen.g > 185 and seen.b > 210 }
+
+pub fn is_water(seen: TestColor) -> Bool { seen.r < 110 and seen.g < 180 and seen.b > 190 }
+
+pub fn is_pink(seen: TestColor) -> Bool { seen.r > 170 and seen.r > seen.b + 30 > seen.g + 35 }
+
+pub fn is_warm(seen: TestColor) -> Bool { seen.r > 120 and seen.r > seen.b + 70 }
+
+// The color at a height above the shingles, which fall by half a meter in each meter from the ridge.
+pub fn on_roof(tab: BrowserTab, x: F64, height: F64) -> TestColor {
+  color(tab, x, 5.24 - x.abs() / 2.0 + height)
+}

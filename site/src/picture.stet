@@ -4,6 +4,9 @@ import graphics as g
 import shading { black }
 import ./rules/weather { minutes_per_day }
 import ./scene/land
+import ./scene/loft
+import ./scene/profile { Profile }
+import ./scene/roofing
 import ./scene/stage { Stage }
 import ./world { World }
 
@@ -14,6 +17,8 @@ pub fn draw(shown: World, canvas: HTMLCanvasElement) {
   frame.render_to_screen(black, (edit pass) => {
     pass.camera = camera
     pass.fill(pixel => land.color_at(pixel.position_2d(), stage))
+    loft.draw(edit pass, shown.winter, stage)
+    roofing.draw(edit pass, Profile(shown.winter), stage)
   })
 }
 

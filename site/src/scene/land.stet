@@ -1,18 +1,21 @@
 // The hills, the woods and the snowy yard.
-import shading { Rgb, Vec2, abs, exp, floor, fract, noise, random, rgb, smoothstep, srgb, vec2 }
+import shading { Rgb, Vec2, abs, exp, floor, fract, mix, noise, random, rgb, smoothstep, srgb, vec2 }
+import ./paint
 import ./plan
 import ./sky
 import ./stage { Stage }
 
 pub const snow_white = srgb(0xf7fafe)
 pub const snow_shade = srgb(0xb4cbec)
+const forest = srgb(0x1f4877)
 const needles = srgb(0x1f4a4d)
 
 // Everything that's behind the house, from far to near.
 pub fn color_at(at: Vec2, stage: Stage) -> Rgb {
   var color = sky.color_at(at, stage)
   if at.y > 4 { return color }
-  color = with_mountains(color, at, stage)
+  color = with_hill(color, at, 4, 0.55, stage)
+  color = with_hill(color, at, 3.2, 0.25, stage)
   color = with_woods(color, at, Woods { ground: 0.95, height: 0.6, haze: 0.6 }, stage)
   color = with_woods(color, at, Woods { ground: 0.5, height: 1.25, haze: 0.32 }, stage)
   color = with_tall_trees(color, at, stage)
@@ -21,17 +24,17 @@ pub fn color_at(at: Vec2, stage: Stage) -> Rgb {
 
 // Distant things fade into the horizon, and more so while it's snowing.
 fn seen_through(color: Rgb, haze: F32, stage: Stage) -> Rgb {
-  (color * stage.daylight).mix(stage.horizon, haze + (1 - haze) * haze * stage.snowing)
+  (color * stage.daylight).mix(stage.horizon, haze * mix(haze, 1, stage.snowing))
 }
 
-fn with_mountains(behind: Rgb, at: Vec2, stage: Stage) -> Rgb {
-  ridge = 1.3 + noise(vec2(at.x * 0.33, 4.5)) * 1.5 + noise(vec2(at.x * 1.3, 9.5)) * 0.25
-  gullies = smoothstep(0.4, 0.6, noise(vec2(at.x * 1.4 + at.y * 1.1, at.y * 0.9)))
-  haze = 0.45 + smoothstep(0, 1.2, ridge - at.y) * 0.45
-  behind.mix(
-    seen_through(snow_white.mix(snow_shade * 0.75, gullies), haze, stage),
-    stage.cover(at.y - ridge),
-  )
+// The valley's sides are dark with forest, which gives the icicles something to stand out against.
+fn with_hill(behind: Rgb, at: Vec2, height: F32, haze: F32, stage: Stage) -> Rgb {
+  treetops = paint.from_nearest(at.x, 0.09) * 2.2 * noise(vec2(at.x * 9, height))
+  swell = noise(vec2(at.x * 0.45, height * 3)) * 0.7 + smoothstep(5.5, 1, abs(at.x))
+  below_ridge = height - swell - treetops - at.y
+  trees = forest * (0.85 + noise(vec2(at.x * 24, at.y * 10)) * 0.3)
+  mist = haze + smoothstep(0.2, 2.4, below_ridge) * 0.3
+  behind.mix(seen_through(trees, mist, stage), stage.cover(-below_ridge))
 }
 
 data Woods { ground: F32, height: F32, haze: F32 }

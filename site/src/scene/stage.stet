@@ -3,10 +3,12 @@ import math { tau }
 import shading { Rgb, Vec2, rgb, saturate, smoothstep, srgb, vec2 }
 import ../rules/weather { Weather, minutes_per_day }
 
-// `time` is in real seconds. `day`, `dusk`, `cloud`, `frost` and `snowing` run from 0 to 1.
+// `time` is in real seconds, and `air` in degrees. `day`, `dusk`, `cloud`, `frost` and `snowing`
+// run from 0 to 1.
 pub data Stage {
   time: F32,
   pixel: F32,
+  air: F32,
   day: F32,
   dusk: F32,
   cloud: F32,
@@ -58,6 +60,7 @@ pub fn Stage.new(sky: Weather, minute_of_day: F32, time: F32, pixel: F32) -> Sta
   Stage {
     time,
     pixel,
+    air: sky.air,
     day,
     dusk,
     cloud: sky.cloud,
