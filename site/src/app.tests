@@ -47,3 +47,16 @@ test "the attic glows where there's no insulation" {
     expect looking.is_pink(looking.color(tab, x, 2.84))
   }
 }
+
+test "the west stain is there from the start and spreads, and an east one appears later" {
+  set_time_limit(120s)
+  tab = looking.open()
+  expect looking.is_stained(looking.color(tab, -3.15, 2.6))
+  expect not looking.is_stained(looking.color(tab, -2.8, 2.6))
+  expect not looking.is_stained(looking.color(tab, 3.15, 2.6))
+
+  looking.skip(tab, 130s)
+  expect looking.is_stained(looking.color(tab, -2.85, 2.6))
+  expect looking.is_stained(looking.color(tab, 3.15, 2.6))
+  expect not looking.is_stained(looking.color(tab, 2.3, 2.6))
+}

@@ -42,7 +42,11 @@ pub fn is_pink(seen: TestColor) -> Bool { seen.r > 170 and seen.r > seen.b + 30 
 
 pub fn is_warm(seen: TestColor) -> Bool { seen.r > 120 and seen.r > seen.b + 70 }
 
-// The color at a height above the shingles, which fall by half a meter in each meter from the ridge.
+// The color at a height above the shingles, which fall by half a meter in each meter from the
+// ridge.
 pub fn on_roof(tab: BrowserTab, x: F64, height: F64) -> TestColor {
   color(tab, x, 5.24 - x.abs() / 2.0 + height)
 }
+
+// Clean plaster is nearly white, and a stain is brown.
+pub fn is_stained(seen: TestColor) -> Bool { seen.r > seen.b + 42 }

@@ -3,11 +3,15 @@ import browser
 import graphics as g
 import shading { black }
 import ./rules/weather { minutes_per_day }
+import ./scene/furniture
 import ./scene/land
 import ./scene/loft
 import ./scene/profile { Profile }
 import ./scene/roofing
+import ./scene/room
+import ./scene/shapes
 import ./scene/stage { Stage }
+import ./scene/walls
 import ./world { World }
 
 pub fn draw(shown: World, canvas: HTMLCanvasElement) {
@@ -17,13 +21,27 @@ pub fn draw(shown: World, canvas: HTMLCanvasElement) {
   frame.render_to_screen(black, (edit pass) => {
     pass.camera = camera
     pass.fill(pixel => land.color_at(pixel.position_2d(), stage))
-    loft.draw(edit pass, shown.winter, stage)
+    draw_house(edit pass, shown, stage)
     roofing.draw(edit pass, Profile(shown.winter), stage)
   })
 }
 
+fn draw_house(edit pass: g.RenderPass, shown: World, stage: Stage) {
+  home = shown.winter.home
+  shapes.draw(edit pass, walls.chimney(home, stage.time), :outdoors, stage)
+  room.draw(edit pass, shown.winter, stage)
+  furnishings = furniture.all(home, stage.time) + furniture.clock(minute_of_day(shown))
+  shapes.draw(edit pass, furnishings, :indoors, stage)
+  shapes.draw(edit pass, furniture.flames(home, stage), :glowing, stage)
+  loft.draw(edit pass, shown.winter, stage)
+  shapes.draw(edit pass, walls.shell(), :outdoors, stage)
+}
+
+fn minute_of_day(shown: World) -> F32 {
+  F32(shown.winter.minute.floor_mod(minutes_per_day)) + shown.unspent
+}
+
 // A shader's clock starts over every hour, so that an F32 can keep it smoothly.
 fn stage_of(shown: World, pixel: F32) -> Stage {
-  minute_of_day = F32(shown.winter.minute.floor_mod(minutes_per_day)) + shown.unspent
-  Stage(shown.winter.sky(), minute_of_day, F32(shown.time % 3600.0), pixel)
+  Stage(shown.winter.sky(), minute_of_day(shown), F32(shown.time % 3600.0), pixel)
 }

@@ -1,5 +1,7 @@
 // The hills, the woods and the snowy yard.
-import shading { Rgb, Vec2, abs, exp, floor, fract, mix, noise, random, rgb, smoothstep, srgb, vec2 }
+import shading {
+  Rgb, Vec2, abs, exp, floor, fract, mix, noise, random, rgb, smoothstep, srgb, vec2,
+}
 import ./paint
 import ./plan
 import ./sky

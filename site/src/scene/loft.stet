@@ -1,8 +1,8 @@
 // The attic: its timbers, its insulation, and its air, which is colored by how warm it is.
 import graphics as g
 import shading {
-  Rgb, Rgba, Vec2, abs, clamp, exp, floor, fract, mix, noise, saturate, sin, smoothstep, srgb, transparent,
-  vec2,
+  Rgb, Rgba, Vec2, abs, clamp, exp, floor, fract, mix, noise, saturate, sin, smoothstep, srgb,
+  transparent, vec2,
 }
 import ../rules/attic { column_count }
 import ../rules/house { Bay, bay_count }
