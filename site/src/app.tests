@@ -60,3 +60,14 @@ test "the west stain is there from the start and spreads, and an east one appear
   expect looking.is_stained(looking.color(tab, 3.15, 2.6))
   expect not looking.is_stained(looking.color(tab, 2.3, 2.6))
 }
+
+test "icicles hang from both eaves, and are longer two days on" {
+  set_time_limit(120s)
+  tab = looking.open()
+  (west, east) = (looking.icicle_length(tab, -4.65), looking.icicle_length(tab, 4.65))
+  expect 0.65 < west < 0.95 and 0.55 < east < west
+
+  looking.skip(tab, 130s)
+  expect west + 0.15 < looking.icicle_length(tab, -4.65) < 1.35
+  expect east + 0.15 < looking.icicle_length(tab, 4.65) < 1.35
+}

@@ -50,3 +50,11 @@ pub fn on_roof(tab: BrowserTab, x: F64, height: F64) -> TestColor {
 
 // Clean plaster is nearly white, and a stain is brown.
 pub fn is_stained(seen: TestColor) -> Bool { seen.r > seen.b + 42 }
+
+// How far down from the eave an icicle can be seen, to the nearest tenth of a meter. It's much
+// paler than the forest behind it, and a drop on it is bluer.
+pub fn icicle_length(tab: BrowserTab, x: F64) -> F64 {
+  var length = 0.0
+  while length < 1.5 and color(tab, x, 2.61 - length).b > 190 { length += 0.1 }
+  length
+}

@@ -3,6 +3,7 @@ import browser
 import graphics as g
 import shading { black }
 import ./rules/weather { minutes_per_day }
+import ./scene/eaves
 import ./scene/furniture
 import ./scene/land
 import ./scene/loft
@@ -23,7 +24,15 @@ pub fn draw(shown: World, canvas: HTMLCanvasElement) {
     pass.fill(pixel => land.color_at(pixel.position_2d(), stage))
     draw_house(edit pass, shown, stage)
     roofing.draw(edit pass, Profile(shown.winter), stage)
+    draw_eaves(edit pass, shown, stage)
   })
+}
+
+fn draw_eaves(edit pass: g.RenderPass, shown: World, stage: Stage) {
+  spikes = eaves.spikes(shown.winter, shown.unspent) + shown.falling.spikes()
+  eaves.draw_icicles(edit pass, spikes, stage)
+  eaves.draw_heaps(edit pass, shown.winter, stage)
+  shapes.draw(edit pass, shown.falling.shapes(), :outdoors, stage)
 }
 
 fn draw_house(edit pass: g.RenderPass, shown: World, stage: Stage) {

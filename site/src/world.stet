@@ -3,6 +3,7 @@ import shading { Camera2d }
 import ./rules/house { House }
 import ./rules/winter { Winter }
 import ./scene/camera
+import ./scene/debris { Debris }
 
 pub table Pace | label: Str | minutes_per_second: F32 {
   paused       | "Pause"    | 0.0
@@ -14,6 +15,7 @@ pub table Pace | label: Str | minutes_per_second: F32 {
 // `aspect` is the picture's width over its height.
 pub type World {
   pub readonly winter: Winter,
+  pub readonly falling: Debris = Debris(),
   pub pace: Pace = :steady,
   pub aspect: F32 = 1.6,
   pub readonly unspent: F32 = 0,
@@ -28,7 +30,16 @@ pub fn World.step(edit self, seconds: F32) {
   @time += seconds
   @unspent += seconds * @pace.minutes_per_second
   while @unspent >= 1 {
-    @winter.step()
+    @pass_minute()
     @unspent -= 1
+  }
+
+  @falling.step(@winter, seconds)
+}
+
+fn World.pass_minute(edit self) {
+  @winter.step()
+  for half in @winter.roofs {
+    for fall in half.falls { @falling.add_fall(half.side, fall) }
   }
 }

@@ -17,7 +17,7 @@ pub const breaking_length: F32 = 1.45
 
 // A drop gathers for a few minutes, and then runs down at so many meters a minute.
 const gathering_minutes: F32 = 6
-const running_speed: F32 = 0.03
+pub const running_speed: F32 = 0.03
 
 // The share of the water that comes to each icicle, from the edge of the roof inward.
 const shares: [F32; icicle_count] = [0.3, 0.07, 0.2, 0.04, 0.17, 0.06, 0.12, 0.04]

@@ -80,13 +80,15 @@ fn with_fir(behind: Rgb, at: Vec2, height: F32, haze: F32, stage: Stage) -> Rgb 
 }
 
 // The height of the snow in the yard, which is only scenery.
-pub fn yard_y(x: F32) -> F32 { 0.1 + noise(vec2(x * 0.55, 2.5)) * 0.14 }
+fn yard_y(x: F32) -> F32 { 0.1 + noise(vec2(x * 0.55, 2.5)) * 0.14 }
 
 fn yard(at: Vec2, stage: Stage) -> Rgb {
   drifts = noise(vec2(at.x * 0.5, at.y * 4 + noise(at * 0.7) * 2))
-  snow = snow_white.mix(snow_shade, smoothstep(0.35, 0.9, drifts) * 0.45)
+  snow_white.mix(snow_shade, smoothstep(0.35, 0.9, drifts) * 0.45) * yard_light(at, stage)
+}
 
-  // After dark, the lamplight spills out of the open side of the house.
-  spill = exp(-max(abs(at.x) - plan.wall_x + 0.6, 0) * 1.6 + min(at.y, 0) * 1.6) * (1 - stage.day)
-  snow * (stage.daylight + rgb(0.55, 0.3, 0) * spill)
+// After dark, the lamplight spills out of the open side of the house.
+pub fn yard_light(at: Vec2, stage: Stage) -> Rgb {
+  spill = smoothstep(1.2, -1.2, abs(at.x) - plan.wall_x + at.y) * exp(min(at.y, 0) * 1.6)
+  stage.daylight + rgb(0.5, 0.27, 0) * (spill * (1 - stage.day))
 }
