@@ -1,4 +1,4 @@
-import test_tabs { css, open_tab, wait }
+import test_tabs { BrowserTab, css, open_tab, wait }
 import ./looking
 
 with test_tabs
@@ -70,4 +70,21 @@ test "icicles hang from both eaves, and are longer two days on" {
   looking.skip(tab, 130s)
   expect west + 0.15 < looking.icicle_length(tab, -4.65) < 1.35
   expect east + 0.15 < looking.icicle_length(tab, 4.65) < 1.35
+}
+
+// Counts the pale points on a few lines across the dark forest.
+fn flakes_seen(tab: BrowserTab) -> Int {
+  [1.7, 1.9, 2.1, 2.3].sum(y => looking.count_along(tab, (4.9, y), (5.6, y), seen => seen.r > 150))
+}
+
+test "flakes fall in Tuesday's storm, and the leak drips into a pail" {
+  set_time_limit(120s)
+  tab = looking.open()
+  expect flakes_seen(tab) == 0
+  expect not looking.is_water(looking.color(tab, 3.24, 0.43))
+
+  looking.skip(tab, 70s)
+  expect flakes_seen(tab) > 0
+  expect looking.is_water(looking.color(tab, -3.24, 0.43))
+  expect looking.count_along(tab, (-3.24, 0.8), (-3.24, 2.68), looking.is_water) > 0
 }

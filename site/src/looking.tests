@@ -58,3 +58,16 @@ pub fn icicle_length(tab: BrowserTab, x: F64) -> F64 {
   while length < 1.5 and color(tab, x, 2.61 - length).b > 190 { length += 0.1 }
   length
 }
+
+// How many of a row of points, two centimeters apart, have a color that passes a test.
+pub fn count_along(tab: BrowserTab, from: (F64, F64), to: (F64, F64), passes: fn(TestColor) -> Bool) -> Int {
+  (across, up) = (to.0 - from.0, to.1 - from.1)
+  steps = (max(across.abs(), up.abs()) / 0.02).to_int_clamped(1, 500)
+  var count = 0
+  for step in 0..=steps {
+    t = F64(step) / F64(steps)
+    if passes(color(tab, from.0 + across * t, from.1 + up * t)) { count += 1 }
+  }
+
+  count
+}

@@ -4,8 +4,10 @@ import graphics as g
 import shading { black }
 import ./rules/weather { minutes_per_day }
 import ./scene/eaves
+import ./scene/flakes
 import ./scene/furniture
 import ./scene/land
+import ./scene/leaks
 import ./scene/loft
 import ./scene/profile { Profile }
 import ./scene/roofing
@@ -22,6 +24,7 @@ pub fn draw(shown: World, canvas: HTMLCanvasElement) {
   frame.render_to_screen(black, (edit pass) => {
     pass.camera = camera
     pass.fill(pixel => land.color_at(pixel.position_2d(), stage))
+    flakes.draw(edit pass, stage)
     draw_house(edit pass, shown, stage)
     roofing.draw(edit pass, Profile(shown.winter), stage)
     draw_eaves(edit pass, shown, stage)
@@ -44,6 +47,7 @@ fn draw_house(edit pass: g.RenderPass, shown: World, stage: Stage) {
   shapes.draw(edit pass, furniture.flames(home, stage), :glowing, stage)
   loft.draw(edit pass, shown.winter, stage)
   shapes.draw(edit pass, walls.shell(), :outdoors, stage)
+  for half in shown.winter.roofs { shapes.draw(edit pass, leaks.of(half, stage.time), :glowing, stage) }
 }
 
 fn minute_of_day(shown: World) -> F32 {

@@ -26,8 +26,8 @@ data Palette { zenith: Rgb, horizon: Rgb, light: Rgb }
 const noon = Palette { zenith: srgb(0x3f86d6), horizon: srgb(0xc4e2f5), light: rgb(1, 0.99, 0.97) }
 
 const overcast = Palette {
-  zenith: srgb(0x66799a),
-  horizon: srgb(0xb9c5d6),
+  zenith: srgb(0x566a8f),
+  horizon: srgb(0xa5b5cf),
   light: rgb(0.86, 0.9, 0.97),
 }
 
