@@ -88,3 +88,42 @@ test "flakes fall in Tuesday's storm, and the leak drips into a pail" {
   expect looking.is_water(looking.color(tab, -3.24, 0.43))
   expect looking.count_along(tab, (-3.24, 0.8), (-3.24, 2.68), looking.is_water) > 0
 }
+
+test "insulation that's dragged in shows in its bays, and the glow over them fades" {
+  set_time_limit(120s)
+  tab = looking.open()
+  looking.point_at(tab, -2.1, 3.2)
+  expect tab.texts(css(".hint")) == ["Lay insulation"]
+  for _ in 0..3 { looking.drag(tab, (-2.1, 3.2), (-1.5, 3.2)) }
+  expect tab.texts(css(".hint")) == ["Fully insulated"]
+
+  looking.skip(tab, 10s)
+  expect looking.is_pink(looking.color(tab, -1.5, 3.13))
+  expect not looking.is_pink(looking.color(tab, -0.9, 3.13))
+  expect not looking.is_warm(looking.color(tab, -1.5, 3.6))
+  expect looking.is_warm(looking.color(tab, 1.5, 3.6))
+}
+
+// Counts the pale blue points on lines across the west half of the attic.
+fn draft_seen(tab: BrowserTab) -> Int {
+  [-2.4, -1.9, -1.4, -0.9].sum(x => {
+    under_roof = 5.0 + x / 2.0
+    looking.count_along(
+      tab,
+      (x, under_roof - 0.7),
+      (x, under_roof),
+      seen => seen.b > 170 and seen.b > seen.r,
+    )
+  })
+}
+
+test "opening the vents sends a draft under the roof" {
+  set_time_limit(120s)
+  tab = looking.open()
+  expect draft_seen(tab) == 0
+  looking.touch(tab, -3.9, 2.72)
+  looking.touch(tab, 0.0, 5.76)
+  expect tab.texts(css(".hint")) == ["Shut this vent"]
+  looking.skip(tab, 1s)
+  expect draft_seen(tab) > 0
+}

@@ -60,7 +60,12 @@ pub fn icicle_length(tab: BrowserTab, x: F64) -> F64 {
 }
 
 // How many of a row of points, two centimeters apart, have a color that passes a test.
-pub fn count_along(tab: BrowserTab, from: (F64, F64), to: (F64, F64), passes: fn(TestColor) -> Bool) -> Int {
+pub fn count_along(
+  tab: BrowserTab,
+  from: (F64, F64),
+  to: (F64, F64),
+  passes: fn(TestColor) -> Bool,
+) -> Int {
   (across, up) = (to.0 - from.0, to.1 - from.1)
   steps = (max(across.abs(), up.abs()) / 0.02).to_int_clamped(1, 500)
   var count = 0
@@ -71,3 +76,17 @@ pub fn count_along(tab: BrowserTab, from: (F64, F64), to: (F64, F64), passes: fn
 
   count
 }
+
+pub fn point_at(tab: BrowserTab, x: F64, y: F64) {
+  (across, down) = pixel_of(tab, x, y)
+  tab.point_at(css("canvas"), across, down)
+}
+
+pub fn drag(tab: BrowserTab, from: (F64, F64), to: (F64, F64)) {
+  point_at(tab, from.0, from.1)
+  tab.pointer_down()
+  point_at(tab, to.0, to.1)
+  tab.pointer_up()
+}
+
+pub fn touch(tab: BrowserTab, x: F64, y: F64) { drag(tab, (x, y), (x, y)) }

@@ -14,6 +14,7 @@ import ./scene/roofing
 import ./scene/room
 import ./scene/shapes
 import ./scene/stage { Stage }
+import ./scene/vents
 import ./scene/walls
 import ./world { World }
 
@@ -28,6 +29,8 @@ pub fn draw(shown: World, canvas: HTMLCanvasElement) {
     draw_house(edit pass, shown, stage)
     roofing.draw(edit pass, Profile(shown.winter), stage)
     draw_eaves(edit pass, shown, stage)
+    shapes.draw(edit pass, vents.hardware(shown.winter.home), :outdoors, stage)
+    shapes.draw(edit pass, vents.drafts(shown.winter.home, stage.time), :glowing, stage)
   })
 }
 
@@ -47,7 +50,9 @@ fn draw_house(edit pass: g.RenderPass, shown: World, stage: Stage) {
   shapes.draw(edit pass, furniture.flames(home, stage), :glowing, stage)
   loft.draw(edit pass, shown.winter, stage)
   shapes.draw(edit pass, walls.shell(), :outdoors, stage)
-  for half in shown.winter.roofs { shapes.draw(edit pass, leaks.of(half, stage.time), :glowing, stage) }
+  for half in shown.winter.roofs {
+    shapes.draw(edit pass, leaks.of(half, stage.time), :glowing, stage)
+  }
 }
 
 fn minute_of_day(shown: World) -> F32 {

@@ -2,6 +2,7 @@
 import browser
 import gpu
 import graphics
+import shading { Vec2, vec2 }
 import ./picture
 import ./world { World }
 
@@ -37,3 +38,19 @@ pub fn play(canvas: HTMLCanvasElement) {
     }
   }
 }
+
+// ## The pointer
+
+fn across_picture(event: PointerEvent) -> Vec2 {
+  vec2(F32(event.x / max(event.width, 1.0)), F32(event.y / max(event.height, 1.0)))
+}
+
+pub fn press(event: PointerEvent) {
+  if event.button == 0 { @shown.press(across_picture(event)) }
+}
+
+pub fn point(event: PointerEvent) { @shown.point(across_picture(event)) }
+
+pub fn release() { @shown.release() }
+
+pub fn leave() { @shown.leave() }

@@ -1,9 +1,11 @@
 // The winter as it's watched: it runs at some pace, and is seen through a camera.
-import shading { Camera2d }
+import shading { Camera2d, Vec2 }
+import ./hand { Grip }
 import ./rules/house { House }
 import ./rules/winter { Winter }
 import ./scene/camera
 import ./scene/debris { Debris }
+import ./targets { Target }
 
 pub table Pace | label: Str | minutes_per_second: F32 {
   paused       | "Pause"    | 0.0
@@ -12,10 +14,13 @@ pub table Pace | label: Str | minutes_per_second: F32 {
 }
 
 // `unspent` is how much of the winter's next minute has gone by, and `time` is in real seconds.
-// `aspect` is the picture's width over its height.
+// `aspect` is the picture's width over its height, and `pointer` runs from (0, 0) to (1, 1) across
+// it.
 pub type World {
   pub readonly winter: Winter,
   pub readonly falling: Debris = Debris(),
+  pub readonly pointer: Vec2? = none,
+  pub readonly grip: Grip? = none,
   pub pace: Pace = :steady,
   pub aspect: F32 = 1.6,
   pub readonly unspent: F32 = 0,
@@ -25,6 +30,33 @@ pub type World {
 pub fn World.new() -> World { World { winter: Winter(House {}) } }
 
 pub fn World.camera(self) -> Camera2d { camera.whole_house.camera(@aspect) }
+
+// ## Touching
+
+fn World.place_of(self, pointer: Vec2) -> Vec2 { @camera().top_left + pointer * @camera().size }
+
+pub fn World.press(edit self, pointer: Vec2) {
+  @pointer = pointer
+  @grip = hand.press(edit @winter, @place_of(pointer))
+}
+
+pub fn World.point(edit self, pointer: Vec2) {
+  @pointer = pointer
+  place = @place_of(pointer)
+  if edit @grip is some(grip) { grip.drag(edit @winter, place) }
+}
+
+pub fn World.release(edit self) { @grip = none }
+
+pub fn World.leave(edit self) { (@pointer, @grip) = (none, none) }
+
+// What's being held, or else what the pointer is over.
+pub fn World.target(self) -> Target {
+  if @grip is some(grip) { return grip.target }
+  targets.at(@place_of(@pointer else return :nothing))
+}
+
+// ## Passing time
 
 pub fn World.step(edit self, seconds: F32) {
   @time += seconds

@@ -3,10 +3,12 @@
 // A bay is the space between two ceiling joists. They're counted from the west wall.
 pub const bay_count = 12
 pub const most_layers = 3
+pub const coolest = 10
+pub const warmest = 26
 
 pub type Bay = Int where 0 <= it < bay_count
 pub type Layers = Int where 0 <= it <= most_layers
-pub type Thermostat = Int where 10 <= it <= 26
+pub type Thermostat = Int where coolest <= it <= warmest
 
 pub table Vent | label: Str {
   west_soffit  | "West soffit"

@@ -113,7 +113,8 @@ pub fn draw_heaps(edit pass: g.RenderPass, season: Winter, stage: Stage) {
     (pixel, _) => {
       at = pixel.position_2d()
       below_top = bank_y(at.x, if at.x < 0 { west } else { east }) - at.y
-      clods = smoothstep(0, 0.3, below_top) * smoothstep(0.05, 0.3, at.y) * (0.5 + noise(at * 6) * 0.5)
+      clods =
+        smoothstep(0, 0.3, below_top) * smoothstep(0.05, 0.3, at.y) * (0.5 + noise(at * 6) * 0.5)
       snow = snow_white.mix(snow_shade, clods * 0.6) * land.yard_light(at, stage)
       snow.with_alpha(
         stage.cover(-below_top) * smoothstep(-0.2, -0.02, at.y) * smoothstep(7, 6, abs(at.x))

@@ -6,7 +6,8 @@ import ./stage { Stage }
 
 const most_flakes = 4000
 
-// The flakes wrap around within this much of the world, which is wider than a window is likely to be.
+// The flakes wrap around within this much of the world, which is wider than a window is likely to
+// be.
 const field = vec2(26, 12)
 
 data Flake { at: Vec2, radius: F32 }
@@ -15,7 +16,8 @@ data Flake { at: Vec2, radius: F32 }
 fn flake(number: Int, time: F32) -> Flake {
   nearness = random(3 * number)
   start = vec2(random(3 * number + 1), random(3 * number + 2))
-  drift = vec2(0.35, -0.8) * ((0.5 + nearness) * time) + vec2(sin(time * 1.4 + nearness * 80) * 0.12, 0)
+  drift =
+    vec2(0.35, -0.8) * ((0.5 + nearness) * time) + vec2(sin(time * 1.4 + nearness * 80) * 0.12, 0)
   wrapped = (start + drift / field).map(fract)
   Flake { at: (wrapped - vec2(0.5, 0.1)) * field, radius: 0.012 + nearness * nearness * 0.024 }
 }

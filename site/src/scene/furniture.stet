@@ -91,7 +91,7 @@ fn fireplace() -> List<Shape> {
 }
 
 fn thermostat(home: House) -> List<Shape> {
-  warmth = F32(home.thermostat - 10) / 16
+  warmth = F32(home.thermostat - house.coolest) / F32(house.warmest - house.coolest)
   (bulb, color) = (dial - vec2(0, 0.11), srgb(0x2f8fe0).mix(srgb(0xe8361f), warmth))
   [
     block(dial.x, dial.y - 0.19, 0.19, 0.38, walnut, rounding: 0.04),

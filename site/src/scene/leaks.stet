@@ -25,7 +25,10 @@ pub fn of(half: Roof, time: F32) -> List<Shape> {
     parts.push(drip(from, loft.floor_y + 0.1, time * 1.1 + random(patch)))
   }
 
-  if half.is_leaking() { parts.push(drip(room.stain_center(half.side), pail_y + 0.1, time * 0.7)) }
+  if half.is_leaking() {
+    parts.push(drip(room.stain_center(half.side), pail_y + 0.1, time * 0.7))
+  }
+
   parts + pail(half)
 }
 
@@ -34,7 +37,12 @@ fn drip(from: Vec2, to_y: F32, cycles: F32) -> Shape {
   age = fract(cycles)
   fallen = saturate((age - 0.45) / 0.55).powi(2)
   at = vec2(from.x, mix(from.y, to_y, fallen) - 0.015)
-  rod(at, at + vec2(0, fallen * 0.05), 0.018 * saturate(0.4 + age * 1.5), water.mix(bright_water, 0.3))
+  rod(
+    at,
+    at + vec2(0, fallen * 0.05),
+    0.018 * saturate(0.4 + age * 1.5),
+    water.mix(bright_water, 0.3),
+  )
 }
 
 // The pail is cut open like the house, to show how full it is.

@@ -47,6 +47,7 @@ fn with_clouds(behind: Rgb, at: Vec2, stage: Stage) -> Rgb {
   drifted = vec2(at.x * 0.28 - stage.time * 0.03, at.y * 0.95)
   billows = noise(drifted) * 0.6 + noise(drifted * 2.3) * 0.27 + noise(drifted * 5.7) * 0.13
   thickness = smoothstep(0, 0.3, billows - 0.66 + stage.cloud * 0.36) * smoothstep(1.6, 3.6, at.y)
-  lit = stage.horizon.mix(stage.daylight, 0.25 + stage.day * 0.4 - stage.cloud * 0.25) * (1 - stage.cloud * stage.cloud * 0.5)
+  lit = stage.horizon.mix(stage.daylight, 0.25 + stage.day * 0.4 - stage.cloud * 0.25)
+    * (1 - stage.cloud * stage.cloud * 0.5)
   behind.mix(lit, thickness * 0.7)
 }

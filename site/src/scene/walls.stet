@@ -13,8 +13,8 @@ const stone = srgb(0x7b8190)
 pub const brick = srgb(0xa8533d)
 pub const mortar = srgb(0xcdb5a0)
 
-pub const chimney_x: F32 = 0.7
-const chimney_top: F32 = 5.8
+pub const chimney_x: F32 = 0.78
+const chimney_top: F32 = 5.7
 
 pub fn shell() -> List<Shape> {
   var parts = List<Shape>()
