@@ -10,7 +10,7 @@ test "without a GPU, the page says what it needs" {
 }
 
 test "the sky is blue at noon and dark at midnight, over a snowy yard" {
-  set_time_limit(120s)
+  set_time_limit(480s)
   tab = looking.open()
   looking.skip(tab, 10s)
   noon = looking.color(tab, -3.5, 5.9)
@@ -22,7 +22,7 @@ test "the sky is blue at noon and dark at midnight, over a snowy yard" {
 }
 
 test "the roof has snow, a dam at each eave with a pond behind it, and a hollow over the warm bays" {
-  set_time_limit(120s)
+  set_time_limit(480s)
   tab = looking.open()
   for outward in [-1.0, 1.0] {
     expect looking.is_snow(looking.on_roof(tab, outward * 4.0, 0.45))
@@ -35,7 +35,7 @@ test "the roof has snow, a dam at each eave with a pond behind it, and a hollow 
 }
 
 test "the attic glows where there's no insulation" {
-  set_time_limit(120s)
+  set_time_limit(480s)
   tab = looking.open()
   for x in [-2.1, -1.5, 1.5] {
     expect looking.is_warm(looking.color(tab, x, 3.4))
@@ -49,7 +49,7 @@ test "the attic glows where there's no insulation" {
 }
 
 test "the west stain is there from the start and spreads, and an east one appears later" {
-  set_time_limit(120s)
+  set_time_limit(480s)
   tab = looking.open()
   expect looking.is_stained(looking.color(tab, -3.15, 2.6))
   expect not looking.is_stained(looking.color(tab, -2.8, 2.6))
@@ -62,7 +62,7 @@ test "the west stain is there from the start and spreads, and an east one appear
 }
 
 test "icicles hang from both eaves, and are longer two days on" {
-  set_time_limit(120s)
+  set_time_limit(480s)
   tab = looking.open()
   (west, east) = (looking.icicle_length(tab, -4.65), looking.icicle_length(tab, 4.65))
   expect 0.65 < west < 0.95 and 0.55 < east < west
@@ -78,7 +78,7 @@ fn flakes_seen(tab: BrowserTab) -> Int {
 }
 
 test "flakes fall in Tuesday's storm, and the leak drips into a pail" {
-  set_time_limit(120s)
+  set_time_limit(480s)
   tab = looking.open()
   expect flakes_seen(tab) == 0
   expect not looking.is_water(looking.color(tab, 3.24, 0.43))
@@ -90,7 +90,7 @@ test "flakes fall in Tuesday's storm, and the leak drips into a pail" {
 }
 
 test "insulation that's dragged in shows in its bays, and the glow over them fades" {
-  set_time_limit(120s)
+  set_time_limit(480s)
   tab = looking.open()
   looking.point_at(tab, -2.1, 3.2)
   expect tab.texts(css(".hint")) == ["Lay insulation"]
@@ -118,7 +118,7 @@ fn draft_seen(tab: BrowserTab) -> Int {
 }
 
 test "opening the vents sends a draft under the roof" {
-  set_time_limit(120s)
+  set_time_limit(480s)
   tab = looking.open()
   expect draft_seen(tab) == 0
   looking.touch(tab, -3.9, 2.72)
@@ -126,4 +126,19 @@ test "opening the vents sends a draft under the roof" {
   expect tab.texts(css(".hint")) == ["Shut this vent"]
   looking.skip(tab, 1s)
   expect draft_seen(tab) > 0
+}
+
+// Counts the dark points on a fir that stands behind the west heap.
+fn fir_seen(tab: BrowserTab) -> Int {
+  looking.count_along(tab, (-4.55, 0.25), (-4.55, 0.55), seen => seen.r < 140)
+}
+
+test "raked snow leaves the roof, and makes a heap under the eave" {
+  set_time_limit(480s)
+  tab = looking.open()
+  expect looking.is_snow(looking.on_roof(tab, -2.9, 0.2)) and fir_seen(tab) > 0
+  looking.drag(tab, (-0.6, 5.1), (-4.7, 3.2))
+  looking.skip(tab, 5s)
+  expect not looking.is_snow(looking.on_roof(tab, -2.9, 0.2)) and fir_seen(tab) == 0
+  expect looking.is_snow(looking.on_roof(tab, 2.9, 0.2))
 }

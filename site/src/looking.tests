@@ -8,7 +8,7 @@ pub fn open() -> BrowserTab {
   tab.resize(1280, 720)
   tab.set_frame_rate(4)
   tab.visit("/")
-  wait(500ms)
+  skip(tab, 500ms)
   tab
 }
 

@@ -1,24 +1,49 @@
 // What a touch would land on.
 import shading { Vec2 }
 import ./rules/house { Bay, Vent }
+import ./rules/icicles
+import ./rules/roof { Side }
+import ./rules/slope { Icicle, icicle_count }
 import ./rules/winter { Winter }
+import ./scene/eaves
 import ./scene/furniture
 import ./scene/loft
 import ./scene/plan
+import ./scene/profile
 import ./scene/vents
 
-pub type Target = nothing | bay(Bay) | vent(Vent) | thermostat
+pub type Target = nothing | bay(Bay) | vent(Vent) | thermostat | snow | dam | icicle
 
 // Small things come first, and can be hit from a little way off.
-pub fn at(point: Vec2) -> Target {
+pub fn at(season: Winter, point: Vec2) -> Target {
   for vent in Vent.all {
     reach: F32 = if vent is :ridge { 0.36 } else { 0.2 }
     if (point - vents.center_of(vent)).length() < reach { return :vent(vent) }
   }
 
   if (point - furniture.dial).length() < 0.3 { return :thermostat }
-  is_in_attic = point.x.abs() < plan.wall_x and plan.ceiling_y < point.y < plan.roof_y(point.x)
+  if icicle_at(season, point) is not none { return :icicle }
+  if point.y > plan.roof_y(point.x) { return on_roof(season, point) }
+  is_in_attic = point.x.abs() < plan.wall_x and point.y > plan.ceiling_y
   if is_in_attic { :bay(loft.bay_at(point.x)) } else { :nothing }
+}
+
+fn on_roof(season: Winter, point: Vec2) -> Target {
+  (side, patch) = profile.patch_at(point.x)
+  (layers, height) = (profile.layers_on(season.roof(side), patch), point.y - plan.roof_y(point.x))
+  if point.x.abs() > plan.eave_x + 0.2 or height > layers.blanket + 0.3 { return :nothing }
+  if layers.ice > 0.01 and (height < layers.ice or layers.snow < 0.01) { :dam } else { :snow }
+}
+
+pub fn icicle_at(season: Winter, point: Vec2) -> (Side, Icicle)? {
+  side = plan.side_of(point.x)
+  for icicle in 0..icicle_count {
+    from_root = eaves.root_of(side, icicle) - point
+    length = icicles.length(season.roof(side).account, icicle)
+    if from_root.x.abs() < 0.05 and 0 < from_root.y < length { return (side, icicle) }
+  }
+
+  none
 }
 
 // What touching it would do.
@@ -29,5 +54,8 @@ pub fn hint(season: Winter, target: Target) -> Text? {
     :bay(_) => "Lay insulation"
     :vent(vent) => if season.home.has_open(vent) { "Shut this vent" } else { "Open this vent" }
     :thermostat => "{season.home.thermostat} °C. Drag up or down"
+    :snow => "Rake the snow"
+    :dam => "Chip the ice"
+    :icicle => "Snap it off"
   }
 }

@@ -37,13 +37,13 @@ fn World.place_of(self, pointer: Vec2) -> Vec2 { @camera().top_left + pointer * 
 
 pub fn World.press(edit self, pointer: Vec2) {
   @pointer = pointer
-  @grip = hand.press(edit @winter, @place_of(pointer))
+  @grip = hand.press(edit @winter, edit @falling, @place_of(pointer))
 }
 
 pub fn World.point(edit self, pointer: Vec2) {
   @pointer = pointer
   place = @place_of(pointer)
-  if edit @grip is some(grip) { grip.drag(edit @winter, place) }
+  if edit @grip is some(grip) { grip.drag(edit @winter, edit @falling, place) }
 }
 
 pub fn World.release(edit self) { @grip = none }
@@ -53,7 +53,7 @@ pub fn World.leave(edit self) { (@pointer, @grip) = (none, none) }
 // What's being held, or else what the pointer is over.
 pub fn World.target(self) -> Target {
   if @grip is some(grip) { return grip.target }
-  targets.at(@place_of(@pointer else return :nothing))
+  targets.at(@winter, @place_of(@pointer else return :nothing))
 }
 
 // ## Passing time

@@ -45,13 +45,13 @@ pub fn Fringe.step(edit self, edit account: Slope, sky: Weather, edit falls: Lis
   for icicle in 0..icicle_count {
     _ = account.warm(place_of(icicle), heat.from_sky(sky) / 8, :above)
     @run_drop(edit account, icicle, sky, edit falls)
-    if length(account, icicle) > breaking_length { snap(edit account, icicle, edit falls) }
+    if length(account, icicle) > breaking_length { falls.push(snap(edit account, icicle)) }
   }
 }
 
-pub fn snap(edit account: Slope, icicle: Icicle, edit falls: List<Fall>) {
-  falls.push(:broken(icicle, length(account, icicle)))
-  account.snap(icicle)
+pub fn snap(edit account: Slope, icicle: Icicle) -> Fall {
+  ice = account.chip(place_of(icicle), account.places[place_of(icicle)].ice)
+  :broken(icicle, length_of(ice))
 }
 
 // The water that comes over the edge goes to one icicle until it makes a drop, and then to another.

@@ -5,7 +5,7 @@ import ./heat
 import ./icicles { Fall, Fringe }
 import ./origins { Origins }
 import ./parcel { Mass }
-import ./slope { Patch, Slope, millimeter, overhang_patches, patch_count }
+import ./slope { Icicle, Patch, Slope, millimeter, overhang_patches, patch_count }
 import ./weather { Weather, minutes_per_day }
 
 pub table Side | label: Str {
@@ -94,6 +94,20 @@ fn Roof.thaw_heap(edit self, sky: Weather) {
   melted = @account.warm(slope.heap, 10 * heat.from_sky(sky), :above)
   _ = @account.drain(slope.heap, melted)
 }
+
+// ## What the homeowner does
+
+// Clears a patch of snow, and returns how much there was.
+pub fn Roof.rake(edit self, patch: Patch) -> Mass {
+  @account.rake(patch, @account.places[patch].snow)
+}
+
+// Takes a few centimeters off a patch's ice, and returns how much that was.
+pub fn Roof.chip(edit self, patch: Patch) -> Mass { @account.chip(patch, 50 * millimeter) }
+
+pub fn Roof.snap(edit self, icicle: Icicle) -> Fall { icicles.snap(edit @account, icicle) }
+
+// ## Measurements
 
 // The greatest thickness of ice, in meters.
 pub fn Roof.dam_height(self) -> F32 {

@@ -119,15 +119,18 @@ pub fn Slope.rake(edit self, patch: Patch, most: Mass) -> Mass {
   raked
 }
 
-// Breaks an icicle off, so that its ice lands on the heap.
-pub fn Slope.snap(edit self, icicle: Icicle) {
-  claim @places[place_of(icicle)].ice == 0
-  claim @places[heap].ice == (old @places)[heap].ice + (old @places)[place_of(icicle)].ice
+// Breaks up to `most` of the ice off an icicle or a patch, and returns how much lands on the heap.
+pub fn Slope.chip(edit self, place: Place, most: Mass) -> Mass {
+  require place != heap
+  claim result == min((old @places)[place].ice, most)
+  claim @places[place].ice == (old @places)[place].ice - result
+  claim @places[heap].ice == (old @places)[heap].ice + result
   claim is_only_moved(old self, self) and @runoff == old @runoff
 
-  ice = @places[place_of(icicle)].ice
-  @places[place_of(icicle)].ice = 0
-  @places[heap].ice += ice
+  chipped = min(@places[place].ice, most)
+  @places[place].ice -= chipped
+  @places[heap].ice += chipped
+  chipped
 }
 
 // ## Ponds and leaks

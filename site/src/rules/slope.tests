@@ -6,7 +6,7 @@ test "snow can be followed from the roof to an icicle, the heap and the ground" 
   expect slope.pour(0, place_of(2), 400) == 400
   expect slope.chill(place_of(2), 150 * 334) == 150
   expect slope.drain(place_of(2), 1000) == 250
-  slope.snap(2)
+  expect slope.chip(place_of(2), 1000) == 150
 
   expect slope.places[0] == Parcel { snow: 200, water: 100 }
   expect slope.places[heap] == Parcel { snow: 300, ice: 150 }

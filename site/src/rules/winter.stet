@@ -9,7 +9,7 @@ pub type Winter {
   pub home: House,
   pub readonly minute: Int = weather.first_minute,
   pub readonly loft: Attic = Attic(),
-  pub readonly roofs: [Roof; 2] = [Roof(:west), Roof(:east)],
+  pub roofs: [Roof; 2] = [Roof(:west), Roof(:east)],
 }
 
 const waking_minute = 8 * 60
@@ -23,7 +23,7 @@ pub fn Winter.new(home: House) -> Winter {
 
 pub fn Winter.sky(self) -> Weather { weather.at(@minute) }
 
-pub fn Winter.roof(self, side: Side) -> read Roof { @roofs[Int(side)] }
+pub fn Winter.roof(self, side: Side) -> edit Roof { @roofs[Int(side)] }
 
 pub fn Winter.step(edit self) {
   sky = @sky()

@@ -1,17 +1,20 @@
 // Things on their way to the ground. They're only for show, since the account has them there
 // already.
-import shading { Vec2, random, vec2 }
+import shading { Vec2, fract, random, vec2 }
 import ../rules/icicles { Fall }
 import ../rules/roof { Side }
 import ../rules/winter { Winter }
 import ./eaves { Spike }
+import ./land { snow_shade, snow_white }
+import ./plan
+import ./profile
 import ./roofing { bright_water, pale_ice }
 import ./shapes { Shape }
 
 // Things fall a little slowly, so that the eye can follow them.
 const gravity: F32 = 6
 
-type Kind = drop | splash | icicle | shard
+type Kind = drop | splash | icicle | shard | clod
 
 // `at` is a piece's lowest point, and `size` is an icicle's length or anything else's radius.
 data Piece { kind: Kind, at: Vec2, velocity: Vec2 = Vec2.zero(), size: F32 }
@@ -35,10 +38,18 @@ pub fn Debris.add_fall(edit self, side: Side, fall: Fall) {
   })
 }
 
+// Snow that's been raked from this place and to this depth.
+pub fn Debris.add_clods(edit self, at: Vec2, depth: F32) {
+  @burst(:clod, at, (depth * 10).ceil().to_int_clamped(0, 5), 0.03 + depth * 0.09, 1.2)
+}
+
+pub fn Debris.add_chips(edit self, at: Vec2) { @burst(:shard, at, 2, 0.025, 1.8) }
+
 pub fn Debris.step(edit self, season: Winter, seconds: F32) {
   for edit piece in @pieces {
     piece.velocity.y -= gravity * seconds
     piece.at += piece.velocity * seconds
+    if piece.kind is :clod | :shard { piece.slide(season, seconds) }
   }
 
   landed = @pieces.filter(piece => piece.has_landed(season))
@@ -48,6 +59,15 @@ pub fn Debris.step(edit self, season: Winter, seconds: F32) {
     if piece.kind is :drop { @burst(:splash, at, 2, 0.008, 1) }
     if piece.kind is :icicle { @burst(:shard, at, 16, 0.02 + piece.size * 0.015, 2.8) }
   }
+}
+
+// A piece that's on the roof rides down its surface, and gathers speed.
+fn Piece.slide(edit self, season: Winter, seconds: F32) {
+  surface = profile.surface_y(season, @at.x)
+  if @at.x.abs() > plan.eave_x or not (plan.roof_y(@at.x) - 0.4 < @at.y < surface) { return }
+  speed = min(max(@velocity.x.abs(), 1.2) + seconds * gravity, 2.4)
+  @velocity = vec2(if @at.x < 0 { -speed } else { speed }, -speed * plan.pitch * 1.5)
+  @at.y = surface
 }
 
 fn Piece.has_landed(self, season: Winter) -> Bool {
@@ -86,6 +106,11 @@ fn Piece.shape(self) -> Shape? {
       angle: @at.x * 25,
       taper: 0.9,
     }
+    :clod => shapes.disc(
+      @at + vec2(0, @size / 2),
+      @size,
+      snow_white.mix(snow_shade, fract(@size * 900) * 0.7),
+    )
     :icicle => none
   }
 }

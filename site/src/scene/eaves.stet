@@ -100,7 +100,7 @@ fn bank_y(x: F32, heap: F32) -> F32 {
 
 // The height at which a falling thing lands.
 pub fn ground_y(season: Winter, x: F32) -> F32 {
-  bank_y(x, heap_height(season.roof(if x < 0 { :west } else { :east })))
+  bank_y(x, heap_height(season.roof(plan.side_of(x))))
 }
 
 // A bank of snow runs along the front of the house, and rises into a heap at each end.

@@ -27,5 +27,9 @@ pub fn outward(side: Side) -> F32 {
   if side is :west { -1 } else { 1 }
 }
 
+pub fn side_of(x: F32) -> Side {
+  if x < 0 { :west } else { :east }
+}
+
 // The point that's this far from the middle on a side.
 pub fn on_side(side: Side, distance: F32, y: F32) -> Vec2 { vec2(outward(side) * distance, y) }

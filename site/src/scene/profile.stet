@@ -22,10 +22,16 @@ pub fn patch_x(side: Side, patch: Patch) -> F32 {
   plan.outward(side) * (eave_x - (F32(patch) + 0.5) * patch_width)
 }
 
+// The top of whatever lies on the roof at `x`.
+pub fn surface_y(season: Winter, x: F32) -> F32 {
+  (side, patch) = patch_at(x)
+  plan.roof_y(x) + layers_on(season.roof(side), patch).blanket
+}
+
 // The patch that's at `x`, or nearest to it.
 pub fn patch_at(x: F32) -> (Side, Patch) {
   patch = ((eave_x - x.abs()) / patch_width).to_int_clamped(0, patch_count - 1)
-  (if x < 0 { Side.west } else { Side.east }, patch)
+  (plan.side_of(x), patch)
 }
 
 pub fn Profile.new(season: Winter) -> Profile {
