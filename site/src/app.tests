@@ -1,4 +1,4 @@
-import test_tabs { BrowserTab, css, open_tab, wait }
+import test_tabs { BrowserTab, TestColor, css, open_tab, wait }
 import ./looking
 
 with test_tabs
@@ -141,4 +141,29 @@ test "raked snow leaves the roof, and makes a heap under the eave" {
   looking.skip(tab, 5s)
   expect not looking.is_snow(looking.on_roof(tab, -2.9, 0.2)) and fir_seen(tab) == 0
   expect looking.is_snow(looking.on_roof(tab, 2.9, 0.2))
+}
+
+fn is_gold(seen: TestColor) -> Bool { seen.r > 230 and seen.g > 190 and seen.b < 130 }
+
+// Whether a gold outline runs up through the attic near `x`.
+fn is_outlined(tab: BrowserTab, x: F64) -> Bool {
+  looking.count_along(tab, (x - 0.04, 3.25), (x + 0.04, 3.25), is_gold) > 0
+}
+
+test "touching a stain outlines the warm patch that supplied it, and dims the rest" {
+  set_time_limit(480s)
+  tab = looking.open()
+  looking.touch(tab, -3.2, 2.55)
+  looking.skip(tab, 1s)
+  expect is_outlined(tab, -2.4) and is_outlined(tab, -1.2) and not is_outlined(tab, 1.2)
+  expect not looking.is_snow(looking.color(tab, 0.0, -0.2))
+
+  looking.skip(tab, 60s)
+  looking.touch(tab, 3.2, 2.55)
+  looking.skip(tab, 1s)
+  expect is_outlined(tab, 1.2) and is_outlined(tab, 1.8) and not is_outlined(tab, -2.4)
+
+  looking.touch(tab, 3.2, 2.55)
+  looking.skip(tab, 1s)
+  expect not is_outlined(tab, 1.2) and looking.is_snow(looking.color(tab, 0.0, -0.2))
 }

@@ -29,7 +29,7 @@ pub fn press(edit season: Winter, edit falling: Debris, point: Vec2) -> Grip {
     :snow => rake(edit season, edit falling, point.x, point.x)
     :dam => chip(edit season, edit falling, point.x, point.x)
     :icicle => snap(edit season, edit falling, point, point)
-    :thermostat | :nothing => {}
+    :stain(_) | :thermostat | :nothing => {}
   }
 
   Grip { target, at: point, start: point, first_setting: season.home.thermostat }
@@ -46,7 +46,7 @@ pub fn Grip.drag(edit self, edit season: Winter, edit falling: Debris, to: Vec2)
     :dam if profile.patch_at(to.x) != profile.patch_at(@at.x) =>
       chip(edit season, edit falling, @at.x, to.x)
     :icicle => snap(edit season, edit falling, @at, to)
-    :dam | :vent(_) | :nothing => {}
+    :dam | :stain(_) | :vent(_) | :nothing => {}
   }
 
   @at = to

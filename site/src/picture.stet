@@ -14,6 +14,7 @@ import ./scene/roofing
 import ./scene/room
 import ./scene/shapes
 import ./scene/stage { Stage }
+import ./scene/tracing
 import ./scene/vents
 import ./scene/walls
 import ./world { World }
@@ -31,6 +32,9 @@ pub fn draw(shown: World, canvas: HTMLCanvasElement) {
     draw_eaves(edit pass, shown, stage)
     shapes.draw(edit pass, vents.hardware(shown.winter.home), :outdoors, stage)
     shapes.draw(edit pass, vents.drafts(shown.winter.home, stage.time), :glowing, stage)
+    if shown.spotlight.strength > 0 {
+      tracing.draw(edit pass, shown.winter.roof(shown.spotlight.side), shown.spotlight.strength, stage)
+    }
   })
 }
 

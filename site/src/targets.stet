@@ -10,9 +10,10 @@ import ./scene/furniture
 import ./scene/loft
 import ./scene/plan
 import ./scene/profile
+import ./scene/room
 import ./scene/vents
 
-pub type Target = nothing | bay(Bay) | vent(Vent) | thermostat | snow | dam | icicle
+pub type Target = nothing | stain(Side) | bay(Bay) | vent(Vent) | thermostat | snow | dam | icicle
 
 // Small things come first, and can be hit from a little way off.
 pub fn at(season: Winter, point: Vec2) -> Target {
@@ -22,10 +23,18 @@ pub fn at(season: Winter, point: Vec2) -> Target {
   }
 
   if (point - furniture.dial).length() < 0.3 { return :thermostat }
+  if is_on_stain(season, point) { return :stain(plan.side_of(point.x)) }
   if icicle_at(season, point) is not none { return :icicle }
   if point.y > plan.roof_y(point.x) { return on_roof(season, point) }
   is_in_attic = point.x.abs() < plan.wall_x and point.y > plan.ceiling_y
   if is_in_attic { :bay(loft.bay_at(point.x)) } else { :nothing }
+}
+
+fn is_on_stain(season: Winter, point: Vec2) -> Bool {
+  side = plan.side_of(point.x)
+  radius = room.stain_radius(season.roof(side).account.leaked)
+  is_in_room = point.x.abs() < plan.wall_x and point.y < loft.floor_y
+  radius > 0 and is_in_room and (point - room.stain_center(side)).length() < radius + 0.1
 }
 
 fn on_roof(season: Winter, point: Vec2) -> Target {
@@ -50,6 +59,7 @@ pub fn icicle_at(season: Winter, point: Vec2) -> (Side, Icicle)? {
 pub fn hint(season: Winter, target: Target) -> Text? {
   match target {
     :nothing => none
+    :stain(_) => "Where did this come from?"
     :bay(bay) if season.home.insulation[bay] == house.most_layers => "Fully insulated"
     :bay(_) => "Lay insulation"
     :vent(vent) => if season.home.has_open(vent) { "Shut this vent" } else { "Open this vent" }

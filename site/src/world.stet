@@ -1,7 +1,8 @@
 // The winter as it's watched: it runs at some pace, and is seen through a camera.
-import shading { Camera2d, Vec2 }
+import shading { Camera2d, Vec2, saturate }
 import ./hand { Grip }
 import ./rules/house { House }
+import ./rules/roof { Side }
 import ./rules/winter { Winter }
 import ./scene/camera
 import ./scene/debris { Debris }
@@ -13,6 +14,9 @@ pub table Pace | label: Str | minutes_per_second: F32 {
   fast         | "Hurry"    | 180.0
 }
 
+// Which stain is being traced. `strength` follows `is_on`, so that it fades in and out.
+pub data Spotlight { side: Side = :west, is_on: Bool = false, strength: F32 = 0 }
+
 // `unspent` is how much of the winter's next minute has gone by, and `time` is in real seconds.
 // `aspect` is the picture's width over its height, and `pointer` runs from (0, 0) to (1, 1) across
 // it.
@@ -21,6 +25,7 @@ pub type World {
   pub readonly falling: Debris = Debris(),
   pub readonly pointer: Vec2? = none,
   pub readonly grip: Grip? = none,
+  pub readonly spotlight: Spotlight = Spotlight {},
   pub pace: Pace = :steady,
   pub aspect: F32 = 1.6,
   pub readonly unspent: F32 = 0,
@@ -37,8 +42,16 @@ fn World.place_of(self, pointer: Vec2) -> Vec2 { @camera().top_left + pointer * 
 
 pub fn World.press(edit self, pointer: Vec2) {
   @pointer = pointer
-  @grip = hand.press(edit @winter, edit @falling, @place_of(pointer))
+  grip = hand.press(edit @winter, edit @falling, @place_of(pointer))
+  @grip = grip
+  if grip.target is :stain(side) { @toggle_trace(side) } else { @spotlight.is_on = false }
 }
+
+pub fn World.toggle_trace(edit self, side: Side) {
+  @spotlight = Spotlight { ..@spotlight, side, is_on: @traced() != side }
+}
+
+pub fn World.traced(self) -> Side? { if @spotlight.is_on { @spotlight.side } else { none } }
 
 pub fn World.point(edit self, pointer: Vec2) {
   @pointer = pointer
@@ -67,6 +80,7 @@ pub fn World.step(edit self, seconds: F32) {
   }
 
   @falling.step(@winter, seconds)
+  @spotlight.strength = saturate(@spotlight.strength + seconds * (if @spotlight.is_on { 3 } else { -3 }))
 }
 
 fn World.pass_minute(edit self) {
