@@ -167,3 +167,15 @@ test "touching a stain outlines the warm patch that supplied it, and dims the re
   looking.skip(tab, 1s)
   expect not is_outlined(tab, 1.2) and looking.is_snow(looking.color(tab, 0.0, -0.2))
 }
+
+fn is_her_sweater(seen: TestColor) -> Bool { seen.r > seen.g + 40 and seen.b > seen.g + 60 }
+
+test "the homeowner stands under the stain, and climbs a ladder to rake" {
+  set_time_limit(480s)
+  tab = looking.open()
+  expect is_her_sweater(looking.color(tab, -2.72, 1.3))
+  looking.touch(tab, 3.0, 4.0)
+  looking.skip(tab, 1s)
+  expect is_her_sweater(looking.color(tab, 5.04, 3.3))
+  expect not is_her_sweater(looking.color(tab, -2.72, 1.3))
+}

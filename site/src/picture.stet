@@ -4,6 +4,7 @@ import graphics as g
 import shading { black }
 import ./rules/weather { minutes_per_day }
 import ./scene/eaves
+import ./scene/figure
 import ./scene/flakes
 import ./scene/furniture
 import ./scene/land
@@ -32,10 +33,21 @@ pub fn draw(shown: World, canvas: HTMLCanvasElement) {
     draw_eaves(edit pass, shown, stage)
     shapes.draw(edit pass, vents.hardware(shown.winter.home), :outdoors, stage)
     shapes.draw(edit pass, vents.drafts(shown.winter.home, stage.time), :glowing, stage)
+    draw_homeowner(edit pass, shown, stage)
     if shown.spotlight.strength > 0 {
-      tracing.draw(edit pass, shown.winter.roof(shown.spotlight.side), shown.spotlight.strength, stage)
+      tracing.draw(
+        edit pass,
+        shown.winter.roof(shown.spotlight.side),
+        shown.spotlight.strength,
+        stage,
+      )
     }
   })
+}
+
+fn draw_homeowner(edit pass: g.RenderPass, shown: World, stage: Stage) {
+  lighting: shapes.Lighting = if shown.owner.chore is :raking(_) { :outdoors } else { :indoors }
+  shapes.draw(edit pass, figure.of(shown.owner, shown.winter, stage.time), lighting, stage)
 }
 
 fn draw_eaves(edit pass: g.RenderPass, shown: World, stage: Stage) {

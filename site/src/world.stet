@@ -1,12 +1,13 @@
 // The winter as it's watched: it runs at some pace, and is seen through a camera.
 import shading { Camera2d, Vec2, saturate }
 import ./hand { Grip }
+import ./homeowner { Homeowner }
 import ./rules/house { House }
 import ./rules/roof { Side }
 import ./rules/winter { Winter }
 import ./scene/camera
 import ./scene/debris { Debris }
-import ./targets { Target }
+import ./targets
 
 pub table Pace | label: Str | minutes_per_second: F32 {
   paused       | "Pause"    | 0.0
@@ -26,6 +27,7 @@ pub type World {
   pub readonly pointer: Vec2? = none,
   pub readonly grip: Grip? = none,
   pub readonly spotlight: Spotlight = Spotlight {},
+  pub readonly owner: Homeowner = Homeowner(),
   pub pace: Pace = :steady,
   pub aspect: F32 = 1.6,
   pub readonly unspent: F32 = 0,
@@ -44,6 +46,7 @@ pub fn World.press(edit self, pointer: Vec2) {
   @pointer = pointer
   grip = hand.press(edit @winter, edit @falling, @place_of(pointer))
   @grip = grip
+  @owner.attend(grip.target, grip.at.x)
   if grip.target is :stain(side) { @toggle_trace(side) } else { @spotlight.is_on = false }
 }
 
@@ -51,7 +54,9 @@ pub fn World.toggle_trace(edit self, side: Side) {
   @spotlight = Spotlight { ..@spotlight, side, is_on: @traced() != side }
 }
 
-pub fn World.traced(self) -> Side? { if @spotlight.is_on { @spotlight.side } else { none } }
+pub fn World.traced(self) -> Side? {
+  if @spotlight.is_on { @spotlight.side } else { none }
+}
 
 pub fn World.point(edit self, pointer: Vec2) {
   @pointer = pointer
@@ -63,10 +68,12 @@ pub fn World.release(edit self) { @grip = none }
 
 pub fn World.leave(edit self) { (@pointer, @grip) = (none, none) }
 
-// What's being held, or else what the pointer is over.
-pub fn World.target(self) -> Target {
-  if @grip is some(grip) { return grip.target }
-  targets.at(@winter, @place_of(@pointer else return :nothing))
+// What a touch would do where the pointer is. It keeps out of the way of the work and of a trace.
+pub fn World.hint(self) -> Text? {
+  held = @grip?.target
+  if held is not none and held != :thermostat { return none }
+  target = held else targets.at(@winter, @place_of(try @pointer))
+  if target is :stain(side) and @traced() == side { none } else { targets.hint(@winter, target) }
 }
 
 // ## Passing time
@@ -79,8 +86,11 @@ pub fn World.step(edit self, seconds: F32) {
     @unspent -= 1
   }
 
+  if @grip is some(grip) { @owner.attend(grip.target, grip.at.x) }
+  @owner.step(@winter, seconds)
   @falling.step(@winter, seconds)
-  @spotlight.strength = saturate(@spotlight.strength + seconds * (if @spotlight.is_on { 3 } else { -3 }))
+  @spotlight.strength =
+    saturate(@spotlight.strength + seconds * (if @spotlight.is_on { 3 } else { -3 }))
 }
 
 fn World.pass_minute(edit self) {

@@ -1,10 +1,9 @@
 // The picture, with the words that are laid over it.
 import browser
 import ../session
-import ../targets
 
 pub view Scenery() {
-  live hint = targets.hint(session.shown.winter, session.shown.target())
+  live hint = session.shown.hint()
 
   <div class="picture">
     <canvas

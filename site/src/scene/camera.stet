@@ -4,7 +4,7 @@ import shading { Camera2d, Vec2, vec2 }
 // A rectangle that has to be in view. The picture shows more, if its shape is different.
 pub data Framing { center: Vec2, size: Vec2 }
 
-pub const whole_house = Framing { center: vec2(0, 2.95), size: vec2(10.4, 6.7) }
+pub const whole_house = Framing { center: vec2(0, 2.95), size: vec2(10.6, 6.7) }
 
 // `aspect` is the picture's width over its height. Most of any spare height goes to the sky. The
 // camera's own height is negative, since y runs up.

@@ -47,9 +47,10 @@ pub fn Debris.add_chips(edit self, at: Vec2) { @burst(:shard, at, 2, 0.025, 1.8)
 
 pub fn Debris.step(edit self, season: Winter, seconds: F32) {
   for edit piece in @pieces {
+    was_over_roof = piece.kind is :clod | :shard and piece.at.y >= plan.roof_y(piece.at.x)
     piece.velocity.y -= gravity * seconds
     piece.at += piece.velocity * seconds
-    if piece.kind is :clod | :shard { piece.slide(season, seconds) }
+    if was_over_roof { piece.slide(season, seconds) }
   }
 
   landed = @pieces.filter(piece => piece.has_landed(season))
@@ -64,7 +65,7 @@ pub fn Debris.step(edit self, season: Winter, seconds: F32) {
 // A piece that's on the roof rides down its surface, and gathers speed.
 fn Piece.slide(edit self, season: Winter, seconds: F32) {
   surface = profile.surface_y(season, @at.x)
-  if @at.x.abs() > plan.eave_x or not (plan.roof_y(@at.x) - 0.4 < @at.y < surface) { return }
+  if @at.x.abs() > plan.eave_x or @at.y > surface { return }
   speed = min(max(@velocity.x.abs(), 1.2) + seconds * gravity, 2.4)
   @velocity = vec2(if @at.x < 0 { -speed } else { speed }, -speed * plan.pitch * 1.5)
   @at.y = surface

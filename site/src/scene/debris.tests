@@ -14,3 +14,14 @@ test "a broken icicle falls whole, shatters when it lands, and is soon gone" {
   for _ in 0..200 { debris.step(season, 0.01) }
   expect debris.shapes().is_empty()
 }
+
+test "raked snow slides off the eave and never falls through the house, even on a slow machine" {
+  seconds: F32 = each(0.016, 0.25)
+  season = Winter(House {})
+  var debris = Debris()
+  debris.add_clods(vec2(1, 5.2), 0.4)
+  while not debris.pieces.is_empty() {
+    debris.step(season, seconds)
+    expect debris.pieces.all(piece => piece.at.x.abs() > plan.eave_x or piece.at.y > plan.eave_y)
+  }
+}

@@ -56,6 +56,11 @@ pub fn puff(center: Vec2, radius: F32, color: Rgb, alpha: F32) -> Shape {
 
 pub fn Shape.faded(self, alpha: F32) -> Shape { Shape { ..self, alpha: @alpha * alpha } }
 
+// Moves a shape that was built around (0, 0), and mirrors it if `facing` is -1.
+pub fn Shape.placed(self, origin: Vec2, facing: F32) -> Shape {
+  Shape { ..self, center: origin + @center * vec2(facing, 1), angle: @angle * facing }
+}
+
 // The lamp hangs here, and lights the room more as the day goes.
 pub const lamp = vec2(-1.5, 2.02)
 

@@ -1,5 +1,5 @@
-// The answer to a touched stain. The picture dims, except for the stain, the warm patch that supplied
-// it, and the way that the water took between them.
+// The answer to a touched stain. The picture dims, except for the stain, the warm patch that
+// supplied it, and the way that the water took between them.
 import graphics as g
 import shading { Rgba, Vec2, abs, exp, fract, rgb, smoothstep, srgb, vec2 }
 import ../rules/roof { Roof }
@@ -10,11 +10,12 @@ import ./room
 import ./shapes { Shape }
 import ./stage { Stage }
 
-const gloom = rgb(0.004, 0.008, 0.03)
+const gloom = rgb(0.004, 0.016, 0.075)
 const gold = srgb(0xffd24a)
 const aqua = srgb(0x8fe6ff)
 
-// `west` and `east` are the ends of the warm patch, and `strength` fades the whole thing in and out.
+// `west` and `east` are the ends of the warm patch, and `strength` fades the whole thing in and
+// out.
 data Spotlight { west: F32, east: F32, stain: Vec2, radius: F32, strength: F32 }
 
 pub fn draw(edit pass: g.RenderPass, half: Roof, strength: F32, stage: Stage) {
@@ -49,7 +50,8 @@ fn Spotlight.color_at(self, at: Vec2, stage: Stage) -> Rgba {
 
 // Beads rise as heat from the ceiling, run down the roof as water, and drop to the stain.
 fn Spotlight.trail(self, time: F32) -> List<Shape> {
-  (melts, leaks) = (vec2(@middle(), roof_y(@middle()) + 0.03), vec2(@stain.x, roof_y(@stain.x) + 0.03))
+  (melts, leaks) =
+    (vec2(@middle(), roof_y(@middle()) + 0.03), vec2(@stain.x, roof_y(@stain.x) + 0.03))
   legs = [(vec2(@middle(), ceiling_y), melts, gold), (melts, leaks, aqua), (leaks, @stain, aqua)]
   var beads = List<Shape>()
   for (from, to, color) in legs {

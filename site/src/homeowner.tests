@@ -1,0 +1,24 @@
+import ./rules/house { House }
+
+fn watch(edit owner: Homeowner, season: Winter, tenths: Int) {
+  for _ in 0..tenths { owner.step(season, 0.1) }
+}
+
+test "she goes up the ladder to rake, and comes back to the leak" {
+  season = Winter(House {})
+  var owner = Homeowner()
+  owner.attend(:snow, 3)
+  watch(edit owner, season, 5)
+  expect owner.chore == :raking(3) and owner.at.x > plan.eave_x and owner.presence == 1
+  watch(edit owner, season, 30)
+  expect owner.chore == :wondering(:west) and owner.at.y < 1
+}
+
+test "with no leak to watch, she walks to the sofa" {
+  season = Winter(House { insulation: [3; house.bay_count] })
+  var owner = Homeowner()
+  watch(edit owner, season, 2)
+  expect owner.heading() == 1 and owner.presence == 1
+  watch(edit owner, season, 10)
+  expect owner.chore == :resting and owner.heading() == 0
+}
