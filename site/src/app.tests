@@ -1,4 +1,4 @@
-import test_tabs { BrowserTab, TestColor, css, open_tab, wait }
+import test_tabs { BrowserTab, TestColor, css, open_blank_tab, open_tab, wait }
 import ./looking
 
 with test_tabs
@@ -178,4 +178,43 @@ test "the homeowner stands under the stain, and climbs a ladder to rake" {
   looking.skip(tab, 1s)
   expect is_her_sweater(looking.color(tab, 5.04, 3.3))
   expect not is_her_sweater(looking.color(tab, -2.72, 1.3))
+}
+
+// These tests read the panels, so they need no GPU.
+fn open_panels() -> BrowserTab {
+  tab = open_blank_tab()
+  tab.set_frame_rate(4)
+  tab.visit("/")
+  tab
+}
+
+test "the clock and the forecast follow the week, at the pace that's chosen" {
+  tab = open_panels()
+  expect tab.texts(css(".now")) == ["Monday 08:00, −9°"]
+  expect tab.texts(css(".week li"))
+    == ["Mon −9°", "Tue −7°", "Wed −9°", "Thu −17°", "Fri −6°", "Sat −9°", "Sun 4°"]
+  tab.click("Pause")
+  wait(5s)
+  expect tab.texts(css(".now")) == ["Monday 08:00, −9°"]
+
+  tab.click("Hurry")
+  wait(26s)
+  expect tab.texts(css(".now")) == ["Thursday 14:00, −13°"]
+  expect tab.texts(css(".today")) == ["Thu −17°"]
+}
+
+test "the controls change the house, and a replay keeps the changes" {
+  tab = open_panels()
+  tab.click("Ridge")
+  tab.type("Thermostat", "17")
+  for _ in 0..3 { tab.click("Lay") }
+  wait(10s)
+  tab.click("Replay the week")
+  expect tab.texts(css(".dock h2"))
+    == ["Monday 08:00, −9°", "Insulation", "Vents: 1 of 3 open", "Snow", "Thermostat: 17 °C"]
+  expect tab.texts(css(".vents [aria-pressed=true]")) == ["Ridge"]
+  expect tab.is_disabled("Lay")
+
+  for _ in 0..3 { tab.click("Lift") }
+  expect tab.is_disabled("Lift") and tab.is_enabled("Lay")
 }

@@ -5,7 +5,7 @@ import test_tabs { BrowserTab, TestColor, css, open_blank_tab, wait }
 pub fn open() -> BrowserTab {
   tab = open_blank_tab()
   tab.add_gpu()
-  tab.resize(1280, 720)
+  tab.resize(1280, 760)
   tab.set_frame_rate(4)
   tab.visit("/")
   skip(tab, 500ms)

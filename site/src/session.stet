@@ -4,7 +4,8 @@ import gpu
 import graphics
 import shading { Vec2, vec2 }
 import ./picture
-import ./world { World }
+import ./rules/house { Thermostat, Vent }
+import ./world { Pace, World }
 
 // The world has nothing on the GPU between frames, so it outlasts a GPU that's lost.
 pub var shown = World()
@@ -54,3 +55,19 @@ pub fn point(event: PointerEvent) { @shown.point(across_picture(event)) }
 pub fn release() { @shown.release() }
 
 pub fn leave() { @shown.leave() }
+
+// ## The controls
+
+pub fn set_pace(pace: Pace) { @shown.pace = pace }
+
+pub fn replay() { @shown.replay() }
+
+pub fn insulate() { @shown.insulate() }
+
+pub fn strip() { @shown.strip() }
+
+pub fn toggle(vent: Vent) { @shown.toggle(vent) }
+
+pub fn rake() { @shown.start_raking() }
+
+pub fn set_thermostat(setting: Thermostat) { @shown.set_thermostat(setting) }

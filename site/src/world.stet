@@ -2,11 +2,12 @@
 import shading { Camera2d, Vec2, saturate }
 import ./hand { Grip }
 import ./homeowner { Homeowner }
-import ./rules/house { House }
+import ./rules/house { House, Thermostat, Vent, bay_count }
 import ./rules/roof { Side }
 import ./rules/winter { Winter }
 import ./scene/camera
 import ./scene/debris { Debris }
+import ./scene/plan
 import ./targets
 
 pub table Pace | label: Str | minutes_per_second: F32 {
@@ -15,12 +16,16 @@ pub table Pace | label: Str | minutes_per_second: F32 {
   fast         | "Hurry"    | 180.0
 }
 
+// In meters a second.
+const raking_speed: F32 = 3
+
 // Which stain is being traced. `strength` follows `is_on`, so that it fades in and out.
 pub data Spotlight { side: Side = :west, is_on: Bool = false, strength: F32 = 0 }
 
 // `unspent` is how much of the winter's next minute has gone by, and `time` is in real seconds.
 // `aspect` is the picture's width over its height, and `pointer` runs from (0, 0) to (1, 1) across
 // it.
+// `sweep` is how far she has got, while she rakes the whole roof.
 pub type World {
   pub readonly winter: Winter,
   pub readonly falling: Debris = Debris(),
@@ -28,6 +33,7 @@ pub type World {
   pub readonly grip: Grip? = none,
   pub readonly spotlight: Spotlight = Spotlight {},
   pub readonly owner: Homeowner = Homeowner(),
+  pub readonly sweep: F32? = none,
   pub pace: Pace = :steady,
   pub aspect: F32 = 1.6,
   pub readonly unspent: F32 = 0,
@@ -76,7 +82,49 @@ pub fn World.hint(self) -> Text? {
   if target is :stain(side) and @traced() == side { none } else { targets.hint(@winter, target) }
 }
 
+// ## Chores for the whole house
+
+pub fn World.insulate(edit self) {
+  for bay in 0..bay_count { @winter.home.lay_insulation(bay) }
+  @owner.attend(:bay(0), -1)
+}
+
+pub fn World.strip(edit self) {
+  for bay in 0..bay_count { @winter.home.lift_insulation(bay) }
+  @owner.attend(:bay(0), 1)
+}
+
+pub fn World.toggle(edit self, vent: Vent) { @winter.home.toggle(vent) }
+
+pub fn World.set_thermostat(edit self, setting: Thermostat) {
+  @winter.home.thermostat = setting
+  @owner.attend(:thermostat, 0)
+}
+
+pub fn World.start_raking(edit self) { @sweep = 0 }
+
+// She pulls the rake from the ridge to the west eave, and then from the ridge to the east one.
+fn World.go_on_raking(edit self, seconds: F32) {
+  from = @sweep else return
+  side_end = if from < plan.eave_x { plan.eave_x } else { 2 * plan.eave_x }
+  to = min(from + seconds * raking_speed, side_end)
+  (from_x, to_x) = if from < plan.eave_x {
+    (-from, -to)
+  } else {
+    (from - plan.eave_x, to - plan.eave_x)
+  }
+
+  hand.rake(edit @winter, edit @falling, from_x, to_x)
+  @owner.attend(:snow, to_x)
+  @sweep = if to < 2 * plan.eave_x { to } else { none }
+}
+
 // ## Passing time
+
+// Goes back to Monday, as it would have been if the house had always been as it is now.
+pub fn World.replay(edit self) {
+  self = World { winter: Winter(@winter.home), pace: @pace, aspect: @aspect, time: @time }
+}
 
 pub fn World.step(edit self, seconds: F32) {
   @time += seconds
@@ -87,6 +135,7 @@ pub fn World.step(edit self, seconds: F32) {
   }
 
   if @grip is some(grip) { @owner.attend(grip.target, grip.at.x) }
+  @go_on_raking(seconds)
   @owner.step(@winter, seconds)
   @falling.step(@winter, seconds)
   @spotlight.strength =

@@ -1,3 +1,5 @@
+import ./rules/slope
+
 fn run_for(edit world: World, seconds: Int) {
   for _ in 0..seconds * 16 { world.step(1.0 / 16.0) }
 }
@@ -9,4 +11,15 @@ test "a day takes a minute, unless it's paused or hurried" {
   world.pace = pace
   run_for(edit world, 60)
   expect world.winter.minute - start == minutes
+}
+
+test "raking the whole roof clears both sides, even while the winter is paused" {
+  var world = World()
+  world.pace = :paused
+  world.start_raking()
+  run_for(edit world, 4)
+  expect world.sweep is none
+  for half in world.winter.roofs {
+    expect half.account.places[..slope.patch_count].all(cover => cover.snow == 0)
+  }
 }

@@ -11,9 +11,9 @@ pub type Layers = Int where 0 <= it <= most_layers
 pub type Thermostat = Int where coolest <= it <= warmest
 
 pub table Vent | label: Str {
-  west_soffit  | "West soffit"
+  west_soffit  | "West"
   ridge        | "Ridge"
-  east_soffit  | "East soffit"
+  east_soffit  | "East"
 }
 
 // Somebody once moved the insulation to wire a lamp, and the hatch never had any.

@@ -1,0 +1,19 @@
+// The world's numbers, put into words.
+import ./rules/weather { minutes_per_day }
+
+const day_names: [Str; 7] = [
+  "Monday", "Tuesday", "Wednesday", "Thursday", "Friday", "Saturday", "Sunday",
+]
+
+pub fn day_name(day: Int) -> Str { day_names[day.floor_mod(7)] }
+
+// It's shown to ten minutes, since single ones go by too quickly to read.
+pub fn clock(minute: Int) -> Text {
+  of_day = minute.floor_mod(minutes_per_day)
+  "{day_name(weather.day_of(minute))} {(of_day / 60).zero_pad(2)}:{of_day % 60 / 10}0"
+}
+
+pub fn degrees(temperature: F32) -> Text {
+  whole = temperature.round().to_int_clamped(-99, 99)
+  if whole < 0 { "−{-whole}°" } else { "{whole}°" }
+}
