@@ -39,3 +39,33 @@ canvas.touchable { cursor: pointer; }
 .week .past { opacity: 0.5; }
 .week .today { background: #24365c; }
 .week .gone { position: absolute; bottom: 0; left: 0; height: 3px; background: #ffd24a; }
+
+.note {
+  position: absolute; z-index: 1; top: 0.75rem; box-sizing: border-box; margin: 0; padding: 0.7rem 0.9rem;
+  border-radius: 0.8rem; background: rgb(13 21 38 / 0.76); color: white; font-size: 0.875rem;
+}
+.notice { left: 0.75rem; width: 21rem; }
+.notice h1 { margin: 0; font: 600 1.3rem/1.2 Georgia, "Times New Roman", serif; }
+.notice p { margin: 0.35rem 0 0.45rem; line-height: 1.35; color: #dfe8f7; }
+.notice .row { --gap: 0.4rem; }
+.notice button { background: #3a4f80; }
+.notice button[aria-pressed="true"] { background: #ffd24a; color: #0d1526; }
+
+.ledger { right: 0.75rem; width: 17rem; font-variant-numeric: tabular-nums; }
+.ledger h2 { margin: 0; font-size: 0.95rem; }
+.ledger dl, .ledger dt, .ledger dd { margin: 0; }
+.ledger dt { color: #b9c9e2; font-size: 0.8rem; font-weight: 400; }
+.form-snow { --form: #f7fafe; }
+.form-ice { --form: #7fdcec; }
+.form-water { --form: #3d86f5; }
+.form-runoff { --form: #a89484; }
+.bar { display: flex; overflow: hidden; height: 0.55rem; margin: 0.45rem 0; border-radius: 1rem; }
+.bar span { background: var(--form); }
+.forms { display: flex; justify-content: space-between; }
+.forms div { display: block; }
+.forms dt::before {
+  content: ""; display: inline-block; width: 0.5rem; height: 0.5rem; margin-right: 0.25rem;
+  border-radius: 50%; background: var(--form);
+}
+.ledger .costs { display: block; margin-top: 0.4rem; padding-top: 0.4rem; border-top: 1px solid #3a4f80; }
+.costs div { display: flex; justify-content: space-between; align-items: baseline; }

@@ -12,12 +12,12 @@ test "without a GPU, the page says what it needs" {
 test "the sky is blue at noon and dark at midnight, over a snowy yard" {
   set_time_limit(480s)
   tab = looking.open()
-  looking.skip(tab, 10s)
+  looking.hurry(tab, 3)
   noon = looking.color(tab, -3.5, 5.9)
   expect noon.b > 190 and noon.b > noon.r + 40
   expect looking.is_snow(looking.color(tab, -5.4, -0.2))
 
-  looking.skip(tab, 30s)
+  looking.hurry(tab, 12)
   expect looking.color(tab, -3.5, 5.9).r < 90
 }
 
@@ -55,7 +55,7 @@ test "the west stain is there from the start and spreads, and an east one appear
   expect not looking.is_stained(looking.color(tab, -2.8, 2.6))
   expect not looking.is_stained(looking.color(tab, 3.15, 2.6))
 
-  looking.skip(tab, 130s)
+  looking.hurry(tab, 51)
   expect looking.is_stained(looking.color(tab, -2.85, 2.6))
   expect looking.is_stained(looking.color(tab, 3.15, 2.6))
   expect not looking.is_stained(looking.color(tab, 2.3, 2.6))
@@ -67,7 +67,7 @@ test "icicles hang from both eaves, and are longer two days on" {
   (west, east) = (looking.icicle_length(tab, -4.65), looking.icicle_length(tab, 4.65))
   expect 0.65 < west < 0.95 and 0.55 < east < west
 
-  looking.skip(tab, 130s)
+  looking.hurry(tab, 51)
   expect west + 0.15 < looking.icicle_length(tab, -4.65) < 1.35
   expect east + 0.15 < looking.icicle_length(tab, 4.65) < 1.35
 }
@@ -83,7 +83,7 @@ test "flakes fall in Tuesday's storm, and the leak drips into a pail" {
   expect flakes_seen(tab) == 0
   expect not looking.is_water(looking.color(tab, 3.24, 0.43))
 
-  looking.skip(tab, 70s)
+  looking.hurry(tab, 27)
   expect flakes_seen(tab) > 0
   expect looking.is_water(looking.color(tab, -3.24, 0.43))
   expect looking.count_along(tab, (-3.24, 0.8), (-3.24, 2.68), looking.is_water) > 0
@@ -97,7 +97,8 @@ test "insulation that's dragged in shows in its bays, and the glow over them fad
   for _ in 0..3 { looking.drag(tab, (-2.1, 3.2), (-1.5, 3.2)) }
   expect tab.texts(css(".hint")) == ["Fully insulated"]
 
-  looking.skip(tab, 10s)
+  // That's long enough for her to get out of the way, too.
+  looking.hurry(tab, 12)
   expect looking.is_pink(looking.color(tab, -1.5, 3.13))
   expect not looking.is_pink(looking.color(tab, -0.9, 3.13))
   expect not looking.is_warm(looking.color(tab, -1.5, 3.6))
@@ -158,7 +159,7 @@ test "touching a stain outlines the warm patch that supplied it, and dims the re
   expect is_outlined(tab, -2.4) and is_outlined(tab, -1.2) and not is_outlined(tab, 1.2)
   expect not looking.is_snow(looking.color(tab, 0.0, -0.2))
 
-  looking.skip(tab, 60s)
+  looking.hurry(tab, 27)
   looking.touch(tab, 3.2, 2.55)
   looking.skip(tab, 1s)
   expect is_outlined(tab, 1.2) and is_outlined(tab, 1.8) and not is_outlined(tab, -2.4)
@@ -217,4 +218,30 @@ test "the controls change the house, and a replay keeps the changes" {
 
   for _ in 0..3 { tab.click("Lift") }
   expect tab.is_disabled("Lift") and tab.is_enabled("Lay")
+}
+
+fn kilograms_in(text: Str) -> Int {
+  text.cut(' ').0.replace(",", "").to_int() else panic("{text} doesn't begin with a number")
+}
+
+test "the ledger shows each form of the snow, and they go on adding up to what fell" {
+  tab = open_panels()
+  expect tab.texts(css(".ledger h2")) == ["1,787 kg of snow has fallen"]
+  expect tab.texts(css(".forms div")) == ["Snow 1,164", "Ice 427", "Water 37", "Runoff 159"]
+  expect tab.texts(css(".costs dd")) == ["0.1 L", "570 W"]
+
+  tab.click("Hurry")
+  for _ in 0..7 {
+    tab.click("Rake")
+    wait(8s)
+    expect tab.texts(css(".forms dd")).sum(kilograms_in)
+      == kilograms_in(tab.texts(css(".ledger h2"))[0])
+  }
+}
+
+test "a stain can be traced by its button, and the story says what was found" {
+  tab = open_panels()
+  expect tab.texts(css(".notice button")) == ["Trace west stain"]
+  tab.click("Trace west stain")
+  expect tab.has_text(css(".story"), "55% of this stain was melted over the outlined patch")
 }

@@ -19,6 +19,15 @@ pub fn skip(tab: BrowserTab, time: Duration) {
   wait(250ms)
 }
 
+// Lets some of the winter's hours go by quickly, and then pauses it.
+pub fn hurry(tab: BrowserTab, hours: Int) {
+  tab.set_gpu_drawing(false)
+  tab.click("Hurry")
+  wait(1s * hours / 3)
+  tab.click("Pause")
+  skip(tab, 250ms)
+}
+
 // The pixel that shows a place, while the whole house is in view. In a wide window, that runs from
 // 6.3 meters up to 0.4 below the ground.
 pub fn pixel_of(tab: BrowserTab, x: F64, y: F64) -> (F64, F64) {

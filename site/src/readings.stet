@@ -1,4 +1,5 @@
 // The world's numbers, put into words.
+import ./rules/parcel { Mass }
 import ./rules/weather { minutes_per_day }
 
 const day_names: [Str; 7] = [
@@ -17,3 +18,11 @@ pub fn degrees(temperature: F32) -> Text {
   whole = temperature.round().to_int_clamped(-99, 99)
   if whole < 0 { "−{-whole}°" } else { "{whole}°" }
 }
+
+// Even a trace is shown as something, so that only a dry house reads as dry.
+pub fn liters(water: Mass) -> Text {
+  tenths = water.ceil_div(100_000)
+  "{(tenths / 10).with_commas()}.{tenths % 10} L"
+}
+
+pub fn watts(power: F32) -> Text { "{(power / 10).round().to_int_clamped(0, 9999) * 10} W" }

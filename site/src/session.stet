@@ -5,6 +5,7 @@ import graphics
 import shading { Vec2, vec2 }
 import ./picture
 import ./rules/house { Thermostat, Vent }
+import ./rules/roof { Side }
 import ./world { Pace, World }
 
 // The world has nothing on the GPU between frames, so it outlasts a GPU that's lost.
@@ -61,6 +62,8 @@ pub fn leave() { @shown.leave() }
 pub fn set_pace(pace: Pace) { @shown.pace = pace }
 
 pub fn replay() { @shown.replay() }
+
+pub fn toggle_trace(side: Side) { @shown.toggle_trace(side) }
 
 pub fn insulate() { @shown.insulate() }
 

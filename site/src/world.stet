@@ -34,6 +34,7 @@ pub type World {
   pub readonly spotlight: Spotlight = Spotlight {},
   pub readonly owner: Homeowner = Homeowner(),
   pub readonly sweep: F32? = none,
+  pub readonly has_traced: Bool = false,
   pub pace: Pace = :steady,
   pub aspect: F32 = 1.6,
   pub readonly unspent: F32 = 0,
@@ -58,6 +59,7 @@ pub fn World.press(edit self, pointer: Vec2) {
 
 pub fn World.toggle_trace(edit self, side: Side) {
   @spotlight = Spotlight { ..@spotlight, side, is_on: @traced() != side }
+  @has_traced = true
 }
 
 pub fn World.traced(self) -> Side? {
@@ -123,7 +125,13 @@ fn World.go_on_raking(edit self, seconds: F32) {
 
 // Goes back to Monday, as it would have been if the house had always been as it is now.
 pub fn World.replay(edit self) {
-  self = World { winter: Winter(@winter.home), pace: @pace, aspect: @aspect, time: @time }
+  self = World {
+    winter: Winter(@winter.home),
+    pace: @pace,
+    aspect: @aspect,
+    time: @time,
+    has_traced: @has_traced,
+  }
 }
 
 pub fn World.step(edit self, seconds: F32) {

@@ -31,9 +31,9 @@ pub type Slope {
   // Whatever is liquid still holds its melting heat, and all the rest of that heat was given up.
   claim @heat_absorbed - @heat_released == melting_heat * (water_in(@places) + @leaked + @runoff)
 
-spec fn snow_in(places: [Parcel]) -> Int { places.sum(parcel => parcel.snow) }
-spec fn ice_in(places: [Parcel]) -> Int { places.sum(parcel => parcel.ice) }
-spec fn water_in(places: [Parcel]) -> Int { places.sum(parcel => parcel.water) }
+pub spec fn snow_in(places: [Parcel]) -> Int { places.sum(parcel => parcel.snow) }
+pub spec fn ice_in(places: [Parcel]) -> Int { places.sum(parcel => parcel.ice) }
+pub spec fn water_in(places: [Parcel]) -> Int { places.sum(parcel => parcel.water) }
 
 // Nothing has frozen or melted, and nothing has got into the house.
 spec fn is_only_moved(before: Slope, after: Slope) -> Bool {
@@ -44,6 +44,10 @@ spec fn is_only_moved(before: Slope, after: Slope) -> Bool {
 }
 
 pub fn Slope.new() -> Slope { Slope { places: List.filled(heap + 1, Parcel {}) } }
+
+pub fn Slope.snow(self) -> Int { @places.sum(parcel => parcel.snow) }
+pub fn Slope.ice(self) -> Int { @places.sum(parcel => parcel.ice) }
+pub fn Slope.water(self) -> Int { @places.sum(parcel => parcel.water) }
 
 pub fn Slope.add_snow(edit self, patch: Patch, mass: Mass) {
   claim @fallen == old @fallen + mass

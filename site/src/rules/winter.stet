@@ -1,8 +1,10 @@
 // The whole simulation: a house, its attic and its roof, going through the weather by minutes.
 import ./attic { Attic, column_count }
 import ./house { House }
+import ./parcel { Mass }
 import ./roof { Roof, Side }
 import ./slope { overhang_patches, patch_count }
+import ./tally { Tally }
 import ./weather { Weather }
 
 pub type Winter {
@@ -24,6 +26,16 @@ pub fn Winter.new(home: House) -> Winter {
 pub fn Winter.sky(self) -> Weather { weather.at(@minute) }
 
 pub fn Winter.roof(self, side: Side) -> edit Roof { @roofs[Int(side)] }
+
+pub fn Winter.tally(self) -> Tally { Tally(@roof(:west).account, @roof(:east).account) }
+
+pub fn Winter.leaked(self) -> Mass { @roof(:west).account.leaked + @roof(:east).account.leaked }
+
+// The watts that rise through the whole ceiling, of which each column has a tenth of a square
+// meter.
+pub fn Winter.heat_loss(self) -> F32 {
+  List.filled_by(column_count, column => @loft.heat_loss(@home, column)).sum() / 10
+}
 
 pub fn Winter.step(edit self) {
   sky = @sky()

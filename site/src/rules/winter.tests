@@ -7,7 +7,7 @@ pub fn run_for(edit winter: Winter, hours: Int) {
 fn leaked_in_a_week(home: House) -> Int {
   var winter = Winter(home)
   run_for(edit winter, 7 * 24)
-  winter.roofs.sum(half => half.account.leaked)
+  winter.leaked()
 }
 
 test "she wakes to a leak on the west side, and the east side follows in the week" {
