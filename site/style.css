@@ -14,6 +14,18 @@ canvas.touchable { cursor: pointer; }
   font-size: 0.85rem; white-space: nowrap; pointer-events: none;
 }
 
+.label {
+  position: absolute; margin: 0; padding: 0.1rem 0.55rem; translate: -50% calc(-100% - 2.2rem);
+  border-radius: 0.4rem; background: var(--tone); color: white; font-size: 0.85rem;
+  font-variant-numeric: tabular-nums; white-space: nowrap; pointer-events: none;
+  --tone: #1c2c4f;
+}
+.label.alarming { --tone: #c22f2a; }
+.label::after {
+  content: ""; position: absolute; top: 100%; left: 50%; width: 2px; height: 2.2rem; background: var(--tone);
+}
+.viewpoints { position: absolute; bottom: 0.4rem; left: 50%; translate: -50%; white-space: nowrap; }
+
 .dock {
   display: flex; flex-wrap: wrap; justify-content: center; align-items: center; gap: 0.6rem 1.5rem;
   box-sizing: border-box; min-height: 5.5rem; padding: 0.5rem 1rem; background: #0d1526;
@@ -23,7 +35,8 @@ canvas.touchable { cursor: pointer; }
 .group .now { width: 9.5rem; color: white; font-variant-numeric: tabular-nums; font-weight: 600; }
 .group .row { --gap: 0.3rem; flex-wrap: nowrap; }
 .dock button:not(.segmented *) { background: #24365c; }
-.dock .segmented { background: #24365c; }
+.segmented { background: #24365c; }
+.segmented [aria-pressed="true"] { background: #a8dcff; color: #0d1526; }
 .dock .vents button[aria-pressed="true"] { background: #a8dcff; color: #0d1526; }
 .thermostat input { width: 8.5rem; height: 2.25rem; margin: 0; accent-color: #ff8a4a; }
 

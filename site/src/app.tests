@@ -245,3 +245,33 @@ test "a stain can be traced by its button, and the story says what was found" {
   tab.click("Trace west stain")
   expect tab.has_text(css(".story"), "55% of this stain was melted over the outlined patch")
 }
+
+test "a close-up measures its own eave" {
+  tab = open_panels()
+  tab.click("Pause")
+  expect tab.count(css(".label")) == 0
+  tab.click("West eave")
+  expect tab.texts(css(".label")) == [
+    "Attic 12°",
+    "Ice dam up to 23.2 cm",
+    "Pond 8.6 cm, overlap 7.5 cm",
+    "Icicles up to 86.2 cm",
+  ]
+  expect tab.count(css(".label.alarming")) == 1
+  tab.click("East eave")
+  expect tab.texts(css(".label"))[1..3] == ["Ice dam up to 20.6 cm", "Pond 7.1 cm, overlap 7.5 cm"]
+  expect tab.count(css(".label.alarming")) == 0
+}
+
+test "in a close-up, the pond's label stands on the pond" {
+  set_time_limit(480s)
+  tab = looking.open()
+  tab.click(each("West eave", "East eave"))
+  looking.hurry(tab, 27)
+
+  // The label's stem is 35 pixels long.
+  label = tab.bounding_box(css(".label", showing: "Pond"))
+  (x, y) = (label.x + label.width / 2.0, label.y + label.height + 35.0)
+  expect looking.is_water(tab.color_at(css("canvas"), x, y + 14.0))
+  expect not looking.is_water(tab.color_at(css("canvas"), x, y - 14.0))
+}

@@ -26,3 +26,5 @@ pub fn liters(water: Mass) -> Text {
 }
 
 pub fn watts(power: F32) -> Text { "{(power / 10).round().to_int_clamped(0, 9999) * 10} W" }
+
+pub fn centimeters(meters: F32) -> Text { "{(meters * 100).to_fixed(1)} cm" }

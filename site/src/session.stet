@@ -61,6 +61,8 @@ pub fn leave() { @shown.leave() }
 
 pub fn set_pace(pace: Pace) { @shown.pace = pace }
 
+pub fn look_at(close_up: Side?) { @shown.close_up = close_up }
+
 pub fn replay() { @shown.replay() }
 
 pub fn toggle_trace(side: Side) { @shown.toggle_trace(side) }

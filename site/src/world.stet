@@ -5,7 +5,7 @@ import ./homeowner { Homeowner }
 import ./rules/house { House, Thermostat, Vent, bay_count }
 import ./rules/roof { Side }
 import ./rules/winter { Winter }
-import ./scene/camera
+import ./scene/camera { Framing }
 import ./scene/debris { Debris }
 import ./scene/plan
 import ./targets
@@ -35,6 +35,8 @@ pub type World {
   pub readonly owner: Homeowner = Homeowner(),
   pub readonly sweep: F32? = none,
   pub readonly has_traced: Bool = false,
+  pub close_up: Side? = none,
+  framing: Framing = camera.whole_house,
   pub pace: Pace = :steady,
   pub aspect: F32 = 1.6,
   pub readonly unspent: F32 = 0,
@@ -43,7 +45,10 @@ pub type World {
 
 pub fn World.new() -> World { World { winter: Winter(House {}) } }
 
-pub fn World.camera(self) -> Camera2d { camera.whole_house.camera(@aspect) }
+pub fn World.camera(self) -> Camera2d { @framing.camera(@aspect) }
+
+// Where a place in the world is, from (0, 0) to (1, 1) across the picture.
+pub fn World.in_picture(self, place: Vec2) -> Vec2 { (place - @camera().top_left) / @camera().size }
 
 // ## Touching
 
@@ -125,13 +130,8 @@ fn World.go_on_raking(edit self, seconds: F32) {
 
 // Goes back to Monday, as it would have been if the house had always been as it is now.
 pub fn World.replay(edit self) {
-  self = World {
-    winter: Winter(@winter.home),
-    pace: @pace,
-    aspect: @aspect,
-    time: @time,
-    has_traced: @has_traced,
-  }
+  (@winter, @falling) = (Winter(@winter.home), Debris())
+  (@spotlight, @sweep, @unspent) = (Spotlight {}, none, 0)
 }
 
 pub fn World.step(edit self, seconds: F32) {
@@ -143,6 +143,7 @@ pub fn World.step(edit self, seconds: F32) {
   }
 
   if @grip is some(grip) { @owner.attend(grip.target, grip.at.x) }
+  @framing = @framing.toward(camera.framing_of(@close_up), saturate(seconds * 5))
   @go_on_raking(seconds)
   @owner.step(@winter, seconds)
   @falling.step(@winter, seconds)

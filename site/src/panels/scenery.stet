@@ -1,5 +1,8 @@
 // The picture, with the words that are laid over it.
 import browser
+import icons { Icon }
+import ../labels
+import ../rules/roof { Side }
 import ../session
 
 pub view Scenery() {
@@ -17,11 +20,41 @@ pub view Scenery() {
       on.pointercancel={session.leave()}
       on.pointerleave={session.leave()}
     ></canvas>
+    if session.shown.close_up is some(side) { <Measurements side={side}/> }
+    <Viewpoints/>
     if @hint is some(hint) and session.shown.pointer is some(pointer) {
       <p class="hint" style.left="{pointer.x * 100}%" style.top="{pointer.y * 100}%">{hint}</p>
     }
     if session.has_gpu == false {
       <p class="no-gpu" role="alert">"The picture needs a browser with WebGPU."</p>
     }
+  </div>
+}
+
+view Measurements(side: Side) {
+  for label in labels.at_eave(session.shown.winter, side) {
+    at = session.shown.in_picture(label.at)
+    <p
+      class="label"
+      class.alarming={label.is_alarming}
+      style.left="{at.x * 100}%"
+      style.top="{at.y * 100}%"
+    >
+      {label.text}
+    </p>
+  }
+}
+
+view Viewpoints() {
+  live close_up = session.shown.close_up
+
+  <div class="viewpoints segmented" role="group" aria-label="View">
+    <button aria-pressed={@close_up == :west} on.click={session.look_at(:west)}>
+      <Icon name={icons.zoom_in}/>"West eave"
+    </button>
+    <button aria-pressed={@close_up is none} on.click={session.look_at(none)}>"House"</button>
+    <button aria-pressed={@close_up == :east} on.click={session.look_at(:east)}>
+      <Icon name={icons.zoom_in}/>"East eave"
+    </button>
   </div>
 }

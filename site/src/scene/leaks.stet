@@ -7,7 +7,7 @@ import ./plan
 import ./profile
 import ./roofing { bright_water, water }
 import ./room
-import ./shapes { Shape, block, rod }
+import ./shapes { Shape, block, puff, rod }
 
 const pail_y: F32 = plan.floor_y + 0.08
 const pail_height: F32 = 0.3
@@ -21,7 +21,7 @@ pub fn of(half: Roof, time: F32) -> List<Shape> {
     if half.leaking[patch] == 0 { continue }
     x = profile.patch_x(half.side, patch)
     from = vec2(x, plan.roof_y(x) - roofing.thickness)
-    parts.push(block(x, loft.floor_y, 0.13, 0.1, water, rounding: 0.03).faded(0.55))
+    parts.push(puff(vec2(x, loft.floor_y + 0.07), 0.13, water, 0.7))
     parts.push(drip(from, loft.floor_y + 0.1, time * 1.1 + random(patch)))
   }
 

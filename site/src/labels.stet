@@ -1,0 +1,66 @@
+// The measurements that are pinned to an eave, in a close-up.
+import shading { Vec2, vec2 }
+import ./readings
+import ./rules/heat
+import ./rules/icicles
+import ./rules/roof { Roof, Side }
+import ./rules/slope { Patch, icicle_count, millimeter, patch_count }
+import ./rules/winter { Winter }
+import ./scene/plan
+import ./scene/profile
+
+// A label stands above the place that it's about, on a short stem.
+pub data Label { key name: Text, text: Text, at: Vec2, is_alarming: Bool = false }
+
+pub fn at_eave(season: Winter, side: Side) -> List<Label> {
+  half = season.roof(side)
+  attic_air = season.loft.air[roof.column_under(side, 25)]
+  [
+    some(Label {
+      name: "attic",
+      text: "Attic {readings.degrees(attic_air)}",
+      at: plan.on_side(side, 2.05, 3.3),
+    }),
+    dam(half),
+    pond(half),
+    longest_icicle(half),
+  ].filter_map(label => label)
+}
+
+fn on_roof(side: Side, patch: Patch, height: F32) -> Vec2 {
+  x = profile.patch_x(side, patch)
+  vec2(x, plan.roof_y(x) + height)
+}
+
+fn dam(half: Roof) -> Label? {
+  if half.dam_height() < 0.01 { return none }
+  ice = heat.depth(half.account.places[4].ice)
+  Label {
+    name: "dam",
+    text: "Ice dam up to {readings.centimeters(half.dam_height())}",
+    at: on_roof(half.side, 4, ice / 2),
+  }
+}
+
+fn pond(half: Roof) -> Label? {
+  deepest = half.deepest_pond()
+  if deepest < 5 * millimeter { return none }
+  patch = try List.filled_by(patch_count, patch => half.account.pond_depth(patch)).find(deepest)
+  overlap = readings.centimeters(heat.depth(slope.shingle_overlap))
+  Label {
+    name: "pond",
+    text: "Pond {readings.centimeters(heat.depth(deepest))}, overlap {overlap}",
+    at: on_roof(half.side, patch, heat.depth(half.account.places[patch].ice + deepest)),
+    is_alarming: half.is_leaking(),
+  }
+}
+
+fn longest_icicle(half: Roof) -> Label? {
+  longest = try List.filled_by(icicle_count, icicle => icicles.length(half.account, icicle)).max()
+  if longest < 0.01 { return none }
+  Label {
+    name: "icicle",
+    text: "Icicles up to {readings.centimeters(longest)}",
+    at: plan.on_side(half.side, plan.eave_x + 0.1, 2.5),
+  }
+}
