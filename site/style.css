@@ -82,3 +82,16 @@ canvas.touchable { cursor: pointer; }
 }
 .ledger .costs { display: block; margin-top: 0.4rem; padding-top: 0.4rem; border-top: 1px solid #3a4f80; }
 .costs div { display: flex; justify-content: space-between; align-items: baseline; }
+
+.toasts { --toasts-inset: auto 1rem 6.5rem auto; }
+
+/* In a small window there's no spare sky for the notes, so they go above and below the picture. */
+@media (max-width: 1000px), (max-height: 620px) {
+  main { grid-template-rows: auto min(85vw, 85dvh) auto auto; align-content: start; height: auto; min-height: 100dvh; }
+  .note { position: static; width: auto; border-radius: 0; background: #0d1526; }
+  .notice p { min-height: 4.1em; }
+  .ledger { order: 1; width: min(100%, 26rem); justify-self: center; }
+  .viewpoints { bottom: 0.1rem; scale: 0.85; }
+  .label { font-size: 0.7rem; }
+  .toasts { --toasts-inset: auto 1rem 1rem auto; }
+}

@@ -275,3 +275,25 @@ test "in a close-up, the pond's label stands on the pond" {
   expect looking.is_water(tab.color_at(css("canvas"), x, y + 14.0))
   expect not looking.is_water(tab.color_at(css("canvas"), x, y - 14.0))
 }
+
+test "the week ends with what it cost, and a mended house gets through it dry" {
+  tab = open_panels()
+  tab.click("Hurry")
+  wait(55s)
+  expect tab.has_text(css(".toast"), "Week 1 is over, and 47.9 L has leaked indoors so far.")
+
+  for _ in 0..2 { tab.click("Lay") }
+  tab.click("Replay the week")
+  wait(55s)
+  expect tab.has_text(css(".toast"), "Week 1 is over, and the ceiling is dry.")
+  expect tab.count(css(".notice button")) == 0
+}
+
+test "the page fits a phone, with nothing over the picture" {
+  tab = open_panels()
+  tab.resize(390, 800)
+  expect not tab.overflows_horizontally(css("html"))
+  picture = tab.bounding_box(css("canvas"))
+  expect picture.height > 300.0
+  expect tab.bounding_boxes(css(".note")).all(note => not note.overlaps(picture))
+}

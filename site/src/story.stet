@@ -1,4 +1,5 @@
 // What's going on, and what might be done about it.
+import ./readings
 import ./rules/heat
 import ./rules/roof { Roof, Side }
 import ./rules/slope { millimeter }
@@ -44,4 +45,9 @@ fn explain(season: Winter, side: Side) -> Text {
   is_bare = season.home.insulation[patch.first..=patch.last].any(layers => layers == 0)
   cause = if is_bare { ", where the insulation is missing" } else { "" }
   "{percent}% of this stain was melted over the outlined patch{cause}. It ran down under the snow, and ponded behind the ice."
+}
+
+pub fn sum_up(season: Winter, week: Int) -> Text {
+  if season.leaked() == 0 { return "Week {week} is over, and the ceiling is dry." }
+  "Week {week} is over, and {readings.liters(season.leaked())} has leaked indoors so far."
 }
