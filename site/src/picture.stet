@@ -47,7 +47,7 @@ pub fn draw(shown: World, canvas: HTMLCanvasElement) {
 
 fn draw_homeowner(edit pass: g.RenderPass, shown: World, stage: Stage) {
   lighting: shapes.Lighting = if shown.owner.chore is :raking(_) { :outdoors } else { :indoors }
-  shapes.draw(edit pass, figure.of(shown.owner, shown.winter, stage.time), lighting, stage)
+  shapes.draw(edit pass, figure.of(shown.owner, shown.winter, clock(shown.time)), lighting, stage)
 }
 
 fn draw_eaves(edit pass: g.RenderPass, shown: World, stage: Stage) {
@@ -75,7 +75,9 @@ fn minute_of_day(shown: World) -> F32 {
   F32(shown.winter.minute.floor_mod(minutes_per_day)) + shown.unspent
 }
 
-// A shader's clock starts over every hour, so that an F32 can keep it smoothly.
+// An animation's clock starts over every hour, so that an F32 can keep it smoothly.
+fn clock(seconds: F64) -> F32 { F32(seconds % 3600.0) }
+
 fn stage_of(shown: World, pixel: F32) -> Stage {
-  Stage(shown.winter.sky(), minute_of_day(shown), F32(shown.time % 3600.0), pixel)
+  Stage(shown.winter.sky(), minute_of_day(shown), clock(shown.unpaused_time), pixel)
 }

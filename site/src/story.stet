@@ -1,8 +1,10 @@
 // What's going on, and what might be done about it.
 import ./readings
 import ./rules/heat
+import ./rules/house { House }
 import ./rules/roof { Roof, Side }
 import ./rules/slope { millimeter }
+import ./rules/weather { minutes_per_day }
 import ./rules/winter { Winter }
 import ./world { World }
 
@@ -14,7 +16,8 @@ fn is_melting(half: Roof) -> Bool { half.melting.sum() > steady_melt }
 pub fn tell(shown: World) -> Text {
   season = shown.winter
   if shown.traced() is some(side) { return explain(season, side) }
-  if season.leaked() > 0 and not shown.has_traced {
+  is_puzzled = not shown.has_traced and season.home == House {} and season.minute < minutes_per_day
+  if is_puzzled {
     return "There's a stain on the ceiling, and it hasn't rained all winter. Touch it to see where the water came from."
   }
 
@@ -33,8 +36,10 @@ fn advice(season: Winter) -> Str {
     "Meltwater is ponding behind the ice. It isn't yet deep enough to get under the shingles."
   } else if season.roofs.any(is_melting) {
     "The attic's warmth is melting snow from below, and the water freezes again over the cold overhang."
+  } else if season.leaked() > 0 {
+    "Hardly any snow is melting now. Replay the week to see whether this house would ever have leaked."
   } else {
-    "Hardly any snow is melting, so the dams have nothing to grow from. Replay the week to see this house meet it from the start."
+    "Hardly any snow is melting, so there's nothing for a dam to grow from. The ceiling is dry."
   }
 }
 

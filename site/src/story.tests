@@ -1,5 +1,3 @@
-import ./rules/house
-
 fn run_for(edit shown: World, seconds: Int) {
   for _ in 0..seconds * 4 { shown.step(0.25) }
 }
@@ -17,5 +15,11 @@ test "the story follows her from the puzzle to a cold roof" {
   run_for(edit shown, 4)
   expect tell(shown).starts_with("The dam is still holding a pond")
   shown.replay()
-  expect tell(shown).starts_with("Hardly any snow is melting")
+  expect tell(shown).starts_with("Hardly any snow is melting, so there's nothing")
+}
+
+test "the story moves on for someone who goes straight to mending" {
+  var shown = World()
+  shown.toggle(:ridge)
+  expect tell(shown).starts_with("The pond behind the ice stands higher")
 }

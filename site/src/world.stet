@@ -16,31 +16,33 @@ pub table Pace | label: Str | minutes_per_second: F32 {
   fast         | "Hurry"    | 180.0
 }
 
-// In meters a second.
+// This is in meters a second.
 const raking_speed: F32 = 3
 
 // Which stain is being traced. `strength` follows `is_on`, so that it fades in and out.
 pub data Spotlight { side: Side = :west, is_on: Bool = false, strength: F32 = 0 }
 
-// `unspent` is how much of the winter's next minute has gone by, and `time` is in real seconds.
-// `aspect` is the picture's width over its height, and `pointer` runs from (0, 0) to (1, 1) across
-// it.
-// `sweep` is how far she has got, while she rakes the whole roof.
 pub type World {
   pub readonly winter: Winter,
   pub readonly falling: Debris = Debris(),
-  pub readonly pointer: Vec2? = none,
-  pub readonly grip: Grip? = none,
-  pub readonly spotlight: Spotlight = Spotlight {},
   pub readonly owner: Homeowner = Homeowner(),
+  // This is how far she has got, while she rakes the whole roof.
   pub readonly sweep: F32? = none,
+  // This runs from (0, 0) to (1, 1) across the picture.
+  pub readonly pointer: Vec2? = none,
+  grip: Grip? = none,
+  pub readonly spotlight: Spotlight = Spotlight {},
   pub readonly has_traced: Bool = false,
   pub close_up: Side? = none,
   framing: Framing = camera.whole_house,
-  pub pace: Pace = :steady,
+  // This is the picture's width over its height.
   pub aspect: F32 = 1.6,
+  pub pace: Pace = :steady,
+  // This is how much of the winter's next minute has gone by.
   pub readonly unspent: F32 = 0,
+  // These are in real seconds.
   pub readonly time: F64 = 0,
+  pub readonly unpaused_time: F64 = 0,
 }
 
 pub fn World.new() -> World { World { winter: Winter(House {}) } }
@@ -136,6 +138,7 @@ pub fn World.replay(edit self) {
 
 pub fn World.step(edit self, seconds: F32) {
   @time += seconds
+  if @pace is not :paused { @unpaused_time += seconds }
   @unspent += seconds * @pace.minutes_per_second
   while @unspent >= 1 {
     @pass_minute()

@@ -23,3 +23,10 @@ test "raking the whole roof clears both sides, even while the winter is paused" 
     expect half.account.places[..slope.patch_count].all(cover => cover.snow == 0)
   }
 }
+
+test "a pause stops the water and the snow, but not the homeowner" {
+  var world = World()
+  world.pace = :paused
+  run_for(edit world, 2)
+  expect (world.time, world.unpaused_time) == (2, 0)
+}

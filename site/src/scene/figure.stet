@@ -9,7 +9,7 @@ import ./shapes { Shape, block, disc, rod }
 const skin = srgb(0xc98a62)
 const hair = srgb(0x3a2119)
 const sweater = srgb(0x8d3fa8)
-const jeans = srgb(0x2c3a5c)
+const jeans = srgb(0x7fa3d6)
 const socks = srgb(0xf6efe0)
 const red = srgb(0xe0402f)
 const steel = srgb(0xd5dbe4)

@@ -3,8 +3,8 @@ import math { tau }
 import shading { Rgb, Vec2, rgb, saturate, smoothstep, srgb, vec2 }
 import ../rules/weather { Weather, minutes_per_day }
 
-// `time` is in real seconds, and `air` in degrees. `day`, `dusk`, `cloud`, `frost` and `snowing`
-// run from 0 to 1.
+// `time` is in seconds, and stops while the winter is paused. `air` is in degrees.
+// `day`, `dusk`, `cloud`, `frost` and `snowing` run from 0 to 1.
 pub data Stage {
   time: F32,
   pixel: F32,
@@ -54,7 +54,7 @@ fn Palette.mix(self, other: Palette, t: F32) -> Palette {
 // `minute_of_day` may have a fraction, so that the sun glides.
 pub fn Stage.new(sky: Weather, minute_of_day: F32, time: F32, pixel: F32) -> Stage {
   day = smoothstep(-0.35, 0.2, sky.sun_height)
-  dusk = smoothstep(0.42, 0, sky.sun_height.abs()) * (1 - sky.cloud * 0.65)
+  dusk = smoothstep(0.42, 0, sky.sun_height.abs()) * (1 - sky.cloud * sky.cloud)
   colors = midnight.mix(noon.mix(overcast, sky.cloud * sky.cloud), day).mix(sunset, dusk * 0.85)
   angle = minute_of_day / F32(minutes_per_day) * tau
   Stage {
