@@ -1,22 +1,22 @@
 // The homeowner, who goes wherever the viewer is working, and otherwise keeps an eye on the leak.
 import shading { Vec2, clamp, saturate, sign, vec2 }
-import ./rules/roof { Side }
 import ./rules/winter { Winter }
 import ./scene/furniture
 import ./scene/loft
 import ./scene/plan
+import ./scene/room
 import ./targets { Target }
 
-// `raking` and `laying` say how far east she's working.
-pub type Chore = resting | wondering(Side) | adjusting | laying(F32) | raking(F32)
+// Each number says how far east the stain or the work is.
+pub type Chore = resting | wondering(F32) | adjusting | laying(F32) | raking(F32)
 
 const walking_speed: F32 = 1.5
 const lingering_seconds: F32 = 2.5
 
 // `at` is where her feet are. `presence` fades her out and in when she changes floors.
 pub type Homeowner {
-  pub readonly chore: Chore = :wondering(:west),
-  pub readonly at: Vec2 = spot_for(:wondering(:west)),
+  pub readonly chore: Chore = :wondering(-room.farthest_stain_x),
+  pub readonly at: Vec2 = spot_for(:wondering(-room.farthest_stain_x)),
   pub readonly presence: F32 = 1,
   errand: Chore = :resting,
   errand_seconds: F32 = 0,
@@ -28,7 +28,7 @@ fn spot_for(chore: Chore) -> Vec2 {
   room_y = plan.floor_y + 0.07
   match chore {
     :resting => vec2(furniture.sofa_x - 0.3, room_y)
-    :wondering(side) => plan.on_side(side, 2.72, room_y)
+    :wondering(x) => vec2(x - sign(x) * 0.52, room_y)
     :adjusting => vec2(furniture.dial.x - 0.48, room_y)
     :laying(x) => vec2(clamp(x * 0.72, -2.2, 2.2), loft.floor_y + 0.17)
     :raking(x) => plan.on_side(plan.side_of(x), plan.eave_x + 0.42, 2.45)
@@ -38,7 +38,7 @@ fn spot_for(chore: Chore) -> Vec2 {
 // Sends her to whatever the viewer has hold of.
 pub fn Homeowner.attend(edit self, target: Target, x: F32) {
   @errand = match target {
-    :stain(side) => :wondering(side)
+    :stain(_) => :wondering(clamp(x, -room.farthest_stain_x, room.farthest_stain_x))
     :thermostat => :adjusting
     :bay(_) => :laying(x)
     :snow | :dam => :raking(clamp(x, -plan.eave_x, plan.eave_x))
@@ -51,7 +51,7 @@ pub fn Homeowner.attend(edit self, target: Target, x: F32) {
 fn Homeowner.wanted(self, season: Winter) -> Chore {
   if @errand_seconds > 0 { return @errand }
   worst = season.roofs.max_by(half => half.leaking.sum()) else return :resting
-  if worst.is_leaking() { :wondering(worst.side) } else { :resting }
+  if worst.is_leaking() { :wondering(room.stain_under(worst).center.x) } else { :resting }
 }
 
 pub fn Homeowner.step(edit self, season: Winter, seconds: F32) {

@@ -11,7 +11,7 @@ test "she goes up the ladder to rake, and comes back to the leak" {
   watch(edit owner, season, 5)
   expect owner.chore == :raking(3) and owner.at.x > plan.eave_x and owner.presence == 1
   watch(edit owner, season, 30)
-  expect owner.chore == :wondering(:west) and owner.at.y < 1
+  expect owner.chore is :wondering(_) and owner.at.x < -2 and owner.at.y < 1
 }
 
 test "with no leak to watch, she walks to the sofa" {

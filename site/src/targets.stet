@@ -31,10 +31,9 @@ pub fn at(season: Winter, point: Vec2) -> Target {
 }
 
 fn is_on_stain(season: Winter, point: Vec2) -> Bool {
-  side = plan.side_of(point.x)
-  radius = room.stain_radius(season.roof(side).account.leaked)
+  stain = room.stain_under(season.roof(plan.side_of(point.x)))
   is_in_room = point.x.abs() < plan.wall_x and point.y < loft.floor_y
-  radius > 0 and is_in_room and (point - room.stain_center(side)).length() < radius + 0.1
+  stain.radius > 0 and is_in_room and (point - stain.center).length() < stain.radius + 0.1
 }
 
 fn on_roof(season: Winter, point: Vec2) -> Target {

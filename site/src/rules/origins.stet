@@ -12,9 +12,11 @@ pub type Origin = Int where 0 <= it <= weather
 pub type Blend = [F32; weather + 1]
 const clear: Blend = [0.0; weather + 1]
 
+// `leak_patch` is the mean place at which the stain's water came through the roof.
 pub type Origins {
   on_roof: [Blend; patch_count] = [clear; patch_count],
   pub readonly stain: Blend = clear,
+  pub readonly leak_patch: F32 = 0,
 }
 
 pub fn Origins.new() -> Origins { Origins {} }
@@ -33,7 +35,9 @@ pub fn Origins.flow(edit self, from: Patch, to: Patch, added: Mass, total: Mass)
 }
 
 pub fn Origins.leak(edit self, patch: Patch, added: Mass, total: Mass) {
+  if added == 0 { return }
   stir(edit @stain, @on_roof[patch], added, total)
+  @leak_patch += (F32(patch) - @leak_patch) * F32(added) / F32(total)
 }
 
 fn stir(edit blend: Blend, dye: Blend, added: Mass, total: Mass) {

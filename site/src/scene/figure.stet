@@ -1,5 +1,5 @@
 // Drawing the homeowner, and what she's holding.
-import shading { Rgb, Vec2, direction, sin, srgb, vec2 }
+import shading { Rgb, Vec2, direction, sign, sin, srgb, vec2 }
 import ../homeowner { Homeowner }
 import ../rules/winter { Winter }
 import ./plan
@@ -70,21 +70,18 @@ fn stance(owner: Homeowner, time: F32) -> (Pose, F32) {
   still = upright(0)
   match owner.chore {
     :laying(x) => (kneeling(sin(time * 9)), plan.outward(plan.side_of(x)))
-    :raking(x) => {
+    :raking(_) => {
       arms = (limb(0.18, 1.0, 0.36, 1.17), limb(0.02, 0.92, 0.2, 1.08))
-      (
-        Pose { ..still, far_arm: arms.0, near_arm: arms.1, gaze: 0.3 },
-        -plan.outward(plan.side_of(x)),
-      )
+      (Pose { ..still, far_arm: arms.0, near_arm: arms.1, gaze: 0.3 }, -sign(owner.at.x))
     }
     _ if owner.heading() != 0 => (upright(sin(time * 9)), owner.heading())
     :resting => (seated, 1)
     :adjusting => (Pose { ..still, near_arm: limb(0.2, 1.02, 0.39, 1.16) }, 1)
-    :wondering(side) => {
+    :wondering(x) => {
       scratching = limb(-0.24, 1.26, -0.11, 1.43 + sin(time * 7) * 0.018)
       (
         Pose { ..still, near_arm: scratching, far_arm: limb(0.2, 0.95, 0.08, 0.79), gaze: 0.6 },
-        plan.outward(side),
+        sign(x),
       )
     }
   }

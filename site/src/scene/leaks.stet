@@ -26,7 +26,7 @@ pub fn of(half: Roof, time: F32) -> List<Shape> {
   }
 
   if half.is_leaking() {
-    parts.push(drip(room.stain_center(half.side), pail_y + 0.1, time * 0.7))
+    parts.push(drip(room.stain_under(half).center, pail_y + 0.1, time * 0.7))
   }
 
   parts + pail(half)
@@ -47,7 +47,7 @@ fn drip(from: Vec2, to_y: F32, cycles: F32) -> Shape {
 
 // The pail is cut open like the house, to show how full it is.
 fn pail(half: Roof) -> List<Shape> {
-  x = room.stain_center(half.side).x
+  x = room.stain_under(half).center.x
   filled = saturate(F32(half.account.leaked) / pail_milligrams).sqrt()
   [
     block(x, pail_y, 0.24, pail_height, zinc, taper: -0.3),

@@ -1,8 +1,7 @@
 // The room under the attic, seen as in a doll's house, with the stains on its ceiling.
 import graphics as g
 import shading { Rgb, Rgba, Vec2, abs, exp, floor, fract, noise, smoothstep, srgb, vec2, white }
-import ../rules/parcel { Mass }
-import ../rules/roof { Side }
+import ../rules/roof { Roof }
 import ../rules/winter { Winter }
 import ./paint { from_nearest, outside_box, over }
 import ./plan { ceiling_y, floor_y, wall_x }
@@ -25,17 +24,23 @@ const floorboards = srgb(0xa9713f)
 const damp = srgb(0xc08a48)
 const tide_mark = srgb(0x74431c)
 
-// The ponds always stand just inside the walls, so that's where the stains are.
-pub fn stain_center(side: Side) -> Vec2 { plan.on_side(side, wall_x - 0.36, ceiling_y - 0.1) }
+// A stain is never centered nearer to a wall than this, so that there's room for a pail under it.
+pub const farthest_stain_x: F32 = wall_x - 0.36
 
-pub fn stain_radius(leaked: Mass) -> F32 {
-  if leaked == 0 { return 0 }
-  min(0.2 + 0.2 * (F32(leaked) / 1_000_000).pow(0.3), 1)
+// Each side has one stain, under the place where it has leaked. Its radius is 0 until it has.
+pub data Stain { center: Vec2, radius: F32 }
+
+pub fn stain_under(half: Roof) -> Stain {
+  distance = plan.eave_x - (half.origins.leak_patch + 0.5) * plan.patch_width
+  liters = F32(half.account.leaked) / 1_000_000
+  Stain {
+    center: plan.on_side(half.side, min(distance, farthest_stain_x), ceiling_y - 0.1),
+    radius: if liters == 0 { 0 } else { min(0.2 + 0.2 * liters.pow(0.3), 1) },
+  }
 }
 
 pub fn draw(edit pass: g.RenderPass, season: Winter, stage: Stage) {
-  west = stain_radius(season.roof(:west).account.leaked)
-  east = stain_radius(season.roof(:east).account.leaked)
+  (west, east) = (stain_under(season.roof(:west)), stain_under(season.roof(:east)))
   area = paint.panel(middle - opening, middle + opening)
   pass.draw_quads(
     area,
@@ -43,13 +48,13 @@ pub fn draw(edit pass: g.RenderPass, season: Winter, stage: Stage) {
     quad => quad,
     (pixel, _) => {
       at = pixel.position_2d()
-      color_at(at, if at.x < 0 { west } else { east }, stage)
+      color_at(at, west, east, stage)
     },
   )
 }
 
-fn color_at(at: Vec2, stain: F32, stage: Stage) -> Rgba {
-  surface = stained(surface_at(at, stage), at, stain) * shapes.indoor_light(at, stage)
+fn color_at(at: Vec2, west: Stain, east: Stain, stage: Stage) -> Rgba {
+  surface = east.over(west.over(surface_at(at, stage), at), at) * shapes.indoor_light(at, stage)
 
   // The windows are holes, through which the weather shows.
   outside_window = outside_box(vec2(abs(at.x), at.y) - window, window_half)
@@ -82,12 +87,12 @@ fn wall_at(at: Vec2, stage: Stage) -> Rgb {
 }
 
 // A stain has a dark ring for each time that it has dried, and runs down the wall in streaks.
-fn stained(clean: Rgb, at: Vec2, radius: F32) -> Rgb {
-  if radius == 0 { return clean }
-  from_center = vec2(abs(at.x), at.y) - stain_center(:east)
+fn Stain.over(self, clean: Rgb, at: Vec2) -> Rgb {
+  if @radius == 0 { return clean }
+  from_center = at - @center
   streaks = 1.7 - noise(vec2(at.x * 11, 0.5)).powi(2) * 1.1
   ragged = 0.85 + noise(at * 7) * 0.25 + noise(at * 23) * 0.06
-  reach = (from_center * vec2(1, streaks)).length() * ragged / radius
+  reach = (from_center * vec2(1, streaks)).length() * ragged / @radius
   rings = smoothstep(0.6, 1, fract(reach * 3)) * (0.3 + reach * 0.5)
   clean.mix(damp.mix(tide_mark, rings), smoothstep(1, 0.97, reach) * (0.62 + rings * 0.4))
 }

@@ -20,11 +20,12 @@ data Spotlight { west: F32, east: F32, stain: Vec2, radius: F32, strength: F32 }
 
 pub fn draw(edit pass: g.RenderPass, half: Roof, strength: F32, stage: Stage) {
   patch = half.origins.warm_patch() else return
+  stain = room.stain_under(half)
   spot = Spotlight {
     west: loft.bay_x(patch.first) - loft.bay_width / 2,
     east: loft.bay_x(patch.last) + loft.bay_width / 2,
-    stain: room.stain_center(half.side),
-    radius: room.stain_radius(half.account.leaked),
+    stain: stain.center,
+    radius: stain.radius,
     strength,
   }
 

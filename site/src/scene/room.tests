@@ -1,0 +1,14 @@
+import ../rules/house { House }
+
+test "a dam that forms halfway up the roof stains the ceiling there, and not by the wall" {
+  home = House {
+    insulation: [3, 3, 3, 0, 0, 0, 0, 0, 0, 3, 3, 3],
+    is_open: [true, true, true],
+    thermostat: 26,
+  }
+
+  var season = Winter(home)
+  for _ in 0..30_000 { season.step() }
+  expect -1.9 < stain_under(season.roof(:west)).center.x < -1.7
+  expect 1.7 < stain_under(season.roof(:east)).center.x < 1.9
+}
