@@ -297,3 +297,45 @@ test "the page fits a phone, with nothing over the picture" {
   expect picture.height > 300.0
   expect tab.bounding_boxes(css(".note")).all(note => not note.overlaps(picture))
 }
+
+test "meltwater trickles under the snow, and drops run down the icicles" {
+  set_time_limit(480s)
+  tab = looking.open()
+  trickle = looking.count_along(tab, (-2.9, 3.803), (-2.3, 4.103), looking.is_water)
+  drops = [-4.65, -4.474, -4.298].sum(
+    x => looking.count_along(tab, (x, 1.8), (x, 2.68), looking.is_water)
+  )
+  expect trickle > 10 and drops > 0
+
+  // Nothing melts over a cold attic.
+  for _ in 0..3 { tab.click("Lay") }
+  for vent in ["West", "Ridge", "East"] { tab.click(vent) }
+  looking.hurry(tab, 12)
+  expect looking.count_along(tab, (-2.9, 3.803), (-2.3, 4.103), looking.is_water) == 0
+}
+
+fn fire_height(tab: BrowserTab) -> Int {
+  looking.count_along(tab, (0.78, 0.62), (0.78, 1.14), seen => seen.r > 240)
+}
+
+test "dragging the thermostat down lowers the fire" {
+  set_time_limit(480s)
+  tab = looking.open()
+  tab.click("Pause")
+  before = fire_height(tab)
+  looking.drag(tab, (-0.32, 1.62), (-0.32, 0.5))
+  looking.skip(tab, 250ms)
+  expect tab.value("Thermostat") == "10"
+  expect 0 < fire_height(tab) < before * 2 / 3
+}
+
+test "the winter goes on while the GPU is lost, and is drawn again afterward" {
+  set_time_limit(480s)
+  tab = looking.open()
+  looking.drag(tab, (-0.6, 5.1), (-4.7, 3.2))
+  tab.lose_gpu()
+  looking.skip(tab, 10s)
+  expect tab.has_text(css(".now"), "Monday 12:")
+  expect not looking.is_snow(looking.on_roof(tab, -2.9, 0.2))
+  expect looking.is_snow(looking.on_roof(tab, 2.9, 0.2))
+}

@@ -1,0 +1,75 @@
+// Whatever the homeowner does, the whole simulation keeps the three rules. These are checked here
+// from the outside, after every minute.
+import ./house { Bay, House, Thermostat, Vent }
+import ./roof { Side }
+import ./slope { Icicle, Patch, Slope, patch_count }
+import ./weather
+import ./winter { Winter }
+
+type Deed =
+  | wait(hours: Hours)
+  | lay(Bay)
+  | lift(Bay)
+  | toggle(Vent)
+  | set(Thermostat)
+  | rake(Side, Patch)
+  | chip(Side, Patch)
+  | snap(Side, Icicle)
+
+type Hours = Int where 1 <= it <= 6
+type Deeds = List<Deed> where it.size <= 16
+
+fn perform(edit season: Winter, deed: Deed) {
+  match deed {
+    :wait(hours) => for _ in 0..hours * 60 { checked_step(edit season) }
+    :lay(bay) => season.home.lay_insulation(bay)
+    :lift(bay) => season.home.lift_insulation(bay)
+    :toggle(vent) => season.home.toggle(vent)
+    :set(setting) => season.home.thermostat = setting
+    :rake(side, patch) => _ = season.roof(side).rake(patch)
+    :chip(side, patch) => _ = season.roof(side).chip(patch)
+    :snap(side, icicle) => _ = season.roof(side).snap(icicle)
+  }
+}
+
+// A patch may leak only if it's over 75 mm under water, and some ice below it stands as high.
+fn may_leak(account: Slope, patch: Patch) -> Bool {
+  covers = account.places[..patch_count]
+  brim = covers[patch].ice + 7_500_000
+  var is_held = false
+  for dam in 0..patch {
+    if covers[dam].ice - (patch - dam) * 5_000_000 > brim { is_held = true }
+  }
+
+  is_held and covers[patch].water >= 7_500_000
+}
+
+fn checked_step(edit season: Winter) {
+  before =
+    season.roofs.map(half => (half.account.ice(), half.account.heat_released, half.account.leaked))
+  season.step()
+  for index, half in season.roofs {
+    (account, (ice, released, leaked)) = (half.account, before[index])
+    held = account.places.sum(cover => cover.snow + cover.ice + cover.water)
+    expect held + account.leaked + account.runoff == account.fallen
+    expect (account.ice() - ice) * 334 <= account.heat_released - released
+    expect account.leaked - leaked == half.leaking.sum()
+    for patch, leak in half.leaking { expect leak == 0 or may_leak(account, patch) }
+  }
+}
+
+test "the rules hold through any meddling" (deeds: Deeds) {
+  set_time_limit(120s)
+  var season = Winter(House {})
+  for deed in deeds {
+    perform(edit season, deed)
+    checked_step(edit season)
+  }
+}
+
+test "the rules hold for six weeks in the worst of houses, and its ice stays in the picture" {
+  set_time_limit(120s)
+  var season = Winter(House { insulation: [0; house.bay_count], thermostat: 26 })
+  for _ in 0..6 * weather.minutes_per_week { checked_step(edit season) }
+  expect season.leaked() > 0 and season.roof(:west).dam_height() < 0.7
+}
