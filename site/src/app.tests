@@ -118,15 +118,27 @@ fn draft_seen(tab: BrowserTab) -> Int {
   })
 }
 
+// Counts the green points down the cupola's louver.
+fn slats_seen(tab: BrowserTab) -> Int {
+  looking.count_along(
+    tab,
+    (0.1, 5.65),
+    (0.1, 5.88),
+    seen => seen.g > seen.r + 60 and seen.g > seen.b,
+  )
+}
+
 test "opening the vents sends a draft under the roof" {
   set_time_limit(480s)
   tab = looking.open()
   expect draft_seen(tab) == 0
+  slats = slats_seen(tab)
   looking.touch(tab, -3.9, 2.72)
   looking.touch(tab, 0.0, 5.76)
   expect tab.texts(css(".hint")) == ["Shut this vent"]
   looking.skip(tab, 1s)
   expect draft_seen(tab) > 0
+  expect slats >= 9 and slats_seen(tab) < slats / 2
 }
 
 // Counts the dark points on a fir that stands behind the west heap.
@@ -134,11 +146,14 @@ fn fir_seen(tab: BrowserTab) -> Int {
   looking.count_along(tab, (-4.55, 0.25), (-4.55, 0.55), seen => seen.r < 140)
 }
 
-test "raked snow leaves the roof, and makes a heap under the eave" {
+test "raked snow slides down the roof, and makes a heap under the eave" {
   set_time_limit(480s)
   tab = looking.open()
   expect looking.is_snow(looking.on_roof(tab, -2.9, 0.2)) and fir_seen(tab) > 0
   looking.drag(tab, (-0.6, 5.1), (-4.7, 3.2))
+  looking.skip(tab, 500ms)
+  expect looking.count_along(tab, (-2.9, 3.83), (-1.0, 4.78), seen => seen.r > 200 and seen.b > 220)
+    > 10
   looking.skip(tab, 5s)
   expect not looking.is_snow(looking.on_roof(tab, -2.9, 0.2)) and fir_seen(tab) == 0
   expect looking.is_snow(looking.on_roof(tab, 2.9, 0.2))
@@ -298,13 +313,14 @@ test "the page fits a phone, with nothing over the picture" {
   expect tab.bounding_boxes(css(".note")).all(note => not note.overlaps(picture))
 }
 
+// A drop is bluer than the edge of an icicle, where that blends into the forest.
+fn is_drop(seen: TestColor) -> Bool { seen.g < 160 and seen.b > 215 }
+
 test "meltwater trickles under the snow, and drops run down the icicles" {
   set_time_limit(480s)
   tab = looking.open()
   trickle = looking.count_along(tab, (-2.9, 3.803), (-2.3, 4.103), looking.is_water)
-  drops = [-4.65, -4.474, -4.298].sum(
-    x => looking.count_along(tab, (x, 1.8), (x, 2.68), looking.is_water)
-  )
+  drops = [-4.65, -4.474, -4.298].sum(x => looking.count_along(tab, (x, 1.8), (x, 2.68), is_drop))
   expect trickle > 10 and drops > 0
 
   // Nothing melts over a cold attic.
