@@ -355,3 +355,19 @@ test "the winter goes on while the GPU is lost, and is drawn again afterward" {
   expect not looking.is_snow(looking.on_roof(tab, -2.9, 0.2))
   expect looking.is_snow(looking.on_roof(tab, 2.9, 0.2))
 }
+
+test "a second finger doesn't drag the first one's rake across the roof" {
+  set_time_limit(480s)
+  tab = looking.open()
+  (first, second) = (looking.pixel_of(tab, -4.2, 3.6), looking.pixel_of(tab, 4.2, 3.6))
+  tab.finger_down(css("canvas"), first.0, first.1)
+  tab.finger_down(css("canvas"), second.0, second.1, finger: 2)
+  tab.finger_move(css("canvas"), first.0 + 5.0, first.1)
+  tab.finger_move(css("canvas"), second.0 - 5.0, second.1, finger: 2)
+  tab.finger_up(finger: 2)
+  tab.finger_up()
+  looking.skip(tab, 3s)
+  expect not looking.is_snow(looking.on_roof(tab, -4.2, 0.45))
+  expect looking.is_snow(looking.on_roof(tab, -2.9, 0.2))
+    and looking.is_snow(looking.on_roof(tab, 4.2, 0.4))
+}

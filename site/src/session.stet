@@ -43,19 +43,36 @@ pub fn play(canvas: HTMLCanvasElement) {
 
 // ## The pointer
 
+// While one finger is down the others are ignored, or a tool would sweep from one to the next.
+var holder: Int? = none
+
+fn is_heeded(event: PointerEvent) -> Bool { @holder is none or @holder == event.id }
+
 fn across_picture(event: PointerEvent) -> Vec2 {
   vec2(F32(event.x / max(event.width, 1.0)), F32(event.y / max(event.height, 1.0)))
 }
 
 pub fn press(event: PointerEvent) {
-  if event.button == 0 { @shown.press(across_picture(event)) }
+  if event.button != 0 or @holder is not none { return }
+  @holder = event.id
+  @shown.press(across_picture(event))
 }
 
-pub fn point(event: PointerEvent) { @shown.point(across_picture(event)) }
+pub fn point(event: PointerEvent) {
+  if is_heeded(event) { @shown.point(across_picture(event)) }
+}
 
-pub fn release() { @shown.release() }
+pub fn release(event: PointerEvent) {
+  if not is_heeded(event) { return }
+  @holder = none
+  @shown.release()
+}
 
-pub fn leave() { @shown.leave() }
+pub fn leave(event: PointerEvent) {
+  if not is_heeded(event) { return }
+  @holder = none
+  @shown.leave()
+}
 
 // ## The controls
 

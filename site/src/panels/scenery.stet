@@ -16,9 +16,9 @@ pub view Scenery() {
       on.mount={await session.play(element)}
       on.pointerdown={session.press(event)}
       on.pointermove={session.point(event)}
-      on.pointerup={session.release()}
-      on.pointercancel={session.leave()}
-      on.pointerleave={session.leave()}
+      on.pointerup={session.release(event)}
+      on.pointercancel={session.leave(event)}
+      on.pointerleave={session.leave(event)}
     ></canvas>
     if session.shown.close_up is some(side) { <Measurements side={side}/> }
     <Viewpoints/>
