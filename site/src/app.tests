@@ -146,14 +146,15 @@ fn fir_seen(tab: BrowserTab) -> Int {
   looking.count_along(tab, (-4.55, 0.25), (-4.55, 0.55), seen => seen.r < 140)
 }
 
-test "raked snow slides down the roof, and makes a heap under the eave" {
+test "raked snow tumbles off the roof, and makes a heap under the eave" {
   set_time_limit(480s)
   tab = looking.open()
   expect looking.is_snow(looking.on_roof(tab, -2.9, 0.2)) and fir_seen(tab) > 0
   looking.drag(tab, (-0.6, 5.1), (-4.7, 3.2))
-  looking.skip(tab, 500ms)
-  expect looking.count_along(tab, (-2.9, 3.83), (-1.0, 4.78), seen => seen.r > 200 and seen.b > 220)
-    > 10
+  looking.skip(tab, 1s)
+  expect [-4.78, -4.95, -5.1].sum(
+    x => looking.count_along(tab, (x, 1.45), (x, 2.3), looking.is_snow)
+  ) > 3
   looking.skip(tab, 5s)
   expect not looking.is_snow(looking.on_roof(tab, -2.9, 0.2)) and fir_seen(tab) == 0
   expect looking.is_snow(looking.on_roof(tab, 2.9, 0.2))

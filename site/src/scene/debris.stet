@@ -1,6 +1,6 @@
 // Things on their way to the ground. They're only for show, since the account has them there
 // already.
-import shading { Vec2, fract, random, vec2 }
+import shading { Vec2, exp, fract, random, vec2 }
 import ../rules/icicles { Fall }
 import ../rules/roof { Side }
 import ../rules/winter { Winter }
@@ -49,6 +49,12 @@ pub fn Debris.step(edit self, season: Winter, seconds: F32) {
   for edit piece in @pieces {
     was_over_roof = piece.kind is :clod | :shard and piece.at.y >= plan.roof_y(piece.at.x)
     piece.velocity.y -= gravity * seconds
+
+    // Loose snow soon loses its way in the air, and so it lands on the heap.
+    if piece.at.x.abs() > plan.eave_x and piece.kind is :clod {
+      piece.velocity.x *= exp(-8 * seconds)
+    }
+
     piece.at += piece.velocity * seconds
     if was_over_roof { piece.slide(season, seconds) }
   }
