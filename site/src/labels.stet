@@ -19,7 +19,7 @@ pub fn at_eave(season: Winter, side: Side) -> List<Label> {
     some(Label {
       name: "attic",
       text: "Attic {readings.degrees(attic_air)}",
-      at: plan.on_side(side, 2.05, 3.3),
+      at: plan.on_side(side, 2.05, 2.95),
     }),
     dam(half),
     pond(half),

@@ -19,8 +19,17 @@ pub table Pace | label: Str | minutes_per_second: F32 {
 // This is in meters a second.
 const raking_speed: F32 = 3
 
-// Which stain is being traced. `strength` follows `is_on`, so that it fades in and out.
-pub data Spotlight { side: Side = :west, is_on: Bool = false, strength: F32 = 0 }
+// A trace dims the rest of the picture, so it ends by itself once there's been time to read about
+// it.
+const tracing_seconds: F32 = 15
+
+// Which stain is being traced. `strength` fades in while there's time left, and out afterward.
+pub data Spotlight { side: Side = :west, seconds_left: F32 = 0, strength: F32 = 0 }
+
+fn Spotlight.step(edit self, seconds: F32) {
+  @seconds_left = max(@seconds_left - seconds, 0)
+  @strength = saturate(@strength + seconds * (if @seconds_left > 0 { 3 } else { -3 }))
+}
 
 pub type World {
   pub readonly winter: Winter,
@@ -61,16 +70,18 @@ pub fn World.press(edit self, pointer: Vec2) {
   grip = hand.press(edit @winter, edit @falling, @place_of(pointer))
   @grip = grip
   @owner.attend(grip.target, grip.at.x)
-  if grip.target is :stain(side) { @toggle_trace(side) } else { @spotlight.is_on = false }
+  if grip.target is :stain(side) { @toggle_trace(side) } else { @spotlight.seconds_left = 0 }
 }
 
 pub fn World.toggle_trace(edit self, side: Side) {
-  @spotlight = Spotlight { ..@spotlight, side, is_on: @traced() != side }
+  seconds_left: F32 = if @traced() == side { 0 } else { tracing_seconds }
+  @spotlight = Spotlight { ..@spotlight, side, seconds_left }
+  if @close_up != side { @close_up = none }
   @has_traced = true
 }
 
 pub fn World.traced(self) -> Side? {
-  if @spotlight.is_on { @spotlight.side } else { none }
+  if @spotlight.seconds_left > 0 { @spotlight.side } else { none }
 }
 
 pub fn World.point(edit self, pointer: Vec2) {
@@ -150,8 +161,7 @@ pub fn World.step(edit self, seconds: F32) {
   @go_on_raking(seconds)
   @owner.step(@winter, seconds)
   @falling.step(@winter, seconds)
-  @spotlight.strength =
-    saturate(@spotlight.strength + seconds * (if @spotlight.is_on { 3 } else { -3 }))
+  @spotlight.step(seconds)
 }
 
 fn World.pass_minute(edit self) {

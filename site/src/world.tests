@@ -30,3 +30,13 @@ test "a pause stops the water and the snow, but not the homeowner" {
   run_for(edit world, 2)
   expect (world.time, world.unpaused_time) == (2, 0)
 }
+
+test "a trace comes into view, and ends by itself" {
+  var world = World()
+  world.close_up = :east
+  world.toggle_trace(:west)
+  run_for(edit world, 14)
+  expect world.close_up is none and world.traced() == :west and world.spotlight.strength == 1
+  run_for(edit world, 2)
+  expect world.traced() is none and world.spotlight.strength == 0
+}
