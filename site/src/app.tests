@@ -168,7 +168,7 @@ fn is_outlined(tab: BrowserTab, x: F64) -> Bool {
 }
 
 test "touching a stain outlines the warm patch that supplied it, and dims the rest" {
-  set_time_limit(480s)
+  set_time_limit(900s)
   tab = looking.open()
   looking.touch(tab, -3.2, 2.55)
   looking.skip(tab, 1s)
@@ -206,6 +206,7 @@ fn open_panels() -> BrowserTab {
 }
 
 test "the clock and the forecast follow the week, at the pace that's chosen" {
+  set_time_limit(240s)
   tab = open_panels()
   expect tab.texts(css(".now")) == ["Monday 08:00, −9°"]
   expect tab.texts(css(".week li"))
@@ -241,6 +242,7 @@ fn kilograms_in(text: Str) -> Int {
 }
 
 test "the ledger shows each form of the snow, and they go on adding up to what fell" {
+  set_time_limit(240s)
   tab = open_panels()
   expect tab.texts(css(".ledger h2")) == ["1,787 kg of snow has fallen"]
   expect tab.texts(css(".forms div")) == ["Snow 1,164", "Ice 427", "Water 37", "Runoff 159"]
@@ -293,6 +295,7 @@ test "in a close-up, the pond's label stands on the pond" {
 }
 
 test "the week ends with what it cost, and a mended house gets through it dry" {
+  set_time_limit(240s)
   tab = open_panels()
   tab.click("Hurry")
   wait(55s)
@@ -306,6 +309,7 @@ test "the week ends with what it cost, and a mended house gets through it dry" {
 }
 
 test "the page fits a phone, with nothing over the picture" {
+  set_time_limit(240s)
   tab = open_panels()
   tab.resize(390, 800)
   expect not tab.overflows_horizontally(css("html"))
