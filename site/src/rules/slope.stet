@@ -30,6 +30,20 @@ pub type Slope {
   claim @fallen == snow_in(@places) + ice_in(@places) + water_in(@places) + @leaked + @runoff
   // Whatever is liquid still holds its melting heat, and all the rest of that heat was given up.
   claim @heat_absorbed - @heat_released == melting_heat * (water_in(@places) + @leaked + @runoff)
+  // Snow only comes from the sky, and nothing turns back into it.
+  claim every method except [add_snow] {
+    @fallen == old @fallen and snow_in(@places) <= snow_in(old @places)
+  }
+  // Only chilling makes ice or gives up heat. Ice that's there can only melt, or go to the heap.
+  claim every method except [chill] {
+    @heat_released == old @heat_released
+      and ice_in(@places) <= ice_in(old @places)
+      and every place in 0..heap { @places[place].ice <= (old @places)[place].ice }
+  }
+  // Only warming melts anything.
+  claim every method except [warm] { @heat_absorbed == old @heat_absorbed }
+  // Only seeping lets water into the house.
+  claim every method except [seep] { @leaked == old @leaked }
 
 pub spec fn snow_in(places: [Parcel]) -> Int { places.sum(parcel => parcel.snow) }
 pub spec fn ice_in(places: [Parcel]) -> Int { places.sum(parcel => parcel.ice) }
@@ -186,8 +200,7 @@ pub fn Slope.pond_depth(self, patch: Patch) -> Mass {
   min(held, @places[patch].water)
 }
 
-// Lets a minute's leak through a patch's shingles, and returns how much got in. No other method
-// lets water into the house.
+// Lets a minute's leak through a patch's shingles, and returns how much got in.
 pub fn Slope.seep(edit self, patch: Patch) -> Mass {
   claim (result > 0) == ((old self).pond_depth(patch) > shingle_overlap)
   claim @leaked == old @leaked + result
