@@ -2,6 +2,7 @@
 // where as much of it freezes as the cold allows. The rest drips.
 import shading { random }
 import ./heat
+import ./laws
 import ./parcel { Mass, melting_heat }
 import ./slope { Icicle, Slope, icicle_count, place_of }
 import ./weather { Weather }
@@ -41,8 +42,12 @@ pub fn length(account: Slope, icicle: Icicle) -> F32 {
 }
 
 pub fn Fringe.step(edit self, edit account: Slope, sky: Weather, edit falls: List<Fall>) {
+  claim laws.stays_dry(old account, account, 0)
+
   @take_from_edge(edit account)
   for icicle in 0..icicle_count {
+    invariant laws.stays_dry(old account, account, 0)
+
     _ = account.warm(place_of(icicle), heat.from_sky(sky) / 8, :above)
     @run_drop(edit account, icicle, sky, edit falls)
     if length(account, icicle) > breaking_length { falls.push(snap(edit account, icicle)) }
@@ -82,6 +87,8 @@ fn Fringe.run_drop(
   sky: Weather,
   edit falls: List<Fall>,
 ) {
+  claim laws.stays_dry(old account, account, 0)
+
   place = place_of(icicle)
   run = @drops[icicle] else {
     if account.places[place].water >= drop_mass {

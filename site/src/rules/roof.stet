@@ -3,6 +3,7 @@ import shading { mix, smoothstep }
 import ./attic { Attic, Column, column_count }
 import ./heat
 import ./icicles { Fall, Fringe }
+import ./laws
 import ./origins { Origins }
 import ./parcel { Mass }
 import ./slope { Icicle, Patch, Slope, millimeter, overhang_patches, patch_count }
@@ -37,17 +38,43 @@ pub fn column_under(side: Side, patch: Patch) -> Column {
   if side is :west { from_wall } else { column_count - 1 - from_wall }
 }
 
+// The snow that a minute of this weather brings to each patch.
+pub fn snow_per_patch(sky: Weather) -> Mass {
+  per_minute = sky.snowfall * F32(10 * millimeter) / F32(heat.snow_bulk * minutes_per_day)
+  per_minute.to_int_clamped(0, millimeter)
+}
+
 pub fn Roof.step(edit self, sky: Weather, loft: Attic) {
+  claim laws.is_a_minute_on(old @account, @account, snow_per_patch(sky), @leaking)
+
+  snow = snow_per_patch(sky)
   for patch in 0..patch_count {
-    @gather_snow(patch, sky)
+    invariant laws.stays_dry(old @account, @account, patch * snow)
+
+    @gather_snow(patch, snow)
     @exchange_heat(patch, sky, @air_under(patch, sky, loft))
   }
 
   @falls.clear()
   @fringe.step(edit @account, sky, edit @falls)
   @thaw_heap(sky)
-  for patch in 1..patch_count { @trickle(patch) }
+  for patch in 1..patch_count {
+    invariant laws.stays_dry(old @account, @account, patch_count * snow)
+
+    @trickle(patch)
+  }
+
+  @leak()
+}
+
+fn Roof.leak(edit self) {
+  claim laws.is_a_minute_on(old @account, @account, 0, @leaking)
+
   for patch in 0..patch_count {
+    invariant laws.carries_on(old @account, @account) and @account.fallen == old @account.fallen
+    invariant @account.leaked == old @account.leaked + @leaking[..patch].sum()
+    invariant every done in 0..patch { laws.leaks_rightly(@account, done, @leaking[done]) }
+
     @leaking[patch] = @account.seep(patch)
     @origins.leak(patch, @leaking[patch], @account.leaked)
   }
@@ -67,14 +94,17 @@ fn Roof.air_under(self, patch: Patch, sky: Weather, loft: Attic) -> F32 {
   mix(sky.air, loft.air[column_under(@side, patch)], indoors)
 }
 
-fn Roof.gather_snow(edit self, patch: Patch, sky: Weather) {
-  per_minute = sky.snowfall * F32(10 * millimeter) / F32(heat.snow_bulk * minutes_per_day)
-  @account.add_snow(patch, per_minute.to_int_clamped(0, millimeter))
+fn Roof.gather_snow(edit self, patch: Patch, snow: Mass) {
+  claim laws.stays_dry(old @account, @account, snow)
+
+  @account.add_snow(patch, snow)
   excess = @account.places[patch].snow - deepest_snow
   if excess > 0 { _ = @account.rake(patch, excess) }
 }
 
 fn Roof.exchange_heat(edit self, patch: Patch, sky: Weather, under: F32) {
+  claim laws.stays_dry(old @account, @account, 0)
+
   cover = @account.places[patch]
   watts = heat.balance(cover, under, sky)
   @deck[patch] = heat.deck_temperature(cover, under, sky)

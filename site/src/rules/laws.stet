@@ -1,0 +1,49 @@
+// What may happen to one side's account as time goes by, for the claims of the code that runs it.
+// The figures are written out again here, so that a slip in the code's own isn't shared.
+import ./parcel { Mass }
+import ./slope { Patch, Slope, ice_in, patch_count, snow_in }
+
+// The account has carried on from `before`. Nothing is struck out of it, any new snow has fallen,
+// and each new milligram of ice has given up 334 millijoules.
+pub spec fn carries_on(before: Slope, after: Slope) -> Bool {
+  released = after.heat_released - before.heat_released
+  after.fallen >= before.fallen
+    and after.leaked >= before.leaked
+    and after.runoff >= before.runoff
+    and snow_in(after.places) - snow_in(before.places) <= after.fallen - before.fallen
+    and released >= 0
+    and (ice_in(after.places) - ice_in(before.places)) * 334 <= released
+}
+
+// It has carried on with `snow` more fallen, and with nothing let into the house.
+pub spec fn stays_dry(before: Slope, after: Slope, snow: Int) -> Bool {
+  carries_on(before, after)
+    and after.fallen == before.fallen + snow
+    and after.leaked == before.leaked
+}
+
+// Some ice further down the roof stands over 75 mm above what this patch's water lies on. Each
+// patch is 50 mm above the last, and a millimeter on a patch weighs 100,000 milligrams.
+pub spec fn is_dammed(account: Slope, patch: Patch) -> Bool {
+  any dam in 0..patch {
+    account.places[dam].ice - (patch - dam) * 5_000_000 > account.places[patch].ice + 7_500_000
+  }
+}
+
+// The patch has leaked if, and only if, its water stood ponded over 75 mm deep before it did.
+pub spec fn leaks_rightly(after: Slope, patch: Patch, leak: Mass) -> Bool {
+  (leak > 0) == (is_dammed(after, patch) and after.places[patch].water + leak > 7_500_000)
+}
+
+// A minute has gone by, in which `snow` fell on each patch, and each let in its part of `leaks`.
+pub spec fn is_a_minute_on(
+  before: Slope,
+  after: Slope,
+  snow: Mass,
+  leaks: [Mass; patch_count],
+) -> Bool {
+  carries_on(before, after)
+    and after.fallen == before.fallen + patch_count * snow
+    and after.leaked == before.leaked + leaks.sum()
+    and every patch in 0..patch_count { leaks_rightly(after, patch, leaks[patch]) }
+}
