@@ -75,7 +75,7 @@ fn swept(from_x: F32, to_x: F32) -> List<(Side, slope.Patch)> {
 
 pub fn rake(edit season: Winter, edit falling: Debris, from_x: F32, to_x: F32) {
   for (side, patch) in swept(from_x, to_x) {
-    depth = heat.snow_depth(season.roof(side).rake(patch))
+    depth = heat.snow_depth(season.rake(side, patch))
     x = profile.patch_x(side, patch)
     if depth > 0.01 {
       falling.add_clods(vec2(x, profile.surface_y(season, x) + depth / 2), depth)
@@ -86,9 +86,7 @@ pub fn rake(edit season: Winter, edit falling: Debris, from_x: F32, to_x: F32) {
 fn chip(edit season: Winter, edit falling: Debris, from_x: F32, to_x: F32) {
   for (side, patch) in swept(from_x, to_x) {
     x = profile.patch_x(side, patch)
-    if season.roof(side).chip(patch) > 0 {
-      falling.add_chips(vec2(x, profile.surface_y(season, x)))
-    }
+    if season.chip(side, patch) > 0 { falling.add_chips(vec2(x, profile.surface_y(season, x))) }
   }
 }
 
@@ -96,6 +94,6 @@ fn chip(edit season: Winter, edit falling: Debris, from_x: F32, to_x: F32) {
 fn snap(edit season: Winter, edit falling: Debris, from: Vec2, to: Vec2) {
   for k in 0..=30 {
     (side, icicle) = targets.icicle_at(season, from.mix(to, F32(k) / 30)) else continue
-    falling.add_fall(side, season.roof(side).snap(icicle))
+    falling.add_fall(side, season.snap(side, icicle))
   }
 }

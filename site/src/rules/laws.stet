@@ -47,3 +47,15 @@ pub spec fn is_a_minute_on(
     and after.leaked == before.leaked + leaks.sum()
     and every patch in 0..patch_count { leaks_rightly(after, patch, leaks[patch]) }
 }
+
+// Nothing has happened, except that some snow and ice may have been brought down to the heap.
+pub spec fn is_only_cleared(before: Slope, after: Slope) -> Bool {
+  (after.fallen, after.leaked, after.runoff) == (before.fallen, before.leaked, before.runoff)
+    and (after.heat_absorbed, after.heat_released) == (before.heat_absorbed, before.heat_released)
+    and snow_in(after.places) == snow_in(before.places)
+    and ice_in(after.places) == ice_in(before.places)
+    and every place in 0..slope.heap {
+      (was, now) = (before.places[place], after.places[place])
+      now.snow <= was.snow and now.ice <= was.ice and now.water == was.water
+    }
+}

@@ -26,9 +26,9 @@ fn perform(edit season: Winter, deed: Deed) {
     :lift(bay) => season.home.lift_insulation(bay)
     :toggle(vent) => season.home.toggle(vent)
     :set(setting) => season.home.thermostat = setting
-    :rake(side, patch) => _ = season.roof(side).rake(patch)
-    :chip(side, patch) => _ = season.roof(side).chip(patch)
-    :snap(side, icicle) => _ = season.roof(side).snap(icicle)
+    :rake(side, patch) => _ = season.rake(side, patch)
+    :chip(side, patch) => _ = season.chip(side, patch)
+    :snap(side, icicle) => _ = season.snap(side, icicle)
   }
 }
 

@@ -29,6 +29,8 @@ pub type Roof {
   pub readonly running: [Int; patch_count] = [0; patch_count],
   pub readonly leaking: [Mass; patch_count] = [0; patch_count],
 }
+  // Between one minute and the next, all that can be done to a roof is to clear it.
+  claim every pub method except [step] { laws.is_only_cleared(old @account, @account) }
 
 pub fn Roof.new(side: Side) -> Roof { Roof { side, fringe: Fringe(Int(side)) } }
 

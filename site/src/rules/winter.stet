@@ -1,9 +1,11 @@
 // The whole simulation: a house, its attic and its roof, going through the weather by minutes.
 import ./attic { Attic, column_count }
 import ./house { House }
+import ./icicles { Fall }
+import ./laws
 import ./parcel { Mass }
 import ./roof { Roof, Side }
-import ./slope { overhang_patches, patch_count }
+import ./slope { Icicle, Patch, overhang_patches, patch_count }
 import ./tally { Tally }
 import ./weather { Weather }
 
@@ -11,7 +13,34 @@ pub type Winter {
   pub home: House,
   pub readonly minute: Int = weather.first_minute,
   pub readonly loft: Attic = Attic(),
-  pub roofs: [Roof; 2] = [Roof(:west), Roof(:east)],
+  pub readonly roofs: [Roof; 2] = [Roof(:west), Roof(:east)],
+}
+  // Each side has counted all the snow that the weather has ever brought, and no more.
+  claim @minute >= weather.first_minute
+  claim every half in @roofs { half.account.fallen == patch_count * snow_before(@minute) }
+  // Nothing falls, melts, freezes or leaks except in a minute's step.
+  claim every method except [step] {
+    @minute == old @minute and are_only_cleared(old @roofs, @roofs)
+  }
+
+// The snow that the weather has brought to each patch, since the winter began.
+spec fn snow_before(minute: Int) -> Int {
+  range_list(weather.first_minute, minute).sum(past => roof.snow_per_patch(weather.at(past)))
+}
+
+// The laws for one side, said of the whole winter.
+
+pub spec fn are_only_cleared(before: [Roof; 2], after: [Roof; 2]) -> Bool {
+  every half in 0..2 {
+    laws.is_only_cleared(before[half].account, after[half].account)
+  }
+}
+
+pub spec fn is_a_minute_on(before: Winter, after: Winter) -> Bool {
+  after.minute == before.minute + 1 and every half in 0..2 {
+    (was, now) = (before.roofs[half], after.roofs[half])
+    laws.is_a_minute_on(was.account, now.account, roof.snow_per_patch(before.sky()), now.leaking)
+  }
 }
 
 const waking_minute = 8 * 60
@@ -25,7 +54,7 @@ pub fn Winter.new(home: House) -> Winter {
 
 pub fn Winter.sky(self) -> Weather { weather.at(@minute) }
 
-pub fn Winter.roof(self, side: Side) -> edit Roof { @roofs[Int(side)] }
+pub fn Winter.roof(self, side: Side) -> read Roof { @roofs[Int(side)] }
 
 pub fn Winter.tally(self) -> Tally { Tally(@roof(:west).account, @roof(:east).account) }
 
@@ -37,7 +66,16 @@ pub fn Winter.heat_loss(self) -> F32 {
   List.filled_by(column_count, column => @loft.heat_loss(@home, column)).sum() / 10
 }
 
+pub fn Winter.rake(edit self, side: Side, patch: Patch) -> Mass { @roofs[Int(side)].rake(patch) }
+
+pub fn Winter.chip(edit self, side: Side, patch: Patch) -> Mass { @roofs[Int(side)].chip(patch) }
+
+pub fn Winter.snap(edit self, side: Side, icicle: Icicle) -> Fall { @roofs[Int(side)].snap(icicle) }
+
 pub fn Winter.step(edit self) {
+  claim is_a_minute_on(old self, self)
+  claim @home == old @home
+
   sky = @sky()
   @loft.step(@home, sky.air, @deck())
   for edit half in @roofs { half.step(sky, @loft) }
