@@ -1,7 +1,7 @@
 // What pressing and dragging do to the house.
 import shading { Vec2, vec2 }
 import ./rules/heat
-import ./rules/house { Thermostat }
+import ./rules/house { Bay, House, Thermostat }
 import ./rules/roof { Side }
 import ./rules/slope { patch_count }
 import ./rules/winter { Winter }
@@ -22,6 +22,18 @@ pub type Grip {
 }
 
 pub fn press(edit season: Winter, edit falling: Debris, point: Vec2) -> Grip {
+  claim winter.is_same_minute(old season, season)
+  claim result.target == targets.at(old season, point)
+
+  // A press does the job that it landed on, and no other.
+  claim match result.target {
+    :bay(bay) => is_laid(old season.home, season.home, bay, bay)
+    :vent(vent) => is_toggled(old season.home, season.home, vent)
+    else => season.home == old season.home
+  }
+
+  claim result.target is :snow | :dam | :icicle or identical(season.roofs, old season.roofs)
+
   target = targets.at(season, point)
   match target {
     :bay(bay) => season.home.lay_insulation(bay)
@@ -36,6 +48,16 @@ pub fn press(edit season: Winter, edit falling: Debris, point: Vec2) -> Grip {
 }
 
 pub fn Grip.drag(edit self, edit season: Winter, edit falling: Debris, to: Vec2) {
+  claim winter.is_same_minute(old season, season)
+  claim @target == old @target
+  claim match @target {
+    :bay(_) => is_unrolled(old season.home, season.home, loft.bay_at(old @at.x), loft.bay_at(to.x))
+    :thermostat => season.home == House { ..old season.home, thermostat: season.home.thermostat }
+    else => season.home == old season.home
+  }
+
+  claim @target is :snow | :dam | :icicle or identical(season.roofs, old season.roofs)
+
   match @target {
     :bay(_) => unroll_insulation(edit season, @at.x, to.x)
     :thermostat => {
@@ -50,6 +72,30 @@ pub fn Grip.drag(edit self, edit season: Winter, edit falling: Debris, to: Vec2)
   }
 
   @at = to
+}
+
+// The bays from `first` to `last` have a layer more, up to three, and nothing else has changed.
+spec fn is_laid(before: House, after: House, first: Int, last: Int) -> Bool {
+  (after.is_open, after.thermostat) == (before.is_open, before.thermostat)
+    and every bay in 0..house.bay_count {
+      layers = before.insulation[bay]
+      after.insulation[bay] == if first <= bay <= last and layers < 3 { layers + 1 } else { layers }
+    }
+}
+
+spec fn is_unrolled(before: House, after: House, from: Bay, to: Bay) -> Bool {
+  if from < to {
+    is_laid(before, after, from + 1, to)
+  } else {
+    is_laid(before, after, to, from - 1)
+  }
+}
+
+spec fn is_toggled(before: House, after: House, vent: house.Vent) -> Bool {
+  (after.insulation, after.thermostat) == (before.insulation, before.thermostat)
+    and every other: house.Vent {
+      (after.has_open(other) != before.has_open(other)) == (other == vent)
+    }
 }
 
 // Each bay that's entered gets a layer, even if a quick drag jumps over it.
@@ -74,7 +120,11 @@ fn swept(from_x: F32, to_x: F32) -> List<(Side, slope.Patch)> {
 }
 
 pub fn rake(edit season: Winter, edit falling: Debris, from_x: F32, to_x: F32) {
+  claim winter.is_same_minute(old season, season) and season.home == old season.home
+
   for (side, patch) in swept(from_x, to_x) {
+    invariant winter.is_same_minute(old season, season) and season.home == old season.home
+
     depth = heat.snow_depth(season.rake(side, patch))
     x = profile.patch_x(side, patch)
     if depth > 0.01 {
@@ -84,7 +134,11 @@ pub fn rake(edit season: Winter, edit falling: Debris, from_x: F32, to_x: F32) {
 }
 
 fn chip(edit season: Winter, edit falling: Debris, from_x: F32, to_x: F32) {
+  claim winter.is_same_minute(old season, season) and season.home == old season.home
+
   for (side, patch) in swept(from_x, to_x) {
+    invariant winter.is_same_minute(old season, season) and season.home == old season.home
+
     x = profile.patch_x(side, patch)
     if season.chip(side, patch) > 0 { falling.add_chips(vec2(x, profile.surface_y(season, x))) }
   }
@@ -92,7 +146,11 @@ fn chip(edit season: Winter, edit falling: Debris, from_x: F32, to_x: F32) {
 
 // A quick swipe is tried at many points along its way, so that it can't skip an icicle.
 fn snap(edit season: Winter, edit falling: Debris, from: Vec2, to: Vec2) {
+  claim winter.is_same_minute(old season, season) and season.home == old season.home
+
   for k in 0..=30 {
+    invariant winter.is_same_minute(old season, season) and season.home == old season.home
+
     (side, icicle) = targets.icicle_at(season, from.mix(to, F32(k) / 30)) else continue
     falling.add_fall(side, season.snap(side, icicle))
   }

@@ -63,3 +63,66 @@ test "a swipe snaps the icicles that it crosses, and passes under the short ones
   expect is_gone == [true, false, true, false, true, false, true, false]
   expect falling.spikes().size == 4
 }
+
+// Each of these places is in centimeters east of the ridge.
+const stops = [-520, -472, -450, -372, -210, -12, 0, 22, 300, 388, 470, 600]
+
+// Whether the middle of a patch comes within 16 cm of a tool. The roof ends 460 cm from the ridge.
+fn is_reached(side: Side, place: slope.Place, from: Int, to: Int) -> Bool {
+  middle = (455 - 10 * place) * (if side is :west { -1 } else { 1 })
+  place < patch_count and min(from, to) - 16 <= middle <= max(from, to) + 16
+}
+
+fn meters(centimeters: Int) -> F32 { F32(centimeters) / 100 }
+
+test "a rake takes all the snow that it reaches, and a chisel 5 cm of the ice, and nothing else" {
+  monday = Winter(House {})
+  for from in stops {
+    for to in stops {
+      var raked = copy monday, chipped = copy monday, falling = Debris()
+      rake(edit raked, edit falling, meters(from), meters(to))
+      chip(edit chipped, edit falling, meters(from), meters(to))
+      for side in Side.all {
+        for place, was in monday.roof(side).account.places[..slope.heap] {
+          (snow, ice) = if is_reached(side, place, from, to) {
+            (0, max(was.ice - 5_000_000, 0))
+          } else {
+            (was.snow, was.ice)
+          }
+
+          expect raked.roof(side).account.places[place] == Parcel { ..was, snow }
+          expect chipped.roof(side).account.places[place] == Parcel { ..was, ice }
+        }
+      }
+    }
+  }
+}
+
+test "a touch in each bay lays insulation there" {
+  monday = Winter(House {})
+  for bay in 0..house.bay_count {
+    for from_joist in [2, 30, 58] {
+      var season = copy monday, falling = Debris()
+      grip = press(edit season, edit falling, vec2(meters(60 * bay - 360 + from_joist), 3))
+      expect grip.target == :bay(bay)
+      expect season.home.insulation[bay] == monday.home.insulation[bay] + 1
+    }
+  }
+}
+
+test "a touch takes hold of the same things on either side of the house" {
+  monday = Winter(House {})
+  for outward in [F32(-1), 1] {
+    touches: List<(F32, F32, Target)> = [
+      (2.9, 4.0, :snow),
+      (4.0, 3.7, :snow),
+      (4.0, 3.32, :dam),
+      (4.65, 2.3, :icicle),
+      (4.65, 1.2, :nothing),
+      (2.9, 5.2, :nothing),
+      (5.2, 2.8, :nothing),
+      (2.0, 1.0, :nothing),
+    ]
+    for (x, y, target) in touches { expect targets.at(monday, vec2(outward * x, y)) == target }
+  }
+}

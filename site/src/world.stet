@@ -53,6 +53,12 @@ pub type World {
   pub readonly time: F64 = 0,
   pub readonly unpaused_time: F64 = 0,
 }
+  // Only a replay starts the account again.
+  claim every method except [replay] { winter.carries_on(old @winter, @winter) }
+  // Outside a minute, nothing falls, melts, freezes or leaks, whatever is touched.
+  claim every method except [replay, step, pass_minute] {
+    winter.is_same_minute(old @winter, @winter)
+  }
 
 pub fn World.new() -> World { World { winter: Winter(House {}) } }
 
@@ -143,15 +149,21 @@ fn World.go_on_raking(edit self, seconds: F32) {
 
 // Goes back to Monday, as it would have been if the house had always been as it is now.
 pub fn World.replay(edit self) {
+  claim @winter.home == old @winter.home
+
   (@winter, @falling) = (Winter(@winter.home), Debris())
   (@spotlight, @sweep, @unspent) = (Spotlight {}, none, 0)
 }
 
 pub fn World.step(edit self, seconds: F32) {
+  claim @winter.home == old @winter.home
+
   @time += seconds
   if @pace is not :paused { @unpaused_time += seconds }
   @unspent += seconds * @pace.minutes_per_second
   while @unspent >= 1 {
+    invariant winter.carries_on(old @winter, @winter)
+
     @pass_minute()
     @unspent -= 1
   }
@@ -165,6 +177,8 @@ pub fn World.step(edit self, seconds: F32) {
 }
 
 fn World.pass_minute(edit self) {
+  claim winter.is_a_minute_on(old @winter, @winter)
+
   @winter.step()
   for half in @winter.roofs {
     for fall in half.falls { @falling.add_fall(half.side, fall) }

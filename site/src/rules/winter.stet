@@ -30,9 +30,19 @@ spec fn snow_before(minute: Int) -> Int {
 
 // The laws for one side, said of the whole winter.
 
-pub spec fn are_only_cleared(before: [Roof; 2], after: [Roof; 2]) -> Bool {
+spec fn are_only_cleared(before: [Roof; 2], after: [Roof; 2]) -> Bool {
   every half in 0..2 {
     laws.is_only_cleared(before[half].account, after[half].account)
+  }
+}
+
+pub spec fn is_same_minute(before: Winter, after: Winter) -> Bool {
+  after.minute == before.minute and are_only_cleared(before.roofs, after.roofs)
+}
+
+pub spec fn carries_on(before: Winter, after: Winter) -> Bool {
+  after.minute >= before.minute and every half in 0..2 {
+    laws.carries_on(before.roofs[half].account, after.roofs[half].account)
   }
 }
 
