@@ -32,16 +32,18 @@ fn perform(edit season: Winter, deed: Deed) {
   }
 }
 
-// A patch may leak only if it's over 75 mm under water, and some ice below it stands as high.
-fn may_leak(account: Slope, patch: Patch) -> Bool {
+// A patch must leak if it was over 75 mm under water, and some ice below it stands as high. No
+// other may. The leak is the last thing in a minute, so it's all that the patch has lost since.
+fn must_leak(account: Slope, patch: Patch, leak: Int) -> Bool {
   covers = account.places[..patch_count]
+  if covers[patch].water + leak <= 7_500_000 { return false }
   brim = covers[patch].ice + 7_500_000
   var is_held = false
   for dam in 0..patch {
     if covers[dam].ice - (patch - dam) * 5_000_000 > brim { is_held = true }
   }
 
-  is_held and covers[patch].water >= 7_500_000
+  is_held
 }
 
 fn checked_step(edit season: Winter) {
@@ -54,7 +56,10 @@ fn checked_step(edit season: Winter) {
     expect held + account.leaked + account.runoff == account.fallen
     expect (account.ice() - ice) * 334 <= account.heat_released - released
     expect account.leaked - leaked == half.leaking.sum()
-    for patch, leak in half.leaking { expect leak == 0 or may_leak(account, patch) }
+    for patch, leak in half.leaking {
+      expect (leak > 0) == must_leak(account, patch, leak)
+      expect leak == 0 or account.places[patch].water >= 7_500_000
+    }
   }
 }
 
@@ -72,4 +77,21 @@ test "the rules hold for six weeks in the worst of houses, and its ice stays in 
   var season = Winter(House { insulation: [0; house.bay_count], thermostat: 26 })
   for _ in 0..6 * weather.minutes_per_week { checked_step(edit season) }
   expect season.leaked() > 0 and season.roof(:west).dam_height() < 0.7
+}
+
+test "the rules hold when the dam and its leak are halfway up the roof" {
+  set_time_limit(120s)
+  var season = Winter(House {
+    insulation: [3, 3, 3, 0, 0, 0, 0, 0, 0, 3, 3, 3],
+    is_open: [true, true, true],
+    thermostat: 26,
+  })
+
+  var leaked_high_up = 0
+  for _ in 0..3 * weather.minutes_per_week {
+    checked_step(edit season)
+    leaked_high_up += season.roof(:west).leaking[24..].sum()
+  }
+
+  expect leaked_high_up > 0
 }
