@@ -14,3 +14,19 @@ test "the temperature never jumps, even between weeks" {
     expect (at(minute + 1).air - at(minute).air).abs() < 0.12
   }
 }
+
+// Squalls bring from 0.4 to 1.6 times the mean, and even out over the weeks.
+test "the snow that comes is the snow that was forecast" {
+  var came: F32 = 0, forecast: F32 = 0
+  for day in 0..12 * 7 {
+    promised = forecast_for(day).snowfall
+    for hour in 3..=21 {
+      expect 0.4 * promised <= at_hour(day, hour).snowfall <= 1.6 * promised
+    }
+
+    for hour in 0..24 { came += at_hour(day, hour).snowfall / 24 }
+    forecast += promised
+  }
+
+  expect 0.95 < came / forecast < 1.05
+}

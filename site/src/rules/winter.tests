@@ -67,3 +67,26 @@ test "if the gap in the insulation is somewhere else, so is the warm patch" {
   run_for(edit winter, 24)
   expect blamed_bays(winter, :west) == (4, 5)
 }
+
+// The roof is 9.2 m across and a meter thick, and a cubic meter of snow weighs a third of a tonne.
+pub fn kilograms_of_snow(centimeters: F64) -> F64 { centimeters / 100.0 * 9.2 * 1000.0 / 3.0 }
+
+// How many centimeters of snow the weather has brought before a minute.
+pub fn snowfall_before(minute: Int) -> F64 {
+  var depth = 0.0
+  for past in weather.first_minute..minute { depth += F64(weather.at(past).snowfall) / 1440.0 }
+  depth
+}
+
+// Each of the 92 patches rounds down by under a milligram a minute, and the ledger by under a
+// kilogram.
+test "the snow that's counted as fallen is what the weather brought, whatever is done to it" {
+  set_time_limit(120s)
+  var winter = Winter(each(House {}, House { insulation: [0; house.bay_count], thermostat: 26 }))
+  for _ in 0..21 {
+    for patch in 0..patch_count { _ = winter.rake(:east, patch) }
+    run_for(edit winter, 24)
+    missing = kilograms_of_snow(snowfall_before(winter.minute)) - F64(winter.tally().fallen)
+    expect 0.0 <= missing < 1.0 + F64(92 * (winter.minute - weather.first_minute)) / 1e6
+  }
+}
