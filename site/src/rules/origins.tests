@@ -16,3 +16,26 @@ test "there's no warm patch to blame for a dry ceiling, or for the thaw's own wa
   origins.leak(12, 10, 10)
   expect origins.warm_patch() is none
 }
+
+// A stain with so many milligrams from each bay.
+fn stained_by(masses: [Mass]) -> Origins {
+  var origins = Origins(), total = 0
+  for origin, mass in masses {
+    total += mass
+    origins.melt(12, origin, mass, total)
+  }
+
+  origins.leak(12, total, total)
+  origins
+}
+
+fn outlined(masses: [Mass]) -> (Int, Int)? {
+  stained_by(masses).warm_patch().map(found => (found.first, found.last))
+}
+
+test "a warm patch takes in the neighbors that gave over three quarters as much, up to a gap" {
+  expect outlined([74, 76, 100, 76, 74]) == (1, 3)
+  expect outlined([99, 0, 100, 0, 99]) == (2, 2)
+  expect outlined([100; 12]) == (0, 11)
+  expect outlined([0, 0, 0, 0, 0, 0, 0, 0, 0, 0, 0, 1, 1000]) == (11, 11)
+}

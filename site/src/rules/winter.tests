@@ -1,5 +1,8 @@
 import ./slope { millimeter }
 
+// The winter at its very first minute, with a bare roof.
+pub fn before_the_storm(home: House) -> Winter { Winter { home } }
+
 pub fn run_for(edit winter: Winter, hours: Int) {
   for _ in 0..hours * 60 { winter.step() }
 }
@@ -89,4 +92,18 @@ test "the snow that's counted as fallen is what the weather brought, whatever is
     missing = kilograms_of_snow(snowfall_before(winter.minute)) - F64(winter.tally().fallen)
     expect 0.0 <= missing < 1.0 + F64(92 * (winter.minute - weather.first_minute)) / 1e6
   }
+}
+
+test "wherever one bay is left bare, a stain on its side is traced to that bay alone" {
+  set_time_limit(120s)
+  bare = each(0..house.bay_count)
+  var home = House { insulation: [2; house.bay_count], thermostat: 26 }
+  home.insulation[bare] = 0
+  side: Side = if bare < 6 { :west } else { :east }
+  var winter = Winter(home)
+  while winter.roof(side).account.leaked == 0 and winter.minute < 3 * weather.minutes_per_week {
+    winter.step()
+  }
+
+  expect blamed_bays(winter, side) == (bare, bare)
 }

@@ -1,0 +1,133 @@
+// A second count of where each stain's water was melted. Origins keeps shares, which it stirs
+// together. This keeps the milligrams from each source, and sees only what a Roof says has moved.
+import ./heat
+import ./house { House }
+import ./roof { Roof, Side }
+import ./weather { Weather, minutes_per_day }
+import ./winter { Winter }
+
+// There's one for each of the twelve bays, and then one for the weather.
+type Dyes = [F64; 13]
+const undyed: Dyes = [0.0; 13]
+
+// The last three say how much backed up, froze again and thawed, to show that those were tried.
+data Count {
+  on_roof: [Dyes; 46] = [undyed; 46],
+  stain: Dyes = undyed,
+  backed_up: Int = 0,
+  refrozen: Int = 0,
+  thawed: Int = 0,
+}
+
+// The walls are a meter in from the edges, and a bay is 60 cm wide.
+fn source_under(side: Side, patch: Int) -> Int {
+  from_wall = 10 * patch + 5 - 100
+  if from_wall < 0 { return 12 }
+  if side is :west { from_wall / 60 } else { 11 - from_wall / 60 }
+}
+
+// Takes some well-mixed water out, and returns it.
+fn scoop(edit water: Dyes, mass: Int) -> Dyes {
+  if mass == 0 { return undyed }
+  part = F64(mass) / water.sum()
+  var taken = undyed
+  for source in 0..13 {
+    taken[source] = water[source] * part
+    water[source] -= taken[source]
+  }
+
+  taken
+}
+
+fn add(edit water: Dyes, more: Dyes) {
+  for source in 0..13 { water[source] += more[source] }
+}
+
+fn Count.follow(edit self, was: Roof, now: Roof, sky: Weather) {
+  for patch in 0..46 {
+    (before, after) = (was.account.places[patch], now.account.places[patch])
+    solid = before.snow + before.ice + roof.snow_per_patch(sky) - now.melting[patch]
+    thawed = min(solid, heat.from_sky(sky) / 334)
+    @on_roof[patch][source_under(now.side, patch)] += F64(now.melting[patch])
+    @on_roof[patch][12] += F64(thawed)
+
+    // Whatever else has gone from a patch froze there, or went over the edge.
+    ran_in = (now.running.get(patch + 1) else 0) - now.running[patch]
+    gone = before.water + now.melting[patch] + thawed + ran_in - now.leaking[patch] - after.water
+    expect gone >= 0
+    _ = scoop(edit @on_roof[patch], gone)
+    @thawed += thawed
+    if patch > 0 { @refrozen += gone }
+  }
+
+  for patch in 1..46 {
+    ran = now.running[patch]
+    (from, to) = if ran > 0 { (patch, patch - 1) } else { (patch - 1, patch) }
+    moved = scoop(edit @on_roof[from], ran.abs())
+    add(edit @on_roof[to], moved)
+    @backed_up += max(-ran, 0)
+  }
+
+  for patch in 0..46 {
+    add(edit @stain, scoop(edit @on_roof[patch], now.leaking[patch]))
+  }
+}
+
+// The page shows whole percents, and an F32's rounding comes to about a tenth of this.
+const tolerance = 0.0001
+
+fn Count.compare(self, half: Roof) {
+  leaked = F64(half.account.leaked)
+  expect (@stain.sum() - leaked).abs() < 0.01
+  found = half.origins.warm_patch() else {
+    expect @stain[..12].sum() == 0.0
+    return
+  }
+
+  shares = @stain.map(mass => mass / leaked)
+  for source, share in shares {
+    expect (F64(half.origins.stain[source]) - share).abs() < tolerance
+  }
+
+  outlined = shares[found.first..=found.last]
+  expect (F64(found.share) - outlined.sum()).abs() < tolerance
+  expect outlined.any(best => shares[..12].all(share => share < best + tolerance))
+}
+
+// From a bare roof to the end of the second week, which has a bitter spell between two thaws.
+test "a stain's shares agree with a count of its water, through ponds, refreezing and thaws" {
+  set_time_limit(120s)
+  var season = winter.before_the_storm(
+    each(
+      House {},
+      House { insulation: [0; 12], thermostat: 26 },
+      House { insulation: [0, 1, 1, 1, 1, 0, 1, 0, 2, 0, 1, 1], thermostat: 24 },
+    )
+  )
+
+  var counts = [Count {}, Count {}]
+  while season.minute < 14 * minutes_per_day {
+    if season.minute == 3 * minutes_per_day { meddle(edit season) }
+    (was, sky) = (copy season.roofs, season.sky())
+    season.step()
+    for index, half in season.roofs {
+      counts[index].follow(was[index], half, sky)
+      if season.minute % 60 == 0 { counts[index].compare(half) }
+    }
+  }
+
+  for count in counts {
+    expect count.backed_up > 0 and count.refrozen > 0 and count.thawed > 0
+    expect count.stain[12] > 0.0 and count.stain[..12].sum() > 0.0
+  }
+}
+
+// She cuts the west dam down, rakes some of the east side, and mends one bay.
+fn meddle(edit season: Winter) {
+  for patch in 0..12 {
+    _ = season.chip(:west, patch)
+    _ = season.rake(:east, 20 + patch)
+  }
+
+  season.home.lay_insulation(3)
+}
