@@ -17,6 +17,8 @@ pub type Target = nothing | stain(Side) | bay(Bay) | vent(Vent) | thermostat | s
 
 // Small things come first, and can be hit from a little way off.
 pub fn at(season: Winter, point: Vec2) -> Target {
+  claim if result is :stain(side) { season.roof(side).account.leaked > 0 }
+
   for vent in Vent.all {
     reach: F32 = if vent is :ridge { 0.36 } else { 0.2 }
     if (point - vents.center_of(vent)).length() < reach { return :vent(vent) }

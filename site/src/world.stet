@@ -72,6 +72,12 @@ pub fn World.in_picture(self, place: Vec2) -> Vec2 { (place - @camera().top_left
 fn World.place_of(self, pointer: Vec2) -> Vec2 { @camera().top_left + pointer * @camera().size }
 
 pub fn World.press(edit self, pointer: Vec2) {
+  // Touching a stain traces that stain. Touching it again, or anything else, ends the trace.
+  claim match targets.at(old @winter, (old self).place_of(pointer)) {
+    :stain(side) if (old self).traced() != side => @traced() == side
+    else => @traced() is none
+  }
+
   @pointer = pointer
   grip = hand.press(edit @winter, edit @falling, @place_of(pointer))
   @grip = grip
@@ -80,6 +86,8 @@ pub fn World.press(edit self, pointer: Vec2) {
 }
 
 pub fn World.toggle_trace(edit self, side: Side) {
+  claim if (old self).traced() == side { @traced() is none } else { @traced() == side }
+
   seconds_left: F32 = if @traced() == side { 0 } else { tracing_seconds }
   @spotlight = Spotlight { ..@spotlight, side, seconds_left }
   if @close_up != side { @close_up = none }

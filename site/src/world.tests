@@ -1,4 +1,6 @@
+import shading { vec2 }
 import ./rules/slope
+import ./scene/room
 
 fn run_for(edit world: World, seconds: Int) {
   for _ in 0..seconds * 16 { world.step(1.0 / 16.0) }
@@ -39,4 +41,34 @@ test "a trace comes into view, and ends by itself" {
   expect world.close_up is none and world.traced() == :west and world.spotlight.strength == 1
   run_for(edit world, 2)
   expect world.traced() is none and world.spotlight.strength == 0
+}
+
+fn touch(edit world: World, place: Vec2) {
+  world.press(world.in_picture(place))
+  world.release()
+}
+
+test "a touch anywhere across a stain traces its own side, in a close-up too" {
+  close_up = each(none, some(Side.west), some(Side.east))
+  var world = World()
+  world.pace = :fast
+  run_for(edit world, 24)
+  (world.pace, world.close_up) = (:paused, close_up)
+  run_for(edit world, 2)
+  for side in Side.all {
+    stain = room.stain_under(world.winter.roof(side))
+    for inward in [F32(0), 0.5, 1] {
+      place = stain.center - vec2(plan.outward(side) * stain.radius * inward, 0)
+      touch(edit world, place)
+      expect world.traced() == side
+      touch(edit world, place)
+      expect world.traced() is none
+    }
+  }
+}
+
+test "a dry ceiling has nothing to trace" {
+  var world = World()
+  touch(edit world, vec2(3.24, 2.6))
+  expect world.traced() is none
 }

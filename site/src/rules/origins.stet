@@ -19,28 +19,59 @@ pub type Origins {
   pub readonly leak_patch: F32 = 0,
 }
 
-pub fn Origins.new() -> Origins { Origins {} }
+pub fn Origins.new() -> Origins {
+  claim every origin: Origin { result.lacks(origin) }
+
+  Origins {}
+}
+
+// None of the water, on the roof or in the stain, is put down to this source.
+pub spec fn Origins.lacks(self, origin: Origin) -> Bool {
+  @stain[origin] == 0 and every patch in 0..patch_count { @on_roof[patch][origin] == 0 }
+}
+
+pub spec fn blames_no_more(before: Origins, after: Origins) -> Bool {
+  every origin: Origin {
+    if before.lacks(origin) { after.lacks(origin) }
+  }
+}
 
 // In each of these, `total` is how much water the receiver has, now that `added` has joined it.
 
 pub fn Origins.melt(edit self, patch: Patch, origin: Origin, added: Mass, total: Mass) {
+  proved require added <= total
+  claim every other: Origin {
+    if (old self).lacks(other) and (other != origin or added == 0) { @lacks(other) }
+  }
+
   var dye = clear
   dye[origin] = 1
   stir(edit @on_roof[patch], dye, added, total)
 }
 
 pub fn Origins.flow(edit self, from: Patch, to: Patch, added: Mass, total: Mass) {
+  proved require added <= total
+  claim blames_no_more(old self, self)
+
   dye = copy @on_roof[from]
   stir(edit @on_roof[to], dye, added, total)
 }
 
 pub fn Origins.leak(edit self, patch: Patch, added: Mass, total: Mass) {
+  proved require added <= total
+  claim blames_no_more(old self, self)
+
   if added == 0 { return }
   stir(edit @stain, @on_roof[patch], added, total)
   @leak_patch += (F32(patch) - @leak_patch) * F32(added) / F32(total)
 }
 
 fn stir(edit blend: Blend, dye: Blend, added: Mass, total: Mass) {
+  proved require added <= total
+  claim every origin: Origin {
+    if (old blend)[origin] == 0 and (dye[origin] == 0 or added == 0) { blend[origin] == 0 }
+  }
+
   if added == 0 { return }
   part = F32(added) / F32(total)
   for origin in 0..=weather { blend[origin] += (dye[origin] - blend[origin]) * part }
@@ -52,12 +83,35 @@ pub data WarmPatch { first: house.Bay, last: house.Bay, share: F32 }
 // The bay that gave the most to the stain, with those beside it that gave nearly as much. It's none
 // if the house's heat had no part in it.
 pub fn Origins.warm_patch(self) -> WarmPatch? {
-  by_bay = @stain[..bay_count]
-  most = try by_bay.max()
-  if most == 0 { return none }
+  claim (result is none) == every bay in 0..bay_count { not (@stain[bay] > 0) }
+  claim if result is some(found) {
+    any best in found.first..=found.last { is_drawn_around(@stain, best, found) }
+  }
 
-  var first = try by_bay.find(most), last = first
-  while first > 0 and by_bay[first - 1] > most * 0.75 { first -= 1 }
-  while last + 1 < bay_count and by_bay[last + 1] > most * 0.75 { last += 1 }
-  WarmPatch { first, last, share: by_bay[first..=last].sum() }
+  // No bay is blamed for a stain that it had no part in.
+  claim if result is some(found) {
+    every bay in found.first..=found.last { not @lacks(bay) }
+  }
+
+  var best: house.Bay = 0, most: F32 = 0
+  for bay in 0..bay_count {
+    if @stain[bay] > most { (best, most) = (bay, @stain[bay]) }
+  }
+
+  if most == 0 { return none }
+  var first = best, last = best
+  while first > 0 and @stain[first - 1] > most * 0.75 { first -= 1 }
+  while last + 1 < bay_count and @stain[last + 1] > most * 0.75 { last += 1 }
+  WarmPatch { first, last, share: @stain[first..=last].sum() }
+}
+
+// No bay gave more than `best`. The patch has the bays on each side of it, for as far as they gave
+// over three quarters as much.
+spec fn is_drawn_around(stain: Blend, best: house.Bay, found: WarmPatch) -> Bool {
+  enough = stain[best] * 0.75
+  stain[best] > 0
+    and (every bay in 0..bay_count { not (stain[bay] > stain[best]) })
+    and (every bay in found.first..=found.last { bay == best or stain[bay] > enough })
+    and (found.first == 0 or not (stain[found.first - 1] > enough))
+    and (found.last == bay_count - 1 or not (stain[found.last + 1] > enough))
 }

@@ -2,6 +2,7 @@
 import shading { mix, smoothstep }
 import ./attic { Attic, Column, column_count }
 import ./heat
+import ./house { Bay }
 import ./icicles { Fall, Fringe }
 import ./laws
 import ./origins { Origins }
@@ -31,8 +32,30 @@ pub type Roof {
 }
   // Between one minute and the next, all that can be done to a roof is to clear it.
   claim every pub method except [step] { laws.is_only_cleared(old @account, @account) }
+  claim every pub method except [step] { identical(@origins, old @origins) }
+  claim every method { @side == old @side }
 
-pub fn Roof.new(side: Side) -> Roof { Roof { side, fringe: Fringe(Int(side)) } }
+pub fn Roof.new(side: Side) -> Roof {
+  claim result.side == side and every bay: Bay { result.origins.lacks(bay) }
+
+  Roof { side, fringe: Fringe(Int(side)) }
+}
+
+// The first ten patches are outside the wall, and there are six to each bay after that.
+spec fn is_over(side: Side, patch: Patch, bay: Bay) -> Bool {
+  from_wall = if side is :west { bay } else { 11 - bay }
+  10 + 6 * from_wall <= patch < 16 + 6 * from_wall
+}
+
+// Any bay that has gained a share since `before` has just melted something above it, on one of the
+// first `count` patches.
+spec fn Roof.blames_only_melting(self, before: Origins, count: Int) -> Bool {
+  every bay: Bay {
+    if before.lacks(bay) and not @origins.lacks(bay) {
+      any patch in 0..min(count, patch_count) { is_over(@side, patch, bay) and @melting[patch] > 0 }
+    }
+  }
+}
 
 // The column of the attic that's under a patch, or nearest to it.
 pub fn column_under(side: Side, patch: Patch) -> Column {
@@ -49,9 +72,13 @@ pub fn snow_per_patch(sky: Weather) -> Mass {
 pub fn Roof.step(edit self, sky: Weather, loft: Attic) {
   claim laws.is_a_minute_on(old @account, @account, snow_per_patch(sky), @leaking)
 
+  // No water is put down to a bay until its heat has melted some on this side, just above it.
+  claim @blames_only_melting(old @origins, patch_count)
+
   snow = snow_per_patch(sky)
   for patch in 0..patch_count {
-    invariant laws.stays_dry(old @account, @account, patch * snow)
+    invariant laws.stays_dry(old @account, @account, patch * snow) and @side == old @side
+    invariant @blames_only_melting(old @origins, patch)
 
     @gather_snow(patch, snow)
     @exchange_heat(patch, sky, @air_under(patch, sky, loft))
@@ -61,7 +88,8 @@ pub fn Roof.step(edit self, sky: Weather, loft: Attic) {
   @fringe.step(edit @account, sky, edit @falls)
   @thaw_heap(sky)
   for patch in 1..patch_count {
-    invariant laws.stays_dry(old @account, @account, patch_count * snow)
+    invariant laws.stays_dry(old @account, @account, patch_count * snow) and @side == old @side
+    invariant @blames_only_melting(old @origins, patch_count)
 
     @trickle(patch)
   }
@@ -71,11 +99,13 @@ pub fn Roof.step(edit self, sky: Weather, loft: Attic) {
 
 fn Roof.leak(edit self) {
   claim laws.is_a_minute_on(old @account, @account, 0, @leaking)
+  claim origins.blames_no_more(old @origins, @origins)
 
   for patch in 0..patch_count {
     invariant laws.carries_on(old @account, @account) and @account.fallen == old @account.fallen
     invariant @account.leaked == old @account.leaked + @leaking[..patch].sum()
     invariant every done in 0..patch { laws.leaks_rightly(@account, done, @leaking[done]) }
+    invariant origins.blames_no_more(old @origins, @origins)
 
     @leaking[patch] = @account.seep(patch)
     @origins.leak(patch, @leaking[patch], @account.leaked)
@@ -106,6 +136,11 @@ fn Roof.gather_snow(edit self, patch: Patch, snow: Mass) {
 
 fn Roof.exchange_heat(edit self, patch: Patch, sky: Weather, under: F32) {
   claim laws.stays_dry(old @account, @account, 0)
+  claim every bay: Bay {
+    if (old @origins).lacks(bay) {
+      @origins.lacks(bay) or (is_over(@side, patch, bay) and @melting[patch] > 0)
+    }
+  }
 
   cover = @account.places[patch]
   watts = heat.balance(cover, under, sky)

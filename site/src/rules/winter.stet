@@ -15,6 +15,7 @@ pub type Winter {
   pub readonly loft: Attic = Attic(),
   pub readonly roofs: [Roof; 2] = [Roof(:west), Roof(:east)],
 }
+  claim @roofs[0].side == :west and @roofs[1].side == :east
   // Each side has counted all the snow that the weather has ever brought, and no more.
   claim @minute >= weather.first_minute
   claim every half in @roofs { half.account.fallen == patch_count * snow_before(@minute) }
