@@ -17,7 +17,7 @@ pub fn tell(shown: World) -> Text {
   season = shown.winter
   if shown.traced() is some(side) { return explain(season, side) }
   is_puzzled = not shown.has_traced and season.home == House {} and season.minute < minutes_per_day
-  if is_puzzled {
+  if is_puzzled and season.leaked() > 0 {
     return "There's a stain on the ceiling, and it hasn't rained all winter. Touch it to see where the water came from."
   }
 

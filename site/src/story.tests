@@ -23,3 +23,12 @@ test "the story moves on for someone who goes straight to mending" {
   shown.toggle(:ridge)
   expect tell(shown).starts_with("The pond behind the ice stands higher")
 }
+
+test "she isn't sent to touch a stain that a replay has undone" {
+  var shown = World()
+  for vent in house.Vent.all { shown.toggle(vent) }
+  shown.replay()
+  for vent in house.Vent.all { shown.toggle(vent) }
+  expect shown.winter.home == House {} and shown.winter.leaked() == 0
+  expect not tell(shown).contains("stain")
+}
