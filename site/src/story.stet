@@ -13,43 +13,100 @@ const steady_melt = 4000
 
 fn is_melting(half: Roof) -> Bool { half.melting.sum() > steady_melt }
 
-pub fn tell(shown: World) -> Text {
-  season = shown.winter
-  if shown.traced() is some(side) { return explain(season, side) }
-  is_puzzled = not shown.has_traced and season.home == House {} and season.minute < minutes_per_day
-  if is_puzzled and season.leaked() > 0 {
-    return "There's a stain on the ceiling, and it hasn't rained all winter. Touch it to see where the water came from."
+// What there is to say is decided apart from its words, so that claims can speak of it.
+type Remark =
+  | puzzle
+  | warm_patch(percent: Int, is_bare: Bool)
+  | weather_alone
+  | getting_in
+  | still_ponded
+  | thawing
+  | ponding
+  | melting
+  | quiet_but_stained
+  | quiet_and_dry
+
+pub fn tell(shown: World) -> Text { words(remark(shown)) }
+
+fn remark(shown: World) -> Remark {
+  spec season = shown.winter
+  spec is_leaking = any half in season.roofs {
+    any leak in half.leaking { leak > 0 }
   }
 
-  advice(season)
+  // She's never sent to a stain that isn't there, or told that a stained ceiling is dry.
+  claim if result is :puzzle | :quiet_but_stained { season.leaked() > 0 }
+  claim if result is :quiet_and_dry { season.leaked() == 0 }
+
+  // A trace is always explained. Otherwise, once past the puzzle, she's told of a leak just when
+  // there is one.
+  claim (result is :warm_patch(_, _) | :weather_alone) == (shown.traced() is not none)
+  claim if shown.traced() is none and result is not :puzzle {
+    (result is :getting_in | :still_ponded) == is_leaking
+  }
+
+  // The insulation is said to be missing just when a bay of the traced patch has none.
+  claim if shown.traced() is some(side) {
+    match season.roof(side).origins.warm_patch() {
+      none => result is :weather_alone
+      some(patch) => result is :warm_patch(_, is_bare)
+        and is_bare == any bay in patch.first..=patch.last { season.home.insulation[bay] == 0 }
+    }
+  }
+
+  if shown.traced() is some(side) { return explain(shown.winter, side) }
+  is_untouched = not shown.has_traced and shown.winter.home == House {}
+  if is_untouched and shown.winter.minute < minutes_per_day and shown.winter.leaked() > 0 {
+    return :puzzle
+  }
+
+  advice(shown.winter)
 }
 
-fn advice(season: Winter) -> Str {
+fn advice(season: Winter) -> Remark {
   is_thawing = heat.felt_air(season.sky()) > 0
   if season.roofs.any(half => half.is_leaking() and is_melting(half)) and not is_thawing {
-    "The pond behind the ice stands higher than the shingles overlap, so it's getting in. Lay insulation, open the vents or rake the snow."
+    :getting_in
   } else if season.roofs.any(half => half.is_leaking()) {
-    "The dam is still holding a pond above the shingles' overlap. Drag across the ice to chip a way out for it."
+    :still_ponded
   } else if is_thawing {
-    "It's thawing. The snow melts from above, and the icicles drip away."
+    :thawing
   } else if season.roofs.any(half => is_melting(half) and half.deepest_pond() > 20 * millimeter) {
-    "Meltwater is ponding behind the ice. It isn't yet deep enough to get under the shingles."
+    :ponding
   } else if season.roofs.any(is_melting) {
-    "The attic's warmth is melting snow from below, and the water freezes again over the cold overhang."
+    :melting
   } else if season.leaked() > 0 {
-    "Hardly any snow is melting now. Replay the week to see whether this house would ever have leaked."
+    :quiet_but_stained
   } else {
-    "Hardly any snow is melting, so there's nothing for a dam to grow from. The ceiling is dry."
+    :quiet_and_dry
   }
 }
 
-fn explain(season: Winter, side: Side) -> Text {
-  patch = season.roof(side).origins.warm_patch()
-    else return "The weather alone melted this stain's water."
+fn explain(season: Winter, side: Side) -> Remark {
+  patch = season.roof(side).origins.warm_patch() else return :weather_alone
   percent = (patch.share * 100).round().to_int_clamped(0, 100)
   is_bare = season.home.insulation[patch.first..=patch.last].any(layers => layers == 0)
-  cause = if is_bare { ", where the insulation is missing" } else { "" }
-  "{percent}% of this stain was melted over the outlined patch{cause}. It ran down under the snow, and ponded behind the ice."
+  :warm_patch(percent, is_bare)
+}
+
+fn words(said: Remark) -> Text {
+  match said {
+    :puzzle => "There's a stain on the ceiling, and it hasn't rained all winter. Touch it to see where the water came from."
+    :warm_patch(percent, is_bare) => {
+      cause = if is_bare { ", where the insulation is missing" } else { "" }
+      "{percent}% of this stain was melted over the outlined patch{cause}. It ran down under the snow, and ponded behind the ice."
+    }
+    :weather_alone => "The weather alone melted this stain's water."
+    :getting_in => "The pond behind the ice stands higher than the shingles overlap, so it's getting in. Lay insulation, open the vents or rake the snow."
+    :still_ponded => "The dam is still holding a pond above the shingles' overlap. Drag across the ice to chip a way out for it."
+    :thawing => "It's thawing. The snow melts from above, and the icicles drip away."
+    :ponding =>
+      "Meltwater is ponding behind the ice. It isn't yet deep enough to get under the shingles."
+    :melting => "The attic's warmth is melting snow from below, and the water freezes again over the cold overhang."
+    :quiet_but_stained => "Hardly any snow is melting now. Replay the week to see whether this house would ever have leaked."
+    :quiet_and_dry =>
+      "Hardly any snow is melting, so there's nothing for a dam to grow from. The ceiling is dry."
+  }
 }
 
 pub fn sum_up(season: Winter, week: Int) -> Text {

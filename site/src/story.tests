@@ -1,3 +1,5 @@
+import shading { vec2 }
+
 fn run_for(edit shown: World, seconds: Int) {
   for _ in 0..seconds * 4 { shown.step(0.25) }
 }
@@ -31,4 +33,108 @@ test "she isn't sent to touch a stain that a replay has undone" {
   for vent in house.Vent.all { shown.toggle(vent) }
   expect shown.winter.home == House {} and shown.winter.leaked() == 0
   expect not tell(shown).contains("stain")
+}
+
+test "a trace blames missing insulation only while some is missing from its own patch" {
+  var shown = World()
+  shown.toggle_trace(:west)
+  percent = tell(shown).cut('%').0.to_int() else panic("a trace begins with its percentage")
+  (over, ran) = (
+    "{percent}% of this stain was melted over the outlined patch",
+    "It ran down under the snow, and ponded behind the ice.",
+  )
+
+  // The patch is the two bare bays by the lamp. The hatch's stays bare throughout.
+  for (x, cause) in [(F32(-2.1), ", where the insulation is missing"), (-1.5, "")] {
+    shown.press(shown.in_picture(vec2(x, 3)))
+    shown.toggle_trace(:west)
+    expect tell(shown) == "{over}{cause}. {ran}"
+  }
+
+  for _ in 0..3 { shown.insulate() }
+  expect tell(shown) == "{over}. {ran}"
+}
+
+test "each trace gives its own stain's share, to the nearest percent" {
+  var shown = World()
+  shown.pace = :fast
+  for _ in 0..6 {
+    run_for(edit shown, 24)
+    for side in Side.all {
+      shown.toggle_trace(side)
+      patch = shown.winter.roof(side).origins.warm_patch() else panic("both sides have leaked")
+      percent = tell(shown).cut('%').0.to_int() else panic("a trace begins with its percentage")
+      expect (F32(percent) - 100 * patch.share).abs() <= 0.5
+    }
+  }
+}
+
+expect words(:weather_alone) == "The weather alone melted this stain's water."
+
+// What's so, read from the roofs and the sky. A side that melts over 4 grams a minute is melting.
+data Facts { is_leaking: Bool, is_melting: Bool, is_mild: Bool, is_stained: Bool, pond: Int }
+
+fn facts_of(before: Winter, season: Winter) -> Facts {
+  sky = season.sky()
+  Facts {
+    is_leaking: season.leaked() > before.leaked(),
+    is_melting: season.roofs.any(half => half.melting.sum() > 4000),
+    is_mild: sky.air + 7 * sky.sunshine() > 0,
+    is_stained: season.leaked() > 0,
+    pond: max(season.roof(:west).deepest_pond(), season.roof(:east).deepest_pond()),
+  }
+}
+
+fn is_true(sentence: Str, so: Facts) -> Bool {
+  is_quiet = not so.is_leaking and not so.is_melting and not so.is_mild
+  match sentence {
+    "There's a stain on the ceiling, and it hasn't rained all winter" => so.is_stained
+    "The pond behind the ice stands higher than the shingles overlap, so it's getting in" =>
+      so.is_leaking and so.pond >= 75 * millimeter and so.is_melting and not so.is_mild
+    "The dam is still holding a pond above the shingles' overlap" =>
+      so.is_leaking and so.pond >= 75 * millimeter
+    "It's thawing" => so.is_mild and not so.is_leaking
+    "Meltwater is ponding behind the ice" =>
+      so.is_melting and not so.is_leaking and 20 * millimeter < so.pond <= 75 * millimeter
+    "The attic's warmth is melting snow from below, and the water freezes again over the cold overhang" =>
+      so.is_melting and not so.is_leaking and not so.is_mild
+    "Hardly any snow is melting now" => is_quiet and so.is_stained
+    "Hardly any snow is melting, so there's nothing for a dam to grow from" =>
+      is_quiet and not so.is_stained
+    else => false
+  }
+}
+
+// Lets days go by, and checks what's said after each minute.
+fn listen(edit shown: World, days: Int, edit heard: Set<Text>) {
+  for _ in 0..days * minutes_per_day {
+    before = copy shown.winter
+    while shown.winter.minute == before.minute { shown.step(1.0 / 32.0) }
+    sentence = Text(tell(shown).cut('.').0)
+    expect is_true(sentence, facts_of(before, shown.winter))
+    heard.add(sentence)
+  }
+}
+
+test "all that the story says is true when it's said, and each of its eight remarks is heard" {
+  set_time_limit(120s)
+  var shown = World(), heard = Set<Text>()
+  listen(edit shown, 7, edit heard)
+  for _ in 0..3 { shown.insulate() }
+  listen(edit shown, 10, edit heard)
+  shown.replay()
+  listen(edit shown, 2, edit heard)
+  for _ in 0..3 { shown.strip() }
+  listen(edit shown, 5, edit heard)
+  expect heard.size == 8
+}
+
+test "a week's summary says that the ceiling is dry only if nothing at all has leaked" {
+  var season = winter.before_the_storm(House {})
+  while season.leaked() == 0 {
+    expect sum_up(season, 2) == "Week 2 is over, and the ceiling is dry."
+    season.step()
+  }
+
+  expect sum_up(season, 3) == "Week 3 is over, and 0.1 L has leaked indoors so far."
 }
