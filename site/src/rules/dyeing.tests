@@ -46,7 +46,8 @@ fn add(edit water: Dyes, more: Dyes) {
 fn Count.follow(edit self, was: Roof, now: Roof, sky: Weather) {
   for patch in 0..46 {
     (before, after) = (was.account.places[patch], now.account.places[patch])
-    solid = before.snow + before.ice + roof.snow_per_patch(sky) - now.melting[patch]
+    snow = min(before.snow + roof.snow_per_patch(sky), 44_000_000 / 3)
+    solid = snow + before.ice - now.melting[patch]
     thawed = min(solid, heat.from_sky(sky) / 334)
     @on_roof[patch][source_under(now.side, patch)] += F64(now.melting[patch])
     @on_roof[patch][12] += F64(thawed)
@@ -54,10 +55,11 @@ fn Count.follow(edit self, was: Roof, now: Roof, sky: Weather) {
     // Whatever else has gone from a patch froze there, or went over the edge.
     ran_in = (now.running.get(patch + 1) else 0) - now.running[patch]
     gone = before.water + now.melting[patch] + thawed + ran_in - now.leaking[patch] - after.water
-    expect gone >= 0
+    frozen = after.snow + after.ice - (solid - thawed)
+    expect frozen >= 0 and (gone == frozen or (patch == 0 and gone > frozen))
     _ = scoop(edit @on_roof[patch], gone)
     @thawed += thawed
-    if patch > 0 { @refrozen += gone }
+    @refrozen += frozen
   }
 
   for patch in 1..46 {
