@@ -1,5 +1,6 @@
 import test_tabs { BrowserTab, TestColor, css, open_blank_tab, open_tab, wait }
 import ./looking
+import ./rules/winter
 
 with test_tabs
 
@@ -254,6 +255,18 @@ test "the ledger shows each form of the snow, and they go on adding up to what f
     wait(8s)
     expect tab.texts(css(".forms dd")).sum(kilograms_in)
       == kilograms_in(tab.texts(css(".ledger h2"))[0])
+  }
+}
+
+test "the ledger's heading is the snow that the weather has brought by the time on the clock" {
+  set_time_limit(240s)
+  tab = open_panels()
+  tab.click("Hurry")
+  for days, name in ["Monday", "Tuesday", "Wednesday", "Thursday"] {
+    expect tab.has_text(css(".now"), "{name} 08:00")
+    brought = winter.kilograms_of_snow(winter.snowfall_before((days * 24 + 8) * 60))
+    expect 0.0 <= brought - F64(kilograms_in(tab.texts(css(".ledger h2"))[0])) < 2.0
+    wait(8s)
   }
 }
 

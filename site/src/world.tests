@@ -72,3 +72,55 @@ test "a dry ceiling has nothing to trace" {
   touch(edit world, vec2(3.24, 2.6))
   expect world.traced() is none
 }
+
+// A pointer that's held down can stray outside the picture. These are in percents of it.
+type Across = Int where -20 <= it <= 120
+type Frames = Int where 1 <= it <= 4
+
+type Move =
+  | press(Across, Across)
+  | point(Across, Across)
+  | release
+  | leave
+  | look(Side?)
+  | run(Pace, Frames)
+  | rake_all
+  | insulate
+  | strip
+
+type Moves = List<Move> where it.size <= 24
+
+fn make(edit world: World, move: Move) {
+  match move {
+    :press(x, y) => world.press(vec2(F32(x), F32(y)) / 100)
+    :point(x, y) => world.point(vec2(F32(x), F32(y)) / 100)
+    :release => world.release()
+    :leave => world.leave()
+    :look(close_up) => world.close_up = close_up
+    :run(pace, frames) => {
+      world.pace = pace
+      for _ in 0..frames { world.step(0.25) }
+    }
+    :rake_all => world.start_raking()
+    :insulate => world.insulate()
+    :strip => world.strip()
+  }
+}
+
+// The proofs say nothing of a call that panics, so this also shows that the moves run to their end.
+test "any moves of the pointer leave the ledger whole, and only time changes its total" (
+  moves: Moves,
+  is_tall: Bool,
+) {
+  set_time_limit(240s)
+  var world = World()
+  world.aspect = if is_tall { 0.8 } else { 2.2 }
+  for move in moves {
+    (minute, before) = (world.winter.minute, world.winter.tally())
+    make(edit world, move)
+    _ = world.hint()
+    after = world.winter.tally()
+    expect after.snow + after.ice + after.water + after.runoff == after.fallen
+    expect after == before or (move is :run(_, _) and world.winter.minute > minute)
+  }
+}
