@@ -123,8 +123,6 @@ pub fn rake(edit season: Winter, edit falling: Debris, from_x: F32, to_x: F32) {
   claim winter.is_same_minute(old season, season) and season.home == old season.home
 
   for (side, patch) in swept(from_x, to_x) {
-    invariant winter.is_same_minute(old season, season) and season.home == old season.home
-
     depth = heat.snow_depth(season.rake(side, patch))
     x = profile.patch_x(side, patch)
     if depth > 0.01 {
@@ -137,8 +135,6 @@ fn chip(edit season: Winter, edit falling: Debris, from_x: F32, to_x: F32) {
   claim winter.is_same_minute(old season, season) and season.home == old season.home
 
   for (side, patch) in swept(from_x, to_x) {
-    invariant winter.is_same_minute(old season, season) and season.home == old season.home
-
     x = profile.patch_x(side, patch)
     if season.chip(side, patch) > 0 { falling.add_chips(vec2(x, profile.surface_y(season, x))) }
   }

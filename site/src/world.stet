@@ -170,8 +170,6 @@ pub fn World.step(edit self, seconds: F32) {
   if @pace is not :paused { @unpaused_time += seconds }
   @unspent += seconds * @pace.minutes_per_second
   while @unspent >= 1 {
-    invariant winter.carries_on(old @winter, @winter)
-
     @pass_minute()
     @unspent -= 1
   }

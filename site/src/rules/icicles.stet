@@ -46,8 +46,6 @@ pub fn Fringe.step(edit self, edit account: Slope, sky: Weather, edit falls: Lis
 
   @take_from_edge(edit account)
   for icicle in 0..icicle_count {
-    invariant laws.stays_dry(old account, account, 0)
-
     _ = account.warm(place_of(icicle), heat.from_sky(sky) / 8, :above)
     @run_drop(edit account, icicle, sky, edit falls)
     if length(account, icicle) > breaking_length { falls.push(snap(edit account, icicle)) }

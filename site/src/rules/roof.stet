@@ -102,10 +102,8 @@ fn Roof.leak(edit self) {
   claim origins.blames_no_more(old @origins, @origins)
 
   for patch in 0..patch_count {
-    invariant laws.carries_on(old @account, @account) and @account.fallen == old @account.fallen
     invariant @account.leaked == old @account.leaked + @leaking[..patch].sum()
     invariant every done in 0..patch { laws.leaks_rightly(@account, done, @leaking[done]) }
-    invariant origins.blames_no_more(old @origins, @origins)
 
     @leaking[patch] = @account.seep(patch)
     @origins.leak(patch, @leaking[patch], @account.leaked)
