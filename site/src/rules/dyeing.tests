@@ -10,10 +10,12 @@ import ./winter { Winter }
 type Dyes = [F64; 13]
 const undyed: Dyes = [0.0; 13]
 
-// The last three say how much backed up, froze again and thawed, to show that those were tried.
+// `leaked_at` has what has come through each patch. The last three say how much backed up, froze
+// again and thawed, to show that those were tried.
 data Count {
   on_roof: [Dyes; 46] = [undyed; 46],
   stain: Dyes = undyed,
+  leaked_at: [Int; 46] = [0; 46],
   backed_up: Int = 0,
   refrozen: Int = 0,
   thawed: Int = 0,
@@ -70,8 +72,9 @@ fn Count.follow(edit self, was: Roof, now: Roof, sky: Weather) {
     @backed_up += max(-ran, 0)
   }
 
-  for patch in 0..46 {
-    add(edit @stain, scoop(edit @on_roof[patch], now.leaking[patch]))
+  for patch, leak in now.leaking {
+    add(edit @stain, scoop(edit @on_roof[patch], leak))
+    @leaked_at[patch] += leak
   }
 }
 
@@ -90,6 +93,10 @@ fn Count.compare(self, half: Roof) {
   for source, share in shares {
     expect (F64(half.origins.stain[source]) - share).abs() < tolerance
   }
+
+  // The stain is within a millimeter of the mean place of its leaks.
+  mean_patch = F64(List.filled_by(46, patch => patch * @leaked_at[patch]).sum()) / leaked
+  expect (F64(half.origins.leak_patch) - mean_patch).abs() < 0.01
 
   outlined = shares[found.first..=found.last]
   expect (F64(found.share) - outlined.sum()).abs() < tolerance
