@@ -65,11 +65,24 @@ pub fn Winter.new(home: House) -> Winter {
 
 pub fn Winter.sky(self) -> Weather { weather.at(@minute) }
 
-pub fn Winter.roof(self, side: Side) -> read Roof { @roofs[Int(side)] }
+pub fn Winter.roof(self, side: Side) -> read Roof {
+  claim result.side == side
 
-pub fn Winter.tally(self) -> Tally { Tally(@roof(:west).account, @roof(:east).account) }
+  @roofs[Int(side)]
+}
 
-pub fn Winter.leaked(self) -> Mass { @roof(:west).account.leaked + @roof(:east).account.leaked }
+pub fn Winter.tally(self) -> Tally {
+  claim result.fallen == 2 * patch_count * snow_before(@minute) / 1_000_000
+  claim result == Tally(@roofs[0].account, @roofs[1].account)
+
+  Tally(@roof(:west).account, @roof(:east).account)
+}
+
+pub fn Winter.leaked(self) -> Mass {
+  claim result == @roofs.sum(half => half.account.leaked)
+
+  @roof(:west).account.leaked + @roof(:east).account.leaked
+}
 
 // The watts that rise through the whole ceiling, of which each column has a tenth of a square
 // meter.
