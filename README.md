@@ -21,29 +21,65 @@ the main chores too, and work from the keyboard.
 ## The rules
 
 Each side of the roof has a `Slope` (site/src/rules/slope.stet), which counts whole milligrams and
-millijoules. Nothing else can write its fields, and these are **proved** of all its methods:
+millijoules. The three rules are **proved** of that account, and of the minute that the page runs
+(`World.pass_minute`), in the terms of rules/laws.stet.
 
-1. **All fallen snow remains counted** as snow, ice, water or runoff. The four kilogram figures that
-   are worked out for the ledger add up to what fell, and each is within a kilogram of the truth.
-2. **Water freezes only after giving up its melting heat.** Ice is added only by chilling, and then
-   by a milligram for each 334 millijoules that the cold draws off, for as long as there's water.
-   Whatever is liquid has taken in that much.
+1. **All fallen snow remains counted** as snow, ice, water or runoff. What's counted as fallen is each
+   minute's snow on every patch since the winter began, and only a replay starts the count again. The
+   four kilogram figures that are worked out for the ledger add up to it, and each is within a
+   kilogram of the truth. Turning the weather's centimeters into a minute's milligrams is only tested.
+2. **Water freezes only after giving up its melting heat.** Of a Slope's methods, including any that's
+   added later, only chilling makes ice. It makes a milligram for each 334 millijoules that the cold
+   draws off, for as long as there's water, and whatever is liquid has taken in that much. How much
+   heat the cold draws off is an estimate, and is only tested.
 3. **The roof leaks where, and only where, ponded water stands higher than the shingles overlap,**
-   which is 75 mm. Ponded water is what stands below the top of some ice further down the roof. So a
-   roof whose ice is nowhere thicker than the overlap can't leak.
+   which is 75 mm. Ponded water is what stands below the top of some ice further down the roof. At
+   the end of each minute, every patch with such a pond leaks and no other does, and nothing else
+   lets water in. So a roof whose ice is nowhere thicker than the overlap can't leak.
 
-It's also proved that a trickle never lifts water above the level that it came from.
+These are **proved** too:
+
+- A Slope's trickle never lifts water above the level that it came from.
+- **No touch or chore makes anything fall from the sky, melt, freeze or leak.** The most that one does
+  to the roof is to bring snow and ice down to the heap.
+- A press on a bay adds a layer to that bay, up to three, and a drag adds one to each bay that it
+  enters. A press on a vent opens or shuts that vent. A press or a drag changes nothing else in the
+  house, except that a drag of the thermostat may set it. Working out what's under the pointer is only
+  tested.
+- **A press on a stain traces that stain,** or ends its trace, and a side that hasn't leaked has none to
+  press. The warm patch is the bay with the greatest share of the stain, with the neighbors that have
+  over three quarters as much. A bay has no share until its heat has melted something just above it,
+  on that side. The sizes of the shares are only tested.
+- The story only poses its opening puzzle if there's a stain, and its running remarks never call a
+  stained ceiling dry. Apart from that puzzle and a trace, it tells of a leak just when there was
+  one in the last minute. A trace says that insulation is missing just when a bay of its patch has
+  none now. The words for each remark are only tested.
+
+The proofs stop at the `World`: session.stet, which holds it and passes it the page's events, is only
+tested. They say nothing of a call that panics. Indexes and overflow are checked at run time wherever
+they aren't proved.
 
 The rest is only **tested**:
 
-- How much heat reaches each patch, which is estimated in floating point. That includes the effects
-  of insulation, vents and the thermostat, and that nothing freezes on a mild day.
-- That the simulation asks the account for the right things each minute. It's run under generated
-  meddling, and for six weeks in the worst of houses, with the three rules checked after each minute.
-- The icicles' growth, and the tracing of a stain to its warm patch.
-- What touches do, and all that's shown. Tests look in the picture for the snow, dams, ponds, trickle,
-  icicles, drops, stains, pail, heap, flakes, insulation, warm air, draft, fire, highlight and
-  homeowner, and read the panels. Other scenery has only been looked at, on a software GPU.
+- The snow that's counted, against the weather's centimeters over three weeks and on the page, and
+  those against the forecast.
+- How much heat reaches each patch, which is estimated in floating point. That includes one minute's
+  melt that's worked out by hand, the effects of insulation, vents and the thermostat, and that nothing
+  freezes on a mild day.
+- A stain's shares and its place, against a second count of the water (rules/dyeing.tests). That runs
+  for 19 days in three houses, through backed-up ponds, refreezing and thaws, and the shares agree to a
+  hundredth of a percent. A single bare bay is found, whichever of the twelve it is.
+- Where a touch lands, how far the rake and the chisel reach, which icicles a swipe snaps, and the
+  thermostat's setting. Generated moves of the pointer look for panics.
+- That each of the story's remarks on the weather and the roof is true when it's said, at every minute
+  of 24 days, and that a trace gives its own stain's percentage.
+- The icicles' growth.
+- All that's shown. Tests look in the picture for the snow, dams, ponds, trickle, icicles, drops,
+  stains, pail, heap, flakes, insulation, warm air, draft, fire, highlight and homeowner, and read the
+  panels. Other scenery has only been looked at, on a software GPU.
+
+Some tests also pin figures of this tuning, such as 1,787 kg and 55%. Those only notice a change, and
+will move if the heat or the weather is retuned.
 
 ## What's simplified
 
@@ -52,6 +88,8 @@ The rest is only **tested**:
 - Heat flows several times faster than in a real house, so that a week shows a whole winter's trouble.
 - Ice takes up as much room as its water, and snow three times as much. Snow over 44 cm deep slides off.
 - Each side has one stain, under the mean place of its leaks, and it never fades.
+- While the winter is paused, the story and the drips still go by its last minute, even if the dam has
+  been chipped away since.
 - A warm patch is the bay whose heat melted the most of a stain's water, with its neighbors that
   melted over three quarters as much. Ice that melts again is put down to whatever melted it last.
 
