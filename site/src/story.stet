@@ -2,6 +2,7 @@
 import ./readings
 import ./rules/heat
 import ./rules/house { House }
+import ./rules/laws
 import ./rules/roof { Roof, Side }
 import ./rules/slope { millimeter }
 import ./rules/weather { minutes_per_day }
@@ -31,7 +32,7 @@ pub fn tell(shown: World) -> Text { words(remark(shown)) }
 fn remark(shown: World) -> Remark {
   spec season = shown.winter
   spec is_leaking = any half in season.roofs {
-    any leak in half.leaking { leak > 0 }
+    any patch: slope.Patch { laws.is_ponded_too_deep(half.account, patch) }
   }
 
   // She's never sent to a stain that isn't there, or told that a stained ceiling is dry.
@@ -39,7 +40,7 @@ fn remark(shown: World) -> Remark {
   claim if result is :quiet_and_dry { season.leaked() == 0 }
 
   // A trace is always explained. Otherwise, once past the puzzle, she's told of a leak just when
-  // there is one.
+  // a pond stands over the overlap.
   claim (result is :warm_patch(_, _) | :weather_alone) == (shown.traced() is not none)
   claim if shown.traced() is none and result is not :puzzle {
     (result is :getting_in | :still_ponded) == is_leaking

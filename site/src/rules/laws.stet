@@ -30,6 +30,11 @@ pub spec fn is_dammed(account: Slope, patch: Patch) -> Bool {
   }
 }
 
+// The patch's water stands ponded over 75 mm deep.
+pub spec fn is_ponded_too_deep(account: Slope, patch: Patch) -> Bool {
+  is_dammed(account, patch) and account.places[patch].water > 7_500_000
+}
+
 // The patch has leaked if, and only if, its water stood ponded over 75 mm deep before it did.
 pub spec fn leaks_rightly(after: Slope, patch: Patch, leak: Mass) -> Bool {
   (leak > 0) == (is_dammed(after, patch) and after.places[patch].water + leak > 7_500_000)

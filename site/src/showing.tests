@@ -1,0 +1,52 @@
+// Whatever she has done to the roof since the last minute, what's shown is how it stands now.
+import ./homeowner { Homeowner }
+import ./labels
+import ./rules/house { House }
+import ./rules/roof { Side }
+import ./rules/slope { patch_count }
+import ./rules/winter { Winter }
+import ./scene/leaks
+import ./scene/profile
+
+// The dams and their ponds lie on the lowest patches.
+type Low = Int where 0 <= it <= 14
+type Strokes = Int where 1 <= it <= 7
+
+data Cut { side: Side, from: Low, to: Low, strokes: Strokes }
+type Cuts = List<Cut> where it.size <= 6
+
+// Both sides are leaking by then.
+fn wednesday() -> Winter {
+  var season = Winter(House {})
+  winter.run_for(edit season, 48)
+  expect season.roofs.all(half => half.leaking.sum() > 0)
+  season
+}
+
+fn make(edit season: Winter, cut: Cut) {
+  for _ in 0..cut.strokes {
+    for patch in min(cut.from, cut.to)..=max(cut.from, cut.to) { _ = season.chip(cut.side, patch) }
+  }
+}
+
+test "a leak is shown where, and only where, a pond stands over the overlap" (cuts: Cuts) {
+  set_time_limit(240s)
+  var season = wednesday(), is_any_wet = false
+  for cut in cuts { make(edit season, cut) }
+  for half in season.roofs {
+    is_wet = List.filled_by(patch_count, patch => half.account.pond_depth(patch) > 7_500_000)
+    for patch, is_seeping in is_wet {
+      expect (profile.layers_on(half, patch).leak > 0) == is_seeping
+    }
+
+    // Each wet patch has a drip and a puddle, the stain has a drip, and the pail has four parts.
+    count = is_wet.count(is_seeping => is_seeping)
+    expect leaks.of(half, 0).size == 2 * count + min(count, 1) + 4
+    expect labels.at_eave(season, half.side).any(label => label.is_alarming) == (count > 0)
+    is_any_wet = is_any_wet or count > 0
+  }
+
+  var owner = Homeowner()
+  owner.step(season, 0.1)
+  expect (owner.chore is :wondering(_)) == is_any_wet
+}
