@@ -51,8 +51,8 @@ These are **proved** too:
   over three quarters as much. A bay has no share until its heat has melted something just above it,
   on that side. The sizes of the shares are only tested.
 - The story only poses its opening puzzle if there's a stain, and its running remarks never call a
-  stained ceiling dry. Apart from that puzzle and a trace, it tells of a leak just when there was
-  one in the last minute. A trace says that insulation is missing just when a bay of its patch has
+  stained ceiling dry. Apart from that puzzle and a trace, it tells of a leak just when a pond
+  stands over the overlap. A trace says that insulation is missing just when a bay of its patch has
   none now. The words for each remark are only tested.
 
 The proofs stop at the `World`: session.stet, which holds it and passes it the page's events, is only
@@ -88,8 +88,6 @@ will move if the heat or the weather is retuned.
 - Heat flows several times faster than in a real house, so that a week shows a whole winter's trouble.
 - Ice takes up as much room as its water, and snow three times as much. Snow over 44 cm deep slides off.
 - Each side has one stain, under the mean place of its leaks, and it never fades.
-- While the winter is paused, the story and the drips still go by its last minute, even if the dam has
-  been chipped away since.
 - A warm patch is the bay whose heat melted the most of a stain's water, with its neighbors that
   melted over three quarters as much. Ice that melts again is put down to whatever melted it last.
 

@@ -45,13 +45,16 @@ test "raking moves the snow that it passes to the heap, and leaves the ice" {
 
 test "chipping through the dam lets the pond out, and the leak stops" {
   var season = Winter(House {}), falling = Debris()
+  expect season.roof(:west).is_leaking()
   var grip = press(edit season, edit falling, vec2(-3.8, 3.4))
   for x in [-4.6, -3.4, -4.6, -3.4, -4.6, -3.4] {
     grip.drag(edit season, edit falling, vec2(F32(x), 3.4))
   }
 
-  expect season.roof(:west).is_leaking()
+  leaked = season.leaked()
+  expect not season.roof(:west).is_leaking()
   for _ in 0..60 { season.step() }
+  expect season.leaked() == leaked
   expect not season.roof(:west).is_leaking() and season.roof(:west).deepest_pond() == 0
 }
 

@@ -50,7 +50,7 @@ pub fn Homeowner.attend(edit self, target: Target, x: F32) {
 
 fn Homeowner.wanted(self, season: Winter) -> Chore {
   if @errand_seconds > 0 { return @errand }
-  worst = season.roofs.max_by(half => half.leaking.sum()) else return :resting
+  worst = season.roofs.max_by(half => half.deepest_pond()) else return :resting
   if worst.is_leaking() { :wondering(room.stain_under(worst).center.x) } else { :resting }
 }
 

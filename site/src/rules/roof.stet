@@ -184,4 +184,19 @@ pub fn Roof.deepest_pond(self) -> Mass {
   List.filled_by(patch_count, patch => @account.pond_depth(patch)).max() else 0
 }
 
-pub fn Roof.is_leaking(self) -> Bool { @leaking.any(leak => leak > 0) }
+// This goes by the pond as it stands, since its dam may have been chipped since the last minute.
+pub fn Roof.leaks_at(self, patch: Patch) -> Bool {
+  claim result == laws.is_ponded_too_deep(@account, patch)
+
+  @account.pond_depth(patch) > slope.shingle_overlap
+}
+
+pub fn Roof.is_leaking(self) -> Bool {
+  claim result == any patch: Patch { laws.is_ponded_too_deep(@account, patch) }
+
+  for patch in 0..patch_count {
+    if @leaks_at(patch) { return true }
+  }
+
+  false
+}

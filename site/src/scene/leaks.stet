@@ -18,7 +18,7 @@ pub fn of(half: Roof, time: F32) -> List<Shape> {
   if half.account.leaked == 0 { return [] }
   var parts = List<Shape>()
   for patch in 0..patch_count {
-    if half.leaking[patch] == 0 { continue }
+    if not half.leaks_at(patch) { continue }
     x = profile.patch_x(half.side, patch)
     from = vec2(x, plan.roof_y(x) - roofing.thickness)
     parts.push(puff(vec2(x, loft.floor_y + 0.07), 0.13, water, 0.7))

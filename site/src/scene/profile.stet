@@ -56,7 +56,7 @@ pub fn layers_on(half: Roof, patch: Patch) -> Layers {
     blanket: heat.depth(cover.ice + cover.water) + heat.snow_depth(cover.snow),
     flow: saturate(sqrt(F32(half.running[max(patch, 1)].abs()) / 30_000)),
     melt: saturate(F32(half.melting[patch]) / 2000),
-    leak: if half.leaking[patch] > 0 { 1 } else { 0 },
+    leak: if half.leaks_at(patch) { 1 } else { 0 },
   }
 }
 
