@@ -46,6 +46,17 @@ test "she isn't told to chip a dam that she has chipped away in a pause" {
   expect tell(shown).starts_with("Meltwater is ponding behind the ice. It isn't yet deep enough")
 }
 
+test "she isn't told to rake a roof that she has raked bare" {
+  var shown = World()
+  shown.pace = each(:paused, :steady)
+  shown.strip()
+  shown.set_thermostat(26)
+  shown.start_raking()
+  run_for(edit shown, 4)
+  expect shown.winter.roofs.all(half => half.account.snow() == half.account.places[slope.heap].snow)
+  expect tell(shown).starts_with("The dam is still holding a pond")
+}
+
 test "a trace blames missing insulation only while some is missing from its own patch" {
   var shown = World()
   shown.toggle_trace(:west)
