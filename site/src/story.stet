@@ -39,6 +39,13 @@ fn remark(shown: World) -> Remark {
   claim if result is :puzzle | :quiet_but_stained { season.leaked() > 0 }
   claim if result is :quiet_and_dry { season.leaked() == 0 }
 
+  // She's never told to rake snow, or that the attic is melting it, unless there is some.
+  claim if result is :getting_in | :ponding | :melting {
+    season.sky().snowfall > 0 or any half in season.roofs {
+      any patch: slope.Patch { half.account.places[patch].snow > 0 }
+    }
+  }
+
   // A trace is always explained. Otherwise, once past the puzzle, she's told of a leak just when
   // a pond stands over the overlap.
   claim (result is :warm_patch(_, _) | :weather_alone) == (shown.traced() is not none)
