@@ -5,14 +5,22 @@ import ./rules/house { House }
 import ./rules/laws
 import ./rules/roof { Roof, Side }
 import ./rules/slope { millimeter }
-import ./rules/weather { minutes_per_day }
+import ./rules/weather { Weather, minutes_per_day }
 import ./rules/winter { Winter }
 import ./world { World }
 
-// A side is melting if it makes this many milligrams of water a minute.
+// A side's snow is melting if it makes this many milligrams of water a minute.
 const steady_melt = 4000
 
-fn is_melting(half: Roof) -> Bool { half.melting.sum() > steady_melt }
+// What melts on a patch with no snow is ice, unless snow is falling and melts as it lands.
+fn is_melting(half: Roof, sky: Weather) -> Bool {
+  var melted = 0
+  for patch in 0..slope.patch_count {
+    if half.account.places[patch].snow > 0 or sky.snowfall > 0 { melted += half.melting[patch] }
+  }
+
+  melted > steady_melt
+}
 
 // What there is to say is decided apart from its words, so that claims can speak of it.
 type Remark =
@@ -72,16 +80,19 @@ fn remark(shown: World) -> Remark {
 }
 
 fn advice(season: Winter) -> Remark {
-  is_thawing = heat.felt_air(season.sky()) > 0
-  if season.roofs.any(half => half.is_leaking() and is_melting(half)) and not is_thawing {
+  sky = season.sky()
+  is_thawing = heat.felt_air(sky) > 0
+  if season.roofs.any(half => half.is_leaking() and is_melting(half, sky)) and not is_thawing {
     :getting_in
   } else if season.roofs.any(half => half.is_leaking()) {
     :still_ponded
   } else if is_thawing {
     :thawing
-  } else if season.roofs.any(half => is_melting(half) and half.deepest_pond() > 20 * millimeter) {
+  } else if season.roofs.any(
+    half => is_melting(half, sky) and half.deepest_pond() > 20 * millimeter
+  ) {
     :ponding
-  } else if season.roofs.any(is_melting) {
+  } else if season.roofs.any(half => is_melting(half, sky)) {
     :melting
   } else if season.leaked() > 0 {
     :quiet_but_stained
@@ -107,7 +118,7 @@ fn words(said: Remark) -> Text {
     :weather_alone => "The weather alone melted this stain's water."
     :getting_in => "The pond behind the ice stands higher than the shingles overlap, so it's getting in. Lay insulation, open the vents or rake the snow."
     :still_ponded => "The dam is still holding a pond above the shingles' overlap. Drag across the ice to chip a way out for it."
-    :thawing => "It's thawing. The snow melts from above, and the icicles drip away."
+    :thawing => "It's thawing. Any snow melts from above, and any icicles drip away."
     :ponding =>
       "Meltwater is ponding behind the ice. It isn't yet deep enough to get under the shingles."
     :melting => "The attic's warmth is melting snow from below, and the water freezes again over the cold overhang."
