@@ -48,6 +48,20 @@ fn touch(edit world: World, place: Vec2) {
   world.release()
 }
 
+fn is_in_view(world: World, place: Vec2) -> Bool {
+  at = world.in_picture(place)
+  0 <= at.x <= 1 and 0 <= at.y <= 1
+}
+
+test "on a phone, a stain that's touched in a close-up brings its warm patch into view" {
+  var world = World()
+  (world.aspect, world.close_up) = (1.18, :west)
+  run_for(edit world, 2)
+  touch(edit world, vec2(-3.2, 2.55))
+  run_for(edit world, 2)
+  expect world.traced() == :west and is_in_view(world, vec2(-1.5, 3.4))
+}
+
 test "a touch anywhere across a stain traces its own side, in a close-up too" {
   close_up = each(none, some(Side.west), some(Side.east))
   var world = World()
