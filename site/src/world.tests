@@ -62,6 +62,31 @@ test "on a phone, a stain that's touched in a close-up brings its warm patch int
   expect world.traced() == :west and is_in_view(world, vec2(-1.5, 3.4))
 }
 
+test "a trace shows its stain and all of its warm patch, from any view and in any window" {
+  set_time_limit(120s)
+  bare = each(0..bay_count)
+  side: Side = if bare < 6 { :west } else { :east }
+  var home = House { insulation: [2; bay_count], thermostat: 26 }
+  home.insulation[bare] = 0
+  var season = Winter(home)
+  while season.roof(side).account.leaked == 0 { season.step() }
+
+  west_x = F32(bare) * 0.6 - 3.6
+  for aspect in [F32(0.6), 1.18, 1.9, 3] {
+    for close_up in [none, some(Side.west), some(Side.east)] {
+      var world = World { winter: season, aspect, close_up, pace: :paused }
+      run_for(edit world, 2)
+      world.toggle_trace(side)
+      run_for(edit world, 2)
+      expect is_in_view(world, room.stain_under(season.roof(side)).center)
+      for x in [west_x, west_x + 0.6] {
+        expect is_in_view(world, vec2(x, plan.ceiling_y))
+        expect is_in_view(world, vec2(x, plan.roof_y(x)))
+      }
+    }
+  }
+}
+
 test "a touch anywhere across a stain traces its own side, in a close-up too" {
   close_up = each(none, some(Side.west), some(Side.east))
   var world = World()
