@@ -90,8 +90,10 @@ pub fn World.toggle_trace(edit self, side: Side) {
 
   seconds_left: F32 = if @traced() == side { 0 } else { tracing_seconds }
   @spotlight = Spotlight { ..@spotlight, side, seconds_left }
-  if @close_up != side { @close_up = none }
   @has_traced = true
+
+  // A close-up only has room for the bays that are nearest to its wall.
+  if seconds_left > 0 { @close_up = none }
 }
 
 pub fn World.traced(self) -> Side? {
