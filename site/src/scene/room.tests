@@ -1,4 +1,6 @@
 import ../rules/house { House }
+import ../rules/winter
+import ../targets
 
 test "a dam that forms halfway up the roof stains the ceiling there, and not by the wall" {
   home = House {
@@ -11,4 +13,14 @@ test "a dam that forms halfway up the roof stains the ceiling there, and not by 
   for _ in 0..30_000 { season.step() }
   expect -1.9 < stain_under(season.roof(:west)).center.x < -1.7
   expect 1.7 < stain_under(season.roof(:east)).center.x < 1.9
+}
+
+fn is_drawn(half: Roof, at: Vec2) -> Bool { stain_under(half).over(white, at) != white }
+
+test "a streak that has run down the wall can be touched" {
+  var season = Winter(House {})
+  winter.run_for(edit season, 7 * 24)
+  streak = vec2(3.46, 1.74)
+  expect is_drawn(season.roof(:east), streak)
+  expect targets.at(season, streak) == :stain(:east)
 }
