@@ -1,4 +1,5 @@
 import ../rules/house { House }
+import ../rules/roof { Side }
 import ../rules/winter
 import ../targets
 
@@ -23,4 +24,36 @@ test "a streak that has run down the wall can be touched" {
   streak = vec2(3.46, 1.74)
   expect is_drawn(season.roof(:east), streak)
   expect targets.at(season, streak) == :stain(:east)
+}
+
+// The second house leaks by the ridge, and each of its stains spreads past the middle.
+test "wherever a stain is seen, a touch lands on that stain, and a clean floor has none" {
+  set_time_limit(240s)
+  (home, days) = each(
+    (House {}, 28),
+    (
+      House {
+        insulation: [3, 3, 3, 3, 3, 0, 0, 3, 3, 3, 3, 3],
+        is_open: [true, true, true],
+        thermostat: 26,
+      },
+      140,
+    ),
+  )
+  var season = Winter(home), seen = 0
+  winter.run_for(edit season, days * 24)
+  for across in -179..=179 {
+    for up in 16..135 {
+      at = vec2(F32(across), F32(up)) / 50
+      target = targets.at(season, at)
+      if at.y < 0.5 { expect target == :nothing }
+
+      // The east stain is drawn over the west one, and the thermostat over both.
+      top = Side.all.last_where(side => is_drawn(season.roof(side), at)) else continue
+      expect target == :stain(top) or (target == :thermostat and (at.x + 0.32).abs() < 0.3)
+      seen += 1
+    }
+  }
+
+  expect seen > 3000
 }
