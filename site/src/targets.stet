@@ -25,17 +25,21 @@ pub fn at(season: Winter, point: Vec2) -> Target {
   }
 
   if (point - furniture.dial).length() < 0.3 { return :thermostat }
-  if is_on_stain(season, point) { return :stain(plan.side_of(point.x)) }
+  if stain_at(season, point) is some(side) { return :stain(side) }
   if icicle_at(season, point) is not none { return :icicle }
   if point.y > plan.roof_y(point.x) { return on_roof(season, point) }
   is_in_attic = point.x.abs() < plan.wall_x and point.y > plan.ceiling_y
   if is_in_attic { :bay(loft.bay_at(point.x)) } else { :nothing }
 }
 
-fn is_on_stain(season: Winter, point: Vec2) -> Bool {
-  stain = room.stain_under(season.roof(plan.side_of(point.x)))
+// A stain can spread past the middle of the house, and the east one is drawn over the west.
+fn stain_at(season: Winter, point: Vec2) -> Side? {
   is_in_room = point.x.abs() < plan.wall_x and point.y < loft.floor_y
-  stain.radius > 0 and is_in_room and (point - stain.center).length() < stain.radius + 0.1
+  if not is_in_room { return none }
+  if room.stain_under(season.roof(:east)).covers(point) { return :east }
+  if room.stain_under(season.roof(:west)).covers(point) { return :west }
+  nearest = plan.side_of(point.x)
+  if room.stain_under(season.roof(nearest)).is_near(point) { nearest } else { none }
 }
 
 fn on_roof(season: Winter, point: Vec2) -> Target {

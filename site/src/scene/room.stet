@@ -86,13 +86,23 @@ fn wall_at(at: Vec2, stage: Stage) -> Rgb {
   paper.mix(panels, stage.cover(at.y - rail_y)).mix(plaster, trim)
 }
 
-// A stain has a dark ring for each time that it has dried, and runs down the wall in streaks.
-fn Stain.over(self, clean: Rgb, at: Vec2) -> Rgb {
-  if @radius == 0 { return clean }
-  from_center = at - @center
+// This runs from 0 at a stain's center to 1 at its edge, which goes down the wall in streaks.
+fn Stain.reach(self, at: Vec2) -> F32 {
   streaks = 1.7 - noise(vec2(at.x * 11, 0.5)).powi(2) * 1.1
   ragged = 0.85 + noise(at * 7) * 0.25 + noise(at * 23) * 0.06
-  reach = (from_center * vec2(1, streaks)).length() * ragged / @radius
+  ((at - @center) * vec2(1, streaks)).length() * ragged / @radius
+}
+
+pub fn Stain.covers(self, at: Vec2) -> Bool { @radius > 0 and @reach(at) < 1 }
+
+pub fn Stain.is_near(self, at: Vec2) -> Bool {
+  @radius > 0 and (at - @center).length() < @radius + 0.1
+}
+
+// A stain has a dark ring for each time that it has dried.
+fn Stain.over(self, clean: Rgb, at: Vec2) -> Rgb {
+  if @radius == 0 { return clean }
+  reach = @reach(at)
   rings = smoothstep(0.6, 1, fract(reach * 3)) * (0.3 + reach * 0.5)
   clean.mix(damp.mix(tide_mark, rings), smoothstep(1, 0.97, reach) * (0.62 + rings * 0.4))
 }
