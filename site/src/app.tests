@@ -307,6 +307,33 @@ test "in a close-up, the pond's label stands on the pond" {
   expect not looking.is_water(tab.color_at(css("canvas"), x, y - 14.0))
 }
 
+// Counts the yellow points just under the east pond's surface, from its label to its upper shore.
+fn dashes_seen(tab: BrowserTab) -> Int {
+  label = tab.bounding_box(css(".label", showing: "Pond"))
+  (x, y) = (label.x + label.width / 2.0, label.y + label.height + 35.0)
+  var count = 0
+  for down in 3..8 {
+    for inward in 0..50 {
+      seen = tab.color_at(css("canvas"), x - F64(inward), y + F64(down))
+      if seen.g > 190 and seen.r > seen.b + 20 { count += 1 }
+    }
+  }
+
+  count
+}
+
+test "a pond only covers the overlap's dashed line once it's deep enough to leak" {
+  set_time_limit(480s)
+  tab = looking.open()
+  tab.click("Pause")
+  tab.click("East eave")
+  looking.skip(tab, 2s)
+  expect tab.count(css(".label.alarming")) == 0 and dashes_seen(tab) == 0
+
+  looking.hurry(tab, 51)
+  expect tab.count(css(".label.alarming")) == 1 and dashes_seen(tab) > 0
+}
+
 test "the week ends with what it cost, and a mended house gets through it dry" {
   set_time_limit(240s)
   tab = open_panels()
