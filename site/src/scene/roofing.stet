@@ -46,7 +46,7 @@ fn color_at(at: Vec2, section: Profile, stage: Stage) -> Rgba {
   here = section.at(at.x)
   level = section.pond_level_at(at.x)
   var color = with_snow(transparent, at, here, stage)
-  color = with_pond(color, at, level, stage)
+  color = with_pond(color, at, here, level, stage)
   color = with_ice(color, at, here, stage)
   color = with_deck(color, at, here, stage)
   with_trickle(color, at, here, level, stage)
@@ -84,13 +84,15 @@ fn glitter(at: Vec2, stage: Stage) -> Rgb {
   white * (smoothstep(0.72, 0.85, grain) * 0.35 * (1 - stage.cloud))
 }
 
-fn with_pond(under: Rgba, at: Vec2, level: F32, stage: Stage) -> Rgba {
+// How high the water may stand before it gets under the shingles.
+fn overlap_y(x: F32, _here: Layers) -> F32 { roof_y(x) + heat.depth(slope.shingle_overlap) }
+
+fn with_pond(under: Rgba, at: Vec2, here: Layers, level: F32, stage: Stage) -> Rgba {
   depth = level - at.y
   ripples = noise(vec2(at.x * 14 + stage.time * 0.6, at.y * 40 - stage.time * 0.8))
   body = water.mix(bright_water, exp(-max(depth, 0) * 26) * 0.6 + ripples * 0.12)
 
-  // A dashed line shows how high the water may stand before it gets under the shingles.
-  overlap = at.y - roof_y(at.x) - heat.depth(slope.shingle_overlap)
+  overlap = at.y - overlap_y(at.x, here)
   dashes = stage.line(overlap, 0.006) * smoothstep(0.014, 0.01, paint.from_nearest(at.x, 0.045))
   color = body.mix(rgb(1, 0.85, 0.3), dashes).mix(white, stage.line(depth, 0.008) * 0.7)
   over(under, color * light(stage).mix(white, 0.5), stage.cover(max(-depth, roof_y(at.x) - at.y)))
