@@ -84,8 +84,11 @@ fn glitter(at: Vec2, stage: Stage) -> Rgb {
   white * (smoothstep(0.72, 0.85, grain) * 0.35 * (1 - stage.cloud))
 }
 
-// How high the water may stand before it gets under the shingles.
-fn overlap_y(x: F32, _here: Layers) -> F32 { roof_y(x) + heat.depth(slope.shingle_overlap) }
+// How high the water may stand before it gets under the shingles. Like a pond's depth, that's
+// measured from whatever the water lies on.
+fn overlap_y(x: F32, here: Layers) -> F32 {
+  roof_y(x) + here.ice + heat.depth(slope.shingle_overlap)
+}
 
 fn with_pond(under: Rgba, at: Vec2, here: Layers, level: F32, stage: Stage) -> Rgba {
   depth = level - at.y
