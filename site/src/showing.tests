@@ -6,6 +6,7 @@ import ./rules/roof { Side }
 import ./rules/slope { patch_count }
 import ./rules/winter { Winter }
 import ./scene/leaks
+import ./scene/plan
 import ./scene/profile
 
 // The dams and their ponds lie on the lowest patches.
@@ -49,4 +50,22 @@ test "a leak is shown where, and only where, a pond stands over the overlap" (cu
   var owner = Homeowner()
   owner.step(season, 0.1)
   expect (owner.chore is :wondering(_)) == is_any_wet
+}
+
+test "the labels for a dam and a pond each point at the thing that they measure" (cuts: Cuts) {
+  set_time_limit(240s)
+  var season = wednesday()
+  for cut in cuts { make(edit season, cut) }
+  for half in season.roofs {
+    for label in labels.at_eave(season, half.side) {
+      (side, patch) = profile.patch_at(label.at.x)
+      ice = profile.layers_on(half, patch).ice
+      height = label.at.y - plan.roof_y(label.at.x)
+      expect side == half.side
+      if label.name == "dam" { expect 0 < height < ice and ice >= half.dam_height() / 2 }
+      if label.name == "pond" {
+        expect height > ice and half.account.pond_depth(patch) == half.deepest_pond()
+      }
+    }
+  }
 }
