@@ -32,13 +32,18 @@ fn on_roof(side: Side, patch: Patch, height: F32) -> Vec2 {
   vec2(x, plan.roof_y(x) + height)
 }
 
+// It stands on thick ice, as near as it can to the middle of the overhang, to leave room for the
+// pond's label.
 fn dam(half: Roof) -> Label? {
-  if half.dam_height() < 0.01 { return none }
-  ice = heat.depth(half.account.places[4].ice)
+  height = half.dam_height()
+  if height < 0.01 { return none }
+  ice = half.account.places[..patch_count].map(cover => heat.depth(cover.ice))
+  thick = List.filled_by(patch_count, patch => patch).filter(patch => ice[patch] >= height / 2)
+  patch = thick.min_by(other => (other - 4).abs()) else panic("some patch has the greatest height")
   Label {
     name: "dam",
-    text: "Ice dam up to {readings.centimeters(half.dam_height())}",
-    at: on_roof(half.side, 4, ice / 2),
+    text: "Ice dam up to {readings.centimeters(height)}",
+    at: on_roof(half.side, patch, ice[patch] / 2),
   }
 }
 
