@@ -67,6 +67,15 @@ test "a swipe snaps the icicles that it crosses, and passes under the short ones
   expect falling.spikes().size == 4
 }
 
+test "one quick swipe from eave to eave snaps every icicle" {
+  var season = Winter(House {}), falling = Debris()
+  var grip = press(edit season, edit falling, vec2(-4.65, 2.5))
+  grip.drag(edit season, edit falling, vec2(5, 2.5))
+  for half in season.roofs {
+    expect half.account.places[patch_count..slope.heap].all(held => held.ice == 0)
+  }
+}
+
 // Each of these places is in centimeters east of the ridge.
 const stops = [-520, -472, -450, -372, -210, -12, 0, 22, 300, 388, 470, 600]
 
