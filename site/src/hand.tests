@@ -1,5 +1,6 @@
 import shading { vec2 }
 import ./rules/house { House }
+import ./rules/icicles
 import ./rules/parcel { Parcel }
 
 test "a drag through the attic lays one layer in each bay that it crosses" {
@@ -104,6 +105,28 @@ test "a rake takes all the snow that it reaches, and a chisel 5 cm of the ice, a
 
           expect raked.roof(side).account.places[place] == Parcel { ..was, snow }
           expect chipped.roof(side).account.places[place] == Parcel { ..was, ice }
+        }
+      }
+    }
+  }
+}
+
+// The outermost icicle hangs 465 cm from the ridge and 271 cm up, and they're 8.8 cm apart.
+test "a level swipe of any length snaps each icicle that it crosses, and none that it misses" {
+  monday = Winter(House {})
+  y: F32 = each(2.6, 2.3, 2.0)
+  for from in stops {
+    for to in stops {
+      var season = copy monday, falling = Debris()
+      snap(edit season, edit falling, vec2(meters(from), y), vec2(meters(to), y))
+      (west, east) = (meters(min(from, to)), meters(max(from, to)))
+      for side in Side.all {
+        for icicle in 0..slope.icicle_count {
+          x = (4.65 - 0.088 * F32(icicle)) * (if side is :west { -1 } else { 1 })
+          was = icicles.length(monday.roof(side).account, icicle)
+          now = icicles.length(season.roof(side).account, icicle)
+          if was > 2.71 - y and west <= x <= east { expect now == 0 }
+          if was < 2.71 - y or x < west - 0.05 or x > east + 0.05 { expect now == was }
         }
       }
     }
