@@ -140,14 +140,15 @@ fn chip(edit season: Winter, edit falling: Debris, from_x: F32, to_x: F32) {
   }
 }
 
-// A quick swipe is tried at many points along its way, so that it can't skip an icicle.
+// A quick swipe is tried every two centimeters along its way, so that it can't skip an icicle.
 fn snap(edit season: Winter, edit falling: Debris, from: Vec2, to: Vec2) {
   claim winter.is_same_minute(old season, season) and season.home == old season.home
 
-  for k in 0..=30 {
+  steps = ((to - from).length() / 0.02).ceil().to_int_clamped(1, 10_000)
+  for k in 0..=steps {
     invariant winter.is_same_minute(old season, season) and season.home == old season.home
 
-    (side, icicle) = targets.icicle_at(season, from.mix(to, F32(k) / 30)) else continue
+    (side, icicle) = targets.icicle_at(season, from.mix(to, F32(k) / F32(steps))) else continue
     falling.add_fall(side, season.snap(side, icicle))
   }
 }
