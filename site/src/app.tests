@@ -348,6 +348,31 @@ test "the week ends with what it cost, and a mended house gets through it dry" {
   expect tab.count(css(".notice button")) == 0
 }
 
+fn press_often(tab: BrowserTab, key: Str, count: Int) {
+  for _ in 0..count { tab.press(key) }
+}
+
+test "the keyboard can chip the dam that the story tells her to" {
+  set_time_limit(240s)
+  tab = open_panels()
+  tab.click("Pause")
+  for _ in 0..3 { tab.click("Lay") }
+  tab.click("Play")
+  wait(4s)
+  tab.click("Pause")
+  expect tab.has_text(css(".story"), "Drag across the ice to chip a way out")
+
+  tab.press_in(css("canvas"), "left")
+  press_often(tab, "left", 34)
+  press_often(tab, "up", 7)
+  expect tab.texts(css(".hint")) == ["Chip the ice"]
+  tab.key_down("space")
+  press_often(tab, "left", 8)
+  press_often(tab, "right", 12)
+  tab.key_up("space")
+  expect not tab.has_text(css(".story"), "Drag across the ice to chip a way out")
+}
+
 test "the page fits a phone, with nothing over the picture" {
   set_time_limit(240s)
   tab = open_panels()
