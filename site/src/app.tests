@@ -373,6 +373,64 @@ test "the keyboard can chip the dam that the story tells her to" {
   expect not tab.has_text(css(".story"), "Drag across the ice to chip a way out")
 }
 
+test "every tooltip can be reached by the keyboard" {
+  tab = open_panels()
+  expect tab.count(css("[data-tip]:not(button)")) > 0
+  expect tab.count(css("[data-tip]:not(button):not([tabindex='0'])")) == 0
+}
+
+test "the arrow keys reach every kind of thing that can be touched" {
+  set_time_limit(240s)
+  tab = open_panels()
+  tab.click("Pause")
+  tab.focus(css("canvas"))
+
+  // They start in the middle, and go along the roof, the ceiling and the wall.
+  var hints = Set<Text>()
+  for (key, count) in [("up", 7), ("left", 60), ("down", 12), ("right", 48), ("down", 15)] {
+    for _ in 0..count {
+      tab.press(key)
+      for hint in tab.texts(css(".hint")) { hints.add(hint) }
+    }
+  }
+
+  expect hints.keys().sorted() == [
+    "21 °C. Drag up or down",
+    "Chip the ice",
+    "Lay insulation",
+    "Open this vent",
+    "Rake the snow",
+    "Snap it off",
+    "Where did this come from?",
+  ]
+}
+
+test "the space bar touches once, and holds on until it's let go or the focus leaves" {
+  set_time_limit(240s)
+  tab = open_panels()
+  tab.click("Pause")
+  tab.press_in(css("canvas"), "space")
+  tab.press("left")
+  tab.press("right")
+  tab.press("right")
+  tab.key_down("space")
+  tab.key_repeat("space")
+  tab.key_up("space")
+  expect tab.texts(css(".hint")) == ["Lay insulation"]
+  tab.press("space")
+  expect tab.texts(css(".hint")) == ["Fully insulated"]
+
+  press_often(tab, "left", 4)
+  press_often(tab, "down", 20)
+  tab.key_down("space")
+  press_often(tab, "down", 5)
+  expect tab.value("Thermostat") == "17"
+  tab.focus("Thermostat")
+  tab.key_up("space")
+  tab.press_in(css("canvas"), "down")
+  expect tab.value("Thermostat") == "17"
+}
+
 test "the page fits a phone, with nothing over the picture" {
   set_time_limit(240s)
   tab = open_panels()
