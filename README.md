@@ -12,7 +12,8 @@ ice until it slips under the shingles. It's Monday, and there's a stain on the c
 - **Replay the week** to see how the house would have fared if it had always been as you've left it.
 
 A day takes a minute, and more weeks of weather follow the first. The buttons under the picture do
-the main chores too, and work from the keyboard.
+the main chores too. To touch the picture from the keyboard, tab to it, point with the arrow keys, and
+press the space bar, or hold it to drag.
 
     stet run      # serves it at http://127.0.0.1:8080
     stet prove    # proves the claims

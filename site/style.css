@@ -8,6 +8,17 @@ main { display: grid; grid-template-rows: minmax(0, 1fr) auto; height: 100dvh; }
 canvas { position: absolute; inset: 0; width: 100%; height: 100%; touch-action: none; }
 .no-gpu { position: absolute; inset: 45% 1rem auto; text-align: center; }
 canvas.touchable { cursor: pointer; }
+canvas:focus-visible { outline-offset: -3px; }
+canvas:not(:focus-visible) ~ .keys { display: none; }
+.keys {
+  position: absolute; bottom: 3rem; left: 50%; translate: -50%; width: max-content; max-width: 90%;
+  margin: 0; padding: 0.15rem 0.6rem; border-radius: 1rem; background: rgb(13 21 38 / 0.85); color: white;
+  font-size: 0.85rem; pointer-events: none;
+}
+.aim {
+  position: absolute; width: 0.9rem; height: 0.9rem; translate: -50% -50%; border: 2px solid #ffd24a;
+  border-radius: 50%; box-shadow: 0 0 0 2px #0d1526; pointer-events: none;
+}
 .hint {
   position: absolute; margin: 0; padding: 0.15rem 0.6rem; translate: -50% -2.6rem;
   border-radius: 1rem; background: rgb(13 21 38 / 0.85); color: white;

@@ -431,6 +431,21 @@ test "the space bar touches once, and holds on until it's let go or the focus le
   expect tab.value("Thermostat") == "17"
 }
 
+test "the mouse doesn't drag what the space bar holds, and takes over once it's let go" {
+  set_time_limit(240s)
+  tab = open_panels()
+  tab.click("Pause")
+  tab.focus(css("canvas"))
+  press_often(tab, "left", 3)
+  press_often(tab, "down", 20)
+  tab.key_down("space")
+  tab.point_at(css("canvas"), 400.0, 5.0)
+  expect tab.value("Thermostat") == "21" and tab.count(css(".aim")) == 1
+  tab.key_up("space")
+  tab.point_at(css("canvas"), 410.0, 5.0)
+  expect tab.value("Thermostat") == "21" and tab.count(css(".aim")) == 0
+}
+
 test "the page fits a phone, with nothing over the picture" {
   set_time_limit(240s)
   tab = open_panels()

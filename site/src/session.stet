@@ -2,7 +2,7 @@
 import browser
 import gpu
 import graphics
-import shading { Vec2, vec2 }
+import shading { Vec2, saturate, vec2 }
 import ./picture
 import ./rules/house { Thermostat, Vent }
 import ./rules/roof { Side }
@@ -43,10 +43,16 @@ pub fn play(canvas: HTMLCanvasElement) {
 
 // ## The pointer
 
-// While one finger is down the others are ignored, or a tool would sweep from one to the next.
-var holder: Int? = none
+// While one finger is down the others are ignored, or a tool would sweep from one to the next. The
+// space bar counts as a finger.
+type Holder = pointer(id: Int) | space_bar
 
-fn is_heeded(event: PointerEvent) -> Bool { @holder is none or @holder == event.id }
+var holder: Holder? = none
+
+// This is where the arrow keys are pointing, until a real pointer takes over.
+pub var aim: Vec2? = none
+
+fn is_heeded(event: PointerEvent) -> Bool { @holder is none or @holder == :pointer(event.id) }
 
 fn across_picture(event: PointerEvent) -> Vec2 {
   vec2(F32(event.x / max(event.width, 1.0)), F32(event.y / max(event.height, 1.0)))
@@ -54,12 +60,14 @@ fn across_picture(event: PointerEvent) -> Vec2 {
 
 pub fn press(event: PointerEvent) {
   if event.button != 0 or @holder is not none { return }
-  @holder = event.id
+  (@holder, @aim) = (:pointer(event.id), none)
   @shown.press(across_picture(event))
 }
 
 pub fn point(event: PointerEvent) {
-  if is_heeded(event) { @shown.point(across_picture(event)) }
+  if not is_heeded(event) { return }
+  @aim = none
+  @shown.point(across_picture(event))
 }
 
 pub fn release(event: PointerEvent) {
@@ -70,7 +78,48 @@ pub fn release(event: PointerEvent) {
 
 pub fn leave(event: PointerEvent) {
   if not is_heeded(event) { return }
+  (@holder, @aim) = (none, none)
+  @shown.leave()
+}
+
+// ## The keyboard
+
+// Each press of an arrow key goes this much of the way across the picture.
+const stride: F32 = 0.01
+
+pub fn press_key(event: KeyEvent) {
+  if event.ctrl or event.alt or event.meta or @holder is some(:pointer(_)) { return }
+  match event.key {
+    "ArrowLeft" => move_aim(vec2(-stride, 0))
+    "ArrowRight" => move_aim(vec2(stride, 0))
+    "ArrowUp" => move_aim(vec2(0, -stride))
+    "ArrowDown" => move_aim(vec2(0, stride))
+    " " => if @holder is none and @aim is some(aim) {
+      @holder = :space_bar
+      @shown.press(aim)
+    }
+    else => return
+  }
+
+  event.prevent_default()
+}
+
+fn move_aim(step: Vec2) {
+  moved = ((@aim else vec2(0.5, 0.5)) + step).map(saturate)
+  @aim = moved
+  @shown.point(moved)
+}
+
+pub fn release_key(event: KeyEvent) {
+  if event.key != " " or @holder != :space_bar { return }
   @holder = none
+  @shown.release()
+}
+
+// A key that's let go after the focus has left is never reported.
+pub fn lose_focus() {
+  if @aim is none { return }
+  (@holder, @aim) = (none, none)
   @shown.leave()
 }
 

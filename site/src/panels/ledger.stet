@@ -23,7 +23,7 @@ pub view Ledger() {
   live counted = session.shown.winter.tally()
 
   <section class="note ledger">
-    <h2 data-tip="On a slice of this roof that's one meter thick">
+    <h2 tabindex="0" data-tip="On a slice of this roof that's one meter thick">
       "{@counted.fallen.with_commas()} kg of snow has fallen"
     </h2>
     <div class="bar" aria-hidden="true">

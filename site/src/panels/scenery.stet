@@ -10,8 +10,10 @@ pub view Scenery() {
 
   <div class="picture">
     <canvas
-      role="img"
+      role="application"
+      tabindex="0"
       aria-label="A house in winter, cut open to show its attic and the snow, ice and water on its roof."
+      aria-describedby="keys"
       class.touchable={@hint is not none}
       on.mount={await session.play(element)}
       on.pointerdown={session.press(event)}
@@ -19,7 +21,14 @@ pub view Scenery() {
       on.pointerup={session.release(event)}
       on.pointercancel={session.leave(event)}
       on.pointerleave={session.leave(event)}
+      on.keydown={session.press_key(event)}
+      on.keyup={session.release_key(event)}
+      on.blur={session.lose_focus()}
     ></canvas>
+    <p id="keys" class="keys">"Point with the arrow keys. Space touches, and drags while it's held."</p>
+    if session.aim is some(aim) {
+      <div class="aim" style.left="{aim.x * 100}%" style.top="{aim.y * 100}%"></div>
+    }
     if session.shown.close_up is some(side) { <Measurements side={side}/> }
     <Viewpoints/>
     if @hint is some(hint) and session.shown.pointer is some(pointer) {
