@@ -59,7 +59,12 @@ pub view Week() {
   <ol class="week" aria-label="This week's forecast">
     for day in @today / 7 * 7..@today / 7 * 7 + 7 {
       forecast = weather.forecast_for(day)
-      <li tabindex="0" class.past={day < @today} class.today={day == @today} data-tip={forecast.label}>
+      <li
+        tabindex="0"
+        class.past={day < @today}
+        class.today={day == @today}
+        data-tip={forecast.label}
+      >
         <span>{readings.day_name(day).first_bytes(3)}</span>
         <Icon
           name={weather_icon(forecast)}

@@ -25,7 +25,9 @@ pub view Scenery() {
       on.keyup={session.release_key(event)}
       on.blur={session.lose_focus()}
     ></canvas>
-    <p id="keys" class="keys">"Point with the arrow keys. Space touches, and drags while it's held."</p>
+    <p id="keys" class="keys">
+      "Point with the arrow keys. Space touches, and drags while it's held."
+    </p>
     if session.aim is some(aim) {
       <div class="aim" style.left="{aim.x * 100}%" style.top="{aim.y * 100}%"></div>
     }
