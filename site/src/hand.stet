@@ -23,16 +23,8 @@ pub type Grip {
 
 pub fn press(edit season: Winter, edit falling: Debris, point: Vec2) -> Grip {
   claim winter.is_same_minute(old season, season)
-  claim result.target == targets.at(old season, point)
-
-  // A press does the job that it landed on, and no other.
-  claim match result.target {
-    :bay(bay) => is_laid(old season.home, season.home, bay, bay)
-    :vent(vent) => is_toggled(old season.home, season.home, vent)
-    else => season.home == old season.home
-  }
-
-  claim result.target is :snow | :dam | :icicle or identical(season.roofs, old season.roofs)
+  claim result.target == targets.at(old season, point) and identical(result.at, point)
+  claim is_pressed(old season, season, result.target)
 
   target = targets.at(season, point)
   match target {
@@ -49,14 +41,8 @@ pub fn press(edit season: Winter, edit falling: Debris, point: Vec2) -> Grip {
 
 pub fn Grip.drag(edit self, edit season: Winter, edit falling: Debris, to: Vec2) {
   claim winter.is_same_minute(old season, season)
-  claim @target == old @target
-  claim match @target {
-    :bay(_) => is_unrolled(old season.home, season.home, loft.bay_at(old @at.x), loft.bay_at(to.x))
-    :thermostat => season.home == House { ..old season.home, thermostat: season.home.thermostat }
-    else => season.home == old season.home
-  }
-
-  claim @target is :snow | :dam | :icicle or identical(season.roofs, old season.roofs)
+  claim @target == old @target and identical(@at, to)
+  claim is_dragged(old season, season, old self, to)
 
   match @target {
     :bay(_) => unroll_insulation(edit season, @at.x, to.x)
@@ -72,6 +58,28 @@ pub fn Grip.drag(edit self, edit season: Winter, edit falling: Debris, to: Vec2)
   }
 
   @at = to
+}
+
+// A press has done the job that it landed on, and no other.
+pub spec fn is_pressed(before: Winter, after: Winter, target: Target) -> Bool {
+  is_home_right = match target {
+    :bay(bay) => is_laid(before.home, after.home, bay, bay)
+    :vent(vent) => is_toggled(before.home, after.home, vent)
+    else => after.home == before.home
+  }
+
+  is_home_right and (target is :snow | :dam | :icicle or identical(after.roofs, before.roofs))
+}
+
+// A drag has done the job of its grip, and no other.
+pub spec fn is_dragged(before: Winter, after: Winter, grip: Grip, to: Vec2) -> Bool {
+  is_home_right = match grip.target {
+    :bay(_) => is_unrolled(before.home, after.home, loft.bay_at(grip.at.x), loft.bay_at(to.x))
+    :thermostat => after.home == House { ..before.home, thermostat: after.home.thermostat }
+    else => after.home == before.home
+  }
+
+  is_home_right and (grip.target is :snow | :dam | :icicle or identical(after.roofs, before.roofs))
 }
 
 // The bays from `first` to `last` have a layer more, up to three, and nothing else has changed.

@@ -59,6 +59,10 @@ pub type World {
   claim every method except [replay, step, pass_minute] {
     winter.is_same_minute(old @winter, @winter)
   }
+  // The house only changes by a touch or by one of these chores.
+  claim every method except [press, point, insulate, strip, toggle, set_thermostat] {
+    @winter.home == old @winter.home
+  }
 
 pub fn World.new() -> World { World { winter: Winter(House {}) } }
 
@@ -72,8 +76,13 @@ pub fn World.in_picture(self, place: Vec2) -> Vec2 { (place - @camera().top_left
 fn World.place_of(self, pointer: Vec2) -> Vec2 { @camera().top_left + pointer * @camera().size }
 
 pub fn World.press(edit self, pointer: Vec2) {
+  spec place = (old self).place_of(pointer)
+  spec target = targets.at(old @winter, place)
+  claim hand.is_pressed(old @winter, @winter, target)
+  claim @grip is some(held) and held.target == target and identical(held.at, place)
+
   // Touching a stain traces that stain. Touching it again, or anything else, ends the trace.
-  claim match targets.at(old @winter, (old self).place_of(pointer)) {
+  claim match target {
     :stain(side) if (old self).traced() != side => @traced() == side
     else => @traced() is none
   }
@@ -101,14 +110,31 @@ pub fn World.traced(self) -> Side? {
 }
 
 pub fn World.point(edit self, pointer: Vec2) {
+  spec to = (old self).place_of(pointer)
+  claim match old @grip {
+    none => @grip is none and identical(@winter, old @winter)
+    some(held) => hand.is_dragged(old @winter, @winter, held, to)
+      and @grip is some(moved)
+      and moved.target == held.target
+      and identical(moved.at, to)
+  }
+
   @pointer = pointer
   place = @place_of(pointer)
   if edit @grip is some(grip) { grip.drag(edit @winter, edit @falling, place) }
 }
 
-pub fn World.release(edit self) { @grip = none }
+pub fn World.release(edit self) {
+  claim @grip is none
 
-pub fn World.leave(edit self) { (@pointer, @grip) = (none, none) }
+  @grip = none
+}
+
+pub fn World.leave(edit self) {
+  claim @grip is none
+
+  (@pointer, @grip) = (none, none)
+}
 
 // What a touch would do where the pointer is. It keeps out of the way of the work and of a trace.
 pub fn World.hint(self) -> Text? {
@@ -159,15 +185,13 @@ fn World.go_on_raking(edit self, seconds: F32) {
 
 // Goes back to Monday, as it would have been if the house had always been as it is now.
 pub fn World.replay(edit self) {
-  claim @winter.home == old @winter.home
+  claim identical(@winter, Winter(old @winter.home))
 
   (@winter, @falling) = (Winter(@winter.home), Debris())
   (@spotlight, @sweep, @unspent) = (Spotlight {}, none, 0)
 }
 
 pub fn World.step(edit self, seconds: F32) {
-  claim @winter.home == old @winter.home
-
   @time += seconds
   if @pace is not :paused { @unpaused_time += seconds }
   @unspent += seconds * @pace.minutes_per_second

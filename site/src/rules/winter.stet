@@ -58,6 +58,8 @@ const waking_minute = 8 * 60
 
 // Monday morning, after this house has stood through the weekend's storm.
 pub fn Winter.new(home: House) -> Winter {
+  claim result.minute == 8 * 60 and result.home == home
+
   var winter = Winter { home }
   while winter.minute < waking_minute { winter.step() }
   winter
