@@ -7,9 +7,11 @@ ice until it slips under the shingles. It's Monday, and there's a stain on the c
 - **Touch a stain** to see the warm patch that supplied it.
 - **Drag through the attic** to lay insulation, and **touch a vent** to open or shut it.
 - **Drag across the snow** to rake it, across the dam to chip it, or across icicles to snap them.
+  A drag does the job of whatever it begins on.
 - **Drag the thermostat** up or down.
 - **Zoom in on an eave** to watch the pond rise past the overlap, and the icicles grow drop by drop.
-- **Replay the week** to see how the house would have fared if it had always been as you've left it.
+- **Replay the week** to go back to the first Monday, and see how the house would have fared if it
+  had always been as you've left it.
 
 A day takes a minute, and more weeks of weather follow the first. The buttons under the picture do
 the main chores too. To touch the picture from the keyboard, tab to it, point with the arrow keys, and
@@ -18,6 +20,26 @@ press the space bar, or hold it to drag.
     stet run      # serves it at http://127.0.0.1:8080
     stet prove    # proves the claims
     stet test     # runs the tests, some of which need Chromium
+
+## Open questions for the owner
+
+The spec doesn't settle these. Each says what's built, and then the alternative.
+
+1. **Should a side have more than one stain?** It has one, under the mean place of its leaks. If it
+   leaks by the wall and later halfway up, the stain slides along the ceiling, through places where
+   nothing has leaked, and its trace blends the two. Each leaking stretch could have its own stain.
+2. **Is a pond on ice measured from the ice?** It is, so water can stand 13 cm above the shingles
+   without leaking, and a pond that's over 7.5 cm deep leaks through the ice beneath it. Ice could
+   seal the shingles instead, or depth could be measured from them.
+3. **Should a leak over the overhang count as indoors?** It does. A hole that's chipped in the middle
+   of the dam fills up, and adds to the ceiling's stain. That water could be runoff.
+4. **Should a trace say when the weather did most of the melting?** It always outlines the greatest
+   bay, even if that gave 10% of the stain and the sun and thaws gave 60%. It could give both figures.
+5. **Should a reload keep the house?** It starts again from the house as it was found. The
+   insulation, the vents and the thermostat could be saved in the browser.
+6. **Should a replay in a later week repeat that week?** It always goes back to the first.
+7. **Should a drag that begins in the air pick up a tool?** It does nothing, so a swipe has to begin
+   on an icicle to snap any. It could take the job of the first thing that it crosses.
 
 ## The rules
 
@@ -34,9 +56,10 @@ millijoules. The three rules are **proved** of that account, and of the minute t
    draws off, for as long as there's water, and whatever is liquid has taken in that much. How much
    heat the cold draws off is an estimate, and is only tested.
 3. **The roof leaks where, and only where, ponded water stands higher than the shingles overlap,**
-   which is 75 mm. Ponded water is what stands below the top of some ice further down the roof. At
-   the end of each minute, every patch with such a pond leaks and no other does, and nothing else
-   lets water in. So a roof whose ice is nowhere thicker than the overlap can't leak.
+   which is 75 mm. Ponded water is what stands below the top of some ice further down the roof, and
+   it's measured from the ice or the shingles that it lies on. At the end of each minute, every patch
+   with such a pond leaks and no other does, and nothing else lets water in. So a roof whose ice is
+   nowhere thicker than the overlap can't leak.
 
 These are **proved** too:
 
@@ -45,20 +68,24 @@ These are **proved** too:
   to the roof is to bring snow and ice down to the heap.
 - A press on a bay adds a layer to that bay, up to three, and a drag adds one to each bay that it
   enters. A press on a vent opens or shuts that vent. A press or a drag changes nothing else in the
-  house, except that a drag of the thermostat may set it. Working out what's under the pointer is only
-  tested.
+  house, except that a drag of the thermostat may set it. Nor does a pointer that's been let go, or
+  the passing of time. Working out what's under the pointer is only tested, and so is what the
+  buttons do to the house.
+- A replay gives the winter that this house would have had by Monday at 08:00.
 - **A press on a stain traces that stain,** or ends its trace, and a side that hasn't leaked has none to
   press. The warm patch is the bay with the greatest share of the stain, with the neighbors that have
   over three quarters as much. A bay has no share until its heat has melted something just above it,
   on that side. The sizes of the shares are only tested.
 - The story only poses its opening puzzle if there's a stain, and its running remarks never call a
   stained ceiling dry. Apart from that puzzle and a trace, it tells of a leak just when a pond
-  stands over the overlap. A trace says that insulation is missing just when a bay of its patch has
+  stands over the overlap. It only says that the attic is melting snow, or to rake it, if some lies
+  on the roof or is falling. A trace says that insulation is missing just when a bay of its patch has
   none now. The words for each remark are only tested.
 
 The proofs stop at the `World`: session.stet, which holds it and passes it the page's events, is only
-tested. They say nothing of a call that panics. Indexes and overflow are checked at run time wherever
-they aren't proved.
+tested. They don't say that water runs down the roof, that an icicle grows, that a rake takes any snow
+or that a frame moves the clock on. They also say nothing of a call that panics. Indexes and overflow
+are checked at run time wherever they aren't proved.
 
 The rest is only **tested**:
 
@@ -71,7 +98,11 @@ The rest is only **tested**:
   for 19 days in three houses, through backed-up ponds, refreezing and thaws, and the shares agree to a
   hundredth of a percent. A single bare bay is found, whichever of the twelve it is.
 - Where a touch lands, how far the rake and the chisel reach, which icicles a swipe snaps, and the
-  thermostat's setting. Generated moves of the pointer look for panics.
+  thermostat's setting. Generated moves of the pointer look for panics. A stain can be touched
+  wherever it's drawn, and the keyboard reaches every kind of target and every tooltip.
+- That a trace brings its stain and its warm patch into view.
+- That the drips, the red label and the overlap's dashed line agree with the ponds, and that the
+  dam's and the pond's labels point at what they measure.
 - That each of the story's remarks on the weather and the roof is true when it's said, at every minute
   of 24 days, and that a trace gives its own stain's percentage.
 - The icicles' growth.
