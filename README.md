@@ -135,3 +135,4 @@ The page uses Stet's look, icons, tooltips and toasts. It leaves out a few parts
   is already taken by the rake.
 - extra/data_table is for rows to sort and filter, and the ledger is four figures under a bar.
 - widgets/tooltips follows an element, so the hint for what's under the pointer in the canvas is our own.
+- widgets/shortcuts runs a command at a key's press, where a drag has to hear the space bar let go too.
