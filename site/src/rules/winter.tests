@@ -7,6 +7,16 @@ pub fn run_for(edit winter: Winter, hours: Int) {
   for _ in 0..hours * 60 { winter.step() }
 }
 
+// On Monday she insulates by the walls, bares the middle and opens the vents. New dams form halfway
+// up the roof, and this is five weeks on.
+pub fn with_a_bare_middle() -> Winter {
+  var winter = Winter(House {})
+  winter.home.insulation = [3, 3, 3, 0, 0, 0, 0, 0, 0, 3, 3, 3]
+  winter.home.is_open = [true, true, true]
+  run_for(edit winter, 35 * 24)
+  winter
+}
+
 fn leaked_in_a_week(home: House) -> Int {
   var winter = Winter(home)
   run_for(edit winter, 7 * 24)

@@ -18,6 +18,15 @@ test "a dam that forms halfway up the roof stains the ceiling there, and not by 
 
 fn is_drawn(half: Roof, at: Vec2) -> Bool { stain_under(half).over(white, at) != white }
 
+test "Monday's stain stays by the wall when the roof later leaks halfway up" {
+  season = winter.with_a_bare_middle()
+  expect is_drawn(season.roof(:west), vec2(-3.24, 2.6))
+  expect not is_drawn(season.roof(:west), vec2(-2.65, 2.6))
+  expect is_drawn(season.roof(:west), vec2(-1.75, 2.6))
+  expect is_drawn(season.roof(:east), vec2(1.75, 2.6))
+  expect not is_drawn(season.roof(:east), vec2(3.24, 2.6))
+}
+
 test "a streak that has run down the wall can be touched" {
   var season = Winter(House {})
   winter.run_for(edit season, 7 * 24)
