@@ -27,6 +27,36 @@ test "Monday's stain stays by the wall when the roof later leaks halfway up" {
   expect not is_drawn(season.roof(:east), vec2(3.24, 2.6))
 }
 
+// The ceiling under the middle of a patch, or as near to the wall as a pail can stand.
+fn ceiling_under(side: Side, patch: Int) -> Vec2 {
+  plan.on_side(side, min(4.55 - 0.1 * F32(patch), 3.24), 2.6)
+}
+
+// Each bay in turn is the nearest bare one to its wall, so the dams form in a new place each time.
+test "wherever the leaks move to, the ceiling stays stained under all of them" {
+  set_time_limit(240s)
+  bare = each(0..6)
+  var season = Winter(House {}), wet: List<Vec2> = [ceiling_under(:west, 11)]
+  season.home = House { is_open: [true, true, true], thermostat: 26 }
+  for bay in 0..12 {
+    season.home.insulation[bay] = if bare <= bay < 12 - bare { 0 } else { 3 }
+  }
+
+  for _ in 0..10 * 7 * 24 {
+    winter.run_for(edit season, 1)
+    for half in season.roofs {
+      for patch, leak in half.leaking {
+        at = ceiling_under(half.side, patch)
+        if leak > 0 and not wet.has(at) { wet.push(at) }
+      }
+    }
+
+    for at in wet { expect is_drawn(season.roof(plan.side_of(at.x)), at) }
+  }
+
+  expect wet.size > 1
+}
+
 test "a streak that has run down the wall can be touched" {
   var season = Winter(House {})
   winter.run_for(edit season, 7 * 24)
