@@ -2,7 +2,7 @@
 // dyed its meltwater a color of its own, so a stain has the colors of whatever supplied it.
 import ./house { bay_count }
 import ./parcel { Mass }
-import ./slope { Patch, patch_count }
+import ./slope { Patch, overhang_patches, patch_count }
 
 // A source is the heat that rises through a bay, or else the sun and the thaw.
 pub const weather = bay_count
@@ -12,22 +12,37 @@ pub type Origin = Int where 0 <= it <= weather
 pub type Blend = [F32; weather + 1]
 const clear: Blend = [0.0; weather + 1]
 
+// How much water came from each source. It's in nanograms, since a minute's leak may be a single
+// milligram, and whole numbers don't drift however many minutes are added up.
+pub type Amount = Int where it >= 0
+pub type Amounts = [Amount; weather + 1]
+const nanograms_per_milligram = 1_000_000
+
+// A leak over the overhang counts as at the wall, which is under the last of its patches.
+pub const wall_patch = overhang_patches - 1
+
+// `leaked` is what has come through each patch, and `leaked_from` is where that was melted.
 // `leak_patch` is the mean place at which the stain's water came through the roof.
 pub type Origins {
   on_roof: [Blend; patch_count] = [clear; patch_count],
+  pub readonly leaked: [Mass; patch_count] = [0; patch_count],
+  pub readonly leaked_from: [Amounts; patch_count] = [[0; weather + 1]; patch_count],
   pub readonly stain: Blend = clear,
   pub readonly leak_patch: F32 = 0,
 }
 
 pub fn Origins.new() -> Origins {
   claim every origin: Origin { result.lacks(origin) }
+  claim result.leaked.sum() == 0
 
   Origins {}
 }
 
 // None of the water, on the roof or in the stain, is put down to this source.
 pub spec fn Origins.lacks(self, origin: Origin) -> Bool {
-  @stain[origin] == 0 and every patch in 0..patch_count { @on_roof[patch][origin] == 0 }
+  @stain[origin] == 0 and every patch in 0..patch_count {
+    @on_roof[patch][origin] == 0 and @leaked_from[patch][origin] == 0
+  }
 }
 
 pub spec fn blames_no_more(before: Origins, after: Origins) -> Bool {
@@ -60,8 +75,16 @@ pub fn Origins.flow(edit self, from: Patch, to: Patch, added: Mass, total: Mass)
 pub fn Origins.leak(edit self, patch: Patch, added: Mass, total: Mass) {
   proved require added <= total
   claim blames_no_more(old self, self)
+  claim @leaked.sum() == (old @leaked).sum() + added
 
   if added == 0 { return }
+  counted = max(patch, wall_patch)
+  @leaked[counted] += added
+  for origin in 0..=weather {
+    part = @on_roof[patch][origin] * F32(nanograms_per_milligram)
+    @leaked_from[counted][origin] += added * part.round().to_int_clamped(0, nanograms_per_milligram)
+  }
+
   stir(edit @stain, @on_roof[patch], added, total)
   @leak_patch += (F32(patch) - @leak_patch) * F32(added) / F32(total)
 }

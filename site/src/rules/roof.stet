@@ -8,6 +8,7 @@ import ./laws
 import ./origins { Origins }
 import ./parcel { Mass }
 import ./slope { Icicle, Patch, Slope, millimeter, overhang_patches, patch_count }
+import ./stains { Stain }
 import ./weather { Weather, minutes_per_day }
 
 pub table Side | label: Str {
@@ -30,6 +31,8 @@ pub type Roof {
   pub readonly running: [Int; patch_count] = [0; patch_count],
   pub readonly leaking: [Mass; patch_count] = [0; patch_count],
 }
+  // Whatever has leaked is put down to some place on the roof.
+  claim @origins.leaked.sum() == @account.leaked
   // Between one minute and the next, all that can be done to a roof is to clear it.
   claim every pub method except [step] { laws.is_only_cleared(old @account, @account) }
   claim every pub method except [step] { identical(@origins, old @origins) }
@@ -173,6 +176,13 @@ pub fn Roof.chip(edit self, patch: Patch) -> Mass { @account.chip(patch, 50 * mi
 pub fn Roof.snap(edit self, icicle: Icicle) -> Fall { icicles.snap(edit @account, icicle) }
 
 // ## Measurements
+
+// The stains under this side, from the wall inward.
+pub fn Roof.stains(self) -> List<Stain> {
+  claim result.sum(stain => stain.water) == @account.leaked
+
+  stains.gather(@side, @origins)
+}
 
 // The greatest thickness of ice, in meters.
 pub fn Roof.dam_height(self) -> F32 {
