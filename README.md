@@ -21,25 +21,23 @@ press the space bar, or hold it to drag.
     stet prove    # proves the claims
     stet test     # runs the tests, some of which need Chromium
 
-## Open questions for the owner
+## How it behaves
 
-The spec doesn't settle these. Each says what's built, and then the alternative.
-
-1. **Should a side have more than one stain?** It has one, under the mean place of its leaks. If it
-   leaks by the wall and later halfway up, the stain slides along the ceiling, through places where
-   nothing has leaked, and its trace blends the two. Each leaking stretch could have its own stain.
-2. **Is a pond on ice measured from the ice?** It is, so water can stand 13 cm above the shingles
-   without leaking, and a pond that's over 7.5 cm deep leaks through the ice beneath it. Ice could
-   seal the shingles instead, or depth could be measured from them.
-3. **Should a leak over the overhang count as indoors?** It does. A hole that's chipped in the middle
-   of the dam fills up, and adds to the ceiling's stain. That water could be runoff.
-4. **Should a trace say when the weather did most of the melting?** It always outlines the greatest
-   bay, even if that gave 10% of the stain and the sun and thaws gave 60%. It could give both figures.
-5. **Should a reload keep the house?** It starts again from the house as it was found. The
-   insulation, the vents and the thermostat could be saved in the browser.
-6. **Should a replay in a later week repeat that week?** It always goes back to the first.
-7. **Should a drag that begins in the air pick up a tool?** It does nothing, so a swipe has to begin
-   on an icicle to snap any. It could take the job of the first thing that it crosses.
+- **A stain stays where its water came through,** and never fades. Leaks on one side share a stain
+  when less than half a meter of roof that has never leaked lies between them. Otherwise each has its
+  own stain, with its own size, drips, pail, trace and button. Where a side has several, their buttons
+  are numbered from the wall inward.
+- A stain is centered under the mean place of its leaks, and stretches if it must to cover them all.
+- Stains whose leaks grow together become one, with the water and the shares of both, and a trace of
+  either carries on with it.
+- Where stains overlap, a touch finds the one drawn on top. That's an east stain over a west one, and
+  on one side the smaller over the larger.
+- **A leak over the overhang counts as indoors,** and as at the wall. So a hole that's chipped in the
+  middle of the dam fills up, and adds to the stain there. Half a meter is measured from the wall.
+- **A pond is measured from the ice that it lies on.** So water can stand 13 cm above the shingles
+  without leaking, and a pond that's over 7.5 cm deep leaks through the ice beneath it.
+- **A reload starts afresh,** from the house as it was found.
+- **A replay goes back to the first week,** whichever week it is.
 
 ## The rules
 
@@ -72,6 +70,10 @@ These are **proved** too:
   the passing of time. Working out what's under the pointer is only tested, and so is what the
   buttons do to the house.
 - A replay gives the winter that this house would have had by Monday at 08:00.
+- **Every drop that has leaked is in exactly one stain,** and a stain's water and shares are the sums
+  of what's counted for its own patches. Two stains on a side have at least half a meter between them
+  that has never leaked, and no stain has such a gap within it. That each minute's leak is counted
+  for the right patch is only tested, and so is where a stain is drawn.
 - **A press on a stain traces that stain,** or ends its trace, and a side that hasn't leaked has none to
   press. The warm patch is the bay with the greatest share of the stain, with the neighbors that have
   over three quarters as much. A bay has no share until its heat has melted something just above it,
@@ -96,7 +98,10 @@ The rest is only **tested**:
   freezes on a mild day.
 - A stain's shares and its place, against a second count of the water (rules/dyeing.tests). That runs
   for 19 days in three houses, through backed-up ponds, refreezing and thaws, and the shares agree to a
-  hundredth of a percent. A single bare bay is found, whichever of the twelve it is.
+  hundredth of a percent. So do those of two stains on one side, over 40 days. A single bare bay is
+  found, whichever of the twelve it is.
+- That the ceiling stays stained under every leak, that only a leaking stain drips, and that a trace
+  carries on when two stains become one.
 - Where a touch lands, how far the rake and the chisel reach, which icicles a swipe snaps, and the
   thermostat's setting. Generated moves of the pointer look for panics. A stain can be touched
   wherever it's drawn, and the keyboard reaches every kind of target and every tooltip.
@@ -119,7 +124,6 @@ will move if the heat or the weather is retuned.
   the yard is scenery. Leaked water counts as water, and nothing evaporates.
 - Heat flows several times faster than in a real house, so that a week shows a whole winter's trouble.
 - Ice takes up as much room as its water, and snow three times as much. Snow over 44 cm deep slides off.
-- Each side has one stain, under the mean place of its leaks, and it never fades.
 - A warm patch is the bay whose heat melted the most of a stain's water, with its neighbors that
   melted over three quarters as much. Ice that melts again is put down to whatever melted it last.
 

@@ -62,6 +62,18 @@ test "the west stain is there from the start and spreads, and an east one appear
   expect not looking.is_stained(looking.color(tab, 2.3, 2.6))
 }
 
+test "a house that has never leaked is drawn with a clean ceiling" {
+  set_time_limit(480s)
+  tab = looking.open()
+  for _ in 0..3 { tab.click("Lay") }
+  tab.click("Replay the week")
+  looking.skip(tab, 500ms)
+  for x in [-3.15, 3.15] {
+    seen = looking.color(tab, x, 2.6)
+    expect seen.r > 180 and not looking.is_stained(seen)
+  }
+}
+
 test "icicles hang from both eaves, and are longer two days on" {
   set_time_limit(480s)
   tab = looking.open()
@@ -184,6 +196,36 @@ test "touching a stain outlines the warm patch that supplied it, and dims the re
   looking.touch(tab, 3.2, 2.55)
   looking.skip(tab, 1s)
   expect not is_outlined(tab, 1.2) and looking.is_snow(looking.color(tab, 0.0, -0.2))
+}
+
+test "a side that has leaked in two places shows two stains, each with its button and its trace" {
+  set_time_limit(900s)
+  tab = looking.open()
+  tab.set_gpu_drawing(false)
+  tab.click("Pause")
+  tab.click("Lift")
+  for _ in 0..3 {
+    for outward in [-1.0, 1.0] {
+      looking.drag(tab, (outward * 3.3, 3.0), (outward * 2.1, 3.0))
+    }
+  }
+
+  for vent in ["West", "Ridge", "East"] { tab.click(vent) }
+  looking.hurry(tab, 35 * 24)
+  expect [-3.15, -2.65, -1.9, 1.9, 3.15].map(x => looking.is_stained(looking.color(tab, x, 2.6)))
+    == [true, false, true, true, false]
+  expect tab.texts(css(".notice button"))
+    == ["Trace west stain 1", "Trace west stain 2", "Trace east stain"]
+
+  looking.touch(tab, -3.2, 2.55)
+  looking.skip(tab, 1s)
+  expect is_outlined(tab, -2.4) and is_outlined(tab, -1.2)
+  expect tab.texts(css(".notice [aria-pressed=true]")) == ["Trace west stain 1"]
+
+  tab.click("Trace west stain 2")
+  looking.skip(tab, 1s)
+  expect is_outlined(tab, -1.8) and is_outlined(tab, 0.0) and not is_outlined(tab, -2.4)
+  expect tab.texts(css(".notice [aria-pressed=true]")) == ["Trace west stain 2"]
 }
 
 fn is_her_sweater(seen: TestColor) -> Bool { seen.r > seen.g + 40 and seen.b > seen.g + 60 }

@@ -51,7 +51,8 @@ pub fn Homeowner.attend(edit self, target: Target, x: F32) {
 fn Homeowner.wanted(self, season: Winter) -> Chore {
   if @errand_seconds > 0 { return @errand }
   worst = season.roofs.max_by(half => half.deepest_pond()) else return :resting
-  if worst.is_leaking() { :wondering(room.stain_under(worst).center.x) } else { :resting }
+  stain = worst.stains().first_where(stain => worst.drips_from(stain)) else return :resting
+  :wondering(room.blot_of(stain).center.x)
 }
 
 pub fn Homeowner.step(edit self, season: Winter, seconds: F32) {

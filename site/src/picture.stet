@@ -34,13 +34,8 @@ pub fn draw(shown: World, canvas: HTMLCanvasElement) {
     shapes.draw(edit pass, vents.hardware(shown.winter.home), :outdoors, stage)
     shapes.draw(edit pass, vents.drafts(shown.winter.home, stage.time), :glowing, stage)
     draw_homeowner(edit pass, shown, stage)
-    if shown.spotlight.strength > 0 {
-      tracing.draw(
-        edit pass,
-        shown.winter.roof(shown.spotlight.side),
-        shown.spotlight.strength,
-        stage,
-      )
+    if shown.spotlight.strength > 0 and shown.spotlit() is some(stain) {
+      tracing.draw(edit pass, stain, shown.spotlight.strength, stage)
     }
   })
 }

@@ -6,6 +6,7 @@ import shading { Vec2, saturate, vec2 }
 import ./picture
 import ./rules/house { Thermostat, Vent }
 import ./rules/roof { Side }
+import ./rules/stains { Stain }
 import ./world { Pace, World }
 
 // The world has nothing on the GPU between frames, so it outlasts a GPU that's lost.
@@ -131,7 +132,7 @@ pub fn look_at(close_up: Side?) { @shown.close_up = close_up }
 
 pub fn replay() { @shown.replay() }
 
-pub fn toggle_trace(side: Side) { @shown.toggle_trace(side) }
+pub fn toggle_trace(stain: Stain) { @shown.toggle_trace(stain) }
 
 pub fn insulate() { @shown.insulate() }
 

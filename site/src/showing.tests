@@ -52,6 +52,21 @@ test "a leak is shown where, and only where, a pond stands over the overlap" (cu
   expect (owner.chore is :wondering(_)) == is_any_wet
 }
 
+test "each stain has a pail, and only the one that's leaking drips and draws her over" {
+  set_time_limit(120s)
+  var season = winter.with_a_bare_middle()
+  while not season.roof(:west).is_leaking() { season.step() }
+
+  // Under the ceiling there's a drip, and four parts to each pail.
+  parts = leaks.of(season.roof(:west), 0).filter(part => part.center.y < plan.ceiling_y)
+  expect parts.count(part => (part.center.x + 3.24).abs() < 0.02) == 4
+  expect parts.count(part => (part.center.x + 1.75).abs() < 0.02) == 5 and parts.size == 9
+
+  var owner = Homeowner()
+  owner.step(season, 0.1)
+  expect owner.chore is :wondering(x) and (x + 1.75).abs() < 0.02
+}
+
 test "the labels for a dam and a pond each point at the thing that they measure" (cuts: Cuts) {
   set_time_limit(240s)
   var season = wednesday()

@@ -3,8 +3,9 @@ import ./readings
 import ./rules/heat
 import ./rules/house { House }
 import ./rules/laws
-import ./rules/roof { Roof, Side }
+import ./rules/roof { Roof }
 import ./rules/slope { millimeter }
+import ./rules/stains { Stain }
 import ./rules/weather { Weather, minutes_per_day }
 import ./rules/winter { Winter }
 import ./world { World }
@@ -62,15 +63,15 @@ fn remark(shown: World) -> Remark {
   }
 
   // The insulation is said to be missing just when a bay of the traced patch has none.
-  claim if shown.traced() is some(side) {
-    match season.roof(side).origins.warm_patch() {
+  claim if shown.traced() is some(stain) {
+    match stain.warm_patch() {
       none => result is :weather_alone
       some(patch) => result is :warm_patch(_, is_bare)
         and is_bare == any bay in patch.first..=patch.last { season.home.insulation[bay] == 0 }
     }
   }
 
-  if shown.traced() is some(side) { return explain(shown.winter, side) }
+  if shown.traced() is some(stain) { return explain(shown.winter, stain) }
   is_untouched = not shown.has_traced and shown.winter.home == House {}
   if is_untouched and shown.winter.minute < minutes_per_day and shown.winter.leaked() > 0 {
     return :puzzle
@@ -101,8 +102,8 @@ fn advice(season: Winter) -> Remark {
   }
 }
 
-fn explain(season: Winter, side: Side) -> Remark {
-  patch = season.roof(side).origins.warm_patch() else return :weather_alone
+fn explain(season: Winter, stain: Stain) -> Remark {
+  patch = stain.warm_patch() else return :weather_alone
   percent = (patch.share * 100).round().to_int_clamped(0, 100)
   is_bare = season.home.insulation[patch.first..=patch.last].any(layers => layers == 0)
   :warm_patch(percent, is_bare)

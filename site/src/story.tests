@@ -1,4 +1,5 @@
 import shading { vec2 }
+import ./rules/roof { Side }
 
 fn run_for(edit shown: World, seconds: Int) {
   for _ in 0..seconds * 4 { shown.step(0.25) }
@@ -7,9 +8,9 @@ fn run_for(edit shown: World, seconds: Int) {
 test "the story follows her from the puzzle to a cold roof" {
   var shown = World()
   expect tell(shown).starts_with("There's a stain on the ceiling")
-  shown.toggle_trace(:west)
+  shown.toggle_trace(winter.only_stain(shown.winter, :west))
   expect tell(shown).starts_with("55% of this stain was melted over the outlined patch, where the")
-  shown.toggle_trace(:west)
+  shown.toggle_trace(winter.only_stain(shown.winter, :west))
   expect tell(shown).starts_with("The pond behind the ice stands higher")
 
   for _ in 0..3 { shown.insulate() }
@@ -59,7 +60,7 @@ test "she isn't told to rake a roof that she has raked bare" {
 
 test "a trace blames missing insulation only while some is missing from its own patch" {
   var shown = World()
-  shown.toggle_trace(:west)
+  shown.toggle_trace(winter.only_stain(shown.winter, :west))
   percent = tell(shown).cut('%').0.to_int() else panic("a trace begins with its percentage")
   (over, ran) = (
     "{percent}% of this stain was melted over the outlined patch",
@@ -69,7 +70,7 @@ test "a trace blames missing insulation only while some is missing from its own 
   // The patch is the two bare bays by the lamp. The hatch's stays bare throughout.
   for (x, cause) in [(F32(-2.1), ", where the insulation is missing"), (-1.5, "")] {
     shown.press(shown.in_picture(vec2(x, 3)))
-    shown.toggle_trace(:west)
+    shown.toggle_trace(winter.only_stain(shown.winter, :west))
     expect tell(shown) == "{over}{cause}. {ran}"
   }
 
@@ -83,8 +84,9 @@ test "each trace gives its own stain's share, to the nearest percent" {
   for _ in 0..6 {
     run_for(edit shown, 24)
     for side in Side.all {
-      shown.toggle_trace(side)
-      patch = shown.winter.roof(side).origins.warm_patch() else panic("both sides have leaked")
+      stain = winter.only_stain(shown.winter, side)
+      shown.toggle_trace(stain)
+      patch = stain.warm_patch() else panic("the attic has melted some of each")
       percent = tell(shown).cut('%').0.to_int() else panic("a trace begins with its percentage")
       expect (F32(percent) - 100 * patch.share).abs() <= 0.5
     }

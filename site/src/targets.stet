@@ -4,6 +4,7 @@ import ./rules/house { Bay, Vent }
 import ./rules/icicles
 import ./rules/roof { Side }
 import ./rules/slope { Icicle, icicle_count }
+import ./rules/stains { Stain }
 import ./rules/winter { Winter }
 import ./scene/eaves
 import ./scene/furniture
@@ -13,11 +14,11 @@ import ./scene/profile
 import ./scene/room
 import ./scene/vents
 
-pub type Target = nothing | stain(Side) | bay(Bay) | vent(Vent) | thermostat | snow | dam | icicle
+pub type Target = nothing | stain(Stain) | bay(Bay) | vent(Vent) | thermostat | snow | dam | icicle
 
 // Small things come first, and can be hit from a little way off.
 pub fn at(season: Winter, point: Vec2) -> Target {
-  claim if result is :stain(side) { season.roof(side).account.leaked > 0 }
+  claim if result is :stain(stain) { season.roof(stain.side).stains().has(stain) }
 
   for vent in Vent.all {
     reach: F32 = if vent is :ridge { 0.36 } else { 0.2 }
@@ -25,21 +26,22 @@ pub fn at(season: Winter, point: Vec2) -> Target {
   }
 
   if (point - furniture.dial).length() < 0.3 { return :thermostat }
-  if stain_at(season, point) is some(side) { return :stain(side) }
+  if stain_at(season, point) is some(stain) { return :stain(stain) }
   if icicle_at(season, point) is not none { return :icicle }
   if point.y > plan.roof_y(point.x) { return on_roof(season, point) }
   is_in_attic = point.x.abs() < plan.wall_x and point.y > plan.ceiling_y
   if is_in_attic { :bay(loft.bay_at(point.x)) } else { :nothing }
 }
 
-// A stain can spread past the middle of the house, and the east one is drawn over the west.
-fn stain_at(season: Winter, point: Vec2) -> Side? {
+// A stain can spread over another, and past the middle of the house.
+fn stain_at(season: Winter, point: Vec2) -> Stain? {
   is_in_room = point.x.abs() < plan.wall_x and point.y < loft.floor_y
   if not is_in_room { return none }
-  if room.stain_under(season.roof(:east)).covers(point) { return :east }
-  if room.stain_under(season.roof(:west)).covers(point) { return :west }
-  nearest = plan.side_of(point.x)
-  if room.stain_under(season.roof(nearest)).is_near(point) { nearest } else { none }
+  drawn = room.in_drawing_order(season)
+  if drawn.last_where(stain => room.blot_of(stain).covers(point)) is some(top) { return top }
+  drawn.last_where(
+    stain => stain.side == plan.side_of(point.x) and room.blot_of(stain).is_near(point)
+  )
 }
 
 fn on_roof(season: Winter, point: Vec2) -> Target {

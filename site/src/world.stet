@@ -4,6 +4,8 @@ import ./hand { Grip }
 import ./homeowner { Homeowner }
 import ./rules/house { House, Thermostat, Vent, bay_count }
 import ./rules/roof { Side }
+import ./rules/slope { Patch }
+import ./rules/stains { Stain }
 import ./rules/winter { Winter }
 import ./scene/camera { Framing }
 import ./scene/debris { Debris }
@@ -23,8 +25,9 @@ const raking_speed: F32 = 3
 // it.
 const tracing_seconds: F32 = 15
 
-// Which stain is being traced. `strength` fades in while there's time left, and out afterward.
-pub data Spotlight { side: Side = :west, seconds_left: F32 = 0, strength: F32 = 0 }
+// Which stain is being traced. It goes by one of the stain's leaks, so that it carries on when two
+// stains become one. `strength` fades in while there's time left, and out afterward.
+pub data Spotlight { side: Side = :west, leak: Patch = 0, seconds_left: F32 = 0, strength: F32 = 0 }
 
 fn Spotlight.step(edit self, seconds: F32) {
   @seconds_left = max(@seconds_left - seconds, 0)
@@ -83,7 +86,7 @@ pub fn World.press(edit self, pointer: Vec2) {
 
   // Touching a stain traces that stain. Touching it again, or anything else, ends the trace.
   claim match target {
-    :stain(side) if (old self).traced() != side => @traced() == side
+    :stain(stain) if (old self).traced() != stain => @traced() == stain
     else => @traced() is none
   }
 
@@ -91,22 +94,31 @@ pub fn World.press(edit self, pointer: Vec2) {
   grip = hand.press(edit @winter, edit @falling, @place_of(pointer))
   @grip = grip
   @owner.attend(grip.target, grip.at.x)
-  if grip.target is :stain(side) { @toggle_trace(side) } else { @spotlight.seconds_left = 0 }
+  if grip.target is :stain(stain) { @toggle_trace(stain) } else { @spotlight.seconds_left = 0 }
 }
 
-pub fn World.toggle_trace(edit self, side: Side) {
-  claim if (old self).traced() == side { @traced() is none } else { @traced() == side }
+// A button's stain is as it was last drawn, and may have grown since.
+pub fn World.toggle_trace(edit self, stain: Stain) {
+  claim if @winter.roof(stain.side).stains().has(stain) {
+    if (old self).traced() == stain { @traced() is none } else { @traced() == stain }
+  }
 
-  seconds_left: F32 = if @traced() == side { 0 } else { tracing_seconds }
-  @spotlight = Spotlight { ..@spotlight, side, seconds_left }
+  is_traced = @traced() is some(now) and now.side == stain.side and now.holds(stain.first)
+  seconds_left: F32 = if is_traced { 0 } else { tracing_seconds }
+  @spotlight = Spotlight { ..@spotlight, side: stain.side, leak: stain.first, seconds_left }
   @has_traced = true
 
   // A close-up only has room for the bays that are nearest to its wall.
   if seconds_left > 0 { @close_up = none }
 }
 
-pub fn World.traced(self) -> Side? {
-  if @spotlight.seconds_left > 0 { @spotlight.side } else { none }
+pub fn World.traced(self) -> Stain? {
+  if @spotlight.seconds_left > 0 { @spotlit() } else { none }
+}
+
+// The stain that the spotlight is on, even once its trace has ended and is fading.
+pub fn World.spotlit(self) -> Stain? {
+  @winter.roof(@spotlight.side).stains().first_where(stain => stain.holds(@spotlight.leak))
 }
 
 pub fn World.point(edit self, pointer: Vec2) {
@@ -141,7 +153,7 @@ pub fn World.hint(self) -> Text? {
   held = @grip?.target
   if held is not none and held != :thermostat { return none }
   target = held else targets.at(@winter, @place_of(try @pointer))
-  if target is :stain(side) and @traced() == side { none } else { targets.hint(@winter, target) }
+  if target is :stain(stain) and @traced() == stain { none } else { targets.hint(@winter, target) }
 }
 
 // ## Chores for the whole house

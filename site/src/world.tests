@@ -36,9 +36,9 @@ test "a pause stops the water and the snow, but not the homeowner" {
 test "a trace comes into view, and ends by itself" {
   var world = World()
   world.close_up = :east
-  world.toggle_trace(:west)
+  world.toggle_trace(winter.only_stain(world.winter, :west))
   run_for(edit world, 14)
-  expect world.close_up is none and world.traced() == :west and world.spotlight.strength == 1
+  expect world.close_up is none and world.traced()?.side == :west and world.spotlight.strength == 1
   run_for(edit world, 2)
   expect world.traced() is none and world.spotlight.strength == 0
 }
@@ -59,7 +59,7 @@ test "on a phone, a stain that's touched in a close-up brings its warm patch int
   run_for(edit world, 2)
   touch(edit world, vec2(-3.2, 2.55))
   run_for(edit world, 2)
-  expect world.traced() == :west and is_in_view(world, vec2(-1.5, 3.4))
+  expect world.traced()?.side == :west and is_in_view(world, vec2(-1.5, 3.4))
 }
 
 test "a trace shows its stain and all of its warm patch, from any view and in any window" {
@@ -71,14 +71,15 @@ test "a trace shows its stain and all of its warm patch, from any view and in an
   var season = Winter(home)
   while season.roof(side).account.leaked == 0 { season.step() }
 
+  stain = winter.only_stain(season, side)
   west_x = F32(bare) * 0.6 - 3.6
   for aspect in [F32(0.6), 1.18, 1.9, 3] {
     for close_up in [none, some(Side.west), some(Side.east)] {
       var world = World { winter: season, aspect, close_up, pace: :paused }
       run_for(edit world, 2)
-      world.toggle_trace(side)
+      world.toggle_trace(stain)
       run_for(edit world, 2)
-      expect is_in_view(world, room.stain_under(season.roof(side)).center)
+      expect is_in_view(world, room.blot_of(stain).center)
       for x in [west_x, west_x + 0.6] {
         expect is_in_view(world, vec2(x, plan.ceiling_y))
         expect is_in_view(world, vec2(x, plan.roof_y(x)))
@@ -95,15 +96,45 @@ test "a touch anywhere across a stain traces its own side, in a close-up too" {
   (world.pace, world.close_up) = (:paused, close_up)
   run_for(edit world, 2)
   for side in Side.all {
-    stain = room.stain_under(world.winter.roof(side))
+    stain = winter.only_stain(world.winter, side)
+    blot = room.blot_of(stain)
     for inward in [F32(0), 0.5, 1] {
-      place = stain.center - vec2(plan.outward(side) * stain.radius * inward, 0)
+      place = blot.center - vec2(plan.outward(side) * blot.radius * inward, 0)
       touch(edit world, place)
-      expect world.traced() == side
+      expect world.traced() == stain
       touch(edit world, place)
       expect world.traced() is none
     }
   }
+}
+
+fn outlined(world: World) -> (Int, Int)? {
+  found = try (try world.traced()).warm_patch()
+  (found.first, found.last)
+}
+
+test "each of a side's stains is traced to its own warm patch" {
+  var world = World { winter: winter.with_a_bare_middle() }
+  touch(edit world, vec2(-3.24, 2.6))
+  expect outlined(world) == (2, 3)
+  touch(edit world, vec2(-1.75, 2.6))
+  expect outlined(world) == (3, 5)
+  touch(edit world, vec2(-1.75, 2.6))
+  expect world.traced() is none
+}
+
+test "a trace of either stain carries on when the two become one" {
+  set_time_limit(120s)
+  var world = World { winter: winter.with_stains_about_to_meet(), pace: :fast }
+  traced = copy world.winter.roof(:west).stains()[each(0, 1)]
+  world.toggle_trace(traced)
+  run_for(edit world, 14)
+  joined = winter.only_stain(world.winter, :west)
+  expect world.traced() == joined and joined.water == world.winter.roof(:west).account.leaked
+
+  // A button that was drawn before they met ends it.
+  world.toggle_trace(traced)
+  expect world.traced() is none
 }
 
 test "a dry ceiling has nothing to trace" {

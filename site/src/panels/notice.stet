@@ -9,13 +9,15 @@ pub view Notice() {
     <p class="story">{story.tell(session.shown)}</p>
     <div class="row">
       for side in Side.all {
-        if session.shown.winter.roof(side).account.leaked > 0 {
+        stains = session.shown.winter.roof(side).stains()
+        for index, stain in stains key index {
           <button
             class="small"
-            aria-pressed={session.shown.traced() == side}
-            on.click={session.toggle_trace(side)}
+            aria-pressed={session.shown.traced() == stain}
+            on.click={session.toggle_trace(stain)}
           >
             "Trace {side.label} stain"
+            if stains.size > 1 { " {index + 1}" }
           </button>
         }
       }

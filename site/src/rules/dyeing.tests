@@ -1,8 +1,10 @@
-// A second count of where each stain's water was melted. Origins keeps shares, which it stirs
-// together. This keeps the milligrams from each source, and sees only what a Roof says has moved.
+// A second count of where each stain's water was melted. Origins keeps shares on the roof, which
+// it stirs together. This keeps the milligrams from each source, and sees only what a Roof says has
+// moved.
 import ./heat
 import ./house { House }
 import ./roof { Roof, Side }
+import ./stains { Stain }
 import ./weather { Weather, minutes_per_day }
 import ./winter { Winter }
 
@@ -10,12 +12,11 @@ import ./winter { Winter }
 type Dyes = [F64; 13]
 const undyed: Dyes = [0.0; 13]
 
-// `leaked_at` has what has come through each patch. The last three say how much backed up, froze
+// `indoors` has what has come through each patch. The last three say how much backed up, froze
 // again and thawed, to show that those were tried.
 data Count {
   on_roof: [Dyes; 46] = [undyed; 46],
-  stain: Dyes = undyed,
-  leaked_at: [Int; 46] = [0; 46],
+  indoors: [Dyes; 46] = [undyed; 46],
   backed_up: Int = 0,
   refrozen: Int = 0,
   thawed: Int = 0,
@@ -72,35 +73,53 @@ fn Count.follow(edit self, was: Roof, now: Roof, sky: Weather) {
     @backed_up += max(-ran, 0)
   }
 
-  for patch, leak in now.leaking {
-    add(edit @stain, scoop(edit @on_roof[patch], leak))
-    @leaked_at[patch] += leak
-  }
+  for patch, leak in now.leaking { add(edit @indoors[patch], scoop(edit @on_roof[patch], leak)) }
 }
 
-// The page shows whole percents, and an F32's rounding comes to about a tenth of this.
+// The page shows whole percents.
 const tolerance = 0.0001
 
 fn Count.compare(self, half: Roof) {
-  leaked = F64(half.account.leaked)
-  expect (@stain.sum() - leaked).abs() < 0.01
-  found = half.origins.warm_patch() else {
-    expect @stain[..12].sum() == 0.0
+  expect (@indoors.sum(dyes => dyes.sum()) - F64(half.account.leaked)).abs() < 0.01
+  for stain in half.stains() { @compare_stain(stain) }
+}
+
+fn Count.compare_stain(self, stain: Stain) {
+  // The overhang's leaks count as at the wall, which is under patch 9.
+  var own = undyed, moment = 0.0
+  for patch, dyes in @indoors {
+    if not stain.holds(max(patch, 9)) { continue }
+    add(edit own, dyes)
+    moment += F64(max(patch, 9)) * dyes.sum()
+  }
+
+  leaked = F64(stain.water)
+  expect (own.sum() - leaked).abs() < 0.01
+  found = stain.warm_patch() else {
+    expect own[..12].sum() == 0.0
     return
   }
 
-  shares = @stain.map(mass => mass / leaked)
+  shares = own.map(mass => mass / leaked)
   for source, share in shares {
-    expect (F64(half.origins.stain[source]) - share).abs() < tolerance
+    expect (F64(stain.melted_by[source]) / 1e6 / leaked - share).abs() < tolerance
   }
 
   // The stain is within a millimeter of the mean place of its leaks.
-  mean_patch = F64(List.filled_by(46, patch => patch * @leaked_at[patch]).sum()) / leaked
-  expect (F64(half.origins.leak_patch) - mean_patch).abs() < 0.01
+  expect (F64(stain.moment) - moment).abs() / leaked < 0.01
 
   outlined = shares[found.first..=found.last]
   expect (F64(found.share) - outlined.sum()).abs() < tolerance
   expect outlined.any(best => shares[..12].all(share => share < best + tolerance))
+}
+
+fn counted_step(edit season: Winter, edit counts: [Count; 2]) {
+  (was, sky) = (copy season.roofs, season.sky())
+  season.step()
+  for index, half in season.roofs {
+    counts[index].follow(was[index], half, sky)
+    if season.minute % 60 == 0 { counts[index].compare(half) }
+  }
 }
 
 // From a bare roof to the end of the second week, which has a bitter spell between two thaws.
@@ -117,18 +136,25 @@ test "a stain's shares agree with a count of its water, through ponds, refreezin
   var counts = [Count {}, Count {}]
   while season.minute < 14 * minutes_per_day {
     if season.minute == 3 * minutes_per_day { meddle(edit season) }
-    (was, sky) = (copy season.roofs, season.sky())
-    season.step()
-    for index, half in season.roofs {
-      counts[index].follow(was[index], half, sky)
-      if season.minute % 60 == 0 { counts[index].compare(half) }
-    }
+    counted_step(edit season, edit counts)
   }
 
   for count in counts {
     expect count.backed_up > 0 and count.refrozen > 0 and count.thawed > 0
-    expect count.stain[12] > 0.0 and count.stain[..12].sum() > 0.0
+    expect count.indoors.any(dyes => dyes[12] > 0.0)
+    expect count.indoors.any(dyes => dyes[..12].sum() > 0.0)
   }
+}
+
+test "two stains on one side each have the shares of their own water" {
+  set_time_limit(120s)
+  var season = winter.before_the_storm(House {}), counts = [Count {}, Count {}]
+  while season.minute < 35 * minutes_per_day {
+    if season.minute == 8 * 60 { season.home = winter.bare_in_the_middle }
+    counted_step(edit season, edit counts)
+  }
+
+  expect season.roof(:west).stains().size == 2
 }
 
 // She cuts the west dam down, rakes some of the east side, and mends one bay.

@@ -9,7 +9,7 @@ pub const weather = bay_count
 pub type Origin = Int where 0 <= it <= weather
 
 // The share that came from each source. The shares add up to 1, unless there's been no water.
-pub type Blend = [F32; weather + 1]
+type Blend = [F32; weather + 1]
 const clear: Blend = [0.0; weather + 1]
 
 // How much water came from each source. It's in nanograms, since a minute's leak may be a single
@@ -22,13 +22,10 @@ const nanograms_per_milligram = 1_000_000
 pub const wall_patch = overhang_patches - 1
 
 // `leaked` is what has come through each patch, and `leaked_from` is where that was melted.
-// `leak_patch` is the mean place at which the stain's water came through the roof.
 pub type Origins {
   on_roof: [Blend; patch_count] = [clear; patch_count],
   pub readonly leaked: [Mass; patch_count] = [0; patch_count],
   pub readonly leaked_from: [Amounts; patch_count] = [[0; weather + 1]; patch_count],
-  pub readonly stain: Blend = clear,
-  pub readonly leak_patch: F32 = 0,
 }
 
 pub fn Origins.new() -> Origins {
@@ -38,9 +35,9 @@ pub fn Origins.new() -> Origins {
   Origins {}
 }
 
-// None of the water, on the roof or in the stain, is put down to this source.
+// None of the water, on the roof or in a stain, is put down to this source.
 pub spec fn Origins.lacks(self, origin: Origin) -> Bool {
-  @stain[origin] == 0 and every patch in 0..patch_count {
+  every patch in 0..patch_count {
     @on_roof[patch][origin] == 0 and @leaked_from[patch][origin] == 0
   }
 }
@@ -51,7 +48,7 @@ pub spec fn blames_no_more(before: Origins, after: Origins) -> Bool {
   }
 }
 
-// In each of these, `total` is how much water the receiver has, now that `added` has joined it.
+// In these two, `total` is how much water the receiver has, now that `added` has joined it.
 
 pub fn Origins.melt(edit self, patch: Patch, origin: Origin, added: Mass, total: Mass) {
   proved require added <= total
@@ -72,10 +69,10 @@ pub fn Origins.flow(edit self, from: Patch, to: Patch, added: Mass, total: Mass)
   stir(edit @on_roof[to], dye, added, total)
 }
 
-pub fn Origins.leak(edit self, patch: Patch, added: Mass, total: Mass) {
-  proved require added <= total
+pub fn Origins.leak(edit self, patch: Patch, added: Mass) {
   claim blames_no_more(old self, self)
   claim @leaked.sum() == (old @leaked).sum() + added
+  claim @leaked[max(patch, 9)] == (old @leaked)[max(patch, 9)] + added
 
   if added == 0 { return }
   counted = max(patch, wall_patch)
@@ -84,9 +81,6 @@ pub fn Origins.leak(edit self, patch: Patch, added: Mass, total: Mass) {
     part = @on_roof[patch][origin] * F32(nanograms_per_milligram)
     @leaked_from[counted][origin] += added * part.round().to_int_clamped(0, nanograms_per_milligram)
   }
-
-  stir(edit @stain, @on_roof[patch], added, total)
-  @leak_patch += (F32(patch) - @leak_patch) * F32(added) / F32(total)
 }
 
 fn stir(edit blend: Blend, dye: Blend, added: Mass, total: Mass) {
@@ -98,43 +92,4 @@ fn stir(edit blend: Blend, dye: Blend, added: Mass, total: Mass) {
   if added == 0 { return }
   part = F32(added) / F32(total)
   for origin in 0..=weather { blend[origin] += (dye[origin] - blend[origin]) * part }
-}
-
-// A run of bays, and the share of a stain that they supplied.
-pub data WarmPatch { first: house.Bay, last: house.Bay, share: F32 }
-
-// The bay that gave the most to the stain, with those beside it that gave nearly as much. It's none
-// if the house's heat had no part in it.
-pub fn Origins.warm_patch(self) -> WarmPatch? {
-  claim (result is none) == every bay in 0..bay_count { not (@stain[bay] > 0) }
-  claim if result is some(found) {
-    any best in found.first..=found.last { is_drawn_around(@stain, best, found) }
-  }
-
-  // No bay is blamed for a stain that it had no part in.
-  claim if result is some(found) {
-    every bay in found.first..=found.last { not @lacks(bay) }
-  }
-
-  var best: house.Bay = 0, most: F32 = 0
-  for bay in 0..bay_count {
-    if @stain[bay] > most { (best, most) = (bay, @stain[bay]) }
-  }
-
-  if most == 0 { return none }
-  var first = best, last = best
-  while first > 0 and @stain[first - 1] > most * 0.75 { first -= 1 }
-  while last + 1 < bay_count and @stain[last + 1] > most * 0.75 { last += 1 }
-  WarmPatch { first, last, share: @stain[first..=last].sum() }
-}
-
-// No bay gave more than `best`. The patch has the bays on each side of it, for as far as they gave
-// over three quarters as much.
-spec fn is_drawn_around(stain: Blend, best: house.Bay, found: WarmPatch) -> Bool {
-  enough = stain[best] * 0.75
-  stain[best] > 0
-    and (every bay in 0..bay_count { not (stain[bay] > stain[best]) })
-    and (every bay in found.first..=found.last { bay == best or stain[bay] > enough })
-    and (found.first == 0 or not (stain[found.first - 1] > enough))
-    and (found.last == bay_count - 1 or not (stain[found.last + 1] > enough))
 }

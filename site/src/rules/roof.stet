@@ -109,7 +109,7 @@ fn Roof.leak(edit self) {
     invariant every done in 0..patch { laws.leaks_rightly(@account, done, @leaking[done]) }
 
     @leaking[patch] = @account.seep(patch)
-    @origins.leak(patch, @leaking[patch], @account.leaked)
+    @origins.leak(patch, @leaking[patch])
   }
 }
 
@@ -199,6 +199,15 @@ pub fn Roof.leaks_at(self, patch: Patch) -> Bool {
   claim result == laws.is_ponded_too_deep(@account, patch)
 
   @account.pond_depth(patch) > slope.shingle_overlap
+}
+
+// A pond that she has just deepened hasn't leaked yet, so this goes by the stain that it will feed.
+pub fn Roof.drips_from(self, stain: Stain) -> Bool {
+  for patch in 0..patch_count {
+    if stain.would_take(patch) and @leaks_at(patch) { return true }
+  }
+
+  false
 }
 
 pub fn Roof.is_leaking(self) -> Bool {

@@ -1,5 +1,6 @@
 // The stains on the ceiling. They're worked out afresh from what has come through each patch, so
 // two of them become one as soon as their leaks have grown together.
+import ./house { Bay, bay_count }
 import ./origins { Amounts, Origin, Origins }
 import ./parcel { Mass }
 import ./roof { Side }
@@ -21,42 +22,75 @@ pub data Stain {
 
 pub fn Stain.holds(self, patch: Patch) -> Bool { @first <= patch <= @last }
 
+// Whether a leak through this patch would go into the stain.
+pub fn Stain.would_take(self, patch: Patch) -> Bool {
+  @first - parting_patches <= max(patch, origins.wall_patch) <= @last + parting_patches
+}
+
 // The stains of one side, from the wall inward.
 pub fn gather(side: Side, found: Origins) -> List<Stain> {
   // Every drop that has leaked is in exactly one stain, which has no other water.
   claim result.sum(stain => stain.water) == found.leaked.sum()
-  claim every patch: Patch {
-    found.leaked[patch] == 0 or result.any(stain => stain.holds(patch))
-  }
-
+  claim are_all_held(result, found.leaked, patch_count)
   claim every stain in result { stain.side == side and is_made_of(stain, found) }
 
   // Half a meter of roof that has never leaked lies between any two stains, and none within one.
-  claim every later in 0..result.size {
-    every earlier in 0..later { (result[later].first - result[earlier].last - 1) * 10 >= 50 }
-  }
-
+  claim are_apart(result)
   claim every stain in result { is_unbroken(stain, found.leaked) }
 
   var stains = List<Stain>()
   for patch in 0..patch_count {
-    if found.leaked[patch] == 0 { continue }
-    if stains.last() is not some(before) or patch - before.last > parting_patches {
-      melted_by: Amounts = [0; origins.weather + 1]
-      stains.push(Stain { side, first: patch, last: patch, water: 0, moment: 0, melted_by })
+    invariant stains.sum(stain => stain.water) == found.leaked[..patch].sum()
+    invariant are_all_held(stains, found.leaked, patch) and are_apart(stains)
+    invariant every stain in stains {
+      stain.side == side and stain.last < patch and is_made_of(stain, found)
     }
 
-    stains[stains.size - 1].take_in(patch, found)
+    invariant every stain in stains { is_unbroken(stain, found.leaked) }
+    invariant if stains.last() is some(inmost) {
+      found.leaked[inmost.first..patch].sum() == inmost.water
+    }
+
+    if found.leaked[patch] == 0 { continue }
+    if edit stains.last() is some(inmost) and patch - inmost.last <= parting_patches {
+      inmost = stain_under(side, inmost.first, patch, found)
+    } else {
+      stains.push(stain_under(side, patch, patch, found))
+    }
   }
 
   stains
 }
 
-fn Stain.take_in(edit self, patch: Patch, found: Origins) {
-  @last = patch
-  @water += found.leaked[patch]
-  @moment += patch * found.leaked[patch]
-  for origin in 0..=origins.weather { @melted_by[origin] += found.leaked_from[patch][origin] }
+fn stain_under(side: Side, first: Patch, last: Patch, found: Origins) -> Stain {
+  proved require first <= last
+  claim (result.side, result.first, result.last) == (side, first, last)
+  claim if found.leaked[first] > 0 and found.leaked[last] > 0 { is_made_of(result, found) }
+
+  var moment = 0
+  for patch in first..=last { moment += patch * found.leaked[patch] }
+  var melted_by: Amounts = [0; origins.weather + 1]
+  for origin in 0..=origins.weather {
+    melted_by[origin] = found.leaked_from[first..=last].sum(from => from[origin])
+  }
+
+  Stain { side, first, last, water: found.leaked[first..=last].sum(), moment, melted_by }
+}
+
+// Each of the first `count` patches is in some stain, if it has leaked.
+spec fn are_all_held(stains: [Stain], leaked: [Mass; patch_count], count: Int) -> Bool {
+  every patch: Patch {
+    if patch < count and leaked[patch] > 0 {
+      any stain in stains { stain.holds(patch) }
+    }
+  }
+}
+
+// A patch is 10 cm wide.
+spec fn are_apart(stains: [Stain]) -> Bool {
+  every later in 0..stains.size {
+    every earlier in 0..later { (stains[later].first - stains[earlier].last - 1) * 10 >= 50 }
+  }
 }
 
 // It begins and ends at a leak, and has the water and the shares of its own patches.
@@ -76,4 +110,45 @@ spec fn is_unbroken(stain: Stain, leaked: [Mass; patch_count]) -> Bool {
   every from in stain.first..stain.last - 4 {
     any patch in from..from + 5 { leaked[patch] > 0 }
   }
+}
+
+// ## Tracing
+
+// A run of bays, and the share of a stain that they supplied.
+pub data WarmPatch { first: Bay, last: Bay, share: F32 }
+
+// The bay that gave the most to the stain, with those beside it that gave nearly as much. It's none
+// if the house's heat had no part in it.
+pub fn Stain.warm_patch(self) -> WarmPatch? {
+  claim (result is none) == every bay in 0..bay_count { @melted_by[bay] == 0 }
+  claim if result is some(found) {
+    any best in found.first..=found.last { is_drawn_around(@melted_by, best, found) }
+  }
+
+  // No bay is blamed for a stain that it had no part in.
+  claim if result is some(found) {
+    every bay in found.first..=found.last { @melted_by[bay] > 0 }
+  }
+
+  var best: Bay = 0, most = 0
+  for bay in 0..bay_count {
+    if @melted_by[bay] > most { (best, most) = (bay, @melted_by[bay]) }
+  }
+
+  if most == 0 { return none }
+  var first = best, last = best
+  while first > 0 and @melted_by[first - 1] > most * 3 / 4 { first -= 1 }
+  while last + 1 < bay_count and @melted_by[last + 1] > most * 3 / 4 { last += 1 }
+  WarmPatch { first, last, share: F32(@melted_by[first..=last].sum()) / F32(@melted_by.sum()) }
+}
+
+// No bay gave more than `best`. The patch has the bays on each side of it, for as far as they gave
+// over three quarters as much.
+spec fn is_drawn_around(gave: Amounts, best: Bay, found: WarmPatch) -> Bool {
+  enough = 3 * gave[best]
+  gave[best] > 0
+    and (every bay in 0..bay_count { gave[bay] <= gave[best] })
+    and (every bay in found.first..=found.last { 4 * gave[bay] > enough })
+    and (found.first == 0 or 4 * gave[found.first - 1] <= enough)
+    and (found.last == bay_count - 1 or 4 * gave[found.last + 1] <= enough)
 }

@@ -1,4 +1,4 @@
-type Milligrams = Int where 1 <= it <= 50_000_000
+type Milligrams = Int where 0 <= it <= 50_000_000
 pub data Leak { patch: Patch, origin: Origin, water: Milligrams }
 pub type Leaks = List<Leak> where it.size <= 12
 
@@ -7,7 +7,7 @@ pub fn left_by(leaks: [Leak]) -> List<Stain> {
   var found = Origins()
   for leak in leaks {
     found.melt(leak.patch, leak.origin, leak.water, leak.water)
-    found.leak(leak.patch, leak.water, found.leaked.sum() + leak.water)
+    found.leak(leak.patch, leak.water)
   }
 
   gather(:west, found)
@@ -57,7 +57,7 @@ fn join(leaks: [Leak]) -> List<List<Leak>> {
 }
 
 test "the stains agree with leaks that are joined one at a time, in any order" (leaks: Leaks) {
-  (found, groups) = (left_by(leaks), join(leaks))
+  (found, groups) = (left_by(leaks), join(leaks.filter(leak => leak.water > 0)))
   expect found.size == groups.size
   for index, group in groups {
     expect found[index].water == group.sum(leak => leak.water)
@@ -67,4 +67,25 @@ test "the stains agree with leaks that are joined one at a time, in any order" (
       expect nanograms == own.sum(leak => leak.water) * 1_000_000
     }
   }
+}
+
+// A stain with so many milligrams from each bay, and then from the weather.
+pub fn stained_by(masses: [Mass]) -> Stain {
+  leaks = List.filled_by(masses.size, origin => Leak { patch: 12, origin, water: masses[origin] })
+  left_by(leaks)[0]
+}
+
+fn outlined(masses: [Mass]) -> (Int, Int)? {
+  stained_by(masses).warm_patch().map(found => (found.first, found.last))
+}
+
+test "there's no warm patch to blame for the thaw's own water" {
+  expect outlined([0, 0, 0, 0, 0, 0, 0, 0, 0, 0, 0, 0, 100]) is none
+}
+
+test "a warm patch takes in the neighbors that gave over three quarters as much, up to a gap" {
+  expect outlined([74, 76, 100, 76, 74]) == (1, 3)
+  expect outlined([99, 0, 100, 0, 99]) == (2, 2)
+  expect outlined([100; 12]) == (0, 11)
+  expect outlined([0, 0, 0, 0, 0, 0, 0, 0, 0, 0, 0, 1, 1000]) == (11, 11)
 }

@@ -1,4 +1,5 @@
 import ./slope { millimeter }
+import ./stains { Stain }
 
 // The winter at its very first minute, with a bare roof.
 pub fn before_the_storm(home: House) -> Winter { Winter { home } }
@@ -7,14 +8,42 @@ pub fn run_for(edit winter: Winter, hours: Int) {
   for _ in 0..hours * 60 { winter.step() }
 }
 
-// On Monday she insulates by the walls, bares the middle and opens the vents. New dams form halfway
-// up the roof, and this is five weeks on.
+pub const bare_in_the_middle = House {
+  insulation: [3, 3, 3, 0, 0, 0, 0, 0, 0, 3, 3, 3],
+  is_open: [true, true, true],
+}
+
+// Five weeks after she has made the house so on Monday, new dams have leaked halfway up the roof.
 pub fn with_a_bare_middle() -> Winter {
   var winter = Winter(House {})
-  winter.home.insulation = [3, 3, 3, 0, 0, 0, 0, 0, 0, 3, 3, 3]
-  winter.home.is_open = [true, true, true]
+  winter.home = bare_in_the_middle
   run_for(edit winter, 35 * 24)
   winter
+}
+
+// The west side has one stain by the wall and another a meter in. She has since stripped the attic,
+// and the leaks by the wall are within two days of growing up to the others.
+pub fn with_stains_about_to_meet() -> Winter {
+  var winter = Winter(House {})
+  winter.home = House {
+    insulation: [3, 3, 0, 0, 0, 0, 0, 0, 0, 0, 3, 3],
+    is_open: [true; 3],
+    thermostat: 26,
+  }
+
+  run_for(edit winter, 35 * 24)
+  winter.home = House { insulation: [0; house.bay_count], thermostat: 26 }
+  run_for(edit winter, 6 * 24)
+  expect winter.roof(:west).stains().size == 2
+  winter
+}
+
+// To the nearest hundredth.
+pub fn liters(water: Mass) -> Text { (F64(water) / 1e6).to_fixed(2) }
+
+pub fn only_stain(winter: Winter, side: Side) -> Stain {
+  [stain] = winter.roof(side).stains() else panic("the {side.label} side should have one stain")
+  stain
 }
 
 fn leaked_in_a_week(home: House) -> Int {
@@ -63,7 +92,7 @@ test "no ice forms on a minute when the air is above freezing" {
 }
 
 fn blamed_bays(winter: Winter, side: Side) -> (Int, Int)? {
-  found = try winter.roof(side).origins.warm_patch()
+  found = try only_stain(winter, side).warm_patch()
   (found.first, found.last)
 }
 
@@ -72,7 +101,8 @@ test "each stain is traced to the bare bays on its own side" {
   run_for(edit winter, 3 * 24)
   expect blamed_bays(winter, :west) == (2, 3)
   expect blamed_bays(winter, :east) == (8, 8)
-  expect (winter.roof(:west).origins.stain.sum() - 1).abs() < 0.001
+  west = only_stain(winter, :west)
+  expect (F64(west.melted_by.sum()) / 1e6 / F64(west.water) - 1.0).abs() < 0.001
 }
 
 test "if the gap in the insulation is somewhere else, so is the warm patch" {

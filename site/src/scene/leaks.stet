@@ -2,6 +2,7 @@
 import shading { Vec2, fract, mix, random, saturate, srgb, vec2 }
 import ../rules/roof { Roof }
 import ../rules/slope { patch_count }
+import ../rules/stains { Stain }
 import ./loft
 import ./plan
 import ./profile
@@ -25,11 +26,15 @@ pub fn of(half: Roof, time: F32) -> List<Shape> {
     parts.push(drip(from, loft.floor_y + 0.1, time * 1.1 + random(patch)))
   }
 
-  if half.is_leaking() {
-    parts.push(drip(room.stain_under(half).center, pail_y + 0.1, time * 0.7))
+  for stain in half.stains() {
+    if half.drips_from(stain) {
+      parts.push(drip(room.blot_of(stain).center, pail_y + 0.1, time * 0.7))
+    }
+
+    parts += pail(stain)
   }
 
-  parts + pail(half)
+  parts
 }
 
 // A drop swells for the first part of each cycle, and falls for the rest.
@@ -46,9 +51,9 @@ fn drip(from: Vec2, to_y: F32, cycles: F32) -> Shape {
 }
 
 // The pail is cut open like the house, to show how full it is.
-fn pail(half: Roof) -> List<Shape> {
-  x = room.stain_under(half).center.x
-  filled = saturate(F32(half.account.leaked) / pail_milligrams).sqrt()
+fn pail(stain: Stain) -> List<Shape> {
+  x = room.blot_of(stain).center.x
+  filled = saturate(F32(stain.water) / pail_milligrams).sqrt()
   [
     block(x, pail_y, 0.24, pail_height, zinc, taper: -0.3),
     block(x, pail_y + 0.02, 0.2, pail_height - 0.02, zinc * 0.35, taper: -0.33),

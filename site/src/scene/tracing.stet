@@ -2,11 +2,11 @@
 // supplied it, and the way that the water took between them.
 import graphics as g
 import shading { Rgba, Vec2, abs, exp, fract, rgb, smoothstep, srgb, vec2 }
-import ../rules/roof { Roof }
+import ../rules/stains { Stain }
 import ./loft
 import ./paint
 import ./plan { ceiling_y, roof_y }
-import ./room
+import ./room { Blot }
 import ./shapes { Shape }
 import ./stage { Stage }
 
@@ -16,16 +16,14 @@ const aqua = srgb(0x8fe6ff)
 
 // `west` and `east` are the ends of the warm patch, and `strength` fades the whole thing in and
 // out.
-data Spotlight { west: F32, east: F32, stain: Vec2, radius: F32, strength: F32 }
+data Spotlight { west: F32, east: F32, blot: Blot, strength: F32 }
 
-pub fn draw(edit pass: g.RenderPass, half: Roof, strength: F32, stage: Stage) {
-  patch = half.origins.warm_patch() else return
-  stain = room.stain_under(half)
+pub fn draw(edit pass: g.RenderPass, stain: Stain, strength: F32, stage: Stage) {
+  patch = stain.warm_patch() else return
   spot = Spotlight {
     west: loft.bay_x(patch.first) - loft.bay_width / 2,
     east: loft.bay_x(patch.last) + loft.bay_width / 2,
-    stain: stain.center,
-    radius: stain.radius,
+    blot: room.blot_of(stain),
     strength,
   }
 
@@ -36,11 +34,11 @@ pub fn draw(edit pass: g.RenderPass, half: Roof, strength: F32, stage: Stage) {
 fn Spotlight.middle(self) -> F32 { (@west + @east) / 2 }
 
 fn Spotlight.color_at(self, at: Vec2, stage: Stage) -> Rgba {
-  above_roof = at.y - roof_y(at.x)
+  (above_roof, stain_x) = (at.y - roof_y(at.x), @blot.center.x)
   outside_patch = max(max(@west - at.x, at.x - @east), max(ceiling_y - at.y, above_roof - 0.1))
-  beside_trail = abs(at.x - (@middle() + @stain.x) / 2) - abs(@middle() - @stain.x) / 2 - 0.3
+  beside_trail = abs(at.x - (@middle() + stain_x) / 2) - abs(@middle() - stain_x) / 2 - 0.3
   outside_trail = max(beside_trail, abs(above_roof - 0.05) - 0.12)
-  outside_stain = (at - @stain).length() - @radius
+  outside_stain = @blot.offset_of(at).length() - @blot.radius
   dimness = smoothstep(0, 0.3, min(outside_patch, min(outside_trail, outside_stain))) * 0.72
 
   pulse = 0.8 + 0.2 * (stage.time * 3).sin()
@@ -51,9 +49,10 @@ fn Spotlight.color_at(self, at: Vec2, stage: Stage) -> Rgba {
 
 // Beads rise as heat from the ceiling, run down the roof as water, and drop to the stain.
 fn Spotlight.trail(self, time: F32) -> List<Shape> {
+  stain = @blot.center
   (melts, leaks) =
-    (vec2(@middle(), roof_y(@middle()) + 0.03), vec2(@stain.x, roof_y(@stain.x) + 0.03))
-  legs = [(vec2(@middle(), ceiling_y), melts, gold), (melts, leaks, aqua), (leaks, @stain, aqua)]
+    (vec2(@middle(), roof_y(@middle()) + 0.03), vec2(stain.x, roof_y(stain.x) + 0.03))
+  legs = [(vec2(@middle(), ceiling_y), melts, gold), (melts, leaks, aqua), (leaks, stain, aqua)]
   var beads = List<Shape>()
   for (from, to, color) in legs {
     count = ((to - from).length() / 0.17).to_int_clamped(1, 40)
