@@ -93,6 +93,19 @@ test "each trace gives its own stain's share, to the nearest percent" {
   }
 }
 
+test "after three weeks, the east stain's trace says how much the weather gave" {
+  var shown = World()
+  shown.pace = :fast
+  run_for(edit shown, 21 * 8)
+  expect readings.liters(shown.winter.leaked()) == "284.6 L"
+  expect shown.winter.roofs.all(half => half.stains().size == 1)
+  stain = winter.only_stain(shown.winter, :east)
+  expect stain.warm_patch().map(found => (found.first, found.last)) == (8, 8)
+  shown.toggle_trace(stain)
+  expect tell(shown)
+    == "19% of this stain was melted over the outlined patch, where the insulation is missing, 41% over the rest of the attic and 40% by the weather. It ran down under the snow, and ponded behind the ice."
+}
+
 expect words(:weather_alone) == "The weather alone melted this stain's water."
 
 // What's so, read from the roofs and the sky. A side that melts over 4 grams a minute is melting.
