@@ -1,5 +1,6 @@
 import shading { vec2 }
 import ./rules/roof { Side }
+import ./rules/stains
 
 fn run_for(edit shown: World, seconds: Int) {
   for _ in 0..seconds * 4 { shown.step(0.25) }
@@ -104,6 +105,38 @@ test "after three weeks, the east stain's trace says how much the weather gave" 
   shown.toggle_trace(stain)
   expect tell(shown)
     == "19% of this stain was melted over the outlined patch, where the insulation is missing, 41% over the rest of the attic and 40% by the weather. It ran down under the snow, and ponded behind the ice."
+}
+
+// The percentage that comes just before some words, or 0 if they go unsaid.
+fn percent_before(said: Str, phrase: Str) -> Int {
+  (before, some(_)) = said.cut_text("% {phrase}") else return 0
+  before.split(' ').list().last()?.to_int() else panic("no number comes before {phrase}")
+}
+
+fn percents_in(said: Str) -> [Int; 3] {
+  [
+    percent_before(said, "of this stain was melted over the outlined patch"),
+    percent_before(said, "over the rest of the attic"),
+    percent_before(said, "by the weather"),
+  ]
+}
+
+test "a trace accounts for all of its stain, whatever melted it" (leaks: stains.Leaks) {
+  season = winter.before_the_storm(House {})
+  for stain in stains.left_by(leaks) {
+    patch = stain.warm_patch() else continue
+    var gave = [0.0, 0.0, 0.0]
+    for leak in leaks.filter(leak => stain.holds(max(leak.patch, 9))) {
+      is_outlined = patch.first <= leak.origin <= patch.last
+      gave[if is_outlined { 0 } else if leak.origin < 12 { 1 } else { 2 }] += F64(leak.water)
+    }
+
+    said = percents_in(words(explain(season, stain)))
+    expect said.sum() == 100
+    for index, percent in said {
+      expect percent >= 0 and (F64(percent) - 100.0 * gave[index] / gave.sum()).abs() < 1.0
+    }
+  }
 }
 
 expect words(:weather_alone) == "The weather alone melted this stain's water."
