@@ -32,6 +32,8 @@ press the space bar, or hold it to drag.
   either carries on with it.
 - Where stains overlap, a touch finds the one drawn on top. That's an east stain over a west one, and
   on one side the smaller over the larger.
+- **A trace that outlines a patch gives three whole percentages,** which add up to 100: that patch, the
+  rest of the attic, and the weather.
 - **A leak over the overhang counts as indoors,** and as at the wall. So a hole that's chipped in the
   middle of the dam fills up, and adds to the stain there. Half a meter is measured from the wall.
 - **A pond is measured from the ice that it lies on.** So water can stand 13 cm above the shingles
@@ -77,7 +79,8 @@ These are **proved** too:
 - **A press on a stain traces that stain,** or ends its trace, and a side that hasn't leaked has none to
   press. The warm patch is the bay with the greatest share of the stain, with the neighbors that have
   over three quarters as much. A bay has no share until its heat has melted something just above it,
-  on that side. The sizes of the shares are only tested.
+  on that side. A trace's three percentages add up to 100, and each is within 1 of its part of the
+  stain's shares. The sizes of the shares are only tested.
 - The story only poses its opening puzzle if there's a stain, and its running remarks never call a
   stained ceiling dry. Apart from that puzzle and a trace, it tells of a leak just when a pond
   stands over the overlap. It only says that the attic is melting snow, or to rake it, if some lies
@@ -109,7 +112,7 @@ The rest is only **tested**:
 - That the drips, the red label and the overlap's dashed line agree with the ponds, and that the
   dam's and the pond's labels point at what they measure.
 - That each of the story's remarks on the weather and the roof is true when it's said, at every minute
-  of 24 days, and that a trace gives its own stain's percentage.
+  of 24 days, and that a trace's words give its own stain's percentages.
 - The icicles' growth.
 - All that's shown. Tests look in the picture for the snow, dams, ponds, trickle, icicles, drops,
   stains, pail, heap, flakes, insulation, warm air, draft, fire, highlight and homeowner, and read the

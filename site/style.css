@@ -100,7 +100,7 @@ canvas:not(:focus-visible) ~ .keys { display: none; }
 @media (max-width: 1000px), (max-height: 620px) {
   main { grid-template-rows: auto min(85vw, 85dvh) auto auto; align-content: start; height: auto; min-height: 100dvh; }
   .note { position: static; width: auto; border-radius: 0; background: #0d1526; }
-  .notice p { min-height: 4.1em; }
+  .notice p { min-height: 5.5em; }
   .ledger { order: 1; width: min(100%, 26rem); justify-self: center; }
   .viewpoints { bottom: 0.1rem; scale: 0.85; }
   .label { font-size: 0.7rem; }

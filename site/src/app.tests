@@ -496,6 +496,10 @@ test "the page fits a phone, with nothing over the picture" {
   picture = tab.bounding_box(css("canvas"))
   expect picture.height > 300.0
   expect tab.bounding_boxes(css(".note")).all(note => not note.overlaps(picture))
+
+  // A trace is the longest story, and mustn't push the picture from under her finger.
+  tab.click("Trace west stain")
+  expect tab.bounding_box(css("canvas")).y == picture.y
 }
 
 // A drop is bluer than the edge of an icicle, where that blends into the forest.

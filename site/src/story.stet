@@ -5,7 +5,7 @@ import ./rules/house { House }
 import ./rules/laws
 import ./rules/roof { Roof }
 import ./rules/slope { millimeter }
-import ./rules/stains { Stain }
+import ./rules/stains { Percents, Stain }
 import ./rules/weather { Weather, minutes_per_day }
 import ./rules/winter { Winter }
 import ./world { World }
@@ -26,7 +26,7 @@ fn is_melting(half: Roof, sky: Weather) -> Bool {
 // What there is to say is decided apart from its words, so that claims can speak of it.
 type Remark =
   | puzzle
-  | warm_patch(percent: Int, is_bare: Bool)
+  | warm_patch(gave: Percents, is_bare: Bool)
   | weather_alone
   | getting_in
   | still_ponded
@@ -62,11 +62,13 @@ fn remark(shown: World) -> Remark {
     (result is :getting_in | :still_ponded) == is_leaking
   }
 
-  // The insulation is said to be missing just when a bay of the traced patch has none.
+  // A trace accounts for all of its stain. The insulation is said to be missing just when a bay of
+  // its patch has none.
   claim if shown.traced() is some(stain) {
     match stain.warm_patch() {
       none => result is :weather_alone
-      some(patch) => result is :warm_patch(_, is_bare)
+      some(patch) => result is :warm_patch(gave, is_bare)
+        and stain.is_told_by(patch, gave)
         and is_bare == any bay in patch.first..=patch.last { season.home.insulation[bay] == 0 }
     }
   }
@@ -104,17 +106,16 @@ fn advice(season: Winter) -> Remark {
 
 fn explain(season: Winter, stain: Stain) -> Remark {
   patch = stain.warm_patch() else return :weather_alone
-  percent = (patch.share * 100).round().to_int_clamped(0, 100)
   is_bare = season.home.insulation[patch.first..=patch.last].any(layers => layers == 0)
-  :warm_patch(percent, is_bare)
+  :warm_patch(stain.percents(patch), is_bare)
 }
 
 fn words(said: Remark) -> Text {
   match said {
     :puzzle => "There's a stain on the ceiling, and it hasn't rained all winter. Touch it to see where the water came from."
-    :warm_patch(percent, is_bare) => {
+    :warm_patch(gave, is_bare) => {
       cause = if is_bare { ", where the insulation is missing" } else { "" }
-      "{percent}% of this stain was melted over the outlined patch{cause}. It ran down under the snow, and ponded behind the ice."
+      "{gave.patch}% of this stain was melted over the outlined patch{cause}, {gave.attic}% over the rest of the attic and {gave.weather}% by the weather. It ran down under the snow, and ponded behind the ice."
     }
     :weather_alone => "The weather alone melted this stain's water."
     :getting_in => "The pond behind the ice stands higher than the shingles overlap, so it's getting in. Lay insulation, open the vents or rake the snow."

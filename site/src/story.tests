@@ -62,21 +62,21 @@ test "she isn't told to rake a roof that she has raked bare" {
 test "a trace blames missing insulation only while some is missing from its own patch" {
   var shown = World()
   shown.toggle_trace(winter.only_stain(shown.winter, :west))
-  percent = tell(shown).cut('%').0.to_int() else panic("a trace begins with its percentage")
-  (over, ran) = (
-    "{percent}% of this stain was melted over the outlined patch",
-    "It ran down under the snow, and ponded behind the ice.",
+  gave = percents_in(tell(shown))
+  (over, rest) = (
+    "{gave[0]}% of this stain was melted over the outlined patch",
+    "{gave[1]}% over the rest of the attic and {gave[2]}% by the weather. It ran down under the snow, and ponded behind the ice.",
   )
 
   // The patch is the two bare bays by the lamp. The hatch's stays bare throughout.
   for (x, cause) in [(F32(-2.1), ", where the insulation is missing"), (-1.5, "")] {
     shown.press(shown.in_picture(vec2(x, 3)))
     shown.toggle_trace(winter.only_stain(shown.winter, :west))
-    expect tell(shown) == "{over}{cause}. {ran}"
+    expect tell(shown) == "{over}{cause}, {rest}"
   }
 
   for _ in 0..3 { shown.insulate() }
-  expect tell(shown) == "{over}. {ran}"
+  expect tell(shown) == "{over}, {rest}"
 }
 
 test "each trace gives its own stain's share, to the nearest percent" {
@@ -89,7 +89,8 @@ test "each trace gives its own stain's share, to the nearest percent" {
       shown.toggle_trace(stain)
       patch = stain.warm_patch() else panic("the attic has melted some of each")
       percent = tell(shown).cut('%').0.to_int() else panic("a trace begins with its percentage")
-      expect (F32(percent) - 100 * patch.share).abs() <= 0.5
+      share = F64(stain.melted_by[patch.first..=patch.last].sum()) / F64(stain.melted_by.sum())
+      expect (F64(percent) - 100.0 * share).abs() <= 0.5
     }
   }
 }
@@ -119,6 +120,12 @@ fn percents_in(said: Str) -> [Int; 3] {
     percent_before(said, "over the rest of the attic"),
     percent_before(said, "by the weather"),
   ]
+}
+
+test "two stains on one side each tell of their own water" {
+  season = winter.with_a_bare_middle()
+  told = season.roof(:west).stains().map(stain => percents_in(words(explain(season, stain))))
+  expect told == [[50, 45, 5], [76, 0, 24]]
 }
 
 test "a trace accounts for all of its stain, whatever melted it" (leaks: stains.Leaks) {

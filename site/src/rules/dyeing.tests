@@ -109,7 +109,10 @@ fn Count.compare_stain(self, stain: Stain) {
   expect (F64(stain.moment) - moment).abs() / leaked < 0.01
 
   outlined = shares[found.first..=found.last]
-  expect (F64(found.share) - outlined.sum()).abs() < tolerance
+  said = stain.percents(found)
+  expect (F64(said.patch) / 100.0 - outlined.sum()).abs() < 0.005 + tolerance
+  expect (F64(said.attic) / 100.0 - (shares[..12].sum() - outlined.sum())).abs() < 0.01
+  expect (F64(said.weather) / 100.0 - shares[12]).abs() < 0.005 + tolerance
   expect outlined.any(best => shares[..12].all(share => share < best + tolerance))
 }
 

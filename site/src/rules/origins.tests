@@ -1,4 +1,4 @@
-import ./stains { WarmPatch }
+import ./stains { Percents, WarmPatch }
 
 test "a stain has the shares of the water that leaked, and not of the water that ran past" {
   var origins = Origins()
@@ -9,5 +9,7 @@ test "a stain has the shares of the water that leaked, and not of the water that
   origins.leak(12, 40)
   stain = stains.gather(:west, origins)[0]
   expect (stain.melted_by[1], stain.melted_by[4], stain.melted_by[5]) == (10_000_000, 30_000_000, 0)
-  expect stain.warm_patch() == WarmPatch { first: 4, last: 4, share: 0.75 }
+  expect stain.warm_patch() == WarmPatch { first: 4, last: 4 }
+  expect stain.percents(WarmPatch { first: 4, last: 4 })
+    == Percents { patch: 75, attic: 25, weather: 0 }
 }

@@ -114,8 +114,8 @@ spec fn is_unbroken(stain: Stain, leaked: [Mass; patch_count]) -> Bool {
 
 // ## Tracing
 
-// A run of bays, and the share of a stain that they supplied.
-pub data WarmPatch { first: Bay, last: Bay, share: F32 }
+// A run of bays that supplied a stain.
+pub data WarmPatch { first: Bay, last: Bay }
 
 // The bay that gave the most to the stain, with those beside it that gave nearly as much. It's none
 // if the house's heat had no part in it.
@@ -139,7 +139,7 @@ pub fn Stain.warm_patch(self) -> WarmPatch? {
   var first = best, last = best
   while first > 0 and @melted_by[first - 1] > most * 3 / 4 { first -= 1 }
   while last + 1 < bay_count and @melted_by[last + 1] > most * 3 / 4 { last += 1 }
-  WarmPatch { first, last, share: F32(@melted_by[first..=last].sum()) / F32(@melted_by.sum()) }
+  WarmPatch { first, last }
 }
 
 // No bay gave more than `best`. The patch has the bays on each side of it, for as far as they gave
@@ -151,4 +151,39 @@ spec fn is_drawn_around(gave: Amounts, best: Bay, found: WarmPatch) -> Bool {
     and (every bay in found.first..=found.last { 4 * gave[bay] > enough })
     and (found.first == 0 or 4 * gave[found.first - 1] <= enough)
     and (found.last == bay_count - 1 or 4 * gave[found.last + 1] <= enough)
+}
+
+// What a warm patch, the rest of the attic and the weather gave to a stain.
+pub data Percents { patch: Int, attic: Int, weather: Int }
+
+// It rounds the running totals, and not each part, so that the parts add up.
+pub fn Stain.percents(self, found: WarmPatch) -> Percents {
+  require found.first <= found.last and @melted_by[found.first] > 0
+  claim @is_told_by(found, result)
+
+  patch = @melted_by[found.first..=found.last].sum()
+  indoors = @melted_by[..bay_count].sum()
+  all = indoors + @melted_by[origins.weather]
+  Percents {
+    patch: percent_of(patch, all),
+    attic: percent_of(indoors, all) - percent_of(patch, all),
+    weather: 100 - percent_of(indoors, all),
+  }
+}
+
+// A hundred times a few years' leak is too many nanograms for an Int.
+fn percent_of(part: Int, whole: Int) -> Int { Int((200 * i128(part) + whole) / (2 * i128(whole))) }
+
+// The three add up to 100, and each is within 1 of the truth.
+pub spec fn Stain.is_told_by(self, found: WarmPatch, said: Percents) -> Bool {
+  (patch, all) = (@melted_by[found.first..=found.last].sum(), @melted_by.sum())
+  weather = @melted_by[12]
+  said.patch + said.attic + said.weather == 100
+    and is_near(said.patch, patch, all)
+    and is_near(said.attic, all - patch - weather, all)
+    and is_near(said.weather, weather, all)
+}
+
+spec fn is_near(percent: Int, part: Int, whole: Int) -> Bool {
+  percent >= 0 and -whole < percent * whole - 100 * part < whole
 }

@@ -70,7 +70,7 @@ test "the stains agree with leaks that are joined one at a time, in any order" (
 }
 
 // A stain with so many milligrams from each bay, and then from the weather.
-pub fn stained_by(masses: [Mass]) -> Stain {
+fn stained_by(masses: [Mass]) -> Stain {
   leaks = List.filled_by(masses.size, origin => Leak { patch: 12, origin, water: masses[origin] })
   left_by(leaks)[0]
 }
@@ -88,4 +88,11 @@ test "a warm patch takes in the neighbors that gave over three quarters as much,
   expect outlined([99, 0, 100, 0, 99]) == (2, 2)
   expect outlined([100; 12]) == (0, 11)
   expect outlined([0, 0, 0, 0, 0, 0, 0, 0, 0, 0, 0, 1, 1000]) == (11, 11)
+}
+
+test "a stain of a million liters still has its percents" {
+  var huge = stained_by([1])
+  (huge.melted_by[0], huge.melted_by[12]) = (750_000_000_000_000_000, 250_000_000_000_000_000)
+  expect huge.percents(WarmPatch { first: 0, last: 0 })
+    == Percents { patch: 75, attic: 0, weather: 25 }
 }
