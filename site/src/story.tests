@@ -59,6 +59,27 @@ test "she isn't told to rake a roof that she has raked bare" {
   expect tell(shown).starts_with("The dam is still holding a pond")
 }
 
+test "she isn't told to open vents that are all open" {
+  var shown = World()
+  for vent in house.Vent.all { shown.toggle(vent) }
+  while shown.winter.minute < 9 * 60 { shown.step(1.0 / 32.0) }
+  leak = "The pond behind the ice stands higher than the shingles overlap, so it's getting in."
+  expect tell(shown) == "{leak} Lay insulation or rake the snow."
+  shown.toggle(:ridge)
+  expect tell(shown) == "{leak} Lay insulation, open the vents or rake the snow."
+}
+
+test "she isn't told to rake a bare roof just because it's snowing" {
+  var shown = World()
+  shown.pace = :fast
+  run_for(edit shown, 9)
+  shown.pace = :paused
+  shown.start_raking()
+  run_for(edit shown, 4)
+  expect shown.winter.sky().snowfall > 0
+  expect tell(shown).ends_with("so it's getting in. Lay insulation or open the vents.")
+}
+
 test "a trace blames missing insulation only while some is missing from its own patch" {
   var shown = World()
   shown.toggle_trace(winter.only_stain(shown.winter, :west))
