@@ -80,6 +80,35 @@ test "she isn't told to rake a bare roof just because it's snowing" {
   expect tell(shown).ends_with("so it's getting in. Lay insulation or open the vents.")
 }
 
+// Only the west side leaks on Monday at 09:00, and both do in Tuesday's storm.
+test "a leak's story suggests each remedy that's left, and none that's used up" {
+  var leaking = Winter(House {})
+  winter.run_for(edit leaking, each(1, 27))
+  raked = each([false, false], [true, false], [false, true], [true, true])
+  for side in Side.all.filter(side => raked[Int(side)]) {
+    for patch in 0..slope.patch_count { _ = leaking.rake(side, patch) }
+  }
+
+  can_rake = leaking.roofs.any(half => half.is_leaking() and not raked[Int(half.side)])
+  is_melting_snow = can_rake or leaking.sky().snowfall > 0
+
+  // Bay 12 and vent 3 stand for none.
+  for thin in 0..=12 {
+    for shut in 0..=3 {
+      var season = copy leaking
+      for bay in 0..12 {
+        season.home.insulation[bay] = if bay == thin { 2 } else { 3 }
+      }
+
+      for vent in 0..3 { season.home.is_open[vent] = vent != shut }
+      said = words(advice(season)).lower_ascii()
+      suggested = ["insulation", "vent", "rake"].map(word => said.contains(word))
+      expect suggested == [thin < 12 and is_melting_snow, shut < 3 and is_melting_snow, can_rake]
+      expect said.contains("chip") == not suggested.has(true)
+    }
+  }
+}
+
 test "a trace blames missing insulation only while some is missing from its own patch" {
   var shown = World()
   shown.toggle_trace(winter.only_stain(shown.winter, :west))
