@@ -36,6 +36,9 @@ press the space bar, or hold it to drag.
   rest of the attic, and the weather.
 - **A leak over the overhang counts as indoors,** and as at the wall. So a hole that's chipped in the
   middle of the dam fills up, and adds to the stain there. Half a meter is measured from the wall.
+- **The story only suggests remedies that are left:** insulation if some bay has room for a layer, vents
+  if one is shut, and raking if snow lies on a side that's leaking. With none left, it suggests
+  chipping the dam.
 - **A pond is measured from the ice that it lies on.** So water can stand 13 cm above the shingles
   without leaking, and a pond that's over 7.5 cm deep leaks through the ice beneath it.
 - **A reload starts afresh,** from the house as it was found.
@@ -83,8 +86,8 @@ These are **proved** too:
   stain's shares. The sizes of the shares are only tested.
 - The story only poses its opening puzzle if there's a stain, and its running remarks never call a
   stained ceiling dry. Apart from that puzzle and a trace, it tells of a leak just when a pond
-  stands over the overlap. It only says that the attic is melting snow, or to rake it, if some lies
-  on the roof or is falling. A trace says that insulation is missing just when a bay of its patch has
+  stands over the overlap. It only says that the attic is melting snow if some lies on the roof or is
+  falling. When it suggests remedies for a leak, they're just those that are left. A trace says that insulation is missing just when a bay of its patch has
   none now. The words for each remark are only tested.
 
 The proofs stop at the `World`: session.stet, which holds it and passes it the page's events, is only

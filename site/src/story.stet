@@ -15,6 +15,10 @@ const steady_melt = 4000
 
 // What melts on a patch with no snow is ice, unless snow is falling and melts as it lands.
 fn is_melting(half: Roof, sky: Weather) -> Bool {
+  claim if result {
+    sky.snowfall > 0 or any patch: slope.Patch { half.account.places[patch].snow > 0 }
+  }
+
   var melted = 0
   for patch in 0..slope.patch_count {
     if half.account.places[patch].snow > 0 or sky.snowfall > 0 { melted += half.melting[patch] }
@@ -23,12 +27,30 @@ fn is_melting(half: Roof, sky: Weather) -> Bool {
   melted > steady_melt
 }
 
+table Remedy | wording: Str {
+  insulate   | "lay insulation"
+  vent       | "open the vents"
+  rake       | "rake the snow"
+}
+
+// Raking only helps on a side that's leaking.
+fn is_left(remedy: Remedy, season: Winter) -> Bool {
+  match remedy {
+    :insulate => season.home.insulation.any(layers => layers < house.most_layers)
+    :vent => season.home.is_open.has(false)
+    :rake => season.roofs.any(
+      half => half.is_leaking()
+        and half.account.places[..slope.patch_count].any(cover => cover.snow > 0)
+    )
+  }
+}
+
 // What there is to say is decided apart from its words, so that claims can speak of it.
 type Remark =
   | puzzle
   | warm_patch(gave: Percents, is_bare: Bool)
   | weather_alone
-  | getting_in
+  | getting_in(remedies: List<Remedy>)
   | still_ponded
   | thawing
   | ponding
@@ -49,17 +71,27 @@ fn remark(shown: World) -> Remark {
   claim if result is :quiet_and_dry { season.leaked() == 0 }
 
   // She's never told to rake snow, or that the attic is melting it, unless there is some.
-  claim if result is :getting_in | :ponding | :melting {
+  claim if result is :getting_in(_) | :ponding | :melting {
     season.sky().snowfall > 0 or any half in season.roofs {
       any patch: slope.Patch { half.account.places[patch].snow > 0 }
     }
+  }
+
+  // She's never told to do what can't be done any more.
+  claim if result is :getting_in(remedies) {
+    remedies.size > 0
+      and remedies.has(:insulate) == (any bay: house.Bay { season.home.insulation[bay] < 3 })
+      and remedies.has(:vent) == (any vent: house.Vent { not season.home.has_open(vent) })
+      and remedies.has(:rake) == any half in season.roofs {
+        half.is_leaking() and any patch: slope.Patch { half.account.places[patch].snow > 0 }
+      }
   }
 
   // A trace is always explained. Otherwise, once past the puzzle, she's told of a leak just when
   // a pond stands over the overlap.
   claim (result is :warm_patch(_, _) | :weather_alone) == (shown.traced() is not none)
   claim if shown.traced() is none and result is not :puzzle {
-    (result is :getting_in | :still_ponded) == is_leaking
+    (result is :getting_in(_) | :still_ponded) == is_leaking
   }
 
   // A trace accounts for all of its stain. The insulation is said to be missing just when a bay of
@@ -85,8 +117,10 @@ fn remark(shown: World) -> Remark {
 fn advice(season: Winter) -> Remark {
   sky = season.sky()
   is_thawing = heat.felt_air(sky) > 0
-  if season.roofs.any(half => half.is_leaking() and is_melting(half, sky)) and not is_thawing {
-    :getting_in
+  is_fed = season.roofs.any(half => half.is_leaking() and is_melting(half, sky))
+  remedies = Remedy.all.filter(remedy => is_left(remedy, season))
+  if is_fed and not is_thawing and not remedies.is_empty() {
+    :getting_in(remedies)
   } else if season.roofs.any(half => half.is_leaking()) {
     :still_ponded
   } else if is_thawing {
@@ -118,7 +152,7 @@ fn words(said: Remark) -> Text {
       "{gave.patch}% of this stain was melted over the outlined patch{cause}, {gave.attic}% over the rest of the attic and {gave.weather}% by the weather. It ran down under the snow, and ponded behind the ice."
     }
     :weather_alone => "The weather alone melted this stain's water."
-    :getting_in => "The pond behind the ice stands higher than the shingles overlap, so it's getting in. Lay insulation, open the vents or rake the snow."
+    :getting_in(remedies) => "The pond behind the ice stands higher than the shingles overlap, so it's getting in. {suggest(remedies)}"
     :still_ponded => "The dam is still holding a pond above the shingles' overlap. Drag across the ice to chip a way out for it."
     :thawing => "It's thawing. Any snow melts from above, and any icicles drip away."
     :ponding =>
@@ -128,6 +162,13 @@ fn words(said: Remark) -> Text {
     :quiet_and_dry =>
       "Hardly any snow is melting, so there's nothing for a dam to grow from. The ceiling is dry."
   }
+}
+
+fn suggest(remedies: [Remedy]) -> Text {
+  phrases = remedies.map(remedy => remedy.wording)
+  (others, last) = (phrases[..phrases.size - 1], phrases[phrases.size - 1])
+  listed = if others.is_empty() { Text(last) } else { "{others.join(", ")} or {last}" }
+  "{listed[..1].upper_ascii()}{listed[1..]}."
 }
 
 pub fn sum_up(season: Winter, week: Int) -> Text {
