@@ -109,6 +109,17 @@ test "a leak's story suggests each remedy that's left, and none that's used up" 
   }
 }
 
+test "the sun on a day of frost isn't called a thaw, and Sunday's thaw is" {
+  var shown = World()
+  for _ in 0..3 { shown.insulate() }
+  shown.replay()
+  while shown.winter.minute < 12 * 60 { shown.step(1.0 / 32.0) }
+  expect shown.winter.sky().air.to_fixed(1) == "-4.7"
+  expect tell(shown).contains("the sun") and not tell(shown).contains("thaw")
+  while shown.winter.minute < (6 * 24 + 14) * 60 { shown.step(1.0 / 32.0) }
+  expect tell(shown).starts_with("It's thawing")
+}
+
 test "a trace blames missing insulation only while some is missing from its own patch" {
   var shown = World()
   shown.toggle_trace(winter.only_stain(shown.winter, :west))
