@@ -77,6 +77,9 @@ fn remark(shown: World) -> Remark {
     }
   }
 
+  // A frost is never called a thaw.
+  claim if result is :thawing { season.sky().air > 0 }
+
   // She's never told to do what can't be done any more.
   claim if result is :getting_in(remedies) {
     remedies.size > 0

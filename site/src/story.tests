@@ -210,7 +210,14 @@ test "a trace accounts for all of its stain, whatever melted it" (leaks: stains.
 expect words(:weather_alone) == "The weather alone melted this stain's water."
 
 // What's so, read from the roofs and the sky. A side that melts over 4 grams a minute is melting.
-data Facts { is_leaking: Bool, is_melting: Bool, is_mild: Bool, is_stained: Bool, pond: Int }
+data Facts {
+  is_leaking: Bool,
+  is_melting: Bool,
+  is_mild: Bool,
+  is_frost: Bool,
+  is_stained: Bool,
+  pond: Int,
+}
 
 fn facts_of(before: Winter, season: Winter) -> Facts {
   sky = season.sky()
@@ -218,6 +225,7 @@ fn facts_of(before: Winter, season: Winter) -> Facts {
     is_leaking: season.leaked() > before.leaked(),
     is_melting: season.roofs.any(half => half.melting.sum() > 4000),
     is_mild: sky.air + 7 * sky.sunshine() > 0,
+    is_frost: sky.air <= 0,
     is_stained: season.leaked() > 0,
     pond: max(season.roof(:west).deepest_pond(), season.roof(:east).deepest_pond()),
   }
@@ -231,7 +239,9 @@ fn is_true(sentence: Str, so: Facts) -> Bool {
       so.is_leaking and so.pond >= 75 * millimeter and so.is_melting and not so.is_mild
     "The dam is still holding a pond above the shingles' overlap" =>
       so.is_leaking and so.pond >= 75 * millimeter
-    "It's thawing" => so.is_mild and not so.is_leaking
+    "It's thawing" => not so.is_frost and not so.is_leaking
+    "The air is freezing, but the sun melts the top of any snow" =>
+      so.is_mild and so.is_frost and not so.is_leaking
     "Meltwater is ponding behind the ice" =>
       so.is_melting and not so.is_leaking and 20 * millimeter < so.pond <= 75 * millimeter
     "The attic's warmth is melting snow from below, and the water freezes again over the cold overhang" =>
@@ -254,7 +264,7 @@ fn listen(edit shown: World, days: Int, edit heard: Set<Text>) {
   }
 }
 
-test "all that the story says is true when it's said, and each of its eight remarks is heard" {
+test "all that the story says is true when it's said, and each of its nine remarks is heard" {
   set_time_limit(120s)
   var shown = World(), heard = Set<Text>()
   listen(edit shown, 7, edit heard)
@@ -264,7 +274,7 @@ test "all that the story says is true when it's said, and each of its eight rema
   listen(edit shown, 2, edit heard)
   for _ in 0..3 { shown.strip() }
   listen(edit shown, 5, edit heard)
-  expect heard.size == 8
+  expect heard.size == 9
 }
 
 test "a week's summary says that the ceiling is dry only if nothing at all has leaked" {
