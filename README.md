@@ -39,6 +39,8 @@ press the space bar, or hold it to drag.
 - **The story only suggests remedies that are left:** insulation if some bay has room for a layer, vents
   if one is shut, and raking if snow lies on a side that's leaking. With none left, it suggests
   chipping the dam.
+- **The story only speaks of a thaw when the air is above freezing.** When the sun alone melts the snow's
+  top, it says that it's the sun. A leak comes before either.
 - **A pond is measured from the ice that it lies on.** So water can stand 13 cm above the shingles
   without leaking, and a pond that's over 7.5 cm deep leaks through the ice beneath it.
 - **A reload starts afresh,** from the house as it was found.
@@ -87,7 +89,7 @@ These are **proved** too:
 - The story only poses its opening puzzle if there's a stain, and its running remarks never call a
   stained ceiling dry. Apart from that puzzle and a trace, it tells of a leak just when a pond
   stands over the overlap. It only says that the attic is melting snow if some lies on the roof or is
-  falling. When it suggests remedies for a leak, they're just those that are left. A trace says that insulation is missing just when a bay of its patch has
+  falling. When it suggests remedies for a leak, they're just those that are left, and it only says that it's thawing when the air is above freezing. A trace says that insulation is missing just when a bay of its patch has
   none now. The words for each remark are only tested.
 
 The proofs stop at the `World`: session.stet, which holds it and passes it the page's events, is only

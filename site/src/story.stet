@@ -53,6 +53,7 @@ type Remark =
   | getting_in(remedies: List<Remedy>)
   | still_ponded
   | thawing
+  | sunlit
   | ponding
   | melting
   | quiet_but_stained
@@ -77,8 +78,9 @@ fn remark(shown: World) -> Remark {
     }
   }
 
-  // A frost is never called a thaw.
+  // A frost is never called a thaw, nor a thaw a frost.
   claim if result is :thawing { season.sky().air > 0 }
+  claim if result is :sunlit { not (season.sky().air > 0) }
 
   // She's never told to do what can't be done any more.
   claim if result is :getting_in(remedies) {
@@ -119,15 +121,17 @@ fn remark(shown: World) -> Remark {
 
 fn advice(season: Winter) -> Remark {
   sky = season.sky()
-  is_thawing = heat.felt_air(sky) > 0
+  is_top_melting = heat.felt_air(sky) > 0
   is_fed = season.roofs.any(half => half.is_leaking() and is_melting(half, sky))
   remedies = Remedy.all.filter(remedy => is_left(remedy, season))
-  if is_fed and not is_thawing and not remedies.is_empty() {
+  if is_fed and not is_top_melting and not remedies.is_empty() {
     :getting_in(remedies)
   } else if season.roofs.any(half => half.is_leaking()) {
     :still_ponded
-  } else if is_thawing {
+  } else if sky.air > 0 {
     :thawing
+  } else if is_top_melting {
+    :sunlit
   } else if season.roofs.any(
     half => is_melting(half, sky) and half.deepest_pond() > 20 * millimeter
   ) {
@@ -158,6 +162,7 @@ fn words(said: Remark) -> Text {
     :getting_in(remedies) => "The pond behind the ice stands higher than the shingles overlap, so it's getting in. {suggest(remedies)}"
     :still_ponded => "The dam is still holding a pond above the shingles' overlap. Drag across the ice to chip a way out for it."
     :thawing => "It's thawing. Any snow melts from above, and any icicles drip away."
+    :sunlit => "The air is freezing, but the sun melts the top of any snow."
     :ponding =>
       "Meltwater is ponding behind the ice. It isn't yet deep enough to get under the shingles."
     :melting => "The attic's warmth is melting snow from below, and the water freezes again over the cold overhang."
