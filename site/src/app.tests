@@ -415,6 +415,21 @@ test "the keyboard can chip the dam that the story tells her to" {
   expect not tab.has_text(css(".story"), "Drag across the ice to chip a way out")
 }
 
+test "the keyboard can swipe icicles from the open air" {
+  set_time_limit(240s)
+  tab = open_panels()
+  tab.click("Pause")
+  tab.focus(css("canvas"))
+  press_often(tab, "left", 50)
+  press_often(tab, "down", 5)
+  expect tab.count(css(".hint")) == 0
+  tab.key_down("space")
+  press_often(tab, "right", 20)
+  tab.key_up("space")
+  tab.click("West eave")
+  expect tab.count(css(".label")) == 3 and tab.count(css(".label", showing: "Icicles")) == 0
+}
+
 test "every tooltip can be reached by the keyboard" {
   tab = open_panels()
   expect tab.count(css("[data-tip]:not(button)")) > 0

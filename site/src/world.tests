@@ -143,6 +143,28 @@ test "a dry ceiling has nothing to trace" {
   expect world.traced() is none
 }
 
+test "a swipe from the open air snaps the icicles that it crosses, and does nothing else" {
+  var world = World()
+  world.pace = :paused
+  (before, tally) = (copy world.winter.roof(:west).account.places, world.winter.tally())
+  world.press(world.in_picture(vec2(-5.1, 2.65)))
+  world.point(world.in_picture(vec2(-3.78, 2.65)))
+  after = copy world.winter.roof(:west).account.places
+  hanging = before[slope.patch_count..slope.heap].sum(held => held.ice)
+  expect hanging > 0 and after[slope.heap].ice == before[slope.heap].ice + hanging
+  expect world.winter.tally() == tally
+
+  // It goes on through the attic, the ridge vent, the snow, the thermostat and the stain.
+  for (x, y) in [
+    (F32(-2.1), F32(3.2)), (0, 5.8), (-2.9, 4), (-0.32, 1.62), (-0.32, 1), (-3.2, 2.55),
+  ] {
+    world.point(world.in_picture(vec2(x, y)))
+  }
+
+  expect world.winter.home == House {} and world.traced() is none
+  expect world.winter.roof(:west).account.places == after and world.winter.tally() == tally
+}
+
 // A pointer that's held down can stray outside the picture. These are in percents of it.
 type Across = Int where -20 <= it <= 120
 type Frames = Int where 1 <= it <= 4
