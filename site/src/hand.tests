@@ -133,6 +133,64 @@ test "a level swipe of any length snaps each icicle that it crosses, and none th
   }
 }
 
+// Expects that a swipe has snapped just what it should, and returns how many icicles it crossed.
+fn check_swipe(before: Winter, after: Winter, from: Vec2, to: Vec2) -> Int {
+  expect after.home == before.home and after.tally() == before.tally()
+  var crossed = 0
+  for side in Side.all {
+    (was, now) = (before.roof(side).account, after.roof(side).account)
+    expect now.places[..patch_count] == was.places[..patch_count]
+    for icicle in 0..slope.icicle_count {
+      x = (4.65 - 0.088 * F32(icicle)) * (if side is :west { -1 } else { 1 })
+      length = icicles.length(was, icicle)
+
+      // This is how far below the roots the swipe is, wherever it's near the icicle.
+      depths = [x - 0.051, x, x + 0.051].map(near => {
+        2.71 - from.y - (to.y - from.y) * ((near - from.x) / (to.x - from.x)).clamp(0, 1)
+      })
+
+      if min(from.x, to.x) <= x <= max(from.x, to.x) and 0 < depths[1] < length {
+        expect icicles.length(now, icicle) == 0
+        crossed += 1
+      }
+
+      is_beside = x < min(from.x, to.x) - 0.051 or x > max(from.x, to.x) + 0.051
+      if is_beside or depths.all(depth => depth < 0) or depths.all(depth => depth > length) {
+        expect icicles.length(now, icicle) == length
+      }
+    }
+  }
+
+  crossed
+}
+
+test "a drag from nothing, at any slant, snaps each icicle that it crosses and does no more" {
+  set_time_limit(120s)
+  var before = Winter(House {}), falling = Debris(), crossed = 0
+
+  // Icicles that were snapped half an hour ago are only stubs.
+  if each(false, true) {
+    snap(edit before, edit falling, vec2(-5, 2.65), vec2(5, 2.65))
+    for _ in 0..30 { before.step() }
+  }
+
+  for (x, y) in [(-530, 265), (-481, 380), (-441, 60), (-101, 100), (-301, 600), (521, 230)] {
+    from = vec2(meters(x), meters(y))
+    for across in stops[..] + [-461, -437, -421, 431] {
+      for up in [20, 162, 240, 268, 300, 400, 580] {
+        var season = copy before
+        var grip = press(edit season, edit falling, from)
+        expect grip.target == :nothing
+        to = vec2(meters(across), meters(up))
+        grip.drag(edit season, edit falling, to)
+        crossed += check_swipe(before, season, from, to)
+      }
+    }
+  }
+
+  expect crossed > 0
+}
+
 test "a touch in each bay lays insulation there" {
   monday = Winter(House {})
   for bay in 0..house.bay_count {
