@@ -7,7 +7,8 @@ ice until it slips under the shingles. It's Monday, and there's a stain on the c
 - **Touch a stain** to see the warm patch that supplied it.
 - **Drag through the attic** to lay insulation, and **touch a vent** to open or shut it.
 - **Drag across the snow** to rake it, across the dam to chip it, or across icicles to snap them.
-  A drag does the job of whatever it begins on.
+  A drag does the job of whatever it begins on. One that begins on nothing snaps each icicle that it
+  crosses, and does nothing else.
 - **Drag the thermostat** up or down.
 - **Zoom in on an eave** to watch the pond rise past the overlap, and the icicles grow drop by drop.
 - **Replay the week** to go back to the first Monday, and see how the house would have fared if it
@@ -74,7 +75,8 @@ These are **proved** too:
 - A press on a bay adds a layer to that bay, up to three, and a drag adds one to each bay that it
   enters. A press on a vent opens or shuts that vent. A press or a drag changes nothing else in the
   house, except that a drag of the thermostat may set it. Nor does a pointer that's been let go, or
-  the passing of time. Working out what's under the pointer is only tested, and so is what the
+  the passing of time. A drag that begins on nothing or on an icicle leaves all that lies on the roof
+  as it was. Working out what's under the pointer is only tested, and so is what the
   buttons do to the house.
 - A replay gives the winter that this house would have had by Monday at 08:00.
 - **Every drop that has leaked is in exactly one stain,** and a stain's water and shares are the sums

@@ -13,7 +13,8 @@ import ./targets { Target }
 const degrees_per_meter: F32 = 12
 const reach: F32 = 0.16
 
-// A drag goes on doing the job that it began with, wherever it strays.
+// A drag goes on doing the job that it began with, wherever it strays. One that begins on nothing
+// snaps icicles, since they're too thin for a finger to begin on.
 pub type Grip {
   pub readonly target: Target,
   pub readonly at: Vec2,
@@ -53,8 +54,8 @@ pub fn Grip.drag(edit self, edit season: Winter, edit falling: Debris, to: Vec2)
     :snow => rake(edit season, edit falling, @at.x, to.x)
     :dam if profile.patch_at(to.x) != profile.patch_at(@at.x) =>
       chip(edit season, edit falling, @at.x, to.x)
-    :icicle => snap(edit season, edit falling, @at, to)
-    :dam | :stain(_) | :vent(_) | :nothing => {}
+    :icicle | :nothing => snap(edit season, edit falling, @at, to)
+    :dam | :stain(_) | :vent(_) => {}
   }
 
   @at = to
@@ -79,7 +80,20 @@ pub spec fn is_dragged(before: Winter, after: Winter, grip: Grip, to: Vec2) -> B
     else => after.home == before.home
   }
 
-  is_home_right and (grip.target is :snow | :dam | :icicle or identical(after.roofs, before.roofs))
+  is_home_right and match grip.target {
+    :snow | :dam => true
+    :icicle | :nothing => has_same_patches(before, after)
+    else => identical(after.roofs, before.roofs)
+  }
+}
+
+// All that lies on the roof is as it was, though icicles may have fallen.
+spec fn has_same_patches(before: Winter, after: Winter) -> Bool {
+  every half in 0..2 {
+    every patch in 0..patch_count {
+      after.roofs[half].account.places[patch] == before.roofs[half].account.places[patch]
+    }
+  }
 }
 
 // The bays from `first` to `last` have a layer more, up to three, and nothing else has changed.
@@ -148,15 +162,11 @@ fn chip(edit season: Winter, edit falling: Debris, from_x: F32, to_x: F32) {
   }
 }
 
-// A quick swipe is tried every two centimeters along its way, so that it can't skip an icicle.
 fn snap(edit season: Winter, edit falling: Debris, from: Vec2, to: Vec2) {
   claim winter.is_same_minute(old season, season) and season.home == old season.home
+  claim has_same_patches(old season, season)
 
-  steps = ((to - from).length() / 0.02).ceil().to_int_clamped(1, 10_000)
-  for k in 0..=steps {
-    invariant winter.is_same_minute(old season, season) and season.home == old season.home
-
-    (side, icicle) = targets.icicle_at(season, from.mix(to, F32(k) / F32(steps))) else continue
+  for (side, icicle) in targets.icicles_across(season, from, to) {
     falling.add_fall(side, season.snap(side, icicle))
   }
 }

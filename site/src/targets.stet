@@ -27,7 +27,7 @@ pub fn at(season: Winter, point: Vec2) -> Target {
 
   if (point - furniture.dial).length() < 0.3 { return :thermostat }
   if stain_at(season, point) is some(stain) { return :stain(stain) }
-  if icicle_at(season, point) is not none { return :icicle }
+  if not icicles_across(season, point, point).is_empty() { return :icicle }
   if point.y > plan.roof_y(point.x) { return on_roof(season, point) }
   is_in_attic = point.x.abs() < plan.wall_x and point.y > plan.ceiling_y
   if is_in_attic { :bay(loft.bay_at(point.x)) } else { :nothing }
@@ -51,15 +51,29 @@ fn on_roof(season: Winter, point: Vec2) -> Target {
   if layers.ice > 0.01 and (height < layers.ice or layers.snow < 0.01) { :dam } else { :snow }
 }
 
-pub fn icicle_at(season: Winter, point: Vec2) -> (Side, Icicle)? {
-  side = plan.side_of(point.x)
-  for icicle in 0..icicle_count {
-    from_root = eaves.root_of(side, icicle) - point
-    length = icicles.length(season.roof(side).account, icicle)
-    if from_root.x.abs() < 0.05 and 0 < from_root.y < length { return (side, icicle) }
+// The icicles that a straight swipe passes through, however quick it is and however short they are.
+pub fn icicles_across(season: Winter, from: Vec2, to: Vec2) -> List<(Side, Icicle)> {
+  var found = List<(Side, Icicle)>()
+  for side in Side.all {
+    for icicle in 0..icicle_count {
+      root = eaves.root_of(side, icicle)
+      length = icicles.length(season.roof(side).account, icicle)
+      (low, high) = heights_near(root.x, from, to) else continue
+      if length > 0 and low < root.y and high > root.y - length { found.push((side, icicle)) }
+    }
   }
 
-  none
+  found
+}
+
+// How low and how high a swipe goes, while it's within five centimeters of `x`.
+fn heights_near(x: F32, from: Vec2, to: Vec2) -> (F32, F32)? {
+  (west, east) = (max(min(from.x, to.x), x - 0.05), min(max(from.x, to.x), x + 0.05))
+  if west > east { return none }
+  if from.x == to.x { return (min(from.y, to.y), max(from.y, to.y)) }
+  gradient = (to.y - from.y) / (to.x - from.x)
+  (one, other) = (from.y + gradient * (west - from.x), from.y + gradient * (east - from.x))
+  (min(one, other), max(one, other))
 }
 
 // What touching it would do.
