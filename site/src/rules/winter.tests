@@ -1,3 +1,4 @@
+import ../scene/room
 import ./slope { millimeter }
 import ./stains { Stain }
 
@@ -74,6 +75,26 @@ test "insulation or vents keep the ceiling dry for a week, and a cool house only
   expect leaked_in_a_week(House { insulation: [2; house.bay_count] }) == 0
   expect leaked_in_a_week(House { is_open: [true, true, true] }) == 0
   expect 0 < leaked_in_a_week(House { thermostat: 10 }) < as_found / 3
+}
+
+test "a pond halfway up the roof keeps its water until it leaks" {
+  winter = with_a_bare_middle()
+  expect winter.roofs.map(half => liters(half.account.leaked)) == ["6.32", "5.62"]
+}
+
+test "a pond in a hole in the dam keeps its water until it leaks, and adds to the wall's stain" {
+  var winter = Winter(House {}), through_overhang = 0
+  for patch in 5..=7 {
+    while winter.chip(:west, patch) > 0 {}
+  }
+
+  for _ in 0..3 * weather.minutes_per_day {
+    winter.step()
+    through_overhang += winter.roof(:west).leaking[..overhang_patches].sum()
+  }
+
+  expect (liters(winter.roof(:west).account.leaked), liters(through_overhang)) == ("7.00", "0.96")
+  expect room.blot_of(only_stain(winter, :west)).center.x == -room.farthest_stain_x
 }
 
 test "no ice forms on a minute when the air is above freezing" {
