@@ -69,7 +69,11 @@ millijoules. The three rules are **proved** of that account, and of the minute t
 
 These are **proved** too:
 
-- A Slope's trickle never lifts water above the level that it came from.
+- **Water leaves a roof only over its eave or through its shingles.** Of a Slope's methods, including
+  any that's added later, only four take water from a patch. It can freeze there, seep in, trickle to
+  the next patch, or spill from the lowest patch to an icicle. Only an icicle's water and the heap's
+  can become runoff. A trickle never lifts water above the level that it came from, so a pond can't
+  drain through its own dam.
 - **No touch or chore makes anything fall from the sky, melt, freeze or leak.** The most that one does
   to the roof is to bring snow and ice down to the heap.
 - A press on a bay adds a layer to that bay, up to three, and a drag adds one to each bay that it

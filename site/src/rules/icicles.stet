@@ -60,7 +60,7 @@ pub fn snap(edit account: Slope, icicle: Icicle) -> Fall {
 // The water that comes over the edge goes to one icicle until it makes a drop, and then to another.
 fn Fringe.take_from_edge(edit self, edit account: Slope) {
   place = place_of(@fed)
-  _ = account.pour(0, place, (account.places[0].water + 1) / 2)
+  _ = account.spill(@fed, (account.places[0].water + 1) / 2)
   if account.places[place].water >= drop_mass {
     @seed += 2
     @fed = pick(random(@seed))

@@ -44,6 +44,10 @@ pub type Slope {
   claim every method except [warm] { @heat_absorbed == old @heat_absorbed }
   // Only seeping lets water into the house.
   claim every method except [seep] { @leaked == old @leaked }
+  // A patch's water can only freeze, trickle to the next patch, spill over the eave or seep in.
+  claim every pub method except [chill, trickle, spill, seep] {
+    every patch in 0..patch_count { @places[patch].water >= (old @places)[patch].water }
+  }
 
 pub spec fn snow_in(places: [Parcel]) -> Int { places.sum(parcel => parcel.snow) }
 pub spec fn ice_in(places: [Parcel]) -> Int { places.sum(parcel => parcel.ice) }
@@ -55,6 +59,13 @@ spec fn is_only_moved(before: Slope, after: Slope) -> Bool {
     and after.leaked == before.leaked
     and snow_in(after.places) == snow_in(before.places)
     and ice_in(after.places) == ice_in(before.places)
+}
+
+// This much water has gone from one place, and no other patch has gained or lost any.
+spec fn is_only_taken(before: Slope, after: Slope, from: Place, mass: Mass) -> Bool {
+  after.places[from].water == before.places[from].water - mass and every patch in 0..patch_count {
+    patch == from or after.places[patch].water == before.places[patch].water
+  }
 }
 
 pub fn Slope.new() -> Slope { Slope { places: List.filled(heap + 1, Parcel {}) } }
@@ -90,6 +101,7 @@ pub fn Slope.warm(edit self, place: Place, heat: Heat, source: Source) -> Mass {
 pub fn Slope.chill(edit self, place: Place, heat: Heat) -> Mass {
   claim result == min((old @places)[place].water, heat / melting_heat)
   claim @places[place].ice == (old @places)[place].ice + result
+  claim is_only_taken(old self, self, place, result)
   claim @fallen == old @fallen and @leaked == old @leaked
 
   // No ice appears anywhere unless its melting heat has been given up.
@@ -103,7 +115,7 @@ pub fn Slope.chill(edit self, place: Place, heat: Heat) -> Mass {
 }
 
 // Moves up to `most` of a place's water to another, and returns how much moved.
-pub fn Slope.pour(edit self, from: Place, to: Place, most: Mass) -> Mass {
+fn Slope.pour(edit self, from: Place, to: Place, most: Mass) -> Mass {
   claim result == min((old @places)[from].water, most)
   claim if from != to { @places[to].water == (old @places)[to].water + result }
   claim is_only_moved(old self, self) and @runoff == old @runoff
@@ -114,8 +126,19 @@ pub fn Slope.pour(edit self, from: Place, to: Place, most: Mass) -> Mass {
   poured
 }
 
-// Lets up to `most` of a place's water go into the ground, and returns how much went.
+// Lets up to `most` of the water at the roof's edge over the eave, and returns how much went.
+pub fn Slope.spill(edit self, icicle: Icicle, most: Mass) -> Mass {
+  claim result == min((old @places)[0].water, most) and is_only_taken(old self, self, 0, result)
+  claim @places[place_of(icicle)].water == (old @places)[place_of(icicle)].water + result
+  claim is_only_moved(old self, self) and @runoff == old @runoff
+
+  @pour(0, place_of(icicle), most)
+}
+
+// Lets up to `most` of an icicle's or the heap's water go into the ground, and returns how much
+// went.
 pub fn Slope.drain(edit self, place: Place, most: Mass) -> Mass {
+  proved require place >= patch_count
   claim result == min((old @places)[place].water, most)
   claim is_only_moved(old self, self) and @runoff == old @runoff + result
 
@@ -174,6 +197,10 @@ pub fn Slope.trickle(edit self, patch: Patch) -> Int {
   require patch > 0
   claim is_only_moved(old self, self) and @runoff == old @runoff
   claim @places[patch].water == (old @places)[patch].water - result
+  claim @places[patch - 1].water == (old @places)[patch - 1].water + result
+  claim every other in 0..patch_count {
+    other == patch or other == patch - 1 or @places[other] == (old @places)[other]
+  }
 
   // Water never climbs above the level that it came from.
   claim if result > 0 { @water_level(patch - 1) <= @water_level(patch) }
@@ -203,7 +230,7 @@ pub fn Slope.pond_depth(self, patch: Patch) -> Mass {
 // Lets a minute's leak through a patch's shingles, and returns how much got in.
 pub fn Slope.seep(edit self, patch: Patch) -> Mass {
   claim (result > 0) == ((old self).pond_depth(patch) > shingle_overlap)
-  claim @leaked == old @leaked + result
+  claim @leaked == old @leaked + result and is_only_taken(old self, self, patch, result)
   claim @fallen == old @fallen and ice_in(@places) == ice_in(old @places)
 
   // A leak never drains its pond below the overlap, and a roof with no dam never leaks.
