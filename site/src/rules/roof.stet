@@ -91,6 +91,7 @@ pub fn Roof.step(edit self, sky: Weather, loft: Attic) {
   @fringe.step(edit @account, sky, edit @falls)
   @thaw_heap(sky)
   for patch in 1..patch_count {
+    // Nothing gets in while the water runs, so the leak is the last thing in a minute.
     invariant laws.stays_dry(old @account, @account, patch_count * snow) and @side == old @side
     invariant @blames_only_melting(old @origins, patch_count)
 

@@ -31,7 +31,7 @@ pub fn Stain.would_take(self, patch: Patch) -> Bool {
 pub fn gather(side: Side, found: Origins) -> List<Stain> {
   // Every drop that has leaked is in exactly one stain, which has no other water.
   claim result.sum(stain => stain.water) == found.leaked.sum()
-  claim are_all_held(result, found.leaked, patch_count)
+  claim are_all_held(result, found.leaked)
   claim every stain in result { stain.side == side and is_made_of(stain, found) }
 
   // Half a meter of roof that has never leaked lies between any two stains, and none within one.
@@ -41,12 +41,10 @@ pub fn gather(side: Side, found: Origins) -> List<Stain> {
   var stains = List<Stain>()
   for patch in 0..patch_count {
     invariant stains.sum(stain => stain.water) == found.leaked[..patch].sum()
-    invariant are_all_held(stains, found.leaked, patch) and are_apart(stains)
     invariant every stain in stains {
       stain.side == side and stain.last < patch and is_made_of(stain, found)
     }
 
-    invariant every stain in stains { is_unbroken(stain, found.leaked) }
     invariant if stains.last() is some(inmost) {
       found.leaked[inmost.first..patch].sum() == inmost.water
     }
@@ -77,10 +75,10 @@ fn stain_under(side: Side, first: Patch, last: Patch, found: Origins) -> Stain {
   Stain { side, first, last, water: found.leaked[first..=last].sum(), moment, melted_by }
 }
 
-// Each of the first `count` patches is in some stain, if it has leaked.
-spec fn are_all_held(stains: [Stain], leaked: [Mass; patch_count], count: Int) -> Bool {
+// Each patch that has leaked is in some stain.
+spec fn are_all_held(stains: [Stain], leaked: [Mass; patch_count]) -> Bool {
   every patch: Patch {
-    if patch < count and leaked[patch] > 0 {
+    if leaked[patch] > 0 {
       any stain in stains { stain.holds(patch) }
     }
   }
