@@ -33,10 +33,11 @@ press the space bar, or hold it to drag.
   either carries on with it.
 - Where stains overlap, a touch finds the one drawn on top. That's an east stain over a west one, and
   on one side the smaller over the larger.
+- **A leak over the overhang counts as indoors,** and as at the wall. So a hole that's chipped in the
+  middle of the dam fills up and stains the ceiling by the wall, and shares that stain with any leak
+  that's less than half a meter in from the wall.
 - **A trace that outlines a patch gives three whole percentages,** which add up to 100: that patch, the
   rest of the attic, and the weather.
-- **A leak over the overhang counts as indoors,** and as at the wall. So a hole that's chipped in the
-  middle of the dam fills up, and adds to the stain there. Half a meter is measured from the wall.
 - **The story only suggests remedies that are left:** insulation if some bay has room for a layer, vents
   if one is shut, and raking if snow lies on a side that's leaking. With none left, it suggests
   chipping the dam.
@@ -80,13 +81,14 @@ These are **proved** too:
   enters. A press on a vent opens or shuts that vent. A press or a drag changes nothing else in the
   house, except that a drag of the thermostat may set it. Nor does a pointer that's been let go, or
   the passing of time. A drag that begins on nothing or on an icicle leaves all that lies on the roof
-  as it was. Working out what's under the pointer is only tested, and so is what the
-  buttons do to the house.
+  as it was. Working out what's under the pointer is only tested, and so is what the buttons do to
+  the house.
 - A replay gives the winter that this house would have had by Monday at 08:00.
 - **Every drop that has leaked is in exactly one stain,** and a stain's water and shares are the sums
-  of what's counted for its own patches. Two stains on a side have at least half a meter between them
-  that has never leaked, and no stain has such a gap within it. That each minute's leak is counted
-  for the right patch is only tested, and so is where a stain is drawn.
+  of what's counted for its own patches, so its trace tells of that water alone. Two stains on a side
+  have at least half a meter between them that has never leaked, and no stain has such a gap within
+  it. That each minute's leak is counted for the right patch is only tested, and so is where a stain
+  is drawn.
 - **A press on a stain traces that stain,** or ends its trace, and a side that hasn't leaked has none to
   press. The warm patch is the bay with the greatest share of the stain, with the neighbors that have
   over three quarters as much. A bay has no share until its heat has melted something just above it,
@@ -95,8 +97,9 @@ These are **proved** too:
 - The story only poses its opening puzzle if there's a stain, and its running remarks never call a
   stained ceiling dry. Apart from that puzzle and a trace, it tells of a leak just when a pond
   stands over the overlap. It only says that the attic is melting snow if some lies on the roof or is
-  falling. When it suggests remedies for a leak, they're just those that are left, and it only says that it's thawing when the air is above freezing. A trace says that insulation is missing just when a bay of its patch has
-  none now. The words for each remark are only tested.
+  falling, and that it's thawing if the air is above freezing. When it suggests remedies for a leak,
+  they're just those that are left. A trace says that insulation is missing just when a bay of its
+  patch has none now. The words for each remark are only tested, and so is when the sun is named.
 
 The proofs stop at the `World`: session.stet, which holds it and passes it the page's events, is only
 tested. They don't say that water runs down the roof, that an icicle grows, that a rake takes any snow
