@@ -12,7 +12,9 @@ ice until it slips under the shingles. It's Monday, and there's a stain on the c
 - **Drag the thermostat** up or down.
 - **Zoom in on an eave** to watch the pond rise past the overlap, and the icicles grow drop by drop.
 - **Replay the week** to go back to the first Monday, and see how the house would have fared if it
-  had always been as you've left it.
+  had always been as you've left it. **Start over** does that with the house as it was found.
+- **Skip to the week's end** to see the bill without waiting, and **Compare** to set your tries side
+  by side.
 
 A day takes a minute, and more weeks of weather follow the first. The buttons under the picture do
 the main chores too. To touch the picture from the keyboard, tab to it, point with the arrow keys, and
@@ -44,9 +46,48 @@ press the space bar, or hold it to drag.
 - **The story only speaks of a thaw when the air is above freezing.** When the sun alone melts the snow's
   top, it says that it's the sun. A leak comes before either.
 - **A pond is measured from the ice that it lies on.** So water can stand 13 cm above the shingles
-  without leaking, and a pond that's over 7.5 cm deep leaks through the ice beneath it.
-- **A reload starts afresh,** from the house as it was found.
+  without leaking, and a pond that's deeper than the overlap leaks through the ice beneath it.
+- **A blow that takes the last ice off a patch cracks its shingles,** however little that ice was. They
+  then overlap by 25 mm in place of 75, until a replay. Nothing else cracks them. The chisel's hint
+  warns of it, and so does the story whenever it suggests chipping.
+- **A close-up's label measures the pond that's furthest over its own patch's overlap,** or else nearest
+  to it. On a roof without cracks, that's the deepest.
+- **A reload starts afresh,** from the house as it was found, and forgets the tries.
 - **A replay goes back to the first week,** whichever week it is.
+
+### The bill
+
+A try runs from Monday 08:00 until the next replay. Each line's whole amount is rounded up to a cent,
+and nothing is refunded. A replay begins a new bill, with the insulation and open vents that the house
+then has.
+
+| Line | Price |
+|-|-|
+| Insulation | $8 a layer in each bay, for the most that it has held in this try, beyond what it had as found |
+| Vents | $40 for each that has been open in this try |
+| Raking | 5¢ a kilogram that she rakes. Snow that slides off is free |
+| Shingles | $10 a cracked patch |
+| Heating | 20¢ a kilowatt-hour lost to the attic since she woke |
+| Ceiling | $5 a liter leaked, including before she woke |
+
+**Heat that comes back down earns nothing,** even against what rises through another part of the
+ceiling in the same minute. The ledger's watts are still the balance of the two.
+
+### Comparing tries
+
+- **A try is recorded at its first 21 midnights.** Day 1 ends at Tuesday 00:00. What she does while
+  the clock stands at a midnight belongs to the next day.
+- **A replay keeps the try that it ends,** unless that never reached a midnight. Tries are numbered
+  from 1, skipping none, and the latest five are kept besides the current one.
+- **The comparison** has "Doing nothing", which is the house as found and has all 21 days, then the
+  kept tries, then the current one. The lowest total on the chosen day is marked cheapest, with any
+  that ties. A try that hasn't reached that day's end has no figures and no mark. The winter goes on
+  while the comparison is open.
+- **A skip goes to the next Monday 00:00 and pauses,** so from one Monday 00:00 it goes a whole week.
+  It first finishes any raking of the whole roof, and ends any trace.
+- **The pace makes no difference to a recorded day,** given the same deeds at the same minutes. Raking
+  the whole roof takes three real seconds, so its strokes land on later minutes in a hurry than in a
+  pause.
 
 ## The rules
 
