@@ -51,7 +51,7 @@ fn pond(half: Roof) -> Label? {
   deepest = half.deepest_pond()
   if deepest < 5 * millimeter { return none }
   patch = try List.filled_by(patch_count, patch => half.account.pond_depth(patch)).find(deepest)
-  overlap = readings.centimeters(heat.depth(slope.shingle_overlap))
+  overlap = readings.centimeters(heat.depth(half.account.overlap(patch)))
   Label {
     name: "pond",
     text: "Pond {readings.centimeters(heat.depth(deepest))}, overlap {overlap}",

@@ -2,7 +2,7 @@
 import ./homeowner { Homeowner }
 import ./labels
 import ./rules/house { House }
-import ./rules/roof { Side }
+import ./rules/roof { Roof, Side }
 import ./rules/slope { patch_count }
 import ./rules/winter { Winter }
 import ./scene/leaks
@@ -30,12 +30,17 @@ fn make(edit season: Winter, cut: Cut) {
   }
 }
 
+fn over_the_overlap(half: Roof, patch: slope.Patch) -> Int {
+  overlap = if half.account.is_cracked[patch] { 2_500_000 } else { 7_500_000 }
+  half.account.pond_depth(patch) - overlap
+}
+
 test "a leak is shown where, and only where, a pond stands over the overlap" (cuts: Cuts) {
   set_time_limit(240s)
   var season = wednesday(), is_any_wet = false
   for cut in cuts { make(edit season, cut) }
   for half in season.roofs {
-    is_wet = List.filled_by(patch_count, patch => half.account.pond_depth(patch) > 7_500_000)
+    is_wet = List.filled_by(patch_count, patch => over_the_overlap(half, patch) > 0)
     for patch, is_seeping in is_wet {
       expect (profile.layers_on(half, patch).leak > 0) == is_seeping
     }

@@ -32,12 +32,17 @@ fn perform(edit season: Winter, deed: Deed) {
   }
 }
 
-// A patch must leak if it was over 75 mm under water, and some ice below it stands as high. No
-// other may. The leak is the last thing in a minute, so it's all that the patch has lost since.
+fn overlap(account: Slope, patch: Patch) -> Int {
+  if account.is_cracked[patch] { 2_500_000 } else { 7_500_000 }
+}
+
+// A patch must leak if it was deeper under water than its overlap, and some ice below it stands as
+// high. No other may. The leak is the last thing in a minute, so it's all that the patch has lost
+// since.
 fn must_leak(account: Slope, patch: Patch, leak: Int) -> Bool {
   covers = account.places[..patch_count]
-  if covers[patch].water + leak <= 7_500_000 { return false }
-  brim = covers[patch].ice + 7_500_000
+  if covers[patch].water + leak <= overlap(account, patch) { return false }
+  brim = covers[patch].ice + overlap(account, patch)
   var is_held = false
   for dam in 0..patch {
     if covers[dam].ice - (patch - dam) * 5_000_000 > brim { is_held = true }
@@ -58,7 +63,7 @@ fn checked_step(edit season: Winter) {
     expect account.leaked - leaked == half.leaking.sum()
     for patch, leak in half.leaking {
       expect (leak > 0) == must_leak(account, patch, leak)
-      expect leak == 0 or account.places[patch].water >= 7_500_000
+      expect leak == 0 or account.places[patch].water >= overlap(account, patch)
     }
   }
 }
@@ -70,6 +75,25 @@ test "the rules hold through any meddling" (deeds: Deeds) {
     perform(edit season, deed)
     checked_step(edit season)
   }
+}
+
+test "the rules hold for two weeks after she has chipped some of a dam bare" {
+  set_time_limit(120s)
+  (from, to) = each((0, 11), (5, 7), (9, 11))
+  var season = Winter(House {}), shallow_leaks = 0
+  for patch in from..=to {
+    while season.chip(:west, patch) > 0 {}
+  }
+
+  for _ in 0..2 * weather.minutes_per_week {
+    checked_step(edit season)
+    half = season.roof(:west)
+    for patch, leak in half.leaking {
+      if leak > 0 and half.account.places[patch].water < 7_000_000 { shallow_leaks += 1 }
+    }
+  }
+
+  expect shallow_leaks > 0
 }
 
 test "the rules hold for six weeks in the worst of houses, and its ice stays in the picture" {

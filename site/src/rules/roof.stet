@@ -199,7 +199,7 @@ pub fn Roof.deepest_pond(self) -> Mass {
 pub fn Roof.leaks_at(self, patch: Patch) -> Bool {
   claim result == laws.is_ponded_too_deep(@account, patch)
 
-  @account.pond_depth(patch) > slope.shingle_overlap
+  @account.pond_depth(patch) > @account.overlap(patch)
 }
 
 // A pond that she has just deepened hasn't leaked yet, so this goes by the stain that it will feed.

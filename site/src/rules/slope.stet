@@ -25,6 +25,7 @@ pub type Slope {
   pub readonly runoff: Mass = 0,
   pub readonly heat_absorbed: Heat = 0,
   pub readonly heat_released: Heat = 0,
+  pub readonly is_cracked: [Bool; patch_count] = [false; patch_count],
 } where places.size == heap + 1
   // All fallen snow remains counted as snow, ice, water or runoff.
   claim @fallen == snow_in(@places) + ice_in(@places) + water_in(@places) + @leaked + @runoff
@@ -44,6 +45,8 @@ pub type Slope {
   claim every method except [warm] { @heat_absorbed == old @heat_absorbed }
   // Only seeping lets water into the house.
   claim every method except [seep] { @leaked == old @leaked }
+  // Only chipping cracks shingles, and nothing mends them.
+  claim every method except [chip] { @is_cracked == old @is_cracked }
   // A patch's water can only freeze, trickle to the next patch, spill over the eave or seep in.
   claim every pub method except [chill, trickle, spill, seep] {
     every patch in 0..patch_count { @places[patch].water >= (old @places)[patch].water }
@@ -161,16 +164,22 @@ pub fn Slope.rake(edit self, patch: Patch, most: Mass) -> Mass {
 }
 
 // Breaks up to `most` of the ice off an icicle or a patch, and returns how much lands on the heap.
+// A blow that takes the last ice off a patch cracks its shingles.
 pub fn Slope.chip(edit self, place: Place, most: Mass) -> Mass {
   require place != heap
   claim result == min((old @places)[place].ice, most)
   claim @places[place].ice == (old @places)[place].ice - result
   claim @places[heap].ice == (old @places)[heap].ice + result
   claim is_only_moved(old self, self) and @runoff == old @runoff
+  claim every patch in 0..patch_count {
+    is_bared = patch == place and 0 < (old @places)[patch].ice <= most
+    @is_cracked[patch] == ((old @is_cracked)[patch] or is_bared)
+  }
 
   chipped = min(@places[place].ice, most)
   @places[place].ice -= chipped
   @places[heap].ice += chipped
+  if place < patch_count and chipped > 0 and @places[place].ice == 0 { @is_cracked[place] = true }
   chipped
 }
 
@@ -181,7 +190,9 @@ pub const millimeter = 100_000
 pub const rise_per_patch = 50 * millimeter
 
 // Water has to stand higher than this to get over the top of a shingle and under the next.
-pub const shingle_overlap = 75 * millimeter
+pub fn Slope.overlap(self, patch: Patch) -> Mass {
+  if @is_cracked[patch] { 25 * millimeter } else { 75 * millimeter }
+}
 
 // Each minute, one part in this many of the water above the overlap seeps in.
 const seep_minutes = 6000
@@ -229,17 +240,17 @@ pub fn Slope.pond_depth(self, patch: Patch) -> Mass {
 
 // Lets a minute's leak through a patch's shingles, and returns how much got in.
 pub fn Slope.seep(edit self, patch: Patch) -> Mass {
-  claim (result > 0) == ((old self).pond_depth(patch) > shingle_overlap)
+  claim (result > 0) == ((old self).pond_depth(patch) > @overlap(patch))
   claim @leaked == old @leaked + result and is_only_taken(old self, self, patch, result)
   claim @fallen == old @fallen and ice_in(@places) == ice_in(old @places)
 
   // A leak never drains its pond below the overlap, and a roof with no dam never leaks.
-  claim if result > 0 { @places[patch].water >= shingle_overlap }
+  claim if result > 0 { @places[patch].water >= @overlap(patch) }
   claim if result > 0 {
-    any dam in 0..patch { (old @places)[dam].ice > shingle_overlap }
+    any dam in 0..patch { (old @places)[dam].ice > @overlap(patch) }
   }
 
-  excess = @pond_depth(patch) - shingle_overlap
+  excess = @pond_depth(patch) - @overlap(patch)
   if excess <= 0 { return 0 }
   leak = excess.ceil_div(seep_minutes)
   @places[patch].water -= leak

@@ -62,3 +62,38 @@ test "deep water doesn't leak if the dam is too low to hold it" {
   add_water(edit slope, 0, 300 * millimeter)
   expect (slope.seep(6), slope.seep(0)) == (0, 0)
 }
+
+// The same dam, once a milligram of ice has been chipped off patch 6.
+fn dammed_and_cracked(height: Mass) -> Slope {
+  var slope = dammed(height)
+  add_water(edit slope, 6, 1)
+  _ = slope.chill(6, melting_heat)
+  _ = slope.chip(6, millimeter)
+  slope
+}
+
+test "cracked shingles keep out 25 mm and no more, and their neighbors still keep out 75" {
+  var slope = dammed_and_cracked(200 * millimeter)
+  add_water(edit slope, 6, 25 * millimeter)
+  add_water(edit slope, 7, 75 * millimeter)
+  expect (slope.seep(6), slope.seep(7)) == (0, 0)
+  add_water(edit slope, 6, 1)
+  expect slope.seep(6) == 1
+}
+
+test "only the blow that takes a patch's last ice cracks it, and new ice doesn't mend it" {
+  var slope = dammed(10 * millimeter)
+  _ = slope.chip(5, 60 * millimeter - 1)
+  _ = slope.chip(6, 50 * millimeter)
+  expect not slope.is_cracked.has(true)
+  _ = slope.chip(5, 1)
+  add_water(edit slope, 5, millimeter)
+  _ = slope.chill(5, millimeter * melting_heat)
+  expect slope.is_cracked[5] and slope.is_cracked.count(is_cracked => is_cracked) == 1
+}
+
+test "ice that melts away cracks nothing" {
+  var slope = dammed(10 * millimeter)
+  _ = slope.warm(5, 60 * millimeter * melting_heat, :below)
+  expect slope.ice() == 0 and not slope.is_cracked.has(true)
+}

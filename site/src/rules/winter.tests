@@ -93,7 +93,7 @@ test "a pond in a hole in the dam keeps its water until it leaks, and adds to th
     through_overhang += winter.roof(:west).leaking[..overhang_patches].sum()
   }
 
-  expect (liters(winter.roof(:west).account.leaked), liters(through_overhang)) == ("7.00", "0.96")
+  expect (liters(winter.roof(:west).account.leaked), liters(through_overhang)) == ("10.75", "4.72")
   expect room.blot_of(only_stain(winter, :west)).center.x == -room.farthest_stain_x
 }
 

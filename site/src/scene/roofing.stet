@@ -87,7 +87,7 @@ fn glitter(at: Vec2, stage: Stage) -> Rgb {
 // How high the water may stand before it gets under the shingles. Like a pond's depth, that's
 // measured from whatever the water lies on.
 fn overlap_y(x: F32, here: Layers) -> F32 {
-  roof_y(x) + here.ice + heat.depth(slope.shingle_overlap)
+  roof_y(x) + here.ice + heat.depth(75 * slope.millimeter)
 }
 
 fn with_pond(under: Rgba, at: Vec2, here: Layers, level: F32, stage: Stage) -> Rgba {
