@@ -4,7 +4,7 @@
 html, body { margin: 0; background: #0d1526; }
 main { display: grid; grid-template-rows: minmax(0, 1fr) auto; height: 100dvh; }
 
-.picture { position: relative; overflow: hidden; }
+.picture { position: relative; overflow: hidden; container-type: inline-size; }
 canvas { position: absolute; inset: 0; width: 100%; height: 100%; touch-action: none; }
 .no-gpu { position: absolute; inset: 45% 1rem auto; text-align: center; }
 canvas.touchable { cursor: pointer; }
@@ -19,8 +19,10 @@ canvas:not(:focus-visible) ~ .keys { display: none; }
   position: absolute; width: 0.9rem; height: 0.9rem; translate: -50% -50%; border: 2px solid #ffd24a;
   border-radius: 50%; box-shadow: 0 0 0 2px #0d1526; pointer-events: none;
 }
+/* It's centered over the pointer, as far as it can be without leaving the picture. */
 .hint {
-  position: absolute; margin: 0; padding: 0.15rem 0.6rem; translate: -50% -2.6rem;
+  position: absolute; left: 0; margin: 0; padding: 0.15rem 0.6rem;
+  translate: clamp(0px, var(--x) - 50%, 100cqw - 100%) -2.6rem;
   border-radius: 1rem; background: rgb(13 21 38 / 0.85); color: white;
   font-size: 0.85rem; white-space: nowrap; pointer-events: none;
 }

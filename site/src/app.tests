@@ -173,6 +173,34 @@ test "raked snow tumbles off the roof, and makes a heap under the eave" {
   expect looking.is_snow(looking.on_roof(tab, 2.9, 0.2))
 }
 
+fn is_crack(seen: TestColor) -> Bool { seen.r > 190 and seen.g < 80 and seen.b < 130 }
+
+// Counts the red points on a line through the roof's boards, over a stretch of the west overhang.
+fn cracks_seen(tab: BrowserTab, from: F64, to: F64) -> Int {
+  [0.02, 0.05, 0.09].sum(depth => {
+    (from_y, to_y) = (5.24 + from / 2.0 - depth, 5.24 + to / 2.0 - depth)
+    looking.count_along(tab, (from, from_y), (to, to_y), is_crack)
+  })
+}
+
+test "cracks show where she has chipped the roof bare, even under new ice, until a replay" {
+  set_time_limit(480s)
+  tab = looking.open()
+  tab.click("Pause")
+  expect cracks_seen(tab, -4.1, -3.8) == 0
+  for _ in 0..5 {
+    looking.touch(tab, -3.95, 3.275)
+  }
+
+  looking.hurry(tab, 48)
+  expect looking.is_ice(looking.on_roof(tab, -4.05, 0.03))
+  expect cracks_seen(tab, -4.1, -3.8) > 2 and cracks_seen(tab, -4.55, -4.2) == 0
+
+  tab.click("Replay the week")
+  looking.skip(tab, 250ms)
+  expect cracks_seen(tab, -4.1, -3.8) == 0
+}
+
 fn is_gold(seen: TestColor) -> Bool { seen.r > 230 and seen.g > 190 and seen.b < 130 }
 
 // Whether a gold outline runs up through the attic near `x`.
@@ -407,7 +435,7 @@ test "the keyboard can chip the dam that the story tells her to" {
   tab.press_in(css("canvas"), "left")
   press_often(tab, "left", 34)
   press_often(tab, "up", 7)
-  expect tab.texts(css(".hint")) == ["Chip the ice"]
+  expect tab.texts(css(".hint")) == ["Chip the ice. Baring the shingles cracks them"]
   tab.key_down("space")
   press_often(tab, "left", 8)
   press_often(tab, "right", 12)
@@ -453,7 +481,7 @@ test "the arrow keys reach every kind of thing that can be touched" {
 
   expect hints.keys().sorted() == [
     "21 °C. Drag up or down",
-    "Chip the ice",
+    "Chip the ice. Baring the shingles cracks them",
     "Lay insulation",
     "Open this vent",
     "Rake the snow",
@@ -574,4 +602,17 @@ test "a second finger doesn't drag the first one's rake across the roof" {
   expect not looking.is_snow(looking.on_roof(tab, -4.2, 0.45))
   expect looking.is_snow(looking.on_roof(tab, -2.9, 0.2))
     and looking.is_snow(looking.on_roof(tab, 4.2, 0.4))
+}
+
+test "on a phone, the chisel's warning stays inside the picture" {
+  set_time_limit(240s)
+  tab = open_panels()
+  tab.resize(390, 800)
+  tab.click("Pause")
+  tab.focus(css("canvas"))
+  press_often(tab, each("left", "right"), 35)
+  press_often(tab, "up", 7)
+  expect tab.has_text(css(".hint"), "cracks")
+  hint = tab.bounding_box(css(".hint"))
+  expect hint.x >= 0.0 and hint.x + hint.width <= 390.0
 }

@@ -1,5 +1,7 @@
 // The homeowner, who goes wherever the viewer is working, and otherwise keeps an eye on the leak.
 import shading { Vec2, clamp, saturate, sign, vec2 }
+import ./rules/roof { Roof }
+import ./rules/slope { patch_count }
 import ./rules/winter { Winter }
 import ./scene/furniture
 import ./scene/loft
@@ -48,9 +50,13 @@ pub fn Homeowner.attend(edit self, target: Target, x: F32) {
   @errand_seconds = lingering_seconds
 }
 
+fn greatest_excess(half: Roof) -> Int {
+  List.filled_by(patch_count, patch => half.excess(patch)).max() else panic("a roof has patches")
+}
+
 fn Homeowner.wanted(self, season: Winter) -> Chore {
   if @errand_seconds > 0 { return @errand }
-  worst = season.roofs.max_by(half => half.deepest_pond()) else return :resting
+  worst = season.roofs.max_by(greatest_excess) else return :resting
   stain = worst.stains().first_where(stain => worst.drips_from(stain)) else return :resting
   :wondering(room.blot_of(stain).center.x)
 }

@@ -22,3 +22,18 @@ test "with no leak to watch, she walks to the sofa" {
   watch(edit owner, season, 10)
   expect owner.chore == :resting and owner.heading() == 0
 }
+
+test "she watches a shallow leak through a crack, though the other side's pond is deeper" {
+  var season = Winter(House {}), owner = Homeowner()
+  for _ in 0..2 {
+    for patch in 0..=10 { _ = season.chip(:west, patch) }
+  }
+
+  // The water that's left stands in a hole that she has chipped right down to the shingles.
+  while season.chip(:west, 10) > 0 {}
+  while not season.roof(:west).is_leaking() { season.step() }
+  (west, east) = (season.roof(:west), season.roof(:east))
+  expect west.deepest_pond() < east.deepest_pond() and not east.is_leaking()
+  watch(edit owner, season, 30)
+  expect owner.chore is :wondering(x) and x < 0
+}

@@ -47,15 +47,17 @@ fn dam(half: Roof) -> Label? {
   }
 }
 
+// A shallow pond on cracked shingles may matter more than a deep one beside it.
 fn pond(half: Roof) -> Label? {
-  deepest = half.deepest_pond()
-  if deepest < 5 * millimeter { return none }
-  patch = try List.filled_by(patch_count, patch => half.account.pond_depth(patch)).find(deepest)
+  depths = List.filled_by(patch_count, patch => half.account.pond_depth(patch))
+  ponded =
+    List.filled_by(patch_count, patch => patch).filter(patch => depths[patch] >= 5 * millimeter)
+  patch = try ponded.max_by(other => half.excess(other))
   overlap = readings.centimeters(heat.depth(half.account.overlap(patch)))
   Label {
     name: "pond",
-    text: "Pond {readings.centimeters(heat.depth(deepest))}, overlap {overlap}",
-    at: on_roof(half.side, patch, heat.depth(half.account.places[patch].ice + deepest)),
+    text: "Pond {readings.centimeters(heat.depth(depths[patch]))}, overlap {overlap}",
+    at: on_roof(half.side, patch, heat.depth(half.account.places[patch].ice + depths[patch])),
     is_alarming: half.is_leaking(),
   }
 }

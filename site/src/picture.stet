@@ -3,6 +3,7 @@ import browser
 import graphics as g
 import shading { black }
 import ./rules/weather { minutes_per_day }
+import ./scene/cracks
 import ./scene/eaves
 import ./scene/figure
 import ./scene/flakes
@@ -30,6 +31,7 @@ pub fn draw(shown: World, canvas: HTMLCanvasElement) {
     flakes.draw(edit pass, stage)
     draw_house(edit pass, shown, stage)
     roofing.draw(edit pass, Profile(shown.winter), stage)
+    for half in shown.winter.roofs { shapes.draw(edit pass, cracks.of(half), :glowing, stage) }
     draw_eaves(edit pass, shown, stage)
     shapes.draw(edit pass, vents.hardware(shown.winter.home), :outdoors, stage)
     shapes.draw(edit pass, vents.drafts(shown.winter.home, stage.time), :glowing, stage)

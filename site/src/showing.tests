@@ -84,7 +84,14 @@ test "the labels for a dam and a pond each point at the thing that they measure"
       expect side == half.side
       if label.name == "dam" { expect 0 < height < ice and ice >= half.dam_height() / 2 }
       if label.name == "pond" {
-        expect height > ice and half.account.pond_depth(patch) == half.deepest_pond()
+        expect height > ice and label.is_alarming == (over_the_overlap(half, patch) > 0)
+        expect label.text.ends_with(
+          if half.account.is_cracked[patch] { "2.5 cm" } else { "7.5 cm" }
+        )
+        for other in 0..patch_count {
+          if half.account.pond_depth(other) < 500_000 { continue }
+          expect over_the_overlap(half, other) <= over_the_overlap(half, patch)
+        }
       }
     }
   }

@@ -160,7 +160,7 @@ fn words(said: Remark) -> Text {
     }
     :weather_alone => "The weather alone melted this stain's water."
     :getting_in(remedies) => "The pond behind the ice stands higher than the shingles overlap, so it's getting in. {suggest(remedies)}"
-    :still_ponded => "The dam is still holding a pond above the shingles' overlap. Drag across the ice to chip a way out for it."
+    :still_ponded => "The dam is still holding a pond above the shingles' overlap. Drag across the ice to chip a way out for it, but not down to the shingles, or they'll crack."
     :thawing => "It's thawing. Any snow melts from above, and any icicles drip away."
     :sunlit => "The air is freezing, but the sun melts the top of any snow."
     :ponding =>

@@ -105,6 +105,7 @@ test "a leak's story suggests each remedy that's left, and none that's used up" 
       suggested = ["insulation", "vent", "rake"].map(word => said.contains(word))
       expect suggested == [thin < 12 and is_melting_snow, shut < 3 and is_melting_snow, can_rake]
       expect said.contains("chip") == not suggested.has(true)
+      expect said.contains("crack") == said.contains("chip")
     }
   }
 }

@@ -195,11 +195,16 @@ pub fn Roof.deepest_pond(self) -> Mass {
   List.filled_by(patch_count, patch => @account.pond_depth(patch)).max() else 0
 }
 
+// How far a patch's pond stands over its own shingles' overlap. It's negative if it's under.
+pub fn Roof.excess(self, patch: Patch) -> Int {
+  @account.pond_depth(patch) - @account.overlap(patch)
+}
+
 // This goes by the pond as it stands, since its dam may have been chipped since the last minute.
 pub fn Roof.leaks_at(self, patch: Patch) -> Bool {
   claim result == laws.is_ponded_too_deep(@account, patch)
 
-  @account.pond_depth(patch) > @account.overlap(patch)
+  @excess(patch) > 0
 }
 
 // A pond that she has just deepened hasn't leaked yet, so this goes by the stain that it will feed.

@@ -1,5 +1,5 @@
 // What lies on the roof from one eave to the other, in meters, as the shaders need it.
-import shading { floor, saturate, sqrt }
+import shading { floor, mix, saturate, sqrt }
 import ../rules/heat
 import ../rules/roof { Roof, Side }
 import ../rules/slope { Patch, millimeter, patch_count }
@@ -15,7 +15,11 @@ pub data Layers { ice: F32, snow: F32, blanket: F32, flow: F32, melt: F32, leak:
 pub Layers is vector
 
 // A pond's level is a height above the ground, and is 0 where there's no pond.
-pub data Profile { layers: [Layers; sample_count], pond_levels: [F32; sample_count] }
+pub data Profile {
+  layers: [Layers; sample_count],
+  pond_levels: [F32; sample_count],
+  overlaps: [F32; sample_count],
+}
 
 // Where the middle of a patch is.
 pub fn patch_x(side: Side, patch: Patch) -> F32 {
@@ -36,12 +40,18 @@ pub fn patch_at(x: F32) -> (Side, Patch) {
 
 pub fn Profile.new(season: Winter) -> Profile {
   bare = Layers { ice: 0, snow: 0, blanket: 0, flow: 0, melt: 0, leak: 0 }
-  var profile = Profile { layers: [bare; sample_count], pond_levels: [0.0; sample_count] }
+  var profile = Profile {
+    layers: [bare; sample_count],
+    pond_levels: [0.0; sample_count],
+    overlaps: [0.0; sample_count],
+  }
+
   for half in season.roofs {
     for patch in 0..patch_count {
       index = if half.side is :west { patch } else { sample_count - 1 - patch }
       profile.layers[index] = layers_on(half, patch)
       profile.pond_levels[index] = pond_level(half, patch)
+      profile.overlaps[index] = heat.depth(half.account.overlap(patch))
     }
   }
 
@@ -83,4 +93,10 @@ pub fn Profile.at(self, x: F32) -> Layers {
 pub fn Profile.pond_level_at(self, x: F32) -> F32 {
   position = (x + eave_x) / patch_width
   max(@pond_levels[index_of(position - 0.5)], @pond_levels[index_of(position + 0.5)])
+}
+
+// This runs straight from one patch's middle to the next, since a curve would miss a single crack.
+pub fn Profile.overlap_at(self, x: F32) -> F32 {
+  position = (x + eave_x) / patch_width - 0.5
+  mix(@overlaps[index_of(position)], @overlaps[index_of(position + 1)], position - floor(position))
 }

@@ -4,8 +4,6 @@ import shading {
   Rgb, Rgba, Vec2, abs, exp, floor, fract, noise, rgb, saturate, sin, smoothstep, sqrt, srgb,
   transparent, vec2, white,
 }
-import ../rules/heat
-import ../rules/slope
 import ./land { snow_shade, snow_white }
 import ./paint { over }
 import ./plan { eave_x, roof_y }
@@ -46,7 +44,7 @@ fn color_at(at: Vec2, section: Profile, stage: Stage) -> Rgba {
   here = section.at(at.x)
   level = section.pond_level_at(at.x)
   var color = with_snow(transparent, at, here, stage)
-  color = with_pond(color, at, here, level, stage)
+  color = with_pond(color, at, overlap_y(at.x, here, section), level, stage)
   color = with_ice(color, at, here, stage)
   color = with_deck(color, at, here, stage)
   with_trickle(color, at, here, level, stage)
@@ -86,16 +84,16 @@ fn glitter(at: Vec2, stage: Stage) -> Rgb {
 
 // How high the water may stand before it gets under the shingles. Like a pond's depth, that's
 // measured from whatever the water lies on.
-fn overlap_y(x: F32, here: Layers) -> F32 {
-  roof_y(x) + here.ice + heat.depth(75 * slope.millimeter)
+fn overlap_y(x: F32, here: Layers, section: Profile) -> F32 {
+  roof_y(x) + here.ice + section.overlap_at(x)
 }
 
-fn with_pond(under: Rgba, at: Vec2, here: Layers, level: F32, stage: Stage) -> Rgba {
+fn with_pond(under: Rgba, at: Vec2, line_y: F32, level: F32, stage: Stage) -> Rgba {
   depth = level - at.y
   ripples = noise(vec2(at.x * 14 + stage.time * 0.6, at.y * 40 - stage.time * 0.8))
   body = water.mix(bright_water, exp(-max(depth, 0) * 26) * 0.6 + ripples * 0.12)
 
-  overlap = at.y - overlap_y(at.x, here)
+  overlap = at.y - line_y
   dashes = stage.line(overlap, 0.006) * smoothstep(0.014, 0.01, paint.from_nearest(at.x, 0.045))
   color = body.mix(rgb(1, 0.85, 0.3), dashes).mix(white, stage.line(depth, 0.008) * 0.7)
   over(under, color * light(stage).mix(white, 0.5), stage.cover(max(-depth, roof_y(at.x) - at.y)))
