@@ -188,9 +188,7 @@ test "cracks show where she has chipped the roof bare, even under new ice, until
   tab = looking.open()
   tab.click("Pause")
   expect cracks_seen(tab, -4.1, -3.8) == 0
-  for _ in 0..5 {
-    looking.touch(tab, -3.95, 3.275)
-  }
+  for _ in 0..5 { looking.touch(tab, -3.95, 3.275) }
 
   looking.hurry(tab, 48)
   expect looking.is_ice(looking.on_roof(tab, -4.05, 0.03))

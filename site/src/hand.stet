@@ -29,8 +29,8 @@ pub fn press(edit season: Winter, edit falling: Debris, point: Vec2) -> Grip {
 
   target = targets.at(season, point)
   match target {
-    :bay(bay) => season.home.lay_insulation(bay)
-    :vent(vent) => season.home.toggle(vent)
+    :bay(bay) => season.lay_insulation(bay)
+    :vent(vent) => season.toggle(vent)
     :snow => rake(edit season, edit falling, point.x, point.x)
     :dam => chip(edit season, edit falling, point.x, point.x)
     :icicle => snap(edit season, edit falling, point, point)
@@ -49,7 +49,7 @@ pub fn Grip.drag(edit self, edit season: Winter, edit falling: Debris, to: Vec2)
     :bay(_) => unroll_insulation(edit season, @at.x, to.x)
     :thermostat => {
       setting = F32(@first_setting) + (to.y - @start.y) * degrees_per_meter
-      season.home.thermostat = setting.round().to_int_clamped(house.coolest, house.warmest)
+      season.set_thermostat(setting.round().to_int_clamped(house.coolest, house.warmest))
     }
     :snow => rake(edit season, edit falling, @at.x, to.x)
     :dam if profile.patch_at(to.x) != profile.patch_at(@at.x) =>
@@ -124,7 +124,7 @@ spec fn is_toggled(before: House, after: House, vent: house.Vent) -> Bool {
 fn unroll_insulation(edit season: Winter, from_x: F32, to_x: F32) {
   (from, to) = (loft.bay_at(from_x), loft.bay_at(to_x))
   for bay in min(from, to)..=max(from, to) {
-    if bay != from { season.home.lay_insulation(bay) }
+    if bay != from { season.lay_insulation(bay) }
   }
 }
 

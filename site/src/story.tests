@@ -95,12 +95,13 @@ test "a leak's story suggests each remedy that's left, and none that's used up" 
   // Bay 12 and vent 3 stand for none.
   for thin in 0..=12 {
     for shut in 0..=3 {
-      var season = copy leaking
+      var season = copy leaking, home = House {}
       for bay in 0..12 {
-        season.home.insulation[bay] = if bay == thin { 2 } else { 3 }
+        home.insulation[bay] = if bay == thin { 2 } else { 3 }
       }
 
-      for vent in 0..3 { season.home.is_open[vent] = vent != shut }
+      for vent in 0..3 { home.is_open[vent] = vent != shut }
+      winter.refit(edit season, home)
       said = words(advice(season)).lower_ascii()
       suggested = ["insulation", "vent", "rake"].map(word => said.contains(word))
       expect suggested == [thin < 12 and is_melting_snow, shut < 3 and is_melting_snow, can_rake]

@@ -159,19 +159,19 @@ pub fn World.hint(self) -> Text? {
 // ## Chores for the whole house
 
 pub fn World.insulate(edit self) {
-  for bay in 0..bay_count { @winter.home.lay_insulation(bay) }
+  for bay in 0..bay_count { @winter.lay_insulation(bay) }
   @owner.attend(:bay(0), -1)
 }
 
 pub fn World.strip(edit self) {
-  for bay in 0..bay_count { @winter.home.lift_insulation(bay) }
+  for bay in 0..bay_count { @winter.lift_insulation(bay) }
   @owner.attend(:bay(0), 1)
 }
 
-pub fn World.toggle(edit self, vent: Vent) { @winter.home.toggle(vent) }
+pub fn World.toggle(edit self, vent: Vent) { @winter.toggle(vent) }
 
 pub fn World.set_thermostat(edit self, setting: Thermostat) {
-  @winter.home.thermostat = setting
+  @winter.set_thermostat(setting)
   @owner.attend(:thermostat, 0)
 }
 

@@ -1,4 +1,5 @@
 import shading { vec2 }
+import ./rules/bill
 import ./rules/slope
 import ./scene/room
 
@@ -209,10 +210,21 @@ test "any moves of the pointer leave the ledger whole, and only time changes its
   world.aspect = if is_tall { 0.8 } else { 2.2 }
   for move in moves {
     (minute, before) = (world.winter.minute, world.winter.tally())
+    owed = bill.lines(world.winter.bill())
     make(edit world, move)
+    for line, amount in bill.lines(world.winter.bill()) { expect amount >= owed[line] }
     _ = world.hint()
     after = world.winter.tally()
     expect after.snow + after.ice + after.water + after.runoff == after.fallen
     expect after == before or (move is :run(_, _) and world.winter.minute > minute)
   }
+}
+
+test "a drag's insulation and a touch's vent are paid for" {
+  var world = World()
+  world.press(world.in_picture(vec2(-2.1, 3)))
+  world.point(world.in_picture(vec2(-0.9, 3)))
+  world.release()
+  for _ in 0..2 { touch(edit world, vec2(0, 5.8)) }
+  expect bill.lines(world.winter.bill()) == [2400, 4000, 0, 0, 0, 46]
 }

@@ -1,7 +1,9 @@
 // The air in the attic, which the rooms warm through the ceiling, and the roof and vents cool.
 // Conductances are in watts per square meter per degree. They're about three times a real house's,
 // so that a week is enough to see a whole winter's trouble.
+import ./heat
 import ./house { Bay, House, Layers, bay_count }
+import ./parcel { Heat }
 
 // The attic is a row of columns from west to east, each under one patch of the roof.
 pub const columns_per_bay = 6
@@ -49,4 +51,12 @@ pub fn Attic.step(edit self, home: House, outside: F32, deck: [F32; column_count
 // The watts that rise through a square meter of ceiling under this column.
 pub fn Attic.heat_loss(self, home: House, column: Column) -> F32 {
   ceiling_conductance(home.insulation[bay_of(column)]) * (F32(home.thermostat) - @air[column])
+}
+
+// The heat that rises through the whole ceiling in a minute, of which each column has a tenth of a
+// square meter. Any that comes back down isn't taken off it.
+pub fn Attic.heat_risen(self, home: House) -> Heat {
+  var watts: F32 = 0
+  for column in 0..column_count { watts += max(@heat_loss(home, column), 0) }
+  heat.in_a_minute(watts)
 }

@@ -19,7 +19,7 @@ pub table Vent | label: Str {
 // Somebody once moved the insulation to wire a lamp, and the hatch never had any.
 pub const lamp_bay = 3
 pub const hatch_bay = 8
-const as_found: [Layers; bay_count] = [1, 1, 0, 0, 1, 1, 1, 1, 0, 1, 1, 1]
+pub const as_found: [Layers; bay_count] = [1, 1, 0, 0, 1, 1, 1, 1, 0, 1, 1, 1]
 
 pub data House {
   insulation: [Layers; bay_count] = as_found,

@@ -34,7 +34,8 @@ spec fn overlap(account: Slope, patch: Patch) -> Int {
 // on. Each patch is 50 mm above the last.
 pub spec fn is_dammed(account: Slope, patch: Patch) -> Bool {
   any dam in 0..patch {
-    account.places[dam].ice - (patch - dam) * 5_000_000 > account.places[patch].ice + overlap(account, patch)
+    account.places[dam].ice - (patch - dam) * 5_000_000
+      > account.places[patch].ice + overlap(account, patch)
   }
 }
 
@@ -45,7 +46,8 @@ pub spec fn is_ponded_too_deep(account: Slope, patch: Patch) -> Bool {
 
 // The patch has leaked if, and only if, its water stood ponded that deep before it did.
 pub spec fn leaks_rightly(after: Slope, patch: Patch, leak: Mass) -> Bool {
-  (leak > 0) == (is_dammed(after, patch) and after.places[patch].water + leak > overlap(after, patch))
+  (leak > 0)
+    == (is_dammed(after, patch) and after.places[patch].water + leak > overlap(after, patch))
 }
 
 // A minute has gone by, in which `snow` fell on each patch, and each let in its part of `leaks`.

@@ -22,10 +22,10 @@ type Deeds = List<Deed> where it.size <= 16
 fn perform(edit season: Winter, deed: Deed) {
   match deed {
     :wait(hours) => for _ in 0..hours * 60 { checked_step(edit season) }
-    :lay(bay) => season.home.lay_insulation(bay)
-    :lift(bay) => season.home.lift_insulation(bay)
-    :toggle(vent) => season.home.toggle(vent)
-    :set(setting) => season.home.thermostat = setting
+    :lay(bay) => season.lay_insulation(bay)
+    :lift(bay) => season.lift_insulation(bay)
+    :toggle(vent) => season.toggle(vent)
+    :set(setting) => season.set_thermostat(setting)
     :rake(side, patch) => _ = season.rake(side, patch)
     :chip(side, patch) => _ = season.chip(side, patch)
     :snap(side, icicle) => _ = season.snap(side, icicle)

@@ -185,6 +185,8 @@ pub fn Roof.stains(self) -> List<Stain> {
   stains.gather(@side, @origins)
 }
 
+pub fn Roof.crack_count(self) -> Size { @account.is_cracked.count(is_cracked => is_cracked) }
+
 // The greatest thickness of ice, in meters.
 pub fn Roof.dam_height(self) -> F32 {
   heat.depth(@account.places[..patch_count].map(cover => cover.ice).max() else 0)

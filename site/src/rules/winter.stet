@@ -1,6 +1,7 @@
 // The whole simulation: a house, its attic and its roof, going through the weather by minutes.
 import ./attic { Attic, column_count }
-import ./house { House }
+import ./bill { Bill, Meter }
+import ./house { Bay, House, Thermostat, Vent }
 import ./icicles { Fall }
 import ./laws
 import ./parcel { Mass }
@@ -9,8 +10,10 @@ import ./slope { Icicle, Patch, overhang_patches, patch_count }
 import ./tally { Tally }
 import ./weather { Weather }
 
+// The house can only be changed through these methods, so that the meter misses nothing.
 pub type Winter {
-  pub home: House,
+  pub readonly home: House,
+  pub readonly meter: Meter,
   pub readonly minute: Int = weather.first_minute,
   pub readonly loft: Attic = Attic(),
   pub readonly roofs: [Roof; 2] = [Roof(:west), Roof(:east)],
@@ -60,7 +63,7 @@ const waking_minute = 8 * 60
 pub fn Winter.new(home: House) -> Winter {
   claim result.minute == 8 * 60 and result.home == home
 
-  var winter = Winter { home }
+  var winter = Winter { home, meter: Meter(home) }
   while winter.minute < waking_minute { winter.step() }
   winter
 }
@@ -92,7 +95,29 @@ pub fn Winter.heat_loss(self) -> F32 {
   List.filled_by(column_count, column => @loft.heat_loss(@home, column)).sum() / 10
 }
 
-pub fn Winter.rake(edit self, side: Side, patch: Patch) -> Mass { @roofs[Int(side)].rake(patch) }
+pub fn Winter.bill(self) -> Bill {
+  Bill(@meter, @roof(:west).crack_count() + @roof(:east).crack_count(), @leaked())
+}
+
+pub fn Winter.lay_insulation(edit self, bay: Bay) {
+  @home.lay_insulation(bay)
+  @meter.note_house(@home)
+}
+
+pub fn Winter.lift_insulation(edit self, bay: Bay) { @home.lift_insulation(bay) }
+
+pub fn Winter.toggle(edit self, vent: Vent) {
+  @home.toggle(vent)
+  @meter.note_house(@home)
+}
+
+pub fn Winter.set_thermostat(edit self, setting: Thermostat) { @home.thermostat = setting }
+
+pub fn Winter.rake(edit self, side: Side, patch: Patch) -> Mass {
+  raked = @roofs[Int(side)].rake(patch)
+  @meter.add_raked(raked)
+  raked
+}
 
 pub fn Winter.chip(edit self, side: Side, patch: Patch) -> Mass { @roofs[Int(side)].chip(patch) }
 
@@ -105,6 +130,7 @@ pub fn Winter.step(edit self) {
   sky = @sky()
   @loft.step(@home, sky.air, @deck())
   for edit half in @roofs { half.step(sky, @loft) }
+  if @minute >= waking_minute { @meter.add_heat(@loft.heat_risen(@home)) }
   @minute += 1
 }
 

@@ -3,7 +3,13 @@ import ./slope { millimeter }
 import ./stains { Stain }
 
 // The winter at its very first minute, with a bare roof.
-pub fn before_the_storm(home: House) -> Winter { Winter { home } }
+pub fn before_the_storm(home: House) -> Winter { Winter { home, meter: Meter(home) } }
+
+// Changes the whole house at once.
+pub fn refit(edit winter: Winter, home: House) {
+  winter.home = home
+  winter.meter.note_house(home)
+}
 
 pub fn run_for(edit winter: Winter, hours: Int) {
   for _ in 0..hours * 60 { winter.step() }
@@ -17,7 +23,7 @@ pub const bare_in_the_middle = House {
 // Five weeks after she has made the house so on Monday, new dams have leaked halfway up the roof.
 pub fn with_a_bare_middle() -> Winter {
   var winter = Winter(House {})
-  winter.home = bare_in_the_middle
+  refit(edit winter, bare_in_the_middle)
   run_for(edit winter, 35 * 24)
   winter
 }
@@ -26,14 +32,10 @@ pub fn with_a_bare_middle() -> Winter {
 // and the leaks by the wall are within two days of growing up to the others.
 pub fn with_stains_about_to_meet() -> Winter {
   var winter = Winter(House {})
-  winter.home = House {
-    insulation: [3, 3, 0, 0, 0, 0, 0, 0, 0, 0, 3, 3],
-    is_open: [true; 3],
-    thermostat: 26,
-  }
-
+  insulation: [house.Layers; _] = [3, 3, 0, 0, 0, 0, 0, 0, 0, 0, 3, 3]
+  refit(edit winter, House { insulation, is_open: [true; 3], thermostat: 26 })
   run_for(edit winter, 35 * 24)
-  winter.home = House { insulation: [0; house.bay_count], thermostat: 26 }
+  refit(edit winter, House { insulation: [0; house.bay_count], thermostat: 26 })
   run_for(edit winter, 6 * 24)
   expect winter.roof(:west).stains().size == 2
   winter
@@ -94,6 +96,7 @@ test "a pond in a hole in the dam keeps its water until it leaks, and adds to th
   }
 
   expect (liters(winter.roof(:west).account.leaked), liters(through_overhang)) == ("10.75", "4.72")
+  expect winter.bill().shingles == 3000
   expect room.blot_of(only_stain(winter, :west)).center.x == -room.farthest_stain_x
 }
 

@@ -17,12 +17,13 @@ fn over_the_line(section: Profile, side: Side) -> F32 {
 test "water is only drawn over the dashed line where the roof leaks, and a deep pond always is" {
   set_time_limit(120s)
   var season = Winter(House {}), dry_ponds = 0, deep_ponds = 0
-  season.home = each(
+  home = each(
     House {},
     House { insulation: [3; house.bay_count] },
     House { insulation: [0; house.bay_count], thermostat: 26 },
   )
 
+  winter.refit(edit season, home)
   for _ in 0..14 * 24 {
     section = Profile(season)
     for half in season.roofs {

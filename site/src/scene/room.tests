@@ -55,11 +55,12 @@ test "wherever the leaks move to, the ceiling stays stained under all of them" {
   set_time_limit(240s)
   bare = each(0..6)
   var season = Winter(House {}), wet: List<Vec2> = [ceiling_under(:west, 11)]
-  season.home = House { is_open: [true, true, true], thermostat: 26 }
+  var home = House { is_open: [true, true, true], thermostat: 26 }
   for bay in 0..12 {
-    season.home.insulation[bay] = if bare <= bay < 12 - bare { 0 } else { 3 }
+    home.insulation[bay] = if bare <= bay < 12 - bare { 0 } else { 3 }
   }
 
+  winter.refit(edit season, home)
   for _ in 0..20 * 7 * 24 {
     winter.run_for(edit season, 1)
     for half in season.roofs {
