@@ -40,7 +40,7 @@ canvas:not(:focus-visible) ~ .keys { display: none; }
 .viewpoints { position: absolute; bottom: 0.4rem; left: 50%; translate: -50%; white-space: nowrap; }
 
 .dock {
-  display: flex; flex-wrap: wrap; justify-content: center; align-items: center; gap: 0.6rem 1.5rem;
+  display: flex; flex-wrap: wrap; justify-content: center; align-items: center; gap: 0.4rem 1.5rem;
   box-sizing: border-box; min-height: 5.5rem; padding: 0.5rem 1rem; background: #0d1526;
 }
 .group { display: grid; gap: 0.35rem; margin: 0; }
@@ -52,6 +52,15 @@ canvas:not(:focus-visible) ~ .keys { display: none; }
 .segmented [aria-pressed="true"] { background: #a8dcff; color: #0d1526; }
 .dock .vents button[aria-pressed="true"] { background: #a8dcff; color: #0d1526; }
 .thermostat input { width: 8.5rem; height: 2.25rem; margin: 0; accent-color: #ff8a4a; }
+
+/* The bill's columns don't depend on its figures, so the dock never wraps anew as they grow. */
+.weighing { display: flex; flex: 100%; flex-wrap: wrap; justify-content: center; align-items: center; gap: 0.5rem 1.5rem; }
+.bill { flex: 0 1 37rem; min-width: 0; margin: 0; font-variant-numeric: tabular-nums; }
+.bill dl { display: grid; grid-template-columns: minmax(0, 1.25fr) repeat(6, minmax(0, 1fr)); gap: 0.2rem 0; margin: 0; }
+.bill div { display: block; white-space: nowrap; }
+.bill dt { margin: 0; color: #a9bbd8; font-size: 0.8rem; font-weight: 500; line-height: 1.3; }
+.bill dd { margin: 0; color: white; font-size: 0.875rem; line-height: 1.3; }
+.bill .total dd { color: #ffd24a; font-weight: 600; }
 
 .week { display: flex; gap: 2px; margin: 0; padding: 0; list-style: none; }
 .week li {
@@ -96,7 +105,18 @@ canvas:not(:focus-visible) ~ .keys { display: none; }
 .ledger .costs { display: block; margin-top: 0.4rem; padding-top: 0.4rem; border-top: 1px solid #3a4f80; }
 .costs div { display: flex; justify-content: space-between; align-items: baseline; }
 
-.toasts { --toasts-inset: auto 1rem 6.5rem auto; }
+.toasts { --toasts-inset: auto 1rem 9rem auto; }
+
+/* Closing up the controls keeps them on one row, and so leaves the picture its height. */
+@media (min-width: 1001px) and (max-width: 1130px) {
+  .dock, .weighing { column-gap: 0.7rem; }
+  .week li { width: 2.4rem; }
+}
+
+@media (max-width: 600px) {
+  .bill dl { grid-template-columns: repeat(4, minmax(0, 1fr)); }
+  .bill .total { grid-row: span 2; align-self: center; }
+}
 
 /* In a small window there's no spare sky for the notes, so they go above and below the picture. */
 @media (max-width: 1000px), (max-height: 620px) {

@@ -2,6 +2,7 @@
 import widgets/toasts
 import widgets/tooltips
 import ./panels/calendar { Timing, Week }
+import ./panels/charges { Charges }
 import ./panels/chores { Chores }
 import ./panels/ledger { Ledger }
 import ./panels/notice { Notice }
@@ -29,6 +30,7 @@ view Page() {
       <Timing/>
       <Week/>
       <Chores/>
+      <div class="weighing"><Charges/></div>
     </footer>
     <toasts.ToastList/>
     <tooltips.Tooltips/>

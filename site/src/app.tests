@@ -338,6 +338,35 @@ test "the ledger's heading is the snow that the weather has brought by the time 
   }
 }
 
+fn open_paused() -> BrowserTab {
+  tab = open_panels()
+  tab.click("Pause")
+  tab
+}
+
+// The total, and then the six lines.
+fn bill_of(tab: BrowserTab) -> Text { tab.texts(css(".bill dd")).join(" ") }
+
+test "the bill charges for the most insulation and vents that she has had, until a replay" {
+  set_time_limit(240s)
+  tab = open_paused()
+  expect tab.texts(css(".bill dt"))
+    == ["Total bill", "Insulation", "Vents", "Raking", "Shingles", "Heating", "Ceiling"]
+  expect bill_of(tab) == "$0.46 $0.00 $0.00 $0.00 $0.00 $0.00 $0.46"
+  for (button, insulation) in [
+    ("Lay", "$96.00"), ("Lift", "$96.00"), ("Lay", "$96.00"), ("Lay", "$192.00"),
+    ("Lay", "$216.00"), ("Lift", "$216.00"),
+  ] {
+    tab.click(button)
+    expect tab.texts(css(".bill dd"))[1] == insulation
+  }
+
+  for _ in 0..4 { tab.click("Ridge") }
+  expect bill_of(tab) == "$256.46 $216.00 $40.00 $0.00 $0.00 $0.00 $0.46"
+  tab.click("Replay the week")
+  expect bill_of(tab) == "$120.00 $120.00 $0.00 $0.00 $0.00 $0.00 $0.00"
+}
+
 test "a stain can be traced by its button, and the story says what was found" {
   tab = open_panels()
   expect tab.texts(css(".notice button")) == ["Trace west stain"]

@@ -1,4 +1,5 @@
 // The world's numbers, put into words.
+import ./rules/bill { Cents }
 import ./rules/parcel { Mass }
 import ./rules/weather { minutes_per_day }
 
@@ -23,6 +24,10 @@ pub fn degrees(temperature: F32) -> Text {
 pub fn liters(water: Mass) -> Text {
   tenths = water.ceil_div(100_000)
   "{(tenths / 10).with_commas()}.{tenths % 10} L"
+}
+
+pub fn dollars(amount: Cents) -> Text {
+  "${(amount / 100).with_commas()}.{(amount % 100).zero_pad(2)}"
 }
 
 pub fn watts(power: F32) -> Text { "{(power / 10).round().to_int_clamped(0, 9999) * 10} W" }
