@@ -55,6 +55,7 @@ canvas:not(:focus-visible) ~ .keys { display: none; }
 
 /* The bill's columns don't depend on its figures, so the dock never wraps anew as they grow. */
 .weighing { display: flex; flex: 100%; flex-wrap: wrap; justify-content: center; align-items: center; gap: 0.5rem 1.5rem; }
+.weighing .row { --gap: 0.3rem; justify-content: center; }
 .bill { flex: 0 1 37rem; min-width: 0; margin: 0; font-variant-numeric: tabular-nums; }
 .bill dl { display: grid; grid-template-columns: minmax(0, 1.25fr) repeat(6, minmax(0, 1fr)); gap: 0.2rem 0; margin: 0; }
 .bill div { display: block; white-space: nowrap; }

@@ -7,6 +7,7 @@ import ./panels/chores { Chores }
 import ./panels/ledger { Ledger }
 import ./panels/notice { Notice }
 import ./panels/scenery { Scenery }
+import ./panels/trying { Trying }
 import ./rules/weather { minutes_per_week }
 import ./session
 import ./story
@@ -30,7 +31,7 @@ view Page() {
       <Timing/>
       <Week/>
       <Chores/>
-      <div class="weighing"><Charges/></div>
+      <div class="weighing"><Charges/><Trying/></div>
     </footer>
     <toasts.ToastList/>
     <tooltips.Tooltips/>

@@ -367,6 +367,33 @@ test "the bill charges for the most insulation and vents that she has had, until
   expect bill_of(tab) == "$120.00 $120.00 $0.00 $0.00 $0.00 $0.00 $0.00"
 }
 
+test "a skip goes to the week's end, pauses and sums it up" {
+  set_time_limit(240s)
+  tab = open_panels()
+  tab.click("Skip to the week's end")
+  wait(2s)
+  expect tab.has_text(css(".now"), "Monday 00:00")
+  expect tab.attribute("Pause", "aria-pressed") == "true"
+  expect tab.has_text(css(".toast"), "Week 1 is over, and 47.7 L has leaked indoors so far.")
+  expect bill_of(tab) == "$256.08 $0.00 $0.00 $0.00 $0.00 $17.91 $238.17"
+  for _ in 0..2 { tab.click("Skip to the week's end") }
+  expect bill_of(tab).starts_with("$1,457.23 $0.00 $0.00 $0.00 $0.00 ")
+}
+
+test "raking is paid for, and starting over begins the first bill again" {
+  set_time_limit(240s)
+  tab = open_paused()
+  tab.click("Rake")
+  tab.click("Skip to the week's end")
+  expect bill_of(tab).starts_with("$161.51 $0.00 $0.00 $52.96 $0.00 ")
+  tab.click("Lift")
+  tab.click("Lay")
+  expect tab.texts(css(".bill dd"))[1] == "$24.00"
+  tab.click("Start over")
+  expect tab.has_text(css(".now"), "Monday 08:00")
+  expect bill_of(tab) == "$0.46 $0.00 $0.00 $0.00 $0.00 $0.00 $0.46"
+}
+
 test "a stain can be traced by its button, and the story says what was found" {
   tab = open_panels()
   expect tab.texts(css(".notice button")) == ["Trace west stain"]

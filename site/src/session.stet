@@ -132,6 +132,10 @@ pub fn look_at(close_up: Side?) { @shown.close_up = close_up }
 
 pub fn replay() { @shown.replay() }
 
+pub fn start_over() { @shown.start_over() }
+
+pub fn skip_to_weeks_end() { @shown.skip_to_weeks_end() }
+
 pub fn toggle_trace(stain: Stain) { @shown.toggle_trace(stain) }
 
 pub fn insulate() { @shown.insulate() }

@@ -6,6 +6,7 @@ import ./rules/house { House, Thermostat, Vent, bay_count }
 import ./rules/roof { Side }
 import ./rules/slope { Patch }
 import ./rules/stains { Stain }
+import ./rules/weather { minutes_per_week }
 import ./rules/winter { Winter }
 import ./scene/camera { Framing }
 import ./scene/debris { Debris }
@@ -57,15 +58,24 @@ pub type World {
   pub readonly unpaused_time: F64 = 0,
 }
   // Only a replay starts the account again.
-  claim every method except [replay] { winter.carries_on(old @winter, @winter) }
+  claim every method except [replay, start_over, begin_try] {
+    winter.carries_on(old @winter, @winter)
+  }
   // Outside a minute, nothing falls, melts, freezes or leaks, whatever is touched.
-  claim every method except [replay, step, pass_minute] {
+  claim every method except [replay, start_over, begin_try, step, pass_minute, skip_to_weeks_end] {
     winter.is_same_minute(old @winter, @winter)
   }
-  // The house only changes by a touch or by one of these chores.
-  claim every method except [press, point, insulate, strip, toggle, set_thermostat] {
-    @winter.home == old @winter.home
-  }
+  // The house only changes by a touch, by one of these chores or by starting over.
+  claim every method except [
+    press,
+    point,
+    insulate,
+    strip,
+    toggle,
+    set_thermostat,
+    start_over,
+    begin_try,
+  ] { @winter.home == old @winter.home }
 
 pub fn World.new() -> World { World { winter: Winter(House {}) } }
 
@@ -199,8 +209,26 @@ fn World.go_on_raking(edit self, seconds: F32) {
 pub fn World.replay(edit self) {
   claim identical(@winter, Winter(old @winter.home))
 
-  (@winter, @falling) = (Winter(@winter.home), Debris())
+  @begin_try(copy @winter.home)
+}
+
+pub fn World.start_over(edit self) {
+  claim identical(@winter, Winter(House {}))
+
+  @begin_try(House {})
+}
+
+fn World.begin_try(edit self, home: House) {
+  (@winter, @falling) = (Winter(home), Debris())
   (@spotlight, @sweep, @unspent) = (Spotlight {}, none, 0)
+}
+
+// Goes to the next Monday 00:00. By then whatever was falling has landed, and a trace has ended.
+pub fn World.skip_to_weeks_end(edit self) {
+  while @sweep is not none { @go_on_raking(1) }
+  winter.run_until(edit @winter, (@winter.minute / minutes_per_week + 1) * minutes_per_week)
+  (@falling, @spotlight) = (Debris(), Spotlight {})
+  (@pace, @unspent) = (:paused, 0)
 }
 
 pub fn World.step(edit self, seconds: F32) {

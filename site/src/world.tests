@@ -228,3 +228,47 @@ test "a drag's insulation and a touch's vent are paid for" {
   for _ in 0..2 { touch(edit world, vec2(0, 5.8)) }
   expect bill.lines(world.winter.bill()) == [2400, 4000, 0, 0, 0, 46]
 }
+
+test "a skip first finishes raking the whole roof, however far she had got" {
+  var world = World { ..World(), pace: :paused }
+  world.start_raking()
+  run_for(edit world, each(0, 1, 2))
+  world.skip_to_weeks_end()
+  expect world.sweep is none and winter.liters(world.winter.meter.raked) == "1059.19"
+  expect winter.liters(world.winter.leaked()) == "18.11"
+  expect (world.winter.bill().raking, world.winter.bill().total()) == (5296, 16_151)
+}
+
+test "a skip stops at the next Monday 00:00, from the minute before it or from the last one" {
+  var world = World()
+  winter.run_until(edit world.winter, minutes_per_week - 1)
+  for week in 1..=2 {
+    world.pace = :fast
+    world.skip_to_weeks_end()
+    run_for(edit world, 1)
+    expect (world.winter.minute, world.pace) == (week * 10_080, :paused)
+  }
+}
+
+test "a skip leaves nothing in the air, and no trace" {
+  var world = World()
+  world.start_raking()
+  world.toggle_trace(winter.only_stain(world.winter, :west))
+  world.skip_to_weeks_end()
+  expect world.falling.shapes().is_empty() and world.traced() is none
+}
+
+test "a replay mends the cracks, and starting over also puts the house back as it was found" {
+  var world = World()
+  world.strip()
+  world.insulate()
+  world.toggle(:ridge)
+  world.set_thermostat(15)
+  _ = world.winter.chip(:west, 11)
+  expect bill.lines(world.winter.bill()) == [2400, 4000, 0, 1000, 0, 46]
+  world.replay()
+  expect bill.lines(world.winter.bill())[..5] == [2400, 4000, 0, 0, 0]
+  world.start_over()
+  expect world.winter.home.insulation == [1, 1, 0, 0, 1, 1, 1, 1, 0, 1, 1, 1]
+  expect world.winter.home == House {} and bill.lines(world.winter.bill()) == [0, 0, 0, 0, 0, 46]
+}

@@ -1,17 +1,11 @@
 import ./roof { Side }
 import ./slope { patch_count }
 import ./weather { minutes_per_week }
-import ./winter { Winter }
+import ./winter { Winter, run_until }
 
 pub fn lines(owed: Bill) -> List<Cents> { Line.all.map(line => owed.amount(line)) }
 
-fn run_until(edit season: Winter, minute: Int) {
-  while season.minute < minute { season.step() }
-}
-
-fn cracks(season: Winter) -> Int {
-  season.roofs.sum(half => half.account.is_cracked.count(is_cracked => is_cracked))
-}
+fn cracks(season: Winter) -> Int { season.roofs.sum(half => half.crack_count()) }
 
 test "each line's whole amount is rounded up to a cent, and not each part of it" {
   var used = Meter(House {})

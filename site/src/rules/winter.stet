@@ -64,7 +64,7 @@ pub fn Winter.new(home: House) -> Winter {
   claim result.minute == 8 * 60 and result.home == home
 
   var winter = Winter { home, meter: Meter(home) }
-  while winter.minute < waking_minute { winter.step() }
+  run_until(edit winter, waking_minute)
   winter
 }
 
@@ -132,6 +132,10 @@ pub fn Winter.step(edit self) {
   for edit half in @roofs { half.step(sky, @loft) }
   if @minute >= waking_minute { @meter.add_heat(@loft.heat_risen(@home)) }
   @minute += 1
+}
+
+pub fn run_until(edit season: Winter, minute: Int) {
+  while season.minute < minute { season.step() }
 }
 
 // The temperature of the roof above each column of the attic.
