@@ -6,6 +6,7 @@ import ./rules/house { House, Thermostat, Vent, bay_count }
 import ./rules/roof { Side }
 import ./rules/slope { Patch }
 import ./rules/stains { Stain }
+import ./rules/tries { Tries }
 import ./rules/weather { minutes_per_week }
 import ./rules/winter { Winter }
 import ./scene/camera { Framing }
@@ -37,6 +38,7 @@ fn Spotlight.step(edit self, seconds: F32) {
 
 pub type World {
   pub readonly winter: Winter,
+  pub readonly tried: Tries = Tries(),
   pub readonly falling: Debris = Debris(),
   pub readonly owner: Homeowner = Homeowner(),
   // This is how far she has got, while she rakes the whole roof.
@@ -219,6 +221,7 @@ pub fn World.start_over(edit self) {
 }
 
 fn World.begin_try(edit self, home: House) {
+  @tried.end(@winter.days)
   (@winter, @falling) = (Winter(home), Debris())
   (@spotlight, @sweep, @unspent) = (Spotlight {}, none, 0)
 }

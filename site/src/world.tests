@@ -272,3 +272,49 @@ test "a replay mends the cracks, and starting over also puts the house back as i
   expect world.winter.home.insulation == [1, 1, 0, 0, 1, 1, 1, 1, 0, 1, 1, 1]
   expect world.winter.home == House {} and bill.lines(world.winter.bill()) == [0, 0, 0, 0, 0, 46]
 }
+
+test "a day is recorded the same whether she plays, hurries or skips through it" {
+  set_time_limit(120s)
+  var skipped = World()
+  skipped.toggle(:ridge)
+  _ = skipped.winter.chip(:west, 11)
+  var watched = copy skipped
+  skipped.skip_to_weeks_end()
+  watched.pace = each(:steady, :fast)
+  while watched.winter.minute < minutes_per_week { watched.step(0.23) }
+  expect watched.winter.days.size == 7 and watched.winter.days == skipped.winter.days
+}
+
+// Each row's number, its total if it has one, and whether that's the cheapest.
+fn totals_on(world: World, day: winter.DayNumber) -> List<(Int, Int?, Bool)> {
+  compared = world.tried.compared(tries.doing_nothing(), world.winter.days)
+  tries.standings(compared, day)
+    .map(row => (row.number, row.figures.map(ended => ended.bill.total()), row.is_cheapest))
+}
+
+test "raking every day is cheapest for a week, and a layer of insulation for three" {
+  set_time_limit(120s)
+  var world = World()
+  tries.rake_daily(edit world.winter)
+  world.insulate()
+  world.replay()
+  for _ in 0..3 { world.skip_to_weeks_end() }
+  expect totals_on(world, 7) == [(0, 25_608, false), (1, 7522, true), (2, 10_266, false)]
+  expect totals_on(world, 21) == [(0, 145_723, false), (1, 17_281, false), (2, 11_666, true)]
+
+  (raked, insulated) = (world.tried.kept[0].days[20], world.winter.days[20])
+  expect raked.home.insulation.sum() == 9 and raked.bill.insulation == 0
+  expect winter.liters(raked.leaked) == "0.54"
+  expect insulated.home.insulation.sum() == 21 and insulated.leaked == 0
+}
+
+test "a replay or a fresh start keeps its try only once that has reached a midnight" {
+  is_fresh = each(false, true)
+  var world = World()
+  for (minute, kept) in [(1439, 0), (1440, 1), (480, 1)] {
+    winter.run_until(edit world.winter, minute)
+    if is_fresh { world.start_over() } else { world.replay() }
+    expect (world.tried.kept.size, world.tried.current) == (kept, kept + 1)
+    expect world.winter.days.is_empty()
+  }
+}

@@ -8,7 +8,13 @@ import ./parcel { Mass }
 import ./roof { Roof, Side }
 import ./slope { Icicle, Patch, overhang_patches, patch_count }
 import ./tally { Tally }
-import ./weather { Weather }
+import ./weather { Weather, minutes_per_day }
+
+pub const recorded_days = 21
+pub type DayNumber = Int where 1 <= it <= recorded_days
+
+// How things stood at the midnight that ended a day.
+pub data Day { home: House, leaked: Mass, bill: Bill }
 
 // The house can only be changed through these methods, so that the meter misses nothing.
 pub type Winter {
@@ -17,6 +23,7 @@ pub type Winter {
   pub readonly minute: Int = weather.first_minute,
   pub readonly loft: Attic = Attic(),
   pub readonly roofs: [Roof; 2] = [Roof(:west), Roof(:east)],
+  pub readonly days: List<Day> = [],
 }
   claim @roofs[0].side == :west and @roofs[1].side == :east
   // Each side has counted all the snow that the weather has ever brought, and no more.
@@ -132,6 +139,9 @@ pub fn Winter.step(edit self) {
   for edit half in @roofs { half.step(sky, @loft) }
   if @minute >= waking_minute { @meter.add_heat(@loft.heat_risen(@home)) }
   @minute += 1
+  if @minute % minutes_per_day == 0 and 1 <= @minute / minutes_per_day <= recorded_days {
+    @days.push(Day { home: @home, leaked: @leaked(), bill: @bill() })
+  }
 }
 
 pub fn run_until(edit season: Winter, minute: Int) {

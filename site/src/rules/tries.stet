@@ -1,0 +1,50 @@
+// The tries that she has made, and how they compare.
+import ./bill { Cents }
+import ./house { House }
+import ./weather { minutes_per_day }
+import ./winter { Day, DayNumber, Winter, recorded_days }
+
+const most_kept = 5
+
+pub data Try { number: Int, days: List<Day> }
+
+// `current` is the number of the try that's under way, whose days are in its Winter.
+pub type Tries { pub readonly kept: List<Try> = [], pub readonly current: Int = 1 }
+
+pub fn Tries.new() -> Tries { Tries {} }
+
+// Ends the current try, which has recorded these days.
+pub fn Tries.end(edit self, days: [Day]) {
+  if days.is_empty() { return }
+  @kept.push(Try { number: @current, days })
+  if @kept.size > most_kept { _ = @kept.remove(0) }
+  @current += 1
+}
+
+// The days of the house as it was found, if she never touches it. They take a while to work out.
+pub fn doing_nothing() -> List<Day> {
+  var season = Winter(House {})
+  winter.run_until(edit season, recorded_days * minutes_per_day)
+  season.days
+}
+
+// "Doing nothing" stands beside her tries as number 0.
+pub fn Tries.compared(self, untouched: [Day], so_far: [Day]) -> List<Try> {
+  [Try { number: 0, days: untouched }] + @kept + [Try { number: @current, days: so_far }]
+}
+
+// How a try stood at the end of a day. It has no figures unless it got that far.
+pub data Standing { number: Int, figures: Day?, is_cheapest: Bool }
+
+pub fn standings(compared: [Try], day: DayNumber) -> List<Standing> {
+  lowest = compared.filter_map(tried => tried.total_on(day)).min()
+  compared.map(tried => Standing {
+    number: tried.number,
+    figures: tried.days.get(day - 1),
+    is_cheapest: lowest is not none and tried.total_on(day) == lowest,
+  })
+}
+
+fn Try.total_on(self, day: DayNumber) -> Cents? {
+  @days.get(day - 1).map(ended => ended.bill.total())
+}
