@@ -106,6 +106,13 @@ canvas:not(:focus-visible) ~ .keys { display: none; }
 .ledger .costs { display: block; margin-top: 0.4rem; padding-top: 0.4rem; border-top: 1px solid #3a4f80; }
 .costs div { display: flex; justify-content: space-between; align-items: baseline; }
 
+dialog.comparison { width: min(72rem, 100vw - 1rem); max-width: none; max-height: 96dvh; padding: 1rem; --popover: #131f38; --row-background: #131f38; background: #131f38; }
+.comparison > header { display: flex; justify-content: space-between; align-items: center; margin: 0; }
+.comparison h2 { margin: 0; }
+.comparison .day { max-width: 24rem; font-variant-numeric: tabular-nums; }
+.standings .badge { margin-left: 0.25rem; }
+.standings td:last-child:not(.muted) { color: #ffd24a; font-weight: 600; }
+
 .toasts { --toasts-inset: auto 1rem 9rem auto; }
 
 /* Closing up the controls keeps them on one row, and so leaves the picture its height. */
@@ -114,9 +121,20 @@ canvas:not(:focus-visible) ~ .keys { display: none; }
   .week li { width: 2.4rem; }
 }
 
-@media (max-width: 600px) {
+@media (max-width: 1050px) {
+  .standings :is(th, td) { padding-inline: 0.3rem; font-size: 0.8rem; }
+}
+
+@media (max-width: 640px) {
   .bill dl { grid-template-columns: repeat(4, minmax(0, 1fr)); }
   .bill .total { grid-row: span 2; align-self: center; }
+
+  /* A try's card has its figures four abreast, so that several tries fit on the screen. */
+  .standings tbody tr { display: grid; grid-template-columns: repeat(4, minmax(0, 1fr)); gap: 0.25rem 0; padding-block: 0.6rem; }
+  .standings tbody tr::before, .standings tbody tr::after { content: none; }
+  .standings tbody td { display: block; grid-area: auto; margin: 0; padding: 0; line-height: 1.25; }
+  .standings tbody td::before { display: block; position: static; float: none; width: auto; margin: 0; }
+  .standings tbody td:is(:first-child, .muted) { grid-column: 1 / -1; }
 }
 
 /* In a small window there's no spare sky for the notes, so they go above and below the picture. */

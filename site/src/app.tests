@@ -1,4 +1,4 @@
-import test_tabs { BrowserTab, TestColor, css, open_blank_tab, open_tab, wait }
+import test_tabs { BrowserTab, TestColor, becomes_true, css, open_blank_tab, open_tab, wait }
 import ./looking
 import ./rules/winter
 
@@ -669,4 +669,84 @@ test "on a phone, the chisel's warning stays inside the picture" {
   expect tab.has_text(css(".hint"), "cracks")
   hint = tab.bounding_box(css(".hint"))
   expect hint.x >= 0.0 and hint.x + hint.width <= 390.0
+}
+
+fn rows_of(tab: BrowserTab) -> List<Text> { tab.texts(css(".standings tbody tr")) }
+
+fn compare(tab: BrowserTab) {
+  tab.click("Compare")
+  expect becomes_true(5s, () => tab.count(css(".standings")) == 1)
+}
+
+const a_week_as_found = "9 0 21 °C 47.7 L $0.00 $0.00 $0.00 $0.00 $17.91 $238.17 $256.08"
+
+test "a try that does nothing ties with doing nothing, as far as it has got" {
+  set_time_limit(240s)
+  tab = open_paused()
+  tab.click("Skip to the week's end")
+  compare(tab)
+  expect tab.texts(css(".standings th")).join(", ")
+    == "Try, Layers, Open vents, Thermostat, Leaked, Insulation, Vents, Raking, Shingles, Heating, Ceiling, Total"
+  expect tab.value("Day") == "7"
+  expect rows_of(tab)
+    == ["Doing nothing Cheapest {a_week_as_found}", "Try 1 (current) Cheapest {a_week_as_found}"]
+
+  tab.type("Day", "8")
+  expect rows_of(tab)[0].starts_with("Doing nothing Cheapest 9 0 21 °C")
+  expect rows_of(tab)[1] == "Try 1 (current) Hasn't reached the end of day 8"
+  tab.type("Day", "21")
+  expect rows_of(tab)[0].ends_with(" $1,457.23")
+}
+
+test "a row has the house and the bill of its own day, whatever she has done since" {
+  set_time_limit(240s)
+  tab = open_paused()
+  tab.click("Replay the week")
+  tab.click("Lay")
+  tab.click("Replay the week")
+  tab.click("Skip to the week's end")
+  tab.click("Ridge")
+  tab.type("Thermostat", "17")
+  tab.click("Lay")
+  tab.click("Skip to the week's end")
+  tab.click("Start over")
+  compare(tab)
+  expect rows_of(tab) == [
+    "Doing nothing {a_week_as_found}",
+    "Try 1 Cheapest 21 0 21 °C 0.0 L $96.00 $0.00 $0.00 $0.00 $6.66 $0.00 $102.66",
+    "Try 2 (current) Hasn't reached the end of day 7",
+  ]
+
+  tab.type("Day", "8")
+  expect rows_of(tab)[1].starts_with("Try 1 Cheapest 33 1 17 °C 0.0 L $192.00 $40.00 $0.00 $0.00 ")
+}
+
+test "the latest five tries are compared, until a reload" {
+  set_time_limit(480s)
+  tab = open_paused()
+  for _ in 0..7 {
+    tab.click("Skip to the week's end")
+    tab.click("Replay the week")
+  }
+
+  compare(tab)
+  tied = ["Doing nothing", "Try 3", "Try 4", "Try 5", "Try 6", "Try 7"]
+  expect rows_of(tab)
+    == tied.map(name => "{name} Cheapest {a_week_as_found}")
+      + ["Try 8 (current) Hasn't reached the end of day 7"]
+
+  tab.reload()
+  compare(tab)
+  expect rows_of(tab)[1..] == ["Try 1 (current) Hasn't reached the end of day 7"]
+}
+
+test "the winter goes on while she compares, and a row fills in at its midnight" {
+  set_time_limit(240s)
+  tab = open_panels()
+  tab.click("Hurry")
+  compare(tab)
+  tab.type("Day", "1")
+  expect rows_of(tab)[1] == "Try 1 (current) Hasn't reached the end of day 1"
+  wait(6s)
+  expect rows_of(tab)[1] == rows_of(tab)[0].replace("Doing nothing", "Try 1 (current)")
 }

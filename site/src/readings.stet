@@ -33,3 +33,8 @@ pub fn dollars(amount: Cents) -> Text {
 pub fn watts(power: F32) -> Text { "{(power / 10).round().to_int_clamped(0, 9999) * 10} W" }
 
 pub fn centimeters(meters: F32) -> Text { "{(meters * 100).to_fixed(1)} cm" }
+
+pub fn try_name(number: Int, current: Int) -> Text {
+  if number == 0 { return "Doing nothing" }
+  if number == current { "Try {number} (current)" } else { "Try {number}" }
+}
