@@ -750,3 +750,17 @@ test "the winter goes on while she compares, and a row fills in at its midnight"
   wait(6s)
   expect rows_of(tab)[1] == rows_of(tab)[0].replace("Doing nothing", "Try 1 (current)")
 }
+
+test "the comparison opens at once, and can be shut and opened while it's being worked out" {
+  set_time_limit(240s)
+  tab = open_paused()
+  for _ in 0..2 {
+    tab.click("Compare")
+    expect tab.is_visible("Working out what doing nothing would cost…")
+    tab.click("Close")
+    expect tab.count(css("dialog")) == 0
+  }
+
+  compare(tab)
+  expect rows_of(tab)[0] == "Doing nothing Cheapest {a_week_as_found}"
+}

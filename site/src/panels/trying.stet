@@ -1,20 +1,36 @@
 // The buttons that make it quick to try a remedy, and to compare the tries.
 import widgets/dialog
-import ../rules/tries
-import ../rules/winter { Day, DayNumber }
+import ../rules/house { House }
+import ../rules/weather { minutes_per_day }
+import ../rules/winter { Day, DayNumber, Winter }
 import ../session
 import ./comparison { Comparison }
+
+// These are the days of the house as it was found, if she never touches it.
+var untouched: List<Day>? = none
+
+// That takes over a second, so it waits until she first compares, and lets the page in between
+// days.
+action do_nothing() {
+  skip if running
+
+  _ = await Window.next_frame()
+  var season = Winter(House {})
+  for day in 1..=winter.recorded_days {
+    await sleep(1ms)
+    winter.run_until(edit season, day * minutes_per_day)
+  }
+
+  @untouched = season.days
+}
 
 pub view Trying() {
   var is_comparing = false
   var day: DayNumber = 7
 
-  // Three weeks take a moment to work out, so they wait until she first compares.
-  var untouched: List<Day> = []
-
   fn compare() {
-    if @untouched.is_empty() { @untouched = tries.doing_nothing() }
     @is_comparing = true
+    if @untouched is none { do_nothing() }
   }
 
   <div class="row" role="group" aria-label="Tries">
@@ -37,11 +53,15 @@ pub view Trying() {
         <h2>"Compare the tries"</h2>
         <button on.click={@is_comparing = false}>"Close"</button>
       </header>
-      <Comparison
-        compared={session.shown.tried.compared(@untouched, session.shown.winter.days)}
-        current={session.shown.tried.current}
-        day={edit @day}
-      />
+      if @untouched is some(days) {
+        <Comparison
+          compared={session.shown.tried.compared(days, session.shown.winter.days)}
+          current={session.shown.tried.current}
+          day={edit @day}
+        />
+      } else {
+        <p role="status">"Working out what doing nothing would cost…"</p>
+      }
     </dialog.Dialog>
   }
 }

@@ -1,8 +1,6 @@
 // The tries that she has made, and how they compare.
 import ./bill { Cents }
-import ./house { House }
-import ./weather { minutes_per_day }
-import ./winter { Day, DayNumber, Winter, recorded_days }
+import ./winter { Day, DayNumber }
 
 const most_kept = 5
 
@@ -19,13 +17,6 @@ pub fn Tries.end(edit self, days: [Day]) {
   @kept.push(Try { number: @current, days })
   if @kept.size > most_kept { _ = @kept.remove(0) }
   @current += 1
-}
-
-// The days of the house as it was found, if she never touches it. They take a while to work out.
-pub fn doing_nothing() -> List<Day> {
-  var season = Winter(House {})
-  winter.run_until(edit season, recorded_days * minutes_per_day)
-  season.days
 }
 
 // "Doing nothing" stands beside her tries as number 0.

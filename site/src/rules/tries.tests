@@ -1,5 +1,14 @@
 import ./bill { Bill }
+import ./house { House }
 import ./roof { Side }
+import ./weather { minutes_per_day }
+import ./winter { Winter }
+
+pub fn doing_nothing() -> List<Day> {
+  var season = Winter(House {})
+  winter.run_until(edit season, 21 * minutes_per_day)
+  season.days
+}
 
 // She rakes the lowest two meters of both sides at 08:00 each day, until day 21 ends.
 pub fn rake_daily(edit season: Winter) {
