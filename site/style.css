@@ -106,10 +106,11 @@ canvas:not(:focus-visible) ~ .keys { display: none; }
 .ledger .costs { display: block; margin-top: 0.4rem; padding-top: 0.4rem; border-top: 1px solid #3a4f80; }
 .costs div { display: flex; justify-content: space-between; align-items: baseline; }
 
-dialog.comparison { width: min(72rem, 100vw - 1rem); max-width: none; max-height: 96dvh; padding: 1rem; --popover: #131f38; --row-background: #131f38; background: #131f38; }
+dialog.comparison { width: min(72rem, 100vw - 1rem); max-width: none; max-height: 96dvh; margin-top: 2dvh; padding: 1rem; --popover: #131f38; --row-background: #131f38; background: #131f38; }
 .comparison > header { display: flex; justify-content: space-between; align-items: center; margin: 0; }
 .comparison h2 { margin: 0; }
-.comparison .day { max-width: 24rem; font-variant-numeric: tabular-nums; }
+.choices { display: flex; align-items: center; gap: 1rem; margin-top: 0.6rem; }
+.choices .day { flex: 0 1 24rem; min-width: 0; margin: 0; font-variant-numeric: tabular-nums; }
 .standings .badge { margin-left: 0.25rem; }
 .standings td:last-child:not(.muted) { color: #ffd24a; font-weight: 600; }
 

@@ -764,3 +764,35 @@ test "the comparison opens at once, and can be shut and opened while it's being 
   compare(tab)
   expect rows_of(tab)[0] == "Doing nothing Cheapest {a_week_as_found}"
 }
+
+// The points of each of the chart's lines.
+fn curves_of(tab: BrowserTab) -> List<List<Text>> {
+  List.filled_by(tab.count(css(".curve")), index => {
+    points = tab.attribute(css(".curve:nth-of-type({index + 1}) polyline"), "points") else ""
+    points.bytes.words().list().map(point => point.utf8_lossy())
+  })
+}
+
+test "the chart has a named line for each try, as far as it got, in dollars or liters" {
+  set_time_limit(240s)
+  tab = open_paused()
+  tab.click("Skip to the week's end")
+  tab.click("Replay the week")
+  compare(tab)
+  expect tab.texts(css(".legend li")) == ["Doing nothing", "Try 1", "Try 2 (current)"]
+  expect tab.texts(css("figcaption")) == ["Total bill, in dollars"]
+  expect tab.texts(css(".chart .along")) == ["1", "7", "14", "21", "Day"]
+  expect tab.texts(css(".chart .up")) == ["$0", "$500", "$1,000", "$1,500"]
+
+  // $256.08 and $1,457.23 are 82.93% and 2.85% of the way down from $1,500.
+  dollars = curves_of(tab)
+  expect dollars.map(points => points.size) == [21, 7, 0] and dollars[1] == dollars[0][..7]
+  expect (dollars[0][6], dollars[0][20]) == ("30.00,82.93", "100.00,2.85")
+
+  // 47.63 L and 280.45 L are 84.12% and 6.52% of the way down from 300 L.
+  tab.click("Liters")
+  expect tab.texts(css("figcaption")) == ["Leaked, in liters"]
+  expect tab.texts(css(".chart .up")) == ["0 L", "100 L", "200 L", "300 L"]
+  liters = curves_of(tab)
+  expect (liters[1][6], liters[0][20]) == ("30.00,84.12", "100.00,6.52")
+}

@@ -1,17 +1,27 @@
 // Her tries side by side, as of a day that she picks.
 import fields
 import extra/data_table
+import ../plot { Unit }
 import ../readings
 import ../rules/bill { Line }
 import ../rules/tries { Standing, Try }
 import ../rules/winter { DayNumber, recorded_days }
+import ./chart { Chart }
 
 // It's a separate download, so that the table's code doesn't hold up the page.
-pub lazy view Comparison(compared: List<Try>, current: Int, edit day: DayNumber) {
-  <label class="day">
-    "As of the end of day {@day}"
-    <input type="range" aria-label="Day" min="1" max={recorded_days} value={edit @day}/>
-  </label>
+pub lazy view Comparison(compared: List<Try>, current: Int, edit day: DayNumber, edit unit: Unit) {
+  <Chart compared={compared} current={current} unit={@unit} day={@day}/>
+  <div class="choices">
+    <div class="segmented" role="group" aria-label="Chart">
+      for choice in Unit.all {
+        <button aria-pressed={@unit == choice} on.click={@unit = choice}>{choice.label}</button>
+      }
+    </div>
+    <label class="day">
+      "As of the end of day {@day}"
+      <input type="range" aria-label="Day" min="1" max={recorded_days} value={edit @day}/>
+    </label>
+  </div>
   <Standings standings={tries.standings(compared, @day)} current={current} day={@day}/>
 }
 

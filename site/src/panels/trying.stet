@@ -1,5 +1,6 @@
 // The buttons that make it quick to try a remedy, and to compare the tries.
 import widgets/dialog
+import ../plot { Unit }
 import ../rules/house { House }
 import ../rules/weather { minutes_per_day }
 import ../rules/winter { Day, DayNumber, Winter }
@@ -27,6 +28,7 @@ action do_nothing() {
 pub view Trying() {
   var is_comparing = false
   var day: DayNumber = 7
+  var unit = Unit.dollars
 
   fn compare() {
     @is_comparing = true
@@ -58,6 +60,7 @@ pub view Trying() {
           compared={session.shown.tried.compared(days, session.shown.winter.days)}
           current={session.shown.tried.current}
           day={edit @day}
+          unit={edit @unit}
         />
       } else {
         <p role="status">"Working out what doing nothing would cost…"</p>

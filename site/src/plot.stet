@@ -1,0 +1,48 @@
+// Where the comparison's lines go. Places are in percents of the chart, from its top left.
+import ./rules/tries { Try }
+import ./rules/winter { Day, recorded_days }
+
+pub table Unit | label: Str | axis: Str {
+  dollars      | "Dollars"  | "Total bill, in dollars"
+  liters       | "Liters"   | "Leaked, in liters"
+}
+
+fn value_of(ended: Day, unit: Unit) -> F64 {
+  match unit {
+    :dollars => F64(ended.bill.total()) / 100.0
+    :liters => F64(ended.leaked) / 1e6
+  }
+}
+
+// The upright axis runs from 0 to `top`, with a tick at each step.
+pub data Axis { unit: Unit, step: Int, top: Int }
+
+const most_steps = 5
+
+pub fn Axis.new(compared: [Try], unit: Unit) -> Axis {
+  values = compared.flat_map(tried => tried.days.map(ended => value_of(ended, unit)))
+  highest = (values.max() else 0.0).ceil().to_int() else panic("the figures are whole numbers")
+  step = round_step(highest.ceil_div(most_steps))
+  Axis { unit, step, top: max(highest.ceil_div(step), 1) * step }
+}
+
+// The least of 1, 2, 5, 10, 20, 50 and so on that's no less than `least`.
+fn round_step(least: Int) -> Int {
+  var power = 1
+  while 5 * power < least { power *= 10 }
+  if least <= power { power } else if least <= 2 * power { 2 * power } else { 5 * power }
+}
+
+pub fn Axis.ticks(self) -> List<Int> { List.filled_by(@top / @step + 1, index => index * @step) }
+
+pub fn Axis.down(self, value: F64) -> F64 { 100.0 - 100.0 * value / F64(@top) }
+
+pub fn across(day: Int) -> F64 { 100.0 * F64(day - 1) / F64(recorded_days - 1) }
+
+// A point for each day that the try has recorded.
+pub fn Axis.points(self, tried: Try) -> List<(F64, F64)> {
+  List.filled_by(
+    tried.days.size,
+    index => (across(index + 1), @down(value_of(tried.days[index], @unit))),
+  )
+}
