@@ -142,7 +142,12 @@ dialog.comparison { width: min(72rem, 100vw - 1rem); max-width: none; max-height
 @media (max-width: 1000px), (max-height: 620px) {
   main { grid-template-rows: auto min(85vw, 85dvh) auto auto; align-content: start; height: auto; min-height: 100dvh; }
   .note { position: static; width: auto; border-radius: 0; background: #0d1526; }
+  .notice { min-width: 0; }
   .notice p { min-height: 5.5em; }
+
+  /* However many stains there are, their buttons keep to one row, which is always as tall. */
+  .notice .row { flex-wrap: nowrap; overflow: auto hidden; height: 3rem; margin: -0.2rem; padding: 0 0.2rem; scrollbar-width: thin; }
+  .notice button { flex: 0 1 auto; min-width: 5.3rem; height: auto; padding: 0.2rem 0.5rem; line-height: 1.15; white-space: normal; }
   .ledger { order: 1; width: min(100%, 26rem); justify-self: center; }
   .viewpoints { bottom: 0.1rem; scale: 0.85; }
   .label { font-size: 0.7rem; }

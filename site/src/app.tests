@@ -252,6 +252,24 @@ test "a side that has leaked in two places shows two stains, each with its butto
   looking.skip(tab, 1s)
   expect is_outlined(tab, -1.8) and is_outlined(tab, 0.0) and not is_outlined(tab, -2.4)
   expect tab.texts(css(".notice [aria-pressed=true]")) == ["Trace west stain 2"]
+
+  // On a phone all three buttons show, and the picture is where it is with one button or none.
+  tab.set_gpu_drawing(false)
+  tab.resize(390, 800)
+  expect not tab.overflows_horizontally(css("html"))
+  expect not tab.overflows_horizontally(css(".notice .row"))
+  with_three = below_title(tab)
+  tab.click("Start over")
+  expect tab.count(css(".notice button")) == 1 and below_title(tab) == with_three
+  tab.click("Lay")
+  tab.click("Replay the week")
+  expect tab.count(css(".notice button")) == 0 and below_title(tab) == with_three
+}
+
+// Where the picture is on the page, however far that has scrolled.
+fn below_title(tab: BrowserTab) -> (F64, F64, F64) {
+  picture = tab.bounding_box(css("canvas"))
+  (picture.y - tab.bounding_box(css("h1")).y, picture.width, picture.height)
 }
 
 fn is_her_sweater(seen: TestColor) -> Bool { seen.r > seen.g + 40 and seen.b > seen.g + 60 }
@@ -795,4 +813,60 @@ test "the chart has a named line for each try, as far as it got, in dollars or l
   expect tab.texts(css(".chart .up")) == ["0 L", "100 L", "200 L", "300 L"]
   liters = curves_of(tab)
   expect (liters[1][6], liters[0][20]) == ("30.00,84.12", "100.00,6.52")
+}
+
+test "the bill and its buttons stay off the picture, and don't move it as the bill grows" {
+  set_time_limit(480s)
+  tab = open_paused()
+  windows = [(390, 800), (700, 900), (1024, 700), (1280, 760)]
+  var before = List<(F64, F64, F64)>()
+  for (width, height) in windows {
+    tab.resize(width, height)
+    before.push(below_title(tab))
+  }
+
+  for _ in 0..3 { tab.click("Skip to the week's end") }
+  for button in ["Lay", "Lay", "West", "Ridge", "East"] { tab.click(button) }
+  for index, (width, height) in windows {
+    tab.resize(width, height)
+    expect below_title(tab) == before[index] and not tab.overflows_horizontally(css("html"))
+    expect not tab.bounding_box(css(".weighing")).overlaps(tab.bounding_box(css("canvas")))
+    expect not tab.overflows_horizontally(css(".bill .total"))
+  }
+}
+
+test "on a phone, the comparison fits without scrolling sideways" {
+  set_time_limit(240s)
+  tab = open_paused()
+  tab.resize(390, 800)
+  compare(tab)
+  tab.type("Day", "21")
+  for part in [css("html"), css("dialog"), css(".standings")] {
+    expect not tab.overflows_horizontally(part)
+  }
+
+  for box in tab.bounding_boxes(css("dialog, .standings td, .chart text, .legend li")) {
+    expect box.x >= 0.0 and box.x + box.width <= 390.0
+  }
+}
+
+test "the keyboard can skip, start over and compare" {
+  set_time_limit(240s)
+  tab = open_paused()
+  tab.focus("Thermostat")
+  press_often(tab, "tab", 7)
+  for _ in 0..3 {
+    tab.press("enter")
+    if tab.count(css("dialog")) == 0 { tab.press("tab") }
+  }
+
+  expect becomes_true(5s, () => tab.count(css(".standings")) == 1)
+  press_often(tab, "tab", 2)
+  tab.press("space")
+  expect tab.texts(css("figcaption")) == ["Leaked, in liters"]
+  tab.press("tab")
+  tab.press("right")
+  expect rows_of(tab)[1] == "Try 1 Hasn't reached the end of day 8"
+  tab.press("escape")
+  expect tab.count(css("dialog")) == 0 and tab.is_focused("Compare")
 }
