@@ -28,14 +28,16 @@ canvas:not(:focus-visible) ~ .keys { display: none; }
 }
 
 .label {
-  position: absolute; margin: 0; padding: 0.1rem 0.55rem; translate: -50% calc(-100% - 2.2rem);
+  position: absolute; margin: 0; padding: 0.1rem 0.55rem; translate: -50% calc(-100% - var(--stem));
   border-radius: 0.4rem; background: var(--tone); color: white; font-size: 0.85rem;
   font-variant-numeric: tabular-nums; white-space: nowrap; pointer-events: none;
-  --tone: #1c2c4f;
+  --tone: #1c2c4f; --stem: 2.2rem;
 }
+.label.raised { --stem: 3.8rem; }
+.picture:has(.raised) .label:not(.raised) { z-index: 1; }
 .label.alarming { --tone: #c22f2a; }
 .label::after {
-  content: ""; position: absolute; top: 100%; left: 50%; width: 2px; height: 2.2rem; background: var(--tone);
+  content: ""; position: absolute; top: 100%; left: 50%; width: 2px; height: var(--stem); background: var(--tone);
 }
 .viewpoints { position: absolute; bottom: 0.4rem; left: 50%; translate: -50%; white-space: nowrap; }
 

@@ -9,22 +9,35 @@ import ./rules/winter { Winter }
 import ./scene/plan
 import ./scene/profile
 
-// A label stands above the place that it's about, on a short stem.
-pub data Label { key name: Text, text: Text, at: Vec2, is_alarming: Bool = false }
+// A label stands above the place that it's about, on a short stem, or a longer one if it's raised.
+pub data Label {
+  key name: Text,
+  text: Text,
+  at: Vec2,
+  is_alarming: Bool = false,
+  is_raised: Bool = false,
+}
 
 pub fn at_eave(season: Winter, side: Side) -> List<Label> {
   half = season.roof(side)
   attic_air = season.loft.air[roof.column_under(side, 25)]
+  (on_dam, on_pond) = (dam(half), pond(half))
   [
     some(Label {
       name: "attic",
       text: "Attic {readings.degrees(attic_air)}",
       at: plan.on_side(side, 2.05, 2.95),
     }),
-    dam(half),
-    pond(half),
+    on_dam.map(label => label.clear_of(on_pond)),
+    on_pond.map(label => label.clear_of(on_dam)),
     longest_icicle(half),
   ].filter_map(label => label)
+}
+
+// A pond in a hole in the dam is right beside the dam's label, so the higher of the two is raised.
+fn Label.clear_of(self, other: Label?) -> Label {
+  is_raised = other is some(near) and (@at.x - near.at.x).abs() < 0.55 and @at.y > near.at.y
+  Label { ..self, is_raised }
 }
 
 fn on_roof(side: Side, patch: Patch, height: F32) -> Vec2 {

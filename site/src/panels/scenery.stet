@@ -48,6 +48,7 @@ view Measurements(side: Side) {
     <p
       class="label"
       class.alarming={label.is_alarming}
+      class.raised={label.is_raised}
       style.left="{at.x * 100}%"
       style.top="{at.y * 100}%"
     >
