@@ -59,10 +59,13 @@ pub type World {
   pub readonly time: F64 = 0,
   pub readonly unpaused_time: F64 = 0,
 }
+  claim @winter.minute >= 0
   // Only a replay starts the account again.
   claim every method except [replay, start_over, begin_try] {
     winter.carries_on(old @winter, @winter)
   }
+  // Only a replay ends a try, or touches those that have ended.
+  claim every method except [replay, start_over, begin_try] { @tried == old @tried }
   // Outside a minute, nothing falls, melts, freezes or leaks, whatever is touched.
   claim every method except [replay, start_over, begin_try, step, pass_minute, skip_to_weeks_end] {
     winter.is_same_minute(old @winter, @winter)
@@ -210,12 +213,14 @@ fn World.go_on_raking(edit self, seconds: F32) {
 // Goes back to Monday, as it would have been if the house had always been as it is now.
 pub fn World.replay(edit self) {
   claim identical(@winter, Winter(old @winter.home))
+  claim tries.has_ended(old @tried, @tried, old @winter.days)
 
   @begin_try(copy @winter.home)
 }
 
 pub fn World.start_over(edit self) {
   claim identical(@winter, Winter(House {}))
+  claim tries.has_ended(old @tried, @tried, old @winter.days)
 
   @begin_try(House {})
 }
@@ -228,6 +233,10 @@ fn World.begin_try(edit self, home: House) {
 
 // Goes to the next Monday 00:00. By then whatever was falling has landed, and a trace has ended.
 pub fn World.skip_to_weeks_end(edit self) {
+  claim @winter.minute % 10_080 == 0 and 0 < @winter.minute - old @winter.minute <= 10_080
+  claim @pace is :paused and @sweep is none
+  claim if old @sweep is none { winter.has_only_waited(old @winter, @winter) }
+
   while @sweep is not none { @go_on_raking(1) }
   winter.run_until(edit @winter, (@winter.minute / minutes_per_week + 1) * minutes_per_week)
   (@falling, @spotlight) = (Debris(), Spotlight {})
@@ -235,6 +244,8 @@ pub fn World.skip_to_weeks_end(edit self) {
 }
 
 pub fn World.step(edit self, seconds: F32) {
+  claim if old @sweep is none { winter.has_only_waited(old @winter, @winter) }
+
   @time += seconds
   if @pace is not :paused { @unpaused_time += seconds }
   @unspent += seconds * @pace.minutes_per_second
