@@ -51,7 +51,8 @@ press the space bar, or hold it to drag.
   then overlap by 25 mm in place of 75, until a replay. Nothing else cracks them. The chisel's hint
   warns of it, and so does the story whenever it suggests chipping.
 - **A close-up's label measures the pond that's furthest over its own patch's overlap,** or else nearest
-  to it. On a roof without cracks, that's the deepest.
+  to it. On a roof without cracks, that's the deepest. If it's beside the dam's label, the higher of
+  the two has a longer stem.
 - **A reload starts afresh,** from the house as it was found, and forgets the tries.
 - **A replay goes back to the first week,** whichever week it is.
 
@@ -103,11 +104,11 @@ millijoules. The three rules are **proved** of that account, and of the minute t
    added later, only chilling makes ice. It makes a milligram for each 334 millijoules that the cold
    draws off, for as long as there's water, and whatever is liquid has taken in that much. How much
    heat the cold draws off is an estimate, and is only tested.
-3. **The roof leaks where, and only where, ponded water stands higher than the shingles overlap,**
-   which is 75 mm. Ponded water is what stands below the top of some ice further down the roof, and
-   it's measured from the ice or the shingles that it lies on. At the end of each minute, every patch
-   with such a pond leaks and no other does, and nothing else lets water in. So a roof whose ice is
-   nowhere thicker than the overlap can't leak.
+3. **A patch leaks when, and only when, ponded water stands higher than its own shingles overlap,**
+   which is 75 mm, or 25 mm once they're cracked. Ponded water is what stands below the top of some
+   ice further down the roof, and it's measured from the ice or the shingles that it lies on. At the
+   end of each minute, every patch with such a pond leaks and no other does, and nothing else lets
+   water in. So a patch can't leak unless some ice below it is thicker than its overlap.
 
 These are **proved** too:
 
@@ -117,14 +118,31 @@ These are **proved** too:
   can become runoff. A trickle never lifts water above the level that it came from, so a pond can't
   drain through its own dam.
 - **No touch or chore makes anything fall from the sky, melt, freeze or leak.** The most that one does
-  to the roof is to bring snow and ice down to the heap.
+  to the roof is to bring snow and ice down to the heap, and to crack what it bares.
+- **A patch cracks just when its last ice is chipped off.** Passing time cracks nothing, and only a
+  replay mends a crack.
+- **The bill's six lines add up to its total, and within a try none ever goes down.** Each is at its
+  price above, rounded up to a cent. It's worked out from the most that each bay has held, the vents
+  that have been open, the snow that her rake took, the cracks, the heat that's been metered since she
+  woke, and all that has leaked. How much heat is metered in a minute is only tested.
+- **A recorded day never changes.** A try has one for each of its first 21 midnights that has come,
+  with the house, the leak and the bill as they then stood.
+- **Playing, hurrying and skipping give the same winter,** and so the same days. Unless she's raking
+  the whole roof, a frame or a skip does nothing to it but run its minutes. A skip stops at the next
+  Monday 00:00 and pauses. That it first rakes the rest of the roof is only tested.
+- **A replay keeps the try that it ends, if that has a day.** The five tries before the current one
+  are kept as they were, and no number is skipped.
+- **A try is marked cheapest just when it has reached the day, and no other that has costs less.** One
+  that hasn't has no figures. Gathering the tries to compare, and working out "Doing nothing", are
+  only tested.
 - A press on a bay adds a layer to that bay, up to three, and a drag adds one to each bay that it
   enters. A press on a vent opens or shuts that vent. A press or a drag changes nothing else in the
   house, except that a drag of the thermostat may set it. Nor does a pointer that's been let go, or
   the passing of time. A drag that begins on nothing or on an icicle leaves all that lies on the roof
   as it was. Working out what's under the pointer is only tested, and so is what the buttons do to
   the house.
-- A replay gives the winter that this house would have had by Monday at 08:00.
+- A replay gives the winter that this house would have had by Monday at 08:00, and starting over gives
+  that of the house as found. Neither has any cracks, days, raking or heating yet.
 - **Every drop that has leaked is in exactly one stain,** and a stain's water and shares are the sums
   of what's counted for its own patches, so its trace tells of that water alone. Two stains on a side
   have at least half a meter between them that has never leaked, and no stain has such a gap within
@@ -137,7 +155,7 @@ These are **proved** too:
   stain's shares. The sizes of the shares are only tested.
 - The story only poses its opening puzzle if there's a stain, and its running remarks never call a
   stained ceiling dry. Apart from that puzzle and a trace, it tells of a leak just when a pond
-  stands over the overlap. It only says that the attic is melting snow if some lies on the roof or is
+  stands over its patch's overlap. It only says that the attic is melting snow if some lies on the roof or is
   falling, and that it's thawing if the air is above freezing. When it suggests remedies for a leak,
   they're just those that are left. A trace says that insulation is missing just when a bay of its
   patch has none now. The words for each remark are only tested, and so is when the sun is named.
@@ -164,16 +182,18 @@ The rest is only **tested**:
   thermostat's setting. Generated moves of the pointer look for panics. A stain can be touched
   wherever it's drawn, and the keyboard reaches every kind of target and every tooltip.
 - That a trace brings its stain and its warm patch into view.
-- That the drips, the red label and the overlap's dashed line agree with the ponds, and that the
-  dam's and the pond's labels point at what they measure.
+- That the drips, the red label and the overlap's dashed line agree with the ponds and with each
+  patch's own overlap, and that the dam's and the pond's labels point at what they measure.
+- What the bill, the table and the chart show, and that the keyboard works them. That they fit a phone,
+  and that neither a growing bill nor a third trace button moves the picture.
 - That each of the story's remarks on the weather and the roof is true when it's said, at every minute
   of 24 days, and that a trace's words give its own stain's percentages.
 - The icicles' growth.
 - All that's shown. Tests look in the picture for the snow, dams, ponds, trickle, icicles, drops,
-  stains, pail, heap, flakes, insulation, warm air, draft, fire, highlight and homeowner, and read the
+  stains, pail, heap, cracks, flakes, insulation, warm air, draft, fire, highlight and homeowner, and read the
   panels. Other scenery has only been looked at, on a software GPU.
 
-Some tests also pin figures of this tuning, such as 1,787 kg and 55%. Those only notice a change, and
+Some tests also pin figures of this tuning, such as 1,787 kg, 55% and $256.08. Those only notice a change, and
 will move if the heat or the weather is retuned.
 
 ## What's simplified
@@ -190,11 +210,16 @@ will move if the heat or the weather is retuned.
 It's all in site/src. rules/ is the simulation, which knows nothing of the picture, and starts at
 winter.stet. scene/ has the shaders and shapes, which picture.stet draws from far to near. panels/ has
 the page's controls and words. world.stet joins the winter to the pointer, the camera and the clock.
+A `Winter` is one try, with its own meter and days, and rules/tries.stet keeps those that have ended.
 
-The page uses Stet's look, icons, tooltips and toasts. It leaves out a few parts that might have fit:
+So that the page opens promptly, the comparison is a separate download, and "Doing nothing" is only
+worked out when she first compares, which takes a second or two.
+
+The page uses Stet's look, icons, tooltips, toasts and dialog, and extra/data_table for the comparison.
+Stet has no part for a chart, so that's our own SVG. It leaves out a few parts that might have fit:
 
 - extra/zoomable magnifies markup, where the close-ups have to be drawn afresh by the GPU, and a drag
   is already taken by the rake.
-- extra/data_table is for rows to sort and filter, and the ledger is four figures under a bar.
+- extra/data_table is for rows of records, and the ledger and the bill are each one row of figures.
 - widgets/tooltips follows an element, so the hint for what's under the pointer in the canvas is our own.
 - widgets/shortcuts runs a command at a key's press, where a drag has to hear the space bar let go too.
