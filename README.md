@@ -10,6 +10,7 @@ ice until it slips under the shingles. It's Monday, and there's a stain on the c
   A drag does the job of whatever it begins on. One that begins on nothing snaps each icicle that it
   crosses, and does nothing else.
 - **Drag the thermostat** up or down.
+- **Undo** takes back your latest change to the insulation, the vents or the thermostat.
 - **Zoom in on an eave** to watch the pond rise past the overlap, and the icicles grow drop by drop.
 - **Replay the week** to go back to the first Monday, and see how the house would have fared if it
   had always been as you've left it. **Start over** does that with the house as it was found.
@@ -23,6 +24,12 @@ press the space bar, or hold it to drag.
     stet run      # serves it at http://127.0.0.1:8080
     stet prove    # proves the claims
     stet test     # runs the tests, some of which need Chromium
+
+## A question for the owner
+
+**Should Undo refund a slip?** It's to take a change back "as though she had never made it", but no
+line of the bill may ever go down within a try. That rule is kept, so a layer or a vent that's undone
+stays paid for until a replay, and the button's tooltip says so.
 
 ## How it behaves
 
@@ -53,14 +60,29 @@ press the space bar, or hold it to drag.
 - **A close-up's label measures the pond that's furthest over its own patch's overlap,** or else nearest
   to it. On a roof without cracks, that's the deepest. If it's beside the dam's label, the higher of
   the two has a longer stem.
+- **Rake clears the whole roof at the minute when it's pressed,** and can be pressed again at once.
+  For about three seconds the picture still shows the snow that her rake hasn't reached. That's only
+  for show: the ledger, the bill, the story and a touch all go by the cleared roof.
 - **A reload starts afresh,** from the house as it was found, and forgets the tries.
 - **A replay goes back to the first week,** whichever week it is.
+
+### Undo
+
+- **Each press takes back one more change,** as far as the start of the try. It's disabled when there's
+  none left, and so after a replay or Start over. A skip leaves the changes to be undone.
+- **One press of a button or a key is one change, and so is one whole drag,** in the picture or on the
+  slider. A key that's held down on the slider is one press. Whatever leaves the house as it was is no
+  change, such as a touch on a full bay or a drag that ends at the setting where it began.
+- If she undoes or changes something else in the middle of a drag, the rest of that drag is a change
+  of its own.
+- **It only touches the insulation, the vents and the thermostat.** Raking, chipping and snapping aren't
+  undone. The clock, the snow, the ice, the stains, the recorded days and the bill stay as they are.
 
 ### The bill
 
 A try runs from Monday 08:00 until the next replay. Each line's whole amount is rounded up to a cent,
-and nothing is refunded. A replay begins a new bill, with the insulation and open vents that the house
-then has.
+and nothing is refunded, even by Undo. A replay begins a new bill, with the insulation and open vents
+that the house then has.
 
 | Line | Price |
 |-|-|
@@ -84,11 +106,12 @@ ceiling in the same minute. The ledger's watts are still the balance of the two.
   kept tries, then the current one. The lowest total on the chosen day is marked cheapest, with any
   that ties. A try that hasn't reached that day's end has no figures and no mark. The winter goes on
   while the comparison is open.
+- **The chart's upright axis fits her own tries,** in dollars and in liters, or "Doing nothing" while
+  none of hers has a day. Where "Doing nothing" goes higher, its line ends at the top with an arrow. If
+  it's higher from day 1, there's only the arrow.
 - **A skip goes to the next Monday 00:00 and pauses,** so from one Monday 00:00 it goes a whole week.
-  It first finishes any raking of the whole roof, and ends any trace.
-- **The pace makes no difference to a recorded day,** given the same deeds at the same minutes. Raking
-  the whole roof takes three real seconds, so its strokes land on later minutes in a hurry than in a
-  pause.
+  It ends any trace, and the sight of her raking.
+- **The pace makes no difference to a recorded day,** given the same deeds at the same minutes.
 
 ## The rules
 
