@@ -173,6 +173,25 @@ test "raked snow tumbles off the roof, and makes a heap under the eave" {
   expect looking.is_snow(looking.on_roof(tab, 2.9, 0.2))
 }
 
+test "after Rake she's seen on her ladder, and the snow lies until her rake brings it down" {
+  set_time_limit(480s)
+  tab = looking.open()
+  tab.click("Pause")
+  tab.click("Rake")
+  expect tab.texts(css(".bill dd"))[3] != "$0.00" and tab.is_enabled("Rake")
+  looking.skip(tab, 500ms)
+  expect is_her_sweater(looking.color(tab, -5.04, 3.3)) and fir_seen(tab) > 0
+  for x in [-2.9, 2.9] { expect looking.is_snow(looking.on_roof(tab, x, 0.2)) }
+
+  looking.skip(tab, 1750ms)
+  expect [-4.78, -4.95, -5.1].sum(
+    x => looking.count_along(tab, (x, 1.45), (x, 2.3), looking.is_snow)
+  ) > 3
+  looking.skip(tab, 5s)
+  expect fir_seen(tab) == 0
+  for x in [-2.9, 2.9] { expect not looking.is_snow(looking.on_roof(tab, x, 0.2)) }
+}
+
 fn is_crack(seen: TestColor) -> Bool { seen.r > 190 and seen.g < 80 and seen.b < 130 }
 
 // Counts the red points on a line through the roof's boards, over a stretch of the west overhang.
@@ -737,6 +756,18 @@ test "a row has the house and the bill of its own day, whatever she has done sin
 
   tab.type("Day", "8")
   expect rows_of(tab)[1].starts_with("Try 1 Cheapest 33 1 17 °C 0.0 L $192.00 $40.00 $0.00 $0.00 ")
+}
+
+test "Rake gives the same week whether she then plays, hurries or skips" {
+  set_time_limit(240s)
+  (button, time) = each(("Play", 401s), ("Hurry", 54s), ("Skip to the week's end", 0s))
+  tab = open_paused()
+  tab.click("Rake")
+  tab.click(button)
+  wait(time)
+  compare(tab)
+  expect rows_of(tab)[1].contains(" $0.00 $0.00 $52.96 $0.00 ")
+    and rows_of(tab)[1].ends_with(" $161.51")
 }
 
 test "the latest five tries are compared, until a reload" {

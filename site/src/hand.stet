@@ -1,17 +1,16 @@
 // What pressing and dragging do to the house.
 import shading { Vec2, vec2 }
-import ./rules/heat
 import ./rules/house { Bay, House, Thermostat }
 import ./rules/roof { Side }
 import ./rules/slope { patch_count }
 import ./rules/winter { Winter }
 import ./scene/debris { Debris }
 import ./scene/loft
+import ./scene/plan
 import ./scene/profile
 import ./targets { Target }
 
 const degrees_per_meter: F32 = 12
-const reach: F32 = 0.16
 
 // A drag goes on doing the job that it began with, wherever it strays. One that begins on nothing
 // snaps icicles, since they're too thin for a finger to begin on.
@@ -130,7 +129,7 @@ fn unroll_insulation(edit season: Winter, from_x: F32, to_x: F32) {
 
 // The patches that a tool reaches on its way between two places.
 fn swept(from_x: F32, to_x: F32) -> List<(Side, slope.Patch)> {
-  (low, high) = (min(from_x, to_x) - reach, max(from_x, to_x) + reach)
+  (low, high) = (min(from_x, to_x) - plan.tool_reach, max(from_x, to_x) + plan.tool_reach)
   var found = List<(Side, slope.Patch)>()
   for side in Side.all {
     for patch in 0..patch_count {
@@ -141,15 +140,12 @@ fn swept(from_x: F32, to_x: F32) -> List<(Side, slope.Patch)> {
   found
 }
 
-pub fn rake(edit season: Winter, edit falling: Debris, from_x: F32, to_x: F32) {
+fn rake(edit season: Winter, edit falling: Debris, from_x: F32, to_x: F32) {
   claim winter.is_same_minute(old season, season) and season.home == old season.home
 
   for (side, patch) in swept(from_x, to_x) {
-    depth = heat.snow_depth(season.rake(side, patch))
-    x = profile.patch_x(side, patch)
-    if depth > 0.01 {
-      falling.add_clods(vec2(x, profile.surface_y(season, x) + depth / 2), depth)
-    }
+    snow = season.rake(side, patch)
+    falling.add_raked(season, side, patch, snow)
   }
 }
 

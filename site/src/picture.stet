@@ -30,7 +30,7 @@ pub fn draw(shown: World, canvas: HTMLCanvasElement) {
     pass.fill(pixel => land.color_at(pixel.position_2d(), stage))
     flakes.draw(edit pass, stage)
     draw_house(edit pass, shown, stage)
-    roofing.draw(edit pass, Profile(shown.winter), stage)
+    roofing.draw(edit pass, Profile(shown.winter, shown.unswept()), stage)
     for half in shown.winter.roofs { shapes.draw(edit pass, cracks.of(half), :glowing, stage) }
     draw_eaves(edit pass, shown, stage)
     shapes.draw(edit pass, vents.hardware(shown.winter.home), :outdoors, stage)
@@ -50,7 +50,7 @@ fn draw_homeowner(edit pass: g.RenderPass, shown: World, stage: Stage) {
 fn draw_eaves(edit pass: g.RenderPass, shown: World, stage: Stage) {
   spikes = eaves.spikes(shown.winter, shown.unspent) + shown.falling.spikes()
   eaves.draw_icicles(edit pass, spikes, stage)
-  eaves.draw_heaps(edit pass, shown.winter, stage)
+  eaves.draw_heaps(edit pass, shown.winter, shown.unswept(), stage)
   shapes.draw(edit pass, shown.falling.shapes(), :outdoors, stage)
 }
 

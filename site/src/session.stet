@@ -144,6 +144,6 @@ pub fn strip() { @shown.strip() }
 
 pub fn toggle(vent: Vent) { @shown.toggle(vent) }
 
-pub fn rake() { @shown.start_raking() }
+pub fn rake() { @shown.rake_roof() }
 
 pub fn set_thermostat(setting: Thermostat) { @shown.set_thermostat(setting) }

@@ -53,7 +53,7 @@ test "she isn't told to rake a roof that she has raked bare" {
   shown.pace = each(:paused, :steady)
   shown.strip()
   shown.set_thermostat(26)
-  shown.start_raking()
+  shown.rake_roof()
   run_for(edit shown, 4)
   expect shown.winter.roofs.all(half => half.account.snow() == half.account.places[slope.heap].snow)
   expect tell(shown).starts_with("The dam is still holding a pond")
@@ -74,7 +74,7 @@ test "she isn't told to rake a bare roof just because it's snowing" {
   shown.pace = :fast
   run_for(edit shown, 9)
   shown.pace = :paused
-  shown.start_raking()
+  shown.rake_roof()
   run_for(edit shown, 4)
   expect shown.winter.sky().snowfall > 0
   expect tell(shown).ends_with("so it's getting in. Lay insulation or open the vents.")

@@ -11,7 +11,8 @@ import ./rules/weather { minutes_per_week }
 import ./rules/winter { Winter }
 import ./scene/camera { Framing }
 import ./scene/debris { Debris }
-import ./scene/plan
+import ./scene/profile { Unswept }
+import ./scene/sweep { Sweep }
 import ./targets
 
 pub table Pace | label: Str | minutes_per_second: F32 {
@@ -19,9 +20,6 @@ pub table Pace | label: Str | minutes_per_second: F32 {
   steady       | "Play"     | 24.0
   fast         | "Hurry"    | 180.0
 }
-
-// This is in meters a second.
-const raking_speed: F32 = 3
 
 // A trace dims the rest of the picture, so it ends by itself once there's been time to read about
 // it.
@@ -41,8 +39,7 @@ pub type World {
   pub readonly tried: Tries = Tries(),
   pub readonly falling: Debris = Debris(),
   pub readonly owner: Homeowner = Homeowner(),
-  // This is how far she has got, while she rakes the whole roof.
-  pub readonly sweep: F32? = none,
+  sweep: Sweep? = none,
   // This runs from (0, 0) to (1, 1) across the picture.
   pub readonly pointer: Vec2? = none,
   grip: Grip? = none,
@@ -190,22 +187,19 @@ pub fn World.set_thermostat(edit self, setting: Thermostat) {
   @owner.attend(:thermostat, 0)
 }
 
-pub fn World.start_raking(edit self) { @sweep = 0 }
+// The roof is cleared at once, so that the pace can make no difference. The sweep only shows it.
+pub fn World.rake_roof(edit self) {
+  @sweep = Sweep(@winter, @unswept())
+  winter.rake_roof(edit @winter)
+}
 
-// She pulls the rake from the ridge to the west eave, and then from the ridge to the east one.
-fn World.go_on_raking(edit self, seconds: F32) {
-  from = @sweep else return
-  side_end = if from < plan.eave_x { plan.eave_x } else { 2 * plan.eave_x }
-  to = min(from + seconds * raking_speed, side_end)
-  (from_x, to_x) = if from < plan.eave_x {
-    (-from, -to)
-  } else {
-    (from - plan.eave_x, to - plan.eave_x)
+pub fn World.unswept(self) -> Unswept { @sweep?.unswept else profile.all_swept }
+
+fn World.show_raking(edit self, seconds: F32) {
+  if edit @sweep is some(sweep) {
+    @owner.attend(:snow, sweep.pull(@winter, edit @falling, seconds))
+    if sweep.is_over() { @sweep = none }
   }
-
-  hand.rake(edit @winter, edit @falling, from_x, to_x)
-  @owner.attend(:snow, to_x)
-  @sweep = if to < 2 * plan.eave_x { to } else { none }
 }
 
 // ## Passing time
@@ -235,16 +229,15 @@ fn World.begin_try(edit self, home: House) {
 pub fn World.skip_to_weeks_end(edit self) {
   claim @winter.minute % 10_080 == 0 and 0 < @winter.minute - old @winter.minute <= 10_080
   claim @pace is :paused and @sweep is none
-  claim if old @sweep is none { winter.has_only_waited(old @winter, @winter) }
+  claim winter.has_only_waited(old @winter, @winter)
 
-  while @sweep is not none { @go_on_raking(1) }
   winter.run_until(edit @winter, (@winter.minute / minutes_per_week + 1) * minutes_per_week)
-  (@falling, @spotlight) = (Debris(), Spotlight {})
+  (@falling, @sweep, @spotlight) = (Debris(), none, Spotlight {})
   (@pace, @unspent) = (:paused, 0)
 }
 
 pub fn World.step(edit self, seconds: F32) {
-  claim if old @sweep is none { winter.has_only_waited(old @winter, @winter) }
+  claim winter.has_only_waited(old @winter, @winter)
 
   @time += seconds
   if @pace is not :paused { @unpaused_time += seconds }
@@ -256,7 +249,7 @@ pub fn World.step(edit self, seconds: F32) {
 
   if @grip is some(grip) { @owner.attend(grip.target, grip.at.x) }
   @framing = @framing.toward(camera.framing_of(@close_up), saturate(seconds * 5))
-  @go_on_raking(seconds)
+  @show_raking(seconds)
   @owner.step(@winter, seconds)
   @falling.step(@winter, seconds)
   @spotlight.step(seconds)

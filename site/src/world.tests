@@ -1,6 +1,7 @@
 import shading { vec2 }
 import ./rules/bill
 import ./rules/slope
+import ./scene/plan
 import ./scene/room
 
 fn run_for(edit world: World, seconds: Int) {
@@ -16,15 +17,59 @@ test "a day takes a minute, unless it's paused or hurried" {
   expect world.winter.minute - start == minutes
 }
 
-test "raking the whole roof clears both sides, even while the winter is paused" {
+test "raking the whole roof clears both sides at once, even while the winter is paused" {
   var world = World()
   world.pace = :paused
-  world.start_raking()
-  run_for(edit world, 4)
-  expect world.sweep is none
+  world.rake_roof()
   for half in world.winter.roofs {
     expect half.account.places[..slope.patch_count].all(cover => cover.snow == 0)
   }
+
+  raked = copy world.winter
+  run_for(edit world, 4)
+  expect world.sweep is none and world.winter == raked
+}
+
+test "she's then seen to bring the snow down, from the west side and then the east" {
+  var world = World { ..World(), pace: :paused }
+  lying = world.winter.roofs.map(
+    half => half.account.places[..slope.patch_count].sum(cover => cover.snow)
+  )
+  world.rake_roof()
+  expect world.unswept().map(side => side.sum()) == lying
+
+  run_for(edit world, 1)
+  expect 0 < world.unswept()[0].sum() < lying[0] and world.unswept()[1].sum() == lying[1]
+  expect world.owner.chore == :raking(-3) and world.falling.shapes().size > 30
+
+  run_for(edit world, 1)
+  expect world.unswept()[0].sum() == 0 and 0 < world.unswept()[1].sum() < lying[1]
+  expect world.owner.chore is :raking(x) and x > 0
+}
+
+test "raking again before she's seen to finish takes the new snow, and still shows the old" {
+  var world = World { ..World(), pace: :fast }
+  run_for(edit world, 9)
+  world.rake_roof()
+  run_for(edit world, 1)
+  (shown, paid) = (world.unswept().sum(side => side.sum()), world.winter.meter.raked)
+  world.rake_roof()
+  fresh = world.winter.meter.raked - paid
+  expect shown > 0 and fresh > 0 and world.unswept().sum(side => side.sum()) == shown + fresh
+}
+
+test "raking the whole roof gives the same week at any pace and any frame rate" {
+  set_time_limit(120s)
+  var skipped = World()
+  skipped.rake_roof()
+  var watched = copy skipped
+  skipped.skip_to_weeks_end()
+  watched.pace = each(:steady, :fast)
+  frames_per_second: F32 = each(4, 30, 60)
+  while watched.winter.minute < minutes_per_week { watched.step(1 / frames_per_second) }
+  expect watched.winter.days == skipped.winter.days
+  expect winter.liters(watched.winter.meter.raked) == "1059.19"
+  expect (watched.winter.days[6].bill.raking, watched.winter.days[6].bill.total()) == (5296, 16_151)
 }
 
 test "a pause stops the water and the snow, but not the homeowner" {
@@ -194,7 +239,7 @@ fn make(edit world: World, move: Move) {
       world.pace = pace
       for _ in 0..frames { world.step(0.25) }
     }
-    :rake_all => world.start_raking()
+    :rake_all => world.rake_roof()
     :insulate => world.insulate()
     :strip => world.strip()
   }
@@ -229,9 +274,9 @@ test "a drag's insulation and a touch's vent are paid for" {
   expect bill.lines(world.winter.bill()) == [2400, 4000, 0, 0, 0, 46]
 }
 
-test "a skip first finishes raking the whole roof, however far she had got" {
+test "a skip gives the same week after raking, however much of that she has watched" {
   var world = World { ..World(), pace: :paused }
-  world.start_raking()
+  world.rake_roof()
   run_for(edit world, each(0, 1, 2))
   world.skip_to_weeks_end()
   expect world.sweep is none and winter.liters(world.winter.meter.raked) == "1059.19"
@@ -252,7 +297,7 @@ test "a skip stops at the next Monday 00:00, from the minute before it or from t
 
 test "a skip leaves nothing in the air, and no trace" {
   var world = World()
-  world.start_raking()
+  world.rake_roof()
   world.toggle_trace(winter.only_stain(world.winter, :west))
   world.skip_to_weeks_end()
   expect world.falling.shapes().is_empty() and world.traced() is none

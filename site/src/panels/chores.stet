@@ -36,13 +36,7 @@ pub view Chores() {
   </section>
   <section class="group">
     <h2>"Snow"</h2>
-    <button
-      data-tip="Rake the whole roof"
-      disabled={session.shown.sweep is not none}
-      on.click={session.rake()}
-    >
-      "Rake"
-    </button>
+    <button data-tip="Rake the whole roof" on.click={session.rake()}>"Rake"</button>
   </section>
   <section class="group thermostat">
     <h2>"Thermostat: {@home.thermostat} °C"</h2>

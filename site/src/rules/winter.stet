@@ -173,6 +173,12 @@ pub fn Winter.rake(edit self, side: Side, patch: Patch) -> Mass {
   raked
 }
 
+pub fn rake_roof(edit season: Winter) {
+  for side in Side.all {
+    for patch in 0..patch_count { _ = season.rake(side, patch) }
+  }
+}
+
 pub fn Winter.chip(edit self, side: Side, patch: Patch) -> Mass { @roofs[Int(side)].chip(patch) }
 
 pub fn Winter.snap(edit self, side: Side, icicle: Icicle) -> Fall { @roofs[Int(side)].snap(icicle) }

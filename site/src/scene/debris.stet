@@ -1,8 +1,11 @@
 // Things on their way to the ground. They're only for show, since the account has them there
 // already.
 import shading { Vec2, exp, fract, random, vec2 }
+import ../rules/heat
 import ../rules/icicles { Fall }
+import ../rules/parcel { Mass }
 import ../rules/roof { Side }
+import ../rules/slope { Patch }
 import ../rules/winter { Winter }
 import ./eaves { Spike }
 import ./land { snow_shade, snow_white }
@@ -38,8 +41,15 @@ pub fn Debris.add_fall(edit self, side: Side, fall: Fall) {
   })
 }
 
+pub fn Debris.add_raked(edit self, season: Winter, side: Side, patch: Patch, snow: Mass) {
+  (x, depth) = (profile.patch_x(side, patch), heat.snow_depth(snow))
+  if depth > 0.01 {
+    @add_clods(vec2(x, profile.surface_y(season, x) + depth / 2), depth)
+  }
+}
+
 // Snow that's been raked from this place and to this depth.
-pub fn Debris.add_clods(edit self, at: Vec2, depth: F32) {
+fn Debris.add_clods(edit self, at: Vec2, depth: F32) {
   @burst(:clod, at, (depth * 10).ceil().to_int_clamped(0, 5), 0.03 + depth * 0.09, 1.2)
 }
 

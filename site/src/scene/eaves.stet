@@ -11,6 +11,7 @@ import ../rules/winter { Winter }
 import ./land { snow_shade, snow_white }
 import ./paint { over }
 import ./plan { ceiling_y, eave_x }
+import ./profile { Unswept }
 import ./roofing { bright_water, deep_ice, pale_ice, water }
 import ./stage { Stage }
 
@@ -89,8 +90,10 @@ fn Spike.color_at(self, at: Vec2, stage: Stage) -> Rgba {
 // The heap stands under the icicles, and its sides slope as loose snow does.
 const heap_x: F32 = eave_x - 0.05
 
-fn heap_height(half: Roof) -> F32 {
-  min(sqrt(F32(half.account.places[slope.heap].total()) / 1_000_000) * 0.03, 0.9)
+// Snow that's still drawn on the roof is left off the heap, though the heap may have thawed since.
+fn heap_height(half: Roof, unswept: Unswept = profile.all_swept) -> F32 {
+  landed = max(half.account.places[slope.heap].total() - unswept[Int(half.side)].sum(), 0)
+  min(sqrt(F32(landed) / 1_000_000) * 0.03, 0.9)
 }
 
 fn bank_y(x: F32, heap: F32) -> F32 {
@@ -104,8 +107,9 @@ pub fn ground_y(season: Winter, x: F32) -> F32 {
 }
 
 // A bank of snow runs along the front of the house, and rises into a heap at each end.
-pub fn draw_heaps(edit pass: g.RenderPass, season: Winter, stage: Stage) {
-  (west, east) = (heap_height(season.roof(:west)), heap_height(season.roof(:east)))
+pub fn draw_heaps(edit pass: g.RenderPass, season: Winter, unswept: Unswept, stage: Stage) {
+  (west, east) =
+    (heap_height(season.roof(:west), unswept), heap_height(season.roof(:east), unswept))
   pass.draw_quads(
     paint.panel(vec2(-7, -0.2), vec2(7, 1.3)),
     :alpha,

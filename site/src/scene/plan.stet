@@ -17,6 +17,9 @@ pub const eave_x: F32 = F32(slope.patch_count) * patch_width
 pub const wall_x: F32 = F32(slope.patch_count - slope.overhang_patches) * patch_width
 pub const siding_x: F32 = wall_x + 0.18
 
+// A rake or a chisel works this far to either side of where it is.
+pub const tool_reach: F32 = 0.16
+
 pub const ridge_y: F32 = eave_y + eave_x * pitch
 
 // The height of the shingles.

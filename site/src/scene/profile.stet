@@ -1,6 +1,7 @@
 // What lies on the roof from one eave to the other, in meters, as the shaders need it.
 import shading { floor, mix, saturate, sqrt }
 import ../rules/heat
+import ../rules/parcel { Mass }
 import ../rules/roof { Roof, Side }
 import ../rules/slope { Patch, millimeter, patch_count }
 import ../rules/winter { Winter }
@@ -21,6 +22,10 @@ pub data Profile {
   overlaps: [F32; sample_count],
 }
 
+// The snow on each side's patches that counts as raked, but is drawn until her rake gets there.
+pub type Unswept = [[Mass; patch_count]; 2]
+pub const all_swept: Unswept = [[0; patch_count]; 2]
+
 // Where the middle of a patch is.
 pub fn patch_x(side: Side, patch: Patch) -> F32 {
   plan.outward(side) * (eave_x - (F32(patch) + 0.5) * patch_width)
@@ -38,7 +43,7 @@ pub fn patch_at(x: F32) -> (Side, Patch) {
   (plan.side_of(x), patch)
 }
 
-pub fn Profile.new(season: Winter) -> Profile {
+pub fn Profile.new(season: Winter, unswept: Unswept = all_swept) -> Profile {
   bare = Layers { ice: 0, snow: 0, blanket: 0, flow: 0, melt: 0, leak: 0 }
   var profile = Profile {
     layers: [bare; sample_count],
@@ -49,7 +54,9 @@ pub fn Profile.new(season: Winter) -> Profile {
   for half in season.roofs {
     for patch in 0..patch_count {
       index = if half.side is :west { patch } else { sample_count - 1 - patch }
+      lingering = heat.snow_depth(unswept[Int(half.side)][patch])
       profile.layers[index] = layers_on(half, patch)
+        + Layers { ..bare, snow: lingering, blanket: lingering }
       profile.pond_levels[index] = pond_level(half, patch)
       profile.overlaps[index] = heat.depth(half.account.overlap(patch))
     }
