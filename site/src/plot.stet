@@ -19,8 +19,11 @@ pub data Axis { unit: Unit, step: Int, top: Int }
 
 const most_steps = 5
 
+// It fits her own tries, since doing nothing would squash them. Until one has a day, it fits that.
 pub fn Axis.new(compared: [Try], unit: Unit) -> Axis {
-  values = compared.flat_map(tried => tried.days.map(ended => value_of(ended, unit)))
+  own = compared.filter(tried => tried.number > 0 and not tried.days.is_empty())
+  fitted = if own.is_empty() { compared } else { own[..] }
+  values = fitted.flat_map(tried => tried.days.map(ended => value_of(ended, unit)))
   highest = (values.max() else 0.0).ceil().to_int() else panic("the figures are whole numbers")
   step = round_step(highest.ceil_div(most_steps))
   Axis { unit, step, top: max(highest.ceil_div(step), 1) * step }
@@ -39,10 +42,21 @@ pub fn Axis.down(self, value: F64) -> F64 { 100.0 - 100.0 * value / F64(@top) }
 
 pub fn across(day: Int) -> F64 { 100.0 * F64(day - 1) / F64(recorded_days - 1) }
 
-// A point for each day that the try has recorded.
-pub fn Axis.points(self, tried: Try) -> List<(F64, F64)> {
-  List.filled_by(
-    tried.days.size,
-    index => (across(index + 1), @down(value_of(tried.days[index], @unit))),
-  )
+// A line has a point for each recorded day that's within the axis. If it goes higher, `exit` is how
+// far across it leaves through the top. It never comes back, since no bill or leak goes down.
+pub data Course { points: List<(F64, F64)>, exit: F64? = none }
+
+pub fn Axis.course(self, tried: Try) -> Course {
+  var points = List<(F64, F64)>()
+  for index, ended in tried.days {
+    (x, y) = (across(index + 1), @down(value_of(ended, @unit)))
+    if y < 0.0 {
+      (last_x, last_y) = points.last() else return Course { points, exit: x }
+      return Course { points, exit: last_x + (x - last_x) * last_y / (last_y - y) }
+    }
+
+    points.push((x, y))
+  }
+
+  Course { points }
 }

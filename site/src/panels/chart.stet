@@ -1,5 +1,5 @@
 // The comparison's chart, which has a line for each try.
-import ../plot { Axis, Unit }
+import ../plot { Axis, Course, Unit }
 import ../readings
 import ../rules/tries { Try }
 
@@ -39,7 +39,7 @@ pub view Chart(compared: List<Try>, current: Int, unit: Unit, day: Int) {
         <text class="along" x="50%" y="100%" dy="32">"Day"</text>
         <line class="picked" x1="{plot.across(day)}%" x2="{plot.across(day)}%" y1="0" y2="100%"/>
         for tried in compared key tried.number {
-          <Curve points={@axis.points(tried)} pen={pen_for(tried.number)}/>
+          <Curve course={@axis.course(tried)} pen={pen_for(tried.number)}/>
         }
       </svg>
     </div>
@@ -60,16 +60,24 @@ pub view Chart(compared: List<Try>, current: Int, unit: Unit, day: Int) {
 
 // The line is stretched to fit the chart, and the marks are only moved, so that they keep their
 // shapes.
-view Curve(points: List<(F64, F64)>, pen: Pen) {
+view Curve(course: Course, pen: Pen) {
+  live line = if course.exit is some(x) { course.points + [(x, 0.0)] } else { course.points }
+
   <g class="curve" stroke={pen.color}>
     <svg viewBox="0 0 100 100" preserveAspectRatio="none">
       <polyline
-        points={points.map(((x, y)) => "{x.to_fixed(2)},{y.to_fixed(2)}").join(" ")}
+        points={@line.map(((x, y)) => "{x.to_fixed(2)},{y.to_fixed(2)}").join(" ")}
         stroke-dasharray={pen.dashes}
       />
     </svg>
-    for index, point in points key index {
+    for index, point in course.points key index {
       <svg x="{point.0}%" y="{point.1}%"><path d={pen.mark}/></svg>
+    }
+    if course.exit is some(x) {
+      <svg class="onward" x="{x}%" y="0">
+        <title>"It goes on higher"</title>
+        <path d="M0 0V-10M-4.5-5L0-10L4.5-5"/>
+      </svg>
     }
   </g>
 }
