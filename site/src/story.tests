@@ -101,7 +101,7 @@ test "a leak's story suggests each remedy that's left, and none that's used up" 
       }
 
       for vent in 0..3 { home.is_open[vent] = vent != shut }
-      winter.refit(edit season, home)
+      season.refit(home)
       said = words(advice(season)).lower_ascii()
       suggested = ["insulation", "vent", "rake"].map(word => said.contains(word))
       expect suggested == [thin < 12 and is_melting_snow, shut < 3 and is_melting_snow, can_rake]

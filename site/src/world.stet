@@ -2,6 +2,7 @@
 import shading { Camera2d, Vec2, saturate }
 import ./hand { Grip }
 import ./homeowner { Homeowner }
+import ./rules/history { History }
 import ./rules/house { House, Thermostat, Vent, bay_count }
 import ./rules/roof { Side }
 import ./rules/slope { Patch }
@@ -36,6 +37,7 @@ fn Spotlight.step(edit self, seconds: F32) {
 
 pub type World {
   pub readonly winter: Winter,
+  pub readonly changes: History,
   pub readonly tried: Tries = Tries(),
   pub readonly falling: Debris = Debris(),
   pub readonly owner: Homeowner = Homeowner(),
@@ -67,7 +69,7 @@ pub type World {
   claim every method except [replay, start_over, begin_try, step, pass_minute, skip_to_weeks_end] {
     winter.is_same_minute(old @winter, @winter)
   }
-  // The house only changes by a touch, by one of these chores or by starting over.
+  // The house only changes by a touch, by one of these chores, by Undo or by starting over.
   claim every method except [
     press,
     point,
@@ -75,11 +77,15 @@ pub type World {
     strip,
     toggle,
     set_thermostat,
+    slide_thermostat,
+    undo,
     start_over,
     begin_try,
   ] { @winter.home == old @winter.home }
 
-pub fn World.new() -> World { World { winter: Winter(House {}) } }
+pub fn World.new() -> World {
+  World { winter: Winter(House {}), changes: History(House {}) }
+}
 
 pub fn World.camera(self) -> Camera2d { @framing.camera(@aspect) }
 
@@ -105,6 +111,8 @@ pub fn World.press(edit self, pointer: Vec2) {
   @pointer = pointer
   grip = hand.press(edit @winter, edit @falling, @place_of(pointer))
   @grip = grip
+  @changes.begin(:picture)
+  @changes.note(@winter.home, drag: :picture)
   @owner.attend(grip.target, grip.at.x)
   if grip.target is :stain(stain) { @toggle_trace(stain) } else { @spotlight.seconds_left = 0 }
 }
@@ -146,6 +154,7 @@ pub fn World.point(edit self, pointer: Vec2) {
   @pointer = pointer
   place = @place_of(pointer)
   if edit @grip is some(grip) { grip.drag(edit @winter, edit @falling, place) }
+  @changes.note(@winter.home, drag: :picture)
 }
 
 pub fn World.release(edit self) {
@@ -172,19 +181,36 @@ pub fn World.hint(self) -> Text? {
 
 pub fn World.insulate(edit self) {
   for bay in 0..bay_count { @winter.lay_insulation(bay) }
+  @changes.note(@winter.home)
   @owner.attend(:bay(0), -1)
 }
 
 pub fn World.strip(edit self) {
   for bay in 0..bay_count { @winter.lift_insulation(bay) }
+  @changes.note(@winter.home)
   @owner.attend(:bay(0), 1)
 }
 
-pub fn World.toggle(edit self, vent: Vent) { @winter.toggle(vent) }
+pub fn World.toggle(edit self, vent: Vent) {
+  @winter.toggle(vent)
+  @changes.note(@winter.home)
+}
 
+// This is the slider's first step, and `slide_thermostat` takes any others in the same drag.
 pub fn World.set_thermostat(edit self, setting: Thermostat) {
+  @changes.begin(:slider)
+  @slide_thermostat(setting)
+}
+
+pub fn World.slide_thermostat(edit self, setting: Thermostat) {
   @winter.set_thermostat(setting)
+  @changes.note(@winter.home, drag: :slider)
   @owner.attend(:thermostat, 0)
+}
+
+pub fn World.undo(edit self) {
+  @changes.undo()
+  @winter.refit(@changes.now)
 }
 
 // The roof is cleared at once, so that the pace can make no difference. The sweep only shows it.
@@ -221,7 +247,7 @@ pub fn World.start_over(edit self) {
 
 fn World.begin_try(edit self, home: House) {
   @tried.end(@winter.days)
-  (@winter, @falling) = (Winter(home), Debris())
+  (@winter, @changes, @falling) = (Winter(home), History(home), Debris())
   (@spotlight, @sweep, @unspent) = (Spotlight {}, none, 0)
 }
 

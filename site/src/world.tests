@@ -8,6 +8,8 @@ fn run_for(edit world: World, seconds: Int) {
   for _ in 0..seconds * 16 { world.step(1.0 / 16.0) }
 }
 
+fn watching(season: Winter) -> World { World { winter: season, changes: History(season.home) } }
+
 test "a day takes a minute, unless it's paused or hurried" {
   (pace, minutes) = each((Pace.paused, 0), (Pace.steady, 1440), (Pace.fast, 10_800))
   var world = World()
@@ -121,7 +123,7 @@ test "a trace shows its stain and all of its warm patch, from any view and in an
   west_x = F32(bare) * 0.6 - 3.6
   for aspect in [F32(0.6), 1.18, 1.9, 3] {
     for close_up in [none, some(Side.west), some(Side.east)] {
-      var world = World { winter: season, aspect, close_up, pace: :paused }
+      var world = World { ..watching(season), aspect, close_up, pace: :paused }
       run_for(edit world, 2)
       world.toggle_trace(stain)
       run_for(edit world, 2)
@@ -160,7 +162,7 @@ fn outlined(world: World) -> (Int, Int)? {
 }
 
 test "each of a side's stains is traced to its own warm patch" {
-  var world = World { winter: winter.with_a_bare_middle() }
+  var world = watching(winter.with_a_bare_middle())
   touch(edit world, vec2(-3.24, 2.6))
   expect outlined(world) == (2, 3)
   touch(edit world, vec2(-1.75, 2.6))
@@ -171,7 +173,7 @@ test "each of a side's stains is traced to its own warm patch" {
 
 test "a trace of either stain carries on when the two become one" {
   set_time_limit(120s)
-  var world = World { winter: winter.with_stains_about_to_meet(), pace: :fast }
+  var world = World { ..watching(winter.with_stains_about_to_meet()), pace: :fast }
   traced = copy world.winter.roof(:west).stains()[each(0, 1)]
   world.toggle_trace(traced)
   run_for(edit world, 14)
@@ -225,6 +227,8 @@ type Move =
   | rake_all
   | insulate
   | strip
+  | slide(Thermostat)
+  | undo
 
 type Moves = List<Move> where it.size <= 24
 
@@ -242,11 +246,13 @@ fn make(edit world: World, move: Move) {
     :rake_all => world.rake_roof()
     :insulate => world.insulate()
     :strip => world.strip()
+    :slide(setting) => world.slide_thermostat(setting)
+    :undo => world.undo()
   }
 }
 
 // The proofs say nothing of a call that panics, so this also shows that the moves run to their end.
-test "any moves of the pointer leave the ledger whole, and only time changes its total" (
+test "any moves of the pointer can be undone, and leave the ledger whole with a total that only time changes" (
   moves: Moves,
   is_tall: Bool,
 ) {
@@ -263,6 +269,9 @@ test "any moves of the pointer leave the ledger whole, and only time changes its
     expect after.snow + after.ice + after.water + after.runoff == after.fallen
     expect after == before or (move is :run(_, _) and world.winter.minute > minute)
   }
+
+  while world.changes.can_undo() { world.undo() }
+  expect world.winter.home == House {}
 }
 
 test "a drag's insulation and a touch's vent are paid for" {

@@ -153,7 +153,7 @@ test "two stains on one side each have the shares of their own water" {
   set_time_limit(120s)
   var season = winter.before_the_storm(House {}), counts = [Count {}, Count {}]
   while season.minute < 35 * minutes_per_day {
-    if season.minute == 8 * 60 { winter.refit(edit season, winter.bare_in_the_middle) }
+    if season.minute == 8 * 60 { season.refit(winter.bare_in_the_middle) }
     counted_step(edit season, edit counts)
   }
 

@@ -163,6 +163,12 @@ pub fn Winter.toggle(edit self, vent: Vent) {
 
 pub fn Winter.set_thermostat(edit self, setting: Thermostat) { @home.thermostat = setting }
 
+// Changes the whole house at once. What was taken out stays on the meter.
+pub fn Winter.refit(edit self, home: House) {
+  @home = home
+  @meter.note_house(home)
+}
+
 pub fn Winter.rake(edit self, side: Side, patch: Patch) -> Mass {
   claim @meter.raked == old @meter.raked + result
   claim result

@@ -5,12 +5,6 @@ import ./stains { Stain }
 // The winter at its very first minute, with a bare roof.
 pub fn before_the_storm(home: House) -> Winter { Winter { home, meter: Meter(home) } }
 
-// Changes the whole house at once.
-pub fn refit(edit winter: Winter, home: House) {
-  winter.home = home
-  winter.meter.note_house(home)
-}
-
 pub fn run_for(edit winter: Winter, hours: Int) {
   for _ in 0..hours * 60 { winter.step() }
 }
@@ -23,7 +17,7 @@ pub const bare_in_the_middle = House {
 // Five weeks after she has made the house so on Monday, new dams have leaked halfway up the roof.
 pub fn with_a_bare_middle() -> Winter {
   var winter = Winter(House {})
-  refit(edit winter, bare_in_the_middle)
+  winter.refit(bare_in_the_middle)
   run_for(edit winter, 35 * 24)
   winter
 }
@@ -33,9 +27,9 @@ pub fn with_a_bare_middle() -> Winter {
 pub fn with_stains_about_to_meet() -> Winter {
   var winter = Winter(House {})
   insulation: [house.Layers; _] = [3, 3, 0, 0, 0, 0, 0, 0, 0, 0, 3, 3]
-  refit(edit winter, House { insulation, is_open: [true; 3], thermostat: 26 })
+  winter.refit(House { insulation, is_open: [true; 3], thermostat: 26 })
   run_for(edit winter, 35 * 24)
-  refit(edit winter, House { insulation: [0; house.bay_count], thermostat: 26 })
+  winter.refit(House { insulation: [0; house.bay_count], thermostat: 26 })
   run_for(edit winter, 6 * 24)
   expect winter.roof(:west).stains().size == 2
   winter

@@ -23,7 +23,7 @@ test "water is only drawn over the dashed line where the roof leaks, and a deep 
     House { insulation: [0; house.bay_count], thermostat: 26 },
   )
 
-  winter.refit(edit season, home)
+  season.refit(home)
   for _ in 0..14 * 24 {
     section = Profile(season)
     for half in season.roofs {

@@ -60,7 +60,7 @@ test "wherever the leaks move to, the ceiling stays stained under all of them" {
     home.insulation[bay] = if bare <= bay < 12 - bare { 0 } else { 3 }
   }
 
-  winter.refit(edit season, home)
+  season.refit(home)
   for _ in 0..20 * 7 * 24 {
     winter.run_for(edit season, 1)
     for half in season.roofs {
