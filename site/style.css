@@ -119,9 +119,15 @@ dialog.comparison { width: min(72rem, 100vw - 1rem); max-width: none; max-height
 .toasts { --toasts-inset: auto 1rem 9rem auto; }
 
 /* Closing up the controls keeps them on one row, and so leaves the picture its height. */
-@media (min-width: 1001px) and (max-width: 1130px) {
+@media (min-width: 1001px) and (max-width: 1220px) {
   .dock, .weighing { column-gap: 0.7rem; }
   .week li { width: 2.4rem; }
+}
+
+@media (min-width: 1001px) and (max-width: 1080px) {
+  .dock { column-gap: 0.55rem; padding-inline: 0.4rem; }
+  .week li { width: 2.25rem; }
+  .thermostat input { width: 7rem; }
 }
 
 @media (max-width: 1050px) {
@@ -138,6 +144,10 @@ dialog.comparison { width: min(72rem, 100vw - 1rem); max-width: none; max-height
   .standings tbody td { display: block; grid-area: auto; margin: 0; padding: 0; line-height: 1.25; }
   .standings tbody td::before { display: block; position: static; float: none; width: auto; margin: 0; }
   .standings tbody td:is(:first-child, .muted) { grid-column: 1 / -1; }
+}
+
+@media (max-width: 370px) {
+  .week li { width: 2.4rem; }
 }
 
 /* In a small window there's no spare sky for the notes, so they go above and below the picture. */

@@ -147,3 +147,7 @@ pub fn toggle(vent: Vent) { @shown.toggle(vent) }
 pub fn rake() { @shown.rake_roof() }
 
 pub fn set_thermostat(setting: Thermostat) { @shown.set_thermostat(setting) }
+
+pub fn slide_thermostat(setting: Thermostat) { @shown.slide_thermostat(setting) }
+
+pub fn undo() { @shown.undo() }

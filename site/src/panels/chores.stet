@@ -1,5 +1,5 @@
 // Controls for what the homeowner does, as another way than touching the picture.
-import ../rules/house { Vent }
+import ../rules/house { Thermostat, Vent }
 import ../session
 
 pub view Chores() {
@@ -40,13 +40,44 @@ pub view Chores() {
   </section>
   <section class="group thermostat">
     <h2>"Thermostat: {@home.thermostat} °C"</h2>
-    <input
-      type="range"
-      aria-label="Thermostat"
-      min={house.coolest}
-      max={house.warmest}
-      value={@home.thermostat}
-      on.input={session.set_thermostat(value)}
-    />
+    <Slider setting={@home.thermostat}/>
   </section>
+  <section class="group">
+    <h2>"Changes"</h2>
+    <button
+      data-tip="Take back the latest change, with no refund"
+      disabled={not session.shown.changes.can_undo()}
+      on.click={session.undo()}
+    >
+      "Undo"
+    </button>
+  </section>
+}
+
+const sliding_keys: List<Str> = [
+  "ArrowLeft", "ArrowRight", "ArrowUp", "ArrowDown", "PageUp", "PageDown", "Home", "End",
+]
+
+// A whole drag is one change, and so is a key's press, however long it's held.
+view Slider(setting: Thermostat) {
+  var is_under_way = false
+
+  fn slide(to: Thermostat) {
+    if @is_under_way { session.slide_thermostat(to) } else { session.set_thermostat(to) }
+    @is_under_way = true
+  }
+
+  // A browser sends `change` after each of a key's repeats, and not after a drag that ends where it
+  // began.
+  <input
+    type="range"
+    aria-label="Thermostat"
+    min={house.coolest}
+    max={house.warmest}
+    value={setting}
+    on.input={slide(value)}
+    on.change={@is_under_way = false}
+    on.pointerdown={@is_under_way = false}
+    on.keydown={if sliding_keys.has(event.key) { @is_under_way = event.repeat }}
+  />
 }
