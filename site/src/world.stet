@@ -82,8 +82,30 @@ pub type World {
     start_over,
     begin_try,
   ] { @winter.home == old @winter.home }
+  // Nothing else adds a change or drops one, and time doesn't break up a drag.
+  claim every method except [
+    press,
+    point,
+    insulate,
+    strip,
+    toggle,
+    set_thermostat,
+    slide_thermostat,
+    undo,
+    replay,
+    start_over,
+    begin_try,
+  ] { @changes == old @changes }
+  // No change to the house escapes Undo, which always leads back to the house that the try began
+  // with.
+  claim @changes.now == @winter.home
+  claim every method except [replay, start_over, begin_try] {
+    @changes.first() == old @changes.first()
+  }
 
 pub fn World.new() -> World {
+  claim not result.changes.can_undo()
+
   World { winter: Winter(House {}), changes: History(House {}) }
 }
 
@@ -101,6 +123,8 @@ pub fn World.press(edit self, pointer: Vec2) {
   spec target = targets.at(old @winter, place)
   claim hand.is_pressed(old @winter, @winter, target)
   claim @grip is some(held) and held.target == target and identical(held.at, place)
+  claim history.has_one_more(old @changes, @changes, @winter.home)
+  claim (@changes.open == :picture) == (@winter.home != old @winter.home)
 
   // Touching a stain traces that stain. Touching it again, or anything else, ends the trace.
   claim match target {
@@ -151,6 +175,8 @@ pub fn World.point(edit self, pointer: Vec2) {
       and identical(moved.at, to)
   }
 
+  claim history.has_gone_on(old @changes, @changes, :picture)
+
   @pointer = pointer
   place = @place_of(pointer)
   if edit @grip is some(grip) { grip.drag(edit @winter, edit @falling, place) }
@@ -180,41 +206,63 @@ pub fn World.hint(self) -> Text? {
 // ## Chores for the whole house
 
 pub fn World.insulate(edit self) {
+  claim history.has_one_more(old @changes, @changes, @winter.home)
+
   for bay in 0..bay_count { @winter.lay_insulation(bay) }
   @changes.note(@winter.home)
   @owner.attend(:bay(0), -1)
 }
 
 pub fn World.strip(edit self) {
+  claim history.has_one_more(old @changes, @changes, @winter.home)
+
   for bay in 0..bay_count { @winter.lift_insulation(bay) }
   @changes.note(@winter.home)
   @owner.attend(:bay(0), 1)
 }
 
 pub fn World.toggle(edit self, vent: Vent) {
+  claim history.has_one_more(old @changes, @changes, @winter.home)
+
   @winter.toggle(vent)
   @changes.note(@winter.home)
 }
 
 // This is the slider's first step, and `slide_thermostat` takes any others in the same drag.
 pub fn World.set_thermostat(edit self, setting: Thermostat) {
+  claim history.has_one_more(old @changes, @changes, @winter.home)
+  claim (@changes.open == :slider) == (@winter.home != old @winter.home)
+
   @changes.begin(:slider)
   @slide_thermostat(setting)
 }
 
 pub fn World.slide_thermostat(edit self, setting: Thermostat) {
+  claim history.has_gone_on(old @changes, @changes, :slider)
+
   @winter.set_thermostat(setting)
   @changes.note(@winter.home, drag: :slider)
   @owner.attend(:thermostat, 0)
 }
 
 pub fn World.undo(edit self) {
+  claim if old @changes.can_undo() {
+    @changes.earlier + [@winter.home] == old @changes.earlier and @winter.home != old @winter.home
+  }
+
+  claim if not @changes.can_undo() { @winter.home == old @changes.first() }
+
+  // What the winter and her tools have done stays done.
+  claim identical(@winter.roofs, old @winter.roofs) and identical(@winter.loft, old @winter.loft)
+
   @changes.undo()
   @winter.refit(@changes.now)
 }
 
 // The roof is cleared at once, so that the pace can make no difference. The sweep only shows it.
 pub fn World.rake_roof(edit self) {
+  claim winter.is_raked_below(old @winter, @winter, slope.patch_count)
+
   @sweep = Sweep(@winter, @unswept())
   winter.rake_roof(edit @winter)
 }
@@ -232,14 +280,14 @@ fn World.show_raking(edit self, seconds: F32) {
 
 // Goes back to Monday, as it would have been if the house had always been as it is now.
 pub fn World.replay(edit self) {
-  claim identical(@winter, Winter(old @winter.home))
+  claim identical(@winter, Winter(old @winter.home)) and not @changes.can_undo()
   claim tries.has_ended(old @tried, @tried, old @winter.days)
 
   @begin_try(copy @winter.home)
 }
 
 pub fn World.start_over(edit self) {
-  claim identical(@winter, Winter(House {}))
+  claim identical(@winter, Winter(House {})) and not @changes.can_undo()
   claim tries.has_ended(old @tried, @tried, old @winter.days)
 
   @begin_try(House {})

@@ -179,9 +179,27 @@ pub fn Winter.rake(edit self, side: Side, patch: Patch) -> Mass {
   raked
 }
 
+// No snow is left on the first `count` patches of either side, and the roof's ice is as it was.
+pub spec fn is_raked_below(before: Winter, after: Winter, count: Int) -> Bool {
+  every half in 0..2 {
+    every patch in 0..patch_count {
+      (was, now) =
+        (before.roofs[half].account.places[patch], after.roofs[half].account.places[patch])
+      now.ice == was.ice and (patch >= count or now.snow == 0)
+    }
+  }
+}
+
 pub fn rake_roof(edit season: Winter) {
-  for side in Side.all {
-    for patch in 0..patch_count { _ = season.rake(side, patch) }
+  claim is_same_minute(old season, season) and season.home == old season.home
+  claim is_raked_below(old season, season, patch_count)
+
+  for patch in 0..patch_count {
+    invariant is_same_minute(old season, season) and season.home == old season.home
+    invariant is_raked_below(old season, season, patch)
+
+    _ = season.rake(:west, patch)
+    _ = season.rake(:east, patch)
   }
 }
 
