@@ -15,6 +15,7 @@ import ./scene/debris { Debris }
 import ./scene/profile { Unswept }
 import ./scene/sweep { Sweep }
 import ./targets
+import ./rules/bill
 
 pub table Pace | label: Str | minutes_per_second: F32 {
   paused       | "Pause"    | 0.0
@@ -99,6 +100,8 @@ pub type World {
   // No change to the house escapes Undo, which always leads back to the house that the try began
   // with.
   claim @changes.now == @winter.home
+  // Each house that she can go back to has been paid for already.
+  claim every home in @changes.earlier { bill.has_noted(@winter.meter, @winter.meter, home) }
   claim every method except [replay, start_over, begin_try] {
     @changes.first() == old @changes.first()
   }
@@ -254,6 +257,9 @@ pub fn World.undo(edit self) {
 
   // What the winter and her tools have done stays done.
   claim identical(@winter.roofs, old @winter.roofs) and identical(@winter.loft, old @winter.loft)
+
+  // She's never charged for putting something back.
+  claim @winter.meter == old @winter.meter
 
   @changes.undo()
   @winter.refit(@changes.now)
