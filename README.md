@@ -150,9 +150,16 @@ These are **proved** too:
   woke, and all that has leaked. How much heat is metered in a minute is only tested.
 - **A recorded day never changes.** A try has one for each of its first 21 midnights that has come,
   with the house, the leak and the bill as they then stood.
-- **Playing, hurrying and skipping give the same winter,** and so the same days. Unless she's raking
-  the whole roof, a frame or a skip does nothing to it but run its minutes. A skip stops at the next
-  Monday 00:00 and pauses. That it first rakes the rest of the roof is only tested.
+- **Playing, hurrying and skipping give the same winter,** and so the same days. A frame or a skip does
+  nothing to it but run its minutes, even while she's seen raking. Rake leaves no snow on any patch at
+  the minute when it's pressed, and takes no ice. A skip stops at the next Monday 00:00 and pauses.
+- **Undoing every change gives back the insulation, vents and thermostat that the try began with.** Each
+  Undo gives the house as it stood before the latest change, which is never the same house, and a new
+  try has nothing to undo. It leaves the clock, all that's on the roof, the stains, the days and the
+  bill as they were.
+- **A button's press is one change, and so is a whole drag** that nothing else interrupts. Either is none
+  if it leaves the house as it was. Telling where a drag or a key's press begins on the slider is only
+  tested.
 - **A replay keeps the try that it ends, if that has a day.** The five tries before the current one
   are kept as they were, and no number is skipped.
 - **A try is marked cheapest just when it has reached the day, and no other that has costs less.** One
@@ -184,8 +191,8 @@ These are **proved** too:
   patch has none now. The words for each remark are only tested, and so is when the sun is named.
 
 The proofs stop at the `World`: session.stet, which holds it and passes it the page's events, is only
-tested. They don't say that water runs down the roof, that an icicle grows, that a rake takes any snow
-or that a frame moves the clock on. They also say nothing of a call that panics. Indexes and overflow
+tested. They don't say that water runs down the roof, that an icicle grows, that a dragged rake takes any
+snow or that a frame moves the clock on. They also say nothing of a call that panics. Indexes and overflow
 are checked at run time wherever they aren't proved.
 
 The rest is only **tested**:
@@ -207,8 +214,10 @@ The rest is only **tested**:
 - That a trace brings its stain and its warm patch into view.
 - That the drips, the red label and the overlap's dashed line agree with the ponds and with each
   patch's own overlap, and that the dam's and the pond's labels point at what they measure.
-- What the bill, the table and the chart show, and that the keyboard works them. That they fit a phone,
-  and that neither a growing bill nor a third trace button moves the picture.
+- What the bill, the table and the chart show, including the chart's axis and its arrow, and that the
+  keyboard works them and Undo. That they fit a phone, and that neither Undo, a growing bill nor a third
+  trace button moves the picture.
+- That she's seen raking after Rake is pressed, and the snow coming down.
 - That each of the story's remarks on the weather and the roof is true when it's said, at every minute
   of 24 days, and that a trace's words give its own stain's percentages.
 - The icicles' growth.
@@ -234,6 +243,7 @@ It's all in site/src. rules/ is the simulation, which knows nothing of the pictu
 winter.stet. scene/ has the shaders and shapes, which picture.stet draws from far to near. panels/ has
 the page's controls and words. world.stet joins the winter to the pointer, the camera and the clock.
 A `Winter` is one try, with its own meter and days, and rules/tries.stet keeps those that have ended.
+rules/history.stet has the current try's changes, for Undo.
 
 So that the page opens promptly, the comparison is a separate download, and "Doing nothing" is only
 worked out when she first compares, which takes a second or two.
