@@ -2,6 +2,7 @@
 import shading { Camera2d, Vec2, saturate }
 import ./hand { Grip }
 import ./homeowner { Homeowner }
+import ./rules/bill
 import ./rules/history { History }
 import ./rules/house { House, Thermostat, Vent, bay_count }
 import ./rules/roof { Side }
@@ -15,7 +16,6 @@ import ./scene/debris { Debris }
 import ./scene/profile { Unswept }
 import ./scene/sweep { Sweep }
 import ./targets
-import ./rules/bill
 
 pub table Pace | label: Str | minutes_per_second: F32 {
   paused       | "Pause"    | 0.0
@@ -97,11 +97,11 @@ pub type World {
     start_over,
     begin_try,
   ] { @changes == old @changes }
+  // Each house that she can go back to has been paid for already.
+  claim every home in @changes.earlier { bill.has_noted(@winter.meter, @winter.meter, home) }
   // No change to the house escapes Undo, which always leads back to the house that the try began
   // with.
   claim @changes.now == @winter.home
-  // Each house that she can go back to has been paid for already.
-  claim every home in @changes.earlier { bill.has_noted(@winter.meter, @winter.meter, home) }
   claim every method except [replay, start_over, begin_try] {
     @changes.first() == old @changes.first()
   }
