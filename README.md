@@ -115,85 +115,89 @@ ceiling in the same minute. The ledger's watts are still the balance of the two.
 
 ## The rules
 
-Each side of the roof has a `Slope` (site/src/rules/slope.stet), which counts whole milligrams and
-millijoules. The three rules are **proved** of that account, and of the minute that the page runs
-(`World.pass_minute`), in the terms of rules/laws.stet.
+The spec's three rules are **proved**, for every minute that the page runs. Each side of the roof keeps
+its account in whole milligrams and millijoules (site/src/rules/slope.stet and laws.stet).
 
-1. **All fallen snow remains counted** as snow, ice, water or runoff. What's counted as fallen is each
-   minute's snow on every patch since the winter began, and only a replay starts the count again. The
-   four kilogram figures that are worked out for the ledger add up to it, and each is within a
-   kilogram of the truth. Turning the weather's centimeters into a minute's milligrams is only tested.
-2. **Water freezes only after giving up its melting heat.** Of a Slope's methods, including any that's
-   added later, only chilling makes ice. It makes a milligram for each 334 millijoules that the cold
-   draws off, for as long as there's water, and whatever is liquid has taken in that much. How much
-   heat the cold draws off is an estimate, and is only tested.
-3. **A patch leaks when, and only when, ponded water stands higher than its own shingles overlap,**
-   which is 75 mm, or 25 mm once they're cracked. Ponded water is what stands below the top of some
-   ice further down the roof, and it's measured from the ice or the shingles that it lies on. At the
-   end of each minute, every patch with such a pond leaks and no other does, and nothing else lets
-   water in. So a patch can't leak unless some ice below it is thicker than its overlap.
+1. **All fallen snow remains counted** as snow, ice, water or runoff, and only a replay starts the count
+   again. The ledger's four figures add up to what fell, and each is within a kilogram of the truth.
+   Turning the weather's centimeters into milligrams is only tested.
+2. **Water freezes only after giving up its melting heat,** which is 334 millijoules a milligram.
+   Nothing else makes ice. How much heat the cold draws off is an estimate, and is only tested.
+3. **A patch of roof leaks when, and only when, its pond is deeper than its shingles overlap.** That's
+   75 mm, or 25 mm once they're cracked. A pond is water that's held back by ice further down the roof,
+   and is measured from the ice or shingles that it lies on. How fast it leaks is only tested.
 
-These are **proved** too:
+The rules below are **proved** too, apart from the parts that are called tested. They all share these
+gaps:
 
-- **Water leaves a roof only over its eave or through its shingles.** Of a Slope's methods, including
-  any that's added later, only four take water from a patch. It can freeze there, seep in, trickle to
-  the next patch, or spill from the lowest patch to an icicle. Only an icicle's water and the heap's
-  can become runoff. A trickle never lifts water above the level that it came from, so a pond can't
-  drain through its own dam.
+- The proofs are about the simulation. Passing it the page's events, finding what's under the pointer,
+  and showing the answers in words and pictures are only tested.
+- They don't say that water runs down the roof, that an icicle grows, that a dragged rake takes any
+  snow, or that the clock moves on while she plays. Those are only tested.
+- They say nothing of a call that panics. An index or a sum that isn't proved safe is checked as it runs.
+
+### The roof
+
+- **Water leaves a roof only over its eave or through its shingles.** It never trickles to a level
+  above the one that it came from, so a pond can't drain through its own dam.
 - **No touch or chore makes anything fall from the sky, melt, freeze or leak.** The most that one does
-  to the roof is to bring snow and ice down to the heap, and to crack what it bares.
-- **A patch cracks just when its last ice is chipped off.** Passing time cracks nothing, and only a
-  replay mends a crack.
-- **The bill's six lines add up to its total, and within a try none ever goes down.** Each is at its
-  price above, rounded up to a cent. It's worked out from the most that each bay has held, the vents
-  that have been open, the snow that her rake took, the cracks, the heat that's been metered since she
-  woke, and all that has leaked. How much heat is metered in a minute is only tested.
-- **A recorded day never changes.** A try has one for each of its first 21 midnights that has come,
-  with the house, the leak and the bill as they then stood.
-- **Playing, hurrying and skipping give the same winter,** and so the same days. A frame or a skip does
-  nothing to it but run its minutes, even while she's seen raking. Rake leaves no snow on any patch at
-  the minute when it's pressed, and takes no ice. A skip stops at the next Monday 00:00 and pauses.
-- **Undoing every change gives back the insulation, vents and thermostat that the try began with.** Each
-  Undo gives the house as it stood before the latest change, which is never the same house, and a new
-  try has nothing to undo. It leaves the clock, all that's on the roof, the stains, the days and the
-  bill as they were.
-- **A button's press is one change, and so is a whole drag** that nothing else interrupts. Either is none
-  if it leaves the house as it was. Telling where a drag or a key's press begins on the slider is only
-  tested.
-- **A replay keeps the try that it ends, if that has a day.** The five tries before the current one
-  are kept as they were, and no number is skipped.
-- **A try is marked cheapest just when it has reached the day, and no other that has costs less.** One
-  that hasn't has no figures. Gathering the tries to compare, and working out "Doing nothing", are
-  only tested.
-- A press on a bay adds a layer to that bay, up to three, and a drag adds one to each bay that it
-  enters. A press on a vent opens or shuts that vent. A press or a drag changes nothing else in the
-  house, except that a drag of the thermostat may set it. Nor does a pointer that's been let go, or
-  the passing of time. A drag that begins on nothing or on an icicle leaves all that lies on the roof
-  as it was. Working out what's under the pointer is only tested, and so is what the buttons do to
-  the house.
-- A replay gives the winter that this house would have had by Monday at 08:00, and starting over gives
-  that of the house as found. Neither has any cracks, days, raking or heating yet.
-- **Every drop that has leaked is in exactly one stain,** and a stain's water and shares are the sums
-  of what's counted for its own patches, so its trace tells of that water alone. Two stains on a side
-  have at least half a meter between them that has never leaked, and no stain has such a gap within
-  it. That each minute's leak is counted for the right patch is only tested, and so is where a stain
-  is drawn.
-- **A press on a stain traces that stain,** or ends its trace, and a side that hasn't leaked has none to
-  press. The warm patch is the bay with the greatest share of the stain, with the neighbors that have
-  over three quarters as much. A bay has no share until its heat has melted something just above it,
-  on that side. A trace's three percentages add up to 100, and each is within 1 of its part of the
-  stain's shares. The sizes of the shares are only tested.
-- The story only poses its opening puzzle if there's a stain, and its running remarks never call a
-  stained ceiling dry. Apart from that puzzle and a trace, it tells of a leak just when a pond
-  stands over its patch's overlap. It only says that the attic is melting snow if some lies on the roof or is
-  falling, and that it's thawing if the air is above freezing. When it suggests remedies for a leak,
-  they're just those that are left. A trace says that insulation is missing just when a bay of its
-  patch has none now. The words for each remark are only tested, and so is when the sun is named.
+  to the roof is to bring down snow and ice, and crack the shingles that it bares.
+- **A patch cracks just when its last ice is chipped off.** Time cracks nothing, and only a replay
+  mends a crack.
+- **Rake leaves no snow on the roof at the minute when it's pressed,** and takes no ice.
 
-The proofs stop at the `World`: session.stet, which holds it and passes it the page's events, is only
-tested. They don't say that water runs down the roof, that an icicle grows, that a dragged rake takes any
-snow or that a frame moves the clock on. They also say nothing of a call that panics. Indexes and overflow
-are checked at run time wherever they aren't proved.
+### Touches and Undo
+
+Here "the house" is its insulation, its vents and its thermostat.
+
+- **A touch changes only the part of the house that it lands on.** A bay gains a layer, up to three,
+  and so does each bay that the drag then enters. A vent opens or shuts. Which setting a drag gives the
+  thermostat is only tested, and so is what each button does to the house.
+- **A drag that begins on nothing or on an icicle leaves all that lies on the roof as it was.**
+- **The house never changes by itself,** or under a pointer that's been let go.
+- **A button's press is one change, and so is a whole drag** that nothing interrupts. Neither counts if
+  it leaves the house as it was. Telling where a drag or a key's press begins on the slider is only
+  tested.
+- **Each Undo gives the house as it stood before the latest change.** Undoing them all gives back the
+  insulation, vents and thermostat that the try began with, and a new try has nothing to undo.
+- **Undo leaves the clock, the roof, the stains, the recorded days and the bill as they were.**
+
+### The bill and the tries
+
+- **The bill's six lines add up to its total, and within a try none ever goes down.**
+- **Each line is at its price above, rounded up to a cent.** Counting the heat that's lost, and the
+  kilograms that the Rake button is charged for, is only tested.
+- **A recorded day never changes.** A try records the house, the leak and the bill at each of its first
+  21 midnights.
+- **Playing, hurrying and skipping give the same winter,** and so the same days, even while she's seen
+  raking. A skip stops at the next Monday 00:00 and pauses.
+- **A replay begins a new try at Monday 08:00, with this house and no cracks or recorded days.** Start
+  over does so with the house as found. That the snow, ice and stains are then what this house would
+  have had is only tested, and so is the bill that the try begins with.
+- **A replay keeps the try that it ends, if that reached a midnight.** The latest five are kept as they
+  were, and no number is skipped.
+- **A try is marked cheapest just when none that has reached the chosen day costs less.** One that
+  hasn't reached it has no figures and no mark. Gathering the tries to compare, and working out
+  "Doing nothing", are only tested.
+
+### Stains and the story
+
+- **Every drop that has leaked is in exactly one stain,** and a stain's trace tells of that water alone.
+  Leaks on a side share a stain unless half a meter of roof that has never leaked lies between them.
+  That each leak is counted at the right place on the roof is only tested.
+- **A touch on a stain traces that stain,** or ends its trace. A side that hasn't leaked has no stain.
+- **The warm patch is the bay with the greatest share of the stain,** with any neighbors that have over
+  three quarters as much. A bay has no share until its heat has melted something above it, on that
+  side. The sizes of the shares are only tested.
+- **A trace's three percentages add up to 100,** and each is within 1 of the share that was worked out.
+  It says that insulation is missing just when a bay of the warm patch has none now.
+- **The story tells of a leak just when a pond is deeper than its overlap,** except during a trace or
+  the opening puzzle. When it suggests insulation, vents or raking, it names just those that are left.
+- **The story never sends her to a stain that isn't there, or calls a stained ceiling dry.** It only
+  says that it's thawing if the air is above freezing, and that the attic is melting snow if some lies
+  on the roof or is falling. When it names the sun is only tested, and so is the toast at a week's end.
+
+### Tests
 
 The rest is only **tested**:
 
