@@ -696,6 +696,27 @@ test "a second finger doesn't drag the first one's rake across the roof" {
     and looking.is_snow(looking.on_roof(tab, 4.2, 0.4))
 }
 
+test "a finger that trembles on the dam cracks nothing" {
+  set_time_limit(480s)
+  tab = open_blank_tab()
+  tab.add_gpu()
+  tab.add_touch_screen()
+  tab.resize(390, 800)
+  tab.set_frame_rate(4)
+  tab.visit("/")
+  tab.set_gpu_drawing(false)
+  wait(500ms)
+  tab.click("Pause")
+  tab.click("Replay the week")
+
+  y = 353.0 - tab.bounding_box(css("canvas")).y
+  tab.finger_down(css("canvas"), 47.0, y)
+  for x in [46.0, 48.0, 46.0, 48.0, 46.0, 48.0] { tab.finger_move(css("canvas"), x, y) }
+  tab.finger_up()
+  tab.click("Skip to the week's end")
+  expect bill_of(tab) == "$256.08 $0.00 $0.00 $0.00 $0.00 $17.91 $238.17"
+}
+
 test "on a phone, the chisel's warning stays inside the picture" {
   set_time_limit(240s)
   tab = open_panels()

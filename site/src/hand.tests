@@ -1,4 +1,5 @@
 import shading { vec2 }
+import ./rules/bill
 import ./rules/house { House }
 import ./rules/icicles
 import ./rules/parcel { Parcel }
@@ -57,6 +58,59 @@ test "chipping through the dam lets the pond out, and the leak stops" {
   for _ in 0..60 { season.step() }
   expect season.leaked() == leaked
   expect not season.roof(:west).is_leaking() and season.roof(:west).deepest_pond() == 0
+}
+
+// Presses just above the shingles at the first of these places, drags through the rest and lets go.
+fn stroke(edit season: Winter, path: [F32]) {
+  var falling = Debris()
+  var grip = press(edit season, edit falling, vec2(path[0], plan.roof_y(path[0]) + 0.005))
+  expect grip.target == :dam
+  for x in path[1..] {
+    grip.drag(edit season, edit falling, vec2(x, plan.roof_y(x) + 0.005))
+  }
+}
+
+// The ice that each patch has lost, from the west eave up and then from the east eave up.
+fn ice_lost(before: Winter, after: Winter) -> List<Int> {
+  Side.all.flat_map(side => {
+    (was, now) = (before.roof(side).account.places, after.roof(side).account.places)
+    List.filled_by(patch_count, patch => was[patch].ice - now[patch].ice)
+  })
+}
+
+fn down_the_dam(steps: Int) -> List<F32> {
+  List.filled_by(steps + 1, step => -3.8 - 0.75 * F32(step) / F32(steps))
+}
+
+fn bill_at_weeks_end(take season: Winter) -> bill.Bill {
+  winter.run_until(edit season, 10_080)
+  season.bill()
+}
+
+test "a drag down the dam takes 5 cm off ten patches, however slow it is or often it turns back" {
+  set_time_limit(120s)
+  there_and_back: List<F32> = [-3.8, -4.55, -3.8, -4.55, -3.8]
+  path = each(down_the_dam(1), down_the_dam(15), down_the_dam(75), there_and_back)
+  monday = Winter(House {})
+  var season = copy monday
+  stroke(edit season, path)
+  expect ice_lost(monday, season) == List.filled(10, 5_000_000) + List.filled(82, 0)
+  owed = bill_at_weeks_end(season)
+  expect (owed.shingles, owed.ceiling, owed.total()) == (0, 18_304, 20_095)
+}
+
+test "each new drag goes 5 cm deeper, and the third cracks the patch at the eave" {
+  set_time_limit(120s)
+  monday = Winter(House {})
+  var season = copy monday
+  for _ in 0..2 { stroke(edit season, down_the_dam(15)) }
+  expect ice_lost(monday, season) == List.filled(10, 10_000_000) + List.filled(82, 0)
+  expect season.bill().shingles == 0
+
+  stroke(edit season, down_the_dam(15))
+  expect season.roof(:west).account.is_cracked[0]
+  owed = bill_at_weeks_end(season)
+  expect (owed.shingles, owed.total()) == (1000, 21_095)
 }
 
 test "a swipe snaps the icicles that it crosses, and passes under the short ones" {
