@@ -165,6 +165,41 @@ test "a rake takes all the snow that it reaches, and a chisel 5 cm of the ice, a
   }
 }
 
+// A leg of a path goes to a place that's counted in twos of centimeters east of the ridge, so that
+// it's never just a tool's reach from the middle of a patch.
+type Place = Int where -260 <= it <= 260
+type Steps = Int where 1 <= it <= 40
+data Leg { to: Place, steps: Steps }
+type Legs = List<Leg> where it.size <= 6
+type OnDam = Int where 185 <= it <= 228
+
+test "any drag on the dam takes 5 cm off each patch that its path reaches, in any number of steps" (
+  first: Side,
+  distance: OnDam,
+  legs: Legs,
+) {
+  set_time_limit(120s)
+  var corners: List<Int> = [distance * (if first is :west { -2 } else { 2 })]
+  var path: List<F32> = [meters(corners[0])]
+  for index, leg in legs {
+    corners.push(2 * leg.to)
+    (from, to) = (meters(corners[index]), meters(corners[index + 1]))
+    for step in 1..=leg.steps { path.push(from + (to - from) * F32(step) / F32(leg.steps)) }
+  }
+
+  monday = Winter(House {})
+  var season = copy monday
+  stroke(edit season, path)
+  for side in Side.all {
+    for patch, was in monday.roof(side).account.places[..patch_count] {
+      is_struck = corners.any(to => is_reached(side, patch, corners[0], to))
+      ice = if is_struck { max(was.ice - 5_000_000, 0) } else { was.ice }
+      expect season.roof(side).account.places[patch] == Parcel { ..was, ice }
+      expect season.roof(side).account.is_cracked[patch] == (was.ice > 0 and ice == 0)
+    }
+  }
+}
+
 // The outermost icicle hangs 465 cm from the ridge and 271 cm up, and they're 8.8 cm apart.
 test "a level swipe of any length snaps each icicle that it crosses, and none that it misses" {
   monday = Winter(House {})
