@@ -54,6 +54,8 @@ stays paid for until a replay, and the button's tooltip says so.
   top, it says that it's the sun. A leak comes before either.
 - **A pond is measured from the ice that it lies on.** So water can stand 13 cm above the shingles
   without leaking, and a pond that's deeper than the overlap leaks through the ice beneath it.
+- **One press or drag strikes each patch that the chisel reaches once, for 5 cm,** however slowly it
+  moves or often it turns back. To go deeper, she lets go and begins again, as the chisel's hint says.
 - **A blow that takes the last ice off a patch cracks its shingles,** however little that ice was. They
   then overlap by 25 mm in place of 75, until a replay. Nothing else cracks them. The chisel's hint
   warns of it, and so does the story whenever it suggests chipping.

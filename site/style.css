@@ -21,10 +21,10 @@ canvas:not(:focus-visible) ~ .keys { display: none; }
 }
 /* It's centered over the pointer, as far as it can be without leaving the picture. */
 .hint {
-  position: absolute; left: 0; margin: 0; padding: 0.15rem 0.6rem;
-  translate: clamp(0px, var(--x) - 50%, 100cqw - 100%) -2.6rem;
+  position: absolute; left: 0; box-sizing: border-box; max-width: min(24rem, 100%); margin: 0; padding: 0.15rem 0.6rem;
+  translate: clamp(0px, var(--x) - 50%, 100cqw - 100%) calc(-100% - 1.1rem);
   border-radius: 1rem; background: rgb(13 21 38 / 0.85); color: white;
-  font-size: 0.85rem; white-space: nowrap; pointer-events: none;
+  font-size: 0.85rem; text-align: center; pointer-events: none;
 }
 
 .label {

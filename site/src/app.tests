@@ -514,6 +514,8 @@ fn press_often(tab: BrowserTab, key: Str, count: Int) {
   for _ in 0..count { tab.press(key) }
 }
 
+const chisel_hint = "Chip the ice, 5 cm a press or drag. To go deeper, let go and begin again. Baring the shingles cracks them"
+
 test "the keyboard can chip the dam that the story tells her to" {
   set_time_limit(240s)
   tab = open_panels()
@@ -527,11 +529,16 @@ test "the keyboard can chip the dam that the story tells her to" {
   tab.press_in(css("canvas"), "left")
   press_often(tab, "left", 34)
   press_often(tab, "up", 7)
-  expect tab.texts(css(".hint")) == ["Chip the ice. Baring the shingles cracks them"]
-  tab.key_down("space")
-  press_often(tab, "left", 8)
-  press_often(tab, "right", 12)
-  tab.key_up("space")
+  expect tab.texts(css(".hint")) == [chisel_hint]
+  for _ in 0..2 {
+    expect tab.has_text(css(".story"), "Drag across the ice to chip a way out")
+    tab.key_down("space")
+    press_often(tab, "left", 8)
+    press_often(tab, "right", 12)
+    press_often(tab, "left", 4)
+    tab.key_up("space")
+  }
+
   expect not tab.has_text(css(".story"), "Drag across the ice to chip a way out")
 }
 
@@ -573,7 +580,7 @@ test "the arrow keys reach every kind of thing that can be touched" {
 
   expect hints.keys().sorted() == [
     "21 °C. Drag up or down",
-    "Chip the ice. Baring the shingles cracks them",
+    chisel_hint,
     "Lay insulation",
     "Open this vent",
     "Rake the snow",

@@ -12,11 +12,16 @@ import ./targets { Target }
 
 const degrees_per_meter: F32 = 12
 
+// Which of each side's patches the chisel has struck, since she last pressed.
+pub type Struck = [[Bool; patch_count]; 2]
+pub const none_struck: Struck = [[false; patch_count]; 2]
+
 // A drag goes on doing the job that it began with, wherever it strays. One that begins on nothing
 // snaps icicles, since they're too thin for a finger to begin on.
 pub type Grip {
   pub readonly target: Target,
   pub readonly at: Vec2,
+  pub readonly struck: Struck,
   start: Vec2,
   first_setting: Thermostat,
 }
@@ -25,24 +30,27 @@ pub fn press(edit season: Winter, edit falling: Debris, point: Vec2) -> Grip {
   claim winter.is_same_minute(old season, season)
   claim result.target == targets.at(old season, point) and identical(result.at, point)
   claim is_pressed(old season, season, result.target)
+  claim is_struck_once(old season, season, none_struck, result.struck)
 
   target = targets.at(season, point)
+  var struck = none_struck
   match target {
     :bay(bay) => season.lay_insulation(bay)
     :vent(vent) => season.toggle(vent)
     :snow => rake(edit season, edit falling, point.x, point.x)
-    :dam => chip(edit season, edit falling, point.x, point.x)
+    :dam => chip(edit season, edit falling, edit struck, point.x, point.x)
     :icicle => snap(edit season, edit falling, point, point)
     :stain(_) | :thermostat | :nothing => {}
   }
 
-  Grip { target, at: point, start: point, first_setting: season.home.thermostat }
+  Grip { target, at: point, struck, start: point, first_setting: season.home.thermostat }
 }
 
 pub fn Grip.drag(edit self, edit season: Winter, edit falling: Debris, to: Vec2) {
   claim winter.is_same_minute(old season, season)
   claim @target == old @target and identical(@at, to)
   claim is_dragged(old season, season, old self, to)
+  claim is_struck_once(old season, season, old @struck, @struck)
 
   match @target {
     :bay(_) => unroll_insulation(edit season, @at.x, to.x)
@@ -51,10 +59,9 @@ pub fn Grip.drag(edit self, edit season: Winter, edit falling: Debris, to: Vec2)
       season.set_thermostat(setting.round().to_int_clamped(house.coolest, house.warmest))
     }
     :snow => rake(edit season, edit falling, @at.x, to.x)
-    :dam if profile.patch_at(to.x) != profile.patch_at(@at.x) =>
-      chip(edit season, edit falling, @at.x, to.x)
+    :dam => chip(edit season, edit falling, edit @struck, @at.x, to.x)
     :icicle | :nothing => snap(edit season, edit falling, @at, to)
-    :dam | :stain(_) | :vent(_) => {}
+    :stain(_) | :vent(_) => {}
   }
 
   @at = to
@@ -83,6 +90,20 @@ pub spec fn is_dragged(before: Winter, after: Winter, grip: Grip, to: Vec2) -> B
     :snow | :dam => true
     :icicle | :nothing => has_same_patches(before, after)
     else => identical(after.roofs, before.roofs)
+  }
+}
+
+// Each patch that's newly struck has lost 5 cm of its ice, which weighs 5 kg, or all that it had.
+// No other has lost any, and no blow is forgotten.
+pub spec fn is_struck_once(before: Winter, after: Winter, earlier: Struck, now: Struck) -> Bool {
+  every half in 0..2 {
+    every patch in 0..patch_count {
+      ice = before.roofs[half].account.places[patch].ice
+      is_new = now[half][patch] and not earlier[half][patch]
+      (now[half][patch] or not earlier[half][patch])
+        and after.roofs[half].account.places[patch].ice
+          == if is_new { max(ice - 5_000_000, 0) } else { ice }
+    }
   }
 }
 
@@ -149,10 +170,13 @@ fn rake(edit season: Winter, edit falling: Debris, from_x: F32, to_x: F32) {
   }
 }
 
-fn chip(edit season: Winter, edit falling: Debris, from_x: F32, to_x: F32) {
+fn chip(edit season: Winter, edit falling: Debris, edit struck: Struck, from_x: F32, to_x: F32) {
   claim winter.is_same_minute(old season, season) and season.home == old season.home
+  claim is_struck_once(old season, season, old struck, struck)
 
   for (side, patch) in swept(from_x, to_x) {
+    if struck[Int(side)][patch] { continue }
+    struck[Int(side)][patch] = true
     x = profile.patch_x(side, patch)
     if season.chip(side, patch) > 0 { falling.add_chips(vec2(x, profile.surface_y(season, x))) }
   }

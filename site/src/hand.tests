@@ -46,12 +46,9 @@ test "raking moves the snow that it passes to the heap, and leaves the ice" {
 }
 
 test "chipping through the dam lets the pond out, and the leak stops" {
-  var season = Winter(House {}), falling = Debris()
+  var season = Winter(House {})
   expect season.roof(:west).is_leaking()
-  var grip = press(edit season, edit falling, vec2(-3.8, 3.4))
-  for x in [-4.6, -3.4, -4.6, -3.4, -4.6, -3.4] {
-    grip.drag(edit season, edit falling, vec2(F32(x), 3.4))
-  }
+  for _ in 0..5 { stroke(edit season, [-3.8, -4.6, -3.4]) }
 
   leaked = season.leaked()
   expect not season.roof(:west).is_leaking()
@@ -146,9 +143,9 @@ test "a rake takes all the snow that it reaches, and a chisel 5 cm of the ice, a
   monday = Winter(House {})
   for from in stops {
     for to in stops {
-      var raked = copy monday, chipped = copy monday, falling = Debris()
+      var raked = copy monday, chipped = copy monday, falling = Debris(), struck = none_struck
       rake(edit raked, edit falling, meters(from), meters(to))
-      chip(edit chipped, edit falling, meters(from), meters(to))
+      chip(edit chipped, edit falling, edit struck, meters(from), meters(to))
       for side in Side.all {
         for place, was in monday.roof(side).account.places[..slope.heap] {
           (snow, ice) = if is_reached(side, place, from, to) {

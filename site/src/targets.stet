@@ -86,7 +86,7 @@ pub fn hint(season: Winter, target: Target) -> Text? {
     :vent(vent) => if season.home.has_open(vent) { "Shut this vent" } else { "Open this vent" }
     :thermostat => "{season.home.thermostat} °C. Drag up or down"
     :snow => "Rake the snow"
-    :dam => "Chip the ice. Baring the shingles cracks them"
+    :dam => "Chip the ice, 5 cm a press or drag. To go deeper, let go and begin again. Baring the shingles cracks them"
     :icicle => "Snap it off"
   }
 }

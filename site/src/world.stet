@@ -97,6 +97,8 @@ pub type World {
     start_over,
     begin_try,
   ] { @changes == old @changes }
+  // Only the pointer changes what she holds, so nothing else lets the chisel strike a patch again.
+  claim every method except [press, point, release, leave] { identical(@grip, old @grip) }
   // Each house that she can go back to has been paid for already.
   claim every home in @changes.earlier { bill.has_noted(@winter.meter, @winter.meter, home) }
   // No change to the house escapes Undo, which always leads back to the house that the try began
@@ -126,6 +128,8 @@ pub fn World.press(edit self, pointer: Vec2) {
   spec target = targets.at(old @winter, place)
   claim hand.is_pressed(old @winter, @winter, target)
   claim @grip is some(held) and held.target == target and identical(held.at, place)
+  claim @grip is some(held)
+    and hand.is_struck_once(old @winter, @winter, hand.none_struck, held.struck)
   claim history.has_one_more(old @changes, @changes, @winter.home)
   claim (@changes.open == :picture) == (@winter.home != old @winter.home)
 
@@ -176,6 +180,7 @@ pub fn World.point(edit self, pointer: Vec2) {
       and @grip is some(moved)
       and moved.target == held.target
       and identical(moved.at, to)
+      and hand.is_struck_once(old @winter, @winter, held.struck, moved.struck)
   }
 
   claim history.has_gone_on(old @changes, @changes, :picture)
