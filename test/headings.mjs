@@ -49,4 +49,22 @@ await withTab(async (tab) => {
     await expectHeadings(tab, width, height, 16);
     assert.deepEqual((await readLastTry(tab)).slice(8), ["Heating $17.91", "Ceiling $238.17", "Total $256.08"]);
   }
+
+  // Three weeks give the longest figures. The table changes its form at a whole number of rems, so
+  // each of those is tried, and the pixel after it.
+  await tab.press("Close", "Skip to the week's end", "Skip to the week's end", "Compare");
+  await tab.waitFor(".standings");
+  await tab.run(() => {
+    const day = document.querySelector(".day input");
+    day.value = 21;
+    day.dispatchEvent(new Event("input", { bubbles: true }));
+  });
+  assert.equal((await tab.texts(".standings td")).at(-1), "$1,457.23");
+  for (const font of [16, 20, 24]) {
+    await expectHeadings(tab, 320, 760, font);
+    for (let rems = Math.ceil(320 / font); rems <= 80; rems++) {
+      await expectHeadings(tab, rems * font, 760, font);
+      await expectHeadings(tab, rems * font + 1, 760, font);
+    }
+  }
 });
