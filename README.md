@@ -108,6 +108,8 @@ ceiling in the same minute. The ledger's watts are still the balance of the two.
   kept tries, then the current one. The lowest total on the chosen day is marked cheapest, with any
   that ties. A try that hasn't reached that day's end has no figures and no mark. The winter goes on
   while the comparison is open.
+- **Every figure has a heading that she can see,** from 320 pixels wide up. It's over the figure's
+  column, or in a narrow window, where each try is a card, over the figure itself.
 - **The chart's upright axis fits her own tries,** in dollars and in liters, or "Doing nothing" while
   none of hers has a day. Where "Doing nothing" goes higher, its line ends at the top with an arrow. If
   it's higher from day 1, there's only the arrow.

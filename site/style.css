@@ -130,20 +130,30 @@ dialog.comparison { width: min(72rem, 100vw - 1rem); max-width: none; max-height
   .thermostat input { width: 7rem; }
 }
 
-@media (max-width: 1050px) {
+@media (max-width: 66rem) {
   .standings :is(th, td) { padding-inline: 0.3rem; font-size: 0.8rem; }
+}
+
+/* Only words wrap, so that the last columns needn't be scrolled to. */
+@media (max-width: 56rem) {
+  .standings :is(th, td:first-child) { white-space: normal; }
+}
+
+/* This is the width at which the table turns its rows into cards. A try's card has its figures up to
+   four abreast, each under its heading, so that several tries fit on the screen. */
+@media (max-width: 48rem) {
+  .standings tbody tr {
+    display: grid; grid-template-columns: repeat(auto-fill, minmax(max(4.6rem, 24%), 1fr)); gap: 0.25rem 0; padding-block: 0.6rem;
+  }
+  .standings tbody tr::before, .standings tbody tr::after { content: none; }
+  .standings tbody td { display: block; grid-area: auto; margin: 0; padding: 0; line-height: 1.25; }
+  .standings tbody td::before { display: block; position: static; float: none; width: auto; margin: 0; }
+  .standings tbody td:is(:first-child, .muted) { grid-column: 1 / -1; }
 }
 
 @media (max-width: 640px) {
   .bill dl { grid-template-columns: repeat(4, minmax(0, 1fr)); }
   .bill .total { grid-row: span 2; align-self: center; }
-
-  /* A try's card has its figures four abreast, so that several tries fit on the screen. */
-  .standings tbody tr { display: grid; grid-template-columns: repeat(4, minmax(0, 1fr)); gap: 0.25rem 0; padding-block: 0.6rem; }
-  .standings tbody tr::before, .standings tbody tr::after { content: none; }
-  .standings tbody td { display: block; grid-area: auto; margin: 0; padding: 0; line-height: 1.25; }
-  .standings tbody td::before { display: block; position: static; float: none; width: auto; margin: 0; }
-  .standings tbody td:is(:first-child, .muted) { grid-column: 1 / -1; }
 }
 
 @media (max-width: 370px) {

@@ -7,13 +7,13 @@ const headings = [
   "Layers", "Open vents", "Thermostat", "Leaked", "Insulation", "Vents", "Raking", "Shingles", "Heating", "Ceiling", "Total",
 ];
 
-// Each line of text in the dialog, including what a style sheet adds, with its box.
+// Each line of text in the table, including what a style sheet adds, with its box.
 async function linesOfText(tab) {
   const { documents: [page], strings } = await tab.send("DOMSnapshot.captureSnapshot", { computedStyles: [] });
   const { layoutIndex, bounds, start, length } = page.textBoxes;
-  const isInDialog = (node) => node >= 0 && (strings[page.nodes.nodeName[node]] === "DIALOG" || isInDialog(page.nodes.parentIndex[node]));
+  const isInTable = (node) => node >= 0 && (strings[page.nodes.nodeName[node]] === "TABLE" || isInTable(page.nodes.parentIndex[node]));
   return layoutIndex.flatMap((index, line) => {
-    if (!isInDialog(page.layout.nodeIndex[index])) return [];
+    if (!isInTable(page.layout.nodeIndex[index])) return [];
     const [x, y, width, height] = bounds[line];
     const [left, top] = [x - page.scrollOffsetX, y - page.scrollOffsetY];
     const text = strings[page.layout.text[index]].substr(start[line], length[line]).trim();
