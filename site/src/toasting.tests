@@ -1,5 +1,5 @@
 // The toast that sums up a week.
-import test_tabs { BrowserTab, css, open_blank_tab, wait }
+import test_tabs { BrowserTab, becomes_true, css, open_blank_tab, wait }
 
 with test_tabs
 
@@ -48,4 +48,73 @@ test "on a phone that's scrolled just far enough to reach Skip, the toast leaves
   tab.scroll_by(css(".story"), 0.0, button.y + button.height - 800.0)
   tab.tap(skip)
   expect_bill_uncovered(tab)
+}
+
+test "wherever the page is scrolled to, a toast is in the window and leaves the bill clear" {
+  set_time_limit(480s)
+  tab = open_paused()
+  for (width, height) in [
+    (320, 568), (390, 800), (667, 300), (768, 1024), (1024, 700), (1280, 760),
+  ] {
+    tab.resize(width, height)
+    for button in ["Start over", skip] { tab.click(button) }
+    tab.scroll_by("Compare", 0.0, 2000.0)
+    for _ in 0..12 {
+      wait(250ms)
+      toast = tab.bounding_box(css(".toast"))
+      expect toast.y >= 0.0 and toast.y + toast.height <= F64(height)
+      expect_bill_uncovered(tab)
+      tab.scroll_by(css(".toast"), 0.0, -40.0)
+    }
+  }
+}
+
+// `compare` opens the comparison and shuts it, and `compare_late` keeps it open while a week ends.
+type Deed = skip | hurry | replay | start_over | compare | compare_late | linger
+
+// It goes by the ledger, which as a week ends has what the week's toast should say.
+fn summary(tab: BrowserTab, week: Int) -> Text {
+  "Week {week} is over, and {tab.texts(css(".costs dd"))[0]} has leaked indoors so far."
+}
+
+fn hurry_to_weeks_end(tab: BrowserTab) {
+  expect becomes_true(60s, () => tab.has_text(css(".now"), "Sunday"))
+  expect becomes_true(10s, () => tab.has_text(css(".now"), "Monday"))
+}
+
+test "after any deed, with or without a toast, the only toast is of this try's latest week" {
+  set_time_limit(480s)
+  deed = each(Deed.all)
+  tab = open_paused()
+  var weeks = 0
+  for is_after_skip in [false, true] {
+    if is_after_skip {
+      tab.click(skip)
+      weeks += 1
+      expect toasts_on(tab) == [summary(tab, weeks)]
+    }
+
+    match deed {
+      :skip => tab.click(skip)
+      :hurry => {
+        tab.click("Hurry")
+        hurry_to_weeks_end(tab)
+        tab.click("Pause")
+      }
+      :replay => tab.click("Replay the week")
+      :start_over => tab.click("Start over")
+      :linger => wait(13s)
+      :compare | :compare_late => {
+        if deed is :compare_late { tab.click("Hurry") }
+        tab.click("Compare")
+        if deed is :compare_late { hurry_to_weeks_end(tab) }
+        expect toasts_on(tab).is_empty()
+        for button in ["Close", "Pause"] { tab.click(button) }
+      }
+    }
+
+    if deed is :skip | :hurry | :compare_late { weeks += 1 }
+    if deed is :replay | :start_over { weeks = 0 }
+    expect toasts_on(tab) == if deed is :skip | :hurry { [summary(tab, weeks)] } else { [] }
+  }
 }
