@@ -65,6 +65,9 @@ stays paid for until a replay, and the button's tooltip says so.
 - **Rake clears the whole roof at the minute when it's pressed,** and can be pressed again at once.
   For about three seconds the picture still shows the snow that her rake hasn't reached. That's only
   for show: the ledger, the bill, the story and a touch all go by the cleared roof.
+- **A toast sums up the current try's latest finished week,** for 12 seconds, and there's never more
+  than one. A replay, Start over or opening the comparison removes it, and a week that ends behind the
+  comparison gets none. Where it would cover the bill or the buttons beside it, it stands above them.
 - **A reload starts afresh,** from the house as it was found, and forgets the tries.
 - **A replay goes back to the first week,** whichever week it is.
 

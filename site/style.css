@@ -116,7 +116,15 @@ dialog.comparison { width: min(72rem, 100vw - 1rem); max-width: none; max-height
 .standings .badge { margin-left: 0.25rem; }
 .standings td:last-child:not(.muted) { color: #ffd24a; font-weight: 600; }
 
-.toasts { --toasts-inset: auto 1rem 9rem auto; }
+/* A toast rests near the window's bottom, but rises above the bill unless there's room under that.
+   The large factor turns any lack of room into the whole rise. */
+.toasts {
+  --rest: 9rem;
+  --lack: calc(var(--bill-bottom) + var(--rest) + 5.5rem - 100%);
+  --rise: min(var(--lack) * 100000, 100% - var(--bill-top) + 0.5rem);
+  --toasts-inset: auto 1rem max(var(--rest), var(--rise)) auto;
+}
+.toast button:empty { display: none; }
 
 /* Closing up the controls keeps them on one row, and so leaves the picture its height. */
 @media (min-width: 1001px) and (max-width: 1220px) {
@@ -173,5 +181,5 @@ dialog.comparison { width: min(72rem, 100vw - 1rem); max-width: none; max-height
   .ledger { order: 1; width: min(100%, 26rem); justify-self: center; }
   .viewpoints { bottom: 0.1rem; scale: 0.85; }
   .label { font-size: 0.7rem; }
-  .toasts { --toasts-inset: auto 1rem 1rem auto; }
+  .toasts { --rest: 1rem; }
 }

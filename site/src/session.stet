@@ -12,6 +12,7 @@ import ./world { Pace, World }
 // The world has nothing on the GPU between frames, so it outlasts a GPU that's lost.
 pub var shown = World()
 pub var has_gpu: Bool? = none
+pub var is_comparing = false
 
 // A browser may take its GPU away, as after a long sleep, and then have none for a while.
 task find_gpu {
@@ -129,6 +130,8 @@ pub fn lose_focus() {
 pub fn set_pace(pace: Pace) { @shown.pace = pace }
 
 pub fn look_at(close_up: Side?) { @shown.close_up = close_up }
+
+pub fn set_comparing(is_open: Bool) { @is_comparing = is_open }
 
 pub fn replay() { @shown.replay() }
 

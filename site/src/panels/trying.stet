@@ -26,12 +26,11 @@ action do_nothing() {
 }
 
 pub view Trying() {
-  var is_comparing = false
   var day: DayNumber = 7
   var unit = Unit.dollars
 
   fn compare() {
-    @is_comparing = true
+    session.set_comparing(true)
     if @untouched is none { do_nothing() }
   }
 
@@ -45,15 +44,15 @@ pub view Trying() {
     </button>
     <button aria-haspopup="dialog" on.click={compare()}>"Compare"</button>
   </div>
-  if @is_comparing {
+  if session.is_comparing {
     <dialog.Dialog
       class="comparison"
       aria-label="Compare the tries"
-      on.close={@is_comparing = false}
+      on.close={session.set_comparing(false)}
     >
       <header>
         <h2>"Compare the tries"</h2>
-        <button on.click={@is_comparing = false}>"Close"</button>
+        <button on.click={session.set_comparing(false)}>"Close"</button>
       </header>
       if @untouched is some(days) {
         <Comparison
