@@ -469,6 +469,43 @@ test "in a close-up, the pond's label stands on the pond" {
   expect not looking.is_water(tab.color_at(css("canvas"), x, y - 14.0))
 }
 
+test "a close-up shows a pond that's halfway up the roof, and all of its labels" {
+  set_time_limit(900s)
+  tab = looking.open()
+  tab.set_gpu_drawing(false)
+  for button in ["Pause", "Lift", "West", "Ridge", "East"] { tab.click(button) }
+  for _ in 0..3 {
+    for outward in [-1.0, 1.0] {
+      looking.drag(tab, (outward * 3.3, 3.0), (outward * 2.1, 3.0))
+    }
+  }
+
+  for button in ["Replay the week", "Skip to the week's end"] { tab.click(button) }
+  for (width, height, button) in [
+    (1280, 760, "West eave"), (1280, 760, "East eave"), (390, 800, "West eave"),
+    (390, 800, "East eave"),
+  ] {
+    tab.resize(width, height)
+    tab.click(button)
+    looking.skip(tab, 1s)
+    expect tab.texts(css(".label.alarming")) == ["Pond 9.9 cm, overlap 7.5 cm"]
+    expect tab.is_visible("Ice dam up to 24.7 cm")
+    (picture, notes) = (tab.bounding_box(css("canvas")), tab.bounding_boxes(css(".note")))
+    for label in tab.bounding_boxes(css(".label")) {
+      expect label.x >= 0.0 and label.x + label.width <= picture.width
+      expect label.y >= picture.y and label.y + label.height <= picture.y + picture.height
+      expect notes.all(note => not note.overlaps(label))
+    }
+
+    // It's midnight, so the water at the foot of the label's stem is dark.
+    red = tab.bounding_box(css(".label.alarming"))
+    seen =
+      tab.color_at(css("canvas"), red.x + red.width / 2.0, red.y + red.height + 40.0 - picture.y)
+    expect seen.b > seen.r + 80
+    tab.set_gpu_drawing(false)
+  }
+}
+
 // Counts the yellow points just under the east pond's surface, from its label to its upper shore.
 fn dashes_seen(tab: BrowserTab) -> Int {
   label = tab.bounding_box(css(".label", showing: "Pond"))
