@@ -41,6 +41,12 @@ function connect(chromium) {
 // The page has a GPU, but nothing is drawn on it, since that takes seconds a frame in software.
 const drawNothing = `for (const name of ["setPipeline", "draw", "drawIndexed"]) GPURenderPassEncoder.prototype[name] = () => {}`;
 
+// Each frame counts as a quarter of a second, in which the camera gets where it's going.
+const hurryFrames = `{
+  const request = requestAnimationFrame;
+  window.requestAnimationFrame = (draw) => request((time) => draw(time * 16));
+}`;
+
 class Tab {
   constructor(send) {
     this.send = send;
@@ -61,7 +67,39 @@ class Tab {
   async resize(width, height, font) {
     await this.send("Emulation.setDeviceMetricsOverride", { width, height, deviceScaleFactor: 1, mobile: false });
     await this.send("Page.setFontSizes", { fontSizes: { standard: font } });
-    await this.run(() => new Promise(requestAnimationFrame));
+    await this.frames(1);
+  }
+
+  frames(count) {
+    return this.run(async (count) => {
+      for (let frame = 0; frame < count; frame++) await new Promise(requestAnimationFrame);
+    }, count);
+  }
+
+  // Gives a function from a place in meters to its pixel, while the whole house is in view. That's at
+  // least 10.6 meters by 6.7, from 6.3 meters up, and three quarters of any spare height is above it.
+  async wholeHouse() {
+    const [picture] = await this.boxes("canvas");
+    const scale = Math.min(picture.width / 10.6, picture.height / 6.7);
+    const ground = picture.top + 6.3 * scale + 0.75 * (picture.height - 6.7 * scale);
+    return (x, y) => ({ x: picture.left + picture.width / 2 + x * scale, y: ground - y * scale });
+  }
+
+  // Clicks a place in the picture with the mouse, which lands on whatever lies over it.
+  async touch(x, y) {
+    await this.frames(3);
+    const pixel = (await this.wholeHouse())(x, y);
+    for (const type of ["mousePressed", "mouseReleased"]) {
+      await this.send("Input.dispatchMouseEvent", { type, ...pixel, button: "left", clickCount: 1 });
+    }
+  }
+
+  // Starts over, and replays with these bays full, the others bare and every vent open.
+  async replayWithFull(bays) {
+    await this.resize(1280, 760, 16);
+    await this.press("House", "Start over", "Lift", "West", "Ridge", "East");
+    for (const bay of [...bays, ...bays, ...bays]) await this.touch(0.6 * bay - 3.3, 3);
+    await this.press("Replay the week");
   }
 
   async press(...buttons) {
@@ -101,7 +139,7 @@ export async function withTab(steps) {
     const { sessionId } = await send("Target.attachToTarget", { targetId, flatten: true });
     const tab = new Tab((method, params) => send(method, params, sessionId));
     await tab.send("Page.enable");
-    await tab.send("Page.addScriptToEvaluateOnNewDocument", { source: drawNothing });
+    await tab.send("Page.addScriptToEvaluateOnNewDocument", { source: `${drawNothing}; ${hurryFrames}` });
     await tab.send("Page.navigate", { url: `http://127.0.0.1:${server.address().port}/` });
 
     // The canvas is given its size once the GPU has started.
@@ -121,4 +159,8 @@ export function isInside(box, outer) {
   const slack = 0.5;
   return box.left >= outer.left - slack && box.right <= outer.right + slack
     && box.top >= outer.top - slack && box.bottom <= outer.bottom + slack;
+}
+
+export function overlaps(box, other) {
+  return box.left < other.right && other.left < box.right && box.top < other.bottom && other.top < box.bottom;
 }
