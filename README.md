@@ -62,6 +62,12 @@ stays paid for until a replay, and the button's tooltip says so.
 - **A close-up's label measures the pond that's furthest over its own patch's overlap,** or else nearest
   to it. On a roof without cracks, that's the deepest. If it's beside the dam's label, the higher of
   the two has a longer stem.
+- **A close-up shows the pond that it measures, and each of its labels whole,** clear of the story, the
+  ledger and the view's buttons. The view glides as little as it must for that, and only widens if
+  moving isn't enough. At the picture's edge a label slides along its stem, and in a small picture the
+  labels grow less than the browser's font does.
+- **The view holds still during a press or a drag in the picture,** except that a touch on a stain
+  brings the whole house into view at once.
 - **Rake clears the whole roof at the minute when it's pressed,** and can be pressed again at once.
   For about three seconds the picture still shows the snow that her rake hasn't reached. That's only
   for show: the ledger, the bill, the story and a touch all go by the cleared roof.

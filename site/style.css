@@ -4,7 +4,7 @@
 html, body { margin: 0; background: #0d1526; }
 main { display: grid; grid-template-rows: minmax(0, 1fr) auto; height: 100dvh; }
 
-.picture { position: relative; overflow: hidden; container-type: inline-size; }
+.picture { position: relative; overflow: hidden; container-type: size; }
 canvas { position: absolute; inset: 0; width: 100%; height: 100%; touch-action: none; }
 .no-gpu { position: absolute; inset: 45% 1rem auto; text-align: center; }
 canvas.touchable { cursor: pointer; }
@@ -27,17 +27,23 @@ canvas:not(:focus-visible) ~ .keys { display: none; }
   font-size: 0.85rem; text-align: center; pointer-events: none;
 }
 
-.label {
-  position: absolute; margin: 0; padding: 0.1rem 0.55rem; translate: -50% calc(-100% - var(--stem));
-  border-radius: 0.4rem; background: var(--tone); color: white; font-size: 0.85rem;
-  font-variant-numeric: tabular-nums; white-space: nowrap; pointer-events: none;
-  --tone: #1c2c4f; --stem: 2.2rem;
+/* A pin is a label and its stem. The label slides sideways on the stem, to stay inside the picture.
+   It grows with the browser's font, but only as far as a small picture has room for them all. */
+.pin {
+  position: absolute; left: var(--x); padding-bottom: var(--stem); translate: -50% -100%; pointer-events: none;
+  --tone: #1c2c4f; --unit: min(1rem, max(16px, 6cqh)); --stem: calc(2.2 * var(--unit));
 }
-.label.raised { --stem: 3.8rem; }
-.picture:has(.raised) .label:not(.raised) { z-index: 1; }
-.label.alarming { --tone: #c22f2a; }
-.label::after {
-  content: ""; position: absolute; top: 100%; left: 50%; width: 2px; height: var(--stem); background: var(--tone);
+.pin.raised { --stem: calc(3.8 * var(--unit)); }
+.picture:has(.raised) .pin:not(.raised) { z-index: 1; }
+.pin:has(.alarming) { --tone: #c22f2a; }
+.pin::after {
+  content: ""; position: absolute; bottom: 0; left: 50%; width: 2px; height: var(--stem); background: var(--tone);
+}
+.label {
+  margin: 0; padding: calc(0.1 * var(--unit)) calc(0.55 * var(--unit)); border-radius: 0.4rem;
+  background: var(--tone); color: white; font-size: calc(0.85 * var(--unit));
+  font-variant-numeric: tabular-nums; white-space: nowrap;
+  translate: clamp(-50%, clamp(50% + 2px - var(--x), 0px, 100cqw - 2px - var(--x) - 50%), 50%);
 }
 .viewpoints { position: absolute; bottom: 0.4rem; left: 50%; translate: -50%; white-space: nowrap; }
 
@@ -180,6 +186,6 @@ dialog.comparison { width: min(72rem, 100vw - 1rem); max-width: none; max-height
   .notice button { flex: 0 1 auto; min-width: 5.3rem; height: auto; padding: 0.2rem 0.5rem; line-height: 1.15; white-space: normal; }
   .ledger { order: 1; width: min(100%, 26rem); justify-self: center; }
   .viewpoints { bottom: 0.1rem; scale: 0.85; }
-  .label { font-size: 0.7rem; }
+  .label { font-size: calc(0.7 * var(--unit)); }
   .toasts { --rest: 1rem; }
 }

@@ -5,13 +5,14 @@ import { isInside, overlaps, withTab } from "./support/tab.mjs";
 
 const windows = [[320, 568], [390, 800], [667, 375], [1024, 768], [1280, 630], [1280, 760], [1280, 1400], [1920, 1080]];
 
-async function expectLabels(tab, font, where) {
+async function expectLabels(tab, where) {
   const [picture] = await tab.boxes("canvas");
   const [texts, labels] = [await tab.texts(".label"), await tab.boxes(".label")];
+  const pins = await tab.boxes(".pin");
   const covers = await tab.boxes(".note, .viewpoints");
   assert.ok(texts.some((text) => text.startsWith("Pond")), `${where}, no pond is measured`);
   for (const [index, label] of labels.entries()) {
-    const withStem = { ...label, bottom: label.bottom + 2.2 * font };
+    const withStem = { ...label, bottom: pins[index].bottom };
     assert.ok(isInside(withStem, picture), `${where}, "${texts[index]}" isn't all in the picture`);
     assert.ok(!covers.some((cover) => overlaps(cover, withStem)), `${where}, "${texts[index]}" is covered`);
     assert.ok(labels.every((other) => other === label || !overlaps(other, label)), `${where}, "${texts[index]}" meets another label`);
@@ -25,7 +26,7 @@ async function tryEveryWindow(tab, pond) {
       for (const eave of ["West eave", "East eave"]) {
         await tab.press(eave);
         await tab.frames(4);
-        await expectLabels(tab, font, `With the pond ${pond}, in "${eave}" at ${width} by ${height} with ${font}-pixel text`);
+        await expectLabels(tab, `With the pond ${pond}, in "${eave}" at ${width} by ${height} with ${font}-pixel text`);
       }
     }
   }

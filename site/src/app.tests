@@ -469,6 +469,27 @@ test "in a close-up, the pond's label stands on the pond" {
   expect not looking.is_water(tab.color_at(css("canvas"), x, y - 14.0))
 }
 
+// The attic's label and the icicles' are 2.65 meters apart, and the view is 3.7 wide or 3.15 high.
+test "a close-up of a pond at the eave is no wider than it has ever been, even weeks on" {
+  set_time_limit(480s)
+  tab = looking.open()
+  tab.set_gpu_drawing(false)
+  for button in ["Pause", "Skip to the week's end", "Skip to the week's end"] {
+    tab.click(button)
+    for (width, height, eave) in [
+      (320, 800, "East eave"), (390, 800, "West eave"), (1280, 760, "East eave"),
+      (1280, 760, "West eave"),
+    ] {
+      tab.resize(width, height)
+      tab.press_in(eave, "enter")
+      wait(1s)
+      (picture, pins) = (tab.bounding_box(css("canvas")), tab.bounding_boxes(css(".pin")))
+      apart = (pins[0].x + pins[0].width / 2.0 - pins[3].x - pins[3].width / 2.0).abs()
+      expect (apart - 2.65 * min(picture.width / 3.7, picture.height / 3.15)).abs() < 2.0
+    }
+  }
+}
+
 test "a close-up shows a pond that's halfway up the roof, and all of its labels" {
   set_time_limit(900s)
   tab = looking.open()
@@ -498,9 +519,9 @@ test "a close-up shows a pond that's halfway up the roof, and all of its labels"
     }
 
     // It's midnight, so the water at the foot of the label's stem is dark.
-    red = tab.bounding_box(css(".label.alarming"))
+    pin = tab.bounding_box(css(".pin", showing: "Pond"))
     seen =
-      tab.color_at(css("canvas"), red.x + red.width / 2.0, red.y + red.height + 40.0 - picture.y)
+      tab.color_at(css("canvas"), pin.x + pin.width / 2.0, pin.y + pin.height + 5.0 - picture.y)
     expect seen.b > seen.r + 80
     tab.set_gpu_drawing(false)
   }

@@ -6,6 +6,7 @@ import ./rules/icicles
 import ./rules/roof { Roof, Side }
 import ./rules/slope { Patch, icicle_count, millimeter, patch_count }
 import ./rules/winter { Winter }
+import ./scene/camera { Sight }
 import ./scene/plan
 import ./scene/profile
 
@@ -34,6 +35,13 @@ pub fn at_eave(season: Winter, side: Side) -> List<Label> {
   ].filter_map(label => label)
 }
 
+// What a close-up has to show: the eave, each label, and the measured pond from shore to shore.
+pub fn sights(season: Winter, side: Side, label_sizes: Map<Text, Vec2>) -> List<Sight> {
+  pins = at_eave(season, side)
+    .map(label => Sight { at: label.at, size: label_sizes.get(label.name) else vec2(0, 0) })
+  pins + ([under_eave(side)] + shores(season.roof(side))).map(at => Sight { at })
+}
+
 // A pond in a hole in the dam is right beside the dam's label, so the higher of the two is raised.
 fn Label.clear_of(self, other: Label?) -> Label {
   is_raised = other is some(near) and (@at.x - near.at.x).abs() < 0.55 and @at.y > near.at.y
@@ -60,20 +68,44 @@ fn dam(half: Roof) -> Label? {
   }
 }
 
+fn is_ponded(half: Roof, patch: Patch) -> Bool { half.account.pond_depth(patch) >= 5 * millimeter }
+
 // A shallow pond on cracked shingles may matter more than a deep one beside it.
+fn measured_patch(half: Roof) -> Patch? {
+  ponded = List.filled_by(patch_count, patch => patch).filter(patch => is_ponded(half, patch))
+  try ponded.max_by(patch => half.excess(patch))
+}
+
+fn on_water(half: Roof, patch: Patch) -> Vec2 {
+  on_roof(
+    half.side,
+    patch,
+    heat.depth(half.account.places[patch].ice + half.account.pond_depth(patch)),
+  )
+}
+
+// The two ends of the measured pond's surface, which reaches a little past its last patches.
+fn shores(half: Roof) -> List<Vec2> {
+  patch = measured_patch(half) else return []
+  var low = patch, high = patch
+  while low > 0 and is_ponded(half, low - 1) { low -= 1 }
+  while high < patch_count - 1 and is_ponded(half, high + 1) { high += 1 }
+  beyond = plan.on_side(half.side, plan.patch_width, 0)
+  [on_water(half, low) + beyond, on_water(half, high) - beyond]
+}
+
 fn pond(half: Roof) -> Label? {
-  depths = List.filled_by(patch_count, patch => half.account.pond_depth(patch))
-  ponded =
-    List.filled_by(patch_count, patch => patch).filter(patch => depths[patch] >= 5 * millimeter)
-  patch = try ponded.max_by(other => half.excess(other))
+  patch = try measured_patch(half)
   overlap = readings.centimeters(heat.depth(half.account.overlap(patch)))
   Label {
     name: "pond",
-    text: "Pond {readings.centimeters(heat.depth(depths[patch]))}, overlap {overlap}",
-    at: on_roof(half.side, patch, heat.depth(half.account.places[patch].ice + depths[patch])),
+    text: "Pond {readings.centimeters(heat.depth(half.account.pond_depth(patch)))}, overlap {overlap}",
+    at: on_water(half, patch),
     is_alarming: half.is_leaking(),
   }
 }
+
+fn under_eave(side: Side) -> Vec2 { plan.on_side(side, plan.eave_x + 0.1, 2.5) }
 
 fn longest_icicle(half: Roof) -> Label? {
   longest = try List.filled_by(icicle_count, icicle => icicles.length(half.account, icicle)).max()
@@ -81,6 +113,6 @@ fn longest_icicle(half: Roof) -> Label? {
   Label {
     name: "icicle",
     text: "Icicles up to {readings.centimeters(longest)}",
-    at: plan.on_side(half.side, plan.eave_x + 0.1, 2.5),
+    at: under_eave(half.side),
   }
 }

@@ -23,3 +23,19 @@ test "a pond in a cracked hole is labeled with its own overlap, clear of the dam
     at_eave(season, :west).filter(label => label.is_raised) else panic("just one is raised")
   expect raised.text == "Pond 9.0 cm, overlap 2.5 cm" and raised.is_alarming
 }
+
+test "a close-up has to show the measured pond from shore to shore" {
+  season = Winter(House {})
+  for side in Side.all {
+    half = season.roof(side)
+    [low, high] = shores(half) else panic("there's a pond at each eave")
+    wet = List
+      .filled_by(patch_count, patch => patch)
+      .filter(patch => profile.Profile(season).pond_level_at(profile.patch_x(side, patch)) > 0)
+    expect wet.size >= 2
+      and wet.all(
+        patch => high.x.abs() - 0.01 < profile.patch_x(side, patch).abs() < low.x.abs() + 0.01
+      )
+    expect sights(season, side, Map()).count(sight => sight.at == low or sight.at == high) == 2
+  }
+}

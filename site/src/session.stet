@@ -2,11 +2,14 @@
 import browser
 import gpu
 import graphics
+import page
 import shading { Vec2, saturate, vec2 }
+import ./labels
 import ./picture
 import ./rules/house { Thermostat, Vent }
 import ./rules/roof { Side }
 import ./rules/stains { Stain }
+import ./scene/camera { Area, Overlay }
 import ./world { Pace, World }
 
 // The world has nothing on the GPU between frames, so it outlasts a GPU that's lost.
@@ -31,6 +34,9 @@ pub fn play(canvas: HTMLCanvasElement) {
   var last_frame = await Window.next_frame()
   loop {
     now = await Window.next_frame()
+    if @shown.close_up is some(side) and measure_overlay(side) is some(overlay) {
+      @shown.overlay = overlay
+    }
 
     // Frame times are in milliseconds. A hidden tab gets no frames, so the gap is limited.
     @shown.step(F32(min(now - last_frame, 250.0) / 1000.0))
@@ -40,6 +46,33 @@ pub fn play(canvas: HTMLCanvasElement) {
       @shown.aspect = F32(max(canvas.width, 1)) / F32(max(canvas.height, 1))
       picture.draw(@shown, canvas)
     }
+  }
+}
+
+// The words' sizes depend on the window, the font and what they say, so only the page knows them.
+fn measure_overlay(side: Side) -> Overlay? {
+  whole = try page.rect(".picture")
+  var label_sizes = Map<Text, Vec2>()
+  for label in labels.at_eave(@shown.winter, side) {
+    pin = area_of(".pin[data-name={label.name}]", whole) else continue
+    label_sizes[label.name] = vec2(pin.right - pin.left, pin.bottom - pin.top)
+  }
+
+  Overlay {
+    notes: [try area_of(".notice", whole), try area_of(".ledger", whole)],
+    floor: (try area_of(".viewpoints", whole)).top,
+    label_sizes,
+  }
+}
+
+fn area_of(selector: Str, whole: page.Rect) -> Area? {
+  box = try page.rect(selector)
+  (width, height) = (max(whole.width, 1.0), max(whole.height, 1.0))
+  Area {
+    left: F32((box.x - whole.x) / width),
+    top: F32((box.y - whole.y) / height),
+    right: F32((box.x + box.width - whole.x) / width),
+    bottom: F32((box.y + box.height - whole.y) / height),
   }
 }
 

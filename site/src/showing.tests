@@ -1,10 +1,12 @@
 // Whatever she has done to the roof since the last minute, what's shown is how it stands now.
+import shading { vec2 }
 import ./homeowner { Homeowner }
 import ./labels
 import ./rules/house { House }
 import ./rules/roof { Roof, Side }
 import ./rules/slope { patch_count }
 import ./rules/winter { Winter }
+import ./scene/camera { Area, Overlay }
 import ./scene/leaks
 import ./scene/plan
 import ./scene/profile
@@ -94,5 +96,36 @@ test "the labels for a dam and a pond each point at the thing that they measure"
         }
       }
     }
+  }
+}
+
+type Thickness = Int where 1 <= it <= 60
+
+// The notes and the labels are as large as they get at 1280 by 760.
+test "a close-up has room for a pond anywhere on the roof, clear of the notes" (
+  side: Side,
+  patch: slope.Patch,
+  centimeters: Thickness,
+  is_narrow: Bool,
+) {
+  x = profile.patch_x(side, patch)
+  sights = [
+    camera.Sight { at: vec2(x, plan.roof_y(x) + F32(centimeters) / 100), size: vec2(0.16, 0.13) },
+    camera.Sight { at: plan.on_side(side, 4.7, 2.5), size: vec2(0.12, 0.09) },
+  ]
+
+  notes: List<Area> = [
+    Area { left: 0.01, top: 0.02, right: 0.27, bottom: 0.31 },
+    Area { left: 0.78, top: 0.02, right: 0.99, bottom: 0.27 },
+  ]
+
+  aspect: F32 = if is_narrow { 1 } else { 2 }
+  seen = camera.close_up(side, sights, Overlay { notes, floor: 0.94 }, aspect).camera(aspect)
+  for sight in sights {
+    foot = (sight.at - seen.top_left) / seen.size
+    (left, right, top) =
+      (foot.x - sight.size.x / 2, foot.x + sight.size.x / 2, foot.y - sight.size.y)
+    expect 0 < foot.x < 1 and 0 < top and foot.y < 0.94
+    expect notes.all(note => right < note.left or left > note.right or top > note.bottom)
   }
 }

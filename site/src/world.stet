@@ -2,6 +2,7 @@
 import shading { Camera2d, Vec2, saturate }
 import ./hand { Grip }
 import ./homeowner { Homeowner }
+import ./labels
 import ./rules/bill
 import ./rules/history { History }
 import ./rules/house { House, Thermostat, Vent, bay_count }
@@ -11,7 +12,7 @@ import ./rules/stains { Stain }
 import ./rules/tries { Tries }
 import ./rules/weather { minutes_per_week }
 import ./rules/winter { Winter }
-import ./scene/camera { Framing }
+import ./scene/camera { Framing, Overlay }
 import ./scene/debris { Debris }
 import ./scene/profile { Unswept }
 import ./scene/sweep { Sweep }
@@ -52,6 +53,7 @@ pub type World {
   framing: Framing = camera.whole_house,
   // This is the picture's width over its height.
   pub aspect: F32 = 1.6,
+  pub overlay: Overlay = Overlay {},
   pub pace: Pace = :steady,
   // This is how much of the winter's next minute has gone by.
   pub readonly unspent: F32 = 0,
@@ -99,6 +101,12 @@ pub type World {
   ] { @changes == old @changes }
   // Only the pointer changes what she holds, so nothing else lets the chisel strike a patch again.
   claim every method except [press, point, release, leave] { identical(@grip, old @grip) }
+  // The view never moves during a drag. Only a stain that's held doesn't count as one.
+  claim every method {
+    if old @grip is some(held) and held.target is not :stain(_) {
+      identical(@framing, old @framing)
+    }
+  }
   // Each house that she can go back to has been paid for already.
   claim every home in @changes.earlier { bill.has_noted(@winter.meter, @winter.meter, home) }
   // No change to the house escapes Undo, which always leads back to the house that the try began
@@ -117,7 +125,18 @@ pub fn World.new() -> World {
 pub fn World.camera(self) -> Camera2d { @framing.camera(@aspect) }
 
 // Where a place in the world is, from (0, 0) to (1, 1) across the picture.
-pub fn World.in_picture(self, place: Vec2) -> Vec2 { (place - @camera().top_left) / @camera().size }
+pub fn World.in_picture(self, place: Vec2) -> Vec2 { camera.in_picture(@camera(), place) }
+
+// A view that moved would drag her tool with it. A stain isn't dragged, and its trace needs the
+// whole house at once.
+fn World.holds_view(self) -> Bool {
+  @grip is some(grip) and (grip.target is not :stain(_) or @close_up is not none)
+}
+
+fn World.wanted_view(self) -> Framing {
+  side = @close_up else return camera.whole_house
+  camera.close_up(side, labels.sights(@winter, side, @overlay.label_sizes), @overlay, @aspect)
+}
 
 // ## Touching
 
@@ -333,7 +352,10 @@ pub fn World.step(edit self, seconds: F32) {
   }
 
   if @grip is some(grip) { @owner.attend(grip.target, grip.at.x) }
-  @framing = @framing.toward(camera.framing_of(@close_up), saturate(seconds * 5))
+  if not @holds_view() {
+    @framing = @framing.toward(@wanted_view(), saturate(seconds * 5))
+  }
+
   @show_raking(seconds)
   @owner.step(@winter, seconds)
   @falling.step(@winter, seconds)

@@ -156,6 +156,47 @@ test "a touch anywhere across a stain traces its own side, in a close-up too" {
   }
 }
 
+// Its ponds are halfway up the roof.
+fn with_high_ponds() -> Winter {
+  home = House { insulation: [3, 3, 3, 0, 0, 0, 0, 0, 0, 3, 3, 3], is_open: [true; 3] }
+  var season = Winter(home)
+  winter.run_until(edit season, minutes_per_week)
+  season
+}
+
+fn pond_of(world: World, side: Side) -> Vec2 {
+  labels.at_eave(world.winter, side).first_where(label => label.name == "pond")?.at
+    else panic("there's a pond")
+}
+
+test "a close-up glides to a pond that's out of sight, but never during a drag" {
+  set_time_limit(120s)
+  var world = World { ..World(), close_up: :west, pace: :paused }
+  run_for(edit world, 2)
+  world.press(vec2(0.05, 0.9))
+  held = copy world.framing
+  world.winter = with_high_ponds()
+  run_for(edit world, 2)
+  expect world.framing == held and not is_in_view(world, pond_of(world, :west))
+
+  world.release()
+  for _ in 0..120 {
+    before = world.in_picture(pond_of(world, :west))
+    world.step(1.0 / 60.0)
+    expect (world.in_picture(pond_of(world, :west)) - before).length() < 0.02
+  }
+
+  expect is_in_view(world, pond_of(world, :west))
+}
+
+test "a stain that's held in a close-up brings the whole house into view at once" {
+  var world = World { ..World(), close_up: :west, pace: :paused }
+  run_for(edit world, 2)
+  world.press(world.in_picture(vec2(-3.2, 2.55)))
+  run_for(edit world, 2)
+  expect world.framing == camera.whole_house
+}
+
 fn outlined(world: World) -> (Int, Int)? {
   found = try (try world.traced()).warm_patch()
   (found.first, found.last)

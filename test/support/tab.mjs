@@ -38,6 +38,10 @@ function connect(chromium) {
   });
 }
 
+const softwareGpu = [
+  "--enable-unsafe-webgpu", "--use-webgpu-adapter=swiftshader", "--enable-features=Vulkan", "--use-vulkan=swiftshader", "--use-angle=swiftshader",
+];
+
 // The page has a GPU, but nothing is drawn on it, since that takes seconds a frame in software.
 const drawNothing = `for (const name of ["setPipeline", "draw", "drawIndexed"]) GPURenderPassEncoder.prototype[name] = () => {}`;
 
@@ -67,7 +71,13 @@ class Tab {
   async resize(width, height, font) {
     await this.send("Emulation.setDeviceMetricsOverride", { width, height, deviceScaleFactor: 1, mobile: false });
     await this.send("Page.setFontSizes", { fontSizes: { standard: font } });
-    await this.frames(1);
+
+    // The page gives the canvas its new size in the next frame that it draws.
+    await this.run(async () => {
+      const canvas = document.querySelector("canvas");
+      do await new Promise(requestAnimationFrame);
+      while (Math.abs(canvas.width - canvas.clientWidth) > 1 || Math.abs(canvas.height - canvas.clientHeight) > 1);
+    });
   }
 
   frames(count) {
@@ -123,7 +133,7 @@ class Tab {
 export async function withTab(steps) {
   const server = await serve(process.env.SITE);
   const profile = fs.mkdtempSync(path.join(os.tmpdir(), "icicles-"));
-  const flags = ["--headless", "--no-sandbox", "--hide-scrollbars", "--remote-debugging-pipe", "--enable-unsafe-webgpu"];
+  const flags = ["--headless", "--no-sandbox", "--hide-scrollbars", "--remote-debugging-pipe", ...softwareGpu];
   const chromium = spawn(process.env.CHROME_PATH ?? "chromium", [...flags, `--user-data-dir=${profile}`], {
     stdio: ["ignore", "ignore", "ignore", "pipe", "pipe"],
   });
@@ -141,9 +151,8 @@ export async function withTab(steps) {
     await tab.send("Page.enable");
     await tab.send("Page.addScriptToEvaluateOnNewDocument", { source: `${drawNothing}; ${hurryFrames}` });
     await tab.send("Page.navigate", { url: `http://127.0.0.1:${server.address().port}/` });
-
-    // The canvas is given its size once the GPU has started.
-    await tab.waitFor("canvas[width]");
+    await tab.waitFor("canvas");
+    await tab.resize(1280, 760, 16);
     await tab.press("Pause", "Start over");
     await steps(tab);
   } finally {

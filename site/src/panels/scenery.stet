@@ -45,15 +45,15 @@ pub view Scenery() {
 view Measurements(side: Side) {
   for label in labels.at_eave(session.shown.winter, side) {
     at = session.shown.in_picture(label.at)
-    <p
-      class="label"
-      class.alarming={label.is_alarming}
+    <div
+      class="pin"
       class.raised={label.is_raised}
-      style.left="{at.x * 100}%"
+      data-name={label.name}
+      style.--x="{at.x * 100}cqw"
       style.top="{at.y * 100}%"
     >
-      {label.text}
-    </p>
+      <p class="label" class.alarming={label.is_alarming}>{label.text}</p>
+    </div>
   }
 }
 

@@ -8,11 +8,74 @@ pub data Framing { center: Vec2, size: Vec2 }
 
 pub const whole_house = Framing { center: vec2(0, 2.95), size: vec2(10.6, 6.7) }
 
-// A close-up of one eave, or else the whole house.
-pub fn framing_of(close_up: Side?) -> Framing {
-  side = close_up else return whole_house
-  Framing { center: plan.on_side(side, 3.5, 2.76), size: vec2(3.7, 3.15) }
+// A part of the picture, which runs from (0, 0) at its top left to (1, 1).
+pub data Area { left: F32, top: F32, right: F32, bottom: F32 }
+
+// What the page lays over the picture, as it was last drawn. The notes are in the top corners, or
+// else outside it, and the view's buttons are below `floor`. Each label's size includes its stem.
+pub data Overlay { notes: List<Area> = [], floor: F32 = 1, label_sizes: Map<Text, Vec2> = Map() }
+
+// A place that a close-up has to show, and the size in the picture of any label that stands on it.
+pub data Sight { at: Vec2, size: Vec2 = vec2(0, 0) }
+
+// A sight keeps this much of the picture between itself and an edge or a note.
+const margin: F32 = 0.01
+
+// The nearest view of an eave that shows all of these sights. It only widens if moving isn't
+// enough.
+pub fn close_up(side: Side, sights: [Sight], overlay: Overlay, aspect: F32) -> Framing {
+  for percent in 100..300 by 2 {
+    usual = Framing {
+      center: plan.on_side(side, 3.5, 2.76),
+      size: vec2(3.7, 3.15) * (F32(percent) / 100),
+    }
+
+    if usual.moved_to_show(sights, overlay, aspect) is some(moved) { return moved }
+  }
+
+  whole_house
 }
+
+fn Framing.moved_to_show(self, sights: [Sight], overlay: Overlay, aspect: F32) -> Framing? {
+  seen = @camera(aspect)
+  var down = Leeway {}, right = Leeway {}
+  for sight in sights {
+    foot = in_picture(seen, sight.at)
+    down.keep_within(foot.y, sight.size.y, overlay.floor)
+  }
+
+  lowered = try down.smallest()
+  for sight in sights {
+    // A label slides along its stem at the picture's edge, but has to stand clear of a note.
+    foot = in_picture(seen, sight.at) + vec2(0, lowered)
+    right.keep_within(foot.x, 0, 1)
+    for note in overlay.notes {
+      if foot.y < note.top or foot.y - sight.size.y > note.bottom + margin { continue }
+      if note.left + note.right < 1 {
+        right.keep_within(foot.x - sight.size.x / 2, note.right, 1)
+      } else {
+        right.keep_within(foot.x + sight.size.x / 2, 0, note.left)
+      }
+    }
+  }
+
+  Framing { ..self, center: @center - vec2(try right.smallest(), lowered) * seen.size }
+}
+
+// How far all that's seen may be shifted, along one of the picture's sides.
+data Leeway { least: F32 = -1, most: F32 = 1 }
+
+fn Leeway.keep_within(edit self, position: F32, low: F32, high: F32) {
+  @least = max(@least, low + margin - position)
+  @most = min(@most, high - margin - position)
+}
+
+fn Leeway.smallest(self) -> F32? {
+  if @least <= @most { min(max(0, @least), @most) } else { none }
+}
+
+// Where a place in the world is, from (0, 0) to (1, 1) across the picture.
+pub fn in_picture(seen: Camera2d, place: Vec2) -> Vec2 { (place - seen.top_left) / seen.size }
 
 // Eases a part of the way, and stops once what's left would be too little to see.
 pub fn Framing.toward(self, goal: Framing, part: F32) -> Framing {
