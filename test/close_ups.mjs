@@ -37,8 +37,8 @@ await withTab(async (tab) => {
 
   // Water freezes where it meets the first full bay, and ponds above that.
   for (const full of [2, 3, 5]) {
-    await tab.replayWithFull([...Array(12).keys()].filter((bay) => bay < full || bay >= 12 - full));
-    await tab.press("Skip to the week's end");
+    await tab.refit([...Array(12).keys()].filter((bay) => bay < full || bay >= 12 - full));
+    await tab.press("Replay the week", "Skip to the week's end");
     await tryEveryWindow(tab, `above ${full} full bays`);
   }
 });

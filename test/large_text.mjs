@@ -3,8 +3,8 @@
 import assert from "node:assert/strict";
 import { withTab } from "./support/tab.mjs";
 
-// The shingles fall by half a meter in each meter from the ridge, and this much may lie on them.
-const cover = 0.5;
+// The shingles fall by half a meter in each meter from the ridge, and snow lies up to this deep on them.
+const cover = 0.44;
 
 // The house is clear if the notes are off the picture, or above its outline all along their width.
 async function expectHouseClear(tab, where) {
@@ -32,5 +32,20 @@ await withTab(async (tab) => {
   for (const bay of [0, 1, 2]) {
     await tab.touch(0.6 * bay - 3.3, 3);
     assert.equal((await tab.texts(".bill dd"))[1], `$${8 * (bay + 1)}.00`);
+  }
+
+  // The story is at its tallest in a trace, and with a button for each of three stains.
+  await tab.refit([0, 1, 2, 9, 10, 11]);
+  await tab.press(...Array(5).fill("Skip to the week's end"));
+  assert.equal((await tab.texts(".notice button")).length, 3);
+  for (const font of [16, 18, 20, 24]) {
+    // Those that are counted in rems are the smallest in which the notes lie over the picture.
+    const smallest = [[80, 44], [82, 39]].map((size) => size.map((rems) => rems * font));
+    for (const [width, height] of [[390, 800], [1001, 621], [1024, 768], [1280, 630], [1280, 760], [1440, 900], [1920, 1080], ...smallest]) {
+      await tab.resize(width, height, font);
+      await tab.press("Trace west stain 1", "Trace west stain 2");
+      assert.match((await tab.texts(".story"))[0], /where the insulation is missing/);
+      await expectHouseClear(tab, `At ${width} by ${height} with ${font}-pixel text`);
+    }
   }
 });

@@ -104,12 +104,11 @@ class Tab {
     }
   }
 
-  // Starts over, and replays with these bays full, the others bare and every vent open.
-  async replayWithFull(bays) {
+  // Starts over, and then fills these bays, leaves the others bare and opens every vent.
+  async refit(bays) {
     await this.resize(1280, 760, 16);
     await this.press("House", "Start over", "Lift", "West", "Ridge", "East");
     for (const bay of [...bays, ...bays, ...bays]) await this.touch(0.6 * bay - 3.3, 3);
-    await this.press("Replay the week");
   }
 
   async press(...buttons) {
