@@ -74,6 +74,9 @@ stays paid for until a replay, and the button's tooltip says so.
 - **A toast sums up the current try's latest finished week,** for 12 seconds, and there's never more
   than one. A replay, Start over or opening the comparison removes it, and a week that ends behind the
   comparison gets none. Where it would cover the bill or the buttons beside it, it stands above them.
+- **The story and the ledger never cover the house,** with the browser's font at 16 to 24 pixels. They
+  lie over the sky only if the window is large for its text, as 1280 by 760 is for ordinary text.
+  Otherwise they stand outside the picture, and the page may scroll. The trace buttons keep to one row.
 - **A reload starts afresh,** from the house as it was found, and forgets the tries.
 - **A replay goes back to the first week,** whichever week it is.
 

@@ -91,8 +91,13 @@ canvas:not(:focus-visible) ~ .keys { display: none; }
 .notice { left: 0.75rem; width: 21rem; }
 .notice h1 { margin: 0; font: 600 1.3rem/1.2 Georgia, "Times New Roman", serif; }
 .notice p { margin: 0.35rem 0 0.45rem; line-height: 1.35; color: #dfe8f7; }
-.notice .row { --gap: 0.4rem; }
-.notice button { background: #3a4f80; }
+
+/* However many stains there are, their buttons keep to one row, so the story never grows down over the roof. */
+.notice .row { --gap: 0.4rem; flex-wrap: nowrap; overflow: auto hidden; margin: -0.2rem; padding: 0.2rem; scrollbar-width: thin; }
+.notice button {
+  flex: 0 1 auto; min-width: 5.3rem; height: auto; padding: 0.1rem 0.5rem; background: #3a4f80;
+  line-height: 1; white-space: normal;
+}
 .notice button[aria-pressed="true"] { background: #ffd24a; color: #0d1526; }
 
 .ledger { right: 0.75rem; width: 17rem; font-variant-numeric: tabular-nums; }
@@ -132,7 +137,7 @@ dialog.comparison { width: min(72rem, 100vw - 1rem); max-width: none; max-height
 }
 .toast button:empty { display: none; }
 
-/* Closing up the controls keeps them on one row, and so leaves the picture its height. */
+/* Closing up the controls keeps them on one row. */
 @media (min-width: 1001px) and (max-width: 1220px) {
   .dock, .weighing { column-gap: 0.7rem; }
   .week li { width: 2.4rem; }
@@ -174,17 +179,26 @@ dialog.comparison { width: min(72rem, 100vw - 1rem); max-width: none; max-height
   .week li { width: 2.4rem; }
 }
 
-/* In a small window there's no spare sky for the notes, so they go above and below the picture. */
-@media (max-width: 1000px), (max-height: 620px) {
+/* The notes only fit in the sky of a window that's large for its text. Otherwise they go above and
+   below the picture. */
+@media (width < 80rem), (height <= 38.75rem), ((width < 82rem) and (height < 44rem)) {
   main { grid-template-rows: auto min(85vw, 85dvh) auto auto; align-content: start; height: auto; min-height: 100dvh; }
   .note { position: static; width: auto; border-radius: 0; background: #0d1526; }
   .notice { min-width: 0; }
   .notice p { min-height: 5.5em; }
-
-  /* However many stains there are, their buttons keep to one row, which is always as tall. */
-  .notice .row { flex-wrap: nowrap; overflow: auto hidden; height: 3rem; margin: -0.2rem; padding: 0 0.2rem; scrollbar-width: thin; }
-  .notice button { flex: 0 1 auto; min-width: 5.3rem; height: auto; padding: 0.2rem 0.5rem; line-height: 1.15; white-space: normal; }
+  .notice .row { height: 3rem; padding-block: 0; }
+  .notice button { padding-block: 0.2rem; line-height: 1.15; }
   .ledger { order: 1; width: min(100%, 26rem); justify-self: center; }
+
+  /* If there's room, they're side by side above it. */
+  @media (width > 1000px) and (height > 620px) {
+    main { grid-template-columns: minmax(0, 1fr) 17rem; }
+    .ledger { grid-area: 1 / 2; }
+    .picture, .dock { grid-column: 1 / -1; }
+  }
+}
+
+@media (max-width: 1000px), (max-height: 620px) {
   .viewpoints { bottom: 0.1rem; scale: 0.85; }
   .label { font-size: calc(0.7 * var(--unit)); }
   .toasts { --rest: 1rem; }

@@ -1187,6 +1187,7 @@ test "Undo fits a phone, and leaves the picture its height in a wide window" {
   for width in [1001, 1024, 1081, 1130, 1221, 1280] {
     tab.resize(width, 760)
     expect tab.bounding_box(css("canvas")).height > 634.0
+    expect tab.bounding_box(css(".dock")).height < 126.0
   }
 
   for width in [320, 360, 390] {
