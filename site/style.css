@@ -4,7 +4,7 @@
 html, body { margin: 0; background: #0d1526; }
 main { display: grid; grid-template-rows: minmax(0, 1fr) auto; height: 100dvh; }
 
-.picture { position: relative; overflow: hidden; container-type: size; }
+.picture { position: relative; overflow: hidden; max-width: 100vw; container-type: size; }
 canvas { position: absolute; inset: 0; width: 100%; height: 100%; touch-action: none; }
 .no-gpu { position: absolute; inset: 45% 1rem auto; text-align: center; }
 canvas.touchable { cursor: pointer; }
@@ -21,8 +21,8 @@ canvas:not(:focus-visible) ~ .keys { display: none; }
 }
 /* It's centered over the pointer, as far as it can be without leaving the picture. */
 .hint {
-  position: absolute; left: 0; box-sizing: border-box; max-width: min(24rem, 100%); margin: 0; padding: 0.15rem 0.6rem;
-  translate: clamp(0px, var(--x) - 50%, 100cqw - 100%) calc(-100% - 1.1rem);
+  position: absolute; top: 0; left: 0; box-sizing: border-box; max-width: min(24rem, 100%); margin: 0; padding: 0.15rem 0.6rem;
+  translate: clamp(0px, var(--x) - 50%, 100cqw - 100%) max(0px, var(--y) - 100% - 1.1rem);
   border-radius: 1rem; background: rgb(13 21 38 / 0.85); color: white;
   font-size: 0.85rem; text-align: center; pointer-events: none;
 }

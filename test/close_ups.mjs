@@ -23,6 +23,7 @@ async function tryEveryWindow(tab, pond) {
   for (const font of [16, 24]) {
     for (const [width, height] of windows) {
       await tab.resize(width, height, font);
+      assert.ok((await tab.boxes("canvas"))[0].width <= width, `The picture is wider than a window of ${width}`);
       for (const eave of ["West eave", "East eave"]) {
         await tab.press(eave);
         await tab.frames(4);

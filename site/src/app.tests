@@ -793,6 +793,12 @@ test "on a phone, the chisel's warning stays inside the picture" {
   expect tab.has_text(css(".hint"), "cracks")
   hint = tab.bounding_box(css(".hint"))
   expect hint.x >= 0.0 and hint.x + hint.width <= 390.0
+
+  // A close-up's roof runs to the top, where there's no room for a hint above the pointer.
+  tab.click("West eave")
+  wait(1s)
+  tab.point_at(css("canvas"), 330.0, 10.0)
+  expect tab.bounding_box(css(".hint")).y >= tab.bounding_box(css("canvas")).y
 }
 
 fn rows_of(tab: BrowserTab) -> List<Text> { tab.texts(css(".standings tbody tr")) }

@@ -34,7 +34,7 @@ pub view Scenery() {
     if session.shown.close_up is some(side) { <Measurements side={side}/> }
     <Viewpoints/>
     if @hint is some(hint) and session.shown.pointer is some(pointer) {
-      <p class="hint" style.--x="{pointer.x * 100}cqw" style.top="{pointer.y * 100}%">{hint}</p>
+      <p class="hint" style.--x="{pointer.x * 100}cqw" style.--y="{pointer.y * 100}cqh">{hint}</p>
     }
     if session.has_gpu == false {
       <p class="no-gpu" role="alert">"The picture needs a browser with WebGPU."</p>
