@@ -23,13 +23,7 @@ press the space bar, or hold it to drag.
 
     stet run      # serves it at http://127.0.0.1:8080
     stet prove    # proves the claims
-    stet test     # runs the tests, some of which need Chromium
-
-## A question for the owner
-
-**Should Undo refund a slip?** It's to take a change back "as though she had never made it", but no
-line of the bill may ever go down within a try. That rule is kept, so a layer or a vent that's undone
-stays paid for until a replay, and the button's tooltip says so.
+    stet test     # runs the tests, some of which need Chromium. Add --scripts for those in test/
 
 ## How it behaves
 
@@ -91,6 +85,7 @@ stays paid for until a replay, and the button's tooltip says so.
   of its own.
 - **It only touches the insulation, the vents and the thermostat.** Raking, chipping and snapping aren't
   undone. The clock, the snow, the ice, the stains, the recorded days and the bill stay as they are.
+- **It refunds nothing.** A layer or a vent that's undone stays paid for until a replay.
 
 ### The bill
 
@@ -129,6 +124,16 @@ ceiling in the same minute. The ledger's watts are still the balance of the two.
   It ends any trace, and the sight of her raking.
 - **The pace makes no difference to a recorded day,** given the same deeds at the same minutes.
 
+### Limits
+
+- A touch just after Rake goes by the cleared roof, and so may chip.
+- A swipe that begins on the picture or the slider works it, even if she meant to scroll.
+- The picture takes touches when it can't be drawn.
+- Under 344 pixels wide, a trace can shift the picture, and so upset a drag. With larger text, that
+  width is larger in proportion.
+- Where the story lies over the sky, it clears the roof by at least 44 cm, which is the deepest snow.
+  Snow on a thick dam, or a dam that has grown for many weeks, can reach behind its corner in a trace.
+
 ## The rules
 
 The spec's three rules are **proved**, for every minute that the page runs. Each side of the roof keeps
@@ -149,7 +154,8 @@ gaps:
 - The proofs are about the simulation. Passing it the page's events, finding what's under the pointer,
   and showing the answers in words and pictures are only tested.
 - They don't say that water runs down the roof, that an icicle grows, that a dragged rake takes any
-  snow, or that the clock moves on while she plays. Those are only tested.
+  snow, that the chisel reaches any patch, or that the clock moves on while she plays. Those are only
+  tested.
 - They say nothing of a call that panics. An index or a sum that isn't proved safe is checked as it runs.
 
 ### The roof
@@ -170,6 +176,11 @@ Here "the house" is its insulation, its vents and its thermostat.
   and so does each bay that the drag then enters. A vent opens or shuts. Which setting a drag gives the
   thermostat is only tested, and so is what each button does to the house.
 - **A drag that begins on nothing or on an icicle leaves all that lies on the roof as it was.**
+- **One press or drag takes at most 5 cm of ice from any patch.** It takes 5 cm, or all that there is,
+  when it first strikes a patch, and none after that. Which patches a path strikes is only tested, and
+  so is that they're the same in any number of steps.
+- **The camera never moves while she holds anything in the picture but a stain.** The picture itself
+  still changes with the window.
 - **The house never changes by itself,** or under a pointer that's been let go.
 - **A button's press is one change, and so is a whole drag** that nothing interrupts. Neither counts if
   it leaves the house as it was. Telling where a drag or a key's press begins on the slider is only
@@ -232,6 +243,11 @@ The rest is only **tested**:
   thermostat's setting. Generated moves of the pointer look for panics. A stain can be touched
   wherever it's drawn, and the keyboard reaches every kind of target and every tooltip.
 - That a trace brings its stain and its warm patch into view.
+- That a close-up shows its pond and its labels, gets there gently, and is no wider for a pond at the eave.
+- That the only toast is of the current try's latest week, and that it leaves the bill clear.
+- That the comparison's figures have headings, that the notes leave the house clear, and that a
+  close-up's labels are whole, in many windows and with fonts of 16 to 24 pixels. A page test can't set
+  the font, so the scripts in test/ do these on the built page, with Node and Chromium.
 - That the drips, the red label and the overlap's dashed line agree with the ponds and with each
   patch's own overlap, and that the dam's and the pond's labels point at what they measure.
 - What the bill, the table and the chart show, including the chart's axis and its arrow, and that the
