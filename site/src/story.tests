@@ -41,8 +41,12 @@ test "she isn't told to chip a dam that she has chipped away in a pause" {
   var shown = World()
   shown.pace = :paused
   shown.toggle(:ridge)
-  shown.press(shown.in_picture(vec2(-3.8, 3.4)))
-  for x in [F32(-4.6), -3.4, -4.6, -3.4, -4.6, -3.4] { shown.point(shown.in_picture(vec2(x, 3.4))) }
+  for _ in 0..5 {
+    shown.press(shown.in_picture(vec2(-3.8, 3.35)))
+    for x in [F32(-4.6), -3.4] { shown.point(shown.in_picture(vec2(x, 3.4))) }
+    shown.release()
+  }
+
   run_for(edit shown, 1)
   expect shown.winter.roof(:west).dam_height() == 0
   expect tell(shown).starts_with("Meltwater is ponding behind the ice. It isn't yet deep enough")
