@@ -133,6 +133,8 @@ ceiling in the same minute. The ledger's watts are still the balance of the two.
   width is larger in proportion.
 - Where the story lies over the sky, it clears the roof by at least 44 cm, which is the deepest snow.
   Snow on a thick dam, or a dam that has grown for many weeks, can reach behind its corner in a trace.
+- On a phone, a toast can cover Rake, the slider and Undo until it goes.
+- With text of 20 pixels or more, a phone's page scrolls sideways.
 
 ## The rules
 
