@@ -1,6 +1,6 @@
 import test_tabs { BrowserTab, TestColor, becomes_true, css, open_blank_tab, open_tab, wait }
 import ./looking
-import ./rules/winter
+import ./helpers/figures { snow_brought }
 
 with test_tabs
 
@@ -370,7 +370,7 @@ test "the ledger's heading is the snow that the weather has brought by the time 
   tab.click("Hurry")
   for days, name in ["Monday", "Tuesday", "Wednesday", "Thursday"] {
     expect tab.has_text(css(".now"), "{name} 08:00")
-    brought = winter.kilograms_of_snow(winter.snowfall_before((days * 24 + 8) * 60))
+    brought = snow_brought((days * 24 + 8) * 60)
     expect 0.0 <= brought - F64(kilograms_in(tab.texts(css(".ledger h2"))[0])) < 2.0
     wait(8s)
   }

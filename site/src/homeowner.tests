@@ -1,4 +1,5 @@
 import ./rules/house { House }
+import ./helpers/winters { chip_bare }
 
 fn watch(edit owner: Homeowner, season: Winter, tenths: Int) {
   for _ in 0..tenths { owner.step(season, 0.1) }
@@ -30,7 +31,7 @@ test "she watches a shallow leak through a crack, though the other side's pond i
   }
 
   // The water that's left stands in a hole that she has chipped right down to the shingles.
-  while season.chip(:west, 10) > 0 {}
+  chip_bare(edit season, :west, 10, 10)
   while not season.roof(:west).is_leaking() { season.step() }
   (west, east) = (season.roof(:west), season.roof(:east))
   expect west.deepest_pond() < east.deepest_pond() and not east.is_leaking()

@@ -10,6 +10,7 @@ import ./scene/camera { Area, Overlay }
 import ./scene/leaks
 import ./scene/plan
 import ./scene/profile
+import ./helpers/winters { pass_hours, with_a_bare_middle }
 
 // The dams and their ponds lie on the lowest patches.
 type Low = Int where 0 <= it <= 14
@@ -21,7 +22,7 @@ type Cuts = List<Cut> where it.size <= 6
 // Both sides are leaking by then.
 fn wednesday() -> Winter {
   var season = Winter(House {})
-  winter.run_for(edit season, 48)
+  pass_hours(edit season, 48)
   expect season.roofs.all(half => half.leaking.sum() > 0)
   season
 }
@@ -61,7 +62,7 @@ test "a leak is shown where, and only where, a pond stands over the overlap" (cu
 
 test "each stain has a pail, and only the one that's leaking drips and draws her over" {
   set_time_limit(120s)
-  var season = winter.with_a_bare_middle()
+  var season = with_a_bare_middle()
   while not season.roof(:west).is_leaking() { season.step() }
 
   // Under the ceiling there's a drip, and four parts to each pail.

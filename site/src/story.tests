@@ -1,6 +1,7 @@
 import shading { vec2 }
 import ./rules/roof { Side }
-import ./rules/stains
+import ./helpers/winters { only_stain, pass_hours, warm_bays, with_a_bare_middle }
+import ./helpers/leaks { Leaks, stains_left_by }
 
 fn run_for(edit shown: World, seconds: Int) {
   for _ in 0..seconds * 4 { shown.step(0.25) }
@@ -9,9 +10,9 @@ fn run_for(edit shown: World, seconds: Int) {
 test "the story follows her from the puzzle to a cold roof" {
   var shown = World()
   expect tell(shown).starts_with("There's a stain on the ceiling")
-  shown.toggle_trace(winter.only_stain(shown.winter, :west))
+  shown.toggle_trace(only_stain(shown.winter, :west))
   expect tell(shown).starts_with("55% of this stain was melted over the outlined patch, where the")
-  shown.toggle_trace(winter.only_stain(shown.winter, :west))
+  shown.toggle_trace(only_stain(shown.winter, :west))
   expect tell(shown).starts_with("The pond behind the ice stands higher")
 
   for _ in 0..3 { shown.insulate() }
@@ -87,7 +88,7 @@ test "she isn't told to rake a bare roof just because it's snowing" {
 // Only the west side leaks on Monday at 09:00, and both do in Tuesday's storm.
 test "a leak's story suggests each remedy that's left, and none that's used up" {
   var leaking = Winter(House {})
-  winter.run_for(edit leaking, each(1, 27))
+  pass_hours(edit leaking, each(1, 27))
   raked = each([false, false], [true, false], [false, true], [true, true])
   for side in Side.all.filter(side => raked[Int(side)]) {
     for patch in 0..slope.patch_count { _ = leaking.rake(side, patch) }
@@ -128,7 +129,7 @@ test "the sun on a day of frost isn't called a thaw, and Sunday's thaw is" {
 
 test "a trace blames missing insulation only while some is missing from its own patch" {
   var shown = World()
-  shown.toggle_trace(winter.only_stain(shown.winter, :west))
+  shown.toggle_trace(only_stain(shown.winter, :west))
   gave = percents_in(tell(shown))
   (over, rest) = (
     "{gave[0]}% of this stain was melted over the outlined patch",
@@ -138,7 +139,7 @@ test "a trace blames missing insulation only while some is missing from its own 
   // The patch is the two bare bays by the lamp. The hatch's stays bare throughout.
   for (x, cause) in [(F32(-2.1), ", where the insulation is missing"), (-1.5, "")] {
     shown.press(shown.in_picture(vec2(x, 3)))
-    shown.toggle_trace(winter.only_stain(shown.winter, :west))
+    shown.toggle_trace(only_stain(shown.winter, :west))
     expect tell(shown) == "{over}{cause}, {rest}"
   }
 
@@ -152,7 +153,7 @@ test "each trace gives its own stain's share, to the nearest percent" {
   for _ in 0..6 {
     run_for(edit shown, 24)
     for side in Side.all {
-      stain = winter.only_stain(shown.winter, side)
+      stain = only_stain(shown.winter, side)
       shown.toggle_trace(stain)
       patch = stain.warm_patch() else panic("the attic has melted some of each")
       percent = tell(shown).cut('%').0.to_int() else panic("a trace begins with its percentage")
@@ -168,8 +169,8 @@ test "after three weeks, the east stain's trace says how much the weather gave" 
   run_for(edit shown, 21 * 8)
   expect readings.liters(shown.winter.leaked()) == "284.6 L"
   expect shown.winter.roofs.all(half => half.stains().size == 1)
-  stain = winter.only_stain(shown.winter, :east)
-  expect stain.warm_patch().map(found => (found.first, found.last)) == (8, 8)
+  stain = only_stain(shown.winter, :east)
+  expect warm_bays(stain) == (8, 8)
   shown.toggle_trace(stain)
   expect tell(shown)
     == "19% of this stain was melted over the outlined patch, where the insulation is missing, 41% over the rest of the attic and 40% by the weather. It ran down under the snow, and ponded behind the ice."
@@ -190,14 +191,14 @@ fn percents_in(said: Str) -> [Int; 3] {
 }
 
 test "two stains on one side each tell of their own water" {
-  season = winter.with_a_bare_middle()
+  season = with_a_bare_middle()
   told = season.roof(:west).stains().map(stain => percents_in(words(explain(season, stain))))
   expect told == [[50, 45, 5], [76, 0, 24]]
 }
 
-test "a trace accounts for all of its stain, whatever melted it" (leaks: stains.Leaks) {
+test "a trace accounts for all of its stain, whatever melted it" (leaks: Leaks) {
   season = winter.before_the_storm(House {})
-  for stain in stains.left_by(leaks) {
+  for stain in stains_left_by(leaks) {
     patch = stain.warm_patch() else continue
     var gave = [0.0, 0.0, 0.0]
     for leak in leaks.filter(leak => stain.holds(max(leak.patch, 9))) {

@@ -1,9 +1,8 @@
 // Undo, against a plain model that only sees the house before and after each whole deed.
 import shading { Vec2, vec2 }
-import ./rules/bill
 import ./rules/house { Bay, House, Thermostat, Vent }
-import ./rules/winter
 import ./world { World }
+import ./helpers/figures { amounts_of }
 
 fn drag(edit shown: World, places: [Vec2]) {
   shown.press(shown.in_picture(places[0]))
@@ -110,9 +109,9 @@ test "a layer and a vent that are undone stay paid for, until a replay" {
   shown.toggle(:ridge)
   for _ in 0..2 { shown.undo() }
   expect shown.winter.home == House {}
-  expect bill.lines(shown.winter.bill()) == [800, 4000, 0, 0, 0, 46]
+  expect amounts_of(shown.winter.bill()) == [800, 4000, 0, 0, 0, 46]
   shown.replay()
-  expect bill.lines(shown.winter.bill()) == [0, 0, 0, 0, 0, 46]
+  expect amounts_of(shown.winter.bill()) == [0, 0, 0, 0, 0, 46]
 }
 
 test "a change can still be undone after a skip, and the days keep the house that they had" {

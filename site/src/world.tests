@@ -1,8 +1,13 @@
 import shading { vec2 }
-import ./rules/bill
 import ./rules/slope
+import ./rules/weather { minutes_per_day }
 import ./scene/plan
 import ./scene/room
+import ./helpers/winters {
+  bare_in_one_bay, bare_in_the_middle, only_stain, warm_bays, with_a_bare_middle,
+  with_stains_about_to_meet,
+}
+import ./helpers/figures { amounts_of, in_liters }
 
 fn run_for(edit world: World, seconds: Int) {
   for _ in 0..seconds * 16 { world.step(1.0 / 16.0) }
@@ -70,7 +75,7 @@ test "raking the whole roof gives the same week at any pace and any frame rate" 
   frames_per_second: F32 = each(4, 30, 60)
   while watched.winter.minute < minutes_per_week { watched.step(1 / frames_per_second) }
   expect watched.winter.days == skipped.winter.days
-  expect winter.liters(watched.winter.meter.raked) == "1059.19"
+  expect in_liters(watched.winter.meter.raked) == "1059.19"
   expect (watched.winter.days[6].bill.raking, watched.winter.days[6].bill.total()) == (5296, 16_151)
 }
 
@@ -84,7 +89,7 @@ test "a pause stops the water and the snow, but not the homeowner" {
 test "a trace comes into view, and ends by itself" {
   var world = World()
   world.close_up = :east
-  world.toggle_trace(winter.only_stain(world.winter, :west))
+  world.toggle_trace(only_stain(world.winter, :west))
   run_for(edit world, 14)
   expect world.close_up is none and world.traced()?.side == :west and world.spotlight.strength == 1
   run_for(edit world, 2)
@@ -114,12 +119,10 @@ test "a trace shows its stain and all of its warm patch, from any view and in an
   set_time_limit(120s)
   bare = each(0..bay_count)
   side: Side = if bare < 6 { :west } else { :east }
-  var home = House { insulation: [2; bay_count], thermostat: 26 }
-  home.insulation[bare] = 0
-  var season = Winter(home)
+  var season = Winter(bare_in_one_bay(bare))
   while season.roof(side).account.leaked == 0 { season.step() }
 
-  stain = winter.only_stain(season, side)
+  stain = only_stain(season, side)
   west_x = F32(bare) * 0.6 - 3.6
   for aspect in [F32(0.6), 1.18, 1.9, 3] {
     for close_up in [none, some(Side.west), some(Side.east)] {
@@ -144,7 +147,7 @@ test "a touch anywhere across a stain traces its own side, in a close-up too" {
   (world.pace, world.close_up) = (:paused, close_up)
   run_for(edit world, 2)
   for side in Side.all {
-    stain = winter.only_stain(world.winter, side)
+    stain = only_stain(world.winter, side)
     blot = room.blot_of(stain)
     for inward in [F32(0), 0.5, 1] {
       place = blot.center - vec2(plan.outward(side) * blot.radius * inward, 0)
@@ -156,10 +159,8 @@ test "a touch anywhere across a stain traces its own side, in a close-up too" {
   }
 }
 
-// Its ponds are halfway up the roof.
 fn with_high_ponds() -> Winter {
-  home = House { insulation: [3, 3, 3, 0, 0, 0, 0, 0, 0, 3, 3, 3], is_open: [true; 3] }
-  var season = Winter(home)
+  var season = Winter(bare_in_the_middle)
   winter.run_until(edit season, minutes_per_week)
   season
 }
@@ -197,13 +198,10 @@ test "a stain that's held in a close-up brings the whole house into view at once
   expect world.framing == camera.whole_house
 }
 
-fn outlined(world: World) -> (Int, Int)? {
-  found = try (try world.traced()).warm_patch()
-  (found.first, found.last)
-}
+fn outlined(world: World) -> (Int, Int)? { warm_bays(try world.traced()) }
 
 test "each of a side's stains is traced to its own warm patch" {
-  var world = watching(winter.with_a_bare_middle())
+  var world = watching(with_a_bare_middle())
   touch(edit world, vec2(-3.24, 2.6))
   expect outlined(world) == (2, 3)
   touch(edit world, vec2(-1.75, 2.6))
@@ -214,11 +212,11 @@ test "each of a side's stains is traced to its own warm patch" {
 
 test "a trace of either stain carries on when the two become one" {
   set_time_limit(120s)
-  var world = World { ..watching(winter.with_stains_about_to_meet()), pace: :fast }
+  var world = World { ..watching(with_stains_about_to_meet()), pace: :fast }
   traced = copy world.winter.roof(:west).stains()[each(0, 1)]
   world.toggle_trace(traced)
   run_for(edit world, 14)
-  joined = winter.only_stain(world.winter, :west)
+  joined = only_stain(world.winter, :west)
   expect world.traced() == joined and joined.water == world.winter.roof(:west).account.leaked
 
   // A button that was drawn before they met ends it.
@@ -302,9 +300,9 @@ test "any moves of the pointer can be undone, and leave the ledger whole with a 
   world.aspect = if is_tall { 0.8 } else { 2.2 }
   for move in moves {
     (minute, before) = (world.winter.minute, world.winter.tally())
-    owed = bill.lines(world.winter.bill())
+    owed = amounts_of(world.winter.bill())
     make(edit world, move)
-    for line, amount in bill.lines(world.winter.bill()) { expect amount >= owed[line] }
+    for line, amount in amounts_of(world.winter.bill()) { expect amount >= owed[line] }
     _ = world.hint()
     after = world.winter.tally()
     expect after.snow + after.ice + after.water + after.runoff == after.fallen
@@ -321,7 +319,7 @@ test "a drag's insulation and a touch's vent are paid for" {
   world.point(world.in_picture(vec2(-0.9, 3)))
   world.release()
   for _ in 0..2 { touch(edit world, vec2(0, 5.8)) }
-  expect bill.lines(world.winter.bill()) == [2400, 4000, 0, 0, 0, 46]
+  expect amounts_of(world.winter.bill()) == [2400, 4000, 0, 0, 0, 46]
 }
 
 test "a skip gives the same week after raking, however much of that she has watched" {
@@ -329,8 +327,8 @@ test "a skip gives the same week after raking, however much of that she has watc
   world.rake_roof()
   run_for(edit world, each(0, 1, 2))
   world.skip_to_weeks_end()
-  expect world.sweep is none and winter.liters(world.winter.meter.raked) == "1059.19"
-  expect winter.liters(world.winter.leaked()) == "18.11"
+  expect world.sweep is none and in_liters(world.winter.meter.raked) == "1059.19"
+  expect in_liters(world.winter.leaked()) == "18.11"
   expect (world.winter.bill().raking, world.winter.bill().total()) == (5296, 16_151)
 }
 
@@ -348,7 +346,7 @@ test "a skip stops at the next Monday 00:00, from the minute before it or from t
 test "a skip leaves nothing in the air, and no trace" {
   var world = World()
   world.rake_roof()
-  world.toggle_trace(winter.only_stain(world.winter, :west))
+  world.toggle_trace(only_stain(world.winter, :west))
   world.skip_to_weeks_end()
   expect world.falling.shapes().is_empty() and world.traced() is none
 }
@@ -360,12 +358,12 @@ test "a replay mends the cracks, and starting over also puts the house back as i
   world.toggle(:ridge)
   world.set_thermostat(15)
   _ = world.winter.chip(:west, 11)
-  expect bill.lines(world.winter.bill()) == [2400, 4000, 0, 1000, 0, 46]
+  expect amounts_of(world.winter.bill()) == [2400, 4000, 0, 1000, 0, 46]
   world.replay()
-  expect bill.lines(world.winter.bill())[..5] == [2400, 4000, 0, 0, 0]
+  expect amounts_of(world.winter.bill())[..5] == [2400, 4000, 0, 0, 0]
   world.start_over()
   expect world.winter.home.insulation == [1, 1, 0, 0, 1, 1, 1, 1, 0, 1, 1, 1]
-  expect world.winter.home == House {} and bill.lines(world.winter.bill()) == [0, 0, 0, 0, 0, 46]
+  expect world.winter.home == House {} and amounts_of(world.winter.bill()) == [0, 0, 0, 0, 0, 46]
 }
 
 test "a day is recorded the same whether she plays, hurries or skips through it" {
@@ -387,10 +385,22 @@ fn totals_on(world: World, day: winter.DayNumber) -> List<(Int, Int?, Bool)> {
     .map(row => (row.number, row.figures.map(ended => ended.bill.total()), row.is_cheapest))
 }
 
+// She rakes the lowest two meters of both sides at 08:00 each day, until day 21 ends.
+fn rake_daily(edit season: Winter) {
+  for day in 0..21 {
+    winter.run_until(edit season, day * minutes_per_day + 8 * 60)
+    for side in Side.all {
+      for patch in 0..20 { _ = season.rake(side, patch) }
+    }
+  }
+
+  winter.run_until(edit season, 21 * minutes_per_day)
+}
+
 test "raking every day is cheapest for a week, and a layer of insulation for three" {
   set_time_limit(120s)
   var world = World()
-  tries.rake_daily(edit world.winter)
+  rake_daily(edit world.winter)
   world.insulate()
   world.replay()
   for _ in 0..3 { world.skip_to_weeks_end() }
@@ -399,7 +409,7 @@ test "raking every day is cheapest for a week, and a layer of insulation for thr
 
   (raked, insulated) = (world.tried.kept[0].days[20], world.winter.days[20])
   expect raked.home.insulation.sum() == 9 and raked.bill.insulation == 0
-  expect winter.liters(raked.leaked) == "0.54"
+  expect in_liters(raked.leaked) == "0.54"
   expect insulated.home.insulation.sum() == 21 and insulated.leaked == 0
 }
 

@@ -2,8 +2,8 @@ import ./roof { Side }
 import ./slope { patch_count }
 import ./weather { minutes_per_week }
 import ./winter { Winter, run_until }
-
-pub fn lines(owed: Bill) -> List<Cents> { Line.all.map(line => owed.amount(line)) }
+import ../helpers/winters { chip_bare }
+import ../helpers/figures { amounts_of, in_liters }
 
 fn cracks(season: Winter) -> Int { season.roofs.sum(half => half.crack_count()) }
 
@@ -14,20 +14,20 @@ test "each line's whole amount is rounded up to a cent, and not each part of it"
     used.add_heat(180_000)
   }
 
-  expect lines(Bill(used, 0, 2000)) == [0, 0, 1, 0, 1, 1]
+  expect amounts_of(Bill(used, 0, 2000)) == [0, 0, 1, 0, 1, 1]
   used.add_raked(1)
   used.add_heat(1)
-  expect lines(Bill(used, 0, 2001)) == [0, 0, 2, 0, 2, 2]
+  expect amounts_of(Bill(used, 0, 2001)) == [0, 0, 2, 0, 2, 2]
 }
 
 test "a house that's left alone only pays for its heating and its ceiling, though snow slides off" {
   var season = Winter(House {})
-  expect lines(season.bill()) == [0, 0, 0, 0, 0, 46]
+  expect amounts_of(season.bill()) == [0, 0, 0, 0, 0, 46]
   run_until(edit season, minutes_per_week)
-  expect winter.liters(season.leaked()) == "47.63"
-  expect lines(season.bill()) == [0, 0, 0, 0, 1791, 23_817] and season.bill().total() == 25_608
+  expect in_liters(season.leaked()) == "47.63"
+  expect amounts_of(season.bill()) == [0, 0, 0, 0, 1791, 23_817] and season.bill().total() == 25_608
   run_until(edit season, 3 * minutes_per_week)
-  expect winter.liters(season.leaked()) == "280.45"
+  expect in_liters(season.leaked()) == "280.45"
   expect (season.bill().raking, season.bill().total()) == (0, 145_723)
 }
 
@@ -51,15 +51,11 @@ test "hacking off the dams cracks 24 patches, and lets the water in" {
   expect season.bill().shingles == 1000
   expect season.chip(:west, 11) == 0 and season.bill().shingles == 1000
 
-  for side in Side.all {
-    for patch in 0..patch_count {
-      while season.chip(side, patch) > 0 {}
-    }
-  }
+  for side in Side.all { chip_bare(edit season, side, 0, patch_count - 1) }
 
   expect (cracks(season), season.bill().shingles) == (24, 24_000)
   run_until(edit season, minutes_per_week)
-  expect (winter.liters(season.leaked()), season.bill().total()) == ("4.21", 27_895)
+  expect (in_liters(season.leaked()), season.bill().total()) == ("4.21", 27_895)
 }
 
 test "raking and snapping icicles crack nothing, and only the snow that's raked is paid for" {
@@ -70,7 +66,7 @@ test "raking and snapping icicles crack nothing, and only the snow that's raked 
     for icicle in 0..slope.icicle_count { _ = season.snap(:east, icicle) }
   }
 
-  expect lines(season.bill()) == [0, 0, (snow + 199_999) / 200_000, 0, 0, 46]
+  expect amounts_of(season.bill()) == [0, 0, (snow + 199_999) / 200_000, 0, 0, 46]
 }
 
 // Once the thermostat is turned right down, the air over the bare bays is warmer than the rooms.

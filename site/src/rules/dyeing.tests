@@ -7,6 +7,7 @@ import ./roof { Roof, Side }
 import ./stains { Stain }
 import ./weather { Weather, minutes_per_day }
 import ./winter { Winter }
+import ../helpers/winters { bare_in_the_middle }
 
 // There's one for each of the twelve bays, and then one for the weather.
 type Dyes = [F64; 13]
@@ -153,7 +154,7 @@ test "two stains on one side each have the shares of their own water" {
   set_time_limit(120s)
   var season = winter.before_the_storm(House {}), counts = [Count {}, Count {}]
   while season.minute < 35 * minutes_per_day {
-    if season.minute == 8 * 60 { season.refit(winter.bare_in_the_middle) }
+    if season.minute == 8 * 60 { season.refit(bare_in_the_middle) }
     counted_step(edit season, edit counts)
   }
 

@@ -1,11 +1,11 @@
-fn night(air: F32) -> Weather { Weather { air, cloud: 0, snowfall: 0, sun_height: -1 } }
+fn clear_night(air: F32) -> Weather { Weather { air, cloud: 0, snowfall: 0, sun_height: -1 } }
 
 // Puts one drop at the edge of the roof, and waits until it has had time to reach a tip.
 fn send_drop(edit fringe: Fringe, edit account: Slope, air: F32) -> List<Fall> {
   account.add_snow(0, drop_mass)
   _ = account.warm(0, drop_mass * melting_heat, :above)
   var falls = List<Fall>()
-  for _ in 0..90 { fringe.step(edit account, night(air), edit falls) }
+  for _ in 0..90 { fringe.step(edit account, clear_night(air), edit falls) }
   falls
 }
 

@@ -5,6 +5,7 @@ import ./roof { Side }
 import ./slope { Icicle, Patch, Slope, patch_count }
 import ./weather
 import ./winter { Winter }
+import ../helpers/winters { bare_in_the_middle, chip_bare }
 
 type Deed =
   | wait(hours: Hours)
@@ -81,10 +82,7 @@ test "the rules hold for two weeks after she has chipped some of a dam bare" {
   set_time_limit(120s)
   (from, to) = each((0, 11), (5, 7), (9, 11))
   var season = Winter(House {}), shallow_leaks = 0
-  for patch in from..=to {
-    while season.chip(:west, patch) > 0 {}
-  }
-
+  chip_bare(edit season, :west, from, to)
   for _ in 0..2 * weather.minutes_per_week {
     checked_step(edit season)
     half = season.roof(:west)
@@ -105,12 +103,7 @@ test "the rules hold for six weeks in the worst of houses, and its ice stays in 
 
 test "the rules hold when the dam and its leak are halfway up the roof" {
   set_time_limit(120s)
-  var season = Winter(House {
-    insulation: [3, 3, 3, 0, 0, 0, 0, 0, 0, 3, 3, 3],
-    is_open: [true, true, true],
-    thermostat: 26,
-  })
-
+  var season = Winter(House { ..bare_in_the_middle, thermostat: 26 })
   var leaked_high_up = 0
   for _ in 0..3 * weather.minutes_per_week {
     checked_step(edit season)

@@ -1,21 +1,9 @@
-type Milligrams = Int where 0 <= it <= 50_000_000
-pub data Leak { patch: Patch, origin: Origin, water: Milligrams }
-pub type Leaks = List<Leak> where it.size <= 12
-
-// The west stains that these leaks leave, in this order.
-pub fn left_by(leaks: [Leak]) -> List<Stain> {
-  var found = Origins()
-  for leak in leaks {
-    found.melt(leak.patch, leak.origin, leak.water, leak.water)
-    found.leak(leak.patch, leak.water)
-  }
-
-  gather(:west, found)
-}
+import ../helpers/winters { warm_bays }
+import ../helpers/leaks { Leak, Leaks, stains_left_by }
 
 fn spans(patches: [Patch]) -> List<(Int, Int)> {
   leaks = patches.map(patch => Leak { patch, origin: 0, water: 1 })
-  left_by(leaks).map(stain => (Int(stain.first), Int(stain.last)))
+  stains_left_by(leaks).map(stain => (Int(stain.first), Int(stain.last)))
 }
 
 test "leaks share a stain across 40 cm of dry roof, and not across 50" {
@@ -57,7 +45,7 @@ fn join(leaks: [Leak]) -> List<List<Leak>> {
 }
 
 test "the stains agree with leaks that are joined one at a time, in any order" (leaks: Leaks) {
-  (found, groups) = (left_by(leaks), join(leaks.filter(leak => leak.water > 0)))
+  (found, groups) = (stains_left_by(leaks), join(leaks.filter(leak => leak.water > 0)))
   expect found.size == groups.size
   for index, group in groups {
     expect found[index].water == group.sum(leak => leak.water)
@@ -72,12 +60,10 @@ test "the stains agree with leaks that are joined one at a time, in any order" (
 // A stain with so many milligrams from each bay, and then from the weather.
 fn stained_by(masses: [Mass]) -> Stain {
   leaks = List.filled_by(masses.size, origin => Leak { patch: 12, origin, water: masses[origin] })
-  left_by(leaks)[0]
+  stains_left_by(leaks)[0]
 }
 
-fn outlined(masses: [Mass]) -> (Int, Int)? {
-  stained_by(masses).warm_patch().map(found => (found.first, found.last))
-}
+fn outlined(masses: [Mass]) -> (Int, Int)? { warm_bays(stained_by(masses)) }
 
 test "there's no warm patch to blame for the thaw's own water" {
   expect outlined([0, 0, 0, 0, 0, 0, 0, 0, 0, 0, 0, 0, 100]) is none

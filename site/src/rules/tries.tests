@@ -1,6 +1,5 @@
 import ./bill { Bill }
 import ./house { House }
-import ./roof { Side }
 import ./weather { minutes_per_day }
 import ./winter { Winter }
 
@@ -8,18 +7,6 @@ pub fn doing_nothing() -> List<Day> {
   var season = Winter(House {})
   winter.run_until(edit season, 21 * minutes_per_day)
   season.days
-}
-
-// She rakes the lowest two meters of both sides at 08:00 each day, until day 21 ends.
-pub fn rake_daily(edit season: Winter) {
-  for day in 0..21 {
-    winter.run_until(edit season, day * minutes_per_day + 8 * 60)
-    for side in Side.all {
-      for patch in 0..20 { _ = season.rake(side, patch) }
-    }
-  }
-
-  winter.run_until(edit season, 21 * minutes_per_day)
 }
 
 test "a day is recorded at each of the first 21 midnights, as things then stood" {

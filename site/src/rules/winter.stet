@@ -83,6 +83,9 @@ pub spec fn is_a_minute_on(before: Winter, after: Winter) -> Bool {
   }
 }
 
+// The winter at its very first minute, with a bare roof.
+pub fn before_the_storm(home: House) -> Winter { Winter { home, meter: Meter(home) } }
+
 const waking_minute = 8 * 60
 
 // Monday morning, after this house has stood through the weekend's storm.
@@ -91,7 +94,7 @@ pub fn Winter.new(home: House) -> Winter {
   claim result.meter == Meter(home) and result.days.is_empty()
   claim every half in result.roofs { not half.account.is_cracked.has(true) }
 
-  var winter = Winter { home, meter: Meter(home) }
+  var winter = before_the_storm(home)
   run_until(edit winter, waking_minute)
   winter
 }

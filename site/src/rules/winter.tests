@@ -1,58 +1,20 @@
 import ../scene/room
 import ./slope { millimeter }
-import ./stains { Stain }
-
-// The winter at its very first minute, with a bare roof.
-pub fn before_the_storm(home: House) -> Winter { Winter { home, meter: Meter(home) } }
-
-pub fn run_for(edit winter: Winter, hours: Int) {
-  for _ in 0..hours * 60 { winter.step() }
+import ../helpers/winters {
+  bare_in_one_bay, chip_bare, only_stain, pass_hours, warm_bays, with_a_bare_middle,
 }
-
-pub const bare_in_the_middle = House {
-  insulation: [3, 3, 3, 0, 0, 0, 0, 0, 0, 3, 3, 3],
-  is_open: [true, true, true],
-}
-
-// Five weeks after she has made the house so on Monday, new dams have leaked halfway up the roof.
-pub fn with_a_bare_middle() -> Winter {
-  var winter = Winter(House {})
-  winter.refit(bare_in_the_middle)
-  run_for(edit winter, 35 * 24)
-  winter
-}
-
-// The west side has one stain by the wall and another a meter in. She has since stripped the attic,
-// and the leaks by the wall are within two days of growing up to the others.
-pub fn with_stains_about_to_meet() -> Winter {
-  var winter = Winter(House {})
-  insulation: [house.Layers; _] = [3, 3, 0, 0, 0, 0, 0, 0, 0, 0, 3, 3]
-  winter.refit(House { insulation, is_open: [true; 3], thermostat: 26 })
-  run_for(edit winter, 35 * 24)
-  winter.refit(House { insulation: [0; house.bay_count], thermostat: 26 })
-  run_for(edit winter, 6 * 24)
-  expect winter.roof(:west).stains().size == 2
-  winter
-}
-
-// To the nearest hundredth.
-pub fn liters(water: Mass) -> Text { (F64(water) / 1e6).to_fixed(2) }
-
-pub fn only_stain(winter: Winter, side: Side) -> Stain {
-  [stain] = winter.roof(side).stains() else panic("the {side.label} side should have one stain")
-  stain
-}
+import ../helpers/figures { in_liters, snow_brought }
 
 fn leaked_in_a_week(home: House) -> Int {
   var winter = Winter(home)
-  run_for(edit winter, 7 * 24)
+  pass_hours(edit winter, 7 * 24)
   winter.leaked()
 }
 
 test "she wakes to a leak on the west side, and the east side follows in the week" {
   var winter = Winter(House {})
   expect winter.roof(:west).is_leaking() and winter.roof(:east).account.leaked == 0
-  run_for(edit winter, 3 * 24)
+  pass_hours(edit winter, 3 * 24)
   expect winter.roof(:east).is_leaking()
 }
 
@@ -75,28 +37,26 @@ test "insulation or vents keep the ceiling dry for a week, and a cool house only
 
 test "a pond halfway up the roof keeps its water until it leaks" {
   winter = with_a_bare_middle()
-  expect winter.roofs.map(half => liters(half.account.leaked)) == ["6.32", "5.62"]
+  expect winter.roofs.map(half => in_liters(half.account.leaked)) == ["6.32", "5.62"]
 }
 
 test "a pond in a hole in the dam keeps its water until it leaks, and adds to the wall's stain" {
   var winter = Winter(House {}), through_overhang = 0
-  for patch in 5..=7 {
-    while winter.chip(:west, patch) > 0 {}
-  }
-
+  chip_bare(edit winter, :west, 5, 7)
   for _ in 0..3 * weather.minutes_per_day {
     winter.step()
     through_overhang += winter.roof(:west).leaking[..overhang_patches].sum()
   }
 
-  expect (liters(winter.roof(:west).account.leaked), liters(through_overhang)) == ("10.75", "4.72")
+  expect (in_liters(winter.roof(:west).account.leaked), in_liters(through_overhang))
+    == ("10.75", "4.72")
   expect winter.bill().shingles == 3000
   expect room.blot_of(only_stain(winter, :west)).center.x == -room.farthest_stain_x
 }
 
 test "no ice forms on a minute when the air is above freezing" {
   var winter = Winter(House {}), mild_minutes = 0
-  run_for(edit winter, 5 * 24)
+  pass_hours(edit winter, 5 * 24)
   for _ in 0..2 * weather.minutes_per_day {
     (is_mild, released) = (winter.sky().air > 1, winter.roof(:west).account.heat_released)
     winter.step()
@@ -109,34 +69,19 @@ test "no ice forms on a minute when the air is above freezing" {
   expect mild_minutes > 500
 }
 
-fn blamed_bays(winter: Winter, side: Side) -> (Int, Int)? {
-  found = try only_stain(winter, side).warm_patch()
-  (found.first, found.last)
-}
-
 test "each stain is traced to the bare bays on its own side" {
   var winter = Winter(House {})
-  run_for(edit winter, 3 * 24)
-  expect blamed_bays(winter, :west) == (2, 3)
-  expect blamed_bays(winter, :east) == (8, 8)
+  pass_hours(edit winter, 3 * 24)
+  expect warm_bays(only_stain(winter, :west)) == (2, 3)
+  expect warm_bays(only_stain(winter, :east)) == (8, 8)
   west = only_stain(winter, :west)
   expect (F64(west.melted_by.sum()) / 1e6 / F64(west.water) - 1.0).abs() < 0.001
 }
 
 test "if the gap in the insulation is somewhere else, so is the warm patch" {
   var winter = Winter(House { insulation: [1, 1, 1, 1, 0, 0, 1, 1, 1, 1, 1, 1] })
-  run_for(edit winter, 24)
-  expect blamed_bays(winter, :west) == (4, 5)
-}
-
-// The roof is 9.2 m across and a meter thick, and a cubic meter of snow weighs a third of a tonne.
-pub fn kilograms_of_snow(centimeters: F64) -> F64 { centimeters / 100.0 * 9.2 * 1000.0 / 3.0 }
-
-// How many centimeters of snow the weather has brought before a minute.
-pub fn snowfall_before(minute: Int) -> F64 {
-  var depth = 0.0
-  for past in weather.first_minute..minute { depth += F64(weather.at(past).snowfall) / 1440.0 }
-  depth
+  pass_hours(edit winter, 24)
+  expect warm_bays(only_stain(winter, :west)) == (4, 5)
 }
 
 // Each of the 92 patches rounds down by under a milligram a minute, and the ledger by under a
@@ -146,8 +91,8 @@ test "the snow that's counted as fallen is what the weather brought, whatever is
   var winter = Winter(each(House {}, House { insulation: [0; house.bay_count], thermostat: 26 }))
   for _ in 0..21 {
     for patch in 0..patch_count { _ = winter.rake(:east, patch) }
-    run_for(edit winter, 24)
-    missing = kilograms_of_snow(snowfall_before(winter.minute)) - F64(winter.tally().fallen)
+    pass_hours(edit winter, 24)
+    missing = snow_brought(winter.minute) - F64(winter.tally().fallen)
     expect 0.0 <= missing < 1.0 + F64(92 * (winter.minute - weather.first_minute)) / 1e6
   }
 }
@@ -155,13 +100,11 @@ test "the snow that's counted as fallen is what the weather brought, whatever is
 test "wherever one bay is left bare, a stain on its side is traced to that bay alone" {
   set_time_limit(120s)
   bare = each(0..house.bay_count)
-  var home = House { insulation: [2; house.bay_count], thermostat: 26 }
-  home.insulation[bare] = 0
   side: Side = if bare < 6 { :west } else { :east }
-  var winter = Winter(home)
+  var winter = Winter(bare_in_one_bay(bare))
   while winter.roof(side).account.leaked == 0 and winter.minute < 3 * weather.minutes_per_week {
     winter.step()
   }
 
-  expect blamed_bays(winter, side) == (bare, bare)
+  expect warm_bays(only_stain(winter, side)) == (bare, bare)
 }

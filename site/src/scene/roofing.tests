@@ -2,6 +2,7 @@ import ../rules/house { House }
 import ../rules/roof { Side }
 import ../rules/slope
 import ../rules/winter { Winter }
+import ../helpers/winters { chip_bare, pass_hours }
 
 // The most that the water is drawn above the dashed line on one side, in meters.
 fn over_the_line(section: Profile, side: Side) -> F32 {
@@ -36,7 +37,7 @@ test "water is only drawn over the dashed line where the roof leaks, and a deep 
       }
     }
 
-    winter.run_for(edit season, 1)
+    pass_hours(edit season, 1)
   }
 
   expect dry_ponds > 0 and (deep_ponds > 0 or season.home.insulation[0] == 3)
@@ -46,12 +47,9 @@ test "the dashed line is at each patch's own overlap, and only a leak covers it"
   set_time_limit(120s)
   (from, to) = each((11, 11), (5, 7), (0, 11))
   var season = Winter(House {}), dry_ponds = 0
-  for patch in from..=to {
-    while season.chip(:east, patch) > 0 {}
-  }
-
+  chip_bare(edit season, :east, from, to)
   for _ in 0..7 * 24 {
-    winter.run_for(edit season, 1)
+    pass_hours(edit season, 1)
     section = Profile(season)
     for side in Side.all {
       for patch in 0..slope.patch_count {

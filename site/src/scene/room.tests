@@ -1,20 +1,18 @@
 import ../rules/house { House }
 import ../rules/roof { Roof }
-import ../rules/stains
 import ../rules/winter
 import ../targets
+import ../helpers/winters {
+  bare_in_the_middle, only_stain, pass_hours, with_a_bare_middle, with_stains_about_to_meet,
+}
+import ../helpers/figures { in_liters }
+import ../helpers/leaks { Leak, Leaks, stains_left_by }
 
 test "a dam that forms halfway up the roof stains the ceiling there, and not by the wall" {
-  home = House {
-    insulation: [3, 3, 3, 0, 0, 0, 0, 0, 0, 3, 3, 3],
-    is_open: [true, true, true],
-    thermostat: 26,
-  }
-
-  var season = Winter(home)
+  var season = Winter(House { ..bare_in_the_middle, thermostat: 26 })
   for _ in 0..30_000 { season.step() }
-  expect -1.9 < blot_of(winter.only_stain(season, :west)).center.x < -1.7
-  expect 1.7 < blot_of(winter.only_stain(season, :east)).center.x < 1.9
+  expect -1.9 < blot_of(only_stain(season, :west)).center.x < -1.7
+  expect 1.7 < blot_of(only_stain(season, :east)).center.x < 1.9
 }
 
 fn is_drawn(half: Roof, at: Vec2) -> Bool {
@@ -22,7 +20,7 @@ fn is_drawn(half: Roof, at: Vec2) -> Bool {
 }
 
 test "Monday's stain stays by the wall when the roof later leaks halfway up" {
-  season = winter.with_a_bare_middle()
+  season = with_a_bare_middle()
   expect is_drawn(season.roof(:west), vec2(-3.24, 2.6))
   expect not is_drawn(season.roof(:west), vec2(-2.65, 2.6))
   expect is_drawn(season.roof(:west), vec2(-1.75, 2.6))
@@ -31,10 +29,10 @@ test "Monday's stain stays by the wall when the roof later leaks halfway up" {
 }
 
 test "each of a side's stains has its own water, place and size" {
-  season = winter.with_a_bare_middle()
+  season = with_a_bare_middle()
   shown = season.roofs.flat_map(half => half.stains()).map(stain => {
     blot = blot_of(stain)
-    "{winter.liters(stain.water)} L at {blot.center.x.to_fixed(2)}, radius {blot.radius.to_fixed(2)}"
+    "{in_liters(stain.water)} L at {blot.center.x.to_fixed(2)}, radius {blot.radius.to_fixed(2)}"
   })
 
   expect shown == [
@@ -62,7 +60,7 @@ test "wherever the leaks move to, the ceiling stays stained under all of them" {
 
   season.refit(home)
   for _ in 0..20 * 7 * 24 {
-    winter.run_for(edit season, 1)
+    pass_hours(edit season, 1)
     for half in season.roofs {
       for patch, leak in half.leaking {
         at = ceiling_under(half.side, patch)
@@ -76,8 +74,8 @@ test "wherever the leaks move to, the ceiling stays stained under all of them" {
   expect wet.size > 1
 }
 
-test "a stain covers all of its leaks, however little has come through some" (leaks: stains.Leaks) {
-  for stain in stains.left_by(leaks) {
+test "a stain covers all of its leaks, however little has come through some" (leaks: Leaks) {
+  for stain in stains_left_by(leaks) {
     for patch in stain.first..=stain.last {
       expect blot_of(stain).covers(ceiling_under(:west, patch))
     }
@@ -85,18 +83,18 @@ test "a stain covers all of its leaks, however little has come through some" (le
 }
 
 test "a stain whose leaks have crept two meters up the roof doesn't leave its corner" {
-  creeping = [11, 16, 21, 26, 31].map(patch => stains.Leak {
+  creeping = [11, 16, 21, 26, 31].map(patch => Leak {
     patch,
     origin: 0,
     water: if patch == 31 { 9_000_000 } else { 1000 },
   })
 
-  [stain] = stains.left_by(creeping) else panic("no two of the leaks are half a meter apart")
+  [stain] = stains_left_by(creeping) else panic("no two of the leaks are half a meter apart")
   expect blot_of(stain).covers(vec2(-3.24, 2.6)) and not blot_of(stain).covers(vec2(-0.6, 2.6))
 }
 
 test "where two stains on one side overlap, a touch finds the smaller, which is drawn on top" {
-  season = winter.with_stains_about_to_meet()
+  season = with_stains_about_to_meet()
   [small, large] = season.roof(:west).stains() else panic("they haven't met yet")
   expect large.water > small.water and in_drawing_order(season)[..2] == [large, small]
   both = vec2(-2.85, 2.6)
@@ -107,10 +105,10 @@ test "where two stains on one side overlap, a touch finds the smaller, which is 
 
 test "a streak that has run down the wall can be touched" {
   var season = Winter(House {})
-  winter.run_for(edit season, 7 * 24)
+  pass_hours(edit season, 7 * 24)
   streak = vec2(3.46, 1.74)
   expect is_drawn(season.roof(:east), streak)
-  expect targets.at(season, streak) == :stain(winter.only_stain(season, :east))
+  expect targets.at(season, streak) == :stain(only_stain(season, :east))
 }
 
 // The second house leaks by the ridge, and each of its stains spreads past the middle.
@@ -128,7 +126,7 @@ test "wherever a stain is seen, a touch lands on that stain, and a clean floor h
     ),
   )
   var season = Winter(home), seen = 0
-  winter.run_for(edit season, days * 24)
+  pass_hours(edit season, days * 24)
   drawn = in_drawing_order(season)
   for across in -179..=179 {
     for up in 16..135 {
