@@ -1,6 +1,6 @@
 import test_tabs { BrowserTab, TestColor, becomes_true, css, open_blank_tab, open_tab, wait }
-import ./looking
 import ./helpers/figures { snow_brought }
+import ./looking
 
 with test_tabs
 

@@ -1,5 +1,5 @@
-import ./rules/house { House }
 import ./helpers/winters { chip_bare }
+import ./rules/house { House }
 
 fn watch(edit owner: Homeowner, season: Winter, tenths: Int) {
   for _ in 0..tenths { owner.step(season, 0.1) }

@@ -1,5 +1,6 @@
-import ./rules/house { House }
+import ./helpers/cuts { Cuts, after_cuts, over_the_overlap }
 import ./helpers/winters { chip_bare, pass_hours }
+import ./rules/house { House }
 
 test "the dam's label points at the ice that's left, once its lower half is chipped off" {
   var season = Winter(House {})
@@ -32,5 +33,29 @@ test "a close-up has to show the measured pond from shore to shore" {
         patch => high.x.abs() - 0.01 < profile.patch_x(side, patch).abs() < low.x.abs() + 0.01
       )
     expect sights(season, side, Map()).count(sight => sight.at == low or sight.at == high) == 2
+  }
+}
+
+test "the labels for a dam and a pond each point at the thing that they measure" (cuts: Cuts) {
+  set_time_limit(240s)
+  season = after_cuts(cuts)
+  for half in season.roofs {
+    for label in at_eave(season, half.side) {
+      (side, patch) = profile.patch_at(label.at.x)
+      ice = profile.layers_on(half, patch).ice
+      height = label.at.y - plan.roof_y(label.at.x)
+      expect side == half.side
+      if label.name == "dam" { expect 0 < height < ice and ice >= half.dam_height() / 2 }
+      if label.name == "pond" {
+        expect height > ice and label.is_alarming == (over_the_overlap(half, patch) > 0)
+        expect label.text.ends_with(
+          if half.account.is_cracked[patch] { "2.5 cm" } else { "7.5 cm" }
+        )
+        for other in 0..patch_count {
+          if half.account.pond_depth(other) < 500_000 { continue }
+          expect over_the_overlap(half, other) <= over_the_overlap(half, patch)
+        }
+      }
+    }
   }
 }

@@ -1,11 +1,8 @@
 import shading { vec2 }
-import ./rules/roof { Side }
-import ./helpers/winters { only_stain, pass_hours, warm_bays, with_a_bare_middle }
 import ./helpers/leaks { Leaks, stains_left_by }
-
-fn run_for(edit shown: World, seconds: Int) {
-  for _ in 0..seconds * 4 { shown.step(0.25) }
-}
+import ./helpers/winters { only_stain, pass_hours, warm_bays, with_a_bare_middle }
+import ./helpers/worlds { drag, pass_seconds, touch }
+import ./rules/roof { Side }
 
 test "the story follows her from the puzzle to a cold roof" {
   var shown = World()
@@ -17,7 +14,7 @@ test "the story follows her from the puzzle to a cold roof" {
 
   for _ in 0..3 { shown.insulate() }
   for vent in house.Vent.all { shown.toggle(vent) }
-  run_for(edit shown, 4)
+  pass_seconds(edit shown, 4)
   expect tell(shown).starts_with("The dam is still holding a pond")
   shown.replay()
   expect tell(shown).starts_with("Hardly any snow is melting, so there's nothing")
@@ -43,12 +40,10 @@ test "she isn't told to chip a dam that she has chipped away in a pause" {
   shown.pace = :paused
   shown.toggle(:ridge)
   for _ in 0..5 {
-    shown.press(shown.in_picture(vec2(-3.8, 3.35)))
-    for x in [F32(-4.6), -3.4] { shown.point(shown.in_picture(vec2(x, 3.4))) }
-    shown.release()
+    drag(edit shown, [vec2(-3.8, 3.35), vec2(-4.6, 3.4), vec2(-3.4, 3.4)])
   }
 
-  run_for(edit shown, 1)
+  pass_seconds(edit shown, 1)
   expect shown.winter.roof(:west).dam_height() == 0
   expect tell(shown).starts_with("Meltwater is ponding behind the ice. It isn't yet deep enough")
 }
@@ -59,7 +54,7 @@ test "she isn't told to rake a roof that she has raked bare" {
   shown.strip()
   shown.set_thermostat(26)
   shown.rake_roof()
-  run_for(edit shown, 4)
+  pass_seconds(edit shown, 4)
   expect shown.winter.roofs.all(half => half.account.snow() == half.account.places[slope.heap].snow)
   expect tell(shown).starts_with("The dam is still holding a pond")
 }
@@ -77,10 +72,10 @@ test "she isn't told to open vents that are all open" {
 test "she isn't told to rake a bare roof just because it's snowing" {
   var shown = World()
   shown.pace = :fast
-  run_for(edit shown, 9)
+  pass_seconds(edit shown, 9)
   shown.pace = :paused
   shown.rake_roof()
-  run_for(edit shown, 4)
+  pass_seconds(edit shown, 4)
   expect shown.winter.sky().snowfall > 0
   expect tell(shown).ends_with("so it's getting in. Lay insulation or open the vents.")
 }
@@ -138,7 +133,7 @@ test "a trace blames missing insulation only while some is missing from its own 
 
   // The patch is the two bare bays by the lamp. The hatch's stays bare throughout.
   for (x, cause) in [(F32(-2.1), ", where the insulation is missing"), (-1.5, "")] {
-    shown.press(shown.in_picture(vec2(x, 3)))
+    touch(edit shown, vec2(x, 3))
     shown.toggle_trace(only_stain(shown.winter, :west))
     expect tell(shown) == "{over}{cause}, {rest}"
   }
@@ -151,7 +146,7 @@ test "each trace gives its own stain's share, to the nearest percent" {
   var shown = World()
   shown.pace = :fast
   for _ in 0..6 {
-    run_for(edit shown, 24)
+    pass_seconds(edit shown, 24)
     for side in Side.all {
       stain = only_stain(shown.winter, side)
       shown.toggle_trace(stain)
@@ -166,7 +161,7 @@ test "each trace gives its own stain's share, to the nearest percent" {
 test "after three weeks, the east stain's trace says how much the weather gave" {
   var shown = World()
   shown.pace = :fast
-  run_for(edit shown, 21 * 8)
+  pass_seconds(edit shown, 21 * 8)
   expect readings.liters(shown.winter.leaked()) == "284.6 L"
   expect shown.winter.roofs.all(half => half.stains().size == 1)
   stain = only_stain(shown.winter, :east)

@@ -1,14 +1,9 @@
 // Undo, against a plain model that only sees the house before and after each whole deed.
 import shading { Vec2, vec2 }
+import ./helpers/figures { amounts_of }
+import ./helpers/worlds { drag, touch }
 import ./rules/house { Bay, House, Thermostat, Vent }
 import ./world { World }
-import ./helpers/figures { amounts_of }
-
-fn drag(edit shown: World, places: [Vec2]) {
-  shown.press(shown.in_picture(places[0]))
-  for place in places[1..] { shown.point(shown.in_picture(place)) }
-  shown.release()
-}
 
 fn in_bay(bay: Bay) -> Vec2 { vec2(F32(bay) * 0.6 - 3.3, 3) }
 
@@ -42,7 +37,7 @@ fn perform(edit shown: World, deed: Deed) {
       shown.set_thermostat(21 + first)
       for turn in turns { shown.slide_thermostat(21 + turn) }
     }
-    :touch_ridge => drag(edit shown, [vec2(0, 5.8)])
+    :touch_ridge => touch(edit shown, vec2(0, 5.8))
     :toggle(vent) => shown.toggle(vent)
     :insulate => shown.insulate()
     :strip => shown.strip()
@@ -89,7 +84,7 @@ test "Undo goes back to the house that this try began with, and leaves the roof 
   for _ in 0..3 { shown.insulate() }
   shown.toggle(:ridge)
   shown.replay()
-  drag(edit shown, [in_bay(5)])
+  touch(edit shown, in_bay(5))
   expect not shown.changes.can_undo()
 
   shown.toggle(:ridge)
@@ -105,7 +100,7 @@ test "Undo goes back to the house that this try began with, and leaves the roof 
 
 test "a layer and a vent that are undone stay paid for, until a replay" {
   var shown = World()
-  drag(edit shown, [in_bay(5)])
+  touch(edit shown, in_bay(5))
   shown.toggle(:ridge)
   for _ in 0..2 { shown.undo() }
   expect shown.winter.home == House {}

@@ -1,17 +1,14 @@
 import shading { vec2 }
-import ./rules/slope
-import ./rules/weather { minutes_per_day }
-import ./scene/plan
-import ./scene/room
+import ./helpers/figures { amounts_of, in_liters }
 import ./helpers/winters {
   bare_in_one_bay, bare_in_the_middle, only_stain, warm_bays, with_a_bare_middle,
   with_stains_about_to_meet,
 }
-import ./helpers/figures { amounts_of, in_liters }
-
-fn run_for(edit world: World, seconds: Int) {
-  for _ in 0..seconds * 16 { world.step(1.0 / 16.0) }
-}
+import ./helpers/worlds { drag, is_in_view, pass_seconds, touch }
+import ./rules/slope
+import ./rules/weather { minutes_per_day }
+import ./scene/plan
+import ./scene/room
 
 fn watching(season: Winter) -> World { World { winter: season, changes: History(season.home) } }
 
@@ -20,7 +17,7 @@ test "a day takes a minute, unless it's paused or hurried" {
   var world = World()
   start = world.winter.minute
   world.pace = pace
-  run_for(edit world, 60)
+  pass_seconds(edit world, 60)
   expect world.winter.minute - start == minutes
 }
 
@@ -33,7 +30,7 @@ test "raking the whole roof clears both sides at once, even while the winter is 
   }
 
   raked = copy world.winter
-  run_for(edit world, 4)
+  pass_seconds(edit world, 4)
   expect world.sweep is none and world.winter == raked
 }
 
@@ -45,20 +42,20 @@ test "she's then seen to bring the snow down, from the west side and then the ea
   world.rake_roof()
   expect world.unswept().map(side => side.sum()) == lying
 
-  run_for(edit world, 1)
+  pass_seconds(edit world, 1)
   expect 0 < world.unswept()[0].sum() < lying[0] and world.unswept()[1].sum() == lying[1]
   expect world.owner.chore == :raking(-3) and world.falling.shapes().size > 30
 
-  run_for(edit world, 1)
+  pass_seconds(edit world, 1)
   expect world.unswept()[0].sum() == 0 and 0 < world.unswept()[1].sum() < lying[1]
   expect world.owner.chore is :raking(x) and x > 0
 }
 
 test "raking again before she's seen to finish takes the new snow, and still shows the old" {
   var world = World { ..World(), pace: :fast }
-  run_for(edit world, 9)
+  pass_seconds(edit world, 9)
   world.rake_roof()
-  run_for(edit world, 1)
+  pass_seconds(edit world, 1)
   (shown, paid) = (world.unswept().sum(side => side.sum()), world.winter.meter.raked)
   world.rake_roof()
   fresh = world.winter.meter.raked - paid
@@ -82,7 +79,7 @@ test "raking the whole roof gives the same week at any pace and any frame rate" 
 test "a pause stops the water and the snow, but not the homeowner" {
   var world = World()
   world.pace = :paused
-  run_for(edit world, 2)
+  pass_seconds(edit world, 2)
   expect (world.time, world.unpaused_time) == (2, 0)
 }
 
@@ -90,28 +87,18 @@ test "a trace comes into view, and ends by itself" {
   var world = World()
   world.close_up = :east
   world.toggle_trace(only_stain(world.winter, :west))
-  run_for(edit world, 14)
+  pass_seconds(edit world, 14)
   expect world.close_up is none and world.traced()?.side == :west and world.spotlight.strength == 1
-  run_for(edit world, 2)
+  pass_seconds(edit world, 2)
   expect world.traced() is none and world.spotlight.strength == 0
-}
-
-fn touch(edit world: World, place: Vec2) {
-  world.press(world.in_picture(place))
-  world.release()
-}
-
-fn is_in_view(world: World, place: Vec2) -> Bool {
-  at = world.in_picture(place)
-  0 <= at.x <= 1 and 0 <= at.y <= 1
 }
 
 test "on a phone, a stain that's touched in a close-up brings its warm patch into view" {
   var world = World()
   (world.aspect, world.close_up) = (1.18, :west)
-  run_for(edit world, 2)
+  pass_seconds(edit world, 2)
   touch(edit world, vec2(-3.2, 2.55))
-  run_for(edit world, 2)
+  pass_seconds(edit world, 2)
   expect world.traced()?.side == :west and is_in_view(world, vec2(-1.5, 3.4))
 }
 
@@ -127,9 +114,9 @@ test "a trace shows its stain and all of its warm patch, from any view and in an
   for aspect in [F32(0.6), 1.18, 1.9, 3] {
     for close_up in [none, some(Side.west), some(Side.east)] {
       var world = World { ..watching(season), aspect, close_up, pace: :paused }
-      run_for(edit world, 2)
+      pass_seconds(edit world, 2)
       world.toggle_trace(stain)
-      run_for(edit world, 2)
+      pass_seconds(edit world, 2)
       expect is_in_view(world, room.blot_of(stain).center)
       for x in [west_x, west_x + 0.6] {
         expect is_in_view(world, vec2(x, plan.ceiling_y))
@@ -143,9 +130,9 @@ test "a touch anywhere across a stain traces its own side, in a close-up too" {
   close_up = each(none, some(Side.west), some(Side.east))
   var world = World()
   world.pace = :fast
-  run_for(edit world, 24)
+  pass_seconds(edit world, 24)
   (world.pace, world.close_up) = (:paused, close_up)
-  run_for(edit world, 2)
+  pass_seconds(edit world, 2)
   for side in Side.all {
     stain = only_stain(world.winter, side)
     blot = room.blot_of(stain)
@@ -173,11 +160,11 @@ fn pond_of(world: World, side: Side) -> Vec2 {
 test "a close-up glides to a pond that's out of sight, but never during a drag" {
   set_time_limit(120s)
   var world = World { ..World(), close_up: :west, pace: :paused }
-  run_for(edit world, 2)
+  pass_seconds(edit world, 2)
   world.press(vec2(0.05, 0.9))
   held = copy world.framing
   world.winter = with_high_ponds()
-  run_for(edit world, 2)
+  pass_seconds(edit world, 2)
   expect world.framing == held and not is_in_view(world, pond_of(world, :west))
 
   world.release()
@@ -192,9 +179,9 @@ test "a close-up glides to a pond that's out of sight, but never during a drag" 
 
 test "a stain that's held in a close-up brings the whole house into view at once" {
   var world = World { ..World(), close_up: :west, pace: :paused }
-  run_for(edit world, 2)
+  pass_seconds(edit world, 2)
   world.press(world.in_picture(vec2(-3.2, 2.55)))
-  run_for(edit world, 2)
+  pass_seconds(edit world, 2)
   expect world.framing == camera.whole_house
 }
 
@@ -215,7 +202,7 @@ test "a trace of either stain carries on when the two become one" {
   var world = World { ..watching(with_stains_about_to_meet()), pace: :fast }
   traced = copy world.winter.roof(:west).stains()[each(0, 1)]
   world.toggle_trace(traced)
-  run_for(edit world, 14)
+  pass_seconds(edit world, 14)
   joined = only_stain(world.winter, :west)
   expect world.traced() == joined and joined.water == world.winter.roof(:west).account.leaked
 
@@ -315,9 +302,7 @@ test "any moves of the pointer can be undone, and leave the ledger whole with a 
 
 test "a drag's insulation and a touch's vent are paid for" {
   var world = World()
-  world.press(world.in_picture(vec2(-2.1, 3)))
-  world.point(world.in_picture(vec2(-0.9, 3)))
-  world.release()
+  drag(edit world, [vec2(-2.1, 3), vec2(-0.9, 3)])
   for _ in 0..2 { touch(edit world, vec2(0, 5.8)) }
   expect amounts_of(world.winter.bill()) == [2400, 4000, 0, 0, 0, 46]
 }
@@ -325,7 +310,7 @@ test "a drag's insulation and a touch's vent are paid for" {
 test "a skip gives the same week after raking, however much of that she has watched" {
   var world = World { ..World(), pace: :paused }
   world.rake_roof()
-  run_for(edit world, each(0, 1, 2))
+  pass_seconds(edit world, each(0, 1, 2))
   world.skip_to_weeks_end()
   expect world.sweep is none and in_liters(world.winter.meter.raked) == "1059.19"
   expect in_liters(world.winter.leaked()) == "18.11"
@@ -338,7 +323,7 @@ test "a skip stops at the next Monday 00:00, from the minute before it or from t
   for week in 1..=2 {
     world.pace = :fast
     world.skip_to_weeks_end()
-    run_for(edit world, 1)
+    pass_seconds(edit world, 1)
     expect (world.winter.minute, world.pace) == (week * 10_080, :paused)
   }
 }

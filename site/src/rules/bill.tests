@@ -1,9 +1,9 @@
+import ../helpers/figures { amounts_of, in_liters }
+import ../helpers/winters { chip_bare }
 import ./roof { Side }
 import ./slope { patch_count }
 import ./weather { minutes_per_week }
 import ./winter { Winter, run_until }
-import ../helpers/winters { chip_bare }
-import ../helpers/figures { amounts_of, in_liters }
 
 fn cracks(season: Winter) -> Int { season.roofs.sum(half => half.crack_count()) }
 

@@ -1,13 +1,13 @@
 // A second count of where each stain's water was melted. Origins keeps shares on the roof, which
 // it stirs together. This keeps the milligrams from each source, and sees only what a Roof says has
 // moved.
+import ../helpers/winters { bare_in_the_middle }
 import ./heat
 import ./house { House }
 import ./roof { Roof, Side }
 import ./stains { Stain }
 import ./weather { Weather, minutes_per_day }
 import ./winter { Winter }
-import ../helpers/winters { bare_in_the_middle }
 
 // There's one for each of the twelve bays, and then one for the weather.
 type Dyes = [F64; 13]

@@ -1,11 +1,11 @@
 // Whatever the homeowner does, the whole simulation keeps the three rules. These are checked here
 // from the outside, after every minute.
+import ../helpers/winters { bare_in_the_middle, chip_bare }
 import ./house { Bay, House, Thermostat, Vent }
 import ./roof { Side }
 import ./slope { Icicle, Patch, Slope, patch_count }
 import ./weather
 import ./winter { Winter }
-import ../helpers/winters { bare_in_the_middle, chip_bare }
 
 type Deed =
   | wait(hours: Hours)

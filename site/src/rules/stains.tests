@@ -1,5 +1,5 @@
-import ../helpers/winters { warm_bays }
 import ../helpers/leaks { Leak, Leaks, stains_left_by }
+import ../helpers/winters { warm_bays }
 
 fn spans(patches: [Patch]) -> List<(Int, Int)> {
   leaks = patches.map(patch => Leak { patch, origin: 0, water: 1 })

@@ -1,9 +1,9 @@
-import ../scene/room
-import ./slope { millimeter }
+import ../helpers/figures { in_liters, snow_brought }
 import ../helpers/winters {
   bare_in_one_bay, chip_bare, only_stain, pass_hours, warm_bays, with_a_bare_middle,
 }
-import ../helpers/figures { in_liters, snow_brought }
+import ../scene/room
+import ./slope { millimeter }
 
 fn leaked_in_a_week(home: House) -> Int {
   var winter = Winter(home)

@@ -1,8 +1,8 @@
+import ../helpers/winters { chip_bare, pass_hours }
 import ../rules/house { House }
 import ../rules/roof { Side }
 import ../rules/slope
 import ../rules/winter { Winter }
-import ../helpers/winters { chip_bare, pass_hours }
 
 // The most that the water is drawn above the dashed line on one side, in meters.
 fn over_the_line(section: Profile, side: Side) -> F32 {

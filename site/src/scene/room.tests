@@ -1,12 +1,12 @@
+import ../helpers/figures { in_liters }
+import ../helpers/leaks { Leak, Leaks, stains_left_by }
+import ../helpers/winters {
+  bare_in_the_middle, only_stain, pass_hours, with_a_bare_middle, with_stains_about_to_meet,
+}
 import ../rules/house { House }
 import ../rules/roof { Roof }
 import ../rules/winter
 import ../targets
-import ../helpers/winters {
-  bare_in_the_middle, only_stain, pass_hours, with_a_bare_middle, with_stains_about_to_meet,
-}
-import ../helpers/figures { in_liters }
-import ../helpers/leaks { Leak, Leaks, stains_left_by }
 
 test "a dam that forms halfway up the roof stains the ceiling there, and not by the wall" {
   var season = Winter(House { ..bare_in_the_middle, thermostat: 26 })
