@@ -1,6 +1,8 @@
 import test_tabs { BrowserTab, TestColor, becomes_true, css, open_blank_tab, open_tab, wait }
-import ./helpers/figures { snow_brought }
-import ./looking
+import ./helpers/looking
+import ./helpers/tabs {
+  below_title, bill_of, chisel_hint, compare, press_often, rows_of, wait_and_draw,
+}
 
 with test_tabs
 
@@ -67,7 +69,7 @@ test "a house that has never leaked is drawn with a clean ceiling" {
   tab = looking.open()
   for _ in 0..3 { tab.click("Lay") }
   tab.click("Replay the week")
-  looking.skip(tab, 500ms)
+  wait_and_draw(tab, 500ms)
   for x in [-3.15, 3.15] {
     seen = looking.color(tab, x, 2.6)
     expect seen.r > 180 and not looking.is_stained(seen)
@@ -149,7 +151,7 @@ test "opening the vents sends a draft under the roof" {
   looking.touch(tab, -3.9, 2.72)
   looking.touch(tab, 0.0, 5.76)
   expect tab.texts(css(".hint")) == ["Shut this vent"]
-  looking.skip(tab, 1s)
+  wait_and_draw(tab, 1s)
   expect draft_seen(tab) > 0
   expect slats >= 9 and slats_seen(tab) < slats / 2
 }
@@ -164,11 +166,11 @@ test "raked snow tumbles off the roof, and makes a heap under the eave" {
   tab = looking.open()
   expect looking.is_snow(looking.on_roof(tab, -2.9, 0.2)) and fir_seen(tab) > 0
   looking.drag(tab, (-0.6, 5.1), (-4.7, 3.2))
-  looking.skip(tab, 1s)
+  wait_and_draw(tab, 1s)
   expect [-4.78, -4.95, -5.1].sum(
     x => looking.count_along(tab, (x, 1.45), (x, 2.3), looking.is_snow)
   ) > 3
-  looking.skip(tab, 5s)
+  wait_and_draw(tab, 5s)
   expect not looking.is_snow(looking.on_roof(tab, -2.9, 0.2)) and fir_seen(tab) == 0
   expect looking.is_snow(looking.on_roof(tab, 2.9, 0.2))
 }
@@ -179,15 +181,15 @@ test "after Rake she's seen on her ladder, and the snow lies until her rake brin
   tab.click("Pause")
   tab.click("Rake")
   expect tab.texts(css(".bill dd"))[3] != "$0.00" and tab.is_enabled("Rake")
-  looking.skip(tab, 500ms)
+  wait_and_draw(tab, 500ms)
   expect is_her_sweater(looking.color(tab, -5.04, 3.3)) and fir_seen(tab) > 0
   for x in [-2.9, 2.9] { expect looking.is_snow(looking.on_roof(tab, x, 0.2)) }
 
-  looking.skip(tab, 1750ms)
+  wait_and_draw(tab, 1750ms)
   expect [-4.78, -4.95, -5.1].sum(
     x => looking.count_along(tab, (x, 1.45), (x, 2.3), looking.is_snow)
   ) > 3
-  looking.skip(tab, 5s)
+  wait_and_draw(tab, 5s)
   expect fir_seen(tab) == 0
   for x in [-2.9, 2.9] { expect not looking.is_snow(looking.on_roof(tab, x, 0.2)) }
 }
@@ -214,7 +216,7 @@ test "cracks show where she has chipped the roof bare, even under new ice, until
   expect cracks_seen(tab, -4.1, -3.8) > 2 and cracks_seen(tab, -4.55, -4.2) == 0
 
   tab.click("Replay the week")
-  looking.skip(tab, 250ms)
+  wait_and_draw(tab, 250ms)
   expect cracks_seen(tab, -4.1, -3.8) == 0
 }
 
@@ -229,17 +231,17 @@ test "touching a stain outlines the warm patch that supplied it, and dims the re
   set_time_limit(900s)
   tab = looking.open()
   looking.touch(tab, -3.2, 2.55)
-  looking.skip(tab, 1s)
+  wait_and_draw(tab, 1s)
   expect is_outlined(tab, -2.4) and is_outlined(tab, -1.2) and not is_outlined(tab, 1.2)
   expect not looking.is_snow(looking.color(tab, 0.0, -0.2))
 
   looking.hurry(tab, 27)
   looking.touch(tab, 3.2, 2.55)
-  looking.skip(tab, 1s)
+  wait_and_draw(tab, 1s)
   expect is_outlined(tab, 1.2) and is_outlined(tab, 1.8) and not is_outlined(tab, -2.4)
 
   looking.touch(tab, 3.2, 2.55)
-  looking.skip(tab, 1s)
+  wait_and_draw(tab, 1s)
   expect not is_outlined(tab, 1.2) and looking.is_snow(looking.color(tab, 0.0, -0.2))
 }
 
@@ -263,12 +265,12 @@ test "a side that has leaked in two places shows two stains, each with its butto
     == ["Trace west stain 1", "Trace west stain 2", "Trace east stain"]
 
   looking.touch(tab, -3.2, 2.55)
-  looking.skip(tab, 1s)
+  wait_and_draw(tab, 1s)
   expect is_outlined(tab, -2.4) and is_outlined(tab, -1.2)
   expect tab.texts(css(".notice [aria-pressed=true]")) == ["Trace west stain 1"]
 
   tab.click("Trace west stain 2")
-  looking.skip(tab, 1s)
+  wait_and_draw(tab, 1s)
   expect is_outlined(tab, -1.8) and is_outlined(tab, 0.0) and not is_outlined(tab, -2.4)
   expect tab.texts(css(".notice [aria-pressed=true]")) == ["Trace west stain 2"]
 
@@ -285,12 +287,6 @@ test "a side that has leaked in two places shows two stains, each with its butto
   expect tab.count(css(".notice button")) == 0 and below_title(tab) == with_three
 }
 
-// Where the picture is on the page, however far that has scrolled.
-fn below_title(tab: BrowserTab) -> (F64, F64, F64) {
-  picture = tab.bounding_box(css("canvas"))
-  (picture.y - tab.bounding_box(css("h1")).y, picture.width, picture.height)
-}
-
 fn is_her_sweater(seen: TestColor) -> Bool { seen.r > seen.g + 40 and seen.b > seen.g + 60 }
 
 test "the homeowner stands under the stain, and climbs a ladder to rake" {
@@ -298,7 +294,7 @@ test "the homeowner stands under the stain, and climbs a ladder to rake" {
   tab = looking.open()
   expect is_her_sweater(looking.color(tab, -2.72, 1.3))
   looking.touch(tab, 3.0, 4.0)
-  looking.skip(tab, 1s)
+  wait_and_draw(tab, 1s)
   expect is_her_sweater(looking.color(tab, 5.04, 3.3))
   expect not is_her_sweater(looking.color(tab, -2.72, 1.3))
 }
@@ -309,22 +305,6 @@ fn open_panels() -> BrowserTab {
   tab.set_frame_rate(4)
   tab.visit("/")
   tab
-}
-
-test "the clock and the forecast follow the week, at the pace that's chosen" {
-  set_time_limit(240s)
-  tab = open_panels()
-  expect tab.texts(css(".now")) == ["Monday 08:00, −9°"]
-  expect tab.texts(css(".week li"))
-    == ["Mon −9°", "Tue −7°", "Wed −9°", "Thu −17°", "Fri −6°", "Sat −9°", "Sun 4°"]
-  tab.click("Pause")
-  wait(5s)
-  expect tab.texts(css(".now")) == ["Monday 08:00, −9°"]
-
-  tab.click("Hurry")
-  wait(26s)
-  expect tab.texts(css(".now")) == ["Thursday 14:00, −13°"]
-  expect tab.texts(css(".today")) == ["Thu −17°"]
 }
 
 test "the controls change the house, and a replay keeps the changes" {
@@ -344,92 +324,10 @@ test "the controls change the house, and a replay keeps the changes" {
   expect tab.is_disabled("Lift") and tab.is_enabled("Lay")
 }
 
-fn kilograms_in(text: Str) -> Int {
-  text.cut(' ').0.replace(",", "").to_int() else panic("{text} doesn't begin with a number")
-}
-
-test "the ledger shows each form of the snow, and they go on adding up to what fell" {
-  set_time_limit(240s)
-  tab = open_panels()
-  expect tab.texts(css(".ledger h2")) == ["1,787 kg of snow has fallen"]
-  expect tab.texts(css(".forms div")) == ["Snow 1,164", "Ice 427", "Water 37", "Runoff 159"]
-  expect tab.texts(css(".costs dd")) == ["0.1 L", "570 W"]
-
-  tab.click("Hurry")
-  for _ in 0..7 {
-    tab.click("Rake")
-    wait(8s)
-    expect tab.texts(css(".forms dd")).sum(kilograms_in)
-      == kilograms_in(tab.texts(css(".ledger h2"))[0])
-  }
-}
-
-test "the ledger's heading is the snow that the weather has brought by the time on the clock" {
-  set_time_limit(240s)
-  tab = open_panels()
-  tab.click("Hurry")
-  for days, name in ["Monday", "Tuesday", "Wednesday", "Thursday"] {
-    expect tab.has_text(css(".now"), "{name} 08:00")
-    brought = snow_brought((days * 24 + 8) * 60)
-    expect 0.0 <= brought - F64(kilograms_in(tab.texts(css(".ledger h2"))[0])) < 2.0
-    wait(8s)
-  }
-}
-
 fn open_paused() -> BrowserTab {
   tab = open_panels()
   tab.click("Pause")
   tab
-}
-
-// The total, and then the six lines.
-fn bill_of(tab: BrowserTab) -> Text { tab.texts(css(".bill dd")).join(" ") }
-
-test "the bill charges for the most insulation and vents that she has had, until a replay" {
-  set_time_limit(240s)
-  tab = open_paused()
-  expect tab.texts(css(".bill dt"))
-    == ["Total bill", "Insulation", "Vents", "Raking", "Shingles", "Heating", "Ceiling"]
-  expect bill_of(tab) == "$0.46 $0.00 $0.00 $0.00 $0.00 $0.00 $0.46"
-  for (button, insulation) in [
-    ("Lay", "$96.00"), ("Lift", "$96.00"), ("Lay", "$96.00"), ("Lay", "$192.00"),
-    ("Lay", "$216.00"), ("Lift", "$216.00"),
-  ] {
-    tab.click(button)
-    expect tab.texts(css(".bill dd"))[1] == insulation
-  }
-
-  for _ in 0..4 { tab.click("Ridge") }
-  expect bill_of(tab) == "$256.46 $216.00 $40.00 $0.00 $0.00 $0.00 $0.46"
-  tab.click("Replay the week")
-  expect bill_of(tab) == "$120.00 $120.00 $0.00 $0.00 $0.00 $0.00 $0.00"
-}
-
-test "a skip goes to the week's end, pauses and sums it up" {
-  set_time_limit(240s)
-  tab = open_panels()
-  tab.click("Skip to the week's end")
-  wait(2s)
-  expect tab.has_text(css(".now"), "Monday 00:00")
-  expect tab.attribute("Pause", "aria-pressed") == "true"
-  expect tab.has_text(css(".toast"), "Week 1 is over, and 47.7 L has leaked indoors so far.")
-  expect bill_of(tab) == "$256.08 $0.00 $0.00 $0.00 $0.00 $17.91 $238.17"
-  for _ in 0..2 { tab.click("Skip to the week's end") }
-  expect bill_of(tab).starts_with("$1,457.23 $0.00 $0.00 $0.00 $0.00 ")
-}
-
-test "raking is paid for, and starting over begins the first bill again" {
-  set_time_limit(240s)
-  tab = open_paused()
-  tab.click("Rake")
-  tab.click("Skip to the week's end")
-  expect bill_of(tab).starts_with("$161.51 $0.00 $0.00 $52.96 $0.00 ")
-  tab.click("Lift")
-  tab.click("Lay")
-  expect tab.texts(css(".bill dd"))[1] == "$24.00"
-  tab.click("Start over")
-  expect tab.has_text(css(".now"), "Monday 08:00")
-  expect bill_of(tab) == "$0.46 $0.00 $0.00 $0.00 $0.00 $0.00 $0.46"
 }
 
 test "a stain can be traced by its button, and the story says what was found" {
@@ -508,7 +406,7 @@ test "a close-up shows a pond that's halfway up the roof, and all of its labels"
   ] {
     tab.resize(width, height)
     tab.click(button)
-    looking.skip(tab, 1s)
+    wait_and_draw(tab, 1s)
     expect tab.texts(css(".label.alarming")) == ["Pond 9.9 cm, overlap 7.5 cm"]
     expect tab.is_visible("Ice dam up to 24.7 cm")
     (picture, notes) = (tab.bounding_box(css("canvas")), tab.bounding_boxes(css(".note")))
@@ -547,32 +445,12 @@ test "a pond only covers the overlap's dashed line once it's deep enough to leak
   tab = looking.open()
   tab.click("Pause")
   tab.click("East eave")
-  looking.skip(tab, 2s)
+  wait_and_draw(tab, 2s)
   expect tab.count(css(".label.alarming")) == 0 and dashes_seen(tab) == 0
 
   looking.hurry(tab, 51)
   expect tab.count(css(".label.alarming")) == 1 and dashes_seen(tab) > 0
 }
-
-test "the week ends with what it cost, and a mended house gets through it dry" {
-  set_time_limit(240s)
-  tab = open_panels()
-  tab.click("Hurry")
-  wait(55s)
-  expect tab.has_text(css(".toast"), "Week 1 is over, and 47.9 L has leaked indoors so far.")
-
-  for _ in 0..2 { tab.click("Lay") }
-  tab.click("Replay the week")
-  wait(55s)
-  expect tab.has_text(css(".toast"), "Week 1 is over, and the ceiling is dry.")
-  expect tab.count(css(".notice button")) == 0
-}
-
-fn press_often(tab: BrowserTab, key: Str, count: Int) {
-  for _ in 0..count { tab.press(key) }
-}
-
-const chisel_hint = "Chip the ice, 5 cm a press or drag. To go deeper, let go and begin again. Baring the shingles cracks them"
 
 test "the keyboard can chip the dam that the story tells her to" {
   set_time_limit(240s)
@@ -729,7 +607,7 @@ test "dragging the thermostat down lowers the fire" {
   tab.click("Pause")
   before = fire_height(tab)
   looking.drag(tab, (-0.32, 1.62), (-0.32, 0.5))
-  looking.skip(tab, 250ms)
+  wait_and_draw(tab, 250ms)
   expect tab.value("Thermostat") == "10"
   expect 0 < fire_height(tab) < before * 2 / 3
 }
@@ -739,7 +617,7 @@ test "the winter goes on while the GPU is lost, and is drawn again afterward" {
   tab = looking.open()
   looking.drag(tab, (-0.6, 5.1), (-4.7, 3.2))
   tab.lose_gpu()
-  looking.skip(tab, 10s)
+  wait_and_draw(tab, 10s)
   expect tab.has_text(css(".now"), "Monday 12:")
   expect not looking.is_snow(looking.on_roof(tab, -2.9, 0.2))
   expect looking.is_snow(looking.on_roof(tab, 2.9, 0.2))
@@ -755,7 +633,7 @@ test "a second finger doesn't drag the first one's rake across the roof" {
   tab.finger_move(css("canvas"), second.0 - 5.0, second.1, finger: 2)
   tab.finger_up(finger: 2)
   tab.finger_up()
-  looking.skip(tab, 3s)
+  wait_and_draw(tab, 3s)
   expect not looking.is_snow(looking.on_roof(tab, -4.2, 0.45))
   expect looking.is_snow(looking.on_roof(tab, -2.9, 0.2))
     and looking.is_snow(looking.on_roof(tab, 4.2, 0.4))
@@ -799,13 +677,6 @@ test "on a phone, the chisel's warning stays inside the picture" {
   wait(1s)
   tab.point_at(css("canvas"), 330.0, 10.0)
   expect tab.bounding_box(css(".hint")).y >= tab.bounding_box(css("canvas")).y
-}
-
-fn rows_of(tab: BrowserTab) -> List<Text> { tab.texts(css(".standings tbody tr")) }
-
-fn compare(tab: BrowserTab) {
-  tab.click("Compare")
-  expect becomes_true(5s, () => tab.count(css(".standings")) == 1)
 }
 
 const a_week_as_found = "9 0 21 °C 47.7 L $0.00 $0.00 $0.00 $0.00 $17.91 $238.17 $256.08"
@@ -987,26 +858,6 @@ test "the chart fits her remedy, and doing nothing leaves through the top, clear
   }
 }
 
-test "the bill and its buttons stay off the picture, and don't move it as the bill grows" {
-  set_time_limit(480s)
-  tab = open_paused()
-  windows = [(390, 800), (700, 900), (1024, 700), (1280, 760)]
-  var before = List<(F64, F64, F64)>()
-  for (width, height) in windows {
-    tab.resize(width, height)
-    before.push(below_title(tab))
-  }
-
-  for _ in 0..3 { tab.click("Skip to the week's end") }
-  for button in ["Lay", "Lay", "West", "Ridge", "East"] { tab.click(button) }
-  for index, (width, height) in windows {
-    tab.resize(width, height)
-    expect below_title(tab) == before[index] and not tab.overflows_horizontally(css("html"))
-    expect not tab.bounding_box(css(".weighing")).overlaps(tab.bounding_box(css("canvas")))
-    expect not tab.overflows_horizontally(css(".bill .total"))
-  }
-}
-
 test "on a phone, the comparison fits without scrolling sideways" {
   set_time_limit(240s)
   tab = open_paused()
@@ -1050,10 +901,10 @@ test "Undo brings back the insulation that Lift took, and the week then costs wh
   tab.click("Pause")
   expect tab.is_disabled("Undo")
   tab.click("Lift")
-  looking.skip(tab, 250ms)
+  wait_and_draw(tab, 250ms)
   expect bare_bays(tab).size == 12
   tab.click("Undo")
-  looking.skip(tab, 4s)
+  wait_and_draw(tab, 4s)
   expect bare_bays(tab) == [2, 3, 8] and tab.is_disabled("Undo")
   tab.set_gpu_drawing(false)
   tab.click("Skip to the week's end")

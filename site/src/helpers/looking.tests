@@ -1,5 +1,6 @@
-// Helpers for the tests that look at the picture.
+// Looking at the page's picture, and touching it. Places are in meters.
 import test_tabs { BrowserTab, TestColor, css, open_blank_tab, wait }
+import ./tabs { wait_and_draw }
 
 // The GPU is drawn in software, so there are few frames, and most of them aren't drawn.
 pub fn open() -> BrowserTab {
@@ -8,15 +9,8 @@ pub fn open() -> BrowserTab {
   tab.resize(1280, 760)
   tab.set_frame_rate(4)
   tab.visit("/")
-  skip(tab, 500ms)
+  wait_and_draw(tab, 500ms)
   tab
-}
-
-pub fn skip(tab: BrowserTab, time: Duration) {
-  tab.set_gpu_drawing(false)
-  wait(time - 250ms)
-  tab.set_gpu_drawing(true)
-  wait(250ms)
 }
 
 // Lets some of the winter's hours go by quickly, and then pauses it.
@@ -25,7 +19,7 @@ pub fn hurry(tab: BrowserTab, hours: Int) {
   tab.click("Hurry")
   wait(1s * hours / 3)
   tab.click("Pause")
-  skip(tab, 250ms)
+  wait_and_draw(tab, 250ms)
 }
 
 // The pixel that shows a place, while the whole house is in view. In a wide window, that runs from

@@ -1,24 +1,28 @@
 // The toast that sums up a week.
-import test_tabs { BrowserTab, becomes_true, css, open_blank_tab, wait }
+import test_tabs { BrowserTab, becomes_true, css, wait }
+import ../helpers/tabs { compare, open_page, skip }
 
 with test_tabs
 
-const skip = "Skip to the week's end"
-
-fn open_paused(width: Int = 1280, height: Int = 760) -> BrowserTab {
-  tab = open_blank_tab()
-  tab.set_frame_rate(4)
-  tab.resize(width, height)
-  tab.visit("/")
-  tab.click("Pause")
-  tab
-}
-
 fn toasts_on(tab: BrowserTab) -> List<Text> { tab.texts(css(".toast span")) }
+
+test "the week ends with what it cost, and a mended house gets through it dry" {
+  set_time_limit(240s)
+  tab = open_page()
+  tab.click("Hurry")
+  wait(55s)
+  expect tab.has_text(css(".toast"), "Week 1 is over, and 47.9 L has leaked indoors so far.")
+
+  for _ in 0..2 { tab.click("Lay") }
+  tab.click("Replay the week")
+  wait(55s)
+  expect tab.has_text(css(".toast"), "Week 1 is over, and the ceiling is dry.")
+  expect tab.count(css(".notice button")) == 0
+}
 
 test "three skips leave only the third week's toast, and comparing removes it for good" {
   set_time_limit(240s)
-  tab = open_paused()
+  tab = open_page(is_paused: true)
   for _ in 0..3 { tab.click(skip) }
   expect toasts_on(tab) == ["Week 3 is over, and 280.5 L has leaked indoors so far."]
   for button in ["Compare", "Close"] {
@@ -29,7 +33,7 @@ test "three skips leave only the third week's toast, and comparing removes it fo
 
 test "a replay removes the last try's toast" {
   set_time_limit(240s)
-  tab = open_paused()
+  tab = open_page(is_paused: true)
   for button in [skip, "Lay", "Lay", "Lay", "Replay the week"] { tab.click(button) }
   expect toasts_on(tab).is_empty()
   tab.click(skip)
@@ -43,7 +47,7 @@ fn expect_bill_uncovered(tab: BrowserTab) {
 
 test "on a phone that's scrolled just far enough to reach Skip, the toast leaves the bill clear" {
   set_time_limit(240s)
-  tab = open_paused(390, 800)
+  tab = open_page(width: 390, height: 800, is_paused: true)
   button = tab.bounding_box(skip)
   tab.scroll_by(css(".story"), 0.0, button.y + button.height - 800.0)
   tab.tap(skip)
@@ -52,7 +56,7 @@ test "on a phone that's scrolled just far enough to reach Skip, the toast leaves
 
 test "wherever the page is scrolled to, a toast is in the window and leaves the bill clear" {
   set_time_limit(480s)
-  tab = open_paused()
+  tab = open_page(is_paused: true)
   for (width, height) in [
     (320, 568), (390, 800), (667, 300), (768, 1024), (1024, 700), (1280, 760),
   ] {
@@ -85,7 +89,7 @@ fn hurry_to_weeks_end(tab: BrowserTab) {
 test "after any deed, with or without a toast, the only toast is of this try's latest week" {
   set_time_limit(480s)
   deed = each(Deed.all)
-  tab = open_paused()
+  tab = open_page(is_paused: true)
   var weeks = 0
   for is_after_skip in [false, true] {
     if is_after_skip {
