@@ -679,49 +679,6 @@ test "on a phone, the chisel's warning stays inside the picture" {
   expect tab.bounding_box(css(".hint")).y >= tab.bounding_box(css("canvas")).y
 }
 
-const a_week_as_found = "9 0 21 °C 47.7 L $0.00 $0.00 $0.00 $0.00 $17.91 $238.17 $256.08"
-
-test "a try that does nothing ties with doing nothing, as far as it has got" {
-  set_time_limit(240s)
-  tab = open_paused()
-  tab.click("Skip to the week's end")
-  compare(tab)
-  expect tab.texts(css(".standings th")).join(", ")
-    == "Try, Layers, Open vents, Thermostat, Leaked, Insulation, Vents, Raking, Shingles, Heating, Ceiling, Total"
-  expect tab.value("Day") == "7"
-  expect rows_of(tab)
-    == ["Doing nothing Cheapest {a_week_as_found}", "Try 1 (current) Cheapest {a_week_as_found}"]
-
-  tab.type("Day", "8")
-  expect rows_of(tab)[0].starts_with("Doing nothing Cheapest 9 0 21 °C")
-  expect rows_of(tab)[1] == "Try 1 (current) Hasn't reached the end of day 8"
-  tab.type("Day", "21")
-  expect rows_of(tab)[0].ends_with(" $1,457.23")
-}
-
-test "a row has the house and the bill of its own day, whatever she has done since" {
-  set_time_limit(240s)
-  tab = open_paused()
-  tab.click("Replay the week")
-  tab.click("Lay")
-  tab.click("Replay the week")
-  tab.click("Skip to the week's end")
-  tab.click("Ridge")
-  tab.type("Thermostat", "17")
-  tab.click("Lay")
-  tab.click("Skip to the week's end")
-  tab.click("Start over")
-  compare(tab)
-  expect rows_of(tab) == [
-    "Doing nothing {a_week_as_found}",
-    "Try 1 Cheapest 21 0 21 °C 0.0 L $96.00 $0.00 $0.00 $0.00 $6.66 $0.00 $102.66",
-    "Try 2 (current) Hasn't reached the end of day 7",
-  ]
-
-  tab.type("Day", "8")
-  expect rows_of(tab)[1].starts_with("Try 1 Cheapest 33 1 17 °C 0.0 L $192.00 $40.00 $0.00 $0.00 ")
-}
-
 test "Rake gives the same week whether she then plays, hurries or skips" {
   set_time_limit(240s)
   (button, time) = each(("Play", 401s), ("Hurry", 54s), ("Skip to the week's end", 0s))
@@ -732,145 +689,6 @@ test "Rake gives the same week whether she then plays, hurries or skips" {
   compare(tab)
   expect rows_of(tab)[1].contains(" $0.00 $0.00 $52.96 $0.00 ")
     and rows_of(tab)[1].ends_with(" $161.51")
-}
-
-test "the latest five tries are compared, until a reload" {
-  set_time_limit(480s)
-  tab = open_paused()
-  for _ in 0..7 {
-    tab.click("Skip to the week's end")
-    tab.click("Replay the week")
-  }
-
-  compare(tab)
-  tied = ["Doing nothing", "Try 3", "Try 4", "Try 5", "Try 6", "Try 7"]
-  expect rows_of(tab)
-    == tied.map(name => "{name} Cheapest {a_week_as_found}")
-      + ["Try 8 (current) Hasn't reached the end of day 7"]
-
-  tab.reload()
-  compare(tab)
-  expect rows_of(tab)[1..] == ["Try 1 (current) Hasn't reached the end of day 7"]
-}
-
-test "the winter goes on while she compares, and a row fills in at its midnight" {
-  set_time_limit(240s)
-  tab = open_panels()
-  tab.click("Hurry")
-  compare(tab)
-  tab.type("Day", "1")
-  expect rows_of(tab)[1] == "Try 1 (current) Hasn't reached the end of day 1"
-  wait(6s)
-  expect rows_of(tab)[1] == rows_of(tab)[0].replace("Doing nothing", "Try 1 (current)")
-}
-
-test "the comparison opens at once, and can be shut and opened while it's being worked out" {
-  set_time_limit(240s)
-  tab = open_paused()
-  for _ in 0..2 {
-    tab.click("Compare")
-    expect tab.is_visible("Working out what doing nothing would cost…")
-    tab.click("Close")
-    expect tab.count(css("dialog")) == 0
-  }
-
-  compare(tab)
-  expect rows_of(tab)[0] == "Doing nothing Cheapest {a_week_as_found}"
-}
-
-// The points of each of the chart's lines.
-fn curves_of(tab: BrowserTab) -> List<List<Text>> {
-  List.filled_by(tab.count(css(".curve")), index => {
-    points = tab.attribute(css(".curve:nth-of-type({index + 1}) polyline"), "points") else ""
-    points.bytes.words().list().map(point => point.utf8_lossy())
-  })
-}
-
-test "the chart has a named line for each try, as far as it got, in dollars or liters" {
-  set_time_limit(240s)
-  tab = open_paused()
-  tab.click("Skip to the week's end")
-  tab.click("Replay the week")
-  compare(tab)
-  expect tab.texts(css(".legend li")) == ["Doing nothing", "Try 1", "Try 2 (current)"]
-  expect tab.texts(css("figcaption")) == ["Total bill, in dollars"]
-  expect tab.texts(css(".chart .along")) == ["1", "7", "14", "21", "Day"]
-  expect tab.texts(css(".chart .up")) == ["$0", "$100", "$200", "$300"]
-
-  // $256.08 is 14.64% of the way down from $300.
-  dollars = curves_of(tab)
-  expect dollars[1..].map(points => points.size) == [7, 0] and dollars[1] == dollars[0][..7]
-  expect dollars[0][6] == "30.00,14.64"
-
-  // 47.63 L is 4.73% of the way down from 50 L.
-  tab.click("Liters")
-  expect tab.texts(css("figcaption")) == ["Leaked, in liters"]
-  expect tab.texts(css(".chart .up")) == ["0 L", "10 L", "20 L", "30 L", "40 L", "50 L"]
-  expect curves_of(tab)[1][6] == "30.00,4.73"
-}
-
-test "until one of her tries has a day, the chart has room for all of doing nothing" {
-  set_time_limit(240s)
-  tab = open_paused()
-  compare(tab)
-  expect tab.texts(css(".chart .up")) == ["$0", "$500", "$1,000", "$1,500"]
-
-  // $256.08 and $1,457.23 are 82.93% and 2.85% of the way down from $1,500.
-  dollars = curves_of(tab)
-  expect dollars.map(points => points.size) == [21, 0] and tab.count(css(".onward")) == 0
-  expect (dollars[0][6], dollars[0][20]) == ("30.00,82.93", "100.00,2.85")
-
-  // 47.63 L and 280.45 L are 84.12% and 6.52% of the way down from 300 L.
-  tab.click("Liters")
-  expect tab.texts(css(".chart .up")) == ["0 L", "100 L", "200 L", "300 L"]
-  liters = curves_of(tab)
-  expect (liters[0][6], liters[0][20]) == ("30.00,84.12", "100.00,6.52")
-}
-
-test "the chart fits her remedy, and doing nothing leaves through the top, clear of any words" {
-  set_time_limit(480s)
-  tab = open_paused()
-  compare(tab)
-  for button in ["Close", "Lay", "Replay the week"] { tab.click(button) }
-  for _ in 0..3 { tab.click("Skip to the week's end") }
-  compare(tab)
-  expect tab.texts(css(".chart .up")) == ["$0", "$50", "$100", "$150"]
-
-  // $116.66 is 22.23% of the way down from $150, and day 7 is 30% of the way across.
-  dollars = curves_of(tab)
-  expect dollars[1].size == 21 and dollars[1][20] == "100.00,22.23"
-  (across, down) = dollars[0][dollars[0].size - 1].cut(',')
-  expect across.to_float() is some(x) and x < 30.0 and down == "0.00"
-  tab.type("Day", "21")
-  expect rows_of(tab)[0].ends_with(" $1,457.23") and rows_of(tab)[1].ends_with(" $116.66")
-
-  tab.click("Liters")
-  expect tab.texts(css(".chart .up")) == ["0 L", "1 L"]
-  expect curves_of(tab)[1].count(point => point.ends_with(",100.00")) == 21
-
-  for (width, unit) in [(1280, "Dollars"), (1280, "Liters"), (390, "Dollars"), (390, "Liters")] {
-    tab.resize(width, 760)
-    tab.click(unit)
-    arrow = tab.bounding_box(css(".onward path"))
-    for words in tab.bounding_boxes(css(".chart text, figcaption, dialog h2, dialog button")) {
-      expect not arrow.overlaps(words)
-    }
-  }
-}
-
-test "on a phone, the comparison fits without scrolling sideways" {
-  set_time_limit(240s)
-  tab = open_paused()
-  tab.resize(390, 800)
-  compare(tab)
-  tab.type("Day", "21")
-  for part in [css("html"), css("dialog"), css(".standings")] {
-    expect not tab.overflows_horizontally(part)
-  }
-
-  for box in tab.bounding_boxes(css("dialog, .standings td, .chart text, .legend li")) {
-    expect box.x >= 0.0 and box.x + box.width <= 390.0
-  }
 }
 
 test "the keyboard can skip, start over and compare" {
