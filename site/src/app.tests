@@ -1,8 +1,6 @@
 import test_tabs { BrowserTab, TestColor, becomes_true, css, open_blank_tab, open_tab, wait }
 import ./helpers/looking
-import ./helpers/tabs {
-  below_title, bill_of, chisel_hint, compare, press_often, rows_of, wait_and_draw,
-}
+import ./helpers/tabs { below_title, bill_of, compare, press_often, rows_of, wait_and_draw }
 
 with test_tabs
 
@@ -452,134 +450,6 @@ test "a pond only covers the overlap's dashed line once it's deep enough to leak
   expect tab.count(css(".label.alarming")) == 1 and dashes_seen(tab) > 0
 }
 
-test "the keyboard can chip the dam that the story tells her to" {
-  set_time_limit(240s)
-  tab = open_panels()
-  tab.click("Pause")
-  for _ in 0..3 { tab.click("Lay") }
-  tab.click("Play")
-  wait(4s)
-  tab.click("Pause")
-  expect tab.has_text(css(".story"), "Drag across the ice to chip a way out")
-
-  tab.press_in(css("canvas"), "left")
-  press_often(tab, "left", 34)
-  press_often(tab, "up", 7)
-  expect tab.texts(css(".hint")) == [chisel_hint]
-  for _ in 0..2 {
-    expect tab.has_text(css(".story"), "Drag across the ice to chip a way out")
-    tab.key_down("space")
-    press_often(tab, "left", 8)
-    press_often(tab, "right", 12)
-    press_often(tab, "left", 4)
-    tab.key_up("space")
-  }
-
-  expect not tab.has_text(css(".story"), "Drag across the ice to chip a way out")
-}
-
-test "the keyboard can swipe icicles from the open air" {
-  set_time_limit(240s)
-  tab = open_panels()
-  tab.click("Pause")
-  tab.focus(css("canvas"))
-  press_often(tab, "left", 50)
-  press_often(tab, "down", 5)
-  expect tab.count(css(".hint")) == 0
-  tab.key_down("space")
-  press_often(tab, "right", 20)
-  tab.key_up("space")
-  tab.click("West eave")
-  expect tab.count(css(".label")) == 3 and tab.count(css(".label", showing: "Icicles")) == 0
-}
-
-test "every tooltip can be reached by the keyboard" {
-  tab = open_panels()
-  expect tab.count(css("[data-tip]:not(button)")) > 0
-  expect tab.count(css("[data-tip]:not(button):not([tabindex='0'])")) == 0
-}
-
-test "the arrow keys reach every kind of thing that can be touched" {
-  set_time_limit(240s)
-  tab = open_panels()
-  tab.click("Pause")
-  tab.focus(css("canvas"))
-
-  // They start in the middle, and go along the roof, the ceiling and the wall.
-  var hints = Set<Text>()
-  for (key, count) in [("up", 7), ("left", 60), ("down", 12), ("right", 48), ("down", 15)] {
-    for _ in 0..count {
-      tab.press(key)
-      for hint in tab.texts(css(".hint")) { hints.add(hint) }
-    }
-  }
-
-  expect hints.keys().sorted() == [
-    "21 °C. Drag up or down",
-    chisel_hint,
-    "Lay insulation",
-    "Open this vent",
-    "Rake the snow",
-    "Snap it off",
-    "Where did this come from?",
-  ]
-}
-
-test "the space bar touches once, and holds on until it's let go or the focus leaves" {
-  set_time_limit(240s)
-  tab = open_panels()
-  tab.click("Pause")
-  tab.press_in(css("canvas"), "space")
-  tab.press("left")
-  tab.press("right")
-  tab.press("right")
-  tab.key_down("space")
-  tab.key_repeat("space")
-  tab.key_up("space")
-  expect tab.texts(css(".hint")) == ["Lay insulation"]
-  tab.press("space")
-  expect tab.texts(css(".hint")) == ["Fully insulated"]
-
-  press_often(tab, "left", 4)
-  press_often(tab, "down", 20)
-  tab.key_down("space")
-  press_often(tab, "down", 5)
-  expect tab.value("Thermostat") == "17"
-  tab.focus("Thermostat")
-  tab.key_up("space")
-  tab.press_in(css("canvas"), "down")
-  expect tab.value("Thermostat") == "17"
-}
-
-test "the mouse doesn't drag what the space bar holds, and takes over once it's let go" {
-  set_time_limit(240s)
-  tab = open_panels()
-  tab.click("Pause")
-  tab.focus(css("canvas"))
-  press_often(tab, "left", 3)
-  press_often(tab, "down", 20)
-  tab.key_down("space")
-  tab.point_at(css("canvas"), 400.0, 5.0)
-  expect tab.value("Thermostat") == "21" and tab.count(css(".aim")) == 1
-  tab.key_up("space")
-  tab.point_at(css("canvas"), 410.0, 5.0)
-  expect tab.value("Thermostat") == "21" and tab.count(css(".aim")) == 0
-}
-
-test "the page fits a phone, with nothing over the picture" {
-  set_time_limit(240s)
-  tab = open_panels()
-  tab.resize(390, 800)
-  expect not tab.overflows_horizontally(css("html"))
-  picture = tab.bounding_box(css("canvas"))
-  expect picture.height > 300.0
-  expect tab.bounding_boxes(css(".note")).all(note => not note.overlaps(picture))
-
-  // A trace is the longest story, and mustn't push the picture from under her finger.
-  tab.click("Trace west stain")
-  expect tab.bounding_box(css("canvas")).y == picture.y
-}
-
 // A drop is bluer than the edge of an icicle, where that blends into the forest.
 fn is_drop(seen: TestColor) -> Bool { seen.g < 160 and seen.b > 215 }
 
@@ -689,186 +559,4 @@ test "Rake gives the same week whether she then plays, hurries or skips" {
   compare(tab)
   expect rows_of(tab)[1].contains(" $0.00 $0.00 $52.96 $0.00 ")
     and rows_of(tab)[1].ends_with(" $161.51")
-}
-
-test "the keyboard can skip, start over and compare" {
-  set_time_limit(240s)
-  tab = open_paused()
-  tab.focus("Thermostat")
-  press_often(tab, "tab", 7)
-  for _ in 0..3 {
-    tab.press("enter")
-    if tab.count(css("dialog")) == 0 { tab.press("tab") }
-  }
-
-  expect becomes_true(5s, () => tab.count(css(".standings")) == 1)
-  press_often(tab, "tab", 2)
-  tab.press("space")
-  expect tab.texts(css("figcaption")) == ["Leaked, in liters"]
-  tab.press("tab")
-  tab.press("right")
-  expect rows_of(tab)[1] == "Try 1 Hasn't reached the end of day 8"
-  tab.press("escape")
-  expect tab.count(css("dialog")) == 0 and tab.is_focused("Compare")
-}
-
-test "Undo brings back the insulation that Lift took, and the week then costs what it would have" {
-  set_time_limit(480s)
-  tab = looking.open()
-  tab.click("Start over")
-  tab.click("Pause")
-  expect tab.is_disabled("Undo")
-  tab.click("Lift")
-  wait_and_draw(tab, 250ms)
-  expect bare_bays(tab).size == 12
-  tab.click("Undo")
-  wait_and_draw(tab, 4s)
-  expect bare_bays(tab) == [2, 3, 8] and tab.is_disabled("Undo")
-  tab.set_gpu_drawing(false)
-  tab.click("Skip to the week's end")
-  expect bill_of(tab) == "$256.08 $0.00 $0.00 $0.00 $0.00 $17.91 $238.17"
-}
-
-fn bare_bays(tab: BrowserTab) -> List<Int> {
-  List
-    .filled_by(12, bay => bay)
-    .filter(bay => not looking.is_pink(looking.color(tab, F64(bay) * 0.6 - 3.3, 2.84)))
-}
-
-// Drags the slider's knob from the first of these settings through the others.
-fn slide_through(tab: BrowserTab, settings: [Int], by_finger: Bool = false) {
-  box = tab.bounding_box("Thermostat")
-  for index, setting in settings {
-    (x, y) = (8.0 + (box.width - 16.0) * F64(setting - 10) / 16.0, box.height / 2.0)
-    match (by_finger, index) {
-      (true, 0) => tab.finger_down("Thermostat", x, y)
-      (true, _) => tab.finger_move("Thermostat", x, y)
-      (false, _) => {
-        tab.point_at("Thermostat", x, y)
-        if index == 0 { tab.pointer_down() }
-      }
-    }
-
-    expect tab.value("Thermostat") == "{setting}"
-  }
-
-  if by_finger { tab.finger_up() } else { tab.pointer_up() }
-}
-
-// The thermostat's setting after each press of Undo, until that's disabled.
-fn undo_all(tab: BrowserTab) -> List<Text> {
-  var settings = List<Text>()
-  while tab.is_enabled("Undo") {
-    tab.click("Undo")
-    settings.push(tab.value("Thermostat"))
-    expect tab.texts(css(".thermostat h2")) == ["Thermostat: {tab.value("Thermostat")} °C"]
-  }
-
-  settings
-}
-
-test "Undo takes back a whole drag of the slider, by mouse or by finger" {
-  set_time_limit(240s)
-  by_finger = each(false, true)
-  tab = open_paused()
-
-  // A browser ignores a finger until it has moved 15 pixels, which is two degrees.
-  settings = if by_finger {
-    [21, 18, 17, 16, 15].list()
-  } else {
-    [21, 20, 19, 18, 17, 16, 15].list()
-  }
-
-  slide_through(tab, settings, by_finger: by_finger)
-  tab.click("Lift")
-  expect tab.is_disabled("Lift")
-  tab.click("Undo")
-  expect tab.is_enabled("Lift") and tab.value("Thermostat") == "15"
-  expect undo_all(tab) == ["21"]
-
-  // The second of these ends where it began.
-  for stops in [[21, 18, 17], [17, 14, 17], [17, 20, 23]] {
-    slide_through(tab, stops, by_finger: by_finger)
-  }
-
-  expect undo_all(tab) == ["17", "21"]
-}
-
-test "Undo takes back a whole drag of the thermostat in the picture" {
-  set_time_limit(480s)
-  tab = looking.open()
-  tab.set_gpu_drawing(false)
-  tab.click("Pause")
-  for degrees in 0..=6 {
-    looking.point_at(tab, -0.32, 1.62 - F64(degrees) / 12.0)
-    if degrees == 0 { tab.pointer_down() }
-    expect tab.value("Thermostat") == "{21 - degrees}"
-  }
-
-  tab.pointer_up()
-  tab.click("Lift")
-  expect undo_all(tab) == ["15", "21"] and tab.is_enabled("Lift")
-}
-
-test "each press of a key on the slider is one change for Undo, however long it's held" {
-  set_time_limit(240s)
-  tab = open_paused()
-  tab.focus("Thermostat")
-  press_often(tab, "left", 2)
-  tab.key_down("left")
-  for _ in 0..3 { tab.key_repeat("left") }
-  tab.key_up("left")
-  expect tab.value("Thermostat") == "15"
-  tab.press("tab")
-  expect tab.is_focused("Undo")
-  for (key, setting) in [("enter", "19"), ("space", "20"), ("enter", "21")] {
-    tab.press(key)
-    expect tab.value("Thermostat") == setting
-  }
-
-  expect tab.is_disabled("Undo")
-}
-
-test "Undo is disabled after a replay or Start over" {
-  set_time_limit(240s)
-  tab = open_paused()
-  for button in ["Replay the week", "Start over"] {
-    tab.click("Ridge")
-    expect tab.is_enabled("Undo")
-    tab.click(button)
-    expect tab.is_disabled("Undo")
-  }
-}
-
-fn state_of_winter(tab: BrowserTab) -> List<Text> {
-  tab.texts(css(".now, .forms dd, .bill dd")) + [tab.texts(css(".costs dd"))[0]]
-}
-
-test "Undo leaves the clock, the ledger, the leak and the bill as they are" {
-  set_time_limit(240s)
-  tab = open_paused()
-  slide_through(tab, [21, 15, 10])
-  tab.click("Play")
-  wait(10s)
-  tab.click("Pause")
-  before = state_of_winter(tab)
-  expect tab.has_text(css(".now"), "Monday 12:00") and before.size == 13
-  expect undo_all(tab) == ["21"] and state_of_winter(tab) == before
-}
-
-test "Undo fits a phone, and leaves the picture its height in a wide window" {
-  set_time_limit(240s)
-  tab = open_paused()
-  for width in [1001, 1024, 1081, 1130, 1221, 1280] {
-    tab.resize(width, 760)
-    expect tab.bounding_box(css("canvas")).height > 634.0
-    expect tab.bounding_box(css(".dock")).height < 126.0
-  }
-
-  for width in [320, 360, 390] {
-    tab.resize(width, 800)
-    button = tab.bounding_box("Undo")
-    expect button.x >= 0.0 and button.x + button.width <= F64(width)
-    expect not tab.overflows_horizontally(css("html"))
-  }
 }

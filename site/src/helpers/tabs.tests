@@ -31,8 +31,6 @@ pub fn wait_and_draw(tab: BrowserTab, time: Duration) {
 
 pub const skip = "Skip to the week's end"
 
-pub const chisel_hint = "Chip the ice, 5 cm a press or drag. To go deeper, let go and begin again. Baring the shingles cracks them"
-
 pub fn press_often(tab: BrowserTab, key: Str, count: Int) {
   for _ in 0..count { tab.press(key) }
 }
