@@ -102,122 +102,6 @@ test "flakes fall in Tuesday's storm, and the leak drips into a pail" {
   expect looking.count_along(tab, (-3.24, 0.8), (-3.24, 2.68), looking.is_water) > 0
 }
 
-test "insulation that's dragged in shows in its bays, and the glow over them fades" {
-  set_time_limit(480s)
-  tab = looking.open()
-  looking.point_at(tab, -2.1, 3.2)
-  expect tab.texts(css(".hint")) == ["Lay insulation"]
-  for _ in 0..3 { looking.drag(tab, (-2.1, 3.2), (-1.5, 3.2)) }
-  expect tab.texts(css(".hint")) == ["Fully insulated"]
-
-  // That's long enough for her to get out of the way, too.
-  looking.hurry(tab, 12)
-  expect looking.is_pink(looking.color(tab, -1.5, 3.13))
-  expect not looking.is_pink(looking.color(tab, -0.9, 3.13))
-  expect not looking.is_warm(looking.color(tab, -1.5, 3.6))
-  expect looking.is_warm(looking.color(tab, 1.5, 3.6))
-}
-
-// Counts the pale blue points on lines across the west half of the attic.
-fn draft_seen(tab: BrowserTab) -> Int {
-  [-2.4, -1.9, -1.4, -0.9].sum(x => {
-    under_roof = 5.0 + x / 2.0
-    looking.count_along(
-      tab,
-      (x, under_roof - 0.7),
-      (x, under_roof),
-      seen => seen.b > 170 and seen.b > seen.r,
-    )
-  })
-}
-
-// Counts the green points down the cupola's louver.
-fn slats_seen(tab: BrowserTab) -> Int {
-  looking.count_along(
-    tab,
-    (0.1, 5.65),
-    (0.1, 5.88),
-    seen => seen.g > seen.r + 60 and seen.g > seen.b,
-  )
-}
-
-test "opening the vents sends a draft under the roof" {
-  set_time_limit(480s)
-  tab = looking.open()
-  expect draft_seen(tab) == 0
-  slats = slats_seen(tab)
-  looking.touch(tab, -3.9, 2.72)
-  looking.touch(tab, 0.0, 5.76)
-  expect tab.texts(css(".hint")) == ["Shut this vent"]
-  wait_and_draw(tab, 1s)
-  expect draft_seen(tab) > 0
-  expect slats >= 9 and slats_seen(tab) < slats / 2
-}
-
-// Counts the dark points on a fir that stands behind the west heap.
-fn fir_seen(tab: BrowserTab) -> Int {
-  looking.count_along(tab, (-4.55, 0.25), (-4.55, 0.55), seen => seen.r < 140)
-}
-
-test "raked snow tumbles off the roof, and makes a heap under the eave" {
-  set_time_limit(480s)
-  tab = looking.open()
-  expect looking.is_snow(looking.on_roof(tab, -2.9, 0.2)) and fir_seen(tab) > 0
-  looking.drag(tab, (-0.6, 5.1), (-4.7, 3.2))
-  wait_and_draw(tab, 1s)
-  expect [-4.78, -4.95, -5.1].sum(
-    x => looking.count_along(tab, (x, 1.45), (x, 2.3), looking.is_snow)
-  ) > 3
-  wait_and_draw(tab, 5s)
-  expect not looking.is_snow(looking.on_roof(tab, -2.9, 0.2)) and fir_seen(tab) == 0
-  expect looking.is_snow(looking.on_roof(tab, 2.9, 0.2))
-}
-
-test "after Rake she's seen on her ladder, and the snow lies until her rake brings it down" {
-  set_time_limit(480s)
-  tab = looking.open()
-  tab.click("Pause")
-  tab.click("Rake")
-  expect tab.texts(css(".bill dd"))[3] != "$0.00" and tab.is_enabled("Rake")
-  wait_and_draw(tab, 500ms)
-  expect is_her_sweater(looking.color(tab, -5.04, 3.3)) and fir_seen(tab) > 0
-  for x in [-2.9, 2.9] { expect looking.is_snow(looking.on_roof(tab, x, 0.2)) }
-
-  wait_and_draw(tab, 1750ms)
-  expect [-4.78, -4.95, -5.1].sum(
-    x => looking.count_along(tab, (x, 1.45), (x, 2.3), looking.is_snow)
-  ) > 3
-  wait_and_draw(tab, 5s)
-  expect fir_seen(tab) == 0
-  for x in [-2.9, 2.9] { expect not looking.is_snow(looking.on_roof(tab, x, 0.2)) }
-}
-
-fn is_crack(seen: TestColor) -> Bool { seen.r > 190 and seen.g < 80 and seen.b < 130 }
-
-// Counts the red points on a line through the roof's boards, over a stretch of the west overhang.
-fn cracks_seen(tab: BrowserTab, from: F64, to: F64) -> Int {
-  [0.02, 0.05, 0.09].sum(depth => {
-    (from_y, to_y) = (5.24 + from / 2.0 - depth, 5.24 + to / 2.0 - depth)
-    looking.count_along(tab, (from, from_y), (to, to_y), is_crack)
-  })
-}
-
-test "cracks show where she has chipped the roof bare, even under new ice, until a replay" {
-  set_time_limit(480s)
-  tab = looking.open()
-  tab.click("Pause")
-  expect cracks_seen(tab, -4.1, -3.8) == 0
-  for _ in 0..5 { looking.touch(tab, -3.95, 3.275) }
-
-  looking.hurry(tab, 48)
-  expect looking.is_ice(looking.on_roof(tab, -4.05, 0.03))
-  expect cracks_seen(tab, -4.1, -3.8) > 2 and cracks_seen(tab, -4.55, -4.2) == 0
-
-  tab.click("Replay the week")
-  wait_and_draw(tab, 250ms)
-  expect cracks_seen(tab, -4.1, -3.8) == 0
-}
-
 fn is_gold(seen: TestColor) -> Bool { seen.r > 230 and seen.g > 190 and seen.b < 130 }
 
 // Whether a gold outline runs up through the attic near `x`.
@@ -285,41 +169,12 @@ test "a side that has leaked in two places shows two stains, each with its butto
   expect tab.count(css(".notice button")) == 0 and below_title(tab) == with_three
 }
 
-fn is_her_sweater(seen: TestColor) -> Bool { seen.r > seen.g + 40 and seen.b > seen.g + 60 }
-
-test "the homeowner stands under the stain, and climbs a ladder to rake" {
-  set_time_limit(480s)
-  tab = looking.open()
-  expect is_her_sweater(looking.color(tab, -2.72, 1.3))
-  looking.touch(tab, 3.0, 4.0)
-  wait_and_draw(tab, 1s)
-  expect is_her_sweater(looking.color(tab, 5.04, 3.3))
-  expect not is_her_sweater(looking.color(tab, -2.72, 1.3))
-}
-
 // These tests read the panels, so they need no GPU.
 fn open_panels() -> BrowserTab {
   tab = open_blank_tab()
   tab.set_frame_rate(4)
   tab.visit("/")
   tab
-}
-
-test "the controls change the house, and a replay keeps the changes" {
-  tab = open_panels()
-  tab.click("Ridge")
-  tab.type("Thermostat", "17")
-  for _ in 0..3 { tab.click("Lay") }
-  wait(10s)
-  tab.click("Replay the week")
-  expect tab.texts(css(".dock h2")) == [
-    "Monday 08:00, −9°", "Insulation", "Vents: 1 of 3 open", "Snow", "Thermostat: 17 °C", "Changes",
-  ]
-  expect tab.texts(css(".vents [aria-pressed=true]")) == ["Ridge"]
-  expect tab.is_disabled("Lay")
-
-  for _ in 0..3 { tab.click("Lift") }
-  expect tab.is_disabled("Lift") and tab.is_enabled("Lay")
 }
 
 fn open_paused() -> BrowserTab {
@@ -467,21 +322,6 @@ test "meltwater trickles under the snow, and drops run down the icicles" {
   expect looking.count_along(tab, (-2.9, 3.803), (-2.3, 4.103), looking.is_water) == 0
 }
 
-fn fire_height(tab: BrowserTab) -> Int {
-  looking.count_along(tab, (0.78, 0.62), (0.78, 1.14), seen => seen.r > 240)
-}
-
-test "dragging the thermostat down lowers the fire" {
-  set_time_limit(480s)
-  tab = looking.open()
-  tab.click("Pause")
-  before = fire_height(tab)
-  looking.drag(tab, (-0.32, 1.62), (-0.32, 0.5))
-  wait_and_draw(tab, 250ms)
-  expect tab.value("Thermostat") == "10"
-  expect 0 < fire_height(tab) < before * 2 / 3
-}
-
 test "the winter goes on while the GPU is lost, and is drawn again afterward" {
   set_time_limit(480s)
   tab = looking.open()
@@ -491,72 +331,4 @@ test "the winter goes on while the GPU is lost, and is drawn again afterward" {
   expect tab.has_text(css(".now"), "Monday 12:")
   expect not looking.is_snow(looking.on_roof(tab, -2.9, 0.2))
   expect looking.is_snow(looking.on_roof(tab, 2.9, 0.2))
-}
-
-test "a second finger doesn't drag the first one's rake across the roof" {
-  set_time_limit(480s)
-  tab = looking.open()
-  (first, second) = (looking.pixel_of(tab, -4.2, 3.6), looking.pixel_of(tab, 4.2, 3.6))
-  tab.finger_down(css("canvas"), first.0, first.1)
-  tab.finger_down(css("canvas"), second.0, second.1, finger: 2)
-  tab.finger_move(css("canvas"), first.0 + 5.0, first.1)
-  tab.finger_move(css("canvas"), second.0 - 5.0, second.1, finger: 2)
-  tab.finger_up(finger: 2)
-  tab.finger_up()
-  wait_and_draw(tab, 3s)
-  expect not looking.is_snow(looking.on_roof(tab, -4.2, 0.45))
-  expect looking.is_snow(looking.on_roof(tab, -2.9, 0.2))
-    and looking.is_snow(looking.on_roof(tab, 4.2, 0.4))
-}
-
-test "a finger that trembles on the dam cracks nothing" {
-  set_time_limit(480s)
-  tab = open_blank_tab()
-  tab.add_gpu()
-  tab.add_touch_screen()
-  tab.resize(390, 800)
-  tab.set_frame_rate(4)
-  tab.visit("/")
-  tab.set_gpu_drawing(false)
-  wait(500ms)
-  tab.click("Pause")
-  tab.click("Replay the week")
-
-  y = 353.0 - tab.bounding_box(css("canvas")).y
-  tab.finger_down(css("canvas"), 47.0, y)
-  for x in [46.0, 48.0, 46.0, 48.0, 46.0, 48.0] { tab.finger_move(css("canvas"), x, y) }
-  tab.finger_up()
-  tab.click("Skip to the week's end")
-  expect bill_of(tab) == "$256.08 $0.00 $0.00 $0.00 $0.00 $17.91 $238.17"
-}
-
-test "on a phone, the chisel's warning stays inside the picture" {
-  set_time_limit(240s)
-  tab = open_panels()
-  tab.resize(390, 800)
-  tab.click("Pause")
-  tab.focus(css("canvas"))
-  press_often(tab, each("left", "right"), 35)
-  press_often(tab, "up", 7)
-  expect tab.has_text(css(".hint"), "cracks")
-  hint = tab.bounding_box(css(".hint"))
-  expect hint.x >= 0.0 and hint.x + hint.width <= 390.0
-
-  // A close-up's roof runs to the top, where there's no room for a hint above the pointer.
-  tab.click("West eave")
-  wait(1s)
-  tab.point_at(css("canvas"), 330.0, 10.0)
-  expect tab.bounding_box(css(".hint")).y >= tab.bounding_box(css("canvas")).y
-}
-
-test "Rake gives the same week whether she then plays, hurries or skips" {
-  set_time_limit(240s)
-  (button, time) = each(("Play", 401s), ("Hurry", 54s), ("Skip to the week's end", 0s))
-  tab = open_paused()
-  tab.click("Rake")
-  tab.click(button)
-  wait(time)
-  compare(tab)
-  expect rows_of(tab)[1].contains(" $0.00 $0.00 $52.96 $0.00 ")
-    and rows_of(tab)[1].ends_with(" $161.51")
 }

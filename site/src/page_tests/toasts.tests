@@ -1,6 +1,6 @@
 // The toast that sums up a week.
 import test_tabs { BrowserTab, becomes_true, css, wait }
-import ../helpers/tabs { compare, open_page, skip }
+import ../helpers/tabs { open_page, skip }
 
 with test_tabs
 
