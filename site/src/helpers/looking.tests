@@ -1,17 +1,6 @@
 // Looking at the page's picture, and touching it. Places are in meters.
-import test_tabs { BrowserTab, TestColor, css, open_blank_tab, wait }
+import test_tabs { BrowserTab, TestColor, css, wait }
 import ./tabs { wait_and_draw }
-
-// The GPU is drawn in software, so there are few frames, and most of them aren't drawn.
-pub fn open() -> BrowserTab {
-  tab = open_blank_tab()
-  tab.add_gpu()
-  tab.resize(1280, 760)
-  tab.set_frame_rate(4)
-  tab.visit("/")
-  wait_and_draw(tab, 500ms)
-  tab
-}
 
 // Lets some of the winter's hours go by quickly, and then pauses it.
 pub fn hurry(tab: BrowserTab, hours: Int) {
@@ -93,3 +82,10 @@ pub fn drag(tab: BrowserTab, from: (F64, F64), to: (F64, F64)) {
 }
 
 pub fn touch(tab: BrowserTab, x: F64, y: F64) { drag(tab, (x, y), (x, y)) }
+
+// Drags three layers into the three bays that are nearest to each wall.
+pub fn fill_outer_bays(tab: BrowserTab) {
+  for _ in 0..3 {
+    for outward in [-1.0, 1.0] { drag(tab, (outward * 3.3, 3.0), (outward * 2.1, 3.0)) }
+  }
+}
