@@ -1,13 +1,12 @@
-import test_tabs { BrowserTab, TestColor, becomes_true, css, open_blank_tab, open_tab, wait }
-import ./helpers/looking
-import ./helpers/tabs {
-  open_page, below_title, bill_of, compare, press_often, rows_of, wait_and_draw,
-}
+// What the picture shows of the winter, and what happens without a GPU.
+import test_tabs { BrowserTab, TestColor, css, wait }
+import ../helpers/looking
+import ../helpers/tabs { open_page, wait_and_draw }
 
 with test_tabs
 
 test "without a GPU, the page says what it needs" {
-  tab = open_tab("/")
+  tab = open_page()
   wait(100ms)
   expect tab.is_visible("The picture needs a browser with WebGPU.")
 }
@@ -102,20 +101,6 @@ test "flakes fall in Tuesday's storm, and the leak drips into a pail" {
   expect flakes_seen(tab) > 0
   expect looking.is_water(looking.color(tab, -3.24, 0.43))
   expect looking.count_along(tab, (-3.24, 0.8), (-3.24, 2.68), looking.is_water) > 0
-}
-
-// These tests read the panels, so they need no GPU.
-fn open_panels() -> BrowserTab {
-  tab = open_blank_tab()
-  tab.set_frame_rate(4)
-  tab.visit("/")
-  tab
-}
-
-fn open_paused() -> BrowserTab {
-  tab = open_panels()
-  tab.click("Pause")
-  tab
 }
 
 // A drop is bluer than the edge of an icicle, where that blends into the forest.
