@@ -96,11 +96,11 @@ class Tab {
   }
 
   // Clicks a place in the picture with the mouse, which lands on whatever lies over it.
-  async touch(x, y) {
+  async touch(x, y, button = "left") {
     await this.frames(3);
     const pixel = (await this.wholeHouse())(x, y);
     for (const type of ["mousePressed", "mouseReleased"]) {
-      await this.send("Input.dispatchMouseEvent", { type, ...pixel, button: "left", clickCount: 1 });
+      await this.send("Input.dispatchMouseEvent", { type, ...pixel, button, clickCount: 1 });
     }
   }
 

@@ -57,3 +57,14 @@ test "the bill and its buttons stay off the picture, and don't move it as the bi
     expect not tab.overflows_horizontally(css(".bill .total"))
   }
 }
+
+test "a house that's kept at 10 degrees starts dry, and pays a little for its week" {
+  set_time_limit(240s)
+  tab = open_page(is_paused: true)
+  tab.type("Thermostat", "10")
+  tab.click("Replay the week")
+  expect bill_of(tab).starts_with("$0.00 ") and tab.count(css(".notice button")) == 0
+  tab.click(skip)
+  expect tab.texts(css(".costs dd"))[0] == "1.7 L"
+  expect bill_of(tab) == "$17.17 $0.00 $0.00 $0.00 $0.00 $8.79 $8.38"
+}

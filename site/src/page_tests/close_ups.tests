@@ -114,3 +114,13 @@ test "a pond only covers the overlap's dashed line once it's deep enough to leak
   looking.hurry(tab, 51)
   expect tab.count(css(".label.alarming")) == 1 and dashes_seen(tab) > 0
 }
+
+test "a close-up stays on its eave through a skip and Start over" {
+  set_time_limit(240s)
+  tab = open_page(is_paused: true)
+  for button in ["East eave", skip] { tab.click(button) }
+  expect tab.texts(css(".label"))[1..3] == ["Ice dam up to 31.8 cm", "Pond 16.4 cm, overlap 7.5 cm"]
+  tab.click("Start over")
+  expect tab.texts(css(".label"))[1..3] == ["Ice dam up to 20.6 cm", "Pond 7.1 cm, overlap 7.5 cm"]
+  expect tab.attribute("East eave", "aria-pressed") == "true"
+}

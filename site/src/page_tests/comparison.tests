@@ -1,6 +1,6 @@
 // The comparison's table.
 import test_tabs { css, wait }
-import ../helpers/tabs { compare, open_page, rows_of, skip }
+import ../helpers/tabs { bill_of, compare, open_page, rows_of, skip }
 
 with test_tabs
 
@@ -104,4 +104,33 @@ test "on a phone, the comparison fits without scrolling sideways" {
   for box in tab.bounding_boxes(css("dialog, .standings td, .chart text, .legend li")) {
     expect box.x >= 0.0 and box.x + box.width <= 390.0
   }
+}
+
+test "a fourth week has its toast and its bill, but the comparison stops at day 21" {
+  set_time_limit(240s)
+  tab = open_page(is_paused: true)
+  for _ in 0..4 { tab.click(skip) }
+  expect tab.has_text(css(".toast"), "Week 4 is over, and 374.7 L has leaked indoors so far.")
+  expect bill_of(tab) == "$1,947.60 $0.00 $0.00 $0.00 $0.00 $74.15 $1,873.45"
+  compare(tab)
+  tab.press_in("Day", "end")
+  expect tab.value("Day") == "21" and rows_of(tab).size == 2
+  expect rows_of(tab).all(row => row.contains(" Cheapest ") and row.ends_with(" $1,457.23"))
+}
+
+test "the comparison keeps its day and its unit through Start over" {
+  set_time_limit(240s)
+  tab = open_page(is_paused: true)
+  tab.click(skip)
+  compare(tab)
+  tab.type("Day", "3")
+  for button in ["Liters", "Close", "Start over"] { tab.click(button) }
+  compare(tab)
+  expect tab.value("Day") == "3" and tab.texts(css("figcaption")) == ["Leaked, in liters"]
+  three_days = "Cheapest 9 0 21 °C 7.3 L $0.00 $0.00 $0.00 $0.00 $7.31 $36.26 $43.57"
+  expect rows_of(tab) == [
+    "Doing nothing {three_days}",
+    "Try 1 {three_days}",
+    "Try 2 (current) Hasn't reached the end of day 3",
+  ]
 }

@@ -135,3 +135,16 @@ test "the keyboard can skip, start over and compare" {
   tab.press("escape")
   expect tab.count(css("dialog")) == 0 and tab.is_focused("Compare")
 }
+
+test "an arrow key brings up the aiming ring, but not while Ctrl, Alt or Meta is held" {
+  set_time_limit(240s)
+  tab = open_page(is_paused: true)
+  tab.focus(css("canvas"))
+  for key in ["ctrl+up", "alt+up", "meta+up"] {
+    tab.press(key)
+    expect tab.count(css(".aim")) == 0
+  }
+
+  tab.press("up")
+  expect tab.count(css(".aim")) == 1
+}

@@ -1,6 +1,6 @@
 // The toast that sums up a week.
 import test_tabs { BrowserTab, becomes_true, css, wait }
-import ../helpers/tabs { open_page, skip }
+import ../helpers/tabs { bill_of, open_page, skip }
 
 with test_tabs
 
@@ -121,4 +121,16 @@ test "after any deed, with or without a toast, the only toast is of this try's l
     if deed is :replay | :start_over { weeks = 0 }
     expect toasts_on(tab) == if deed is :skip | :hurry { [summary(tab, weeks)] } else { [] }
   }
+}
+
+test "a toast that's dismissed stays away, and the next week has its own" {
+  set_time_limit(240s)
+  tab = open_page(is_paused: true)
+  tab.click(skip)
+  tab.click(css(".toast button:not(:empty)"))
+  for button in ["Compare", "Close"] { tab.click(button) }
+  expect toasts_on(tab).is_empty()
+  tab.click(skip)
+  expect toasts_on(tab) == ["Week 2 is over, and 162.3 L has leaked indoors so far."]
+  expect bill_of(tab).starts_with("$846.76 ")
 }

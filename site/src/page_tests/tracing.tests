@@ -73,3 +73,12 @@ test "a side that has leaked in two places shows two stains, each with its butto
   tab.click("Replay the week")
   expect tab.count(css(".notice button")) == 0 and below_title(tab) == with_three
 }
+
+test "once she has traced a stain, Start over doesn't bring back the opening puzzle" {
+  set_time_limit(240s)
+  tab = open_page(is_paused: true)
+  for button in ["Trace west stain", "Trace west stain", "Start over"] { tab.click(button) }
+  expect tab.texts(css(".story")) == [
+    "The pond behind the ice stands higher than the shingles overlap, so it's getting in. Lay insulation, open the vents or rake the snow.",
+  ]
+}
