@@ -36,19 +36,24 @@ pub fn draw(shown: World, canvas: HTMLCanvasElement) {
     shapes.draw(edit pass, vents.hardware(shown.winter.home), :outdoors, stage)
     shapes.draw(edit pass, vents.drafts(shown.winter.home, stage.time), :glowing, stage)
     draw_homeowner(edit pass, shown, stage)
-    if shown.spotlight.strength > 0 and shown.spotlit() is some(stain) {
-      tracing.draw(edit pass, stain, shown.spotlight.strength, stage)
+    if shown.trace.strength > 0 and shown.trace.latest_stain(shown.winter) is some(stain) {
+      tracing.draw(edit pass, stain, shown.trace.strength, stage)
     }
   })
 }
 
 fn draw_homeowner(edit pass: g.RenderPass, shown: World, stage: Stage) {
   lighting: shapes.Lighting = if shown.owner.chore is :raking(_) { :outdoors } else { :indoors }
-  shapes.draw(edit pass, figure.of(shown.owner, shown.winter, clock(shown.time)), lighting, stage)
+  shapes.draw(
+    edit pass,
+    figure.of(shown.owner, shown.winter, clock(shown.playback.time)),
+    lighting,
+    stage,
+  )
 }
 
 fn draw_eaves(edit pass: g.RenderPass, shown: World, stage: Stage) {
-  spikes = eaves.spikes(shown.winter, shown.unspent) + shown.falling.spikes()
+  spikes = eaves.spikes(shown.winter, shown.playback.unspent) + shown.falling.spikes()
   eaves.draw_icicles(edit pass, spikes, stage)
   eaves.draw_heaps(edit pass, shown.winter, shown.unswept(), stage)
   shapes.draw(edit pass, shown.falling.shapes(), :outdoors, stage)
@@ -69,12 +74,12 @@ fn draw_house(edit pass: g.RenderPass, shown: World, stage: Stage) {
 }
 
 fn minute_of_day(shown: World) -> F32 {
-  F32(shown.winter.minute.floor_mod(minutes_per_day)) + shown.unspent
+  F32(shown.winter.minute.floor_mod(minutes_per_day)) + shown.playback.unspent
 }
 
 // An animation's clock starts over every hour, so that an F32 can keep it smoothly.
 fn clock(seconds: F64) -> F32 { F32(seconds % 3600.0) }
 
 fn stage_of(shown: World, pixel: F32) -> Stage {
-  Stage(shown.winter.sky(), minute_of_day(shown), clock(shown.unpaused_time), pixel)
+  Stage(shown.winter.sky(), minute_of_day(shown), clock(shown.playback.unpaused_time), pixel)
 }

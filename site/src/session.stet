@@ -6,11 +6,12 @@ import page
 import shading { Vec2, saturate, vec2 }
 import ./labels
 import ./picture
+import ./playback { Pace }
 import ./rules/house { Thermostat, Vent }
 import ./rules/roof { Side }
 import ./rules/stains { Stain }
 import ./scene/camera { Area, Overlay }
-import ./world { Pace, World }
+import ./world { World }
 
 // The world has nothing on the GPU between frames, so it outlasts a GPU that's lost.
 pub var shown = World()
@@ -160,7 +161,7 @@ pub fn lose_focus() {
 
 // ## The controls
 
-pub fn set_pace(pace: Pace) { @shown.pace = pace }
+pub fn set_pace(pace: Pace) { @shown.set_pace(pace) }
 
 pub fn look_at(close_up: Side?) { @shown.close_up = close_up }
 

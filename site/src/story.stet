@@ -111,7 +111,7 @@ fn remark(shown: World) -> Remark {
   }
 
   if shown.traced() is some(stain) { return explain(shown.winter, stain) }
-  is_untouched = not shown.has_traced and shown.winter.home == House {}
+  is_untouched = not shown.trace.has_ever_begun and shown.winter.home == House {}
   if is_untouched and shown.winter.minute < minutes_per_day and shown.winter.leaked() > 0 {
     return :puzzle
   }

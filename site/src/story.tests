@@ -37,7 +37,7 @@ test "she isn't sent to touch a stain that a replay has undone" {
 
 test "she isn't told to chip a dam that she has chipped away in a pause" {
   var shown = World()
-  shown.pace = :paused
+  shown.set_pace(:paused)
   shown.toggle(:ridge)
   for _ in 0..5 {
     drag(edit shown, [vec2(-3.8, 3.35), vec2(-4.6, 3.4), vec2(-3.4, 3.4)])
@@ -50,7 +50,7 @@ test "she isn't told to chip a dam that she has chipped away in a pause" {
 
 test "she isn't told to rake a roof that she has raked bare" {
   var shown = World()
-  shown.pace = each(:paused, :steady)
+  shown.set_pace(each(:paused, :steady))
   shown.strip()
   shown.set_thermostat(26)
   shown.rake_roof()
@@ -71,9 +71,9 @@ test "she isn't told to open vents that are all open" {
 
 test "she isn't told to rake a bare roof just because it's snowing" {
   var shown = World()
-  shown.pace = :fast
+  shown.set_pace(:fast)
   pass_seconds(edit shown, 9)
-  shown.pace = :paused
+  shown.set_pace(:paused)
   shown.rake_roof()
   pass_seconds(edit shown, 4)
   expect shown.winter.sky().snowfall > 0
@@ -144,7 +144,7 @@ test "a trace blames missing insulation only while some is missing from its own 
 
 test "each trace gives its own stain's share, to the nearest percent" {
   var shown = World()
-  shown.pace = :fast
+  shown.set_pace(:fast)
   for _ in 0..6 {
     pass_seconds(edit shown, 24)
     for side in Side.all {
@@ -160,7 +160,7 @@ test "each trace gives its own stain's share, to the nearest percent" {
 
 test "after three weeks, the east stain's trace says how much the weather gave" {
   var shown = World()
-  shown.pace = :fast
+  shown.set_pace(:fast)
   pass_seconds(edit shown, 21 * 8)
   expect readings.liters(shown.winter.leaked()) == "284.6 L"
   expect shown.winter.roofs.all(half => half.stains().size == 1)

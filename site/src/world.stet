@@ -3,11 +3,12 @@ import shading { Camera2d, Vec2, saturate }
 import ./hand { Grip }
 import ./homeowner { Homeowner }
 import ./labels
+import ./playback { Pace, Playback }
 import ./rules/bill
 import ./rules/history { History }
 import ./rules/house { House, Thermostat, Vent, bay_count }
 import ./rules/roof { Side }
-import ./rules/slope { Patch }
+import ./rules/slope
 import ./rules/stains { Stain }
 import ./rules/tries { Tries }
 import ./rules/weather { minutes_per_week }
@@ -17,25 +18,7 @@ import ./scene/debris { Debris }
 import ./scene/profile { Unswept }
 import ./scene/sweep { Sweep }
 import ./targets
-
-pub table Pace | label: Str | minutes_per_second: F32 {
-  paused       | "Pause"    | 0.0
-  steady       | "Play"     | 24.0
-  fast         | "Hurry"    | 180.0
-}
-
-// A trace dims the rest of the picture, so it ends by itself once there's been time to read about
-// it.
-const tracing_seconds: F32 = 15
-
-// Which stain is being traced. It goes by one of the stain's leaks, so that it carries on when two
-// stains become one. `strength` fades in while there's time left, and out afterward.
-pub data Spotlight { side: Side = :west, leak: Patch = 0, seconds_left: F32 = 0, strength: F32 = 0 }
-
-fn Spotlight.step(edit self, seconds: F32) {
-  @seconds_left = max(@seconds_left - seconds, 0)
-  @strength = saturate(@strength + seconds * (if @seconds_left > 0 { 3 } else { -3 }))
-}
+import ./trace { Trace }
 
 pub type World {
   pub readonly winter: Winter,
@@ -47,19 +30,13 @@ pub type World {
   // This runs from (0, 0) to (1, 1) across the picture.
   pub readonly pointer: Vec2? = none,
   grip: Grip? = none,
-  pub readonly spotlight: Spotlight = Spotlight {},
-  pub readonly has_traced: Bool = false,
+  pub readonly trace: Trace = Trace(),
   pub close_up: Side? = none,
   framing: Framing = camera.whole_house,
   // This is the picture's width over its height.
   pub aspect: F32 = 1.6,
   pub overlay: Overlay = Overlay {},
-  pub pace: Pace = :steady,
-  // This is how much of the winter's next minute has gone by.
-  pub readonly unspent: F32 = 0,
-  // These are in real seconds.
-  pub readonly time: F64 = 0,
-  pub readonly unpaused_time: F64 = 0,
+  pub readonly playback: Playback = Playback(),
 }
   claim @winter.minute >= 0
   // Only a replay starts the account again.
@@ -164,32 +141,21 @@ pub fn World.press(edit self, pointer: Vec2) {
   @changes.begin(:picture)
   @changes.note(@winter.home, drag: :picture)
   @owner.attend(grip.target, grip.at.x)
-  if grip.target is :stain(stain) { @toggle_trace(stain) } else { @spotlight.seconds_left = 0 }
+  if grip.target is :stain(stain) { @toggle_trace(stain) } else { @trace.fade_out() }
 }
 
-// A button's stain is as it was last drawn, and may have grown since.
 pub fn World.toggle_trace(edit self, stain: Stain) {
   claim if @winter.roof(stain.side).stains().has(stain) {
     if (old self).traced() == stain { @traced() is none } else { @traced() == stain }
   }
 
-  is_traced = @traced() is some(now) and now.side == stain.side and now.holds(stain.first)
-  seconds_left: F32 = if is_traced { 0 } else { tracing_seconds }
-  @spotlight = Spotlight { ..@spotlight, side: stain.side, leak: stain.first, seconds_left }
-  @has_traced = true
+  @trace.toggle(@winter, stain)
 
   // A close-up only has room for the bays that are nearest to its wall.
-  if seconds_left > 0 { @close_up = none }
+  if @trace.is_on() { @close_up = none }
 }
 
-pub fn World.traced(self) -> Stain? {
-  if @spotlight.seconds_left > 0 { @spotlit() } else { none }
-}
-
-// The stain that the spotlight is on, even once its trace has ended and is fading.
-pub fn World.spotlit(self) -> Stain? {
-  @winter.roof(@spotlight.side).stains().first_where(stain => stain.holds(@spotlight.leak))
-}
+pub fn World.traced(self) -> Stain? { @trace.stain(@winter) }
 
 pub fn World.point(edit self, pointer: Vec2) {
   spec to = (old self).place_of(pointer)
@@ -325,31 +291,35 @@ pub fn World.start_over(edit self) {
 
 fn World.begin_try(edit self, home: House) {
   @tried.end(@winter.days)
-  (@winter, @changes, @falling) = (Winter(home), History(home), Debris())
-  (@spotlight, @sweep, @unspent) = (Spotlight {}, none, 0)
+  (@winter, @changes) = (Winter(home), History(home))
+  @settle_after_jump()
 }
 
-// Goes to the next Monday 00:00. By then whatever was falling has landed, and a trace has ended.
+// Once the clock has jumped, whatever was falling has landed, and any raking or trace is over.
+fn World.settle_after_jump(edit self) {
+  (@falling, @sweep) = (Debris(), none)
+  @trace.end_at_once()
+  @playback.drop_unspent()
+}
+
+pub fn World.set_pace(edit self, pace: Pace) { @playback.pace = pace }
+
+// Goes to the next Monday 00:00.
 pub fn World.skip_to_weeks_end(edit self) {
   claim @winter.minute % 10_080 == 0 and 0 < @winter.minute - old @winter.minute <= 10_080
-  claim @pace is :paused and @sweep is none
+  claim @playback.pace is :paused and @sweep is none
   claim winter.has_only_waited(old @winter, @winter)
 
   winter.run_until(edit @winter, (@winter.minute / minutes_per_week + 1) * minutes_per_week)
-  (@falling, @sweep, @spotlight) = (Debris(), none, Spotlight {})
-  (@pace, @unspent) = (:paused, 0)
+  @settle_after_jump()
+  @set_pace(:paused)
 }
 
 pub fn World.step(edit self, seconds: F32) {
   claim winter.has_only_waited(old @winter, @winter)
 
-  @time += seconds
-  if @pace is not :paused { @unpaused_time += seconds }
-  @unspent += seconds * @pace.minutes_per_second
-  while @unspent >= 1 {
-    @pass_minute()
-    @unspent -= 1
-  }
+  @playback.step(seconds)
+  while @playback.spend_minute() { @pass_minute() }
 
   if @grip is some(grip) { @owner.attend(grip.target, grip.at.x) }
   if not @holds_view() {
@@ -359,7 +329,7 @@ pub fn World.step(edit self, seconds: F32) {
   @show_raking(seconds)
   @owner.step(@winter, seconds)
   @falling.step(@winter, seconds)
-  @spotlight.step(seconds)
+  @trace.step(seconds)
 }
 
 fn World.pass_minute(edit self) {

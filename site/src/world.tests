@@ -4,7 +4,7 @@ import ./helpers/winters {
   bare_in_one_bay, bare_in_the_middle, only_stain, warm_bays, with_a_bare_middle,
   with_stains_about_to_meet,
 }
-import ./helpers/worlds { drag, is_in_view, pass_seconds, touch }
+import ./helpers/worlds { drag, is_in_view, pass_seconds, paused_world, touch }
 import ./rules/slope
 import ./rules/weather { minutes_per_day }
 import ./scene/plan
@@ -16,14 +16,13 @@ test "a day takes a minute, unless it's paused or hurried" {
   (pace, minutes) = each((Pace.paused, 0), (Pace.steady, 1440), (Pace.fast, 10_800))
   var world = World()
   start = world.winter.minute
-  world.pace = pace
+  world.set_pace(pace)
   pass_seconds(edit world, 60)
   expect world.winter.minute - start == minutes
 }
 
 test "raking the whole roof clears both sides at once, even while the winter is paused" {
-  var world = World()
-  world.pace = :paused
+  var world = paused_world()
   world.rake_roof()
   for half in world.winter.roofs {
     expect half.account.places[..slope.patch_count].all(cover => cover.snow == 0)
@@ -35,7 +34,7 @@ test "raking the whole roof clears both sides at once, even while the winter is 
 }
 
 test "she's then seen to bring the snow down, from the west side and then the east" {
-  var world = World { ..World(), pace: :paused }
+  var world = paused_world()
   lying = world.winter.roofs.map(
     half => half.account.places[..slope.patch_count].sum(cover => cover.snow)
   )
@@ -52,7 +51,8 @@ test "she's then seen to bring the snow down, from the west side and then the ea
 }
 
 test "raking again before she's seen to finish takes the new snow, and still shows the old" {
-  var world = World { ..World(), pace: :fast }
+  var world = World()
+  world.set_pace(:fast)
   pass_seconds(edit world, 9)
   world.rake_roof()
   pass_seconds(edit world, 1)
@@ -68,7 +68,7 @@ test "raking the whole roof gives the same week at any pace and any frame rate" 
   skipped.rake_roof()
   var watched = copy skipped
   skipped.skip_to_weeks_end()
-  watched.pace = each(:steady, :fast)
+  watched.set_pace(each(:steady, :fast))
   frames_per_second: F32 = each(4, 30, 60)
   while watched.winter.minute < minutes_per_week { watched.step(1 / frames_per_second) }
   expect watched.winter.days == skipped.winter.days
@@ -77,10 +77,9 @@ test "raking the whole roof gives the same week at any pace and any frame rate" 
 }
 
 test "a pause stops the water and the snow, but not the homeowner" {
-  var world = World()
-  world.pace = :paused
+  var world = paused_world()
   pass_seconds(edit world, 2)
-  expect (world.time, world.unpaused_time) == (2, 0)
+  expect (world.playback.time, world.playback.unpaused_time) == (2, 0)
 }
 
 test "a trace comes into view, and ends by itself" {
@@ -88,9 +87,9 @@ test "a trace comes into view, and ends by itself" {
   world.close_up = :east
   world.toggle_trace(only_stain(world.winter, :west))
   pass_seconds(edit world, 14)
-  expect world.close_up is none and world.traced()?.side == :west and world.spotlight.strength == 1
+  expect world.close_up is none and world.traced()?.side == :west and world.trace.strength == 1
   pass_seconds(edit world, 2)
-  expect world.traced() is none and world.spotlight.strength == 0
+  expect world.traced() is none and world.trace.strength == 0
 }
 
 test "on a phone, a stain that's touched in a close-up brings its warm patch into view" {
@@ -113,7 +112,8 @@ test "a trace shows its stain and all of its warm patch, from any view and in an
   west_x = F32(bare) * 0.6 - 3.6
   for aspect in [F32(0.6), 1.18, 1.9, 3] {
     for close_up in [none, some(Side.west), some(Side.east)] {
-      var world = World { ..watching(season), aspect, close_up, pace: :paused }
+      var world = World { ..watching(season), aspect, close_up }
+      world.set_pace(:paused)
       pass_seconds(edit world, 2)
       world.toggle_trace(stain)
       pass_seconds(edit world, 2)
@@ -129,9 +129,10 @@ test "a trace shows its stain and all of its warm patch, from any view and in an
 test "a touch anywhere across a stain traces its own side, in a close-up too" {
   close_up = each(none, some(Side.west), some(Side.east))
   var world = World()
-  world.pace = :fast
+  world.set_pace(:fast)
   pass_seconds(edit world, 24)
-  (world.pace, world.close_up) = (:paused, close_up)
+  world.set_pace(:paused)
+  world.close_up = close_up
   pass_seconds(edit world, 2)
   for side in Side.all {
     stain = only_stain(world.winter, side)
@@ -159,7 +160,8 @@ fn pond_of(world: World, side: Side) -> Vec2 {
 
 test "a close-up glides to a pond that's out of sight, but never during a drag" {
   set_time_limit(120s)
-  var world = World { ..World(), close_up: :west, pace: :paused }
+  var world = paused_world()
+  world.close_up = :west
   pass_seconds(edit world, 2)
   world.press(vec2(0.05, 0.9))
   held = copy world.framing
@@ -178,7 +180,8 @@ test "a close-up glides to a pond that's out of sight, but never during a drag" 
 }
 
 test "a stain that's held in a close-up brings the whole house into view at once" {
-  var world = World { ..World(), close_up: :west, pace: :paused }
+  var world = paused_world()
+  world.close_up = :west
   pass_seconds(edit world, 2)
   world.press(world.in_picture(vec2(-3.2, 2.55)))
   pass_seconds(edit world, 2)
@@ -199,7 +202,8 @@ test "each of a side's stains is traced to its own warm patch" {
 
 test "a trace of either stain carries on when the two become one" {
   set_time_limit(120s)
-  var world = World { ..watching(with_stains_about_to_meet()), pace: :fast }
+  var world = watching(with_stains_about_to_meet())
+  world.set_pace(:fast)
   traced = copy world.winter.roof(:west).stains()[each(0, 1)]
   world.toggle_trace(traced)
   pass_seconds(edit world, 14)
@@ -218,8 +222,7 @@ test "a dry ceiling has nothing to trace" {
 }
 
 test "a swipe from the open air snaps the icicles that it crosses, and does nothing else" {
-  var world = World()
-  world.pace = :paused
+  var world = paused_world()
   (before, tally) = (copy world.winter.roof(:west).account.places, world.winter.tally())
   world.press(world.in_picture(vec2(-5.1, 2.65)))
   world.point(world.in_picture(vec2(-3.78, 2.65)))
@@ -266,7 +269,7 @@ fn make(edit world: World, move: Move) {
     :leave => world.leave()
     :look(close_up) => world.close_up = close_up
     :run(pace, frames) => {
-      world.pace = pace
+      world.set_pace(pace)
       for _ in 0..frames { world.step(0.25) }
     }
     :rake_all => world.rake_roof()
@@ -308,7 +311,7 @@ test "a drag's insulation and a touch's vent are paid for" {
 }
 
 test "a skip gives the same week after raking, however much of that she has watched" {
-  var world = World { ..World(), pace: :paused }
+  var world = paused_world()
   world.rake_roof()
   pass_seconds(edit world, each(0, 1, 2))
   world.skip_to_weeks_end()
@@ -321,10 +324,10 @@ test "a skip stops at the next Monday 00:00, from the minute before it or from t
   var world = World()
   winter.run_until(edit world.winter, minutes_per_week - 1)
   for week in 1..=2 {
-    world.pace = :fast
+    world.set_pace(:fast)
     world.skip_to_weeks_end()
     pass_seconds(edit world, 1)
-    expect (world.winter.minute, world.pace) == (week * 10_080, :paused)
+    expect (world.winter.minute, world.playback.pace) == (week * 10_080, :paused)
   }
 }
 
@@ -358,7 +361,7 @@ test "a day is recorded the same whether she plays, hurries or skips through it"
   _ = skipped.winter.chip(:west, 11)
   var watched = copy skipped
   skipped.skip_to_weeks_end()
-  watched.pace = each(:steady, :fast)
+  watched.set_pace(each(:steady, :fast))
   while watched.winter.minute < minutes_per_week { watched.step(0.23) }
   expect watched.winter.days.size == 7 and watched.winter.days == skipped.winter.days
 }

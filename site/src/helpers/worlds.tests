@@ -2,6 +2,12 @@
 import shading { Vec2 }
 import ../world { World }
 
+pub fn paused_world() -> World {
+  var world = World()
+  world.set_pace(:paused)
+  world
+}
+
 pub fn pass_seconds(edit world: World, seconds: Int) {
   for _ in 0..seconds * 16 { world.step(1.0 / 16.0) }
 }

@@ -1,9 +1,9 @@
 // The time, the week's forecast, and the buttons that set the pace.
 import icons { Icon }
+import ../playback { Pace }
 import ../readings
 import ../rules/weather { Forecast, minutes_per_day }
 import ../session
-import ../world { Pace }
 
 table pace_icon(pace: Pace) -> icons.Drawing {
   :paused => icons.pause
@@ -33,7 +33,7 @@ pub view Timing() {
           <button
             aria-label={pace.label}
             data-tip={pace.label}
-            aria-pressed={session.shown.pace == pace}
+            aria-pressed={session.shown.playback.pace == pace}
             on.click={session.set_pace(pace)}
           >
             <Icon name={pace_icon(pace)}/>
