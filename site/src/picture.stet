@@ -23,7 +23,7 @@ import ./world { World }
 
 pub fn draw(shown: World, canvas: HTMLCanvasElement) {
   frame = g.Frame.new(canvas)
-  camera = shown.camera()
+  camera = shown.viewpoint.camera()
   stage = stage_of(shown, camera.size.x / F32(frame.width))
   frame.render_to_screen(black, (edit pass) => {
     pass.camera = camera

@@ -35,8 +35,8 @@ pub fn play(canvas: HTMLCanvasElement) {
   var last_frame = await Window.next_frame()
   loop {
     now = await Window.next_frame()
-    if @shown.close_up is some(side) and measure_overlay(side) is some(overlay) {
-      @shown.overlay = overlay
+    if @shown.viewpoint.close_up is some(side) and measure_overlay(side) is some(overlay) {
+      @shown.set_overlay(overlay)
     }
 
     // Frame times are in milliseconds. A hidden tab gets no frames, so the gap is limited.
@@ -44,7 +44,7 @@ pub fn play(canvas: HTMLCanvasElement) {
     last_frame = now
     if @has_gpu == true {
       graphics.resize_to_display(canvas)
-      @shown.aspect = F32(max(canvas.width, 1)) / F32(max(canvas.height, 1))
+      @shown.set_aspect(F32(max(canvas.width, 1)) / F32(max(canvas.height, 1)))
       picture.draw(@shown, canvas)
     }
   }
@@ -163,7 +163,7 @@ pub fn lose_focus() {
 
 pub fn set_pace(pace: Pace) { @shown.set_pace(pace) }
 
-pub fn look_at(close_up: Side?) { @shown.close_up = close_up }
+pub fn look_at(close_up: Side?) { @shown.look_at(close_up) }
 
 pub fn set_comparing(is_open: Bool) { @is_comparing = is_open }
 

@@ -1,8 +1,7 @@
 // The winter as it's watched: it runs at some pace, and is seen through a camera.
-import shading { Camera2d, Vec2, saturate }
+import shading { Vec2 }
 import ./hand { Grip }
 import ./homeowner { Homeowner }
-import ./labels
 import ./playback { Pace, Playback }
 import ./rules/bill
 import ./rules/history { History }
@@ -13,12 +12,13 @@ import ./rules/stains { Stain }
 import ./rules/tries { Tries }
 import ./rules/weather { minutes_per_week }
 import ./rules/winter { Winter }
-import ./scene/camera { Framing, Overlay }
+import ./scene/camera { Overlay }
 import ./scene/debris { Debris }
 import ./scene/profile { Unswept }
 import ./scene/sweep { Sweep }
 import ./targets
 import ./trace { Trace }
+import ./viewpoint { Viewpoint }
 
 pub type World {
   pub readonly winter: Winter,
@@ -31,11 +31,7 @@ pub type World {
   pub readonly pointer: Vec2? = none,
   grip: Grip? = none,
   pub readonly trace: Trace = Trace(),
-  pub close_up: Side? = none,
-  framing: Framing = camera.whole_house,
-  // This is the picture's width over its height.
-  pub aspect: F32 = 1.6,
-  pub overlay: Overlay = Overlay {},
+  pub readonly viewpoint: Viewpoint = Viewpoint(),
   pub readonly playback: Playback = Playback(),
 }
   claim @winter.minute >= 0
@@ -81,7 +77,7 @@ pub type World {
   // The view never moves during a drag. Only a stain that's held doesn't count as one.
   claim every method {
     if old @grip is some(held) and held.target is not :stain(_) {
-      identical(@framing, old @framing)
+      identical(@viewpoint.framing, old @viewpoint.framing)
     }
   }
   // Each house that she can go back to has been paid for already.
@@ -99,28 +95,22 @@ pub fn World.new() -> World {
   World { winter: Winter(House {}), changes: History(House {}) }
 }
 
-pub fn World.camera(self) -> Camera2d { @framing.camera(@aspect) }
+pub fn World.look_at(edit self, close_up: Side?) { @viewpoint.close_up = close_up }
 
-// Where a place in the world is, from (0, 0) to (1, 1) across the picture.
-pub fn World.in_picture(self, place: Vec2) -> Vec2 { camera.in_picture(@camera(), place) }
+pub fn World.set_aspect(edit self, aspect: F32) { @viewpoint.aspect = aspect }
+
+pub fn World.set_overlay(edit self, take overlay: Overlay) { @viewpoint.overlay = overlay }
 
 // A view that moved would drag her tool with it. A stain isn't dragged, and its trace needs the
 // whole house at once.
 fn World.holds_view(self) -> Bool {
-  @grip is some(grip) and (grip.target is not :stain(_) or @close_up is not none)
-}
-
-fn World.wanted_view(self) -> Framing {
-  side = @close_up else return camera.whole_house
-  camera.close_up(side, labels.sights(@winter, side, @overlay.label_sizes), @overlay, @aspect)
+  @grip is some(grip) and (grip.target is not :stain(_) or @viewpoint.close_up is not none)
 }
 
 // ## Touching
 
-fn World.place_of(self, pointer: Vec2) -> Vec2 { @camera().top_left + pointer * @camera().size }
-
 pub fn World.press(edit self, pointer: Vec2) {
-  spec place = (old self).place_of(pointer)
+  spec place = (old @viewpoint).place_of(pointer)
   spec target = targets.at(old @winter, place)
   claim hand.is_pressed(old @winter, @winter, target)
   claim @grip is some(held) and held.target == target and identical(held.at, place)
@@ -136,7 +126,7 @@ pub fn World.press(edit self, pointer: Vec2) {
   }
 
   @pointer = pointer
-  grip = hand.press(edit @winter, edit @falling, @place_of(pointer))
+  grip = hand.press(edit @winter, edit @falling, @viewpoint.place_of(pointer))
   @grip = grip
   @changes.begin(:picture)
   @changes.note(@winter.home, drag: :picture)
@@ -152,13 +142,13 @@ pub fn World.toggle_trace(edit self, stain: Stain) {
   @trace.toggle(@winter, stain)
 
   // A close-up only has room for the bays that are nearest to its wall.
-  if @trace.is_on() { @close_up = none }
+  if @trace.is_on() { @look_at(none) }
 }
 
 pub fn World.traced(self) -> Stain? { @trace.stain(@winter) }
 
 pub fn World.point(edit self, pointer: Vec2) {
-  spec to = (old self).place_of(pointer)
+  spec to = (old @viewpoint).place_of(pointer)
   claim match old @grip {
     none => @grip is none and identical(@winter, old @winter)
     some(held) => hand.is_dragged(old @winter, @winter, held, to)
@@ -171,7 +161,7 @@ pub fn World.point(edit self, pointer: Vec2) {
   claim history.has_gone_on(old @changes, @changes, :picture)
 
   @pointer = pointer
-  place = @place_of(pointer)
+  place = @viewpoint.place_of(pointer)
   if edit @grip is some(grip) { grip.drag(edit @winter, edit @falling, place) }
   @changes.note(@winter.home, drag: :picture)
 }
@@ -192,7 +182,7 @@ pub fn World.leave(edit self) {
 pub fn World.hint(self) -> Text? {
   held = @grip?.target
   if held is not none and held != :thermostat { return none }
-  target = held else targets.at(@winter, @place_of(try @pointer))
+  target = held else targets.at(@winter, @viewpoint.place_of(try @pointer))
   if target is :stain(stain) and @traced() == stain { none } else { targets.hint(@winter, target) }
 }
 
@@ -322,10 +312,7 @@ pub fn World.step(edit self, seconds: F32) {
   while @playback.spend_minute() { @pass_minute() }
 
   if @grip is some(grip) { @owner.attend(grip.target, grip.at.x) }
-  if not @holds_view() {
-    @framing = @framing.toward(@wanted_view(), saturate(seconds * 5))
-  }
-
+  if not @holds_view() { @viewpoint.glide(@winter, seconds) }
   @show_raking(seconds)
   @owner.step(@winter, seconds)
   @falling.step(@winter, seconds)

@@ -5,6 +5,7 @@ import ./helpers/winters {
   with_stains_about_to_meet,
 }
 import ./helpers/worlds { drag, is_in_view, pass_seconds, paused_world, touch }
+import ./labels
 import ./rules/slope
 import ./rules/weather { minutes_per_day }
 import ./scene/plan
@@ -84,17 +85,20 @@ test "a pause stops the water and the snow, but not the homeowner" {
 
 test "a trace comes into view, and ends by itself" {
   var world = World()
-  world.close_up = :east
+  world.look_at(:east)
   world.toggle_trace(only_stain(world.winter, :west))
   pass_seconds(edit world, 14)
-  expect world.close_up is none and world.traced()?.side == :west and world.trace.strength == 1
+  expect world.viewpoint.close_up is none
+    and world.traced()?.side == :west
+    and world.trace.strength == 1
   pass_seconds(edit world, 2)
   expect world.traced() is none and world.trace.strength == 0
 }
 
 test "on a phone, a stain that's touched in a close-up brings its warm patch into view" {
   var world = World()
-  (world.aspect, world.close_up) = (1.18, :west)
+  world.set_aspect(1.18)
+  world.look_at(:west)
   pass_seconds(edit world, 2)
   touch(edit world, vec2(-3.2, 2.55))
   pass_seconds(edit world, 2)
@@ -112,7 +116,9 @@ test "a trace shows its stain and all of its warm patch, from any view and in an
   west_x = F32(bare) * 0.6 - 3.6
   for aspect in [F32(0.6), 1.18, 1.9, 3] {
     for close_up in [none, some(Side.west), some(Side.east)] {
-      var world = World { ..watching(season), aspect, close_up }
+      var world = watching(season)
+      world.set_aspect(aspect)
+      world.look_at(close_up)
       world.set_pace(:paused)
       pass_seconds(edit world, 2)
       world.toggle_trace(stain)
@@ -132,7 +138,7 @@ test "a touch anywhere across a stain traces its own side, in a close-up too" {
   world.set_pace(:fast)
   pass_seconds(edit world, 24)
   world.set_pace(:paused)
-  world.close_up = close_up
+  world.look_at(close_up)
   pass_seconds(edit world, 2)
   for side in Side.all {
     stain = only_stain(world.winter, side)
@@ -161,19 +167,19 @@ fn pond_of(world: World, side: Side) -> Vec2 {
 test "a close-up glides to a pond that's out of sight, but never during a drag" {
   set_time_limit(120s)
   var world = paused_world()
-  world.close_up = :west
+  world.look_at(:west)
   pass_seconds(edit world, 2)
   world.press(vec2(0.05, 0.9))
-  held = copy world.framing
+  held = copy world.viewpoint.framing
   world.winter = with_high_ponds()
   pass_seconds(edit world, 2)
-  expect world.framing == held and not is_in_view(world, pond_of(world, :west))
+  expect world.viewpoint.framing == held and not is_in_view(world, pond_of(world, :west))
 
   world.release()
   for _ in 0..120 {
-    before = world.in_picture(pond_of(world, :west))
+    before = world.viewpoint.in_picture(pond_of(world, :west))
     world.step(1.0 / 60.0)
-    expect (world.in_picture(pond_of(world, :west)) - before).length() < 0.02
+    expect (world.viewpoint.in_picture(pond_of(world, :west)) - before).length() < 0.02
   }
 
   expect is_in_view(world, pond_of(world, :west))
@@ -181,11 +187,11 @@ test "a close-up glides to a pond that's out of sight, but never during a drag" 
 
 test "a stain that's held in a close-up brings the whole house into view at once" {
   var world = paused_world()
-  world.close_up = :west
+  world.look_at(:west)
   pass_seconds(edit world, 2)
-  world.press(world.in_picture(vec2(-3.2, 2.55)))
+  world.press(world.viewpoint.in_picture(vec2(-3.2, 2.55)))
   pass_seconds(edit world, 2)
-  expect world.framing == camera.whole_house
+  expect world.viewpoint.framing == camera.whole_house
 }
 
 fn outlined(world: World) -> (Int, Int)? { warm_bays(try world.traced()) }
@@ -224,8 +230,8 @@ test "a dry ceiling has nothing to trace" {
 test "a swipe from the open air snaps the icicles that it crosses, and does nothing else" {
   var world = paused_world()
   (before, tally) = (copy world.winter.roof(:west).account.places, world.winter.tally())
-  world.press(world.in_picture(vec2(-5.1, 2.65)))
-  world.point(world.in_picture(vec2(-3.78, 2.65)))
+  world.press(world.viewpoint.in_picture(vec2(-5.1, 2.65)))
+  world.point(world.viewpoint.in_picture(vec2(-3.78, 2.65)))
   after = copy world.winter.roof(:west).account.places
   hanging = before[slope.patch_count..slope.heap].sum(held => held.ice)
   expect hanging > 0 and after[slope.heap].ice == before[slope.heap].ice + hanging
@@ -235,7 +241,7 @@ test "a swipe from the open air snaps the icicles that it crosses, and does noth
   for (x, y) in [
     (F32(-2.1), F32(3.2)), (0, 5.8), (-2.9, 4), (-0.32, 1.62), (-0.32, 1), (-3.2, 2.55),
   ] {
-    world.point(world.in_picture(vec2(x, y)))
+    world.point(world.viewpoint.in_picture(vec2(x, y)))
   }
 
   expect world.winter.home == House {} and world.traced() is none
@@ -267,7 +273,7 @@ fn make(edit world: World, move: Move) {
     :point(x, y) => world.point(vec2(F32(x), F32(y)) / 100)
     :release => world.release()
     :leave => world.leave()
-    :look(close_up) => world.close_up = close_up
+    :look(close_up) => world.look_at(close_up)
     :run(pace, frames) => {
       world.set_pace(pace)
       for _ in 0..frames { world.step(0.25) }
@@ -287,7 +293,7 @@ test "any moves of the pointer can be undone, and leave the ledger whole with a 
 ) {
   set_time_limit(240s)
   var world = World()
-  world.aspect = if is_tall { 0.8 } else { 2.2 }
+  world.set_aspect(if is_tall { 0.8 } else { 2.2 })
   for move in moves {
     (minute, before) = (world.winter.minute, world.winter.tally())
     owed = amounts_of(world.winter.bill())

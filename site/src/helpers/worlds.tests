@@ -14,14 +14,14 @@ pub fn pass_seconds(edit world: World, seconds: Int) {
 
 // Presses at the first of these places, drags through the rest and lets go.
 pub fn drag(edit world: World, places: [Vec2]) {
-  world.press(world.in_picture(places[0]))
-  for place in places[1..] { world.point(world.in_picture(place)) }
+  world.press(world.viewpoint.in_picture(places[0]))
+  for place in places[1..] { world.point(world.viewpoint.in_picture(place)) }
   world.release()
 }
 
 pub fn touch(edit world: World, place: Vec2) { drag(edit world, [place]) }
 
 pub fn is_in_view(world: World, place: Vec2) -> Bool {
-  at = world.in_picture(place)
+  at = world.viewpoint.in_picture(place)
   0 <= at.x <= 1 and 0 <= at.y <= 1
 }

@@ -31,7 +31,7 @@ pub view Scenery() {
     if session.aim is some(aim) {
       <div class="aim" style.left="{aim.x * 100}%" style.top="{aim.y * 100}%"></div>
     }
-    if session.shown.close_up is some(side) { <Measurements side={side}/> }
+    if session.shown.viewpoint.close_up is some(side) { <Measurements side={side}/> }
     <Viewpoints/>
     if @hint is some(hint) and session.shown.pointer is some(pointer) {
       <p class="hint" style.--x="{pointer.x * 100}cqw" style.--y="{pointer.y * 100}cqh">{hint}</p>
@@ -44,7 +44,7 @@ pub view Scenery() {
 
 view Measurements(side: Side) {
   for label in labels.at_eave(session.shown.winter, side) {
-    at = session.shown.in_picture(label.at)
+    at = session.shown.viewpoint.in_picture(label.at)
     <div
       class="pin"
       class.raised={label.is_raised}
@@ -58,7 +58,7 @@ view Measurements(side: Side) {
 }
 
 view Viewpoints() {
-  live close_up = session.shown.close_up
+  live close_up = session.shown.viewpoint.close_up
 
   <div class="viewpoints segmented" role="group" aria-label="View">
     <button aria-pressed={@close_up == :west} on.click={session.look_at(:west)}>
