@@ -1,9 +1,9 @@
 // Undo, against a plain model that only sees the house before and after each whole deed.
 import shading { Vec2, vec2 }
-import ./helpers/figures { amounts_of }
-import ./helpers/worlds { drag, touch }
-import ./rules/house { Bay, House, Thermostat, Vent }
-import ./world { World }
+import ../helpers/figures { amounts_of }
+import ../helpers/worlds { drag, touch }
+import ../rules/house { Bay, House, Thermostat, Vent }
+import ../world { World }
 
 fn in_bay(bay: Bay) -> Vec2 { vec2(F32(bay) * 0.6 - 3.3, 3) }
 
