@@ -48,20 +48,8 @@ pub type World {
   claim every method except [replay, start_over, begin_try, step, pass_minute, skip_to_weeks_end] {
     winter.is_same_minute(old @winter, @winter)
   }
-  // The house only changes by a touch, by one of these chores, by Undo or by starting over.
-  claim every method except [
-    press,
-    point,
-    insulate,
-    strip,
-    toggle,
-    set_thermostat,
-    slide_thermostat,
-    undo,
-    start_over,
-    begin_try,
-  ] { @winter.home == old @winter.home }
-  // Nothing else adds a change or drops one, and time doesn't break up a drag.
+  // Only a touch, a chore, Undo or a new try changes the house or its history. So the house never
+  // changes by itself, and time doesn't break up a drag.
   claim every method except [
     press,
     point,
@@ -74,7 +62,9 @@ pub type World {
     replay,
     start_over,
     begin_try,
-  ] { @changes == old @changes }
+  ] {
+    @winter.home == old @winter.home and @changes == old @changes
+  }
   // Only the pointer changes what she holds, so nothing else lets the chisel strike a patch again.
   claim every method except [press, point, release, leave] { identical(@grip, old @grip) }
   // The view never moves during a drag. Only a stain that's held doesn't count as one.

@@ -3,6 +3,7 @@ part of world
 
 // Goes back to Monday, as it would have been if the house had always been as it is now.
 pub fn World.replay(edit self) {
+  claim @winter.home == old @winter.home
   claim identical(@winter, Winter(old @winter.home)) and not @changes.can_undo()
   claim tries.has_ended(old @tried, @tried, old @winter.days)
 
