@@ -1,0 +1,32 @@
+// Measures the words that the page lays over the picture. Their sizes depend on the window, the
+// font and what they say, so only the page knows them.
+import page
+import shading { Vec2, vec2 }
+import ./labels { Label }
+import ./scene/camera { Area, Overlay }
+
+pub fn overlay(pinned: [Label]) -> Overlay? {
+  whole = try page.rect(".picture")
+  var label_sizes = Map<Text, Vec2>()
+  for label in pinned {
+    pin = area_of(".pin[data-name={label.name}]", whole) else continue
+    label_sizes[label.name] = vec2(pin.right - pin.left, pin.bottom - pin.top)
+  }
+
+  Overlay {
+    notes: [try area_of(".notice", whole), try area_of(".ledger", whole)],
+    floor: (try area_of(".viewpoints", whole)).top,
+    label_sizes,
+  }
+}
+
+fn area_of(selector: Str, whole: page.Rect) -> Area? {
+  box = try page.rect(selector)
+  (width, height) = (max(whole.width, 1.0), max(whole.height, 1.0))
+  Area {
+    left: F32((box.x - whole.x) / width),
+    top: F32((box.y - whole.y) / height),
+    right: F32((box.x + box.width - whole.x) / width),
+    bottom: F32((box.y + box.height - whole.y) / height),
+  }
+}
