@@ -1,6 +1,7 @@
 import ./helpers/cuts { Cuts, after_cuts, over_the_overlap }
 import ./helpers/winters { chip_bare, pass_hours }
 import ./rules/house { House }
+import ./rules/slope { millimeter }
 
 test "the dam's label points at the ice that's left, once its lower half is chipped off" {
   var season = Winter(House {})
@@ -45,8 +46,8 @@ test "the labels for a dam and a pond each point at the thing that they measure"
       ice = profile.layers_on(half, patch).ice
       height = label.at.y - plan.roof_y(label.at.x)
       expect side == half.side
-      if label.name == "dam" { expect 0 < height < ice and ice >= half.dam_height() / 2 }
-      if label.name == "pond" {
+      if label.subject is :dam { expect 0 < height < ice and ice >= half.dam_height() / 2 }
+      if label.subject is :pond {
         expect height > ice and label.is_alarming == (over_the_overlap(half, patch) > 0)
         expect label.text.ends_with(
           if half.account.is_cracked[patch] { "2.5 cm" } else { "7.5 cm" }

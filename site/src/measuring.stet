@@ -1,23 +1,26 @@
 // Measures the words that the page lays over the picture. Their sizes depend on the window, the
 // font and what they say, so only the page knows them.
 import page
-import shading { Vec2, vec2 }
+import shading { vec2 }
 import ./labels { Label }
-import ./scene/camera { Area, Overlay }
+import ./scene/camera { Area, Obstacles }
+import ./viewpoint { Overlay }
 
 pub fn overlay(pinned: [Label]) -> Overlay? {
   whole = try page.rect(".picture")
-  var label_sizes = Map<Text, Vec2>()
+  var label_sizes: labels.Sizes = Map()
   for label in pinned {
-    pin = area_of(".pin[data-name={label.name}]", whole) else continue
-    label_sizes[label.name] = vec2(pin.right - pin.left, pin.bottom - pin.top)
+    pin = area_of(".pin[data-subject={label.subject.name}]", whole) else continue
+    label_sizes[label.subject] = vec2(pin.right - pin.left, pin.bottom - pin.top)
   }
 
-  Overlay {
-    notes: [try area_of(".notice", whole), try area_of(".ledger", whole)],
+  obstacles = Obstacles {
+    story: try area_of(".notice", whole),
+    ledger: try area_of(".ledger", whole),
     floor: (try area_of(".viewpoints", whole)).top,
-    label_sizes,
   }
+
+  Overlay { obstacles, label_sizes }
 }
 
 fn area_of(selector: Str, whole: page.Rect) -> Area? {

@@ -4,10 +4,11 @@ import ./rules/heat
 import ./rules/house { House }
 import ./rules/laws
 import ./rules/roof { Roof }
-import ./rules/slope { millimeter }
+import ./rules/slope
 import ./rules/stains { Percents, Stain }
 import ./rules/weather { Weather, minutes_per_day }
 import ./rules/winter { Winter }
+import ./scene/ponds
 import ./world { World }
 
 // A side's snow is melting if it makes this many milligrams of water a minute.
@@ -133,7 +134,7 @@ fn advice(season: Winter) -> Remark {
   } else if is_top_melting {
     :sunlit
   } else if season.roofs.any(
-    half => is_melting(half, sky) and half.deepest_pond() > 20 * millimeter
+    half => is_melting(half, sky) and half.deepest_pond() > ponds.told_above
   ) {
     :ponding
   } else if season.roofs.any(half => is_melting(half, sky)) {

@@ -3,6 +3,7 @@ import ./helpers/leaks { Leaks, stains_left_by }
 import ./helpers/winters { only_stain, pass_hours, warm_bays, with_a_bare_middle }
 import ./helpers/worlds { drag, pass_seconds, touch }
 import ./rules/roof { Side }
+import ./rules/slope { millimeter }
 
 test "the story follows her from the puzzle to a cold roof" {
   var shown = World()

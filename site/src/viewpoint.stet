@@ -3,7 +3,10 @@ import shading { Camera2d, Vec2, saturate }
 import ./labels
 import ./rules/roof { Side }
 import ./rules/winter { Winter }
-import ./scene/camera { Framing, Overlay }
+import ./scene/camera { Framing, Obstacles }
+
+// What the page lays over the picture, as it was last drawn.
+pub data Overlay { obstacles: Obstacles = Obstacles {}, label_sizes: labels.Sizes = Map() }
 
 pub type Viewpoint {
   pub close_up: Side? = none,
@@ -31,5 +34,6 @@ pub fn Viewpoint.glide(edit self, season: Winter, seconds: F32) {
 
 fn Viewpoint.wanted(self, season: Winter) -> Framing {
   side = @close_up else return camera.whole_house
-  camera.close_up(side, labels.sights(season, side, @overlay.label_sizes), @overlay, @aspect)
+  sights = labels.sights(season, side, @overlay.label_sizes)
+  camera.close_up(side, sights, @overlay.obstacles, @aspect)
 }

@@ -12,13 +12,12 @@ import ./rules/stains { Stain }
 import ./rules/tries { Tries }
 import ./rules/weather { minutes_per_week }
 import ./rules/winter { Winter }
-import ./scene/camera { Overlay }
 import ./scene/debris { Debris }
 import ./scene/profile { Unswept }
 import ./scene/sweep { Sweep }
 import ./targets
 import ./trace { Trace }
-import ./viewpoint { Viewpoint }
+import ./viewpoint { Overlay, Viewpoint }
 
 part world/chores, world/raking, world/replaying, world/time
 part world/touching, world/tracing, world/viewing

@@ -48,7 +48,7 @@ view Measurements(side: Side) {
     <div
       class="pin"
       class.raised={label.is_raised}
-      data-name={label.name}
+      data-subject={label.subject.name}
       style.--x="{at.x * 100}cqw"
       style.top="{at.y * 100}%"
     >

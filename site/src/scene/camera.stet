@@ -11,9 +11,9 @@ pub const whole_house = Framing { center: vec2(0, 2.95), size: vec2(10.6, 6.7) }
 // A part of the picture, which runs from (0, 0) at its top left to (1, 1).
 pub data Area { left: F32, top: F32, right: F32, bottom: F32 }
 
-// What the page lays over the picture, as it was last drawn. The notes are in the top corners, or
-// else outside it, and the view's buttons are below `floor`. Each label's size includes its stem.
-pub data Overlay { notes: List<Area> = [], floor: F32 = 1, label_sizes: Map<Text, Vec2> = Map() }
+// What a close-up has to keep clear of. The story is in the picture's top left corner and the
+// ledger in its top right, or else they're outside it. The view's buttons are below `floor`.
+pub data Obstacles { story: Area? = none, ledger: Area? = none, floor: F32 = 1 }
 
 // A place that a close-up has to show, and the size in the picture of any label that stands on it.
 pub data Sight { at: Vec2, size: Vec2 = vec2(0, 0) }
@@ -23,25 +23,25 @@ const margin: F32 = 0.01
 
 // The nearest view of an eave that shows all of these sights. It only widens if moving isn't
 // enough.
-pub fn close_up(side: Side, sights: [Sight], overlay: Overlay, aspect: F32) -> Framing {
+pub fn close_up(side: Side, sights: [Sight], obstacles: Obstacles, aspect: F32) -> Framing {
   for percent in 100..300 by 2 {
     usual = Framing {
       center: plan.on_side(side, 3.5, 2.76),
       size: vec2(3.7, 3.15) * (F32(percent) / 100),
     }
 
-    if usual.moved_to_show(sights, overlay, aspect) is some(moved) { return moved }
+    if usual.moved_to_show(sights, obstacles, aspect) is some(moved) { return moved }
   }
 
   whole_house
 }
 
-fn Framing.moved_to_show(self, sights: [Sight], overlay: Overlay, aspect: F32) -> Framing? {
+fn Framing.moved_to_show(self, sights: [Sight], obstacles: Obstacles, aspect: F32) -> Framing? {
   seen = @camera(aspect)
   var down = Leeway {}, right = Leeway {}
   for sight in sights {
     foot = in_picture(seen, sight.at)
-    down.keep_within(foot.y, sight.size.y, overlay.floor)
+    down.keep_within(foot.y, sight.size.y, obstacles.floor)
   }
 
   lowered = try down.smallest()
@@ -49,17 +49,21 @@ fn Framing.moved_to_show(self, sights: [Sight], overlay: Overlay, aspect: F32) -
     // A label slides along its stem at the picture's edge, but has to stand clear of a note.
     foot = in_picture(seen, sight.at) + vec2(0, lowered)
     right.keep_within(foot.x, 0, 1)
-    for note in overlay.notes {
-      if foot.y < note.top or foot.y - sight.size.y > note.bottom + margin { continue }
-      if note.left + note.right < 1 {
-        right.keep_within(foot.x - sight.size.x / 2, note.right, 1)
-      } else {
-        right.keep_within(foot.x + sight.size.x / 2, 0, note.left)
-      }
+    if obstacles.story is some(story) and story.is_level_with(foot, sight.size) {
+      right.keep_within(foot.x - sight.size.x / 2, story.right, 1)
+    }
+
+    if obstacles.ledger is some(ledger) and ledger.is_level_with(foot, sight.size) {
+      right.keep_within(foot.x + sight.size.x / 2, 0, ledger.left)
     }
   }
 
   Framing { ..self, center: @center - vec2(try right.smallest(), lowered) * seen.size }
+}
+
+// Whether a label that stands at `foot` could run into this, if it were moved sideways.
+fn Area.is_level_with(self, foot: Vec2, size: Vec2) -> Bool {
+  foot.y >= @top and foot.y - size.y <= @bottom + margin
 }
 
 // How far all that's seen may be shifted, along one of the picture's sides.

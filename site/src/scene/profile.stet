@@ -3,9 +3,10 @@ import shading { floor, mix, saturate, sqrt }
 import ../rules/heat
 import ../rules/parcel { Mass }
 import ../rules/roof { Roof, Side }
-import ../rules/slope { Patch, millimeter, patch_count }
+import ../rules/slope { Patch, patch_count }
 import ../rules/winter { Winter }
 import ./plan { eave_x, patch_width }
+import ./ponds
 
 const sample_count = 2 * patch_count
 type Index = Int where 0 <= it < sample_count
@@ -77,9 +78,8 @@ pub fn layers_on(half: Roof, patch: Patch) -> Layers {
   }
 }
 
-// A running film is too thin to count as a pond.
 fn pond_level(half: Roof, patch: Patch) -> F32 {
-  if half.account.pond_depth(patch) < 3 * millimeter { return 0 }
+  if half.account.pond_depth(patch) < ponds.drawn_from { return 0 }
   cover = half.account.places[patch]
   plan.roof_y(patch_x(half.side, patch)) + heat.depth(cover.ice + cover.water)
 }

@@ -2,6 +2,7 @@ import shading { vec2 }
 import ../helpers/winters { bare_in_the_middle }
 import ../helpers/worlds { is_in_view, pass_seconds, paused_world }
 import ../labels
+import ../scene/camera
 
 fn with_high_ponds() -> Winter {
   var season = Winter(bare_in_the_middle)
@@ -10,7 +11,7 @@ fn with_high_ponds() -> Winter {
 }
 
 fn pond_of(world: World, side: Side) -> Vec2 {
-  labels.at_eave(world.winter, side).first_where(label => label.name == "pond")?.at
+  labels.at_eave(world.winter, side).first_where(label => label.subject is :pond)?.at
     else panic("there's a pond")
 }
 
