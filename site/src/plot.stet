@@ -1,5 +1,5 @@
 // Where the comparison's lines go. Places are in percents of the chart, from its top left.
-import ./rules/tries { Try }
+import ./rules/tries { Entry }
 import ./rules/winter { Day, recorded_days }
 
 pub table Unit | label: Str | axis: Str {
@@ -20,8 +20,8 @@ pub data Axis { unit: Unit, step: Int, top: Int }
 const most_steps = 5
 
 // It fits her own tries, since doing nothing would squash them. Until one has a day, it fits that.
-pub fn Axis.new(compared: [Try], unit: Unit) -> Axis {
-  own = compared.filter(tried => tried.number > 0 and not tried.days.is_empty())
+pub fn Axis.new(compared: [Entry], unit: Unit) -> Axis {
+  own = compared.filter(tried => tried.which is not :doing_nothing and not tried.days.is_empty())
   fitted = if own.is_empty() { compared } else { own[..] }
   values = fitted.flat_map(tried => tried.days.map(ended => value_of(ended, unit)))
   highest = (values.max() else 0.0).ceil().to_int() else panic("the figures are whole numbers")
@@ -46,7 +46,7 @@ pub fn across(day: Int) -> F64 { 100.0 * F64(day - 1) / F64(recorded_days - 1) }
 // far across it leaves through the top. It never comes back, since no bill or leak goes down.
 pub data Course { points: List<(F64, F64)>, exit: F64? = none }
 
-pub fn Axis.course(self, tried: Try) -> Course {
+pub fn Axis.course(self, tried: Entry) -> Course {
   var points = List<(F64, F64)>()
   for index, ended in tried.days {
     (x, y) = (across(index + 1), @down(value_of(ended, @unit)))

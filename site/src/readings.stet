@@ -1,6 +1,7 @@
 // The world's numbers, put into words.
 import ./rules/bill { Cents }
 import ./rules/parcel { Mass }
+import ./rules/tries { Which }
 import ./rules/weather { minutes_per_day }
 
 const day_names: [Str; 7] = [
@@ -34,7 +35,10 @@ pub fn watts(power: F32) -> Text { "{(power / 10).round().to_int_clamped(0, 9999
 
 pub fn centimeters(meters: F32) -> Text { "{(meters * 100).to_fixed(1)} cm" }
 
-pub fn try_name(number: Int, current: Int) -> Text {
-  if number == 0 { return "Doing nothing" }
-  if number == current { "Try {number} (current)" } else { "Try {number}" }
+pub fn try_name(which: Which) -> Text {
+  match which {
+    :doing_nothing => "Doing nothing"
+    :kept(number) => "Try {number}"
+    :current(number) => "Try {number} (current)"
+  }
 }

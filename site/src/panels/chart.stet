@@ -1,7 +1,7 @@
 // The comparison's chart, which has a line for each try.
 import ../plot { Axis, Course, Unit }
 import ../readings
-import ../rules/tries { Try }
+import ../rules/tries { Entry, Which }
 
 // Each line has its own dashes and its own mark, as well as its color.
 table Pen   | color: Literal | dashes: Literal | mark: Literal {
@@ -15,11 +15,14 @@ table Pen   | color: Literal | dashes: Literal | mark: Literal {
 }
 
 // Six of her tries are shown at most, so each can keep one pen for as long as it's kept.
-fn pen_for(number: Int) -> Pen {
-  if number == 0 { :untouched } else { Pen.all[1 + (number - 1) % 6] }
+fn pen_for(which: Which) -> Pen {
+  match which {
+    :doing_nothing => :untouched
+    :kept(number) | :current(number) => Pen.all[1 + (number - 1) % 6]
+  }
 }
 
-pub view Chart(compared: List<Try>, current: Int, unit: Unit, day: Int) {
+pub view Chart(compared: List<Entry>, unit: Unit, day: Int) {
   live axis = Axis(compared, unit)
 
   <figure class="chart">
@@ -38,20 +41,20 @@ pub view Chart(compared: List<Try>, current: Int, unit: Unit, day: Int) {
         }
         <text class="along" x="50%" y="100%" dy="32">"Day"</text>
         <line class="picked" x1="{plot.across(day)}%" x2="{plot.across(day)}%" y1="0" y2="100%"/>
-        for tried in compared key tried.number {
-          <Curve course={@axis.course(tried)} pen={pen_for(tried.number)}/>
+        for tried in compared {
+          <Curve course={@axis.course(tried)} pen={pen_for(tried.which)}/>
         }
       </svg>
     </div>
     <ul class="legend">
-      for tried in compared key tried.number {
-        pen = pen_for(tried.number)
+      for tried in compared {
+        pen = pen_for(tried.which)
         <li>
           <svg class="sample" stroke={pen.color} aria-hidden="true">
             <line x1="0" x2="100%" y1="50%" y2="50%" stroke-dasharray={pen.dashes}/>
             <svg x="50%" y="50%"><path d={pen.mark}/></svg>
           </svg>
-          {readings.try_name(tried.number, current)}
+          {readings.try_name(tried.which)}
         </li>
       }
     </ul>

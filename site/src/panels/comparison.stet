@@ -4,13 +4,13 @@ import extra/data_table
 import ../plot { Unit }
 import ../readings
 import ../rules/bill { Line }
-import ../rules/tries { Standing, Try }
+import ../rules/tries { Entry, Standing }
 import ../rules/winter { DayNumber, recorded_days }
 import ./chart { Chart }
 
 // It's a separate download, so that the table's code doesn't hold up the page.
-pub lazy view Comparison(compared: List<Try>, current: Int, edit day: DayNumber, edit unit: Unit) {
-  <Chart compared={compared} current={current} unit={@unit} day={@day}/>
+pub lazy view Comparison(compared: List<Entry>, edit day: DayNumber, edit unit: Unit) {
+  <Chart compared={compared} unit={@unit} day={@day}/>
   <div class="choices">
     <div class="segmented" role="group" aria-label="Chart">
       for choice in Unit.all {
@@ -22,7 +22,7 @@ pub lazy view Comparison(compared: List<Try>, current: Int, edit day: DayNumber,
       <input type="range" aria-label="Day" min="1" max={recorded_days} value={edit @day}/>
     </label>
   </div>
-  <Standings standings={tries.standings(compared, @day)} current={current} day={@day}/>
+  <Standings standings={tries.standings(compared, @day)} day={@day}/>
 }
 
 // `figures` has the text under each column after the first, unless the try didn't get that far.
@@ -32,9 +32,9 @@ Row is fields.Fields
 const headings: List<Str> =
   ["Layers", "Open vents", "Thermostat", "Leaked"] + Line.all.map(line => line.label) + ["Total"]
 
-fn row_of(standing: Standing, current: Int) -> Row {
+fn row_of(standing: Standing) -> Row {
   Row {
-    name: readings.try_name(standing.number, current),
+    name: readings.try_name(standing.which),
     is_cheapest: standing.is_cheapest,
     figures: standing.figures.map(figures_of) else [],
   }
@@ -53,14 +53,10 @@ fn figures_of(ended: winter.Day) -> List<Text> {
   figures
 }
 
-view Standings(standings: List<Standing>, current: Int, day: DayNumber) {
+view Standings(standings: List<Standing>, day: DayNumber) {
   live columns = [data_table.column("name", "Try", sortable: false)]
     + headings.map(heading => data_table.column(heading, heading, numeric: true, has_data: false))
-  live table = data_table.table(
-    standings.map(standing => row_of(standing, current)),
-    row => row.name,
-    @columns,
-  )
+  live table = data_table.table(standings.map(row_of), row => row.name, @columns)
 
   <data_table.Table
     table={@table}

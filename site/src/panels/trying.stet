@@ -1,13 +1,12 @@
 // The buttons that make it quick to try a remedy, and to compare the tries.
 import widgets/dialog
 import ../plot { Unit }
-import ../rules/house { House }
-import ../rules/weather { minutes_per_day }
-import ../rules/winter { Day, DayNumber, Winter }
+import ../rules/tries
+import ../rules/winter { Day, DayNumber }
 import ../session
 import ./comparison { Comparison }
 
-// These are the days of the house as it was found, if she never touches it.
+// These are the days of doing nothing, once they've been worked out.
 var untouched: List<Day>? = none
 
 // That takes over a second, so it waits until she first compares, and lets the page in between
@@ -16,13 +15,7 @@ action do_nothing() {
   skip if running
 
   _ = await Window.next_frame()
-  var season = Winter(House {})
-  for day in 1..=winter.recorded_days {
-    await sleep(1ms)
-    winter.run_until(edit season, day * minutes_per_day)
-  }
-
-  @untouched = season.days
+  @untouched = await tries.doing_nothing(() => await sleep(1ms))
 }
 
 pub view Trying() {
@@ -57,7 +50,6 @@ pub view Trying() {
       if @untouched is some(days) {
         <Comparison
           compared={session.shown.tried.compared(days, session.shown.winter.days)}
-          current={session.shown.tried.current}
           day={edit @day}
           unit={edit @unit}
         />

@@ -1,6 +1,8 @@
 // The tries that she has made, and how they compare.
 import ./bill { Cents }
-import ./winter { Day, DayNumber }
+import ./house { House }
+import ./weather { minutes_per_day }
+import ./winter { Day, DayNumber, Winter }
 
 const most_kept = 5
 
@@ -33,18 +35,37 @@ pub fn Tries.end(edit self, days: [Day]) {
   @current += 1
 }
 
-// "Doing nothing" stands beside her tries as number 0.
-pub fn Tries.compared(self, untouched: [Day], so_far: [Day]) -> List<Try> {
-  [Try { number: 0, days: untouched }] + @kept + [Try { number: @current, days: so_far }]
+// ## Comparing them
+
+// The days of the house as it was found, if she never touches it. They take over a second to work
+// out, so `before_each_day` gives the caller a chance to do other things.
+pub fn doing_nothing(before_each_day: fn()) -> List<Day> {
+  var season = Winter(House {})
+  for day in 1..=winter.recorded_days {
+    before_each_day()
+    winter.run_until(edit season, day * minutes_per_day)
+  }
+
+  season.days
 }
 
-// How a try stood at the end of a day. It has no figures unless it got that far.
-pub data Standing { number: Int, figures: Day?, is_cheapest: Bool }
+// The comparison has an entry for doing nothing, and one for each of her tries.
+pub type Which = doing_nothing | kept(number: Int) | current(number: Int)
+pub data Entry { key which: Which, days: List<Day> }
 
-pub fn standings(compared: [Try], day: DayNumber) -> List<Standing> {
+pub fn Tries.compared(self, untouched: [Day], so_far: [Day]) -> List<Entry> {
+  [Entry { which: :doing_nothing, days: untouched }]
+    + @kept.map(tried => Entry { which: :kept(tried.number), days: tried.days })
+    + [Entry { which: :current(@current), days: so_far }]
+}
+
+// How an entry stood at the end of a day. It has no figures unless it got that far.
+pub data Standing { which: Which, figures: Day?, is_cheapest: Bool }
+
+pub fn standings(compared: [Entry], day: DayNumber) -> List<Standing> {
   claim result.size == compared.size
   claim every index, tried in compared {
-    result[index].number == tried.number
+    result[index].which == tried.which
       and if tried.days.size < day {
         result[index].figures is none and not result[index].is_cheapest
       } else {
@@ -58,12 +79,12 @@ pub fn standings(compared: [Try], day: DayNumber) -> List<Standing> {
 
   lowest = compared.filter_map(tried => tried.total_on(day)).min()
   compared.map(tried => Standing {
-    number: tried.number,
+    which: tried.which,
     figures: tried.days.get(day - 1),
     is_cheapest: lowest is not none and tried.total_on(day) == lowest,
   })
 }
 
-fn Try.total_on(self, day: DayNumber) -> Cents? {
+fn Entry.total_on(self, day: DayNumber) -> Cents? {
   @days.get(day - 1).map(ended => ended.bill.total())
 }

@@ -1,13 +1,4 @@
 import ./bill { Bill }
-import ./house { House }
-import ./weather { minutes_per_day }
-import ./winter { Winter }
-
-pub fn doing_nothing() -> List<Day> {
-  var season = Winter(House {})
-  winter.run_until(edit season, 21 * minutes_per_day)
-  season.days
-}
 
 test "a day is recorded at each of the first 21 midnights, as things then stood" {
   var season = Winter(House {})
@@ -23,7 +14,7 @@ test "a day is recorded at each of the first 21 midnights, as things then stood"
 }
 
 test "doing nothing has all 21 days" {
-  days = doing_nothing()
+  days = doing_nothing(() => {})
   expect days.size == 21 and days.all(day => day.home == House {})
   expect (days[6].bill.total(), days[20].bill.total()) == (25_608, 145_723)
 }
@@ -47,7 +38,7 @@ test "the latest five tries that reached a midnight are kept, and no number is s
 }
 
 fn marks(totals: [List<u8>], day: DayNumber) -> List<Bool> {
-  compared = totals.map(daily => Try { number: 1, days: costing(daily) })
+  compared = totals.map(daily => Entry { which: :kept(1), days: costing(daily) })
   standings(compared, day).map(standing => standing.is_cheapest)
 }
 

@@ -27,11 +27,11 @@ test "a replay or a fresh start keeps its try only once that has reached a midni
   }
 }
 
-// Each row's number, its total if it has one, and whether that's the cheapest.
-fn totals_on(world: World, day: winter.DayNumber) -> List<(Int, Int?, Bool)> {
-  compared = world.tried.compared(tries.doing_nothing(), world.winter.days)
+// Which try each row is, its total if it has one, and whether that's the cheapest.
+fn totals_on(world: World, day: winter.DayNumber) -> List<(tries.Which, Int?, Bool)> {
+  compared = world.tried.compared(tries.doing_nothing(() => {}), world.winter.days)
   tries.standings(compared, day)
-    .map(row => (row.number, row.figures.map(ended => ended.bill.total()), row.is_cheapest))
+    .map(row => (row.which, row.figures.map(ended => ended.bill.total()), row.is_cheapest))
 }
 
 // She rakes the lowest two meters of both sides at 08:00 each day, until day 21 ends.
@@ -53,8 +53,10 @@ test "raking every day is cheapest for a week, and a layer of insulation for thr
   world.insulate()
   world.replay()
   for _ in 0..3 { world.skip_to_weeks_end() }
-  expect totals_on(world, 7) == [(0, 25_608, false), (1, 7522, true), (2, 10_266, false)]
-  expect totals_on(world, 21) == [(0, 145_723, false), (1, 17_281, false), (2, 11_666, true)]
+  expect totals_on(world, 7)
+    == [(:doing_nothing, 25_608, false), (:kept(1), 7522, true), (:current(2), 10_266, false)]
+  expect totals_on(world, 21)
+    == [(:doing_nothing, 145_723, false), (:kept(1), 17_281, false), (:current(2), 11_666, true)]
 
   (raked, insulated) = (world.tried.kept[0].days[20], world.winter.days[20])
   expect raked.home.insulation.sum() == 9 and raked.bill.insulation == 0
