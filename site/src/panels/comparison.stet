@@ -5,7 +5,7 @@ import ../plot { Unit }
 import ../readings
 import ../rules/bill { Line }
 import ../rules/tries { Entry, Standing }
-import ../rules/winter { DayNumber, recorded_days }
+import ../rules/winter { Day, DayNumber, recorded_days }
 import ./chart { Chart }
 
 // It's a separate download, so that the table's code doesn't hold up the page.
@@ -25,37 +25,52 @@ pub lazy view Comparison(compared: List<Entry>, edit day: DayNumber, edit unit: 
   <Standings standings={tries.standings(compared, @day)} day={@day}/>
 }
 
-// `figures` has the text under each column after the first, unless the try didn't get that far.
-data Row { name: Text, is_cheapest: Bool, figures: List<Text> }
-Row is fields.Fields
+// After the try's name, the table has a column for each of these.
+type Figure = layers | open_vents | thermostat | leaked | line(Line) | total
 
-const headings: List<Str> =
-  ["Layers", "Open vents", "Thermostat", "Leaked"] + Line.all.map(line => line.label) + ["Total"]
+const figures: List<Figure> = [Figure.layers, :open_vents, :thermostat, :leaked]
+  + Line.all.map(line => Figure.line(line))
+  + [Figure.total]
+
+fn Figure.heading(self) -> Str {
+  match self {
+    :layers => "Layers"
+    :open_vents => "Open vents"
+    :thermostat => "Thermostat"
+    :leaked => "Leaked"
+    :line(line) => line.label
+    :total => "Total"
+  }
+}
+
+fn Figure.reading(self, ended: Day) -> Text {
+  match self {
+    :layers => "{ended.home.insulation.sum()}"
+    :open_vents => "{ended.home.is_open.count(is_open => is_open)}"
+    :thermostat => "{ended.home.thermostat} °C"
+    :leaked => readings.liters(ended.leaked)
+    :line(line) => readings.dollars(ended.bill.amount(line))
+    :total => readings.dollars(ended.bill.total())
+  }
+}
+
+// `cells` has a reading for each of the figures, unless the try didn't get that far.
+data Row { name: Text, is_cheapest: Bool, cells: List<Text> }
+Row is fields.Fields
 
 fn row_of(standing: Standing) -> Row {
   Row {
     name: readings.try_name(standing.which),
     is_cheapest: standing.is_cheapest,
-    figures: standing.figures.map(figures_of) else [],
+    cells: standing.figures.map(ended => figures.map(figure => figure.reading(ended))) else [],
   }
-}
-
-fn figures_of(ended: winter.Day) -> List<Text> {
-  var figures: List<Text> = [
-    "{ended.home.insulation.sum()}",
-    "{ended.home.is_open.count(is_open => is_open)}",
-    "{ended.home.thermostat} °C",
-    readings.liters(ended.leaked),
-  ]
-
-  for line in Line.all { figures.push(readings.dollars(ended.bill.amount(line))) }
-  figures.push(readings.dollars(ended.bill.total()))
-  figures
 }
 
 view Standings(standings: List<Standing>, day: DayNumber) {
   live columns = [data_table.column("name", "Try", sortable: false)]
-    + headings.map(heading => data_table.column(heading, heading, numeric: true, has_data: false))
+    + figures
+      .map(figure => figure.heading())
+      .map(heading => data_table.column(heading, heading, numeric: true, has_data: false))
   live table = data_table.table(standings.map(row_of), row => row.name, @columns)
 
   <data_table.Table
@@ -64,10 +79,10 @@ view Standings(standings: List<Standing>, day: DayNumber) {
     class="standings pin-first"
   >
     view row(index, row) {
-      if row.record.figures.is_empty() {
+      if row.record.cells.is_empty() {
         <tr>
           <td>{row.record.name}</td>
-          <td class="muted" colspan={headings.size}>"Hasn't reached the end of day {day}"</td>
+          <td class="muted" colspan={figures.size}>"Hasn't reached the end of day {day}"</td>
         </tr>
       } else {
         <data_table.TableRow table={@table} index={index} row={row} cell={Cell}/>
@@ -77,8 +92,8 @@ view Standings(standings: List<Standing>, day: DayNumber) {
 }
 
 view Cell(row: Row, field: Text) {
-  if headings.find(field) is some(index) {
-    {row.figures[index]}
+  if figures.find_where(figure => figure.heading() == field) is some(index) {
+    {row.cells[index]}
   } else {
     {row.name}
     if row.is_cheapest { " " <span class="badge success">"Cheapest"</span> }
