@@ -1,8 +1,25 @@
 @import "stet/look";
 @palette { color: #5aa9e6 }
 
-html, body { margin: 0; background: #0d1526; }
-main { display: grid; grid-template-rows: minmax(0, 1fr) auto; height: 100dvh; }
+/* Each section has one part of the page, with its own media queries. The last one lays the parts out,
+   and says what a small window is. */
+
+:root {
+  --navy-rgb: 13 21 38;
+  --navy: rgb(var(--navy-rgb));
+  --slate: #24365c;
+  --light-slate: #3a4f80;
+  --caption: #a9bbd8;
+  --pressed: #a8dcff;
+  --gold: #ffd24a;
+}
+
+/* ## Buttons that are joined in a row */
+
+.segmented { background: var(--slate); }
+.segmented [aria-pressed="true"] { background: var(--pressed); color: var(--navy); }
+
+/* ## The picture, and the words that are laid over it */
 
 .picture { position: relative; overflow: hidden; max-width: 100vw; container-type: size; }
 canvas { position: absolute; inset: 0; width: 100%; height: 100%; touch-action: none; }
@@ -12,18 +29,18 @@ canvas:focus-visible { outline-offset: -3px; }
 canvas:not(:focus-visible) ~ .keys { display: none; }
 .keys {
   position: absolute; bottom: 3rem; left: 50%; translate: -50%; width: max-content; max-width: 90%;
-  margin: 0; padding: 0.15rem 0.6rem; border-radius: 1rem; background: rgb(13 21 38 / 0.85); color: white;
+  margin: 0; padding: 0.15rem 0.6rem; border-radius: 1rem; background: rgb(var(--navy-rgb) / 0.85); color: white;
   font-size: 0.85rem; pointer-events: none;
 }
 .aim {
-  position: absolute; width: 0.9rem; height: 0.9rem; translate: -50% -50%; border: 2px solid #ffd24a;
-  border-radius: 50%; box-shadow: 0 0 0 2px #0d1526; pointer-events: none;
+  position: absolute; width: 0.9rem; height: 0.9rem; translate: -50% -50%; border: 2px solid var(--gold);
+  border-radius: 50%; box-shadow: 0 0 0 2px var(--navy); pointer-events: none;
 }
 /* It's centered over the pointer, as far as it can be without leaving the picture. */
 .hint {
   position: absolute; top: 0; left: 0; box-sizing: border-box; max-width: min(24rem, 100%); margin: 0; padding: 0.15rem 0.6rem;
   translate: clamp(0px, var(--x) - 50%, 100cqw - 100%) max(0px, var(--y) - 100% - 1.1rem);
-  border-radius: 1rem; background: rgb(13 21 38 / 0.85); color: white;
+  border-radius: 1rem; background: rgb(var(--navy-rgb) / 0.85); color: white;
   font-size: 0.85rem; text-align: center; pointer-events: none;
 }
 
@@ -47,29 +64,19 @@ canvas:not(:focus-visible) ~ .keys { display: none; }
 }
 .viewpoints { position: absolute; bottom: 0.4rem; left: 50%; translate: -50%; white-space: nowrap; }
 
+/* ## The dock */
+
 .dock {
   display: flex; flex-wrap: wrap; justify-content: center; align-items: center; gap: 0.4rem 1.5rem;
-  box-sizing: border-box; min-height: 5.5rem; padding: 0.5rem 1rem; background: #0d1526;
+  box-sizing: border-box; min-height: 5.5rem; padding: 0.5rem 1rem; background: var(--navy);
 }
 .group { display: grid; gap: 0.35rem; margin: 0; }
-.group h2 { margin: 0; color: #a9bbd8; font-size: 0.8rem; font-weight: 500; white-space: nowrap; }
+.group h2 { margin: 0; color: var(--caption); font-size: 0.8rem; font-weight: 500; white-space: nowrap; }
 .group .now { width: 9.5rem; color: white; font-variant-numeric: tabular-nums; font-weight: 600; }
 .group .row { --gap: 0.3rem; flex-wrap: nowrap; }
-.dock button:not(.segmented *) { background: #24365c; }
-.segmented { background: #24365c; }
-.segmented [aria-pressed="true"] { background: #a8dcff; color: #0d1526; }
-.dock .vents button[aria-pressed="true"] { background: #a8dcff; color: #0d1526; }
+.dock button:not(.segmented *) { background: var(--slate); }
+.dock .vents button[aria-pressed="true"] { background: var(--pressed); color: var(--navy); }
 .thermostat input { width: 8.5rem; height: 2.25rem; margin: 0; accent-color: #ff8a4a; }
-
-/* The bill's columns don't depend on its figures, so the dock never wraps anew as they grow. */
-.weighing { display: flex; flex: 100%; flex-wrap: wrap; justify-content: center; align-items: center; gap: 0.5rem 1.5rem; }
-.weighing .row { --gap: 0.3rem; justify-content: center; }
-.bill { flex: 0 1 37rem; min-width: 0; margin: 0; font-variant-numeric: tabular-nums; }
-.bill dl { display: grid; grid-template-columns: minmax(0, 1.25fr) repeat(6, minmax(0, 1fr)); gap: 0.2rem 0; margin: 0; }
-.bill div { display: block; white-space: nowrap; }
-.bill dt { margin: 0; color: #a9bbd8; font-size: 0.8rem; font-weight: 500; line-height: 1.3; }
-.bill dd { margin: 0; color: white; font-size: 0.875rem; line-height: 1.3; }
-.bill .total dd { color: #ffd24a; font-weight: 600; }
 
 .week { display: flex; gap: 2px; margin: 0; padding: 0; list-style: none; }
 .week li {
@@ -77,30 +84,111 @@ canvas:not(:focus-visible) ~ .keys { display: none; }
   width: 2.85rem; margin: 0; padding: 0.3rem 0; border-radius: 0.5rem; font-size: 0.75rem;
 }
 .week svg { width: 1.25rem; height: 1.25rem; color: #c9d8ee; }
-.week .sky-bright { color: #ffd24a; }
+.week .sky-bright { color: var(--gold); }
 .week .sky-bitter { color: #b69cff; }
 .week .sky-thaw { color: #5fd6a8; }
 .week .past { opacity: 0.5; }
-.week .today { background: #24365c; }
-.week .gone { position: absolute; bottom: 0; left: 0; height: 3px; background: #ffd24a; }
+.week .today { background: var(--slate); }
+.week .gone { position: absolute; bottom: 0; left: 0; height: 3px; background: var(--gold); }
+
+/* The bill's columns don't depend on its figures, so the dock never wraps anew as they grow. */
+.weighing { display: flex; flex: 100%; flex-wrap: wrap; justify-content: center; align-items: center; gap: 0.5rem 1.5rem; }
+.weighing .row { --gap: 0.3rem; justify-content: center; }
+.bill { flex: 0 1 37rem; min-width: 0; margin: 0; font-variant-numeric: tabular-nums; }
+.bill dl { display: grid; grid-template-columns: minmax(0, 1.25fr) repeat(6, minmax(0, 1fr)); gap: 0.2rem 0; margin: 0; }
+.bill div { display: block; white-space: nowrap; }
+.bill dt { margin: 0; color: var(--caption); font-size: 0.8rem; font-weight: 500; line-height: 1.3; }
+.bill dd { margin: 0; color: white; font-size: 0.875rem; line-height: 1.3; }
+.bill .total dd { color: var(--gold); font-weight: 600; }
+
+/* Closing up the controls keeps them on one row. */
+@media (1001px <= width <= 1220px) {
+  .dock, .weighing { column-gap: 0.7rem; }
+  .week li { width: 2.4rem; }
+}
+
+@media (1001px <= width <= 1080px) {
+  .dock { column-gap: 0.55rem; padding-inline: 0.4rem; }
+  .week li { width: 2.25rem; }
+  .thermostat input { width: 7rem; }
+}
+
+/* On a phone, the bill's lines take two rows beside the total. */
+@media (width <= 640px) {
+  .bill dl { grid-template-columns: repeat(4, minmax(0, 1fr)); }
+  .bill .total { grid-row: span 2; align-self: center; }
+}
+
+/* The seven days still have to fit the narrowest phones. */
+@media (width <= 370px) {
+  .week li { width: 2.4rem; }
+}
+
+/* ## The comparison, apart from its chart, which is in src/panels/chart.css */
+
+dialog.comparison {
+  width: min(72rem, 100vw - 1rem); max-width: none; max-height: 96dvh; margin-top: 2dvh; padding: 1rem;
+  --popover: #131f38; --row-background: var(--popover); background: var(--popover);
+}
+.comparison > header { display: flex; justify-content: space-between; align-items: center; margin: 0; }
+.comparison h2 { margin: 0; }
+.choices { display: flex; align-items: center; gap: 1rem; margin-top: 0.6rem; }
+.choices .day { flex: 0 1 24rem; min-width: 0; margin: 0; font-variant-numeric: tabular-nums; }
+.standings .badge { margin-left: 0.25rem; }
+.standings td:last-child:not(.muted) { color: var(--gold); font-weight: 600; }
+
+/* The table closes up as the window narrows. These widths are in rems, since it's all text. */
+@media (width <= 66rem) {
+  .standings :is(th, td) { padding-inline: 0.3rem; font-size: 0.8rem; }
+}
+
+/* Only words wrap, so that the last columns needn't be scrolled to. */
+@media (width <= 56rem) {
+  .standings :is(th, td:first-child) { white-space: normal; }
+}
+
+/* This is the width at which the table turns its rows into cards. A try's card has its figures up to
+   four abreast, each under its heading, so that several tries fit on the screen. */
+@media (width <= 48rem) {
+  .standings tbody tr {
+    display: grid; grid-template-columns: repeat(auto-fill, minmax(max(4.6rem, 24%), 1fr)); gap: 0.25rem 0; padding-block: 0.6rem;
+  }
+  .standings tbody tr::before, .standings tbody tr::after { content: none; }
+  .standings tbody td { display: block; grid-area: auto; margin: 0; padding: 0; line-height: 1.25; }
+  .standings tbody td::before { display: block; position: static; float: none; width: auto; margin: 0; }
+  .standings tbody td:is(:first-child, .muted) { grid-column: 1 / -1; }
+}
+
+/* ## The toast */
+
+/* A toast rests near the window's bottom, but rises above the bill unless there's room under that.
+   The large factor turns any lack of room into the whole rise. */
+.toasts {
+  --rest: 9rem;
+  --lack: calc(var(--bill-bottom) + var(--rest) + 5.5rem - 100%);
+  --rise: min(var(--lack) * 100000, 100% - var(--bill-top) + 0.5rem);
+  --toasts-inset: auto 1rem max(var(--rest), var(--rise)) auto;
+}
+.toast button:empty { display: none; }
+
+/* ## The notes, which are the story and the ledger */
 
 .note {
-  position: absolute; z-index: 1; top: 0.75rem; box-sizing: border-box; margin: 0; padding: 0.7rem 0.9rem;
-  border-radius: 0.8rem; background: rgb(13 21 38 / 0.76); color: white; font-size: 0.875rem;
+  box-sizing: border-box; margin: 0; padding: 0.7rem 0.9rem;
+  border-radius: 0.8rem; background: rgb(var(--navy-rgb) / 0.76); color: white; font-size: 0.875rem;
 }
-.notice { left: 0.75rem; width: 21rem; }
 .notice h1 { margin: 0; font: 600 1.3rem/1.2 Georgia, "Times New Roman", serif; }
 .notice p { margin: 0.35rem 0 0.45rem; line-height: 1.35; color: #dfe8f7; }
 
 /* However many stains there are, their buttons keep to one row, so the story never grows down over the roof. */
 .notice .row { --gap: 0.4rem; flex-wrap: nowrap; overflow: auto hidden; margin: -0.2rem; padding: 0.2rem; scrollbar-width: thin; }
 .notice button {
-  flex: 0 1 auto; min-width: 5.3rem; height: auto; padding: 0.1rem 0.5rem; background: #3a4f80;
+  flex: 0 1 auto; min-width: 5.3rem; height: auto; padding: 0.1rem 0.5rem; background: var(--light-slate);
   line-height: 1; white-space: normal;
 }
-.notice button[aria-pressed="true"] { background: #ffd24a; color: #0d1526; }
+.notice button[aria-pressed="true"] { background: var(--gold); color: var(--navy); }
 
-.ledger { right: 0.75rem; width: 17rem; font-variant-numeric: tabular-nums; }
+.ledger { font-variant-numeric: tabular-nums; }
 .ledger h2 { margin: 0; font-size: 0.95rem; }
 .ledger dl, .ledger dt, .ledger dd { margin: 0; }
 .ledger dt { color: #b9c9e2; font-size: 0.8rem; font-weight: 400; }
@@ -116,89 +204,41 @@ canvas:not(:focus-visible) ~ .keys { display: none; }
   content: ""; display: inline-block; width: 0.5rem; height: 0.5rem; margin-right: 0.25rem;
   border-radius: 50%; background: var(--form);
 }
-.ledger .costs { display: block; margin-top: 0.4rem; padding-top: 0.4rem; border-top: 1px solid #3a4f80; }
+.ledger .costs { display: block; margin-top: 0.4rem; padding-top: 0.4rem; border-top: 1px solid var(--light-slate); }
 .costs div { display: flex; justify-content: space-between; align-items: baseline; }
 
-dialog.comparison { width: min(72rem, 100vw - 1rem); max-width: none; max-height: 96dvh; margin-top: 2dvh; padding: 1rem; --popover: #131f38; --row-background: #131f38; background: #131f38; }
-.comparison > header { display: flex; justify-content: space-between; align-items: center; margin: 0; }
-.comparison h2 { margin: 0; }
-.choices { display: flex; align-items: center; gap: 1rem; margin-top: 0.6rem; }
-.choices .day { flex: 0 1 24rem; min-width: 0; margin: 0; font-variant-numeric: tabular-nums; }
-.standings .badge { margin-left: 0.25rem; }
-.standings td:last-child:not(.muted) { color: #ffd24a; font-weight: 600; }
+/* ## Where everything goes, by the size of the window */
 
-/* A toast rests near the window's bottom, but rises above the bill unless there's room under that.
-   The large factor turns any lack of room into the whole rise. */
-.toasts {
-  --rest: 9rem;
-  --lack: calc(var(--bill-bottom) + var(--rest) + 5.5rem - 100%);
-  --rise: min(var(--lack) * 100000, 100% - var(--bill-top) + 0.5rem);
-  --toasts-inset: auto 1rem max(var(--rest), var(--rise)) auto;
-}
-.toast button:empty { display: none; }
+html, body { margin: 0; background: var(--navy); }
 
-/* Closing up the controls keeps them on one row. */
-@media (min-width: 1001px) and (max-width: 1220px) {
-  .dock, .weighing { column-gap: 0.7rem; }
-  .week li { width: 2.4rem; }
-}
+/* The picture fills what the dock leaves, and the notes lie over its sky. */
+main { display: grid; grid-template-rows: minmax(0, 1fr) auto; height: 100dvh; }
+.note { position: absolute; z-index: 1; top: 0.75rem; }
+.notice { left: 0.75rem; width: 21rem; }
+.ledger { right: 0.75rem; width: 17rem; }
 
-@media (min-width: 1001px) and (max-width: 1080px) {
-  .dock { column-gap: 0.55rem; padding-inline: 0.4rem; }
-  .week li { width: 2.25rem; }
-  .thermostat input { width: 7rem; }
-}
-
-@media (max-width: 66rem) {
-  .standings :is(th, td) { padding-inline: 0.3rem; font-size: 0.8rem; }
-}
-
-/* Only words wrap, so that the last columns needn't be scrolled to. */
-@media (max-width: 56rem) {
-  .standings :is(th, td:first-child) { white-space: normal; }
-}
-
-/* This is the width at which the table turns its rows into cards. A try's card has its figures up to
-   four abreast, each under its heading, so that several tries fit on the screen. */
-@media (max-width: 48rem) {
-  .standings tbody tr {
-    display: grid; grid-template-columns: repeat(auto-fill, minmax(max(4.6rem, 24%), 1fr)); gap: 0.25rem 0; padding-block: 0.6rem;
-  }
-  .standings tbody tr::before, .standings tbody tr::after { content: none; }
-  .standings tbody td { display: block; grid-area: auto; margin: 0; padding: 0; line-height: 1.25; }
-  .standings tbody td::before { display: block; position: static; float: none; width: auto; margin: 0; }
-  .standings tbody td:is(:first-child, .muted) { grid-column: 1 / -1; }
-}
-
-@media (max-width: 640px) {
-  .bill dl { grid-template-columns: repeat(4, minmax(0, 1fr)); }
-  .bill .total { grid-row: span 2; align-self: center; }
-}
-
-@media (max-width: 370px) {
-  .week li { width: 2.4rem; }
-}
-
-/* The notes only fit in the sky of a window that's large for its text. Otherwise they go above and
-   below the picture. */
+/* In a window that's cramped for its text, the notes would cover the roof. So they stand side by side
+   above the picture, and the page may scroll. This is in rems, since the notes grow with the font. */
 @media (width < 80rem), (height <= 38.75rem), ((width < 82rem) and (height < 44rem)) {
-  main { grid-template-rows: auto min(85vw, 85dvh) auto auto; align-content: start; height: auto; min-height: 100dvh; }
-  .note { position: static; width: auto; border-radius: 0; background: #0d1526; }
+  main {
+    grid-template: auto min(85vw, 85dvh) auto auto / minmax(0, 1fr) 17rem; align-content: start;
+    height: auto; min-height: 100dvh;
+  }
+  .picture, .dock { grid-column: 1 / -1; }
+  .note { position: static; width: auto; border-radius: 0; background: var(--navy); }
   .notice { min-width: 0; }
   .notice p { min-height: 5.5em; }
   .notice .row { height: 3rem; padding-block: 0; }
   .notice button { padding-block: 0.2rem; line-height: 1.15; }
-  .ledger { order: 1; width: min(100%, 26rem); justify-self: center; }
-
-  /* If there's room, they're side by side above it. */
-  @media (width > 1000px) and (height > 620px) {
-    main { grid-template-columns: minmax(0, 1fr) 17rem; }
-    .ledger { grid-area: 1 / 2; }
-    .picture, .dock { grid-column: 1 / -1; }
-  }
+  .ledger { grid-area: 1 / 2; order: 1; width: min(100%, 26rem); justify-self: center; }
 }
 
-@media (max-width: 1000px), (max-height: 620px) {
+/* A small window, such as a phone's, has little room at any font size, so this is in pixels. There's one
+   column, with the ledger below the picture. What's laid over the picture shrinks, to hide less of it,
+   and a toast rests lower, since the dock doesn't stay at the window's bottom. */
+@media (width <= 1000px), (height <= 620px) {
+  main { grid-template-columns: none; }
+  .picture, .dock, .ledger { grid-area: auto; }
   .viewpoints { bottom: 0.1rem; scale: 0.85; }
   .label { font-size: calc(0.7 * var(--unit)); }
   .toasts { --rest: 1rem; }

@@ -1,10 +1,10 @@
 .chart { display: grid; gap: 0.3rem; margin: 0; }
-figcaption { color: #a9bbd8; font-size: 0.8rem; text-align: start; }
+figcaption { color: var(--caption); font-size: 0.8rem; text-align: start; }
 .plot { padding: 0.75rem 0.6rem 2.2rem 3.4rem; }
 .plot > svg { display: block; width: 100%; height: clamp(9rem, 26dvh, 20rem); }
 svg { overflow: visible; fill: none; stroke-width: 1.5px; }
 polyline, .sample line { stroke-width: 2px; vector-effect: non-scaling-stroke; }
-text { fill: #a9bbd8; font-size: 0.75rem; }
+text { fill: var(--caption); font-size: 0.75rem; }
 .up { text-anchor: end; dominant-baseline: middle; }
 .along { text-anchor: middle; }
 .onward { stroke-width: 2px; }
