@@ -149,7 +149,7 @@ fn unroll_insulation(edit season: Winter, from_x: F32, to_x: F32) {
 }
 
 // The patches that a tool reaches on its way between two places.
-fn swept(from_x: F32, to_x: F32) -> List<(Side, slope.Patch)> {
+fn patches_reached(from_x: F32, to_x: F32) -> List<(Side, slope.Patch)> {
   (low, high) = (min(from_x, to_x) - plan.tool_reach, max(from_x, to_x) + plan.tool_reach)
   var found = List<(Side, slope.Patch)>()
   for side in Side.all {
@@ -164,7 +164,7 @@ fn swept(from_x: F32, to_x: F32) -> List<(Side, slope.Patch)> {
 fn rake(edit season: Winter, edit falling: Debris, from_x: F32, to_x: F32) {
   claim winter.is_same_minute(old season, season) and season.home == old season.home
 
-  for (side, patch) in swept(from_x, to_x) {
+  for (side, patch) in patches_reached(from_x, to_x) {
     snow = season.rake(side, patch)
     falling.add_raked(season, side, patch, snow)
   }
@@ -174,7 +174,7 @@ fn chip(edit season: Winter, edit falling: Debris, edit struck: Struck, from_x: 
   claim winter.is_same_minute(old season, season) and season.home == old season.home
   claim is_struck_once(old season, season, old struck, struck)
 
-  for (side, patch) in swept(from_x, to_x) {
+  for (side, patch) in patches_reached(from_x, to_x) {
     if struck[Int(side)][patch] { continue }
     struck[Int(side)][patch] = true
     x = profile.patch_x(side, patch)

@@ -13,7 +13,7 @@ test "the story follows her from the puzzle to a cold roof" {
   shown.toggle_trace(only_stain(shown.winter, :west))
   expect tell(shown).starts_with("The pond behind the ice stands higher")
 
-  for _ in 0..3 { shown.insulate() }
+  for _ in 0..3 { shown.lay_insulation() }
   for vent in house.Vent.all { shown.toggle(vent) }
   pass_seconds(edit shown, 4)
   expect tell(shown).starts_with("The dam is still holding a pond")
@@ -52,7 +52,7 @@ test "she isn't told to chip a dam that she has chipped away in a pause" {
 test "she isn't told to rake a roof that she has raked bare" {
   var shown = World()
   shown.set_pace(each(:paused, :steady))
-  shown.strip()
+  shown.lift_insulation()
   shown.set_thermostat(26)
   shown.rake_roof()
   pass_seconds(edit shown, 4)
@@ -114,7 +114,7 @@ test "a leak's story suggests each remedy that's left, and none that's used up" 
 
 test "the sun on a day of frost isn't called a thaw, and Sunday's thaw is" {
   var shown = World()
-  for _ in 0..3 { shown.insulate() }
+  for _ in 0..3 { shown.lay_insulation() }
   shown.replay()
   while shown.winter.minute < 12 * 60 { shown.step(1.0 / 32.0) }
   expect shown.winter.sky().air.to_fixed(1) == "-4.7"
@@ -139,7 +139,7 @@ test "a trace blames missing insulation only while some is missing from its own 
     expect tell(shown) == "{over}{cause}, {rest}"
   }
 
-  for _ in 0..3 { shown.insulate() }
+  for _ in 0..3 { shown.lay_insulation() }
   expect tell(shown) == "{over}, {rest}"
 }
 
@@ -271,11 +271,11 @@ test "all that the story says is true when it's said, and each of its nine remar
   set_time_limit(120s)
   var shown = World(), heard = Set<Text>()
   listen(edit shown, 7, edit heard)
-  for _ in 0..3 { shown.insulate() }
+  for _ in 0..3 { shown.lay_insulation() }
   listen(edit shown, 10, edit heard)
   shown.replay()
   listen(edit shown, 2, edit heard)
-  for _ in 0..3 { shown.strip() }
+  for _ in 0..3 { shown.lift_insulation() }
   listen(edit shown, 5, edit heard)
   expect heard.size == 9
 }

@@ -52,8 +52,8 @@ pub type World {
   claim every method except [
     press,
     point,
-    insulate,
-    strip,
+    lay_insulation,
+    lift_insulation,
     toggle,
     set_thermostat,
     slide_thermostat,

@@ -11,14 +11,14 @@ pub view Chores() {
       <button
         data-tip="Lay a layer in every bay"
         disabled={@home.insulation.all(layers => layers == house.most_layers)}
-        on.click={session.insulate()}
+        on.click={session.lay_insulation()}
       >
         "Lay"
       </button>
       <button
         data-tip="Lift a layer from every bay"
         disabled={@home.insulation.all(layers => layers == 0)}
-        on.click={session.strip()}
+        on.click={session.lift_insulation()}
       >
         "Lift"
       </button>
@@ -36,7 +36,7 @@ pub view Chores() {
   </section>
   <section class="group">
     <h2>"Snow"</h2>
-    <button data-tip="Rake the whole roof" on.click={session.rake()}>"Rake"</button>
+    <button data-tip="Rake the whole roof" on.click={session.rake_roof()}>"Rake"</button>
   </section>
   <section class="group thermostat">
     <h2>"Thermostat: {@home.thermostat} °C"</h2>

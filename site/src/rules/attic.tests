@@ -1,5 +1,7 @@
+const lamp_bay = 3
+
 // The air over the lamp, after a cold night under a roof that's held at freezing.
-fn air_over_lamp(home: House) -> F32 { settled(home).air[house.lamp_bay * columns_per_bay] }
+fn air_over_lamp(home: House) -> F32 { settled(home).air[lamp_bay * columns_per_bay] }
 
 fn settled(home: House) -> Attic {
   var attic = Attic()

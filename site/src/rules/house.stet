@@ -16,9 +16,9 @@ pub table Vent | label: Str {
   east_soffit  | "East"
 }
 
-// Somebody once moved the insulation to wire a lamp, and the hatch never had any.
-pub const lamp_bay = 3
 pub const hatch_bay = 8
+
+// Somebody once moved the insulation in bays 2 and 3 to wire a lamp, and the hatch never had any.
 pub const as_found: [Layers; bay_count] = [1, 1, 0, 0, 1, 1, 1, 1, 0, 1, 1, 1]
 
 pub data House {

@@ -171,7 +171,7 @@ pub fn Roof.rake(edit self, patch: Patch) -> Mass {
   @account.rake(patch, @account.places[patch].snow)
 }
 
-// Takes a few centimeters off a patch's ice, and returns how much that was.
+// Takes 5 cm off a patch's ice, or all that there is, and returns how much that was.
 pub fn Roof.chip(edit self, patch: Patch) -> Mass { @account.chip(patch, 50 * millimeter) }
 
 pub fn Roof.snap(edit self, icicle: Icicle) -> Fall { icicles.snap(edit @account, icicle) }

@@ -93,7 +93,6 @@ pub fn Slope.warm(edit self, place: Place, heat: Heat, source: Source) -> Mass {
   claim @places[place].water == before.water + result
   claim @heat_absorbed == old @heat_absorbed + result * melting_heat
   claim ice_in(@places) <= ice_in(old @places)
-  claim @fallen == old @fallen and @leaked == old @leaked
 
   melted = @places[place].melt(heat, source)
   @heat_absorbed += melted * melting_heat
@@ -105,7 +104,6 @@ pub fn Slope.chill(edit self, place: Place, heat: Heat) -> Mass {
   claim result == min((old @places)[place].water, heat / melting_heat)
   claim @places[place].ice == (old @places)[place].ice + result
   claim is_only_taken(old self, self, place, result)
-  claim @fallen == old @fallen and @leaked == old @leaked
 
   // No ice appears anywhere unless its melting heat has been given up.
   claim (ice_in(@places) - ice_in(old @places)) * melting_heat

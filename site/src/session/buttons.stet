@@ -15,13 +15,13 @@ pub fn skip_to_weeks_end() { @shown.skip_to_weeks_end() }
 
 pub fn toggle_trace(stain: Stain) { @shown.toggle_trace(stain) }
 
-pub fn insulate() { @shown.insulate() }
+pub fn lay_insulation() { @shown.lay_insulation() }
 
-pub fn strip() { @shown.strip() }
+pub fn lift_insulation() { @shown.lift_insulation() }
 
 pub fn toggle(vent: Vent) { @shown.toggle(vent) }
 
-pub fn rake() { @shown.rake_roof() }
+pub fn rake_roof() { @shown.rake_roof() }
 
 pub fn set_thermostat(setting: Thermostat) { @shown.set_thermostat(setting) }
 

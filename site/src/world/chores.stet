@@ -1,7 +1,8 @@
 // Changing the house by its controls, and taking changes back.
 part of world
 
-pub fn World.insulate(edit self) {
+// Lay and Lift work on every bay at once.
+pub fn World.lay_insulation(edit self) {
   claim history.has_one_more(old @changes, @changes, @winter.home)
 
   for bay in 0..bay_count { @winter.lay_insulation(bay) }
@@ -9,7 +10,7 @@ pub fn World.insulate(edit self) {
   @owner.attend(:bay(0), -1)
 }
 
-pub fn World.strip(edit self) {
+pub fn World.lift_insulation(edit self) {
   claim history.has_one_more(old @changes, @changes, @winter.home)
 
   for bay in 0..bay_count { @winter.lift_insulation(bay) }

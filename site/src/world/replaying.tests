@@ -3,8 +3,8 @@ import ../rules/weather { minutes_per_day }
 
 test "a replay mends the cracks, and starting over also puts the house back as it was found" {
   var world = World()
-  world.strip()
-  world.insulate()
+  world.lift_insulation()
+  world.lay_insulation()
   world.toggle(:ridge)
   world.set_thermostat(15)
   _ = world.winter.chip(:west, 11)
@@ -50,7 +50,7 @@ test "raking every day is cheapest for a week, and a layer of insulation for thr
   set_time_limit(120s)
   var world = World()
   rake_daily(edit world.winter)
-  world.insulate()
+  world.lay_insulation()
   world.replay()
   for _ in 0..3 { world.skip_to_weeks_end() }
   expect totals_on(world, 7)

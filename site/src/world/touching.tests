@@ -42,8 +42,8 @@ type Move =
   | look(Side?)
   | run(Pace, Frames)
   | rake_all
-  | insulate
-  | strip
+  | lay
+  | lift
   | slide(Thermostat)
   | undo
 
@@ -61,8 +61,8 @@ fn make(edit world: World, move: Move) {
       for _ in 0..frames { world.step(0.25) }
     }
     :rake_all => world.rake_roof()
-    :insulate => world.insulate()
-    :strip => world.strip()
+    :lay => world.lay_insulation()
+    :lift => world.lift_insulation()
     :slide(setting) => world.slide_thermostat(setting)
     :undo => world.undo()
   }

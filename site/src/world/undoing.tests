@@ -20,8 +20,8 @@ type Deed =
   | slide(Degrees, Turns)
   | touch_ridge
   | toggle(Vent)
-  | insulate
-  | strip
+  | lay
+  | lift
   | rake
   | chip
   | wait
@@ -39,8 +39,8 @@ fn perform(edit shown: World, deed: Deed) {
     }
     :touch_ridge => touch(edit shown, vec2(0, 5.8))
     :toggle(vent) => shown.toggle(vent)
-    :insulate => shown.insulate()
-    :strip => shown.strip()
+    :lay => shown.lay_insulation()
+    :lift => shown.lift_insulation()
     :rake => shown.rake_roof()
     :chip => drag(edit shown, [vec2(-3.8, 3.4), vec2(-4.6, 3.4)])
     :wait => shown.step(0.25)
@@ -72,7 +72,7 @@ test "Undo takes back each whole deed that changed the house, latest first" (dee
 test "one drag of the thermostat in the picture is one change" {
   var shown = World()
   drag(edit shown, List.filled_by(7, degrees => from_dial(-degrees)))
-  shown.strip()
+  shown.lift_insulation()
   shown.undo()
   expect shown.winter.home == House { thermostat: 15 }
   shown.undo()
@@ -81,14 +81,14 @@ test "one drag of the thermostat in the picture is one change" {
 
 test "Undo goes back to the house that this try began with, and leaves the roof raked" {
   var shown = World()
-  for _ in 0..3 { shown.insulate() }
+  for _ in 0..3 { shown.lay_insulation() }
   shown.toggle(:ridge)
   shown.replay()
   touch(edit shown, in_bay(5))
   expect not shown.changes.can_undo()
 
   shown.toggle(:ridge)
-  shown.strip()
+  shown.lift_insulation()
   shown.rake_roof()
   raked = copy shown.winter.roofs
   shown.undo()
@@ -111,7 +111,7 @@ test "a layer and a vent that are undone stay paid for, until a replay" {
 
 test "a change can still be undone after a skip, and the days keep the house that they had" {
   var shown = World()
-  shown.insulate()
+  shown.lay_insulation()
   shown.skip_to_weeks_end()
   days = copy shown.winter.days
   shown.undo()
