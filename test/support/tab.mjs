@@ -1,5 +1,5 @@
-// Opens the built site in Chromium, for what a page test can't do: set the browser's font size, and
-// see text that a style sheet draws.
+// Opens the built site in Chromium, for what a page test can't do: set the browser's font size,
+// see text that a style sheet draws, and press any of the mouse's buttons.
 import { spawn } from "node:child_process";
 import { once } from "node:events";
 import fs from "node:fs";
