@@ -63,17 +63,17 @@ fn stained_by(masses: [Mass]) -> Stain {
   stains_left_by(leaks)[0]
 }
 
-fn outlined(masses: [Mass]) -> (Int, Int)? { warm_bays(stained_by(masses)) }
+fn bays_blamed_for(masses: [Mass]) -> (Int, Int)? { warm_bays(stained_by(masses)) }
 
 test "there's no warm patch to blame for the thaw's own water" {
-  expect outlined([0, 0, 0, 0, 0, 0, 0, 0, 0, 0, 0, 0, 100]) is none
+  expect bays_blamed_for([0, 0, 0, 0, 0, 0, 0, 0, 0, 0, 0, 0, 100]) is none
 }
 
 test "a warm patch takes in the neighbors that gave over three quarters as much, up to a gap" {
-  expect outlined([74, 76, 100, 76, 74]) == (1, 3)
-  expect outlined([99, 0, 100, 0, 99]) == (2, 2)
-  expect outlined([100; 12]) == (0, 11)
-  expect outlined([0, 0, 0, 0, 0, 0, 0, 0, 0, 0, 0, 1, 1000]) == (11, 11)
+  expect bays_blamed_for([74, 76, 100, 76, 74]) == (1, 3)
+  expect bays_blamed_for([99, 0, 100, 0, 99]) == (2, 2)
+  expect bays_blamed_for([100; 12]) == (0, 11)
+  expect bays_blamed_for([0, 0, 0, 0, 0, 0, 0, 0, 0, 0, 0, 1, 1000]) == (11, 11)
 }
 
 test "a stain of a million liters still has its percents" {

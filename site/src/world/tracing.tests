@@ -78,14 +78,14 @@ test "a touch anywhere across a stain traces its own side, in a close-up too" {
   }
 }
 
-fn outlined(world: World) -> (Int, Int)? { warm_bays(try world.traced()) }
+fn traced_bays(world: World) -> (Int, Int)? { warm_bays(try world.traced()) }
 
 test "each of a side's stains is traced to its own warm patch" {
   var world = watching(with_a_bare_middle())
   touch(edit world, vec2(-3.24, 2.6))
-  expect outlined(world) == (2, 3)
+  expect traced_bays(world) == (2, 3)
   touch(edit world, vec2(-1.75, 2.6))
-  expect outlined(world) == (3, 5)
+  expect traced_bays(world) == (3, 5)
   touch(edit world, vec2(-1.75, 2.6))
   expect world.traced() is none
 }
