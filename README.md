@@ -76,7 +76,7 @@ These are **only tested**.
 - The snow that's counted is the weather's centimeters, and those agree with the forecast.
 - The heat that reaches each patch, and that the cold draws off, is an estimate in floating point.
   Insulation, vents and a lower thermostat each cool the attic, and nothing freezes on a mild day.
-- Water runs down the roof, a leak is as slow as it's meant to be, and an icicle grows drop by drop.
+- Water runs down the roof, a pond leaks at the rate that's set for it, and an icicle grows drop by drop.
 
 ### Touches and tools
 

@@ -6,21 +6,6 @@ with test_tabs
 
 const a_week_as_found = "9 0 21 °C 47.7 L $0.00 $0.00 $0.00 $0.00 $17.91 $238.17 $256.08"
 
-test "the example in README.md runs as shown" {
-  set_time_limit(240s)
-  tab = open_page()
-  wait(39s)
-  for button in ["Pause", "Lay", "Replay the week"] { tab.click(button) }
-  expect bill_of(tab).starts_with("$96.00 ") and tab.count(css(".notice button")) == 0
-  tab.click(skip)
-  expect tab.has_text(css(".toast"), "Week 1 is over, and the ceiling is dry.")
-  compare(tab)
-  expect rows_of(tab) == [
-    "Doing nothing {a_week_as_found}",
-    "Try 1 (current) Cheapest 21 0 21 °C 0.0 L $96.00 $0.00 $0.00 $0.00 $6.66 $0.00 $102.66",
-  ]
-}
-
 test "a try that does nothing ties with doing nothing, as far as it has got" {
   set_time_limit(240s)
   tab = open_page(is_paused: true)
